@@ -2,6 +2,7 @@
 // 64-bit floats, and shares only record types with the program.
 import arrays
 import ./geometry { Point, Rectangle }
+import ./track { Shape }
 
 pub fn at(x: F64, y: F64) -> Point { Point { x, y } }
 
@@ -65,4 +66,64 @@ pub fn body_gap(first: Rectangle, second: Rectangle) -> F64 {
   }
 
   if overlap > 0.0 { -overlap } else { nearest }
+}
+
+pub fn length(line: [Point]) -> F64 {
+  var total = 0.0
+  for i in 1..line.size { total += distance(line[i - 1], line[i]) }
+  total
+}
+
+// Past its end, the line goes straight on.
+fn point_along(line: [Point], along: F64) -> Point {
+  var left = along, i = 1
+  while i + 1 < line.size and left > distance(line[i - 1], line[i]) {
+    left -= distance(line[i - 1], line[i])
+    i += 1
+  }
+
+  between(line[i - 1], line[i], left / distance(line[i - 1], line[i]))
+}
+
+// Finds the other pivot by halving. With less than a right angle of track between the pivots, it's
+// no more than the square root of 2 times their spacing along the line.
+fn other_pivot_along(line: [Point], along: F64, pivots: F64) -> F64 {
+  pivot = point_along(line, along)
+  var low = along + pivots, high = along + 1.42 * pivots
+  for _ in 0..36 {
+    middle = (low + high) / 2.0
+    if distance(pivot, point_along(line, middle)) < pivots { low = middle } else { high = middle }
+  }
+
+  low
+}
+
+// A centre line. A loop's last point is the same as its first.
+pub data Line { points: List<Point>, is_loop: Bool = false }
+
+// How far the rear pivot rolls.
+pub fn Line.travel(self, shape: Shape) -> F64 {
+  length(@points)
+    - if @is_loop { 0.0 } else { other_pivot_along(@points.reversed(), 0.0, shape.pivots) }
+}
+
+// The body when its rear pivot has rolled this far.
+pub fn Line.seat(self, shape: Shape, along: F64) -> Rectangle {
+  line = if @is_loop { @points + @points[1..] } else { @points }
+  rear = point_along(line, along)
+  front = point_along(line, other_pivot_along(line, along, shape.pivots))
+  angle = (front.y - rear.y).atan2(front.x - rear.x)
+  Rectangle {
+    centre: between(rear, front, 0.5),
+    axis: at(angle.cos(), angle.sin()),
+    half_length: shape.pivots / 2.0 + shape.overhang,
+    half_width: shape.width / 2.0,
+  }
+}
+
+// The body at every tested position.
+pub fn Line.bodies(self, shape: Shape, step: F64) -> List<Rectangle> {
+  travel = @travel(shape)
+  count = (travel / step).ceil().to_int() else panic("not finite")
+  List.filled_by(count + 1, i => @seat(shape, travel * F64(i) / F64(count)))
 }

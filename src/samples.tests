@@ -1,0 +1,45 @@
+// Tracks and vehicles for the tests, both fixed and generated.
+import math { tau }
+import ./geometry { Point }
+import ./plain { Line, at }
+import ./track { Shape, Track }
+
+pub const coach = Shape { pivots: 200.0, overhang: 40.0, width: 36.0 }
+
+pub fn track_of(line: Line) -> Track { Track(line.points, line.is_loop) }
+
+// An anticlockwise loop around the origin.
+pub fn circle(radius: F64, sides: Size) -> Line {
+  points = List.filled_by(sides + 1, i => {
+    angle = tau * F64(i % sides) / F64(sides)
+    at(radius * angle.cos(), radius * angle.sin())
+  })
+
+  Line { points, is_loop: true }
+}
+
+// Pieces are over 70 mm long and pivots at most 140 mm apart. So at most three joins are under a
+// vehicle during a step, and they never add up to a right angle.
+pub data Piece { extra_length: u8, turn: i8 }
+pub data Wander { pieces: [Piece; 5], heading: u8 }
+pub data Build { pivots: u8, overhang: u8, width: u8 }
+
+pub fn Wander.line(self, start: Point) -> Line {
+  var points: List<Point> = [start], heading = F64(@heading) / 40.0
+  for piece in @pieces {
+    heading += F64(piece.turn) / 256.0
+    length = 70.123 + F64(piece.extra_length) / 4.0
+    last = points[points.size - 1]
+    points.push(at(last.x + length * heading.cos(), last.y + length * heading.sin()))
+  }
+
+  Line { points }
+}
+
+pub fn Build.shape(self) -> Shape {
+  Shape {
+    pivots: 140.0 - F64(@pivots) / 2.0,
+    overhang: F64(@overhang) / 4.0,
+    width: 10.0 + F64(@width) / 6.0,
+  }
+}

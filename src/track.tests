@@ -1,0 +1,78 @@
+import ./plain { Line, at }
+import ./samples { Build, Wander, circle, coach, track_of }
+
+fn rolled(line: Line, shape: Shape, step: F64) -> (List<Rectangle>, Steps) {
+  var bodies = List<Rectangle>()
+  steps = track_of(line).roll(shape, step, body => bodies.push(body))
+  (bodies, steps)
+}
+
+fn farthest_corner_move(from: Rectangle, to: Rectangle) -> F64 {
+  (before, after) = (plain.corners(from), plain.corners(to))
+  var farthest = 0.0
+  for i in 0..4 {
+    farthest = max(farthest, plain.distance(before[i], after[i]))
+  }
+
+  farthest
+}
+
+fn expect_plain_positions(line: Line, shape: Shape, step: F64) {
+  (bodies, _) = rolled(line, shape, step)
+  expected = line.bodies(shape, step)
+  expect bodies.size == expected.size
+  for i, body in bodies { expect farthest_corner_move(body, expected[i]) < 1e-6 }
+}
+
+test "on a straight, the pivots roll from one end to the other" {
+  (bodies, steps) = rolled(Line { points: [at(0.0, 0.0), at(300.0, 0.0)] }, coach, 30.0)
+  expect bodies.map(body => body.centre.x) == [100.0, 125.0, 150.0, 175.0, 200.0]
+  expect steps.spacing == 25.0
+}
+
+test "a vehicle is seated as in the plain version" (wander: Wander, build: Build, step: u8) {
+  expect_plain_positions(wander.line(at(-50.0, 20.0)), build.shape(), 3.0 + F64(step) / 37.0)
+}
+
+test "a vehicle rolls across a loop's join" {
+  expect_plain_positions(circle(400.0, 24), coach, 9.0)
+}
+
+test "between steps, the body stays within the allowance of a tested position" (
+  wander: Wander,
+  build: Build,
+  share: u8,
+) {
+  line = wander.line(at(0.0, 0.0))
+  (bodies, steps) = rolled(line, build.shape(), 10.0)
+  for i in 1..bodies.size {
+    body = line.seat(build.shape(), (F64(i) - (F64(share) + 0.5) / 256.0) * steps.spacing)
+    moved = min(farthest_corner_move(bodies[i - 1], body), farthest_corner_move(bodies[i], body))
+    expect moved <= steps.allowance + 1e-6
+  }
+}
+
+test "the allowance is under a step for an ordinary coach" {
+  expect 0.5 < rolled(circle(400.0, 200), coach, 1.0).1.allowance < 0.75
+}
+
+test "a track has to be as long as the pivot spacing" {
+  expect rolled(Line { points: [at(0.0, 0.0), at(199.9, 0.0)] }, coach, 1.0) fails :too_short
+  (bodies, steps) = rolled(Line { points: [at(0.0, 0.0), at(200.0, 0.0)] }, coach, 1.0)
+  expect bodies.all(body => body.centre == at(100.0, 0.0)) and steps.allowance == 0.0
+}
+
+test "a right angle between the pivots is refused" {
+  corner = at(500.0, 0.0)
+  end = each(at(500.0, 500.0), at(500.0, -500.0), at(0.0, 0.0), at(0.0, 1.0))
+  expect rolled(Line { points: [at(0.0, 0.0), corner, end] }, coach, 1.0) fails :too_sharp(_)
+}
+
+test "a loop that's too small is refused" {
+  expect rolled(circle(each(10.0, 100.0, 140.0), 90), coach, 1.0) fails :too_sharp(_)
+}
+
+test "wobbles in the measurements don't add up to a sharp turn" {
+  wobbly = Line { points: List.filled_by(60, i => at(F64(i) * 5.0, F64(i % 2) * 0.5)) }
+  expect_plain_positions(wobbly, coach, 7.0)
+}
