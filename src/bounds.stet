@@ -1,0 +1,108 @@
+// Trees of bounding rectangles, and a search of two of them for their closest leaves.
+//
+// The rectangles lie along the track, and not along the plan's axes. So a coach beside a long
+// platform is dealt with in a few tests, however many positions and points there are.
+import ./geometry { Rectangle, enclose }
+
+// Once the search has found a gap, it only looks for one that's smaller by this much. Otherwise it
+// would visit every tie along a straight.
+const tie = 0.002
+
+// levels[0] has the leaves, and each later level has one rectangle for two of the level before.
+pub type Tree { levels: List<List<Rectangle>> }
+
+pub fn Tree.new(take leaves: List<Rectangle>) -> Tree {
+  require leaves.size > 0
+
+  var levels: List<List<Rectangle>> = [leaves]
+  while levels[levels.size - 1].size > 1 {
+    above = levels[levels.size - 1].chunks(2).map(pair => bound(pair))
+    levels.push(above)
+  }
+
+  Tree { levels }
+}
+
+// Encloses the parts, along their own direction or the line from first to last if that's tighter.
+pub fn bound(parts: [Rectangle]) -> Rectangle {
+  require parts.size > 0
+
+  (first, last) = (parts[0], parts[parts.size - 1])
+  between_axes = first.axis.plus(last.axis.times(F64(1).copysign(first.axis.dot(last.axis))))
+  along_axes = enclose(parts, between_axes.unit())
+  chord = last.centre.minus(first.centre)
+  if chord.length() < 1e-6 { return along_axes }
+
+  along_chord = enclose(parts, chord.unit())
+  if quarter_area(along_chord) < quarter_area(along_axes) { along_chord } else { along_axes }
+}
+
+fn quarter_area(rectangle: Rectangle) -> F64 { rectangle.half_length * rectangle.half_width }
+
+data Node { level: Int, index: Int }
+
+fn Tree.root(self) -> Node { Node { level: @levels.size - 1, index: 0 } }
+fn Tree.at(self, node: Node) -> Rectangle { @levels[node.level][node.index] }
+
+// The last node of a level may have just one child.
+fn Tree.children(self, node: Node) -> (Node, Node?) {
+  left = Node { level: node.level - 1, index: node.index * 2 }
+  has_right = left.index + 1 < @levels[left.level].size
+  (left, if has_right { Node { ..left, index: left.index + 1 } } else { none })
+}
+
+// Nothing under `first` is nearer than `floor` to anything under `second`.
+data Pair { first: Node, second: Node, floor: F64 }
+
+// A gap, and the items of the first and second trees that it's between.
+pub data Nearest { gap: F64, first: Int, second: Int }
+
+// Finds the smallest gap, or returns none if no gap is under `limit`. `measure` is given a leaf of
+// each tree and a cutoff, and returns their smallest gap if it's under the cutoff.
+pub inline fn search(
+  first: Tree,
+  second: Tree,
+  limit: F64,
+  measure: fn(Int, Int, F64) -> Nearest?,
+) -> Nearest? {
+  var best: Nearest? = none, cutoff = limit
+  var pending: List<Pair> = [pair_of(first, first.root(), second, second.root())]
+  while pending.pop() is some(pair) {
+    if pair.floor >= cutoff { continue }
+    if pair.first.level > 0 or pair.second.level > 0 {
+      split(first, second, pair, edit pending)
+    } else if measure(pair.first.index, pair.second.index, cutoff) is some(nearer) {
+      best = nearer
+      cutoff = nearer.gap - tie
+    }
+  }
+
+  best
+}
+
+inline fn pair_of(first: Tree, a: Node, second: Tree, b: Node) -> Pair {
+  Pair { first: a, second: b, floor: first.at(a).separation(second.at(b)) }
+}
+
+// Splits the higher node. The nearer half is pushed last, so that the cutoff falls early.
+fn split(first: Tree, second: Tree, pair: Pair, edit pending: List<Pair>) {
+  (one, other) = if pair.first.level >= pair.second.level {
+    (left, right) = first.children(pair.first)
+    (
+      pair_of(first, left, second, pair.second),
+      right.map(node => pair_of(first, node, second, pair.second)),
+    )
+  } else {
+    (left, right) = second.children(pair.second)
+    (
+      pair_of(first, pair.first, second, left),
+      right.map(node => pair_of(first, pair.first, second, node)),
+    )
+  }
+
+  match other {
+    some(nearer) if nearer.floor < one.floor => pending.extend([one, nearer])
+    some(farther) => pending.extend([farther, one])
+    none => pending.push(one)
+  }
+}
