@@ -127,3 +127,12 @@ pub fn Line.bodies(self, shape: Shape, step: F64) -> List<Rectangle> {
   count = (travel / step).ceil().to_int() else panic("not finite")
   List.filled_by(count + 1, i => @seat(shape, travel * F64(i) / F64(count)))
 }
+
+pub fn smallest_point_gap(bodies: [Rectangle], points: [Point]) -> F64 {
+  var smallest = F64.infinity()
+  for body in bodies {
+    for point in points { smallest = min(smallest, point_gap(body, point)) }
+  }
+
+  smallest
+}
