@@ -31,6 +31,19 @@ pub fn Rectangle.on_plan(self, local: Point) -> Point {
   @centre.plus(@axis.times(local.x)).plus(@axis.turned_left().times(local.y))
 }
 
+// The distance from the outline to a point. It's negative inside.
+pub fn Rectangle.gap_to(self, point: Point) -> F64 {
+  local = @local(point)
+  past = Point { x: local.x.abs() - @half_length, y: local.y.abs() - @half_width }
+  if past.x > 0.0 and past.y > 0.0 { past.length() } else { max(past.x, past.y) }
+}
+
+pub fn Rectangle.corners(self) -> List<Point> {
+  [(1.0, 1.0), (-1.0, 1.0), (-1.0, -1.0), (1.0, -1.0)].map(((ahead, left)) => {
+    @on_plan(Point { x: ahead * @half_length, y: left * @half_width })
+  })
+}
+
 // How far the rectangle extends from its centre along a unit vector.
 pub fn Rectangle.extent(self, direction: Point) -> F64 {
   @half_length * @axis.dot(direction).abs() + @half_width * @axis.cross(direction).abs()

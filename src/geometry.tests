@@ -34,3 +34,9 @@ test "an enclosing rectangle holds every part" (first: Sketch, rest: List<Sketch
     for corner in plain.corners(part) { expect plain.point_gap(bound, corner) <= 1e-9 }
   }
 }
+
+test "the gap to a point matches the plain version" (a: Sketch, b: Sketch) {
+  for point in b.rectangle().corners() {
+    expect a.rectangle().gap_to(point).is_near(plain.point_gap(a.rectangle(), point), 1e-9)
+  }
+}

@@ -1,4 +1,5 @@
-// The vector loops, which measure the gaps between a block of positions and a block of points.
+// The vector loops, which measure the gaps from a block of positions to a block of points, or to
+// another vehicle's block of positions.
 //
 // A block keeps its origin in 64 bits and its items as 32-bit offsets from it, so a vector holds
 // twice as many, and they're as precise at the far end of a hall as at the near end.
@@ -106,4 +107,91 @@ pub simd fn nearest_point(body: Positions, size: HalfSize, points: Points, cutof
   }
 
   lowest.hit(rank_of(cutoff))
+}
+
+// A second body's centre and axis, in the frame of a first.
+data Relative { x: F32, y: F32, cos: F32, sin: F32 }
+
+// The first body in the frame of the second, but turned half round, which changes no gap.
+inline fn Relative.reversed(self) -> Relative {
+  Relative { x: @x * @cos + @y * @sin, y: @y * @cos - @x * @sin, cos: @cos, sin: -@sin }
+}
+
+// The widest clear strip between the bodies that's parallel to a side of the first.
+inline fn Relative.strip(self, first: HalfSize, second: HalfSize) -> F32 {
+  greater(
+    @x.abs() - first.length - (second.length * @cos.abs() + second.width * @sin.abs()),
+    @y.abs() - first.width - (second.length * @sin.abs() + second.width * @cos.abs()),
+  )
+}
+
+// The rank of the gap from the first body to the second's nearest corner.
+inline fn Relative.corner_rank(self, first: HalfSize, second: HalfSize) -> F32 {
+  (ahead_x, ahead_y) = (second.length * @cos, second.length * @sin)
+  (left_x, left_y) = (-second.width * @sin, second.width * @cos)
+  lesser(
+    lesser(
+      point_rank(first, @x + ahead_x + left_x, @y + ahead_y + left_y),
+      point_rank(first, @x + ahead_x - left_x, @y + ahead_y - left_y),
+    ),
+    lesser(
+      point_rank(first, @x - ahead_x + left_x, @y - ahead_y + left_y),
+      point_rank(first, @x - ahead_x - left_x, @y - ahead_y - left_y),
+    ),
+  )
+}
+
+// The smallest gap between two bodies at any of their positions, if it's under `cutoff`.
+pub simd fn nearest_body(
+  first: Positions,
+  first_size: HalfSize,
+  second: Positions,
+  second_size: HalfSize,
+  cutoff: F64,
+) -> Hit? {
+  claim never allocates
+
+  x = shifted(second.x, second.origin.x - first.origin.x)
+  y = shifted(second.y, second.origin.y - first.origin.y)
+  var lowest = Lowest.under(rank_of(cutoff))
+  for i in 0..lanes {
+    var strips = [F32(0); lanes]
+    for k in 0..lanes {
+      seen = first.view(i, x[k], y[k], second.cos[k], second.sin[k])
+      strips[k] =
+        greater(seen.strip(first_size, second_size), seen.reversed().strip(second_size, first_size))
+    }
+
+    // No gap is narrower than its strip, so most positions need no corners.
+    if not any_under(strips, F32(cutoff)) { continue }
+
+    // Bodies that are apart are nearest at a corner of one. If they overlap, the strip is the gap.
+    var ranks = [F32(0); lanes]
+    for k in 0..lanes {
+      seen = first.view(i, x[k], y[k], second.cos[k], second.sin[k])
+      corners = lesser(
+        seen.corner_rank(first_size, second_size),
+        seen.reversed().corner_rank(second_size, first_size),
+      )
+
+      ranks[k] = if strips[k] > 0.0 { corners } else { strips[k] }
+    }
+
+    lowest.note(ranks, u32(i))
+  }
+
+  lowest.hit(rank_of(cutoff))
+}
+
+// Another body, whose centre is given from this block's origin, as seen from one position.
+inline fn Positions.view(self, i: Int, x: F32, y: F32, cos: F32, sin: F32) -> Relative {
+  require 0 <= i < lanes
+
+  (dx, dy) = (x - @x[i], y - @y[i])
+  Relative {
+    x: dx * @cos[i] + dy * @sin[i],
+    y: dy * @cos[i] - dx * @sin[i],
+    cos: cos * @cos[i] + sin * @sin[i],
+    sin: sin * @cos[i] - cos * @sin[i],
+  }
 }

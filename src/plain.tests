@@ -136,3 +136,12 @@ pub fn smallest_point_gap(bodies: [Rectangle], points: [Point]) -> F64 {
 
   smallest
 }
+
+pub fn smallest_body_gap(bodies: [Rectangle], others: [Rectangle]) -> F64 {
+  var smallest = F64.infinity()
+  for body in bodies {
+    for other in others { smallest = min(smallest, body_gap(body, other)) }
+  }
+
+  smallest
+}

@@ -74,6 +74,24 @@ pub fn Sweep.nearest_point(self, cloud: Cloud, limit: F64) -> Approach? {
   Approach { gap: nearest.gap, body: @body(nearest.first), point: cloud.point(nearest.second) }
 }
 
+// Returns none if the two vehicles are at least `limit` apart at every pair of their positions.
+pub fn Sweep.nearest_body(self, other: Sweep, limit: F64) -> Approach? {
+  (size, other_size) = (@half_size(), other.half_size())
+  nearest = try search(@tree, other.tree, limit, (i, j, cutoff) => {
+    numbered(try kernels.nearest_body(@blocks[i], size, other.blocks[j], other_size, cutoff), i, j)
+  })
+
+  body = @body(nearest.first)
+  Approach { gap: nearest.gap, body, point: nearest_corner(body, other.body(nearest.second)) }
+}
+
+// The corner of either body that's nearest to the other, or deepest inside it.
+fn nearest_corner(a: Rectangle, b: Rectangle) -> Point {
+  corners = a.corners().map(corner => (b.gap_to(corner), corner))
+    + b.corners().map(corner => (a.gap_to(corner), corner))
+  (corners.min_by(((gap, _)) => gap) else panic("there are eight")).1
+}
+
 fn numbered(hit: Hit, first_block: Int, second_block: Int) -> Nearest {
   Nearest {
     gap: hit.gap,

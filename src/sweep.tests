@@ -82,3 +82,35 @@ test "the largest vehicle keeps its precision" {
   points = List.filled_by(40, i => at(F64(i) * 61.37 + 3000.0, 9000.0 - F64(i) * 7.77))
   expect_plain_point_gap(line, giant, 10.0, points)
 }
+
+test "gaps between passing vehicles match the plain version" (
+  wanders: [Wander; 2],
+  builds: [Build; 2],
+  x: i8,
+  y: i8,
+  is_alongside: Bool,
+) {
+  first = wanders[0].line(at(0.0, 0.0))
+  second = wanders[if is_alongside { 0 } else { 1 }].line(at(F64(x), F64(y) + 60.0))
+  (shape, other_shape) = (builds[0].shape(), builds[1].shape())
+  (sweep, other) = (Sweep(track_of(first), shape, 10.0), Sweep(track_of(second), other_shape, 10.0))
+  expected = plain.smallest_body_gap(first.bodies(shape, 10.0), second.bodies(other_shape, 10.0))
+  expect_plain_gap(expected, limit => sweep.nearest_body(other, limit))
+  expect_plain_gap(expected, limit => other.nearest_body(sweep, limit))
+}
+
+test "on a double curve, the inner coach's end meets the outer one's middle" {
+  inner = Sweep(track_of(circle(400.0, 2000)), coach, 0.5)
+  outer = Sweep(track_of(circle(460.0, 2000)), coach, 0.5)
+  end_radius = ((400.0 * 400.0 - 100.0 * 100.0).sqrt() + 18.0).hypot(140.0)
+  middle_radius = (460.0 * 460.0 - 100.0 * 100.0).sqrt() - 18.0
+  expect inner.nearest_body(outer, 10.0) is some(found)
+    and found.gap.is_near(middle_radius - end_radius, tolerance)
+    and found.point.length().is_near(end_radius, tolerance)
+}
+
+test "bodies that cross overlap, though no corner of one is inside the other" {
+  across = Sweep(track_of(Line { points: [at(-101.0, 0.0), at(101.0, 0.0)] }), coach, 1.0)
+  up = Sweep(track_of(Line { points: [at(0.0, -101.0), at(0.0, 101.0)] }), coach, 1.0)
+  expect across.nearest_body(up, 1.0)?.gap == -158.0
+}
