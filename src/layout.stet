@@ -1,0 +1,213 @@
+// A club's layout file, whose format README.md gives.
+import ./geometry { Point }
+import ./track { Shape, Track }
+
+// The vector loops keep their precision up to these sizes.
+const max_coordinate = 1_000_000.0
+const max_size = 5000.0
+const max_gap = 1000.0
+
+// Points that are nearer than this are one point that was written twice.
+const same_place = 1e-6
+
+pub data Vehicle { name: Text, shape: Shape }
+pub data Route { name: Text, track: Track }
+
+pub type Form =
+  | post(centre: Point, radius: F64)
+  | edge(List<Point>)    // each point is joined to the next
+  | points(List<Point>)  // there's nothing between them
+
+pub data Object { name: Text, form: Form }
+
+pub data Layout {
+  gap: F64,
+  vehicles: List<Vehicle> = [],
+  routes: List<Route> = [],
+  objects: List<Object> = [],
+}
+
+// There's no line if something is missing from the whole file.
+pub data Mistake { line: Int?, message: Text }
+
+Mistake is Shown {
+  fn text(self) -> Text {
+    if @line is some(line) { "line {line}: {@message}" } else { @message }
+  }
+}
+
+// A line that starts with a word, and the points on the lines below it.
+data Statement { line: Int, words: List<Str>, points: List<Point> = [] }
+
+type Reader {
+  layout: Layout = Layout { gap: 0.0 },
+  has_gap: Bool = false,
+  vehicle_numbers: Map<Text, Int> = Map(),
+  route_numbers: Map<Text, Int> = Map(),
+  object_numbers: Map<Text, Int> = Map(),
+}
+
+pub fn parse(file: [u8]) -> Layout {
+  var reader = Reader {}, open: Statement? = none, line = 0
+  for bytes in (file.strip_prefix("\u{feff}") else file).split('\n') {
+    line += 1
+    text = bytes.cut('#').0.utf8() else fail Mistake { line, message: "this isn't UTF-8" }
+    first = text.words().first() else continue
+    if first[0] is '0'..='9' | '-' | '+' | '.' {
+      edit statement = open else fail Mistake { line, message: no_points_here }
+      if not statement.takes_points() { fail Mistake { line, message: no_points_here } }
+      statement.points.push(parse_point(line, text))
+    } else {
+      if open is some(statement) { reader.add(statement) }
+      open = Statement { line, words: text.words().list() }
+    }
+  }
+
+  if open is some(statement) { reader.add(statement) }
+  if not reader.has_gap { fail missing("there's no line such as `gap 2`") }
+  if reader.layout.vehicles.is_empty() { fail missing("there's no vehicle") }
+  if reader.layout.routes.is_empty() { fail missing("there's no route or loop") }
+  reader.layout
+}
+
+const no_points_here = "a point has to be under `route`, `loop`, `edge` or `points`"
+
+fn missing(message: Str) -> Mistake { Mistake { line: none, message } }
+
+table Keyword | usage: Str                | takes_points: Bool {
+  gap         | "gap MM"                  | false
+  vehicle     | "vehicle NAME length MM width MM pivots MM [overhang MM]" | false
+  route       | "route NAME"              | true
+  loop        | "loop NAME"               | true
+  post        | "post NAME X Y radius MM" | false
+  edge        | "edge NAME"               | true
+  points      | "points NAME"             | true
+}
+
+fn Statement.mistake(self, message: Str) -> Mistake { Mistake { line: @line, message } }
+
+fn Statement.keyword(self) -> Keyword {
+  Keyword.from_name(@words[0]) else {
+    keywords = Keyword.all.map(keyword => keyword.name).join(", ")
+    fail @mistake("expected a point, or one of {keywords}, but found `{@words[0]}`")
+  }
+}
+
+fn Statement.takes_points(self) -> Bool { @keyword().takes_points }
+
+fn Reader.add(edit self, statement: Statement) {
+  line = statement.line
+  match (statement.keyword(), statement.words[1..]) {
+    (:gap, [gap]) => {
+      if @has_gap { fail statement.mistake("the gap was already given") }
+      @layout.gap = parse_number(line, gap, "the gap", 0.0, max_gap)
+      @has_gap = true
+    }
+    (:vehicle, [name, "length", length, "width", width, "pivots", pivots]) =>
+      @add_vehicle(line, name, parse_shape(line, length, width, pivots, none))
+    (:vehicle, [name, "length", length, "width", width, "pivots", pivots, "overhang", overhang]) =>
+      @add_vehicle(line, name, parse_shape(line, length, width, pivots, overhang))
+    (:route, [name]) => @add_route(line, name, statement.track(is_loop: false))
+    (:loop, [name]) => @add_route(line, name, statement.track(is_loop: true))
+    (:post, [name, x, y, "radius", radius]) => {
+      centre = parse_coordinates(line, x, y)
+      @add_object(line, name, :post(centre, parse_number(line, radius, "the radius", 0.0, max_gap)))
+    }
+    (:edge, [name]) => @add_object(line, name, :edge(statement.joined_points()))
+    (:points, [name]) => {
+      if statement.points.is_empty() { fail statement.mistake("this needs a point below it") }
+      @add_object(line, name, :points(statement.points))
+    }
+    (keyword, _) => fail statement.mistake("expected `{keyword.usage}`")
+  }
+}
+
+fn Reader.add_vehicle(edit self, line: Int, name: Str, shape: Shape) {
+  declare(edit @vehicle_numbers, line, name)
+  @layout.vehicles.push(Vehicle { name, shape })
+}
+
+fn Reader.add_route(edit self, line: Int, name: Str, take track: Track) {
+  declare(edit @route_numbers, line, name)
+  @layout.routes.push(Route { name, track })
+}
+
+fn Reader.add_object(edit self, line: Int, name: Str, take form: Form) {
+  declare(edit @object_numbers, line, name)
+  @layout.objects.push(Object { name, form })
+}
+
+fn declare(edit numbers: Map<Text, Int>, line: Int, name: Str) {
+  if name.chars.any(char => char.is_unsafe_to_print()) {
+    fail Mistake { line, message: "a name can't have a control character" }
+  }
+
+  if numbers.has(name) {
+    fail Mistake { line, message: "the name `{name}` was already used" }
+  }
+
+  numbers.put(name, numbers.size)
+}
+
+// The points of a line, without those that only repeat the one before.
+fn Statement.joined_points(self) -> List<Point> {
+  var kept = List<Point>()
+  for point in @points {
+    if kept.last() is some(last) and last.distance_to(point) < same_place { continue }
+    kept.push(point)
+  }
+
+  if kept.size < 2 {
+    fail @mistake("this needs at least two different points below it")
+  }
+
+  kept
+}
+
+fn Statement.track(self, is_loop: Bool) -> Track {
+  var points = @joined_points()
+  is_closed = points[0].distance_to(points[points.size - 1]) < same_place
+
+  // As a route, it would never be tested with a vehicle across the join.
+  if is_closed and not is_loop {
+    fail @mistake("this ends where it starts, so call it a `loop`")
+  }
+
+  if is_loop and not is_closed { points.push(points[0]) }
+  Track(points, is_loop)
+}
+
+fn parse_shape(line: Int, length_text: Str, width: Str, pivots_text: Str, overhang: Str?) -> Shape {
+  length = parse_number(line, length_text, "the length", 1.0, max_size)
+  pivots = parse_number(line, pivots_text, "the distance between the pivots", 1.0, length)
+  both_ends = length - pivots
+  one_end = match overhang {
+    some(text) => parse_number(line, text, "the overhang", 0.0, both_ends.round_to(6))
+    none => both_ends / 2.0
+  }
+
+  Shape {
+    pivots,
+    overhang: max(one_end, both_ends - one_end),
+    width: parse_number(line, width, "the width", 1.0, max_size),
+  }
+}
+
+// The numbers are separated by spaces or a comma, so that they can be pasted from a spreadsheet.
+fn parse_point(line: Int, text: Str) -> Point {
+  if text.cut(',') is (x, some(y)) { return parse_coordinates(line, x.trim(), y.trim()) }
+  [x, y] = text.words().list() else fail Mistake { line, message: "expected a point, as `X Y`" }
+  parse_coordinates(line, x, y)
+}
+
+fn parse_coordinates(line: Int, x: Str, y: Str) -> Point {
+  Point {
+    x: parse_number(line, x, "x", -max_coordinate, max_coordinate),
+    y: parse_number(line, y, "y", -max_coordinate, max_coordinate),
+  }
+}
+
+fn parse_number(line: Int, text: Str, what: Str, low: F64, high: F64) -> F64 {
+  if text.to_float() is some(number) and low <= number <= high { return number }
+  fail Mistake { line, message: "{what} has to be a number from {low} to {high}, not `{text}`" }
+}

@@ -1,0 +1,81 @@
+import ./plain { at }
+
+const start = "gap 2\nvehicle van length 80 width 30 pivots 40\nroute main\n0 0\n500 0\n"
+
+// The text starts on line 6.
+fn mistake_in(text: Str) -> Text {
+  _ = parse(start + text) catch e { return "{e}" }
+  "none"
+}
+
+test "it reads every kind of line" {
+  layout = parse("""
+    # The club's layout
+    gap 1.5
+    vehicle coach length 280 width 36 pivots 200
+    vehicle tank length 130 width 34 pivots 60 overhang 25  # so the other end's is 45
+
+    route siding
+      0 0
+      0 0
+      300, -400
+    loop triangle
+      0 0
+      300 0
+      300 400
+    post mast -10 .5 radius 1.5
+    edge platform
+      0 30
+      +1e2 30
+    points rocks
+      5 6
+    """)
+
+  expect layout.gap == 1.5
+  expect layout.vehicles == [
+    Vehicle { name: "coach", shape: Shape { pivots: 200.0, overhang: 40.0, width: 36.0 } },
+    Vehicle { name: "tank", shape: Shape { pivots: 60.0, overhang: 45.0, width: 34.0 } },
+  ]
+  expect layout.routes.map(route => (route.name, route.track.length, route.track.is_loop))
+    == [("siding", 500.0, false), ("triangle", 1200.0, true)]
+  expect layout.objects == [
+    Object { name: "mast", form: :post(at(-10.0, 0.5), 1.5) },
+    Object { name: "platform", form: :edge([at(0.0, 30.0), at(100.0, 30.0)]) },
+    Object { name: "rocks", form: :points([at(5.0, 6.0)]) },
+  ]
+}
+
+test "a file from Windows is read" {
+  expect parse("\u{feff}" + start.replace("\n", "\r\n")) == parse(start)
+}
+
+test mistake_in {
+  ""                                       => "none"
+  "vehicle a length 80.3 width 30 pivots 40.1 overhang 40.2" => "none"
+  "gap 3"                                  => "line 6: the gap was already given"
+  "mast a 1 2\n3 4"                        => "line 6: expected a point, or one of gap, vehicle, route, loop, post, edge, points, but found `mast`"
+  "post a 1 2"                             => "line 6: expected `post NAME X Y radius MM`"
+  "post a 1 2 radius -1"                   => "line 6: the radius has to be a number from 0 to 1000, not `-1`"
+  "post a 1 2 radius 1\n3 4"               => "line 7: a point has to be under `route`, `loop`, `edge` or `points`"
+  "post a 1 2 radius 1\npoints a\n1 2"     => "line 7: the name `a` was already used"
+  "post a\u{1b} 1 2 radius 1"              => "line 6: a name can't have a control character"
+  "1 2 3"                                  => "line 6: expected a point, as `X Y`"
+  "1,5 2,5"                                => "line 6: y has to be a number from -1000000 to 1000000, not `5 2,5`"
+  "1 nan"                                  => "line 6: y has to be a number from -1000000 to 1000000, not `nan`"
+  "1e7 1"                                  => "line 6: x has to be a number from -1000000 to 1000000, not `1e7`"
+  "points a"                               => "line 6: this needs a point below it"
+  "edge a\n1 1\n1 1"                       => "line 6: this needs at least two different points below it"
+  "500 500\n0 0"                           => "line 3: this ends where it starts, so call it a `loop`"
+  "vehicle a length 80 width 30 pivots 81" =>
+    "line 6: the distance between the pivots has to be a number from 1 to 80, not `81`"
+  "vehicle a length 80 width 30 pivots 50 overhang 31" =>
+    "line 6: the overhang has to be a number from 0 to 30, not `31`"
+}
+
+test "a file needs a gap, a vehicle and a route" {
+  expect parse("") fails missing("there's no line such as `gap 2`")
+  expect parse("gap 2") fails missing("there's no vehicle")
+  expect parse(start.cut_text("route").0) fails missing("there's no route or loop")
+  expect parse("1 2") fails Mistake { line: 1, .. }
+  expect parse([u8('\n'), 255]) fails Mistake { line: 2, .. }
+}
