@@ -145,3 +145,8 @@ pub fn smallest_body_gap(bodies: [Rectangle], others: [Rectangle]) -> F64 {
 
   smallest
 }
+
+pub fn points_along(a: Point, b: Point, step: F64) -> List<Point> {
+  count = (distance(a, b) / step).ceil().to_int() else panic("not finite")
+  List.filled_by(count + 1, i => between(a, b, F64(i) / F64(count)))
+}

@@ -2,6 +2,7 @@
 import ./bounds { Tree, bound }
 import ./geometry { Point, dot_at }
 import ./kernels { Points, lanes }
+import ./layout { Form }
 
 // A block's points are no farther than this from its origin, so that 32 bits place them to within
 // 0.0001 mm.
@@ -53,3 +54,45 @@ fn point_in(block: Points, lane: Int) -> Point {
 
 // Points are numbered by block and lane.
 pub fn Cloud.point(self, number: Int) -> Point { point_in(@blocks[number / lanes], number % lanes) }
+
+// An object as it's measured: all that's within `radius` of the cloud's points. The real object
+// may stand out from that by `allowance`.
+pub data Solid { cloud: Cloud, radius: F64 = 0.0, allowance: F64 = 0.0 }
+
+pub fn Solid.new(form: Form, step: F64) -> Solid {
+  match form {
+    :post(centre, radius) => Solid { cloud: Cloud([centre]), radius }
+    :edge(points) => Solid { cloud: Cloud(filled_in(points, step)), allowance: step / 2.0 }
+    :points(points) => Solid { cloud: Cloud(in_z_order(points)) }
+  }
+}
+
+// Adds points along a line until they're at most `step` apart, so that no corner slips between.
+fn filled_in(line: [Point], step: F64) -> List<Point> {
+  var points: List<Point> = [line[0]]
+  for i in 1..line.size {
+    way = line[i].minus(line[i - 1])
+    count = (way.length() / step).ceil().to_int() else panic("a length and a step are finite")
+    for k in 1..=count {
+      points.push(line[i - 1].plus(way.times(F64(k) / F64(count))))
+    }
+  }
+
+  points
+}
+
+// Sorts points by the interleaved bits of their whole millimetres, which keeps neighbours together.
+fn in_z_order(points: [Point]) -> List<Point> {
+  var keyed = points.map(point => (spread_bits(point.x) * 2 + spread_bits(point.y), point))
+  keyed.sort_by_int(((key, _)) => key)
+  keyed.map(((_, point)) => point)
+}
+
+fn spread_bits(coordinate: F64) -> Int {
+  var bits = (coordinate + F64(1 << 20)).to_int(0, (1 << 21) - 1) else panic("the file was checked")
+  bits = (bits | (bits << 16)) & 0x0000_ffff_0000_ffff
+  bits = (bits | (bits << 8)) & 0x00ff_00ff_00ff_00ff
+  bits = (bits | (bits << 4)) & 0x0f0f_0f0f_0f0f_0f0f
+  bits = (bits | (bits << 2)) & 0x3333_3333_3333_3333
+  (bits | (bits << 1)) & 0x5555_5555_5555_5555
+}

@@ -1,0 +1,121 @@
+import ./geometry { Point }
+import ./layout { Form, Object, Route, Vehicle }
+import ./plain { Line, at }
+import ./samples { Build, Wander, track_of }
+
+// The van's sides are 15 mm from the centre line.
+const straight = "gap 2\nvehicle van length 80 width 30 pivots 40\nroute main\n0 0\n500 0\n"
+
+fn outcome(text: Str, step: F64) -> Outcome { Survey(layout.parse(text), step).outcomes[0][0] }
+
+fn spots_in(outcome: Outcome) -> List<TightSpot> {
+  if outcome is :barred(spots) { spots } else { [] }
+}
+
+fn gaps_in(outcome: Outcome) -> List<(Obstacle, F64)> {
+  spots_in(outcome).map(spot => (spot.obstacle, spot.approach.gap.round_to(2)))
+}
+
+test "a vehicle needs the allowance as well as the gap, and a finer step shrinks it" {
+  text = straight + "post mast 250 18.5 radius 1"
+  expect gaps_in(outcome(text, 1.0)) == [(:object(0), 2.5)]
+  expect outcome(text, 0.25) == :approved
+}
+
+test "a post that a coarse step jumps over still bars a vehicle" {
+  text = "gap 0\nvehicle pin length 1 width 1 pivots 1\nroute main\n0 0\n101 0\npoints a\n55.5 0"
+  expect gaps_in(outcome(text, 10.0)) == [(:object(0), 4.5)]
+}
+
+test "an edge is solid between its points, and loose points aren't" {
+  expect gaps_in(outcome(straight + "edge wall\n250 -100\n250 100", 1.0)) == [(:object(0), -15.0)]
+  expect outcome(straight + "points pair\n250 -100\n250 100", 1.0) == :approved
+}
+
+test "an object that's struck in many places is listed once, and the worst object is first" {
+  text = straight + "edge platform\n0 14\n100 40\n200 13\n300 40\n400 14\npost a 9 9 radius 0"
+  expect gaps_in(outcome(text, 0.5)) == [(:object(1), -6.0), (:object(0), -2.0)]
+}
+
+test "the plan's farthest corners can be sorted" {
+  expect outcome(straight + "points far\n1e6 1e6\n-1e6 -1e6\n1e6 -1e6", 1.0) == :approved
+}
+
+test "a vehicle that can't be seated isn't approved" {
+  expect outcome(straight + "500 500", 1.0) == :misfit(:too_sharp(at(500.0, 0.0)))
+}
+
+// An object near the track, as a share of the way along it and a distance to one side.
+type Kind = post | edge | points
+data Sketch { kind: Kind, share: u8, aside: i8, dx: i8, dy: i8 }
+type Sketches = List<Sketch> where it.size <= 5
+
+fn Sketch.ends(self, line: Line, build: Build) -> (Point, Point) {
+  body = line.seat(build.shape(), line.travel(build.shape()) * F64(@share) / 255.0)
+  aside = F64(1).copysign(F64(@aside)) * (body.half_width + F64(@aside).abs() / 4.0)
+  first = at(body.centre.x - body.axis.y * aside, body.centre.y + body.axis.x * aside)
+  (first, at(first.x + F64(@dx) / 8.0 + 0.01, first.y + F64(@dy) / 8.0))
+}
+
+fn Sketch.form(self, line: Line, build: Build) -> Form {
+  (first, second) = @ends(line, build)
+  match @kind {
+    :post => :post(first, 1.5)
+    :edge => :edge([first, second])
+    :points => :points([first, second])
+  }
+}
+
+// The gap with positions, and points along an edge, that are at most `step` apart.
+fn Sketch.plain_gap(self, line: Line, build: Build, step: F64) -> F64 {
+  (first, second) = @ends(line, build)
+  bodies = line.bodies(build.shape(), step)
+  match @kind {
+    :post => plain.smallest_point_gap(bodies, [first]) - 1.5
+    :edge => plain.smallest_point_gap(bodies, plain.points_along(first, second, step))
+    :points => plain.smallest_point_gap(bodies, [first, second])
+  }
+}
+
+fn sketched_layout(line: Line, build: Build, sketches: Sketches) -> Layout {
+  Layout {
+    gap: 2.0,
+    vehicles: [Vehicle { name: "coach", shape: build.shape() }],
+    routes: [Route { name: "main", track: track_of(line) }],
+    objects: sketches.map(sketch => Object { name: "object", form: sketch.form(line, build) }),
+  }
+}
+
+test "each object that's too near is listed once, with the plain version's gap" (
+  wander: Wander,
+  build: Build,
+  sketches: Sketches,
+) {
+  line = wander.line(at(0.0, 0.0))
+  found = Survey(sketched_layout(line, build, sketches), 4.0).outcomes[0][0]
+  spots = spots_in(found)
+  expect (found is :approved) == spots.is_empty()
+  rolling = track_of(line).roll(build.shape(), 4.0, _ => {}).allowance
+  for number, sketch in sketches {
+    gap = sketch.plain_gap(line, build, 4.0)
+    needed = 2.0 + rolling + 0.01 + if sketch.kind is :edge { 2.0 } else { 0.0 }
+    match spots.filter(spot => spot.obstacle == :object(number)) {
+      [] => expect gap > needed - 0.005
+      [spot] => expect spot.approach.gap.is_near(gap, 0.005) and gap < needed + 0.005
+      else => panic("it's listed twice")
+    }
+  }
+}
+
+test "what's approved at a coarse step keeps the gap at a fine one" (
+  wander: Wander,
+  build: Build,
+  sketch: Sketch,
+) {
+  line = wander.line(at(0.0, 0.0))
+
+  // Asking for a hair more than there really is has to bar the vehicle.
+  gap = sketch.plain_gap(line, build, 1.1) + 0.001
+  found = Survey(Layout { ..sketched_layout(line, build, [sketch]), gap }, 10.0).outcomes[0][0]
+  expect found is :barred([_])
+}
