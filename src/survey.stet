@@ -24,6 +24,10 @@ pub data Survey {
   outcomes: List<List<Outcome>>,
 }
 
+pub fn Survey.bars_anything(self) -> Bool {
+  @outcomes.any(route => route.any(outcome => outcome is :barred(_) | :misfit(_)))
+}
+
 // There's no approach if the vehicle stays at least the required gap and the allowance away.
 data Measurement { obstacle: Obstacle, allowance: F64, approach: Approach? }
 

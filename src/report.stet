@@ -1,0 +1,76 @@
+// The survey, as the text that the club reads.
+import unicode
+import ./geometry { Point }
+import ./layout { Layout, Route }
+import ./survey { Obstacle, Outcome, Survey, TightSpot }
+
+pub fn write(layout: Layout, survey: Survey, step: F64) -> Text {
+  var text = "Required gap {layout.gap} mm, tested every {step} mm. Lengths are in mm.\n"
+  for number, route in layout.routes {
+    text.add("\n" + route_section(layout, route, survey.outcomes[number]))
+  }
+
+  text
+}
+
+fn route_section(layout: Layout, route: Route, outcomes: [Outcome]) -> Text {
+  var approved = List<Text>(), others = ""
+  for number, vehicle in layout.vehicles {
+    match outcomes[number] {
+      :approved => approved.push(vehicle.name)
+      :barred(spots) => others.add("  {vehicle.name} is barred:\n" + spot_table(layout, spots))
+      :misfit(:too_short) =>
+        others.add("  {vehicle.name} is barred: its pivots don't fit on the route\n")
+      :misfit(:too_sharp(point)) =>
+        others.add("  {vehicle.name} is barred: the track turns too sharply at {place(point)}\n")
+    }
+  }
+
+  names = if approved.is_empty() { "(none)" } else { approved.join(", ") }
+  "Route {route.name}, {route.track.length.to_fixed(0)} long\n  May use it: {names}\n{others}"
+}
+
+fn spot_table(layout: Layout, spots: [TightSpot]) -> Text {
+  rows = spots.map(spot => {
+    row: List<Text> = [
+      severity(layout.gap, spot.approach.gap),
+      obstacle_name(layout, spot.obstacle),
+      "gap",
+      fixed(spot.approach.gap, 2),
+      "needs {fixed(spot.needed, 2)}",
+      part_of_body(spot),
+      "at {place(spot.approach.point)}",
+    ]
+
+    row
+  })
+
+  var text = ""
+  for line in unicode.format_table(rows, [:left, :left, :left, :right]).lines() {
+    text.add("    {line}\n")
+  }
+
+  text
+}
+
+// This goes by the gap as it's printed, so that the word and the number agree.
+fn severity(required: F64, gap: F64) -> Str {
+  printed = gap.round_to(2)
+  if printed <= 0.0 { "strikes" } else if printed < required { "too close" } else { "marginal" }
+}
+
+fn obstacle_name(layout: Layout, obstacle: Obstacle) -> Text {
+  match obstacle {
+    :object(number) => layout.objects[number].name
+  }
+}
+
+fn part_of_body(spot: TightSpot) -> Str {
+  body = spot.approach.body
+  if body.local(spot.approach.point).x.abs() > body.half_length / 2.0 { "end" } else { "middle" }
+}
+
+fn place(point: Point) -> Text { "({fixed(point.x, 1)}, {fixed(point.y, 1)})" }
+
+// Rounding first keeps a tiny negative number from printing as -0.0.
+fn fixed(number: F64, places: Int) -> Text { number.round_to(places).to_fixed(places) }
