@@ -20,11 +20,17 @@ pub type Form =
 
 pub data Object { name: Text, form: Form }
 
+// One vehicle on one route, by their numbers in the layout.
+pub data Run { route: Int, vehicle: Int }
+
 pub data Layout {
   gap: F64,
   vehicles: List<Vehicle> = [],
   routes: List<Route> = [],
   objects: List<Object> = [],
+  kept_off: Set<Run> = Set(),
+  // The pairs of routes that never both have a train, each way round.
+  exclusive: Set<(Int, Int)> = Set(),
 }
 
 // There's no line if something is missing from the whole file.
@@ -74,14 +80,16 @@ const no_points_here = "a point has to be under `route`, `loop`, `edge` or `poin
 
 fn missing(message: Str) -> Mistake { Mistake { line: none, message } }
 
-table Keyword | usage: Str                | takes_points: Bool {
-  gap         | "gap MM"                  | false
+table Keyword | usage: Str                  | takes_points: Bool {
+  gap         | "gap MM"                    | false
   vehicle     | "vehicle NAME length MM width MM pivots MM [overhang MM]" | false
-  route       | "route NAME"              | true
-  loop        | "loop NAME"               | true
-  post        | "post NAME X Y radius MM" | false
-  edge        | "edge NAME"               | true
-  points      | "points NAME"             | true
+  route       | "route NAME"                | true
+  loop        | "loop NAME"                 | true
+  post        | "post NAME X Y radius MM"   | false
+  edge        | "edge NAME"                 | true
+  points      | "points NAME"               | true
+  exclusive   | "exclusive ROUTE ROUTE ..." | false
+  keep        | "keep VEHICLE off ROUTE"    | false
 }
 
 fn Statement.mistake(self, message: Str) -> Mistake { Mistake { line: @line, message } }
@@ -118,6 +126,11 @@ fn Reader.add(edit self, statement: Statement) {
       if statement.points.is_empty() { fail statement.mistake("this needs a point below it") }
       @add_object(line, name, :points(statement.points))
     }
+    (:exclusive, [_, _, ..]) => @add_exclusive(line, statement.words[1..])
+    (:keep, [vehicle, "off", route]) => @layout.kept_off.add(Run {
+      vehicle: look_up(@vehicle_numbers, line, "vehicle", vehicle),
+      route: look_up(@route_numbers, line, "route", route),
+    })
     (keyword, _) => fail statement.mistake("expected `{keyword.usage}`")
   }
 }
@@ -135,6 +148,21 @@ fn Reader.add_route(edit self, line: Int, name: Str, take track: Track) {
 fn Reader.add_object(edit self, line: Int, name: Str, take form: Form) {
   declare(edit @object_numbers, line, name)
   @layout.objects.push(Object { name, form })
+}
+
+fn Reader.add_exclusive(edit self, line: Int, names: [Str]) {
+  routes = names.map(name => look_up(@route_numbers, line, "route", name))
+  if Set.of(routes).size < routes.size { fail Mistake { line, message: "a route is named twice" } }
+  for first in routes {
+    for second in routes {
+      if first != second { @layout.exclusive.add((first, second)) }
+    }
+  }
+}
+
+fn look_up(numbers: Map<Text, Int>, line: Int, kind: Str, name: Str) -> Int {
+  numbers.get(name)
+    else fail Mistake { line, message: "there's no {kind} `{name}` above this line" }
 }
 
 fn declare(edit numbers: Map<Text, Int>, line: Int, name: Str) {

@@ -29,9 +29,13 @@ test "it reads every kind of line" {
       +1e2 30
     points rocks
       5 6
+    exclusive siding triangle
+    keep tank off siding
     """)
 
   expect layout.gap == 1.5
+  expect layout.exclusive == Set.of([(0, 1), (1, 0)])
+  expect layout.kept_off == Set.of([Run { route: 0, vehicle: 1 }])
   expect layout.vehicles == [
     Vehicle { name: "coach", shape: Shape { pivots: 200.0, overhang: 40.0, width: 36.0 } },
     Vehicle { name: "tank", shape: Shape { pivots: 60.0, overhang: 45.0, width: 34.0 } },
@@ -53,7 +57,7 @@ test mistake_in {
   ""                                       => "none"
   "vehicle a length 80.3 width 30 pivots 40.1 overhang 40.2" => "none"
   "gap 3"                                  => "line 6: the gap was already given"
-  "mast a 1 2\n3 4"                        => "line 6: expected a point, or one of gap, vehicle, route, loop, post, edge, points, but found `mast`"
+  "mast a 1 2\n3 4"                        => "line 6: expected a point, or one of gap, vehicle, route, loop, post, edge, points, exclusive, keep, but found `mast`"
   "post a 1 2"                             => "line 6: expected `post NAME X Y radius MM`"
   "post a 1 2 radius -1"                   => "line 6: the radius has to be a number from 0 to 1000, not `-1`"
   "post a 1 2 radius 1\n3 4"               => "line 7: a point has to be under `route`, `loop`, `edge` or `points`"
@@ -63,6 +67,10 @@ test mistake_in {
   "1,5 2,5"                                => "line 6: y has to be a number from -1000000 to 1000000, not `5 2,5`"
   "1 nan"                                  => "line 6: y has to be a number from -1000000 to 1000000, not `nan`"
   "1e7 1"                                  => "line 6: x has to be a number from -1000000 to 1000000, not `1e7`"
+  "exclusive main"                         => "line 6: expected `exclusive ROUTE ROUTE ...`"
+  "exclusive main main"                    => "line 6: a route is named twice"
+  "exclusive main mian"                    => "line 6: there's no route `mian` above this line"
+  "keep main off van"                      => "line 6: there's no vehicle `main` above this line"
   "points a"                               => "line 6: this needs a point below it"
   "edge a\n1 1\n1 1"                       => "line 6: this needs at least two different points below it"
   "500 500\n0 0"                           => "line 3: this ends where it starts, so call it a `loop`"

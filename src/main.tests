@@ -68,6 +68,25 @@ test "each way of being barred is reported, and exits with 1" with scenarios {
   })
 }
 
+test "a passing train is named with its route" with scenarios {
+  input = siding + """
+    vehicle crane length 80 width 30 pivots 40
+    route spur
+      526 40
+      926 340
+    keep crane off siding
+    keep van off spur
+    """
+
+  with_tool(() => {
+    expect run_command("-", input: input).stdout.contains("""
+        van is barred:
+          too close  crane on spur  gap  1.00  needs 2.55  end  at (519.0, 16.0)
+        crane is kept off
+      """)
+  })
+}
+
 test "bad input exits with 2" with scenarios {
   with_tool(() => {
     expect run_command("x")

@@ -18,6 +18,7 @@ fn route_section(layout: Layout, route: Route, outcomes: [Outcome]) -> Text {
   for number, vehicle in layout.vehicles {
     match outcomes[number] {
       :approved => approved.push(vehicle.name)
+      :kept_off => others.add("  {vehicle.name} is kept off\n")
       :barred(spots) => others.add("  {vehicle.name} is barred:\n" + spot_table(layout, spots))
       :misfit(:too_short) =>
         others.add("  {vehicle.name} is barred: its pivots don't fit on the route\n")
@@ -62,6 +63,7 @@ fn severity(required: F64, gap: F64) -> Str {
 fn obstacle_name(layout: Layout, obstacle: Obstacle) -> Text {
   match obstacle {
     :object(number) => layout.objects[number].name
+    :train(run) => "{layout.vehicles[run.vehicle].name} on {layout.routes[run.route].name}"
   }
 }
 

@@ -1,6 +1,6 @@
 // Rolls every vehicle along every route, and finds what bars it.
 import parallel
-import ./layout { Layout }
+import ./layout { Layout, Run }
 import ./scenery { Solid }
 import ./sweep { Approach, Sweep }
 import ./track { Misfit }
@@ -9,15 +9,12 @@ import ./verdict { Reading, judge }
 // Part of every allowance. It's twice the most that a gap differs from the plain version's.
 const rounding = 0.01
 
-// One vehicle on one route, by their numbers in the layout.
-pub data Run { route: Int, vehicle: Int }
-
-pub type Obstacle = object(Int)
+pub type Obstacle = object(Int) | train(Run)
 
 // `needed` is the required gap plus the allowance.
 pub data TightSpot { obstacle: Obstacle, approach: Approach, needed: F64 }
 
-pub type Outcome = approved | barred(List<TightSpot>) | misfit(Misfit)
+pub type Outcome = approved | barred(List<TightSpot>) | misfit(Misfit) | kept_off
 
 pub data Survey {
   // A list for each route, with an outcome for each vehicle.
@@ -35,15 +32,18 @@ fn Measurement.reading(self) -> Reading {
   Reading { gap: @approach?.gap else F64.infinity(), allowance: @allowance }
 }
 
-type Rolled = swept(Sweep) | misfit(Misfit)
+type Rolled = swept(Sweep) | misfit(Misfit) | kept_off
+data Trial { run: Run, rolled: Rolled }
 
 pub fn Survey.new(layout: Layout, step: F64) -> Survey {
   solids = parallel.map(layout.objects, object => Solid(object.form, step))
-  runs = all_runs(layout)
-  rolled = parallel.map(runs, run => roll(layout, run, step))
-  outcomes = parallel.map(rolled, each_run => match each_run {
-    :swept(sweep) => outcome_of(layout.gap, measure_scenery(layout.gap, sweep, solids))
+  trials = parallel.map(all_runs(layout), run => Trial { run, rolled: roll(layout, run, step) })
+  meetings = measure_meetings(layout, trials)
+  outcomes = parallel.filled_by(trials.size, number => match trials[number].rolled {
+    :swept(sweep) =>
+      outcome_of(layout.gap, measure_scenery(layout.gap, sweep, solids) + meetings[number])
     :misfit(reason) => Outcome.misfit(reason)
+    :kept_off => Outcome.kept_off
   })
 
   Survey { outcomes: outcomes.chunks(layout.vehicles.size).map(route => copy route) }
@@ -59,9 +59,51 @@ fn all_runs(layout: Layout) -> List<Run> {
 }
 
 fn roll(layout: Layout, run: Run, step: F64) -> Rolled {
+  if layout.kept_off.has(run) { return :kept_off }
+
   track = layout.routes[run.route].track
   shape = layout.vehicles[run.vehicle].shape
   :swept(Sweep(track, shape, step) catch reason { return :misfit(reason) })
+}
+
+// For each trial, the trains that come near it. Each pair is measured once, so that both vehicles
+// get the same answer.
+fn measure_meetings(layout: Layout, trials: [Trial]) -> List<List<Measurement>> {
+  with_later = parallel.filled_by(trials.size, first => {
+    var near = List<(Int, Measurement)>()
+    for second in first..trials.size {
+      if measure_meeting(layout, trials[first], trials[second]) is some(measurement) {
+        near.push((second, measurement))
+      }
+    }
+
+    near
+  })
+
+  var meetings = List.filled(trials.size, List<Measurement>())
+  for first, near in with_later {
+    for (second, measurement) in near {
+      meetings[first].push(measurement)
+      meetings[second].push(Measurement {
+        obstacle: :train(trials[first].run),
+        allowance: measurement.allowance,
+        approach: measurement.approach.map(Approach.swapped),
+      })
+    }
+  }
+
+  meetings
+}
+
+// Returns none if the two never meet, or always have room to pass.
+fn measure_meeting(layout: Layout, first: Trial, second: Trial) -> Measurement? {
+  (:swept(sweep), :swept(other)) = (first.rolled, second.rolled) else return none
+  if first.run.route == second.run.route { return none }
+  if layout.exclusive.has((first.run.route, second.run.route)) { return none }
+
+  allowance = sweep.steps.allowance + other.steps.allowance + rounding
+  approach = try sweep.nearest_body(other, layout.gap + allowance)
+  Measurement { obstacle: :train(second.run), allowance, approach }
 }
 
 fn measure_scenery(required: F64, sweep: Sweep, solids: [Solid]) -> List<Measurement> {

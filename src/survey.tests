@@ -119,3 +119,67 @@ test "what's approved at a coarse step keeps the gap at a fine one" (
   found = Survey(Layout { ..sketched_layout(line, build, [sketch]), gap }, 10.0).outcomes[0][0]
   expect found is :barred([_])
 }
+
+// Two vans are 3 mm apart, a van and a wide 1 mm, and two wides overlap by 1 mm.
+const double_track = """
+  gap 2
+  vehicle van length 80 width 30 pivots 40
+  vehicle wide length 80 width 34 pivots 40
+  route up
+    0 0
+    500 0
+  route down
+    500 33
+    0 33
+
+  """
+
+fn all_gaps(text: Str) -> List<List<List<(Obstacle, F64)>>> {
+  Survey(layout.parse(text), 0.25).outcomes.map(route => route.map(gaps_in))
+}
+
+fn train(route: Int, vehicle: Int) -> Obstacle { :train(Run { route, vehicle }) }
+
+test "both vehicles of a pair that can't pass are barred, and each lists the other once" {
+  expect all_gaps(double_track) == [
+    [[(train(1, 1), 1.0)], [(train(1, 1), -1.0), (train(1, 0), 1.0)]],
+    [[(train(0, 1), 1.0)], [(train(0, 1), -1.0), (train(0, 0), 1.0)]],
+  ]
+}
+
+test "passing trains need both of their allowances" {
+  text = double_track + "keep wide off up\nkeep wide off down"
+  expect gaps_in(outcome(text, 0.5)) == [(train(1, 0), 3.0)]
+  expect outcome(text, 0.25) == :approved
+}
+
+test "a vehicle that's kept off a route bars nothing from there" {
+  outcomes = Survey(layout.parse(double_track + "keep wide off down"), 0.25).outcomes
+  expect outcomes[0][0] == :approved and outcomes[1][1] == :kept_off
+  expect gaps_in(outcomes[1][0]) == [(train(0, 1), 1.0)]
+}
+
+test "trains on exclusive routes don't meet" {
+  survey = Survey(layout.parse(double_track + "exclusive down up"), 0.25)
+  expect survey.outcomes == [[:approved, :approved], [:approved, :approved]]
+}
+
+test "trains that are approved at a coarse step keep the gap wherever they meet" (
+  wander: Wander,
+  builds: [Build; 2],
+  aside: u8,
+) {
+  lines = [wander.line(at(0.0, 0.0)), wander.line(at(30.0, F64(aside)))]
+  shapes = builds.map(build => build.shape())
+  real_gap =
+    plain.smallest_body_gap(lines[0].bodies(shapes[0], 3.7), lines[1].bodies(shapes[1], 3.7))
+  plan = Layout {
+    gap: real_gap + 0.001,
+    vehicles: shapes.map(shape => Vehicle { name: "coach", shape }),
+    routes: lines.map(line => Route { name: "main", track: track_of(line) }),
+  }
+
+  outcomes = Survey(plan, 10.0).outcomes
+  expect spots_in(outcomes[0][0]).count(spot => spot.obstacle == train(1, 1)) == 1
+  expect spots_in(outcomes[1][1]).count(spot => spot.obstacle == train(0, 0)) == 1
+}

@@ -62,7 +62,11 @@ fn Sweep.body(self, position: Int) -> Rectangle {
 }
 
 // Where a vehicle comes nearest to something. The gap is negative if that's inside its body.
-pub data Approach { gap: F64, body: Rectangle, point: Point }
+// `other` is the other vehicle's body, or has no size if it's a point.
+pub data Approach { gap: F64, body: Rectangle, other: Rectangle, point: Point }
+
+// The same meeting of two vehicles, as the other one sees it.
+pub fn Approach.swapped(self) -> Approach { Approach { ..self, body: @other, other: @body } }
 
 // Returns none if every position is at least `limit` from every point.
 pub fn Sweep.nearest_point(self, cloud: Cloud, limit: F64) -> Approach? {
@@ -71,7 +75,8 @@ pub fn Sweep.nearest_point(self, cloud: Cloud, limit: F64) -> Approach? {
     numbered(try kernels.nearest_point(@blocks[i], size, cloud.blocks[j], cutoff), i, j)
   })
 
-  Approach { gap: nearest.gap, body: @body(nearest.first), point: cloud.point(nearest.second) }
+  point = cloud.point(nearest.second)
+  Approach { gap: nearest.gap, body: @body(nearest.first), other: dot_at(point), point }
 }
 
 // Returns none if the two vehicles are at least `limit` apart at every pair of their positions.
@@ -81,8 +86,8 @@ pub fn Sweep.nearest_body(self, other: Sweep, limit: F64) -> Approach? {
     numbered(try kernels.nearest_body(@blocks[i], size, other.blocks[j], other_size, cutoff), i, j)
   })
 
-  body = @body(nearest.first)
-  Approach { gap: nearest.gap, body, point: nearest_corner(body, other.body(nearest.second)) }
+  (body, passing) = (@body(nearest.first), other.body(nearest.second))
+  Approach { gap: nearest.gap, body, other: passing, point: nearest_corner(body, passing) }
 }
 
 // The corner of either body that's nearest to the other, or deepest inside it.
