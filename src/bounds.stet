@@ -41,6 +41,13 @@ fn quarter_area(rectangle: Rectangle) -> F64 { rectangle.half_length * rectangle
 
 data Node { level: Int, index: Int }
 
+// A run of consecutive leaves or items. A node's may reach past the last leaf.
+pub data Span { first: Int, last: Int }
+
+fn Node.leaves(self) -> Span {
+  Span { first: @index << @level, last: ((@index + 1) << @level) - 1 }
+}
+
 fn Tree.root(self) -> Node { Node { level: @levels.size - 1, index: 0 } }
 fn Tree.at(self, node: Node) -> Rectangle { @levels[node.level][node.index] }
 
@@ -58,17 +65,19 @@ data Pair { first: Node, second: Node, floor: F64 }
 pub data Nearest { gap: F64, first: Int, second: Int }
 
 // Finds the smallest gap, or returns none if no gap is under `limit`. `measure` is given a leaf of
-// each tree and a cutoff, and returns their smallest gap if it's under the cutoff.
+// each tree and a cutoff, and returns their smallest gap if it's under the cutoff. `is_exempt` says
+// whether two runs of leaves have nothing to measure, however near they are.
 pub inline fn search(
   first: Tree,
   second: Tree,
   limit: F64,
+  is_exempt: fn(Span, Span) -> Bool,
   measure: fn(Int, Int, F64) -> Nearest?,
 ) -> Nearest? {
   var best: Nearest? = none, cutoff = limit
   var pending: List<Pair> = [pair_of(first, first.root(), second, second.root())]
   while pending.pop() is some(pair) {
-    if pair.floor >= cutoff { continue }
+    if pair.floor >= cutoff or is_exempt(pair.first.leaves(), pair.second.leaves()) { continue }
     if pair.first.level > 0 or pair.second.level > 0 {
       split(first, second, pair, edit pending)
     } else if measure(pair.first.index, pair.second.index, cutoff) is some(nearer) {

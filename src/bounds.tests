@@ -8,11 +8,17 @@ fn dots(places: Places) -> List<Rectangle> { places.map(((x, y)) => dot_at(at(F6
 // Also returns how many pairs of leaves were measured.
 fn nearest_dots(first: [Rectangle], second: [Rectangle], limit: F64) -> (Nearest?, Int) {
   var measured = 0
-  found = search(Tree(first), Tree(second), limit, (i, j, cutoff) => {
-    measured += 1
-    gap = plain.distance(first[i].centre, second[j].centre)
-    if gap < cutoff { Nearest { gap, first: i, second: j } } else { none }
-  })
+  found = search(
+    Tree(first),
+    Tree(second),
+    limit,
+    (_, _) => false,
+    (i, j, cutoff) => {
+      measured += 1
+      gap = plain.distance(first[i].centre, second[j].centre)
+      if gap < cutoff { Nearest { gap, first: i, second: j } } else { none }
+    },
+  )
 
   (found, measured)
 }

@@ -141,12 +141,17 @@ inline fn Relative.corner_rank(self, first: HalfSize, second: HalfSize) -> F32 {
   )
 }
 
+// Bit k of item i is set if position i of the first block isn't measured to position k of the
+// second.
+pub type Exemptions = [u32; lanes]
+
 // The smallest gap between two bodies at any of their positions, if it's under `cutoff`.
 pub simd fn nearest_body(
   first: Positions,
   first_size: HalfSize,
   second: Positions,
   second_size: HalfSize,
+  exempt: Exemptions,
   cutoff: F64,
 ) -> Hit? {
   claim never allocates
@@ -174,7 +179,8 @@ pub simd fn nearest_body(
         seen.reversed().corner_rank(second_size, first_size),
       )
 
-      ranks[k] = if strips[k] > 0.0 { corners } else { strips[k] }
+      rank = if strips[k] > 0.0 { corners } else { strips[k] }
+      ranks[k] = if (exempt[i] & (u32(1) << k)) == 0 { rank } else { F32.infinity() }
     }
 
     lowest.note(ranks, u32(i))

@@ -29,7 +29,8 @@ pub data Layout {
   routes: List<Route> = [],
   objects: List<Object> = [],
   kept_off: Set<Run> = Set(),
-  // The pairs of routes that never both have a train, each way round.
+  // The pairs of routes that never both have a train, each way round. A route that has only one
+  // train at a time is paired with itself.
   exclusive: Set<(Int, Int)> = Set(),
 }
 
@@ -89,6 +90,7 @@ table Keyword | usage: Str                  | takes_points: Bool {
   edge        | "edge NAME"                 | true
   points      | "points NAME"               | true
   exclusive   | "exclusive ROUTE ROUTE ..." | false
+  single      | "single ROUTE"              | false
   keep        | "keep VEHICLE off ROUTE"    | false
 }
 
@@ -127,6 +129,10 @@ fn Reader.add(edit self, statement: Statement) {
       @add_object(line, name, :points(statement.points))
     }
     (:exclusive, [_, _, ..]) => @add_exclusive(line, statement.words[1..])
+    (:single, [name]) => {
+      route = look_up(@route_numbers, line, "route", name)
+      @layout.exclusive.add((route, route))
+    }
     (:keep, [vehicle, "off", route]) => @layout.kept_off.add(Run {
       vehicle: look_up(@vehicle_numbers, line, "vehicle", vehicle),
       route: look_up(@route_numbers, line, "route", route),

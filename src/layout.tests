@@ -30,11 +30,12 @@ test "it reads every kind of line" {
     points rocks
       5 6
     exclusive siding triangle
+    single triangle
     keep tank off siding
     """)
 
   expect layout.gap == 1.5
-  expect layout.exclusive == Set.of([(0, 1), (1, 0)])
+  expect layout.exclusive == Set.of([(0, 1), (1, 0), (1, 1)])
   expect layout.kept_off == Set.of([Run { route: 0, vehicle: 1 }])
   expect layout.vehicles == [
     Vehicle { name: "coach", shape: Shape { pivots: 200.0, overhang: 40.0, width: 36.0 } },
@@ -57,7 +58,7 @@ test mistake_in {
   ""                                       => "none"
   "vehicle a length 80.3 width 30 pivots 40.1 overhang 40.2" => "none"
   "gap 3"                                  => "line 6: the gap was already given"
-  "mast a 1 2\n3 4"                        => "line 6: expected a point, or one of gap, vehicle, route, loop, post, edge, points, exclusive, keep, but found `mast`"
+  "mast a 1 2\n3 4"                        => "line 6: expected a point, or one of gap, vehicle, route, loop, post, edge, points, exclusive, single, keep, but found `mast`"
   "post a 1 2"                             => "line 6: expected `post NAME X Y radius MM`"
   "post a 1 2 radius -1"                   => "line 6: the radius has to be a number from 0 to 1000, not `-1`"
   "post a 1 2 radius 1\n3 4"               => "line 7: a point has to be under `route`, `loop`, `edge` or `points`"

@@ -2,7 +2,7 @@
 import parallel
 import ./layout { Layout, Run }
 import ./scenery { Solid }
-import ./sweep { Approach, Sweep }
+import ./sweep { Approach, Following, Sweep }
 import ./track { Misfit }
 import ./verdict { Reading, judge }
 
@@ -84,6 +84,7 @@ fn measure_meetings(layout: Layout, trials: [Trial]) -> List<List<Measurement>> 
   for first, near in with_later {
     for (second, measurement) in near {
       meetings[first].push(measurement)
+      if second == first { continue }
       meetings[second].push(Measurement {
         obstacle: :train(trials[first].run),
         allowance: measurement.allowance,
@@ -98,11 +99,21 @@ fn measure_meetings(layout: Layout, trials: [Trial]) -> List<List<Measurement>> 
 // Returns none if the two never meet, or always have room to pass.
 fn measure_meeting(layout: Layout, first: Trial, second: Trial) -> Measurement? {
   (:swept(sweep), :swept(other)) = (first.rolled, second.rolled) else return none
-  if first.run.route == second.run.route { return none }
   if layout.exclusive.has((first.run.route, second.run.route)) { return none }
 
   allowance = sweep.steps.allowance + other.steps.allowance + rounding
-  approach = try sweep.nearest_body(other, layout.gap + allowance)
+  limit = layout.gap + allowance
+
+  // A route can pass itself, as a dogbone's two sides do. Neighbours in one train don't count, so
+  // the vehicles have to be twice as far apart along the track as any that could be too near.
+  track = layout.routes[first.run.route].track
+  following = Following {
+    within: 2.0 * (sweep.shape.half_diagonal() + other.shape.half_diagonal() + limit),
+    lap: if track.is_loop { track.length } else { none },
+  }
+
+  is_same_route = first.run.route == second.run.route
+  approach = try sweep.nearest_body(other, limit, if is_same_route { following } else { none })
   Measurement { obstacle: :train(second.run), allowance, approach }
 }
 

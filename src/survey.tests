@@ -183,3 +183,36 @@ test "trains that are approved at a coarse step keep the gap wherever they meet"
   expect spots_in(outcomes[0][0]).count(spot => spot.obstacle == train(1, 1)) == 1
   expect spots_in(outcomes[1][1]).count(spot => spot.obstacle == train(0, 0)) == 1
 }
+
+// The two sides are 31 mm apart between x = 0 and x = 500. Where they part, each end swings 5 mm.
+const dogbone = """
+  gap 2
+  vehicle van length 80 width 30 pivots 40
+  vehicle slim length 80 width 2 pivots 40
+  loop dogbone
+    0 0
+    500 0
+    900 -100
+    1100 -50
+    1150 15
+    1100 80
+    900 131
+    500 31
+    0 31
+    -400 131
+    -600 80
+    -650 15
+    -600 -50
+    -400 -100
+
+  """
+
+test "a route that passes itself is checked, and lists each vehicle once" {
+  outcomes = Survey(layout.parse(dogbone), 0.25).outcomes[0]
+  expect spots_in(outcomes[0]).map(spot => spot.obstacle) == [train(0, 0)]
+  expect outcomes[1] == :approved
+}
+
+test "a route with a single train doesn't pass itself" {
+  expect outcome(dogbone + "single dogbone", 0.25) == :approved
+}

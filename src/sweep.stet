@@ -1,7 +1,7 @@
 // Every tested position of one vehicle on one route, and the nearest that it comes to things.
-import ./bounds { Nearest, Tree, bound, search }
+import ./bounds { Nearest, Span, Tree, bound, search }
 import ./geometry { Point, Rectangle, dot_at }
-import ./kernels { HalfSize, Hit, Positions, lanes }
+import ./kernels { Exemptions, HalfSize, Hit, Positions, lanes }
 import ./scenery { Cloud }
 import ./track { Shape, Steps, Track }
 
@@ -71,23 +71,93 @@ pub fn Approach.swapped(self) -> Approach { Approach { ..self, body: @other, oth
 // Returns none if every position is at least `limit` from every point.
 pub fn Sweep.nearest_point(self, cloud: Cloud, limit: F64) -> Approach? {
   size = @half_size()
-  nearest = try search(@tree, cloud.tree, limit, (i, j, cutoff) => {
-    numbered(try kernels.nearest_point(@blocks[i], size, cloud.blocks[j], cutoff), i, j)
-  })
+  nearest = try search(
+    @tree,
+    cloud.tree,
+    limit,
+    (_, _) => false,
+    (i, j, cutoff) => {
+      numbered(try kernels.nearest_point(@blocks[i], size, cloud.blocks[j], cutoff), i, j)
+    },
+  )
 
   point = cloud.point(nearest.second)
   Approach { gap: nearest.gap, body: @body(nearest.first), other: dot_at(point), point }
 }
 
-// Returns none if the two vehicles are at least `limit` apart at every pair of their positions.
-pub fn Sweep.nearest_body(self, other: Sweep, limit: F64) -> Approach? {
+// Two vehicles on one route, which are following each other, and not passing, while their centres
+// are less than `within` apart along it. On a loop, that's measured the shorter way round.
+pub data Following { within: F64, lap: F64? }
+
+// Returns none if the two vehicles are at least `limit` apart at every pair of their positions,
+// apart from those where one is following the other.
+pub fn Sweep.nearest_body(
+  self,
+  other: Sweep,
+  limit: F64,
+  following: Following? = none,
+) -> Approach? {
   (size, other_size) = (@half_size(), other.half_size())
-  nearest = try search(@tree, other.tree, limit, (i, j, cutoff) => {
-    numbered(try kernels.nearest_body(@blocks[i], size, other.blocks[j], other_size, cutoff), i, j)
-  })
+  nearest = try search(
+    @tree,
+    other.tree,
+    limit,
+    (a, b) => following is some(rule)
+      and rule.covers(@stretch(in_blocks(a)), other.stretch(in_blocks(b))),
+    (i, j, cutoff) => {
+      exempt = if following is some(rule) {
+        @exemptions(i, other, j, rule)
+      } else {
+        [u32(0); lanes]
+      }
+
+      hit = try kernels.nearest_body(@blocks[i], size, other.blocks[j], other_size, exempt, cutoff)
+      numbered(hit, i, j)
+    },
+  )
 
   (body, passing) = (@body(nearest.first), other.body(nearest.second))
   Approach { gap: nearest.gap, body, other: passing, point: nearest_corner(body, passing) }
+}
+
+// Where along the route a vehicle's centre is, over some of its positions.
+data Stretch { middle: F64, half_length: F64 }
+
+fn in_blocks(blocks: Span) -> Span {
+  Span { first: blocks.first * lanes, last: blocks.last * lanes + lanes - 1 }
+}
+
+// The lanes after the last position repeat it.
+fn Sweep.stretch(self, positions: Span) -> Stretch {
+  first = F64(min(positions.first, @steps.count)) * @steps.spacing
+  last = F64(min(positions.last, @steps.count)) * @steps.spacing
+  Stretch { middle: (@shape.pivots + first + last) / 2.0, half_length: (last - first) / 2.0 }
+}
+
+// True only if the vehicles are following each other wherever they are in the two stretches.
+fn Following.covers(self, a: Stretch, b: Stretch) -> Bool {
+  direct = (a.middle - b.middle).abs()
+  apart = if @lap is some(lap) { min(direct, (lap - direct).abs()) } else { direct }
+  apart + a.half_length + b.half_length < @within
+}
+
+fn Sweep.exemptions(
+  self,
+  block: Int,
+  other: Sweep,
+  other_block: Int,
+  rule: Following,
+) -> Exemptions {
+  var exempt = [u32(0); lanes]
+  for i in 0..lanes {
+    here = @stretch(Span { first: block * lanes + i, last: block * lanes + i })
+    for k in 0..lanes {
+      there = other.stretch(Span { first: other_block * lanes + k, last: other_block * lanes + k })
+      if rule.covers(here, there) { exempt[i] |= u32(1) << k }
+    }
+  }
+
+  exempt
 }
 
 // The corner of either body that's nearest to the other, or deepest inside it.

@@ -114,3 +114,33 @@ test "bodies that cross overlap, though no corner of one is inside the other" {
   up = Sweep(track_of(Line { points: [at(0.0, -101.0), at(0.0, 101.0)] }), coach, 1.0)
   expect across.nearest_body(up, 1.0)?.gap == -158.0
 }
+
+test "on one route, the gap between vehicles that aren't following matches the plain version" (
+  builds: [Build; 2],
+  extra: u8,
+  is_loop: Bool,
+) {
+  line = Line { points: circle(130.0, 20).points[..if is_loop { 21 } else { 19 }], is_loop }
+  shapes = builds.map(build => build.shape())
+  lap = plain.length(line.points)
+  within = 150.3 + F64(extra)
+  (bodies, others) = (line.bodies(shapes[0], 10.0), line.bodies(shapes[1], 10.0))
+  var expected = F64.infinity()
+  for i, body in bodies {
+    here = shapes[0].pivots / 2.0 + line.travel(shapes[0]) * F64(i) / F64(bodies.size - 1)
+    for k, other in others {
+      there = shapes[1].pivots / 2.0 + line.travel(shapes[1]) * F64(k) / F64(others.size - 1)
+      apart = (here - there).abs()
+      if apart < within or (is_loop and (lap - apart).abs() < within) { continue }
+      expected = min(expected, plain.body_gap(body, other))
+    }
+  }
+
+  sweeps = shapes.map(shape => Sweep(track_of(line), shape, 10.0))
+  following = Following { within, lap: if is_loop { lap } else { none } }
+  if expected.is_finite() {
+    expect_plain_gap(expected, limit => sweeps[0].nearest_body(sweeps[1], limit, following))
+  } else {
+    expect sweeps[0].nearest_body(sweeps[1], 1000.0, following) is none
+  }
+}

@@ -9,6 +9,8 @@ pub data Shape { pivots: F64, overhang: F64, width: F64 }
 pub fn Shape.half_length(self) -> F64 { @pivots / 2.0 + @overhang }
 pub fn Shape.half_width(self) -> F64 { @width / 2.0 }
 
+pub fn Shape.half_diagonal(self) -> F64 { @half_length().hypot(@half_width()) }
+
 // The farthest that any part of the body can move while its pivots move this far. As a complex
 // number, each part is (1 - c) * rear + c * front, where |c| is its distance from the rear pivot
 // over the pivot spacing, and |1 - c| likewise from the front. That's greatest at a corner.
@@ -101,6 +103,8 @@ fn refuse_sharp_turn(span: [Segment]) {
 }
 
 pub data Steps {
+  // There's one more tested position than this.
+  count: Int,
   // The distance that the rear pivot rolls from one tested position to the next.
   spacing: F64,
   // Wherever the vehicle really is, there's a tested position from which no part of its body is
@@ -150,7 +154,7 @@ pub fn Track.roll(self, shape: Shape, step: F64, visit: fn(Rectangle)) -> Steps 
 
   // Part-way through a step, the moves from its start and to its end add up to the whole step's,
   // so one of them is at most half.
-  Steps { spacing, allowance: shape.farthest_move(spacing, longest_front_move) / 2.0 }
+  Steps { count, spacing, allowance: shape.farthest_move(spacing, longest_front_move) / 2.0 }
 }
 
 fn is_within(point: Point, centre: Point, radius: F64) -> Bool {
