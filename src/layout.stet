@@ -1,4 +1,5 @@
 // A club's layout file, whose format README.md gives.
+import ./arc
 import ./geometry { Point }
 import ./track { Shape, Track }
 
@@ -63,7 +64,7 @@ pub fn parse(file: [u8]) -> Layout {
     if first[0] is '0'..='9' | '-' | '+' | '.' {
       edit statement = open else fail Mistake { line, message: no_points_here }
       if not statement.takes_points() { fail Mistake { line, message: no_points_here } }
-      statement.points.push(parse_point(line, text))
+      statement.add_point(line, text)
     } else {
       if open is some(statement) { reader.add(statement) }
       open = Statement { line, words: text.words().list() }
@@ -104,6 +105,22 @@ fn Statement.keyword(self) -> Keyword {
 }
 
 fn Statement.takes_points(self) -> Bool { @keyword().takes_points }
+
+// `X Y via X Y` is a point that's reached by an arc through another.
+fn Statement.add_point(edit self, line: Int, text: Str) {
+  (end_text, via_text) = text.cut_text("via")
+  end = parse_point(line, end_text)
+  some(via) = via_text else return @points.push(end)
+  if @keyword() is :points {
+    fail Mistake { line, message: "loose points can't be joined by `via`" }
+  }
+
+  start = @points.last() else fail Mistake { line, message: "an arc needs a point before it" }
+  @points.append(arc.through(start, parse_point(line, via), end) else fail Mistake {
+    line,
+    message: "the three points have to be on an arc of at most 270 degrees",
+  })
+}
 
 fn Reader.add(edit self, statement: Statement) {
   line = statement.line

@@ -50,6 +50,11 @@ test "it reads every kind of line" {
   ]
 }
 
+test "a point can be reached by an arc" {
+  route = parse(start + "500, 200 via 600, 100").routes[0]
+  expect route.track.length.is_near(500.0 + 314.159, 0.01)
+}
+
 test "a file from Windows is read" {
   expect parse("\u{feff}" + start.replace("\n", "\r\n")) == parse(start)
 }
@@ -72,6 +77,10 @@ test mistake_in {
   "exclusive main main"                    => "line 6: a route is named twice"
   "exclusive main mian"                    => "line 6: there's no route `mian` above this line"
   "keep main off van"                      => "line 6: there's no vehicle `main` above this line"
+  "600 0 via 700 0"                        => "line 6: the three points have to be on an arc of at most 270 degrees"
+  "600 0 via 550"                          => "line 6: expected a point, as `X Y`"
+  "edge a\n9 0 via 5 1"                    => "line 7: an arc needs a point before it"
+  "points a\n0 0\n9 0 via 5 1"             => "line 8: loose points can't be joined by `via`"
   "points a"                               => "line 6: this needs a point below it"
   "edge a\n1 1\n1 1"                       => "line 6: this needs at least two different points below it"
   "500 500\n0 0"                           => "line 3: this ends where it starts, so call it a `loop`"
