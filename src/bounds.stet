@@ -2,7 +2,7 @@
 //
 // The rectangles lie along the track, and not along the plan's axes. So a coach beside a long
 // platform is dealt with in a few tests, however many positions and points there are.
-import ./geometry { Rectangle, enclose }
+import ./geometry { Point, Rectangle, enclose }
 
 // Once the search has found a gap, it only looks for one that's smaller by this much. Otherwise it
 // would visit every tie along a straight.
@@ -21,6 +21,15 @@ pub fn Tree.new(take leaves: List<Rectangle>) -> Tree {
   }
 
   Tree { levels }
+}
+
+pub fn Tree.moved(self, by: Point) -> Tree {
+  Tree {
+    levels: @levels.map(level => level.map(node => Rectangle {
+      ..node,
+      centre: node.centre.plus(by),
+    })),
+  }
 }
 
 // Encloses the parts, along their own direction or the line from first to last if that's tighter.

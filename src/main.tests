@@ -63,6 +63,11 @@ test "each way of being barred is reported, and exits with 1" with scenarios {
           slim is barred: the track turns too sharply at (700.0, 1000.0)
           long is barred: the track turns too sharply at (700.0, 1000.0)
 
+        Suggestions
+          Move mast 3.6, by adding (0.0, 3.6) to its position
+          Move signal 1.6, by adding (0.0, -1.6) to its position
+          Move lamp 0.4, by adding (0.0, 0.4) to its position
+
         """,
     }
   })
@@ -83,6 +88,18 @@ test "a passing train is named with its route" with scenarios {
         van is barred:
           too close  crane on spur  gap  1.00  needs 2.55  end  at (519.0, 16.0)
         crane is kept off
+      """)
+  })
+}
+
+test "where no nudge will do, the report says how much room is missing" with scenarios {
+  input = siding + "route spur\n526 40\n926 340\npoints tunnel\n100 16\n100 -17"
+  with_tool(() => {
+    expect run_command("-", input: input).stdout.ends_with("""
+      Suggestions
+        Cut back tunnel. It needs at least 1.3 more at (100.0, 16.0). Or move it across the track: 33.3, by adding (0.0, -33.3) to its position
+        Move siding away from spur. They need at least 1.6 more at (519.0, 16.0)
+
       """)
   })
 }

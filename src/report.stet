@@ -2,7 +2,7 @@
 import unicode
 import ./geometry { Point }
 import ./layout { Layout, Route }
-import ./survey { Obstacle, Outcome, Survey, TightSpot }
+import ./survey { Obstacle, Outcome, Suggestion, Survey, TightSpot }
 
 pub fn write(layout: Layout, survey: Survey, step: F64) -> Text {
   var text = "Required gap {layout.gap} mm, tested every {step} mm. Lengths are in mm.\n"
@@ -10,6 +10,8 @@ pub fn write(layout: Layout, survey: Survey, step: F64) -> Text {
     text.add("\n" + route_section(layout, route, survey.outcomes[number]))
   }
 
+  if not survey.suggestions.is_empty() { text.add("\nSuggestions\n") }
+  for suggestion in survey.suggestions { text.add("  {suggestion_line(layout, suggestion)}\n") }
   text
 }
 
@@ -70,6 +72,34 @@ fn obstacle_name(layout: Layout, obstacle: Obstacle) -> Text {
 fn part_of_body(spot: TightSpot) -> Str {
   body = spot.approach.body
   if body.local(spot.approach.point).x.abs() > body.half_length / 2.0 { "end" } else { "middle" }
+}
+
+fn suggestion_line(layout: Layout, suggestion: Suggestion) -> Text {
+  match suggestion {
+    :move(object, :nudge(by), _) => "Move {layout.objects[object].name} {move_text(by)}"
+    :move(object, :hemmed_in(across), worst) => {
+      otherwise = if across is some(by) {
+        ". Or move it across the track: {move_text(by)}"
+      } else {
+        ""
+      }
+
+      "Cut back {layout.objects[object].name}. It needs {room_needed(worst)}{otherwise}"
+    }
+    :spread((first, second), worst) => {
+      other = if first == second { "its other side" } else { layout.routes[second].name }
+      "Move {layout.routes[first].name} away from {other}. They need {room_needed(worst)}"
+    }
+  }
+}
+
+fn move_text(by: Point) -> Text {
+  "{fixed(by.length(), 1)}, by adding {place(by)} to its position"
+}
+
+fn room_needed(spot: TightSpot) -> Text {
+  shortfall = (spot.shortfall() * 10.0).ceil() / 10.0
+  "at least {fixed(shortfall, 1)} more at {place(spot.approach.point)}"
 }
 
 fn place(point: Point) -> Text { "({fixed(point.x, 1)}, {fixed(point.y, 1)})" }

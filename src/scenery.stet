@@ -24,10 +24,6 @@ pub fn Cloud.new(points: [Point]) -> Cloud {
     start += count
   }
 
-  Cloud.of_blocks(blocks)
-}
-
-fn Cloud.of_blocks(take blocks: List<Points>) -> Cloud {
   tree = Tree(blocks.map(block => {
     var dots = [dot_at(block.origin); lanes]
     for k in 0..lanes { dots[k].centre = point_in(block, k) }
@@ -35,6 +31,13 @@ fn Cloud.of_blocks(take blocks: List<Points>) -> Cloud {
   }))
 
   Cloud { blocks, tree }
+}
+
+pub fn Cloud.moved(self, by: Point) -> Cloud {
+  Cloud {
+    blocks: @blocks.map(block => Points { ..block, origin: block.origin.plus(by) }),
+    tree: @tree.moved(by),
+  }
 }
 
 fn pack(points: [Point]) -> Points {
@@ -72,7 +75,11 @@ fn filled_in(line: [Point], step: F64) -> List<Point> {
   var points: List<Point> = [line[0]]
   for i in 1..line.size {
     way = line[i].minus(line[i - 1])
-    count = (way.length() / step).ceil().to_int() else panic("a length and a step are finite")
+
+    // A length of a whole number of steps gets the same points wherever it's moved to, although
+    // rounding makes it a hair longer in some places.
+    steps = max((way.length() / step - 1e-6).ceil(), 1.0)
+    count = steps.to_int() else panic("a length and a step are finite")
     for k in 1..=count {
       points.push(line[i - 1].plus(way.times(F64(k) / F64(count))))
     }

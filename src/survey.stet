@@ -1,6 +1,7 @@
 // Rolls every vehicle along every route, and finds what bars it.
 import parallel
 import ./layout { Layout, Run }
+import ./moves { Push, Remedy }
 import ./scenery { Solid }
 import ./sweep { Approach, Following, Sweep }
 import ./track { Misfit }
@@ -14,11 +15,20 @@ pub type Obstacle = object(Int) | train(Run)
 // `needed` is the required gap plus the allowance.
 pub data TightSpot { obstacle: Obstacle, approach: Approach, needed: F64 }
 
+pub fn TightSpot.shortfall(self) -> F64 { @needed - @approach.gap }
+
 pub type Outcome = approved | barred(List<TightSpot>) | misfit(Misfit) | kept_off
+
+// Each `worst` is the spot that's short of the most room.
+pub type Suggestion =
+  | move(object: Int, remedy: Remedy, worst: TightSpot)
+  | spread(routes: (Int, Int), worst: TightSpot)
 
 pub data Survey {
   // A list for each route, with an outcome for each vehicle.
   outcomes: List<List<Outcome>>,
+  // One for each object, and then each pair of routes, that bars any vehicle.
+  suggestions: List<Suggestion>,
 }
 
 pub fn Survey.bars_anything(self) -> Bool {
@@ -46,7 +56,13 @@ pub fn Survey.new(layout: Layout, step: F64) -> Survey {
     :kept_off => Outcome.kept_off
   })
 
-  Survey { outcomes: outcomes.chunks(layout.vehicles.size).map(route => copy route) }
+  Survey {
+    outcomes: outcomes.chunks(layout.vehicles.size).map(route => copy route),
+    suggestions: parallel.map(causes(trials, outcomes), ((cause, worst)) => match cause {
+      :routes(first, second) => Suggestion.spread((first, second), worst)
+      :object(number) => Suggestion.move(number, find_move(layout, trials, solids[number]), worst)
+    }),
+  }
 }
 
 fn all_runs(layout: Layout) -> List<Run> {
@@ -117,16 +133,21 @@ fn measure_meeting(layout: Layout, first: Trial, second: Trial) -> Measurement? 
   Measurement { obstacle: :train(second.run), allowance, approach }
 }
 
+fn allowance_for(sweep: Sweep, solid: Solid) -> F64 {
+  sweep.steps.allowance + solid.allowance + rounding
+}
+
+// Returns none if the vehicle is always at least `limit` from the object.
+fn approach_to(sweep: Sweep, solid: Solid, limit: F64) -> Approach? {
+  found = try sweep.nearest_point(solid.cloud, limit + solid.radius)
+  Approach { ..found, gap: found.gap - solid.radius }
+}
+
 fn measure_scenery(required: F64, sweep: Sweep, solids: [Solid]) -> List<Measurement> {
   List.filled_by(solids.size, number => {
-    solid = solids[number]
-    allowance = sweep.steps.allowance + solid.allowance + rounding
-    approach = sweep.nearest_point(solid.cloud, required + allowance + solid.radius)
-    Measurement {
-      obstacle: :object(number),
-      allowance,
-      approach: approach.map(found => Approach { ..found, gap: found.gap - solid.radius }),
-    }
+    allowance = allowance_for(sweep, solids[number])
+    approach = approach_to(sweep, solids[number], required + allowance)
+    Measurement { obstacle: :object(number), allowance, approach }
   })
 }
 
@@ -143,4 +164,49 @@ fn outcome_of(required: F64, measurements: [Measurement]) -> Outcome {
   })
 
   :barred(spots.sorted_by(spot => spot.approach.gap))
+}
+
+// What the club could move. The lower-numbered route is first.
+type Cause = object(Int) | routes(Int, Int)
+
+// Each cause with its worst spot, in the order of the layout file.
+fn causes(trials: [Trial], outcomes: [Outcome]) -> List<(Cause, TightSpot)> {
+  var worst = Map<Cause, TightSpot>()
+  for number, outcome in outcomes {
+    :barred(spots) = outcome else continue
+    route = trials[number].run.route
+    for spot in spots {
+      cause: Cause = match spot.obstacle {
+        :object(object) => :object(object)
+        :train(other) => :routes(min(route, other.route), max(route, other.route))
+      }
+
+      edit so_far = worst.get_or_insert(cause, spot)
+      if spot.shortfall() > so_far.shortfall() { so_far = spot }
+    }
+  }
+
+  worst.map((cause, spot) => (cause, spot)).sorted_by(((cause, _)) => match cause {
+    :object(number) => (0, number, 0)
+    :routes(first, second) => (1, first, second)
+  })
+}
+
+fn find_move(layout: Layout, trials: [Trial], solid: Solid) -> Remedy {
+  moves.find(by => {
+    moved = Solid { cloud: solid.cloud.moved(by), radius: solid.radius, allowance: solid.allowance }
+    var worst: (Int, Approach)? = none, shortfall = 0.0
+    for trial in trials {
+      :swept(sweep) = trial.rolled else continue
+
+      // The extra `rounding` makes sure that the next survey agrees, though it rounds differently.
+      needed = layout.gap + allowance_for(sweep, moved) + rounding
+      approach = approach_to(sweep, moved, needed - shortfall) else continue
+      worst = (trial.run.route, approach)
+      shortfall = needed - approach.gap
+    }
+
+    (route, approach) = try worst
+    Push { shortfall, direction: moves.way_out(layout.routes[route].track, approach) }
+  })
 }

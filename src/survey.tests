@@ -216,3 +216,66 @@ test "a route that passes itself is checked, and lists each vehicle once" {
 test "a route with a single train doesn't pass itself" {
   expect outcome(dogbone + "single dogbone", 0.25) == :approved
 }
+
+fn remedies(text: Str) -> List<Remedy> {
+  Survey(layout.parse(text), 0.25).suggestions.map(suggestion => {
+    :move(_, remedy, _) = suggestion else panic("no trains meet in these layouts")
+    remedy
+  })
+}
+
+test "an object is moved once, far enough for the widest vehicle" {
+  text = straight + "vehicle wide length 80 width 40 pivots 40\npost mast 250 -16 radius 1"
+  expect remedies(text) == [:nudge(at(0.0, -7.4))]
+}
+
+test "a wall at the end of a siding is moved back, and not sideways" {
+  expect remedies(straight + "edge wall\n519 -200\n519 200") == [:nudge(at(3.5, 0.0))]
+  expect remedies(straight + "edge wall\n-15 -200\n-15 200") == [:nudge(at(-7.5, 0.0))]
+}
+
+test "a mast isn't moved out of one train's way and into another's" {
+  text = straight + "route other\n0 36\n500 36\npost mast 250 16 radius 1"
+  expect remedies(text) == [:hemmed_in(at(0.0, -34.3))]
+}
+
+test "a platform that follows a curve is moved until both of its ends are clear" {
+  text =
+    straight + "900 400 via 782.843 117.157\nedge platform\n500 16\n884 400 via 771.529 128.471"
+  expect remedies(text) is [:nudge(by)] and by.x < -1.7 and by.y > 1.7 and by.length() < 4.0
+}
+
+test "an edge that lies across the track is moved off it the shorter way" {
+  expect remedies(straight + "edge sign\n250 -30\n250 20") == [:hemmed_in(at(0.0, -37.5))]
+}
+
+test "there's no move for an edge that lies far across the track" {
+  expect remedies(straight + "edge wall\n250 -2000\n250 2000") == [:hemmed_in(none)]
+}
+
+fn moved_form(form: Form, by: Point) -> Form {
+  match form {
+    :post(centre, radius) => :post(centre.plus(by), radius)
+    :edge(points) => :edge(points.map(point => point.plus(by)))
+    :points(points) => :points(points.map(point => point.plus(by)))
+  }
+}
+
+test "making the suggested moves gets the vehicle approved" (
+  wander: Wander,
+  build: Build,
+  sketches: Sketches,
+) {
+  line = wander.line(at(0.0, 0.0))
+  var plan = sketched_layout(line, build, sketches)
+  plan.exclusive.add((0, 0))
+  before = Survey(plan, 2.0)
+  expect before.suggestions.size == spots_in(before.outcomes[0][0]).size
+  for suggestion in before.suggestions {
+    :move(number, :nudge(by) | :hemmed_in(some(by)), _) =
+      suggestion else panic("a small object by a lone track can be moved")
+    plan.objects[number].form = moved_form(plan.objects[number].form, by)
+  }
+
+  expect Survey(plan, 2.0).outcomes == [[:approved]]
+}

@@ -48,6 +48,11 @@ fn Segment.crossings(self, centre: Point, radius: F64) -> (F64, F64) {
 
 fn Segment.point_at(self, distance: F64) -> Point { @start.plus(@direction.times(distance)) }
 
+fn Segment.distance_to(self, point: Point) -> F64 {
+  foot = @direction.dot(point.minus(@start))
+  @point_at(foot.clamp(0.0, @start.distance_to(@end))).distance_to(point)
+}
+
 // A loop has the segments of two laps, so that a vehicle can roll across the join.
 pub type Track { segments: List<Segment>, pub readonly length: F64, pub readonly is_loop: Bool }
 
@@ -74,6 +79,21 @@ pub fn Track.new(points: [Point], is_loop: Bool) -> Track {
   }
 
   Track { segments, length: along / F64(laps), is_loop }
+}
+
+// `outward` is a unit vector at right angles to the nearest part of the track, on the point's side.
+pub data Bearing { outward: Point, is_past_end: Bool }
+
+pub fn Track.bearing_of(self, point: Point) -> Bearing {
+  number =
+    @segments.find_min_by(segment => segment.distance_to(point)) else panic("it has segments")
+  Segment { start, end, direction, .. } = @segments[number]
+  is_before = number == 0 and direction.dot(point.minus(start)) < 0.0
+  is_after = number == @segments.size - 1 and direction.dot(point.minus(end)) > 0.0
+  Bearing {
+    outward: direction.turned_left().times(F64(1).copysign(direction.cross(point.minus(start)))),
+    is_past_end: not @is_loop and (is_before or is_after),
+  }
 }
 
 // How far the rear pivot rolls: once round a loop, or until the front one reaches the end.

@@ -1,0 +1,55 @@
+// Looks for a short move that takes an object clear of every vehicle on every route.
+import ./geometry { Point }
+import ./sweep { Approach }
+import ./track { Track }
+
+// Moves are in whole tenths of a millimetre, so the move that's printed is the one that was tried.
+const places = 1
+const shortest_push = 0.1
+
+// An object that's hemmed in on both sides would be pushed to and fro for ever.
+const max_pushes = 60
+
+const no_move = Point { x: 0.0, y: 0.0 }
+
+// How much more room an object needs at its worst place, and a unit vector for which way that is.
+pub data Push { shortfall: F64, direction: Point }
+
+// A move has been measured and is clear, but it may not be the shortest. An object is hemmed in if
+// it stands on both sides of a track or between two, and then it may still go right across one.
+pub type Remedy = nudge(Point) | hemmed_in(across: Point?)
+
+// `push_after` measures the object after a move, and returns none if it's then clear.
+pub fn find(push_after: fn(Point) -> Push?) -> Remedy {
+  first = push_after(no_move) else return :nudge(no_move)
+  if push_until_clear(push_after, none) is some(move) { return :nudge(move) }
+
+  ways = [first.direction, first.direction.times(-1.0)]
+  :hemmed_in(ways.filter_map(way => push_until_clear(push_after, way)).min_by(Point.length))
+}
+
+// With no fixed direction, each push is away from the worst place.
+fn push_until_clear(push_after: fn(Point) -> Push?, fixed_direction: Point?) -> Point? {
+  var move = no_move
+  for _ in 0..max_pushes {
+    push = push_after(move) else return move
+    direction = fixed_direction else push.direction
+    next = move.plus(direction.times(max(push.shortfall, shortest_push)))
+    move = Point { x: next.x.round_to(places), y: next.y.round_to(places) }
+  }
+
+  none
+}
+
+// Straight away from the track, unless the vehicle meets the object head on at the end of a route.
+pub fn way_out(track: Track, approach: Approach) -> Point {
+  Approach { body, point, .. } = approach
+  bearing = track.bearing_of(point)
+  local = body.local(point)
+  is_at_end = local.x.abs() - body.half_length >= local.y.abs() - body.half_width - 0.01
+  if bearing.is_past_end and is_at_end {
+    body.axis.times(F64(1).copysign(local.x))
+  } else {
+    bearing.outward
+  }
+}
