@@ -225,7 +225,7 @@ fn Statement.track(self, is_loop: Bool) -> Track {
   }
 
   if is_loop and not is_closed { points.push(points[0]) }
-  Track(points, is_loop)
+  Track(points, is_loop)  // allow(slow-guard): it's one pass over each route, as the file is read
 }
 
 fn parse_shape(line: Int, length_text: Str, width: Str, pivots_text: Str, overhang: Str?) -> Shape {
