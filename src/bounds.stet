@@ -83,44 +83,48 @@ pub inline fn search(
   is_exempt: fn(Span, Span) -> Bool,
   measure: fn(Int, Int, F64) -> Nearest?,
 ) -> Nearest? {
-  var best: Nearest? = none, cutoff = limit
-  var pending: List<Pair> = [pair_of(first, first.root(), second, second.root())]
-  while pending.pop() is some(pair) {
-    if pair.floor >= cutoff or is_exempt(pair.first.leaves(), pair.second.leaves()) { continue }
-    if pair.first.level > 0 or pair.second.level > 0 {
-      split(first, second, pair, edit pending)
-    } else if measure(pair.first.index, pair.second.index, cutoff) is some(nearer) {
-      best = nearer
-      cutoff = nearer.gap - tie
-    }
-  }
+  var best: Nearest? = none, cutoff = limit, put_off = List<Pair>()
+  var pair = pair_of(first, first.root(), second, second.root())
+  loop {
+    if pair.floor < cutoff and not is_exempt(pair.first.leaves(), pair.second.leaves()) {
+      if pair.first.level > 0 or pair.second.level > 0 {
+        // The nearer half goes first, so that the cutoff falls early.
+        (nearer, farther) = split(first, second, pair)
+        if farther.floor < cutoff { put_off.push(farther) }
+        pair = nearer
+        continue
+      }
 
-  best
+      if measure(pair.first.index, pair.second.index, cutoff) is some(found) {
+        best = found
+        cutoff = found.gap - tie
+      }
+    }
+
+    pair = put_off.pop() else return best
+  }
 }
 
 inline fn pair_of(first: Tree, a: Node, second: Tree, b: Node) -> Pair {
   Pair { first: a, second: b, floor: first.at(a).separation(second.at(b)) }
 }
 
-// Splits the higher node. The nearer half is pushed last, so that the cutoff falls early.
-fn split(first: Tree, second: Tree, pair: Pair, edit pending: List<Pair>) {
+// Splits the higher node, and returns the nearer half first. A missing half is infinitely far away.
+inline fn split(first: Tree, second: Tree, pair: Pair) -> (Pair, Pair) {
+  missing = Pair { ..pair, floor: F64.infinity() }
   (one, other) = if pair.first.level >= pair.second.level {
     (left, right) = first.children(pair.first)
     (
       pair_of(first, left, second, pair.second),
-      right.map(node => pair_of(first, node, second, pair.second)),
+      if right is some(node) { pair_of(first, node, second, pair.second) } else { missing },
     )
   } else {
     (left, right) = second.children(pair.second)
     (
       pair_of(first, pair.first, second, left),
-      right.map(node => pair_of(first, pair.first, second, node)),
+      if right is some(node) { pair_of(first, pair.first, second, node) } else { missing },
     )
   }
 
-  match other {
-    some(nearer) if nearer.floor < one.floor => pending.extend([one, nearer])
-    some(farther) => pending.extend([farther, one])
-    none => pending.push(one)
-  }
+  if other.floor < one.floor { (other, one) } else { (one, other) }
 }

@@ -52,16 +52,23 @@ pub fn Rectangle.extent(self, direction: Point) -> F64 {
 // The widest clear strip between two rectangles that's parallel to a side of one. It's never more
 // than the gap between anything in one and anything in the other. If they overlap, it's minus the
 // shortest move that parts them.
-pub fn Rectangle.separation(self, other: Rectangle) -> F64 {
-  max(@separation_on_own_axes(other), other.separation_on_own_axes(self))
+pub inline fn Rectangle.separation(self, other: Rectangle) -> F64 {
+  (cos, sin) = (@axis.dot(other.axis).abs(), @axis.cross(other.axis).abs())
+  greater(@strip_to(other, cos, sin), other.strip_to(self, cos, sin))
 }
 
-fn Rectangle.separation_on_own_axes(self, other: Rectangle) -> F64 {
+// The wider strip that's parallel to a side of self, given the angle between the two.
+inline fn Rectangle.strip_to(self, other: Rectangle, cos: F64, sin: F64) -> F64 {
   centre = @local(other.centre)
-  max(
-    centre.x.abs() - @half_length - other.extent(@axis),
-    centre.y.abs() - @half_width - other.extent(@axis.turned_left()),
+  greater(
+    centre.x.abs() - @half_length - (other.half_length * cos + other.half_width * sin),
+    centre.y.abs() - @half_width - (other.half_length * sin + other.half_width * cos),
   )
+}
+
+// This is one instruction, where `max` takes several to pass on a NaN.
+inline fn greater(a: F64, b: F64) -> F64 {
+  if a > b { a } else { b }
 }
 
 // A rectangle with no size.

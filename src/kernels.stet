@@ -158,19 +158,23 @@ pub simd fn nearest_body(
 
   x = shifted(second.x, second.origin.x - first.origin.x)
   y = shifted(second.y, second.origin.y - first.origin.y)
-  var lowest = Lowest.under(rank_of(cutoff))
+  var strips = [[F32(0); lanes]; lanes], narrowest = [F32.infinity(); lanes]
   for i in 0..lanes {
-    var strips = [F32(0); lanes]
     for k in 0..lanes {
       seen = first.view(i, x[k], y[k], second.cos[k], second.sin[k])
-      strips[k] =
+      strips[i][k] =
         greater(seen.strip(first_size, second_size), seen.reversed().strip(second_size, first_size))
+
+      narrowest[k] = lesser(strips[i][k], narrowest[k])
     }
+  }
 
-    // No gap is narrower than its strip, so most positions need no corners.
-    if not any_under(strips, F32(cutoff)) { continue }
+  // No gap is narrower than its strip, so most calls need no corners.
+  if not any_under(narrowest, F32(cutoff)) { return none }
 
-    // Bodies that are apart are nearest at a corner of one. If they overlap, the strip is the gap.
+  // Bodies that are apart are nearest at a corner of one. If they overlap, the strip is the gap.
+  var lowest = Lowest.under(rank_of(cutoff))
+  for i in 0..lanes {
     var ranks = [F32(0); lanes]
     for k in 0..lanes {
       seen = first.view(i, x[k], y[k], second.cos[k], second.sin[k])
@@ -179,7 +183,7 @@ pub simd fn nearest_body(
         seen.reversed().corner_rank(second_size, first_size),
       )
 
-      rank = if strips[k] > 0.0 { corners } else { strips[k] }
+      rank = if strips[i][k] > 0.0 { corners } else { strips[i][k] }
       ranks[k] = if (exempt[i] & (u32(1) << k)) == 0 { rank } else { F32.infinity() }
     }
 
