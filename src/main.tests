@@ -104,12 +104,24 @@ test "where no nudge will do, the report says how much room is missing" with sce
   })
 }
 
+test "a route that crosses itself, and a wall that can't be moved clear" with scenarios {
+  input =
+    siding + "500 200 via 600 100\n400 100 via 429.3 170.7\n400 -200\nedge wall\n9 -3000\n9 3000"
+  with_tool(() => {
+    expect run_command("- --step 2", input: input).stdout.cut_text("Suggestions\n").1 is some(lines)
+      and lines.starts_with("  Cut back wall. It needs at least 20.2 more at (9.0, 0.0)\n")
+      and lines.contains("  Move siding away from its other side. They need at least ")
+  })
+}
+
 test "bad input exits with 2" with scenarios {
   with_tool(() => {
     expect run_command("x")
       == CommandResult { exit_code: 2, stderr: "coachclear: \"x\": no such file or folder\n" }
     expect run_command("-", input: "\ngap")
       == CommandResult { exit_code: 2, stderr: "coachclear: line 2: expected `gap MM`\n" }
+    expect run_command("-", input: "gap 2")
+      == CommandResult { exit_code: 2, stderr: "coachclear: there's no vehicle\n" }
     refused = run_command("in --step {each("0", "10.1", "nan", "fine")}")
     expect refused.exit_code == 2 and refused.stdout == "" and refused.stderr.contains("--step")
   })

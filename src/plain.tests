@@ -1,6 +1,5 @@
 // The plain version, which the tests compare the program with. It's slow and obvious, works in
 // 64-bit floats, and shares only record types with the program.
-import arrays
 import ./geometry { Point, Rectangle }
 import ./track { Shape }
 
@@ -14,12 +13,19 @@ fn between(a: Point, b: Point, share: F64) -> Point {
 
 // Anticlockwise, from the front left.
 pub fn corners(body: Rectangle) -> [Point; 4] {
-  arrays.map(
-    [(1.0, 1.0), (-1.0, 1.0), (-1.0, -1.0), (1.0, -1.0)],
-    ((ahead, left)) => at(
-      body.centre.x + ahead * body.half_length * body.axis.x - left * body.half_width * body.axis.y,
-      body.centre.y + ahead * body.half_length * body.axis.y + left * body.half_width * body.axis.x,
-    ),
+  (length, width) = (body.half_length, body.half_width)
+  [
+    corner_at(body, length, width),
+    corner_at(body, -length, width),
+    corner_at(body, -length, -width),
+    corner_at(body, length, -width),
+  ]
+}
+
+fn corner_at(body: Rectangle, ahead: F64, left: F64) -> Point {
+  at(
+    body.centre.x + ahead * body.axis.x - left * body.axis.y,
+    body.centre.y + ahead * body.axis.y + left * body.axis.x,
   )
 }
 
