@@ -75,17 +75,19 @@ pub data Nearest { gap: F64, first: Int, second: Int }
 
 // Finds the smallest gap, or returns none if no gap is under `limit`. `measure` is given a leaf of
 // each tree and a cutoff, and returns their smallest gap if it's under the cutoff. `is_exempt` says
-// whether two runs of leaves have nothing to measure, however near they are.
+// whether two runs of leaves have nothing to measure, however near they are. The search ends early
+// if it reaches `least_possible`.
 pub inline fn search(
   first: Tree,
   second: Tree,
+  least_possible: F64,
   limit: F64,
   is_exempt: fn(Span, Span) -> Bool,
   measure: fn(Int, Int, F64) -> Nearest?,
 ) -> Nearest? {
   var best: Nearest? = none, cutoff = limit, put_off = List<Pair>()
   var pair = pair_of(first, first.root(), second, second.root())
-  loop {
+  while cutoff > least_possible {
     if pair.floor < cutoff and not is_exempt(pair.first.leaves(), pair.second.leaves()) {
       if pair.first.level > 0 or pair.second.level > 0 {
         // The nearer half goes first, so that the cutoff falls early.
@@ -101,8 +103,10 @@ pub inline fn search(
       }
     }
 
-    pair = put_off.pop() else return best
+    pair = put_off.pop() else break
   }
+
+  best
 }
 
 inline fn pair_of(first: Tree, a: Node, second: Tree, b: Node) -> Pair {

@@ -11,6 +11,7 @@ fn nearest_dots(first: [Rectangle], second: [Rectangle], limit: F64) -> (Nearest
   found = search(
     Tree(first),
     Tree(second),
+    0.0,
     limit,
     (_, _) => false,
     (i, j, cutoff) => {

@@ -74,6 +74,7 @@ pub fn Sweep.nearest_point(self, cloud: Cloud, limit: F64) -> Approach? {
   nearest = try search(
     @tree,
     cloud.tree,
+    -min(@shape.half_length(), @shape.half_width()),  // No point can be deeper inside the body.
     limit,
     (_, _) => false,
     (i, j, cutoff) => {
@@ -101,6 +102,7 @@ pub fn Sweep.nearest_body(
   nearest = try search(
     @tree,
     other.tree,
+    -F64.infinity(),
     limit,
     (a, b) => following is some(rule)
       and rule.covers(@stretch(in_blocks(a)), other.stretch(in_blocks(b))),
