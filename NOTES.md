@@ -10,5 +10,18 @@
 2. An approved vehicle keeps the gap between the tested positions too. A coarse step may bar it, but never lets it through.
 3. Each object that's struck or too close is listed exactly once for each vehicle and route, at its worst place.
 4. Gaps match the plain version's to within 0.005 mm.
-5. If I move something as suggested, every vehicle clears it on every route.
+5. If I move something as suggested, every vehicle that can run on a route clears it there.
 6. A mistake in my layout file is refused with its line number, and is never skipped.
+
+## Other rules
+- A vehicle is checked both ways round, so its longer overhang counts at both ends.
+- A vehicle is barred, with no list of spots, if its pivots don't fit on a route or the track between them turns by a right angle or more. It then doesn't count as a passing train on that route. One that's barred for any other reason still does.
+- At each end of a route, the body overhangs the last point. Anything there counts, even a buffer stop.
+- A route is also checked against itself, as where a dogbone's sides run together. Two vehicles that are less than about two lengths apart along it are following each other, and aren't checked.
+- A negative gap is how deep a point is inside the body, or how far two bodies would have to move to part.
+- Where several places tie, as along a straight, the report names one of them, and `end` or `middle` goes by that one.
+- An object's move is in tenths of a millimetre, and may not be the shortest. It isn't checked against other scenery. An object that stands on both sides of a track, or between two, is to be cut back, or moved right across if such a move is found.
+- The figure for cutting something back or spreading two routes is a lower bound, so run the check again afterwards.
+- A `route` that ends where it starts is refused, since the join would go untested.
+- A vehicle or a route has to be declared above a line that names it. Names are unique among vehicles, among routes and among objects.
+- To keep the stated precision, coordinates are within 1 km of the origin, a vehicle's sizes are from 1 to 5,000 mm, and a gap or a radius is at most 1,000 mm. An arc is at most 270 degrees, and is followed to within 0.001 mm.

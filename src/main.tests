@@ -1,5 +1,5 @@
 // These tests run the real main on a simulated machine.
-import server/scenarios { CommandResult, run_command }
+import server/scenarios { CommandResult, run_command, write_file }
 
 const siding = """
   gap 2
@@ -124,5 +124,20 @@ test "bad input exits with 2" with scenarios {
       == CommandResult { exit_code: 2, stderr: "coachclear: there's no vehicle\n" }
     refused = run_command("in --step {each("0", "10.1", "nan", "fine")}")
     expect refused.exit_code == 2 and refused.stdout == "" and refused.stderr.contains("--step")
+  })
+}
+
+const club_layout: [u8] = embed "../examples/club.layout"
+
+// By hand, the mk3's middle is 406.85 from the centre of a curve whose platform is at 415. On the
+// outer loop its end is 520.85 from the centre, and the mast's face is 522.5.
+test "the README's example" with scenarios {
+  with_tool(() => {
+    write_file("club.layout", club_layout)
+    lines = run_command("club.layout").stdout.lines().map(line => line.words().list().join(" "))
+    expect lines.filter(line => line.starts_with("May use it"))
+      == ["May use it: van", "May use it: van, tank", "May use it: van, tank, suburban, mk3"]
+    expect lines.any(line => line.starts_with("strikes platform gap -8.1"))
+    expect lines.has("too close mast gap 1.65 needs 2.19 end at (-524.0, 0.0)")
   })
 }
