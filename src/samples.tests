@@ -43,3 +43,24 @@ pub fn Build.shape(self) -> Shape {
     width: 10.0 + F64(@width) / 6.0,
   }
 }
+
+// A straight and then two curves, with a point every 3 to 54 mm. Half of them wobble.
+pub data Measured { bends: [i8; 2], pitch: u8, wobble: u8, heading: u8 }
+
+// The line that's `aside` to the left of it, as the other road of a double track would be.
+pub fn Measured.line(self, aside: F64) -> Line {
+  pitch = 3.0 + F64(@pitch) / 5.0
+  wobble = if @wobble % 2 == 0 { 0.0 } else { F64(@wobble) / 512.0 }
+  var points = List<Point>(), here = at(0.0, 0.0), heading = F64(@heading) / 40.0, along = 0.0
+  while along < 700.0 {
+    curvature = if along < 150.0 { 0.0 } else { F64(@bends[Int(along > 480.0)]) / 32_000.0 }
+    turn = curvature * pitch
+    (left, across) = (aside + wobble * (along * along + aside).sin(), heading + turn / 2.0)
+    points.push(at(here.x - left * across.sin(), here.y + left * across.cos()))
+    heading += turn
+    here = at(here.x + pitch * heading.cos(), here.y + pitch * heading.sin())
+    along += pitch
+  }
+
+  Line { points }
+}

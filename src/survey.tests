@@ -95,7 +95,7 @@ test "each object that's too near is listed once, with the plain version's gap" 
   found = Survey(sketched_layout(line, build, sketches), 4.0).outcomes[0][0]
   spots = spots_in(found)
   expect (found is :approved) == spots.is_empty()
-  rolling = track_of(line).roll(build.shape(), 4.0, _ => {}).allowance
+  rolling = track_of(line).steps(build.shape(), 4.0).allowance
   for number, sketch in sketches {
     gap = sketch.plain_gap(line, build, 4.0)
     needed = 2.0 + rolling + 0.01 + if sketch.kind is :edge { 2.0 } else { 0.0 }

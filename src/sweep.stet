@@ -16,16 +16,17 @@ pub type Sweep {
 pub fn Sweep.new(track: Track, shape: Shape, step: F64) -> Sweep {
   var blocks = List<Positions>(), leaves = List<Rectangle>()
   var bodies = [dot_at(Point { x: 0.0, y: 0.0 }); lanes], filled = 0
-  steps = track.roll(shape, step, body => {
+  steps = track.steps(shape, step)
+  for position in 0..=steps.count {
     if filled == lanes {
       blocks.push(pack(bodies))
       leaves.push(bound(bodies))
       filled = 0
     }
 
-    bodies[filled] = body
+    bodies[filled] = shape.body(track.seat(shape.pivots, F64(position) * steps.spacing))
     filled += 1
-  })
+  }
 
   blocks.push(pack(bodies[..filled]))
   leaves.push(bound(bodies[..filled]))

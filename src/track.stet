@@ -54,7 +54,16 @@ fn Segment.distance_to(self, point: Point) -> F64 {
 }
 
 // A loop has the segments of two laps, so that a vehicle can roll across the join.
-pub type Track { segments: List<Segment>, pub readonly length: F64, pub readonly is_loop: Bool }
+pub type Track {
+  segments: List<Segment>,
+  pub readonly length: F64,
+  pub readonly is_loop: Bool,
+  // The segment that each of many equal parts of the track starts on, and then the last segment.
+  index: List<u32>,
+  parts_per_mm: F64,
+  // The length of the shortest stretch that turns too sharply for any vehicle to span it.
+  shortest_sharp_turn: F64,
+}
 
 // A loop's last point is the same as its first.
 pub fn Track.new(points: [Point], is_loop: Bool) -> Track {
@@ -78,7 +87,94 @@ pub fn Track.new(points: [Point], is_loop: Bool) -> Track {
     }
   }
 
-  Track { segments, length: along / F64(laps), is_loop }
+  parts = 4 * segments.size
+  var index = List<u32>(), on = 0
+  for part in 0..parts {
+    part_start = along * F64(part) / F64(parts)
+    while on + 1 < segments.size and segments[on + 1].along <= part_start { on += 1 }
+    index.push(u32(on))
+  }
+
+  index.push(u32(segments.size - 1))
+  Track {
+    shortest_sharp_turn: shortest_sharp_turn(segments),
+    segments,
+    length: along / F64(laps),
+    is_loop,
+    index,
+    parts_per_mm: F64(parts) / along,
+  }
+}
+
+// The least track between two segments that differ in heading by a right angle or more.
+fn shortest_sharp_turn(segments: [Segment]) -> F64 {
+  var shortest = F64.infinity()
+  for leftward in [1.0, -1.0] {
+    // The earlier segments that no later one has turned back past.
+    var starts = Deque<Int>()
+    for number, segment in segments {
+      while starts.first() is some(start)
+          and leftward * (segment.heading - segments[start].heading) >= sharpest_turn {
+        shortest = min(shortest, segment.along - segments[start + 1].along)
+        _ = starts.pop_front()
+      }
+
+      while starts.last() is some(start)
+          and leftward * (segment.heading - segments[start].heading) <= 0.0 {
+        _ = starts.pop_back()
+      }
+
+      starts.push_back(number)
+    }
+  }
+
+  shortest
+}
+
+// The number of the segment that's this far along. The first and last go on for ever.
+inline fn Track.segment_at(self, along: F64) -> Int {
+  part = (along * @parts_per_mm).to_int_clamped(0, @index.size - 2)
+  var low = Int(@index[part]), high = Int(@index[part + 1])
+  while high > low + 1 {
+    middle = (low + high) / 2
+    if @segments[middle].along <= along { low = middle } else { high = middle }
+  }
+
+  if @segments[high].along <= along { high } else { low }
+}
+
+// Where a vehicle's pivots are. Both are on the centre line, a straight `pivots` apart.
+pub data Seat { rear: Point, front: Point, front_along: F64 }
+
+// Seats a vehicle that fits the track, with its rear pivot this far along.
+pub inline fn Track.seat(self, pivots: F64, rear_along: F64) -> Seat {
+  rear_segment = @segments[@segment_at(rear_along)]
+  rear = rear_segment.point_at(rear_along - rear_segment.along)
+
+  // The track between the pivots is no shorter than the straight line.
+  front_segment = @segments[@front_on(rear, pivots, @segment_at(rear_along + pivots))]
+  (_, distance) = front_segment.crossings(rear, pivots)
+  Seat {
+    rear,
+    front: front_segment.point_at(distance),
+    front_along: front_segment.along + distance,
+  }
+}
+
+// The number of the segment that the front pivot is on, which is `earliest` or a later one.
+inline fn Track.front_on(self, rear: Point, pivots: F64, earliest: Int) -> Int {
+  var on = earliest
+  while on + 1 < @segments.size and is_within(@segments[on].end, rear, pivots) { on += 1 }
+  on
+}
+
+pub fn Shape.body(self, seat: Seat) -> Rectangle {
+  Rectangle {
+    centre: seat.rear.plus(seat.front).times(0.5),
+    axis: seat.front.minus(seat.rear).times(1.0 / @pivots),
+    half_length: @half_length(),
+    half_width: @half_width(),
+  }
 }
 
 // `outward` is a unit vector at right angles to the nearest part of the track, on the point's side.
@@ -132,49 +228,109 @@ pub data Steps {
   allowance: F64,
 }
 
-// Rolls a vehicle from one end to the other in equal steps of at most `step`, and passes its body
-// at each position to `visit`. Both pivots are on the centre line, a straight `pivots` apart.
-pub fn Track.roll(self, shape: Shape, step: F64, visit: fn(Rectangle)) -> Steps {
+// Divides a vehicle's run from one end to the other into equal steps of at most `step`.
+pub fn Track.steps(self, shape: Shape, step: F64) -> Steps fails Misfit {
   travel = @travel(shape.pivots)
   count = max((travel / step).ceil().to_int() else panic("a length and a step are finite"), 1)
   spacing = travel / F64(count)
-  last = @segments.size - 1
-  var rear_on = 0, front_on = 0, front_was = 0.0, longest_front_move = 0.0
-  for position in 0..=count {
-    rear_along = F64(position) * spacing
-    (rear_was_on, front_was_on) = (rear_on, front_on)
-    while rear_on < last and @segments[rear_on + 1].along <= rear_along { rear_on += 1 }
-    rear = @segments[rear_on].point_at(rear_along - @segments[rear_on].along)
 
-    front_on = max(front_on, rear_on)
-    while front_on < last and is_within(@segments[front_on].end, rear, shape.pivots) {
-      front_on += 1
-    }
-
-    // This span has all the track that was under the vehicle at any time during the step.
-    if front_on != front_was_on { refuse_sharp_turn(@segments[rear_was_on..front_on + 1]) }
-
-    front_segment = @segments[front_on]
-    (_, distance) = front_segment.crossings(rear, shape.pivots)
-    front = front_segment.point_at(distance)
-    front_along = front_segment.along + distance
-    if position > 0 {
-      longest_front_move = max(longest_front_move, front_along - front_was)
-    }
-
-    front_was = front_along
-
-    visit(Rectangle {
-      centre: rear.plus(front).times(0.5),
-      axis: front.minus(rear).times(1.0 / shape.pivots),
-      half_length: shape.half_length(),
-      half_width: shape.half_width(),
-    })
+  // Until the track has turned by a right angle, it's at most the square root of 2 times as long as
+  // the straight line.
+  longest_front_move = if 1.42 * shape.pivots + step < @shortest_sharp_turn {
+    @longest_front_move(shape.pivots, count, spacing)
+  } else {
+    @try_every_step(shape.pivots, count, spacing)
   }
 
   // Part-way through a step, the moves from its start and to its end add up to the whole step's,
   // so one of them is at most half.
   Steps { count, spacing, allowance: shape.farthest_move(spacing, longest_front_move) / 2.0 }
+}
+
+// The farthest that the front pivot rolls in one step, on a track with no sharp turn.
+//
+// While each pivot stays on one segment, the front one only gains speed or only loses it. So the
+// longest step is the first, the last, or beside a place where a pivot changes segments. Few of
+// those places are fast enough to beat the longest so far.
+fn Track.longest_front_move(self, pivots: F64, count: Int, spacing: F64) -> F64 {
+  var longest = max(
+    @longest_of_steps(pivots, spacing, 0, 1),
+    @longest_of_steps(pivots, spacing, count - 1, count),
+  )
+
+  if count <= 2 { return longest }
+
+  segments = @segments[..]
+  travel = F64(count) * spacing
+  var speed_to_beat = longest / spacing + 1e-9, tried_until = 1
+  var rear_on = 0, front_on = @front_on(segments[0].start, pivots, 0)
+  while segments[rear_on].along <= travel {
+    (rear, front) = (segments[rear_on], segments[front_on])
+    is_front_next = is_within(front.end, rear.end, pivots)
+    if is_front_next { front_on += 1 } else { rear_on += 1 }
+    if front_on == segments.size { break }
+
+    chord = if is_front_next {
+      front.end.minus(rear.point_at(rear.crossings(front.end, pivots).0))
+    } else {
+      front.point_at(front.crossings(rear.end, pivots).1).minus(rear.end)
+    }
+
+    // The pivots have the same speed along the line between them.
+    was_faster = chord.dot(rear.direction) > speed_to_beat * chord.dot(front.direction)
+    is_faster = chord.dot(segments[rear_on].direction)
+      > speed_to_beat * chord.dot(segments[front_on].direction)
+    if not (was_faster | is_faster) { continue }
+
+    rolled = if is_front_next {
+      rear.along + rear.crossings(front.end, pivots).0
+    } else {
+      segments[rear_on].along
+    }
+
+    position = (rolled / spacing).to_int_clamped(0, count)
+    until = min(position + 2, count)
+    longest =
+      max(longest, @longest_of_steps(pivots, spacing, max(position - 1, tried_until), until))
+    tried_until = until
+    speed_to_beat = longest / spacing + 1e-9
+  }
+
+  longest
+}
+
+// The front pivot's longest move in the steps between two positions.
+fn Track.longest_of_steps(self, pivots: F64, spacing: F64, first: Int, last: Int) -> F64 {
+  var longest = 0.0, front_was = @seat(pivots, F64(first) * spacing).front_along
+  for position in first + 1..=last {
+    front_along = @seat(pivots, F64(position) * spacing).front_along
+    longest = max(longest, front_along - front_was)
+    front_was = front_along
+  }
+
+  longest
+}
+
+// The same as `longest_front_move`, for any track. It fails at the first turn that's too sharp.
+fn Track.try_every_step(self, pivots: F64, count: Int, spacing: F64) -> F64 fails Misfit {
+  last = @segments.size - 1
+  var rear_on = 0, front_on = 0, front_was = 0.0, longest = 0.0
+  for position in 0..=count {
+    rear_along = F64(position) * spacing
+    (rear_was_on, front_was_on) = (rear_on, front_on)
+    while rear_on < last and @segments[rear_on + 1].along <= rear_along { rear_on += 1 }
+    rear = @segments[rear_on].point_at(rear_along - @segments[rear_on].along)
+    front_on = @front_on(rear, pivots, max(front_on, rear_on))
+
+    // This span has all the track that was under the vehicle at any time during the step.
+    if front_on != front_was_on { refuse_sharp_turn(@segments[rear_was_on..front_on + 1]) }
+
+    front_along = @segments[front_on].along + @segments[front_on].crossings(rear, pivots).1
+    if position > 0 { longest = max(longest, front_along - front_was) }
+    front_was = front_along
+  }
+
+  longest
 }
 
 fn is_within(point: Point, centre: Point, radius: F64) -> Bool {

@@ -1,9 +1,13 @@
 import ./plain { Line, at }
-import ./samples { Build, Wander, circle, coach, track_of }
+import ./samples { Build, Measured, Wander, circle, coach, track_of }
 
 fn rolled(line: Line, shape: Shape, step: F64) -> (List<Rectangle>, Steps) {
-  var bodies = List<Rectangle>()
-  steps = track_of(line).roll(shape, step, body => bodies.push(body))
+  track = track_of(line)
+  steps = track.steps(shape, step)
+  bodies = List.filled_by(
+    steps.count + 1,
+    i => shape.body(track.seat(shape.pivots, F64(i) * steps.spacing)),
+  )
   (bodies, steps)
 }
 
@@ -75,4 +79,45 @@ test "a loop that's too small is refused" {
 test "wobbles in the measurements don't add up to a sharp turn" {
   wobbly = Line { points: List.filled_by(60, i => at(F64(i) * 5.0, F64(i % 2) * 0.5)) }
   expect_plain_positions(wobbly, coach, 7.0)
+}
+
+// Skipping steps has to find the same longest step as trying them all, and the same sharp turn.
+fn expect_same_as_every_step(line: Line, shape: Shape, step: F64) {
+  track = track_of(line)
+  travel = track.travel(shape.pivots) catch _ { return }
+  count = max((travel / step).ceil().to_int() else panic("it's finite"), 1)
+  spacing = travel / F64(count)
+  longest = track.try_every_step(shape.pivots, count, spacing) catch misfit {
+    expect track.steps(shape, step) fails found and found == misfit
+    return
+  }
+
+  expected = shape.farthest_move(spacing, longest) / 2.0
+  expect track.steps(shape, step).allowance.is_near(expected, 1e-6)
+}
+
+test "the allowance is that of the longest step" (wander: Wander, build: Build, step: u8) {
+  expect_same_as_every_step(wander.line(at(0.0, 0.0)), build.shape(), 0.3 + F64(step) / 27.0)
+}
+
+test "the allowance is that of the longest step on measured curves" (
+  measured: Measured,
+  build: Build,
+  step: u8,
+) {
+  expect_same_as_every_step(measured.line(0.0), build.shape(), 0.3 + F64(step) / 27.0)
+}
+
+test "the allowance is that of the longest step on a loop, however tight" (
+  radius: u8,
+  sides: u8,
+  build: Build,
+) {
+  expect_same_as_every_step(circle(20.0 + F64(radius), 3 + Int(sides)), build.shape(), 1.3)
+}
+
+test "the longest step is found where both pivots change segments at once" {
+  line = circle(300.0, each(7, 12, 40))
+  pivots = plain.distance(line.points[0], line.points[1])
+  expect_same_as_every_step(line, Shape { ..coach, pivots }, 1.0)
 }
