@@ -2,7 +2,7 @@
 //
 // The rectangles lie along the track, and not along the plan's axes. So a coach beside a long
 // platform is dealt with in a few tests, however many positions and points there are.
-import ./geometry { Point, Rectangle, enclose }
+import ./geometry { Point, Rectangle, bound }
 
 // Once the search has found a gap, it only looks for one that's smaller by this much. Otherwise it
 // would visit every tie along a straight.
@@ -31,22 +31,6 @@ pub fn Tree.moved(self, by: Point) -> Tree {
     })),
   }
 }
-
-// Encloses the parts, along their own direction or the line from first to last if that's tighter.
-pub fn bound(parts: [Rectangle]) -> Rectangle {
-  require parts.size > 0
-
-  (first, last) = (parts[0], parts[parts.size - 1])
-  between_axes = first.axis.plus(last.axis.times(F64(1).copysign(first.axis.dot(last.axis))))
-  along_axes = enclose(parts, between_axes.unit())
-  chord = last.centre.minus(first.centre)
-  if chord.length() < 1e-6 { return along_axes }
-
-  along_chord = enclose(parts, chord.unit())
-  if quarter_area(along_chord) < quarter_area(along_axes) { along_chord } else { along_axes }
-}
-
-fn quarter_area(rectangle: Rectangle) -> F64 { rectangle.half_length * rectangle.half_width }
 
 data Node { level: Int, index: Int }
 

@@ -99,3 +99,19 @@ pub fn enclose(parts: [Rectangle], axis: Point) -> Rectangle {
     half_width: (left - right) / 2.0,
   }
 }
+
+// Encloses the parts, along their own direction or the line from first to last if that's tighter.
+pub fn bound(parts: [Rectangle]) -> Rectangle {
+  require parts.size > 0
+
+  (first, last) = (parts[0], parts[parts.size - 1])
+  between_axes = first.axis.plus(last.axis.times(F64(1).copysign(first.axis.dot(last.axis))))
+  along_axes = enclose(parts, between_axes.unit())
+  chord = last.centre.minus(first.centre)
+  if chord.length() < 1e-6 { return along_axes }
+
+  along_chord = enclose(parts, chord.unit())
+  if quarter_area(along_chord) < quarter_area(along_axes) { along_chord } else { along_axes }
+}
+
+fn quarter_area(rectangle: Rectangle) -> F64 { rectangle.half_length * rectangle.half_width }

@@ -1,6 +1,6 @@
 // An object's points, packed into blocks for the vector loops.
-import ./bounds { Tree, bound }
-import ./geometry { Point, dot_at }
+import ./bounds { Tree }
+import ./geometry { Point, bound, dot_at }
 import ./kernels { Points, lanes }
 import ./layout { Form }
 

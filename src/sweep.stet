@@ -1,6 +1,6 @@
 // Every tested position of one vehicle on one route, and the nearest that it comes to things.
-import ./bounds { Nearest, Span, Tree, bound, search }
-import ./geometry { Point, Rectangle, dot_at }
+import ./bounds { Nearest, Span, Tree, search }
+import ./geometry { Point, Rectangle, bound, dot_at }
 import ./kernels { Exemptions, HalfSize, Hit, Positions, lanes }
 import ./scenery { Cloud }
 import ./track { Shape, Steps, Track }

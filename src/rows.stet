@@ -1,0 +1,87 @@
+// A row is one vector of 32-bit floats, and a mask has a bit for each of its lanes.
+//
+// Places are kept as an origin in 64 bits and rows of offsets from it, so a vector holds twice as
+// many, and they're as precise at the far end of a hall as at the near end.
+
+pub const lanes = 16
+
+pub type Row = [F32; lanes]
+pub type Lane = Int where 0 <= it < lanes
+pub type Mask = u32
+
+pub const all_lanes: Mask = 0xffff
+pub const zeros: Row = [F32(0); lanes]
+
+// These are one instruction each, where `min` and `max` take several to pass on a NaN.
+pub inline fn lesser(a: F32, b: F32) -> F32 {
+  if a < b { a } else { b }
+}
+
+pub inline fn greater(a: F32, b: F32) -> F32 {
+  if a > b { a } else { b }
+}
+
+pub inline fn bit(lane: Lane) -> Mask { u32(1) << lane }
+
+pub inline fn first_lane(mask: Mask) -> Lane { mask.trailing_zeros() % lanes }
+pub inline fn last_lane(mask: Mask) -> Lane { (mask.bit_width() + lanes - 1) % lanes }
+
+pub inline fn each_lane(mask: Mask, visit: fn(Lane)) {
+  var left = mask
+  while left != 0 {
+    visit(first_lane(left))
+    left &= left -% 1
+  }
+}
+
+pub inline fn lanes_under(row: Row, limit: F32) -> Mask {
+  var mask: Mask = 0
+  for k in 0..lanes {
+    mask |= if row[k] < limit { u32(1) << k } else { 0 }
+  }
+
+  mask
+}
+
+pub inline fn lanes_under_each(row: Row, limits: Row) -> Mask {
+  var mask: Mask = 0
+  for k in 0..lanes {
+    mask |= if row[k] < limits[k] { u32(1) << k } else { 0 }
+  }
+
+  mask
+}
+
+// The row, with infinity in the lanes that the mask leaves out.
+pub inline fn only(row: Row, mask: Mask) -> Row {
+  var kept = zeros
+  for k in 0..lanes {
+    kept[k] = if (mask & (u32(1) << k)) != 0 { row[k] } else { F32.infinity() }
+  }
+
+  kept
+}
+
+pub inline fn least(row: Row) -> F32 {
+  var half = [F32(0); 8], quarter = [F32(0); 4]
+  for k in 0..8 { half[k] = lesser(row[k], row[k + 8]) }
+  for k in 0..4 { quarter[k] = lesser(half[k], half[k + 4]) }
+  lesser(lesser(quarter[0], quarter[2]), lesser(quarter[1], quarter[3]))
+}
+
+// The least value, and the first lane that has it.
+pub inline fn lowest_lane(row: Row) -> (F32, Lane) {
+  value = least(row)
+  var mask: Mask = 0
+  for k in 0..lanes {
+    mask |= if row[k] <= value { u32(1) << k } else { 0 }
+  }
+
+  (value, first_lane(mask))
+}
+
+pub inline fn shifted(row: Row, by: F64) -> Row {
+  var moved = row
+  for k in 0..lanes { moved[k] += F32(by) }
+  moved
+}
