@@ -9,15 +9,22 @@ pub data Shape { pivots: F64, overhang: F64, width: F64 }
 pub fn Shape.half_length(self) -> F64 { @pivots / 2.0 + @overhang }
 pub fn Shape.half_width(self) -> F64 { @width / 2.0 }
 
-pub fn Shape.half_diagonal(self) -> F64 { @half_length().hypot(@half_width()) }
+pub fn Shape.half_diagonal(self) -> F64 { Point { x: @half_length(), y: @half_width() }.length() }
 
-// The farthest that any part of the body can move while its pivots move this far. As a complex
-// number, each part is (1 - c) * rear + c * front, where |c| is its distance from the rear pivot
-// over the pivot spacing, and |1 - c| likewise from the front. That's greatest at a corner.
+// The most that any part of the body moves for each millimetre that one pivot moves, and then the
+// other. As a complex number, each part is (1 - c) * rear + c * front, where |c| is its distance
+// from the rear pivot over the pivot spacing, and |1 - c| likewise from the front. The sum is
+// greatest at a corner, which is near one pivot and far from the other.
+pub fn Shape.levers(self) -> (F64, F64) {
+  near = Point { x: @overhang, y: @half_width() }.length()
+  far = Point { x: @pivots + @overhang, y: @half_width() }.length()
+  (near / @pivots, far / @pivots)
+}
+
+// The farthest that any part of the body can move while its pivots move this far.
 fn Shape.farthest_move(self, rear_move: F64, front_move: F64) -> F64 {
-  near = @overhang.hypot(@half_width())
-  far = (@pivots + @overhang).hypot(@half_width())
-  (far * max(rear_move, front_move) + near * min(rear_move, front_move)) / @pivots
+  (near, far) = @levers()
+  far * max(rear_move, front_move) + near * min(rear_move, front_move)
 }
 
 // Why a vehicle's pivots can't follow a track.

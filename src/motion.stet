@@ -1,0 +1,184 @@
+// One vehicle's run along one route. Its positions aren't stored, but seated as a search needs
+// them.
+//
+// A block has 16 of the positions, evenly spread over part of the run, and says how far the body
+// can stray in each leg between two of them. A leg that might hold the smallest gap gets a block of
+// its own, and so on until the positions are consecutive.
+import ./geometry { Point, Rectangle }
+import ./rows { Lane, Mask, Row, all_lanes, greater, lanes, lesser, zeros }
+import ./track { Misfit, Shape, Steps, Track }
+
+pub const legs = lanes - 1
+
+pub data Motion { track: read Track, shape: Shape, steps: Steps }
+
+pub fn Motion.new(track: read Track, shape: Shape, step: F64) -> Motion fails Misfit {
+  Motion { track, shape, steps: track.steps(shape, step) }
+}
+
+pub fn Motion.body(self, position: Int) -> Rectangle {
+  @shape.body(@track.seat(@shape.pivots, F64(position) * @steps.spacing))
+}
+
+// A run of consecutive positions.
+pub data Span { first: Int, last: Int }
+
+pub data HalfSize { length: F32, width: F32 }
+
+// Lane k has a position, and the leg from there to the next lane's. The lanes after the span's last
+// position repeat it.
+pub data Block {
+  origin: Point,
+  span: Span,
+  stride: Int,
+  legs: Mask,
+  size: HalfSize,
+  // The body's centre and axis.
+  x: Row,
+  y: Row,
+  cos: Row,
+  sin: Row,
+  // During a leg, no part of the body is farther than this from the line between its two ends.
+  sway: Row = zeros,
+  // The same for a fixed point as it's seen from the body, which turns as it goes. That's `slack`
+  // inside the body, and `leverage` more for each millimetre outside it.
+  slack: Row = zeros,
+  leverage: Row = zeros,
+}
+
+// True if no position is left out, so the lanes can be measured as they are.
+pub fn Block.is_complete(self) -> Bool { @stride == 1 }
+
+pub fn Block.position(self, lane: Int) -> Int { min(@span.first + lane * @stride, @span.last) }
+
+pub fn Block.leg(self, lane: Lane) -> Span {
+  Span { first: @position(lane), last: @position(lane + 1) }
+}
+
+// Pivots from an origin, and how far each has rolled. There's an extra lane to end the last leg.
+data Trace { x: [F64; lanes + 1], y: [F64; lanes + 1], along: [F64; lanes + 1] }
+
+const no_trace = Trace { x: [0.0; lanes + 1], y: [0.0; lanes + 1], along: [0.0; lanes + 1] }
+
+inline fn Trace.set(edit self, lane: Int, offset: Point, along: F64) {
+  (@x[lane], @y[lane], @along[lane]) = (offset.x, offset.y, along)
+}
+
+// A pivot's move in one leg. If it went at an even speed, it would stay within `stray` of a point
+// that went straight.
+data Move { x: F32, y: F32, rolled: F32, stray: F32 }
+
+// The pivot stays inside an ellipse, whose foci are the ends of the leg.
+inline fn Trace.move(self, k: Lane) -> Move {
+  (x, y, rolled) = (@x[k + 1] - @x[k], @y[k + 1] - @y[k], @along[k + 1] - @along[k])
+  stray = greater(F32(rolled * rolled - x * x - y * y), 0.0).sqrt() * 0.5
+  Move { x: F32(x), y: F32(y), rolled: F32(rolled), stray }
+}
+
+pub simd fn Motion.block(self, origin: Point, span: Span) -> Block {
+  steps = span.last - span.first
+  stride = max(steps.ceil_div(legs), 1)
+  used = steps.ceil_div(stride)
+  var rear = no_trace, front = no_trace
+  for lane in 0..=used {
+    along = F64(min(span.first + lane * stride, span.last)) * @steps.spacing
+    seat = @track.seat(@shape.pivots, along)
+    rear.set(lane, seat.rear.minus(origin), along)
+    front.set(lane, seat.front.minus(origin), seat.front_along)
+  }
+
+  for lane in used + 1..=lanes {
+    rear.set(lane, Point { x: rear.x[used], y: rear.y[used] }, rear.along[used])
+    front.set(lane, Point { x: front.x[used], y: front.y[used] }, front.along[used])
+  }
+
+  per_pivots = 1.0 / @shape.pivots
+  var x = zeros, y = zeros, cos = zeros, sin = zeros
+  for k in 0..lanes {
+    x[k] = F32((rear.x[k] + front.x[k]) * 0.5)
+    y[k] = F32((rear.y[k] + front.y[k]) * 0.5)
+    cos[k] = F32((front.x[k] - rear.x[k]) * per_pivots)
+    sin[k] = F32((front.y[k] - rear.y[k]) * per_pivots)
+  }
+
+  var block = Block {
+    origin,
+    span,
+    stride,
+    legs: all_lanes >> (lanes - max(used, 1)),
+    size: HalfSize { length: F32(@shape.half_length()), width: F32(@shape.half_width()) },
+    x,
+    y,
+    cos,
+    sin,
+  }
+
+  if stride > 1 { block.set_slack(@shape, rear, front) }
+  block
+}
+
+inline fn Block.set_slack(edit self, shape: Shape, rears: Trace, fronts: Trace) {
+  (pivots, per_pivots) = (F32(shape.pivots), F32(1.0 / shape.pivots))
+  (near, far) = shape.levers()
+  half_diagonal = F32(shape.half_diagonal())
+  for k in 0..lanes {
+    (rear, front) = (rears.move(k), fronts.move(k))
+    (turn_x, turn_y) = ((front.x - rear.x) * per_pivots, (front.y - rear.y) * per_pivots)
+    front_stray = front_stray(pivots, @cos[k], @sin[k], rear, front)
+    @sway[k] =
+      F32(far) * greater(rear.stray, front_stray) + F32(near) * lesser(rear.stray, front_stray)
+
+    // Turning while moving bends the path that's seen from the body, by a quarter of their product.
+    turn = (turn_x * turn_x + turn_y * turn_y).sqrt()
+    @slack[k] = @sway[k] + turn * ((rear.rolled + front.rolled) * 0.5 + turn * half_diagonal) * 0.25
+    @leverage[k] = (rear.stray + front_stray) * per_pivots + turn * turn * 0.25
+  }
+}
+
+// The front pivot doesn't keep an even speed, so it can also be early or late. The sine of the
+// angle between the body and the front pivot's way doesn't depend on that, and changes evenly apart
+// from the two strays. The cosine follows from it, and says how far ahead of the rear pivot it is.
+inline fn front_stray(pivots: F32, cos: F32, sin: F32, rear: Move, front: Move) -> F32 {
+  per_length = 1.0 / (front.x * front.x + front.y * front.y).sqrt()
+  (way_x, way_y) = (front.x * per_length, front.y * per_length)
+  rear_aside = way_x * rear.y - way_y * rear.x
+  first_sine = way_x * sin - way_y * cos
+  change = rear_aside / pivots
+  strays = rear.stray + front.stray
+  sine = greater(first_sine.abs(), (first_sine - change).abs()) + strays / pivots
+  secant = 1.0 / (1.0 - sine * sine).sqrt()
+
+  // Nearly all of the rear pivot's stray is at right angles to its own way.
+  rear_part = rear.stray * (rear_aside.abs() + 6.0 * rear.stray) / rear.rolled
+  ahead = rear_part + secant * (strays * sine + pivots * change * change * secant * secant * 0.125)
+
+  // On a leg that turns too far for all that, the first of these isn't a number.
+  lesser((front.stray * front.stray + ahead * ahead).sqrt(), front.rolled)
+}
+
+// The blocks that a search has seated, so that it doesn't seat them again. They go by number.
+pub type Blocks { entries: List<Entry> = [] }
+
+// `finer` has the number of each leg's block, or 0, which is never one of those.
+data Entry { block: Block, finer: [u32; lanes] = [u32(0); lanes] }
+
+pub fn Blocks.new() -> Blocks { Blocks {} }
+pub fn Blocks.size(self) -> Int { @entries.size }
+pub fn Blocks.clear(edit self) { @entries.clear() }
+pub inline fn Blocks.at(self, number: Int) -> read Block { @entries[number].block }
+
+pub fn Blocks.add(edit self, motion: Motion, origin: Point, span: Span) -> Int {
+  @entries.push(Entry { block: motion.block(origin, span) })
+  @entries.size - 1
+}
+
+// The block for one leg of another.
+pub inline fn Blocks.finer(edit self, motion: Motion, number: Int, leg: Lane) -> Int {
+  if @entries[number].finer[leg] == 0 {
+    (origin, span) = (@at(number).origin, @at(number).leg(leg))
+    added = @add(motion, origin, span)
+    @entries[number].finer[leg] = u32(added)
+  }
+
+  @entries[number].finer[leg]
+}
