@@ -53,11 +53,12 @@ fn Segment.crossings(self, centre: Point, radius: F64) -> (F64, F64) {
   (foot - half_chord, foot + half_chord)
 }
 
+fn Segment.length(self) -> F64 { @start.distance_to(@end) }
 fn Segment.point_at(self, distance: F64) -> Point { @start.plus(@direction.times(distance)) }
 
 fn Segment.distance_to(self, point: Point) -> F64 {
   foot = @direction.dot(point.minus(@start))
-  @point_at(foot.clamp(0.0, @start.distance_to(@end))).distance_to(point)
+  @point_at(foot.clamp(0.0, @length())).distance_to(point)
 }
 
 // A loop has the segments of two laps, so that a vehicle can roll across the join.
@@ -65,6 +66,9 @@ pub type Track {
   segments: List<Segment>,
   pub readonly length: F64,
   pub readonly is_loop: Bool,
+  // Where each segment starts, again, for vector loops.
+  pub readonly xs: List<F64>,
+  pub readonly ys: List<F64>,
   // The segment that each of many equal parts of the track starts on, and then the last segment.
   index: List<u32>,
   parts_per_mm: F64,
@@ -105,6 +109,8 @@ pub fn Track.new(points: [Point], is_loop: Bool) -> Track {
   index.push(u32(segments.size - 1))
   Track {
     shortest_sharp_turn: shortest_sharp_turn(segments),
+    xs: segments.map(segment => segment.start.x),
+    ys: segments.map(segment => segment.start.y),
     segments,
     length: along / F64(laps),
     is_loop,
@@ -182,6 +188,48 @@ pub fn Shape.body(self, seat: Seat) -> Rectangle {
     half_length: @half_length(),
     half_width: @half_width(),
   }
+}
+
+// Part of a track. It goes from `start` to `end` by the starts of the segments after `first`, up to
+// and including `last`.
+pub data Stretch { start: Point, end: Point, first: Int, last: Int }
+
+// It stops at the ends of the track.
+pub fn Track.stretch(self, from: F64, to: F64) -> Stretch {
+  (first, start) = @place(from)
+  (last, end) = @place(to)
+  Stretch { start, end, first, last }
+}
+
+fn Track.place(self, along: F64) -> (Int, Point) {
+  number = @segment_at(along)
+  segment = @segments[number]
+  (number, segment.point_at((along - segment.along).clamp(0.0, segment.length())))
+}
+
+// The start or end of a segment if there's one near enough, since those are exactly on an arc.
+pub fn Track.point_near(self, along: F64, within: F64) -> Point {
+  (number, point) = @place(along)
+  segment = @segments[number]
+  (behind, ahead) = (along - segment.along, segment.along + segment.length() - along)
+  if min(behind, ahead) > within {
+    point
+  } else if behind < ahead {
+    segment.start
+  } else {
+    segment.end
+  }
+}
+
+// The length of the longest whole segment in the stretch.
+pub fn Track.longest_segment(self, stretch: Stretch) -> F64 {
+  var longest = 0.0
+  for number in stretch.first + 1..stretch.last {
+    length = @segments[number + 1].along - @segments[number].along
+    if length > longest { longest = length }
+  }
+
+  longest
 }
 
 // `outward` is a unit vector at right angles to the nearest part of the track, on the point's side.
