@@ -52,6 +52,8 @@ inline fn depth_at_least(level: F32, curvature: F32) -> F32 {
 
 pub data Levels { low: F64, high: F64 }
 
+pub fn Levels.middle(self) -> F64 { (@low + @high) / 2.0 }
+
 inline fn Levels.widened(self, low: F64, high: F64) -> Levels {
   Levels { low: if low < @low { low } else { @low }, high: if high > @high { high } else { @high } }
 }

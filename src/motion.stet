@@ -20,6 +20,21 @@ pub fn Motion.body(self, position: Int) -> Rectangle {
   @shape.body(@track.seat(@shape.pivots, F64(position) * @steps.spacing))
 }
 
+// How far along the track a position is. It's half of the pivot spacing beyond the rear pivot.
+pub fn Motion.middle(self, position: Int) -> F64 {
+  F64(position) * @steps.spacing + @shape.pivots / 2.0
+}
+
+// How many of the positions have their middles before this place.
+pub fn Motion.positions_before(self, along: F64) -> Int {
+  rolled = along - @shape.pivots / 2.0
+  if rolled <= 0.0 {
+    0
+  } else {
+    (rolled / @steps.spacing).ceil().to_int_clamped(0, @steps.count + 1)
+  }
+}
+
 // A run of consecutive positions.
 pub data Span { first: Int, last: Int }
 

@@ -1,0 +1,167 @@
+// Up to 16 vehicles of much the same size on one route, which are searched together.
+//
+// The route is cut into sections. Each has a rectangle and a band that hold for all of the
+// vehicles, so most sections are ruled out without seating any of them.
+import ./band { Band, Circle, Levels, Shapes }
+import ./boxes { Tree }
+import ./geometry { Point, Rectangle }
+import ./motion { Motion, Span }
+import ./rows { Mask, all_lanes, lanes }
+import ./track { Stretch, Track }
+
+// These only affect the speed. A section on a curve is as long as a share of the longest pivot
+// spacing, but no shorter than the least. One that's nearly straight can be much longer.
+const section_share = 0.4
+const least_section = 40.0
+const longest_straight = 1500.0
+const straight_to_within = 1.0
+
+// A convoy's longest pivot spacing is at most this many times its shortest.
+const size_ratio = 3.0
+
+// The positions whose middles are from `from` up to `to`.
+pub data Section {
+  from: F64,
+  to: F64,
+  // The pivots keep to this stretch, which keeps between these levels of the circle.
+  stretch: Stretch,
+  longest_segment: F64,
+  circle: Circle,
+  levels: Levels,
+  // The bodies keep inside this.
+  bound: Rectangle,
+}
+
+// The tree has a leaf for each section.
+pub type Convoy {
+  pub readonly members: List<Motion>,
+  pub readonly sections: List<Section>,
+  pub readonly tree: Tree,
+  shapes: Shapes,
+}
+
+// Shares out vehicles by their pivot spacings. Each list has the numbers of one convoy's, longest
+// first.
+pub fn group(pivots: [F64]) -> List<List<Int>> {
+  var groups = List<List<Int>>()
+  for number in List.filled_by(pivots.size, i => i).sorted_by(i => -pivots[i]) {
+    if edit groups.last() is some(open)
+        and open.size < lanes
+        and pivots[open[0]] <= size_ratio * pivots[number] {
+      open.push(number)
+    } else {
+      groups.push([number])
+    }
+  }
+
+  groups
+}
+
+// The members are on one track, and none has a longer pivot spacing than the first.
+pub fn Convoy.new(take members: List<Motion>) -> Convoy {
+  require 0 < members.size <= lanes
+
+  var start = F64.infinity(), end = 0.0, overhang_share = 0.0, overhang = 0.0, half_width = 0.0
+  for member in members {
+    start = min(start, member.middle(0))
+    end = max(end, member.middle(member.steps.count) + 0.001)
+    overhang_share = max(overhang_share, member.shape.overhang / member.shape.pivots)
+    overhang = max(overhang, member.shape.overhang)
+    half_width = max(half_width, member.shape.half_width())
+  }
+
+  unit = max(section_share * members[0].shape.pivots, least_section)
+  var sections = List<Section>()
+  Cutter { longest: members[0], unit, overhang_share, overhang, half_width }.cut(
+    start,
+    end,
+    edit sections,
+  )
+
+  Convoy {
+    tree: Tree(sections.map(section => section.bound)),
+    shapes: Shapes.of(members.map(member => member.shape)),
+    members,
+    sections,
+  }
+}
+
+// The last three fields are the greatest of any member's.
+data Cutter { longest: Motion, unit: F64, overhang_share: F64, overhang: F64, half_width: F64 }
+
+simd fn Cutter.cut(self, from: F64, to: F64, edit sections: List<Section>) {
+  units = ((to - from) / @unit).ceil()
+  if units <= 1.0 or to - from <= longest_straight {
+    if @section(from, to, must_be_straight: units > 1.0) is some(section) {
+      return sections.push(section)
+    }
+  }
+
+  middle = from + (to - from) * (units / 2.0).floor() / units
+  @cut(from, middle, edit sections)
+  @cut(middle, to, edit sections)
+}
+
+inline fn Cutter.section(self, from: F64, to: F64, must_be_straight: Bool) -> Section? {
+  // Of all the vehicles with the same middle, the longest has its pivots farthest out.
+  Motion { track, shape, steps } = @longest
+  first = max(from - shape.pivots / 2.0, 0.0)
+  last_rear = (to - shape.pivots / 2.0).clamp(0.0, F64(steps.count) * steps.spacing)
+  last = track.seat(shape.pivots, last_rear).front_along + 0.001
+  stretch = track.stretch(first, last)
+
+  chord = stretch.end.minus(stretch.start)
+  axis = if chord.length() > 1e-6 { chord.unit() } else { Point { x: 1.0, y: 0.0 } }
+  snap = (last - first) / 8.0
+  middle = track.point_near((first + last) / 2.0, snap)
+  if must_be_straight and axis.cross(middle.minus(stretch.start)).abs() > straight_to_within {
+    return none
+  }
+
+  across = Circle { origin: middle, inward: axis.turned_left(), curvature: 0.0 }.levels_of(
+    track,
+    stretch,
+    0.0,
+  )
+  spread = across.high - across.low
+  if must_be_straight and spread > straight_to_within { return none }
+
+  along = Circle { origin: middle, inward: axis, curvature: 0.0 }.levels_of(track, stretch, 0.0)
+  circle = Circle.through(track.point_near(first, snap), middle, track.point_near(last, snap))
+  longest_segment = track.longest_segment(stretch)
+  Section {
+    from,
+    to,
+    stretch,
+    longest_segment,
+    circle,
+    levels: circle.levels_of(track, stretch, longest_segment),
+    bound: Rectangle {
+      centre: middle
+        .plus(axis.times(along.middle()))
+        .plus(axis.turned_left().times(across.middle())),
+      axis,
+      half_length: (along.high - along.low) / 2.0 + Point { x: @overhang, y: @half_width }.length(),
+      half_width: spread / 2.0 + min(@overhang_share * spread, @overhang) + @half_width,
+    },
+  }
+}
+
+pub fn Convoy.track(self) -> read Track { @members[0].track }
+pub fn Convoy.everyone(self) -> Mask { all_lanes >> (lanes - @members.size) }
+
+// The members' band in a section, around its own circle.
+pub inline fn Convoy.band(self, section: Section) -> Band {
+  section.circle.band(@shapes, section.levels)
+}
+
+// The same, around any circle.
+pub inline fn Convoy.band_around(self, section: Section, circle: Circle) -> Band {
+  circle.band(@shapes, circle.levels_of(@track(), section.stretch, section.longest_segment))
+}
+
+// A member's positions in a section, unless it has none there.
+pub fn Section.span(self, member: Motion) -> Span? {
+  span = Span { first: member.positions_before(@from), last: member.positions_before(@to) - 1 }
+  if span.first <= span.last { span } else { none }
+}
