@@ -35,9 +35,10 @@ pub inline fn Circle.level(self, point: Point) -> F64 {
   @inward.dot(offset) - 0.5 * @curvature * offset.dot(offset)
 }
 
-// The level that's this far inside the circle, or that of its centre.
+// The level that's this far inside the circle, or one that nothing reaches if that's past its
+// centre.
 pub fn Circle.level_at(self, depth: F64) -> F64 {
-  if @curvature * depth < 1.0 { depth - 0.5 * @curvature * depth * depth } else { 0.5 / @curvature }
+  if @curvature * depth < 1.0 { depth - 0.5 * @curvature * depth * depth } else { 1.0 / @curvature }
 }
 
 // How far inside the circle a level is.

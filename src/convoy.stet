@@ -37,6 +37,7 @@ pub type Convoy {
   pub readonly members: List<Motion>,
   pub readonly sections: List<Section>,
   pub readonly tree: Tree,
+  pub readonly most_allowance: F64,
   shapes: Shapes,
 }
 
@@ -80,6 +81,7 @@ pub fn Convoy.new(take members: List<Motion>) -> Convoy {
 
   Convoy {
     tree: Tree(sections.map(section => section.bound)),
+    most_allowance: members.map(member => member.steps.allowance).max() else panic("it has some"),
     shapes: Shapes.of(members.map(member => member.shape)),
     members,
     sections,

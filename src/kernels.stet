@@ -1,33 +1,19 @@
 // The vector loops, which measure the gaps from a block of positions to a block of points, or to
 // another vehicle's block of positions.
-//
-// A block keeps its origin in 64 bits and its items as 32-bit offsets from it, so a vector holds
-// twice as many, and they're as precise at the far end of a hall as at the near end.
 import ./geometry { Point }
+import ./motion { Block, HalfSize }
+import ./rows { Lane, Mask, Row, each_lane, greater, lanes, lesser, shifted, zeros }
+import ./scenery { Points }
 
-pub const lanes = 16
-
-pub type Row = [F32; lanes]
-
-// A block with too few items repeats its last one.
-pub data Points { origin: Point, x: Row, y: Row }
+// Once a search has found a gap, it only looks for one that's smaller by this much. Otherwise it
+// would visit every tie along a straight.
+pub const tie = 0.002
 
 // The centre and the axis of a body at consecutive positions.
 pub data Positions { origin: Point, x: Row, y: Row, cos: Row, sin: Row }
 
-pub data HalfSize { length: F32, width: F32 }
-
 // A gap, and the lanes of the first and second blocks that it's between.
-pub data Hit { gap: F64, first: Int, second: Int }
-
-// These are one instruction each, where `min` and `max` take several to pass on a NaN.
-inline fn lesser(a: F32, b: F32) -> F32 {
-  if a < b { a } else { b }
-}
-
-inline fn greater(a: F32, b: F32) -> F32 {
-  if a > b { a } else { b }
-}
+pub data Hit { gap: F64, first: Int, second: Lane }
 
 // A rank sorts as its gap does, with no square root: it's a positive gap squared, or a negative one
 // as it is.
@@ -65,46 +51,35 @@ inline fn Lowest.note(edit self, ranks: Row, position: u32) {
 inline fn Lowest.hit(self, cutoff: F32) -> Hit? {
   if not any_under(@rank, cutoff) { return none }
 
-  var best = 0
-  for k in 1..lanes {
-    if @rank[k] < @rank[best] { best = k }
-  }
-
-  Hit { gap: gap_of(@rank[best]), first: Int(@position[best]), second: best }
+  (rank, lane) = rows.lowest_lane(@rank)
+  Hit { gap: gap_of(rank), first: Int(@position[lane]), second: lane }
 }
 
-inline fn any_under(row: Row, cutoff: F32) -> Bool {
-  var found: u32 = 0
+inline fn any_under(row: Row, cutoff: F32) -> Bool { rows.lanes_under(row, cutoff) != 0 }
+
+// Transforms points, which are from the block's origin, into the body's frame at one position.
+pub inline fn seen_from(block: Block, i: Lane, points: Points) -> Points {
+  var seen = Points { x: zeros, y: zeros }
   for k in 0..lanes {
-    found |= if row[k] < cutoff { u32(1) } else { 0 }
+    (dx, dy) = (points.x[k] - block.x[i], points.y[k] - block.y[i])
+    seen.x[k] = dx * block.cos[i] + dy * block.sin[i]
+    seen.y[k] = dy * block.cos[i] - dx * block.sin[i]
   }
 
-  found != 0
+  seen
 }
 
-inline fn shifted(row: Row, by: F64) -> Row {
-  var moved = row
-  for k in 0..lanes { moved[k] += F32(by) }
-  moved
-}
-
-// The smallest gap from the body at any of the positions to any point, if it's under `cutoff`.
-pub simd fn nearest_point(body: Positions, size: HalfSize, points: Points, cutoff: F64) -> Hit? {
+// The smallest gap from the body at any of these positions to any point, if it's under `cutoff`.
+pub simd fn nearest_point(block: Block, positions: Mask, points: Points, cutoff: F64) -> Hit? {
   claim never allocates
 
-  x = shifted(points.x, points.origin.x - body.origin.x)
-  y = shifted(points.y, points.origin.y - body.origin.y)
   var lowest = Lowest.under(rank_of(cutoff))
-  for i in 0..lanes {
-    (cos, sin) = (body.cos[i], body.sin[i])
-    var ranks = [F32(0); lanes]
-    for k in 0..lanes {
-      (dx, dy) = (x[k] - body.x[i], y[k] - body.y[i])
-      ranks[k] = point_rank(size, dx * cos + dy * sin, dy * cos - dx * sin)
-    }
-
+  each_lane(positions, i => {
+    seen = seen_from(block, i, points)
+    var ranks = zeros
+    for k in 0..lanes { ranks[k] = point_rank(block.size, seen.x[k], seen.y[k]) }
     lowest.note(ranks, u32(i))
-  }
+  })
 
   lowest.hit(rank_of(cutoff))
 }

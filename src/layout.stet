@@ -1,6 +1,7 @@
 // A club's layout file, whose format README.md gives.
 import ./arc
 import ./geometry { Point }
+import ./scan { Scan }
 import ./track { Shape, Track }
 
 // The vector loops keep their precision up to these sizes.
@@ -16,8 +17,8 @@ pub data Route { name: Text, track: Track }
 
 pub type Form =
   | post(centre: Point, radius: F64)
-  | edge(List<Point>)    // each point is joined to the next
-  | points(List<Point>)  // there's nothing between them
+  | edge(List<Point>)  // each point is joined to the next
+  | points(Scan)       // there's nothing between them
 
 pub data Object { name: Text, form: Form }
 
@@ -143,7 +144,7 @@ fn Reader.add(edit self, statement: Statement) {
     (:edge, [name]) => @add_object(line, name, :edge(statement.joined_points()))
     (:points, [name]) => {
       if statement.points.is_empty() { fail statement.mistake("this needs a point below it") }
-      @add_object(line, name, :points(statement.points))
+      @add_object(line, name, :points(Scan.of(statement.points)))
     }
     (:exclusive, [_, _, ..]) => @add_exclusive(line, statement.words[1..])
     (:single, [name]) => {

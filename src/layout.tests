@@ -46,7 +46,7 @@ test "it reads every kind of line" {
   expect layout.objects == [
     Object { name: "mast", form: :post(at(-10.0, 0.5), 1.5) },
     Object { name: "platform", form: :edge([at(0.0, 30.0), at(100.0, 30.0)]) },
-    Object { name: "rocks", form: :points([at(5.0, 6.0)]) },
+    Object { name: "rocks", form: :points(Scan.of([at(5.0, 6.0)])) },
   ]
 }
 

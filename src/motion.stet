@@ -35,6 +35,13 @@ pub fn Motion.positions_before(self, along: F64) -> Int {
   }
 }
 
+// Where a vehicle comes nearest to something. The gap is negative if that's inside its body.
+// `other` is the other vehicle's body, or has no size if it's a point.
+pub data Approach { gap: F64, body: Rectangle, other: Rectangle, point: Point }
+
+// The same meeting of two vehicles, as the other one sees it.
+pub fn Approach.swapped(self) -> Approach { Approach { ..self, body: @other, other: @body } }
+
 // A run of consecutive positions.
 pub data Span { first: Int, last: Int }
 

@@ -1,6 +1,6 @@
 // Looks for a short move that takes an object clear of every vehicle on every route.
 import ./geometry { Point }
-import ./sweep { Approach }
+import ./motion { Approach }
 import ./track { Track }
 
 // Moves are in whole tenths of a millimetre, so the move that's printed is the one that was tried.

@@ -1,6 +1,7 @@
 // Tracks and vehicles for the tests, both fixed and generated.
 import math { tau }
 import ./geometry { Point }
+import ./motion { Approach }
 import ./plain { Line, at }
 import ./track { Shape, Track }
 
@@ -63,4 +64,15 @@ pub fn Measured.line(self, aside: F64) -> Line {
   }
 
   Line { points }
+}
+
+// The README promises this.
+pub const tolerance = 0.005
+
+// Tries a limit just above the plain gap, one just below it, and one that's far above.
+pub fn expect_plain_gap(expected: F64, nearest: fn(F64) -> Approach?) {
+  expect nearest(expected - tolerance) is none
+  for limit in [expected + tolerance, expected + 500.0] {
+    expect nearest(limit) is some(found) and found.gap.is_near(expected, tolerance)
+  }
 }

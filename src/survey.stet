@@ -1,9 +1,12 @@
 // Rolls every vehicle along every route, and finds what bars it.
 import parallel
+import ./convoy { Convoy }
 import ./layout { Layout, Run }
+import ./lineside { Search, Target }
+import ./motion { Approach, Motion }
 import ./moves { Push, Remedy }
 import ./scenery { Solid }
-import ./sweep { Approach, Following, Sweep }
+import ./sweep { Following, Sweep }
 import ./track { Misfit }
 import ./verdict { Reading, judge }
 
@@ -35,12 +38,13 @@ pub fn Survey.bars_anything(self) -> Bool {
   @outcomes.any(route => route.any(outcome => outcome is :barred(_) | :misfit(_)))
 }
 
-// There's no approach if the vehicle stays at least the required gap and the allowance away.
-data Measurement { obstacle: Obstacle, allowance: F64, approach: Approach? }
+// There's one for each obstacle that the searches found to be near.
+data Measurement { obstacle: Obstacle, allowance: F64, approach: Approach }
 
-fn Measurement.reading(self) -> Reading {
-  Reading { gap: @approach?.gap else F64.infinity(), allowance: @allowance }
-}
+fn Measurement.reading(self) -> Reading { Reading { gap: @approach.gap, allowance: @allowance } }
+
+// A convoy, and the number of each member's trial.
+data Group { route: Int, trials: List<Int>, convoy: Convoy }
 
 type Rolled = swept(Sweep) | misfit(Misfit) | kept_off
 data Trial { run: Run, rolled: Rolled }
@@ -49,9 +53,14 @@ pub fn Survey.new(layout: Layout, step: F64) -> Survey {
   solids = parallel.map(layout.objects, object => Solid(object.form, step))
   trials = parallel.map(all_runs(layout), run => Trial { run, rolled: roll(layout, run, step) })
   meetings = measure_meetings(layout, trials)
+  groups = group(layout, trials)
+  var beside = List.filled(trials.size, List<Measurement>())
+  for found in parallel.map(groups, group => measure_scenery(layout.gap, group, solids)) {
+    for (trial, measurement) in found { beside[trial].push(measurement) }
+  }
+
   outcomes = parallel.filled_by(trials.size, number => match trials[number].rolled {
-    :swept(sweep) =>
-      outcome_of(layout.gap, measure_scenery(layout.gap, sweep, solids) + meetings[number])
+    :swept(_) => outcome_of(layout.gap, beside[number] + meetings[number])
     :misfit(reason) => Outcome.misfit(reason)
     :kept_off => Outcome.kept_off
   })
@@ -60,7 +69,8 @@ pub fn Survey.new(layout: Layout, step: F64) -> Survey {
     outcomes: outcomes.chunks(layout.vehicles.size).map(route => copy route),
     suggestions: parallel.map(causes(trials, outcomes), ((cause, worst)) => match cause {
       :routes(first, second) => Suggestion.spread((first, second), worst)
-      :object(number) => Suggestion.move(number, find_move(layout, trials, solids[number]), worst)
+      :object(number) =>
+        Suggestion.move(number, find_move(layout.gap, groups, solids[number]), worst)
     }),
   }
 }
@@ -104,7 +114,7 @@ fn measure_meetings(layout: Layout, trials: [Trial]) -> List<List<Measurement>> 
       meetings[second].push(Measurement {
         obstacle: :train(trials[first].run),
         allowance: measurement.allowance,
-        approach: measurement.approach.map(Approach.swapped),
+        approach: measurement.approach.swapped(),
       })
     }
   }
@@ -133,22 +143,47 @@ fn measure_meeting(layout: Layout, first: Trial, second: Trial) -> Measurement? 
   Measurement { obstacle: :train(second.run), allowance, approach }
 }
 
-fn allowance_for(sweep: Sweep, solid: Solid) -> F64 {
-  sweep.steps.allowance + solid.allowance + rounding
-}
+// Shares out the vehicles that can run on each route among convoys.
+fn group(layout: read Layout, trials: [Trial]) -> List<Group> {
+  var plans = List<(Int, List<Int>, List<Motion>)>()
+  for route in 0..layout.routes.size {
+    var numbers = List<Int>(), motions = List<Motion>()
+    for number in route * layout.vehicles.size..(route + 1) * layout.vehicles.size {
+      :swept(sweep) = trials[number].rolled else continue
+      numbers.push(number)
+      motions.push(Motion {
+        track: layout.routes[route].track,
+        shape: sweep.shape,
+        steps: sweep.steps,
+      })
+    }
 
-// Returns none if the vehicle is always at least `limit` from the object.
-fn approach_to(sweep: Sweep, solid: Solid, limit: F64) -> Approach? {
-  found = try sweep.nearest_point(solid.cloud, limit + solid.radius)
-  Approach { ..found, gap: found.gap - solid.radius }
-}
+    for members in convoy.group(motions.map(motion => motion.shape.pivots)) {
+      plans.push((route, members.map(i => numbers[i]), members.map(i => motions[i])))
+    }
+  }
 
-fn measure_scenery(required: F64, sweep: Sweep, solids: [Solid]) -> List<Measurement> {
-  List.filled_by(solids.size, number => {
-    allowance = allowance_for(sweep, solids[number])
-    approach = approach_to(sweep, solids[number], required + allowance)
-    Measurement { obstacle: :object(number), allowance, approach }
+  parallel.map(plans, ((route, numbers, members)) => Group {
+    route,
+    trials: numbers,
+    convoy: Convoy(members),
   })
+}
+
+// Each measurement comes with the number of its trial.
+fn measure_scenery(required: F64, group: Group, solids: [Solid]) -> List<(Int, Measurement)> {
+  var search = Search(), found = List<(Int, Measurement)>()
+  for number, solid in solids {
+    target = Target { solid, room: required + solid.allowance + rounding }
+    for (member, approach) in search.approaches(group.convoy, target, :each) {
+      allowance = group.convoy.members[member].steps.allowance + solid.allowance + rounding
+      found.push(
+        (group.trials[member], Measurement { obstacle: :object(number), allowance, approach })
+      )
+    }
+  }
+
+  found
 }
 
 // A barred vehicle's worst spot comes first.
@@ -156,11 +191,7 @@ fn outcome_of(required: F64, measurements: [Measurement]) -> Outcome {
   :barred(numbers) = judge(required, measurements.map(Measurement.reading)) else return :approved
   spots = numbers.map(number => {
     Measurement { obstacle, allowance, approach } = measurements[number]
-    TightSpot {
-      obstacle,
-      approach: approach else panic("an infinite gap is wide enough"),
-      needed: required + allowance,
-    }
+    TightSpot { obstacle, approach, needed: required + allowance }
   })
 
   :barred(spots.sorted_by(spot => spot.approach.gap))
@@ -192,21 +223,21 @@ fn causes(trials: [Trial], outcomes: [Outcome]) -> List<(Cause, TightSpot)> {
   })
 }
 
-fn find_move(layout: Layout, trials: [Trial], solid: Solid) -> Remedy {
-  moves.find(by => {
-    moved = Solid { cloud: solid.cloud.moved(by), radius: solid.radius, allowance: solid.allowance }
+fn find_move(required: F64, groups: [Group], solid: Solid) -> Remedy {
+  // The extra `rounding` makes sure that the next survey agrees, though it rounds differently.
+  room = required + solid.allowance + 2.0 * rounding
+  var search = Search()
+  moves.find(moved_by => {
     var worst: (Int, Approach)? = none, shortfall = 0.0
-    for trial in trials {
-      :swept(sweep) = trial.rolled else continue
-
-      // The extra `rounding` makes sure that the next survey agrees, though it rounds differently.
-      needed = layout.gap + allowance_for(sweep, moved) + rounding
-      approach = approach_to(sweep, moved, needed - shortfall) else continue
-      worst = (trial.run.route, approach)
-      shortfall = needed - approach.gap
+    for number, group in groups {
+      target = Target { solid, moved_by, room: room - shortfall }
+      for (member, approach) in search.approaches(group.convoy, target, :worst) {
+        worst = (number, approach)
+        shortfall = room + group.convoy.members[member].steps.allowance - approach.gap
+      }
     }
 
-    (route, approach) = try worst
-    Push { shortfall, direction: moves.way_out(layout.routes[route].track, approach) }
+    (number, approach) = try worst
+    Push { shortfall, direction: moves.way_out(groups[number].convoy.track(), approach) }
   })
 }

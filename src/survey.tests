@@ -2,6 +2,7 @@ import ./geometry { Point }
 import ./layout { Form, Object, Route, Vehicle }
 import ./plain { Line, at }
 import ./samples { Build, Wander, track_of }
+import ./scan { Scan }
 
 // The van's sides are 15 mm from the centre line.
 const straight = "gap 2\nvehicle van length 80 width 30 pivots 40\nroute main\n0 0\n500 0\n"
@@ -62,7 +63,7 @@ fn Sketch.form(self, line: Line, build: Build) -> Form {
   match @kind {
     :post => :post(first, 1.5)
     :edge => :edge([first, second])
-    :points => :points([first, second])
+    :points => :points(Scan.of([first, second]))
   }
 }
 
@@ -257,7 +258,7 @@ fn moved_form(form: Form, by: Point) -> Form {
   match form {
     :post(centre, radius) => :post(centre.plus(by), radius)
     :edge(points) => :edge(points.map(point => point.plus(by)))
-    :points(points) => :points(points.map(point => point.plus(by)))
+    :points(scan) => :points(Scan.of(scan.dots.map(dot => dot.point().plus(by))))
   }
 }
 

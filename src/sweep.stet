@@ -1,8 +1,9 @@
 // Every tested position of one vehicle on one route, and the nearest that it comes to things.
 import ./bounds { Nearest, Span, Tree, search }
 import ./geometry { Point, Rectangle, bound, dot_at }
-import ./kernels { Exemptions, HalfSize, Hit, Positions, lanes }
-import ./scenery { Cloud }
+import ./kernels { Exemptions, Hit, Positions }
+import ./motion { Approach, HalfSize }
+import ./rows { lanes }
 import ./track { Shape, Steps, Track }
 
 // The tree has a leaf for each block.
@@ -60,31 +61,6 @@ fn Sweep.body(self, position: Int) -> Rectangle {
     half_length: @shape.half_length(),
     half_width: @shape.half_width(),
   }
-}
-
-// Where a vehicle comes nearest to something. The gap is negative if that's inside its body.
-// `other` is the other vehicle's body, or has no size if it's a point.
-pub data Approach { gap: F64, body: Rectangle, other: Rectangle, point: Point }
-
-// The same meeting of two vehicles, as the other one sees it.
-pub fn Approach.swapped(self) -> Approach { Approach { ..self, body: @other, other: @body } }
-
-// Returns none if every position is at least `limit` from every point.
-pub fn Sweep.nearest_point(self, cloud: Cloud, limit: F64) -> Approach? {
-  size = @half_size()
-  nearest = try search(
-    @tree,
-    cloud.tree,
-    -min(@shape.half_length(), @shape.half_width()),  // No point can be deeper inside the body.
-    limit,
-    (_, _) => false,
-    (i, j, cutoff) => {
-      numbered(try kernels.nearest_point(@blocks[i], size, cloud.blocks[j], cutoff), i, j)
-    },
-  )
-
-  point = cloud.point(nearest.second)
-  Approach { gap: nearest.gap, body: @body(nearest.first), other: dot_at(point), point }
 }
 
 // Two vehicles on one route, which are following each other, and not passing, while their centres

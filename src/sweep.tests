@@ -1,87 +1,5 @@
 import ./plain { Line, at }
-import ./samples { Build, Wander, circle, coach, track_of }
-
-// The README promises this.
-const tolerance = 0.005
-
-// Tries a limit just above the plain gap, one just below it, and one that's far above.
-fn expect_plain_gap(expected: F64, nearest: fn(F64) -> Approach?) {
-  expect nearest(expected - tolerance) is none
-  for limit in [expected + tolerance, expected + 500.0] {
-    expect nearest(limit) is some(found) and found.gap.is_near(expected, tolerance)
-  }
-}
-
-fn expect_plain_point_gap(line: Line, shape: Shape, step: F64, points: [Point]) {
-  sweep = Sweep(track_of(line), shape, step)
-  cloud = Cloud(points)
-  expected = plain.smallest_point_gap(line.bodies(shape, step), points)
-  expect_plain_gap(expected, limit => sweep.nearest_point(cloud, limit))
-
-  // The place that's reported is one of the points, and has the gap that's reported.
-  some(found) = sweep.nearest_point(cloud, expected + 1.0) else panic("it was found above")
-  expect points.any(point => plain.distance(point, found.point) < 0.001)
-  expect plain.point_gap(found.body, found.point).is_near(found.gap, tolerance)
-}
-
-test "a coach's middle cuts inside a curve, and its ends swing out, as the formulas say" {
-  sweep = Sweep(track_of(circle(400.0, 2000)), coach, 0.25)
-  centre_radius = (400.0 * 400.0 - 100.0 * 100.0).sqrt()
-  inside = sweep.nearest_point(Cloud([at(0.0, 365.0)]), 10.0)
-  expect inside is some(middle) and middle.gap.is_near(centre_radius - 18.0 - 365.0, tolerance)
-  outside = sweep.nearest_point(Cloud([at(-435.0, 0.0)]), 10.0)
-  expect outside is some(end)
-    and end.gap.is_near(435.0 - (centre_radius + 18.0).hypot(140.0), tolerance)
-}
-
-type Scatter = List<(i8, i8)> where it.size > 0
-
-test "gaps to scattered points match the plain version" (
-  wander: Wander,
-  build: Build,
-  scatter: Scatter,
-  is_far_away: Bool,
-) {
-  start = if is_far_away { at(987_654.321, -876_543.21) } else { at(0.0, 0.0) }
-  points = scatter.map(((x, y)) => at(start.x + F64(x) * 3.1, start.y + F64(y) * 3.1))
-  expect_plain_point_gap(wander.line(start), build.shape(), 4.0, points)
-}
-
-test "gaps to a row of points beside the track match the plain version" (
-  wander: Wander,
-  build: Build,
-  aside: i8,
-) {
-  line = wander.line(at(0.0, 0.0))
-  points = line.bodies(Shape { ..coach, pivots: 5.0 }, 9.0).map(
-    body => at(
-      body.centre.x - body.axis.y * F64(aside) / 2.0,
-      body.centre.y + body.axis.x * F64(aside) / 2.0,
-    )
-  )
-
-  expect_plain_point_gap(line, build.shape(), 6.0, points)
-}
-
-test "the nearest point is found in every lane, at every position" {
-  // One end of the coach is at 240.0 + position, and nothing else comes as near.
-  position = F64(each(1..35))
-  line = Line { points: [at(0.0, 0.0), at(200.0 + position, 0.0)] }
-  points = List.filled_by(35, i => at(243.0 + position, 18.0 + (F64(i) - position).abs()))
-  expect_plain_point_gap(line, coach, 1.001, points)
-}
-
-test "points that are far apart keep their precision" {
-  line = Line { points: [at(0.0, 0.0), at(300.0, 0.0)] }
-  expect_plain_point_gap(line, coach, 5.0, [at(-999_999.9, 999_999.9), at(150.01, 20.017)])
-}
-
-test "the largest vehicle keeps its precision" {
-  giant = Shape { pivots: 3000.0, overhang: 5000.0, width: 5000.0 }
-  line = Line { points: [at(0.3, 0.7), at(1500.1, 1400.9), at(2400.7, 2700.3)] }
-  points = List.filled_by(40, i => at(F64(i) * 61.37 + 3000.0, 9000.0 - F64(i) * 7.77))
-  expect_plain_point_gap(line, giant, 10.0, points)
-}
+import ./samples { Build, Wander, circle, coach, track_of, expect_plain_gap, tolerance }
 
 test "gaps between passing vehicles match the plain version" (
   wanders: [Wander; 2],
