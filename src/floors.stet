@@ -4,7 +4,7 @@
 import ./boxes { Boxes }
 import ./geometry { Point }
 import ./kernels
-import ./motion { Block, legs }
+import ./motion { Block, HalfSize, legs }
 import ./rows {
   Lane, Mask, Row, bit, each_lane, first_lane, greater, lanes, last_lane, lesser, lowest_lane, only,
   zeros,
@@ -151,4 +151,210 @@ pub inline fn Floors.set_to_points(
       @rows[leg][k] = greater(from_path, from_sides) - slack
     }
   })
+}
+
+// A direction that's fixed to a body: along it or across it, and one way or the other.
+data Facing { ahead: F32, left: F32 }
+
+inline fn Facing.half_depth(self, size: HalfSize) -> F32 {
+  @ahead.abs() * size.length + @left.abs() * size.width
+}
+
+// The clear strip in front of a body, which faces along (x, y), to another that's `offset` from it.
+inline fn strip(
+  x: F32,
+  y: F32,
+  offset_x: F32,
+  offset_y: F32,
+  cos: F32,
+  sin: F32,
+  size: HalfSize,
+) -> F32 {
+  x * offset_x
+    + y * offset_y
+    - size.length * (x * cos + y * sin).abs()
+    - size.width * (y * cos - x * sin).abs()
+}
+
+// What's taken off a strip at the ends of two legs, to make a floor for all that's between.
+//
+// Only the part of the other body that's within the cutoff has to be kept to the strip. That isn't
+// so once the strip has passed right through the first body, and then all of the other counts.
+inline fn floor_of(strip: F32, slack: F32, leverage: F32, half_depth: F32, other: HalfSize) -> F32 {
+  floor = strip - half_depth - slack
+  if floor > -2.0 * half_depth {
+    floor
+  } else {
+    floor - leverage * 2.0 * (other.length + other.width)
+  }
+}
+
+inline fn next_lanes(row: Row) -> Row {
+  var next = zeros
+  for k in 0..lanes { next[k] = row[(k + 1) % lanes] }
+  next
+}
+
+// Two blocks, with the second's centres from the first's origin.
+data Pair { first: read Block, second: read Block, x: Row, y: Row, cutoff: F32 }
+
+// The strips from one position of the first block to each of the second's. They're in front of the
+// first body if `is_first`, and otherwise the second.
+inline fn Pair.strips(self, i: Lane, is_first: Bool, facing: Facing) -> Row {
+  Pair { first, second, .. } = self
+  var strips = zeros
+  if is_first {
+    x = facing.ahead * first.cos[i] - facing.left * first.sin[i]
+    y = facing.ahead * first.sin[i] + facing.left * first.cos[i]
+    for k in 0..lanes {
+      strips[k] = strip(
+        x,
+        y,
+        @x[k] - first.x[i],
+        @y[k] - first.y[i],
+        second.cos[k],
+        second.sin[k],
+        second.size,
+      )
+    }
+  } else {
+    for k in 0..lanes {
+      x = facing.ahead * second.cos[k] - facing.left * second.sin[k]
+      y = facing.ahead * second.sin[k] + facing.left * second.cos[k]
+      strips[k] =
+        strip(x, y, first.x[i] - @x[k], first.y[i] - @y[k], first.cos[i], first.sin[i], first.size)
+    }
+  }
+
+  next = next_lanes(strips)
+  for k in 0..lanes { strips[k] = lesser(strips[k], next[k]) }
+  strips
+}
+
+// Raises the floors to what one facing shows, and drops the legs that then have none under the
+// cutoff.
+inline fn Floors.raise(
+  edit self,
+  pair: Pair,
+  is_first: Bool,
+  facing: Facing,
+  is_fresh: Bool,
+  edit open_legs: Mask,
+  edit open_lanes: Mask,
+) {
+  Pair { first, second, cutoff, .. } = pair
+  (from, to) = (first_lane(open_legs), last_lane(open_legs))
+  half_depth = facing.half_depth(if is_first { first.size } else { second.size })
+  var start = pair.strips(from, is_first, facing), under = [u32(0); lanes]
+  for leg in from..=to {
+    end = pair.strips(leg + 1, is_first, facing)
+    var row = zeros
+    for k in 0..lanes {
+      narrower = lesser(start[k], end[k])
+      row[k] = if is_first {
+        floor_of(
+          narrower,
+          slack_of(first, leg, cutoff) + second.sway[k],
+          first.leverage[leg],
+          half_depth,
+          second.size,
+        )
+      } else {
+        floor_of(
+          narrower,
+          slack_of(second, k, cutoff) + first.sway[leg],
+          second.leverage[k],
+          half_depth,
+          first.size,
+        )
+      }
+    }
+
+    if not is_fresh {
+      for k in 0..lanes { row[k] = greater(row[k], @rows[leg][k]) }
+    }
+
+    for k in 0..lanes {
+      under[k] |= if row[k] < cutoff { bit(leg) } else { 0 }
+    }
+
+    @rows[leg] = row
+    start = end
+  }
+
+  var legs_under: Mask = 0, lanes_under: Mask = 0
+  for k in 0..lanes {
+    legs_here = if (open_lanes & (u32(1) << k)) != 0 { under[k] & open_legs } else { 0 }
+    legs_under |= legs_here
+    lanes_under |= if legs_here != 0 { u32(1) << k } else { 0 }
+  }
+
+  (open_legs, open_lanes) = (legs_under, lanes_under)
+}
+
+// With more legs and lanes open than this after the widest strip, the others are worth trying too.
+const many = 10
+
+// Sets the floors between the legs of two blocks, and drops those with none under the cutoff.
+// Returns false if that's all of them.
+pub inline fn Floors.set_to_bodies(
+  edit self,
+  first: Block,
+  edit open_legs: Mask,
+  second: Block,
+  edit open_lanes: Mask,
+  cutoff: F32,
+) -> Bool {
+  offset = second.origin.minus(first.origin)
+  pair = Pair {
+    first,
+    second,
+    x: rows.shifted(second.x, offset.x),
+    y: rows.shifted(second.y, offset.y),
+    cutoff,
+  }
+
+  // The strip that's widest halfway through is usually enough.
+  i = (first_lane(open_legs) + last_lane(open_legs) + 1) / 2
+  k = (first_lane(open_lanes) + last_lane(open_lanes) + 1) / 2
+  (dx, dy) = (second.x[k] + F32(offset.x) - first.x[i], second.y[k] + F32(offset.y) - first.y[i])
+  cos = (first.cos[i] * second.cos[k] + first.sin[i] * second.sin[k]).abs()
+  sin = (first.cos[i] * second.sin[k] - first.sin[i] * second.cos[k]).abs()
+  (a, b) = (first.size, second.size)
+  offsets = [
+    dy * first.cos[i] - dx * first.sin[i],
+    dx * first.cos[i] + dy * first.sin[i],
+    dx * second.sin[k] - dy * second.cos[k],
+    -dx * second.cos[k] - dy * second.sin[k],
+  ]
+
+  widths = [
+    offsets[0].abs() - a.width - b.length * sin - b.width * cos,
+    offsets[1].abs() - a.length - b.length * cos - b.width * sin,
+    offsets[2].abs() - b.width - a.length * sin - a.width * cos,
+    offsets[3].abs() - b.length - a.length * cos - a.width * sin,
+  ]
+
+  (of_first, of_second) = (Int(widths[1] > widths[0]), 2 + Int(widths[3] > widths[2]))
+  widest = if widths[of_second] > widths[of_first] { of_second } else { of_first }
+  for turn in 0..4 {
+    side = (widest + turn * 3) % 4
+    way = F32(1).copysign(offsets[side])
+    facing = if side % 2 == 0 {
+      Facing { ahead: 0.0, left: way }
+    } else {
+      Facing { ahead: way, left: 0.0 }
+    }
+
+    if side < 2 {
+      @raise(pair, true, facing, turn == 0, edit open_legs, edit open_lanes)
+    } else {
+      @raise(pair, false, facing, turn == 0, edit open_legs, edit open_lanes)
+    }
+
+    if open_legs == 0 { return false }
+    if side % 2 == 0 and open_legs.count_ones() + open_lanes.count_ones() <= many { break }
+  }
+
+  true
 }

@@ -38,10 +38,13 @@ pub fn Rectangle.gap_to(self, point: Point) -> F64 {
   if past.x > 0.0 and past.y > 0.0 { past.length() } else { max(past.x, past.y) }
 }
 
-pub fn Rectangle.corners(self) -> List<Point> {
-  [(1.0, 1.0), (-1.0, 1.0), (-1.0, -1.0), (1.0, -1.0)].map(((ahead, left)) => {
-    @on_plan(Point { x: ahead * @half_length, y: left * @half_width })
-  })
+pub fn Rectangle.corners(self) -> [Point; 4] {
+  [
+    @on_plan(Point { x: @half_length, y: @half_width }),
+    @on_plan(Point { x: -@half_length, y: @half_width }),
+    @on_plan(Point { x: -@half_length, y: -@half_width }),
+    @on_plan(Point { x: @half_length, y: -@half_width }),
+  ]
 }
 
 // How far the rectangle extends from its centre along a unit vector.

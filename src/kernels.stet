@@ -1,6 +1,5 @@
 // The vector loops, which measure the gaps from a block of positions to a block of points, or to
 // another vehicle's block of positions.
-import ./geometry { Point }
 import ./motion { Block, HalfSize }
 import ./rows { Lane, Mask, Row, each_lane, greater, lanes, lesser, shifted, zeros }
 import ./scenery { Points }
@@ -8,9 +7,6 @@ import ./scenery { Points }
 // Once a search has found a gap, it only looks for one that's smaller by this much. Otherwise it
 // would visit every tie along a straight.
 pub const tie = 0.002
-
-// The centre and the axis of a body at consecutive positions.
-pub data Positions { origin: Point, x: Row, y: Row, cos: Row, sin: Row }
 
 // A gap, and the lanes of the first and second blocks that it's between.
 pub data Hit { gap: F64, first: Int, second: Lane }
@@ -120,12 +116,12 @@ inline fn Relative.corner_rank(self, first: HalfSize, second: HalfSize) -> F32 {
 // second.
 pub type Exemptions = [u32; lanes]
 
-// The smallest gap between two bodies at any of their positions, if it's under `cutoff`.
+// The smallest gap from a body at any of these positions to another at any of its own, if it's
+// under `cutoff`.
 pub simd fn nearest_body(
-  first: Positions,
-  first_size: HalfSize,
-  second: Positions,
-  second_size: HalfSize,
+  first: Block,
+  positions: Mask,
+  second: Block,
   exempt: Exemptions,
   cutoff: F64,
 ) -> Hit? {
@@ -133,50 +129,44 @@ pub simd fn nearest_body(
 
   x = shifted(second.x, second.origin.x - first.origin.x)
   y = shifted(second.y, second.origin.y - first.origin.y)
-  var strips = [[F32(0); lanes]; lanes], narrowest = [F32.infinity(); lanes]
-  for i in 0..lanes {
-    for k in 0..lanes {
-      seen = first.view(i, x[k], y[k], second.cos[k], second.sin[k])
-      strips[i][k] =
-        greater(seen.strip(first_size, second_size), seen.reversed().strip(second_size, first_size))
-
-      narrowest[k] = lesser(strips[i][k], narrowest[k])
-    }
-  }
-
-  // No gap is narrower than its strip, so most calls need no corners.
-  if not any_under(narrowest, F32(cutoff)) { return none }
-
-  // Bodies that are apart are nearest at a corner of one. If they overlap, the strip is the gap.
   var lowest = Lowest.under(rank_of(cutoff))
-  for i in 0..lanes {
-    var ranks = [F32(0); lanes]
+  each_lane(positions, i => {
+    var strips = zeros
     for k in 0..lanes {
-      seen = first.view(i, x[k], y[k], second.cos[k], second.sin[k])
+      seen = view(first, i, x[k], y[k], second.cos[k], second.sin[k])
+      strips[k] =
+        greater(seen.strip(first.size, second.size), seen.reversed().strip(second.size, first.size))
+    }
+
+    // No gap is narrower than its strip, so most positions need no corners.
+    if not any_under(strips, F32(cutoff)) { return }
+
+    // Bodies that are apart are nearest at a corner of one. If they overlap, the strip is the gap.
+    var ranks = zeros
+    for k in 0..lanes {
+      seen = view(first, i, x[k], y[k], second.cos[k], second.sin[k])
       corners = lesser(
-        seen.corner_rank(first_size, second_size),
-        seen.reversed().corner_rank(second_size, first_size),
+        seen.corner_rank(first.size, second.size),
+        seen.reversed().corner_rank(second.size, first.size),
       )
 
-      rank = if strips[i][k] > 0.0 { corners } else { strips[i][k] }
+      rank = if strips[k] > 0.0 { corners } else { strips[k] }
       ranks[k] = if (exempt[i] & (u32(1) << k)) == 0 { rank } else { F32.infinity() }
     }
 
     lowest.note(ranks, u32(i))
-  }
+  })
 
   lowest.hit(rank_of(cutoff))
 }
 
-// Another body, whose centre is given from this block's origin, as seen from one position.
-inline fn Positions.view(self, i: Int, x: F32, y: F32, cos: F32, sin: F32) -> Relative {
-  require 0 <= i < lanes
-
-  (dx, dy) = (x - @x[i], y - @y[i])
+// Another body, whose centre is given from the block's origin, as seen from one position.
+inline fn view(block: Block, i: Lane, x: F32, y: F32, cos: F32, sin: F32) -> Relative {
+  (dx, dy) = (x - block.x[i], y - block.y[i])
   Relative {
-    x: dx * @cos[i] + dy * @sin[i],
-    y: dy * @cos[i] - dx * @sin[i],
-    cos: cos * @cos[i] + sin * @sin[i],
-    sin: sin * @cos[i] - cos * @sin[i],
+    x: dx * block.cos[i] + dy * block.sin[i],
+    y: dy * block.cos[i] - dx * block.sin[i],
+    cos: cos * block.cos[i] + sin * block.sin[i],
+    sin: sin * block.cos[i] - cos * block.sin[i],
   }
 }

@@ -73,6 +73,10 @@ pub fn Block.is_complete(self) -> Bool { @stride == 1 }
 
 pub fn Block.position(self, lane: Int) -> Int { min(@span.first + lane * @stride, @span.last) }
 
+pub fn Block.only(self, lane: Lane) -> Span {
+  Span { first: @position(lane), last: @position(lane) }
+}
+
 pub fn Block.leg(self, lane: Lane) -> Span {
   Span { first: @position(lane), last: @position(lane + 1) }
 }

@@ -5,8 +5,8 @@ import ./layout { Layout, Run }
 import ./lineside { Search, Target }
 import ./motion { Approach, Motion }
 import ./moves { Push, Remedy }
+import ./passing
 import ./scenery { Solid }
-import ./sweep { Following, Sweep }
 import ./track { Misfit }
 import ./verdict { Reading, judge }
 
@@ -46,14 +46,14 @@ fn Measurement.reading(self) -> Reading { Reading { gap: @approach.gap, allowanc
 // A convoy, and the number of each member's trial.
 data Group { route: Int, trials: List<Int>, convoy: Convoy }
 
-type Rolled = swept(Sweep) | misfit(Misfit) | kept_off
+type Rolled = swept(Motion) | misfit(Misfit) | kept_off
 data Trial { run: Run, rolled: Rolled }
 
 pub fn Survey.new(layout: Layout, step: F64) -> Survey {
   solids = parallel.map(layout.objects, object => Solid(object.form, step))
   trials = parallel.map(all_runs(layout), run => Trial { run, rolled: roll(layout, run, step) })
-  meetings = measure_meetings(layout, trials)
   groups = group(layout, trials)
+  meetings = measure_meetings(layout, trials, groups)
   var beside = List.filled(trials.size, List<Measurement>())
   for found in parallel.map(groups, group => measure_scenery(layout.gap, group, solids)) {
     for (trial, measurement) in found { beside[trial].push(measurement) }
@@ -84,78 +84,23 @@ fn all_runs(layout: Layout) -> List<Run> {
   runs
 }
 
-fn roll(layout: Layout, run: Run, step: F64) -> Rolled {
+fn roll(layout: read Layout, run: Run, step: F64) -> Rolled {
   if layout.kept_off.has(run) { return :kept_off }
 
   track = layout.routes[run.route].track
   shape = layout.vehicles[run.vehicle].shape
-  :swept(Sweep(track, shape, step) catch reason { return :misfit(reason) })
-}
-
-// For each trial, the trains that come near it. Each pair is measured once, so that both vehicles
-// get the same answer.
-fn measure_meetings(layout: Layout, trials: [Trial]) -> List<List<Measurement>> {
-  with_later = parallel.filled_by(trials.size, first => {
-    var near = List<(Int, Measurement)>()
-    for second in first..trials.size {
-      if measure_meeting(layout, trials[first], trials[second]) is some(measurement) {
-        near.push((second, measurement))
-      }
-    }
-
-    near
-  })
-
-  var meetings = List.filled(trials.size, List<Measurement>())
-  for first, near in with_later {
-    for (second, measurement) in near {
-      meetings[first].push(measurement)
-      if second == first { continue }
-      meetings[second].push(Measurement {
-        obstacle: :train(trials[first].run),
-        allowance: measurement.allowance,
-        approach: measurement.approach.swapped(),
-      })
-    }
-  }
-
-  meetings
-}
-
-// Returns none if the two never meet, or always have room to pass.
-fn measure_meeting(layout: Layout, first: Trial, second: Trial) -> Measurement? {
-  (:swept(sweep), :swept(other)) = (first.rolled, second.rolled) else return none
-  if layout.exclusive.has((first.run.route, second.run.route)) { return none }
-
-  allowance = sweep.steps.allowance + other.steps.allowance + rounding
-  limit = layout.gap + allowance
-
-  // A route can pass itself, as a dogbone's two sides do. Neighbours in one train don't count, so
-  // the vehicles have to be twice as far apart along the track as any that could be too near.
-  track = layout.routes[first.run.route].track
-  following = Following {
-    within: 2.0 * (sweep.shape.half_diagonal() + other.shape.half_diagonal() + limit),
-    lap: if track.is_loop { track.length } else { none },
-  }
-
-  is_same_route = first.run.route == second.run.route
-  approach = try sweep.nearest_body(other, limit, if is_same_route { following } else { none })
-  Measurement { obstacle: :train(second.run), allowance, approach }
+  :swept(Motion(track, shape, step) catch reason { return :misfit(reason) })
 }
 
 // Shares out the vehicles that can run on each route among convoys.
-fn group(layout: read Layout, trials: [Trial]) -> List<Group> {
+fn group(layout: Layout, trials: [Trial]) -> List<Group> {
   var plans = List<(Int, List<Int>, List<Motion>)>()
   for route in 0..layout.routes.size {
     var numbers = List<Int>(), motions = List<Motion>()
     for number in route * layout.vehicles.size..(route + 1) * layout.vehicles.size {
-      :swept(sweep) = trials[number].rolled else continue
+      :swept(motion) = trials[number].rolled else continue
       numbers.push(number)
-      motions.push(Motion {
-        track: layout.routes[route].track,
-        shape: sweep.shape,
-        steps: sweep.steps,
-      })
+      motions.push(motion)
     }
 
     for members in convoy.group(motions.map(motion => motion.shape.pivots)) {
@@ -167,6 +112,77 @@ fn group(layout: read Layout, trials: [Trial]) -> List<Group> {
     route,
     trials: numbers,
     convoy: Convoy(members),
+  })
+}
+
+// Two trials' numbers, and what the first measures to the second.
+data Passing { first: Int, second: Int, allowance: F64, approach: Approach }
+
+// For each trial, the trains that come near it, in order. Each pair is measured once, so that both
+// vehicles get the same answer.
+fn measure_meetings(layout: Layout, trials: [Trial], groups: [Group]) -> List<List<Measurement>> {
+  var pairs = List<(Int, Int)>()
+  for first in 0..groups.size {
+    for second in first..groups.size {
+      if not layout.exclusive.has((groups[first].route, groups[second].route)) {
+        pairs.push((first, second))
+      }
+    }
+  }
+
+  passings = parallel
+    .map(
+      pairs,
+      ((first, second)) => measure_passings(
+        layout.gap,
+        groups[first],
+        groups[second],
+        first == second,
+      ),
+    )
+    .flatten()
+
+  var meetings = List.filled(trials.size, List<Measurement>())
+  for Passing { first, second, allowance, approach } in passings.sorted_by(
+    p => (min(p.first, p.second), max(p.first, p.second))
+  ) {
+    meetings[first].push(Measurement { obstacle: :train(trials[second].run), allowance, approach })
+    if second == first { continue }
+    meetings[second].push(Measurement {
+      obstacle: :train(trials[first].run),
+      allowance,
+      approach: approach.swapped(),
+    })
+  }
+
+  meetings
+}
+
+fn measure_passings(
+  required: F64,
+  first: Group,
+  second: Group,
+  is_same_group: Bool,
+) -> List<Passing> {
+  (ones, others) = (first.convoy.members[..], second.convoy.members[..])
+  meetings = passing.meetings(first.convoy, second.convoy, required + rounding, (i, k, limit) => {
+    if is_same_group and k < i { return none }
+
+    // A route can pass itself, as a dogbone's two sides do.
+    if first.route == second.route {
+      passing.following_distance(ones[i], others[k], limit)
+    } else {
+      0.0
+    }
+  })
+
+  meetings.map(meeting => Passing {
+    first: first.trials[meeting.first],
+    second: second.trials[meeting.second],
+    allowance: ones[meeting.first].steps.allowance
+      + others[meeting.second].steps.allowance
+      + rounding,
+    approach: meeting.approach,
   })
 }
 

@@ -261,16 +261,36 @@ fn Track.travel(self, pivots: F64) -> F64 {
   fail Misfit.too_short
 }
 
-// Fails if any two of the segments differ in heading by a right angle or more.
-fn refuse_sharp_turn(span: [Segment]) {
-  if span[span.size - 1].turned - span[0].turned < sharpest_turn { return }
+// The start of the first segment that differs in heading from an earlier one by a right angle or
+// more.
+fn sharp_turn_in(span: [Segment]) -> Point? {
+  if span[span.size - 1].turned - span[0].turned < sharpest_turn { return none }
 
   var lowest = span[0].heading, highest = span[0].heading
   for segment in span {
     lowest = min(lowest, segment.heading)
     highest = max(highest, segment.heading)
-    if highest - lowest >= sharpest_turn { fail Misfit.too_sharp(segment.start) }
+    if highest - lowest >= sharpest_turn { return segment.start }
   }
+
+  none
+}
+
+// True if the track turns by less than a right angle over both stretches and all that's between. On
+// a loop, that can be across the join.
+pub fn Track.is_gentle_across(self, one: Stretch, other: Stretch) -> Bool {
+  (early, late) = if one.first <= other.first { (one, other) } else { (other, one) }
+  if @is_gentle(early.first, max(early.last, late.last)) { return true }
+
+  lap = @segments.size / 2
+  @is_loop
+    and early.last + lap < @segments.size
+    and @is_gentle(min(early.first + lap, late.first), max(early.last + lap, late.last))
+}
+
+fn Track.is_gentle(self, first: Int, last: Int) -> Bool {
+  (@segments[last].heading - @segments[first].heading).abs() < sharpest_turn
+    and sharp_turn_in(@segments[first..last + 1]) is none
 }
 
 pub data Steps {
@@ -378,7 +398,10 @@ fn Track.try_every_step(self, pivots: F64, count: Int, spacing: F64) -> F64 fail
     front_on = @front_on(rear, pivots, max(front_on, rear_on))
 
     // This span has all the track that was under the vehicle at any time during the step.
-    if front_on != front_was_on { refuse_sharp_turn(@segments[rear_was_on..front_on + 1]) }
+    if front_on != front_was_on
+        and sharp_turn_in(@segments[rear_was_on..front_on + 1]) is some(point) {
+      fail Misfit.too_sharp(point)
+    }
 
     front_along = @segments[front_on].along + @segments[front_on].crossings(rear, pivots).1
     if position > 0 { longest = max(longest, front_along - front_was) }

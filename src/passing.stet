@@ -1,0 +1,286 @@
+// Finds where the vehicles of one convoy come nearest to those of another.
+//
+// The bands rule out most pairs of sections and of vehicles. The rest are searched by splitting a
+// leg of one run or the other, until the positions can be measured.
+import ./band { Band }
+import ./convoy { Convoy, Section }
+import ./floors { Floors }
+import ./geometry { Point, Rectangle }
+import ./kernels { Exemptions, tie }
+import ./motion { Approach, Block, Blocks, Motion, Span, legs }
+import ./rows { Lane, Mask, Row, bit, each_lane, lanes, lanes_under_each, zeros }
+
+// Two vehicles on one route are following each other, and not passing, while their middles are less
+// than `within` apart along it. On a loop, that's measured the shorter way round.
+data Following { within: F64, lap: F64? }
+
+// Neighbours in one train don't count, so two vehicles on one route have to be twice as far apart
+// along it as any that could be nearer than the limit.
+pub fn following_distance(first: Motion, second: Motion, limit: F64) -> F64 {
+  2.0 * (first.shape.half_diagonal() + second.shape.half_diagonal() + limit)
+}
+
+// Two members, by their places in their convoys, and where they're nearest.
+pub data Meeting { first: Int, second: Int, approach: Approach }
+
+// Finds each pair that comes nearer than `room` plus both allowances. `within` is given a pair and
+// that limit. It returns none if they aren't to be measured, and otherwise the distance within
+// which they're following each other, which is 0 on different routes.
+pub fn meetings(
+  first: Convoy,
+  second: Convoy,
+  room: F64,
+  within: fn(Lane, Lane, F64) -> F64?,
+) -> List<Meeting> {
+  pairs = near_sections(first, second, room + first.most_allowance + second.most_allowance)
+  if pairs.is_empty() { return [] }
+
+  var contest = Contest { first, second }
+  for i, one in first.members {
+    for k, other in second.members {
+      limit = room + one.steps.allowance + other.steps.allowance
+      distance = within(i, k, limit) else continue
+      contest.cutoffs[i][k] = F32(limit)
+      contest.closest[i][k].gap = limit
+      contest.within[i][k] = distance
+      if limit < 0.0 or distance < following_distance(one, other, limit) {
+        contest.can_skip_gentle = false
+      }
+    }
+  }
+
+  contest.search(pairs)
+  var found = List<Meeting>()
+  for i, one in first.members {
+    for k, other in second.members {
+      (position, other_position) = contest.closest[i][k].positions else continue
+      approach = approach_of(one.body(position), other.body(other_position))
+      found.push(Meeting { first: i, second: k, approach })
+    }
+  }
+
+  found
+}
+
+fn near_sections(first: Convoy, second: Convoy, limit: F64) -> List<(Int, Int)> {
+  var pairs = List<(Int, Int)>(), near = List<Int>()
+  if first.tree.bound.separation(second.tree.bound) >= limit { return pairs }
+
+  for number, section in first.sections {
+    second.tree.find_near(section.bound, limit, edit near)
+    for other in near { pairs.push((number, other)) }
+  }
+
+  pairs
+}
+
+// Bodies that are apart are nearest at a corner of one. If they overlap, the place is the corner
+// that's nearest to the other body, or deepest inside it.
+fn approach_of(body: Rectangle, other: Rectangle) -> Approach {
+  var nearest = F64.infinity(), point = body.centre
+  for (one, two) in [(body, other), (other, body)] {
+    for corner in one.corners() {
+      if two.gap_to(corner) < nearest { (nearest, point) = (two.gap_to(corner), corner) }
+    }
+  }
+
+  separation = body.separation(other)
+  Approach { gap: if separation > 0.0 { nearest } else { separation }, body, other, point }
+}
+
+// The smallest gap so far and the positions that it's between, or else the limit.
+data Closest { gap: F64 = 0.0, positions: (Int, Int)? = none }
+
+// The tables have a row for each member of the first convoy, and a lane for each of the second.
+data Contest {
+  first: read Convoy,
+  second: read Convoy,
+  cutoffs: [Row; lanes] = [[-F32.infinity(); lanes]; lanes],
+  closest: [[Closest; lanes]; lanes] = [[Closest {}; lanes]; lanes],
+  within: [[F64; lanes]; lanes] = [[0.0; lanes]; lanes],
+  // On track that turns by less than a right angle, vehicles that are the following distance apart
+  // along it are at least half of that apart on the plan, so they have room.
+  can_skip_gentle: Bool = true,
+}
+
+simd fn Contest.search(edit self, pairs: [(Int, Int)]) {
+  var firsts = Seating {}, seconds = Seating {}
+  track = @first.track()
+  lap: F64? = if track.is_loop { track.length } else { none }
+  for (number, other_number) in pairs {
+    (section, other) = (@first.sections[number], @second.sections[other_number])
+    if @can_skip_gentle and track.is_gentle_across(section.stretch, other.stretch) { continue }
+
+    (band, other_band) = @bands(section, other)
+    firsts.make_room()
+    seconds.make_room()
+    for i, member in @first.members {
+      floors = other_band.floors_to_body(band.inner[i], band.outer[i])
+      open = lanes_under_each(floors, @cutoffs[i])
+      if open == 0 { continue }
+
+      block = firsts.block(@first, number, i) else continue
+      each_lane(open, k => {
+        other_block = seconds.block(@second, other_number, k) else return
+        var hunt = Hunt {
+          first: member,
+          second: @second.members[k],
+          following: Following { within: @within[i][k], lap },
+          cutoff: @cutoffs[i][k],
+          closest: @closest[i][k],
+        }
+
+        hunt.visit(
+          edit firsts.blocks,
+          edit seconds.blocks,
+          Side { block, legs: firsts.blocks.at(block).legs },
+          Side { block: other_block, legs: seconds.blocks.at(other_block).legs },
+        )
+
+        (@cutoffs[i][k], @closest[i][k]) = (hunt.cutoff, hunt.closest)
+      })
+    }
+  }
+}
+
+// Both convoys' bands, around one circle. A long section's circle fits a short one better than the
+// other way round.
+inline fn Contest.bands(self, section: Section, other: Section) -> (Band, Band) {
+  if other.to - other.from > 2.0 * (section.to - section.from) {
+    (@first.band_around(section, other.circle), @second.band(other))
+  } else {
+    (@first.band(section), @second.band_around(other, section.circle))
+  }
+}
+
+// One convoy's blocks for the last few sections, which many pairs of vehicles share.
+data Seating { blocks: Blocks = Blocks(), slots: [Slot; slots] = [Slot {}; slots] }
+
+// The members in `known` have been looked at, and those in `present` have a block.
+data Slot {
+  section: Int = -1,
+  known: Mask = 0,
+  present: Mask = 0,
+  blocks: [u32; lanes] = [u32(0); lanes],
+}
+
+const slots = 16
+const most_blocks = 400
+
+inline fn Seating.make_room(edit self) {
+  if @blocks.size() < most_blocks { return }
+
+  @blocks.clear()
+  for edit slot in @slots { slot.section = -1 }
+}
+
+// Returns none if the member has no position in the section.
+inline fn Seating.block(edit self, convoy: Convoy, section: Int, member: Lane) -> Int? {
+  edit slot = @slots[section % slots]
+  if slot.section != section { (slot.section, slot.known, slot.present) = (section, 0, 0) }
+  if (slot.known & bit(member)) == 0 {
+    slot.known |= bit(member)
+    span = try convoy.sections[section].span(convoy.members[member])
+    origin = convoy.sections[section].circle.origin
+    slot.blocks[member] = u32(@blocks.add(convoy.members[member], origin, span))
+    slot.present |= bit(member)
+  }
+
+  if (slot.present & bit(member)) != 0 { Int(slot.blocks[member]) } else { none }
+}
+
+// Some of a block's legs.
+data Side { block: Int, legs: Mask }
+
+// One pair's search. It's only worth looking for a gap that's under `cutoff`.
+data Hunt {
+  first: read Motion,
+  second: read Motion,
+  following: Following,
+  cutoff: F32,
+  closest: Closest,
+}
+
+simd fn Hunt.visit(edit self, edit firsts: Blocks, edit seconds: Blocks, one: Side, other: Side) {
+  if firsts.at(one.block).is_complete() and seconds.at(other.block).is_complete() {
+    return @measure(firsts.at(one.block), one.legs, seconds.at(other.block))
+  }
+
+  var floors = Floors(), open_legs = one.legs, open_lanes = other.legs
+  if not floors.set_to_bodies(
+    firsts.at(one.block),
+    edit open_legs,
+    seconds.at(other.block),
+    edit open_lanes,
+    @cutoff,
+  ) {
+    return
+  }
+
+  if @following.within > 0.0 {
+    @exempt(edit floors, firsts.at(one.block), open_legs, seconds.at(other.block), open_lanes)
+  }
+
+  while floors.lowest(edit open_legs, edit open_lanes, @cutoff) is some(lowest) {
+    if vagueness(firsts.at(one.block), lowest.leg)
+        >= vagueness(seconds.at(other.block), lowest.lane) {
+      open_legs &= ~bit(lowest.leg)
+      block = firsts.finer(@first, one.block, lowest.leg)
+      finer = Side { block, legs: firsts.at(block).legs }
+      @visit(edit firsts, edit seconds, finer, Side { ..other, legs: lowest.lanes })
+    } else {
+      open_lanes &= ~bit(lowest.lane)
+      block = seconds.finer(@second, other.block, lowest.lane)
+      finer = Side { block, legs: seconds.at(block).legs }
+      @visit(edit firsts, edit seconds, Side { ..one, legs: lowest.legs }, finer)
+    }
+  }
+}
+
+// The vaguer of two legs is the one to split.
+inline fn vagueness(block: Block, leg: Lane) -> F32 {
+  if block.is_complete() { -1.0 } else { block.slack[leg] }
+}
+
+inline fn Hunt.measure(edit self, block: Block, open_legs: Mask, other: Block) {
+  var exempt: Exemptions = [u32(0); lanes]
+  if @following.within > 0.0 {
+    for i in 0..lanes {
+      for k in 0..lanes {
+        if @is_following(block.only(i), other.only(k)) { exempt[i] |= bit(k) }
+      }
+    }
+  }
+
+  positions = open_legs | (open_legs << 1)
+  hit = kernels.nearest_body(block, positions, other, exempt, @closest.gap) else return
+  @closest = Closest {
+    gap: hit.gap,
+    positions: (block.position(hit.first), other.position(hit.second)),
+  }
+
+  @cutoff = F32(hit.gap - tie)
+}
+
+// Raises the floors of the legs in which one vehicle is following the other throughout.
+fn Hunt.exempt(
+  self,
+  edit floors: Floors,
+  block: Block,
+  open_legs: Mask,
+  other: Block,
+  other_legs: Mask,
+) {
+  each_lane(open_legs, i => each_lane(other_legs, k => {
+    if @is_following(block.leg(i), other.leg(k)) { floors.rows[i][k] = F32.infinity() }
+  }))
+}
+
+// True only if the vehicles are following each other wherever they are in the two spans.
+fn Hunt.is_following(self, span: Span, other: Span) -> Bool {
+  (start, end) = (@first.middle(span.first), @first.middle(span.last))
+  (other_start, other_end) = (@second.middle(other.first), @second.middle(other.last))
+  direct = (start + end - other_start - other_end).abs() / 2.0
+  apart = if @following.lap is some(lap) { min(direct, (lap - direct).abs()) } else { direct }
+  apart + (end - start + other_end - other_start) / 2.0 < @following.within
+}
