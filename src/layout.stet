@@ -1,7 +1,8 @@
 // A club's layout file, whose format README.md gives.
 import ./arc
 import ./geometry { Point }
-import ./scan { Scan }
+import ./pieces { Piece, starts_a_number }
+import ./scan { Dot, Scan }
 import ./track { Shape, Track }
 
 // The vector loops keep their precision up to these sizes.
@@ -45,8 +46,12 @@ Mistake is Shown {
   }
 }
 
-// A line that starts with a word, and the points on the lines below it.
-data Statement { line: Int, words: List<Str>, points: List<Point> = [] }
+// A line that starts with a word, and the points on the lines below it. Those that were packed as
+// they were read are in `dots`.
+data Statement { line: Int, words: List<Str>, points: List<Point> = [], dots: List<List<Dot>> = [] }
+
+// An object's number, and its loose points.
+data Unsorted { object: Int, dots: List<List<Dot>> }
 
 type Reader {
   layout: Layout = Layout { gap: 0.0 },
@@ -54,29 +59,58 @@ type Reader {
   vehicle_numbers: Map<Text, Int> = Map(),
   route_numbers: Map<Text, Int> = Map(),
   object_numbers: Map<Text, Int> = Map(),
+  unsorted: List<Unsorted> = [],
 }
 
-pub fn parse(file: [u8]) -> Layout {
+pub fn parse(file: [u8]) -> Layout { of_pieces(pieces.cut(file)) }
+
+pub fn of_pieces(take file: List<Piece>) -> Layout {
+  var runs = List<List<Dot>>()
+  for edit piece in file {
+    if edit piece is :dots(dots) { runs.push(replace(edit dots, [])) }
+  }
+
+  runs.reverse()
   var reader = Reader {}, open: Statement? = none, line = 0
-  for bytes in (file.strip_prefix("\u{feff}") else file).split('\n') {
-    line += 1
-    text = bytes.cut('#').0.utf8() else fail Mistake { line, message: "this isn't UTF-8" }
-    first = text.words().first() else continue
-    if first[0] is '0'..='9' | '-' | '+' | '.' {
-      edit statement = open else fail Mistake { line, message: no_points_here }
-      if not statement.takes_points() { fail Mistake { line, message: no_points_here } }
-      statement.add_point(line, text)
-    } else {
-      if open is some(statement) { reader.add(statement) }
-      open = Statement { line, words: text.words().list() }
+  for piece in file {
+    :text(lines) = piece else {
+      edit statement = open else panic("dots are under `points`")
+      dots = runs.pop() else panic("each was set aside above")
+      line += dots.size
+      statement.dots.push(dots)
+      continue
+    }
+
+    for bytes in lines[..lines.size - 1].split('\n') {
+      line += 1
+      text = bytes.cut('#').0.utf8() else fail Mistake { line, message: "this isn't UTF-8" }
+      first = text.words().first() else continue
+      if starts_a_number(first[0]) {
+        edit statement = open else fail Mistake { line, message: no_points_here }
+        if not statement.takes_points() { fail Mistake { line, message: no_points_here } }
+        statement.add_point(line, text)
+      } else {
+        if open.take() is some(statement) { reader.add(statement) }
+        open = Statement { line, words: text.words().list() }
+      }
     }
   }
 
-  if open is some(statement) { reader.add(statement) }
-  if not reader.has_gap { fail missing("there's no line such as `gap 2`") }
-  if reader.layout.vehicles.is_empty() { fail missing("there's no vehicle") }
-  if reader.layout.routes.is_empty() { fail missing("there's no route or loop") }
-  reader.layout
+  if open.take() is some(statement) { reader.add(statement) }
+  reader.finish()
+}
+
+fn Reader.finish(take self) -> Layout {
+  Reader { layout, has_gap, unsorted, .. } = take self
+  if not has_gap { fail missing("there's no line such as `gap 2`") }
+  if layout.vehicles.is_empty() { fail missing("there's no vehicle") }
+  if layout.routes.is_empty() { fail missing("there's no route or loop") }
+
+  var scans = List<(Unsorted, Scan)>(), finished = layout
+  for each in take unsorted { scans.push((each, Scan.empty())) }
+  scans.parallel_each((_, edit pair) => { pair.1 = Scan(replace(edit pair.0.dots, [])) })
+  for (each, scan) in take scans { finished.objects[each.object].form = :points(scan) }
+  finished
 }
 
 const no_points_here = "a point has to be under `route`, `loop`, `edge` or `points`"
@@ -123,7 +157,9 @@ fn Statement.add_point(edit self, line: Int, text: Str) {
   })
 }
 
-fn Reader.add(edit self, statement: Statement) {
+fn Reader.add(edit self, take whole: Statement) {
+  var statement = whole
+  var dots = replace(edit statement.dots, [])
   line = statement.line
   match (statement.keyword(), statement.words[1..]) {
     (:gap, [gap]) => {
@@ -143,8 +179,12 @@ fn Reader.add(edit self, statement: Statement) {
     }
     (:edge, [name]) => @add_object(line, name, :edge(statement.joined_points()))
     (:points, [name]) => {
-      if statement.points.is_empty() { fail statement.mistake("this needs a point below it") }
-      @add_object(line, name, :points(Scan.of(statement.points)))
+      if not statement.points.is_empty() { dots.push(statement.points.map(Dot.at)) }
+      if dots.is_empty() { fail statement.mistake("this needs a point below it") }
+
+      // They're sorted at the end, on all cores.
+      @unsorted.push(Unsorted { object: @layout.objects.size, dots })
+      @add_object(line, name, :points(Scan.empty()))
     }
     (:exclusive, [_, _, ..]) => @add_exclusive(line, statement.words[1..])
     (:single, [name]) => {

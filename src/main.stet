@@ -3,6 +3,7 @@ import cli
 import io
 import system
 import ./layout
+import ./pieces
 import ./report
 import ./survey { Survey }
 
@@ -27,7 +28,7 @@ fn stop(exit_code: u8, message: Str) -> u8 {
 
 fn main() -> u8 {
   options = cli.read<Options>("coachclear") catch e { return cli.report(e) }
-  plan = layout.parse(io.reader_or_stdin(options.layout.path()).read_all()) catch e {
+  plan = layout.of_pieces(pieces.read(options.layout.path())) catch e {
     return stop(bad_input_code, "{e}")
   }
 

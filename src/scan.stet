@@ -35,6 +35,8 @@ fn Extent.longer_side(self) -> Int { max(Int(@high.x) - Int(@low.x), Int(@high.y
 
 pub type Scan { pub readonly dots: List<Dot> }
 
+pub fn Scan.empty() -> Scan { Scan { dots: [] } }
+
 pub fn Scan.of(points: [Point]) -> Scan {
   require points.size > 0
 

@@ -16,3 +16,11 @@ for step in 0.25 0.1; do
 done > counts
 
 [ "$(xargs < counts)" = "474 221 42 1070 443 200 41 972" ]
+
+# A file, a redirection and a pipe are each read in their own way.
+"$PROGRAM" - --step 0.1 < exhibition.layout | cmp - report
+cat exhibition.layout | "$PROGRAM" - --step 0.1 | cmp - report
+
+# A mistake that's far into the file has the right line number.
+sed '765432s/$/ 1/' exhibition.layout > broken.layout
+"$PROGRAM" broken.layout 2>&1 | grep -q 'line 765432: expected a point'
