@@ -35,6 +35,12 @@ pub inline fn Circle.level(self, point: Point) -> F64 {
   @inward.dot(offset) - 0.5 * @curvature * offset.dot(offset)
 }
 
+// A unit vector that goes round the circle's centre, at this point.
+pub fn Circle.way_at(self, point: Point) -> Point {
+  inward = @inward.minus(point.minus(@origin).times(@curvature))
+  (if inward.length() > 1e-6 { inward.unit() } else { @inward }).turned_left()
+}
+
 // The level that's this far inside the circle, or one that nothing reaches if that's past its
 // centre.
 pub fn Circle.level_at(self, depth: F64) -> F64 {
@@ -120,13 +126,15 @@ pub fn Shapes.of(shapes: [Shape]) -> Shapes {
   rows
 }
 
-// How far inside a circle each body's innermost and outermost parts can be.
-pub data Band { inner: Row, outer: Row }
+// How far inside a circle each body's innermost and outermost parts can be. `corner` is the level
+// of the outermost. It would rise at the rate `taper`, at first, if the body were pared down all
+// round.
+pub data Band { inner: Row, outer: Row, corner: Row, taper: Row }
 
 // The band that the bodies keep to while their pivots are between the levels.
 pub inline fn Circle.band(self, shapes: Shapes, levels: Levels) -> Band {
   (curvature, low, high) = (F32(@curvature), F32(levels.low), F32(levels.high))
-  var band = Band { inner: zeros, outer: zeros }
+  var inner = zeros, outer = zeros, corner = zeros, taper = zeros
   for k in 0..lanes {
     (overhang, half_width) = (shapes.overhang[k], shapes.half_width[k])
 
@@ -134,24 +142,32 @@ pub inline fn Circle.band(self, shapes: Shapes, levels: Levels) -> Band {
     // inside the level that's between theirs.
     bow = 0.5 * curvature * shapes.pivots[k] * shapes.pivots[k]
     innermost = high + greater(0.25 * bow, overhang * (high - low - bow))
-    band.inner[k] = depth_of(innermost, curvature) + half_width
+    inner[k] = depth_of(innermost, curvature) + half_width
 
     // A corner is farther out than the end of that line, by less if the body lies at a slant.
     end = low - overhang * (high - low + (1.0 + overhang) * bow)
     squareness = greater(1.0 - 2.0 * curvature * (low + 0.25 * bow), 0.0).sqrt()
-    corner = end - half_width * (squareness + 0.5 * curvature * half_width)
-    band.outer[k] = depth_at_least(corner, curvature)
+    corner[k] = end - half_width * (squareness + 0.5 * curvature * half_width)
+    outer[k] = depth_at_least(corner[k], curvature)
+    taper[k] = squareness + curvature * ((0.5 + overhang) * shapes.pivots[k] + half_width)
   }
 
-  band
+  Band { inner, outer, corner, taper }
 }
 
 // No body is nearer than this to a point whose level is outside the given ones.
 pub inline fn Band.floors(self, circle: Circle, clear: Levels) -> Row {
-  inside = depth_at_least(F32(clear.high), F32(circle.curvature))
-  outside = depth_of(F32(clear.low), F32(circle.curvature))
+  curvature = F32(circle.curvature)
+  inside = depth_at_least(F32(clear.high), curvature)
+  outside = depth_of(F32(clear.low), curvature)
   var floors = zeros
-  for k in 0..lanes { floors[k] = lesser(inside - @inner[k], @outer[k] - outside) }
+  for k in 0..lanes {
+    // A point that a corner strikes is only as deep as what's pared off to miss it.
+    (struck, taper) = (F32(clear.low) - @corner[k], @taper[k])
+    pared = 2.0 * struck / (taper + greater(taper * taper - 4.0 * curvature * struck, 0.0).sqrt())
+    floors[k] = lesser(inside - @inner[k], if struck > 0.0 { -pared } else { @outer[k] - outside })
+  }
+
   floors
 }
 

@@ -21,7 +21,7 @@ fn expect_true_floors(line: Line, shape: Shape, shares: [u8; 2], aside: i8) {
   band = band_along(line, shape, fitted, from, track.seat(shape.pivots, from + 30.0).front_along)
   for i in 0..=6 {
     body = line.seat(shape, from + 5.0 * F64(i))
-    for ahead in [-1.0, -0.3, 0.0, 1.0] {
+    for ahead in [-1.0, -0.9, -0.3, 0.0, 0.8, 0.95, 1.0] {
       point = body.on_plan(at(ahead * body.half_length, F64(aside) / 2.0))
       level = fitted.level(point)
       clear = if level > fitted.level(body.centre) {
@@ -59,6 +59,10 @@ test "on a true arc, the band is what the textbook formulas say" {
   centre_radius = (400.0 * 400.0 - 100.0 * 100.0).sqrt()
   expect F64(band.inner[0]).is_near(400.0 - (centre_radius - 18.0), 0.001)
   expect F64(band.outer[0]).is_near(400.0 - (centre_radius + 18.0).hypot(140.0), 0.001)
+
+  // This point is 5 mm from both the side and the end of the body.
+  struck = fitted.level(at((centre_radius + 13.0).hypot(135.0), 0.0))
+  expect band.floors(fitted, Levels { low: struck, high: 1e9 })[0].is_near(-5.0, 0.001)
 }
 
 test "on a straight, the band is as wide as the body" {

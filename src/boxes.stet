@@ -9,7 +9,7 @@ import ./rows { Lane, Mask, Row, each_lane, greater, lanes, lanes_under, zeros }
 pub const blur = 3e-7
 
 // An unused lane has this size, which puts it far from everything.
-const no_size = F32(-1e30)
+pub const no_size = F32(-1e30)
 
 pub data Boxes {
   origin: Point,
@@ -100,6 +100,25 @@ pub fn Node.is_leaf(self) -> Bool { @level < 0 }
 
 pub fn Tree.root(self) -> Node { Node { level: @levels.size - 1, index: 0 } }
 pub fn Tree.boxes(self, node: Node) -> read Boxes { @levels[node.level][node.index] }
+
+// Looks a little way down for a node with all the leaves that may be nearer than `limit` to the
+// rectangle. Returns none if it finds that there are no such leaves.
+pub inline fn Tree.node_near(self, other: Rectangle, limit: F64) -> Node? {
+  root = @root()
+  if root.level == 0 or @levels[root.level - 1].size > 4 {
+    return if @boxes(root).near(other, limit) != 0 { root } else { none }
+  }
+
+  // A root with so few children would rule out very little.
+  var found: Node? = none
+  for index, boxes in @levels[root.level - 1] {
+    if boxes.near(other, limit) == 0 { continue }
+    if found is not none { return root }
+    found = Node { level: root.level - 1, index }
+  }
+
+  found
+}
 
 // Replaces `leaves` with those that may be nearer than `limit` to the rectangle, in order.
 pub fn Tree.find_near(self, other: Rectangle, limit: F64, edit leaves: List<Int>) {

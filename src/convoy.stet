@@ -6,7 +6,7 @@ import ./band { Band, Circle, Levels, Shapes }
 import ./boxes { Tree }
 import ./geometry { Point, Rectangle }
 import ./motion { Motion, Span }
-import ./rows { Mask, all_lanes, lanes }
+import ./rows { Row, lanes, zeros }
 import ./track { Stretch, Track }
 
 // These only affect the speed. A section on a curve is as long as a share of the longest pivot
@@ -37,7 +37,12 @@ pub type Convoy {
   pub readonly members: List<Motion>,
   pub readonly sections: List<Section>,
   pub readonly tree: Tree,
+  pub readonly allowances: Row,
   pub readonly most_allowance: F64,
+  // The gap to a point in the very middle of each body.
+  pub readonly deepest: Row,
+  // The most room that a member can be short of, besides what the club requires.
+  pub readonly most_needed: F64,
   shapes: Shapes,
 }
 
@@ -79,9 +84,23 @@ pub fn Convoy.new(take members: List<Motion>) -> Convoy {
     edit sections,
   )
 
+  var allowances = [-F32.infinity(); lanes]
+  var deepest = zeros
+  var most_allowance = 0.0
+  var most_needed = 0.0
+  for k, member in members {
+    depth = min(member.shape.half_length(), member.shape.half_width())
+    (allowances[k], deepest[k]) = (F32(member.steps.allowance), F32(-depth))
+    most_allowance = max(most_allowance, member.steps.allowance)
+    most_needed = max(most_needed, member.steps.allowance + depth)
+  }
+
   Convoy {
     tree: Tree(sections.map(section => section.bound)),
-    most_allowance: members.map(member => member.steps.allowance).max() else panic("it has some"),
+    allowances,
+    most_allowance,
+    deepest,
+    most_needed,
     shapes: Shapes.of(members.map(member => member.shape)),
     members,
     sections,
@@ -150,7 +169,6 @@ inline fn Cutter.section(self, from: F64, to: F64, must_be_straight: Bool) -> Se
 }
 
 pub fn Convoy.track(self) -> read Track { @members[0].track }
-pub fn Convoy.everyone(self) -> Mask { all_lanes >> (lanes - @members.size) }
 
 // The members' band in a section, around its own circle.
 pub inline fn Convoy.band(self, section: Section) -> Band {

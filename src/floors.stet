@@ -57,15 +57,26 @@ pub inline fn slack_of(block: Block, leg: Lane, cutoff: F32) -> F32 {
 }
 
 // Where things are along one axis, from their backs to their fronts.
-data Shadow { back: Row = zeros, front: Row = zeros }
+data Shadow { back: Row, front: Row }
 
-inline fn Shadow.set(edit self, k: Lane, middle: F32, half: F32) {
-  (@back[k], @front[k]) = (middle - half, middle + half)
+inline fn Shadow.new(middles: Row, halves: Row) -> Shadow {
+  var back = zeros, front = zeros
+  for k in 0..lanes {
+    back[k] = middles[k] - halves[k]
+    front[k] = middles[k] + halves[k]
+  }
+
+  Shadow { back, front }
 }
 
-// How far one of them stays from zero, on its way from one shadow to another.
-inline fn Shadow.clearance(self, next: Shadow, k: Lane) -> F32 {
-  greater(lesser(@back[k], next.back[k]), -greater(@front[k], next.front[k]))
+// How far each of them stays from zero, on its way from one shadow to another.
+inline fn Shadow.clearances(self, next: Shadow) -> Row {
+  var row = zeros
+  for k in 0..lanes {
+    row[k] = greater(lesser(@back[k], next.back[k]), -greater(@front[k], next.front[k]))
+  }
+
+  row
 }
 
 // A floor under the distance to something that's this far past a body's end and past its side. The
@@ -74,27 +85,34 @@ inline fn past_corner(past_end: F32, past_side: F32) -> F32 {
   greater(greater(past_end, past_side), (past_end + past_side) * 0.70710677)
 }
 
-// Boxes along the body's two axes, and the body across each box.
-data Shadows { ahead: Shadow = Shadow {}, aside: Shadow = Shadow {}, across: Shadow = Shadow {} }
+// A corner that's slanted to a line can be well over it, and yet no point of the line be as deep in
+// the body. `taper` is the sum of the slant's cosine and sine.
+inline fn slanted(clearance: F32, taper: F32) -> F32 { greater(clearance, clearance / taper) }
 
-inline fn shadows_at(block: Block, i: Lane, boxes: Boxes, x: Row, y: Row) -> Shadows {
+// Boxes along the body's two axes, and the body across each box.
+data Shadows { ahead: Shadow, aside: Shadow, across: Shadow, taper: Row }
+
+inline fn shadows_at(block: Block, i: Lane, boxes: Boxes, centres: Points) -> Shadows {
   (cos, sin) = (block.cos[i], block.sin[i])
-  var shadows = Shadows {}
+  var ahead = zeros, aside = zeros, body_middle = zeros, body_half = zeros, taper = zeros
   for k in 0..lanes {
-    (dx, dy) = (x[k] - block.x[i], y[k] - block.y[i])
     along = (boxes.cos[k] * cos + boxes.sin[k] * sin).abs()
     across = (boxes.sin[k] * cos - boxes.cos[k] * sin).abs()
-    (length, width) = (boxes.half_length[k], boxes.half_width[k])
-    shadows.ahead.set(k, dx * cos + dy * sin, length * along + width * across)
-    shadows.aside.set(k, dy * cos - dx * sin, length * across + width * along)
-    shadows.across.set(
-      k,
-      dy * boxes.cos[k] - dx * boxes.sin[k],
-      block.size.length * across + block.size.width * along,
-    )
+    ahead[k] = boxes.half_length[k] * along + boxes.half_width[k] * across
+    aside[k] = boxes.half_length[k] * across + boxes.half_width[k] * along
+    body_middle[k] =
+      (centres.y[k] - block.y[i]) * boxes.cos[k] - (centres.x[k] - block.x[i]) * boxes.sin[k]
+    taper[k] = along + across
+    body_half[k] = block.size.length * across + block.size.width * along
   }
 
-  shadows
+  seen = kernels.seen_from(block, i, centres)
+  Shadows {
+    ahead: Shadow(seen.x, ahead),
+    aside: Shadow(seen.y, aside),
+    across: Shadow(body_middle, body_half),
+    taper,
+  }
 }
 
 pub inline fn Floors.set_to_boxes(
@@ -106,21 +124,21 @@ pub inline fn Floors.set_to_boxes(
   cutoff: F32,
 ) {
   offset = boxes.origin.plus(moved_by).minus(block.origin)
-  (x, y) = (rows.shifted(boxes.x, offset.x), rows.shifted(boxes.y, offset.y))
-  var start = shadows_at(block, first_lane(open_legs), boxes, x, y)
+  centres = Points { x: rows.shifted(boxes.x, offset.x), y: rows.shifted(boxes.y, offset.y) }
+  var start = shadows_at(block, first_lane(open_legs), boxes, centres)
   for leg in first_lane(open_legs)..=last_lane(open_legs) {
-    end = shadows_at(block, leg + 1, boxes, x, y)
+    end = shadows_at(block, leg + 1, boxes, centres)
     slack = slack_of(block, leg, cutoff)
+    (ahead, aside) = (start.ahead.clearances(end.ahead), start.aside.clearances(end.aside))
+    across = start.across.clearances(end.across)
+    var row = zeros
     for k in 0..lanes {
-      from_body = past_corner(
-        start.ahead.clearance(end.ahead, k) - block.size.length,
-        start.aside.clearance(end.aside, k) - block.size.width,
-      )
-
-      from_box = start.across.clearance(end.across, k) - boxes.half_width[k]
-      @rows[leg][k] = greater(from_body, from_box) - slack
+      from_body = past_corner(ahead[k] - block.size.length, aside[k] - block.size.width)
+      from_box = across[k] - boxes.half_width[k] - slack
+      row[k] = greater(from_body - slack, slanted(from_box, lesser(start.taper[k], end.taper[k])))
     }
 
+    @rows[leg] = row
     start = end
   }
 }
@@ -147,8 +165,12 @@ pub inline fn Floors.set_to_points(
       // This is from the point's path, as it slips by a corner. It's minus infinity with no path.
       (dx, dy) = (end.x[k] - start.x[k], end.y[k] - start.y[k])
       area = (start.x[k] * dy - start.y[k] * dx).abs() - length * dy.abs() - width * dx.abs()
-      from_path = (area - 1e-6) / (dx * dx + dy * dy).sqrt()
-      @rows[leg][k] = greater(from_path, from_sides) - slack
+      path = (dx * dx + dy * dy).sqrt()
+      from_path = area - 1e-6 - slack * path
+      @rows[leg][k] = greater(
+        from_path / if from_path < 0.0 { dx.abs() + dy.abs() } else { path },
+        from_sides - slack,
+      )
     }
   })
 }

@@ -1,12 +1,17 @@
 // The vector loops, which measure the gaps from a block of positions to a block of points, or to
 // another vehicle's block of positions.
+import cpu/simd512
 import ./motion { Block, HalfSize }
 import ./rows { Lane, Mask, Row, each_lane, greater, lanes, lesser, shifted, zeros }
 import ./scenery { Points }
 
 // Once a search has found a gap, it only looks for one that's smaller by this much. Otherwise it
 // would visit every tie along a straight.
-pub const tie = 0.002
+pub const tie = 0.001
+
+// The same, for a whole section. It's looser, since a band doesn't follow the tiny ripples of an
+// arc's straight lines, and so the search has to find a gap that's a little better than it needs.
+pub const band_tie = 0.003
 
 // A gap, and the lanes of the first and second blocks that it's between.
 pub data Hit { gap: F64, first: Int, second: Lane }
@@ -69,6 +74,7 @@ pub inline fn seen_from(block: Block, i: Lane, points: Points) -> Points {
 pub simd fn nearest_point(block: Block, positions: Mask, points: Points, cutoff: F64) -> Hit? {
   claim never allocates
 
+  simd512.enable()
   var lowest = Lowest.under(rank_of(cutoff))
   each_lane(positions, i => {
     seen = seen_from(block, i, points)

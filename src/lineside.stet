@@ -2,231 +2,244 @@
 //
 // The bands rule out most sections and vehicles. The rest are searched nearest first, by splitting
 // a leg of the run or a part of the object, until the positions and points can be measured.
-import ./band { Circle, Levels }
+import cpu/simd512
+import ./band { Band, Circle, Levels }
 import ./boxes { Boxes }
-import ./convoy { Convoy }
+import ./convoy { Convoy, Section }
 import ./floors { Floors, slack_of }
 import ./geometry { Point, Rectangle, dot_at }
-import ./kernels { tie }
+import ./kernels { band_tie, tie }
+import ./lookout { Lookout }
 import ./motion { Approach, Blocks, Motion }
 import ./rows {
-  Lane, Mask, Row, all_lanes, bit, greater, lanes, lanes_under, least, lesser, only, zeros,
+  Lane, Mask, Row, all_lanes, bit, difference, each_lane, greater, lanes, lanes_under, least,
+  lesser, only, zeros,
 }
 import ./scenery { Part, Points, Solid }
 
-// `worst` wants only the member that's short of the most room.
-pub type Wanted = each | worst
+const no_move = Point { x: 0.0, y: 0.0 }
 
 // An object after a move, and the room that a vehicle needs from it, besides its own allowance.
-pub data Target { solid: read Solid, moved_by: Point = Point { x: 0.0, y: 0.0 }, room: F64 }
+pub data Target { solid: read Solid, moved_by: Point = no_move, room: F64 }
 
 // A section that may hold the smallest gap, with a floor for each member.
-data Lead { section: Int, floors: Row, worst_margin: F32 }
+data Lead { section: Int, part: Part, floors: Row, worst_margin: F32 }
 
 // Space that's kept from one search to the next.
-pub type Search { blocks: Blocks = Blocks(), sections: List<Int> = [], leads: List<Lead> = [] }
+pub type Search {
+  blocks: Blocks = Blocks(),
+  sections: List<Int> = [],
+  leads: List<Lead> = [],
+  // Where the last few searches for the worst place ended, with the latest first.
+  recent: List<Place> = [],
+}
 
 pub fn Search.new() -> Search { Search {} }
 
 // Each member that's short of room, by its place in the convoy.
-pub simd fn Search.approaches(
-  edit self,
-  convoy: Convoy,
-  target: Target,
-  wanted: Wanted,
-) -> List<(Int, Approach)> {
-  Target { solid, moved_by, room } = target
-  bound = Rectangle { ..solid.bound, centre: solid.bound.centre.plus(moved_by) }
-  convoy.tree.find_near(bound, room + solid.radius + convoy.most_allowance, edit @sections)
-  if @sections.is_empty() { return [] }
+pub fn Search.approaches(edit self, convoy: Convoy, target: Target) -> List<(Int, Approach)> {
+  if not @find_sections(convoy, target) { return [] }
 
-  var limits = [-F32.infinity(); lanes]
-  for k, member in convoy.members {
-    limits[k] = cutoff_for(member, room + solid.radius + member.steps.allowance)
-  }
-
-  @find_leads(convoy, target, limits)
-  if @leads.is_empty() { return [] }
-
-  var cutoffs = copy limits, closest: [Closest?; lanes] = [none; lanes]
-  for lead in @leads {
-    section = convoy.sections[lead.section]
-    var margins = difference(lead.floors, limits), open = all_lanes
-    loop {
-      open &= rows.lanes_under_each(lead.floors, cutoffs)
-      if open == 0 { break }
-
-      (_, k) = rows.lowest_lane(only(margins, open))
-      open &= ~bit(k)
-      member = convoy.members[k]
-      span = section.span(member) else continue
-      gap = closest[k]?.gap else F64(cutoffs[k])
-      var hunt = Hunt { member, solid, moved_by, gap, cutoff: cutoffs[k] }
-      @blocks.clear()
-      block = @blocks.add(member, section.circle.origin, span)
-      hunt.visit(edit @blocks, block, @blocks.at(block).legs, solid.whole)
-      found = hunt.closest else continue
-      if wanted is :worst {
-        closest = [none; lanes]
-        shortfall = F64(limits[k]) - found.gap
-        for i, other in convoy.members {
-          cutoffs[i] = lesser(cutoff_for(other, F64(limits[i]) - shortfall), cutoffs[i])
-        }
-      }
-
-      (closest[k], cutoffs[k]) = (found, hunt.cutoff)
-    }
-  }
-
+  var standing = Standing(convoy, target, is_for_worst: false)
+  @follow_leads(convoy, target, edit standing)
   var approaches = List<(Int, Approach)>()
-  for k, member in convoy.members {
-    Closest { position, point, .. } = closest[k] else continue
-    body = member.body(position)
-    gap = body.gap_to(point) - solid.radius
-    approaches.push((k, Approach { gap, body, other: dot_at(point), point }))
-  }
+  each_lane(standing.found, k => {
+    approaches.push((k, standing.closest[k].approach(convoy.members[k], target.solid)))
+  })
 
   approaches
 }
 
+// A convoy's number, one of its members and one of its sections.
+data Place { convoy: Int, member: Lane, section: Int }
+
+pub data Worst { convoy: Int, shortfall: F64, approach: Approach }
+
+// The vehicle that's short of the most room, if any is. It's quickest if the convoys are in order
+// of `most_needed`, from the greatest, and each search is of much the same target as the last.
+pub fn Search.worst(edit self, convoys: [read Convoy], target: Target) -> Worst? {
+  var worst: (Place, Closest)? = none, shortfall = 0.0, room = target.room
+  guesses = @recent.size
+  for turn in 0..guesses + 1 + convoys.size {
+    // After the recent places, the latest one's whole convoy goes first.
+    latest = @recent.first()?.convoy
+    number = if turn < guesses {
+      @recent[turn].convoy
+    } else if turn == guesses {
+      latest else continue
+    } else {
+      turn - guesses - 1
+    }
+
+    convoy = convoys[number]
+    if turn > guesses and number == latest { continue }
+    if room + target.solid.radius + convoy.most_needed <= 0.0 { continue }
+
+    harder = Target { ..target, room }
+    if turn >= guesses and not @find_sections(convoy, harder) { continue }
+
+    var standing = Standing(convoy, harder, is_for_worst: true)
+    if turn < guesses {
+      Place { member, section, .. } = @recent[turn]
+      lead = Lead { section, part: target.solid.whole, floors: convoy.deepest, worst_margin: 0.0 }
+      @hunt(convoy, harder, lead, member, edit standing)
+    } else {
+      @follow_leads(convoy, harder, edit standing)
+    }
+
+    each_lane(standing.found, member => {
+      closest = standing.closest[member]
+      worst = (Place { convoy: number, member, section: closest.section }, closest)
+      needed = target.room + target.solid.radius + convoy.members[member].steps.allowance
+      shortfall = needed - closest.gap
+      room = target.room - shortfall - tie
+    })
+  }
+
+  (place, closest) = try worst
+  @recent.retain(other => other != place)
+  @recent.insert(0, place)
+  @recent.truncate(2)
+  approach = closest.approach(convoys[place.convoy].members[place.member], target.solid)
+  Worst { convoy: place.convoy, shortfall, approach }
+}
+
+fn Search.find_sections(edit self, convoy: Convoy, target: Target) -> Bool {
+  Target { solid, moved_by, room } = target
+  bound = Rectangle { ..solid.bound, centre: solid.bound.centre.plus(moved_by) }
+  convoy.tree.find_near(bound, room + solid.radius + convoy.most_allowance, edit @sections)
+  not @sections.is_empty()
+}
+
+// The gap is to the point, and not to the object's surface.
+data Closest { gap: F64 = 0.0, section: Int = 0, position: Int = 0, point: Point = no_move }
+
+fn Closest.approach(self, member: Motion, solid: Solid) -> Approach {
+  body = member.body(@position)
+  Approach { gap: body.gap_to(@point) - solid.radius, body, other: dot_at(@point), point: @point }
+}
+
+// How a convoy's search stands. A member is short of room if a gap is under its limit, but it's
+// only worth looking for one that's under its cutoff.
+data Standing {
+  is_for_worst: Bool,
+  limits: Row,
+  cutoffs: Row,
+  found: Mask = 0,
+  closest: [Closest; lanes] = [Closest {}; lanes],
+}
+
+inline fn Standing.new(convoy: Convoy, target: Target, is_for_worst: Bool) -> Standing {
+  limits = rows.shifted(convoy.allowances, target.room + target.solid.radius)
+  var standing = Standing { is_for_worst, limits, cutoffs: limits }
+  standing.drop_hopeless(convoy)
+  standing
+}
+
 // There's no use in looking for a point that's deeper than the middle of the body.
-fn cutoff_for(member: Motion, gap: F64) -> F32 {
-  is_possible = gap > -member.shape.half_length() and gap > -member.shape.half_width()
-  if is_possible { F32(gap) } else { -F32.infinity() }
+inline fn Standing.drop_hopeless(edit self, convoy: Convoy) {
+  for k in 0..lanes {
+    @cutoffs[k] = if @cutoffs[k] > convoy.deepest[k] { @cutoffs[k] } else { -F32.infinity() }
+  }
 }
 
-inline fn difference(a: Row, b: Row) -> Row {
-  var row = zeros
-  for k in 0..lanes { row[k] = a[k] - b[k] }
-  row
+inline fn Standing.note(edit self, convoy: Convoy, member: Lane, closest: Closest) {
+  @closest[member] = closest
+  if @is_for_worst {
+    @found = bit(member)
+    @cutoffs = rows.shifted(@limits, closest.gap - F64(@limits[member]) - band_tie)
+  } else {
+    @found |= bit(member)
+    @cutoffs[member] = F32(closest.gap - band_tie)
+  }
+
+  @drop_hopeless(convoy)
 }
 
-// Keeps the sections where the bands don't show that there's room, with the worst first.
-inline fn Search.find_leads(edit self, convoy: Convoy, target: Target, limits: Row) {
+// Searches the sections where the bands don't show that there's room, with the worst first.
+simd fn Search.follow_leads(edit self, convoy: Convoy, target: Target, edit standing: Standing) {
+  simd512.enable()
   @leads.clear()
-  farthest = F64(-least(difference(zeros, limits)))
-  if farthest == -F64.infinity() { return }
+  for i in 0..@sections.size {
+    section = convoy.sections[@sections[i]]
+    farthest = -least(rows.negated(standing.cutoffs))
+    if farthest == -F32.infinity() { return }
 
-  for number in @sections {
-    section = convoy.sections[number]
+    bound = Rectangle { ..section.bound, centre: section.bound.centre.minus(target.moved_by) }
+    part = target.solid.part_near(bound, F64(farthest)) else continue
     band = convoy.band(section)
-    var inside = zeros, outside = zeros
-    for k in 0..lanes {
-      (inside[k], outside[k]) = (-(band.inner[k] + limits[k]), band.outer[k] - limits[k])
+    var lookout = Lookout(section, target.moved_by, farthest, band, standing.cutoffs)
+    clear = lookout.clear_levels(target.solid, part) else continue
+    var floors = band.floors(section.circle, clear)
+    for k in 0..lanes { floors[k] = greater(floors[k], convoy.deepest[k]) }
+    lead = Lead {
+      section: @sections[i],
+      part,
+      floors,
+      worst_margin: least(difference(floors, standing.limits)),
     }
 
-    needed = Levels {
-      low: section.circle.level_at(F64(least(outside))),
-      high: section.circle.level_at(F64(-least(inside))),
+    // Nothing can be worse than something that's on the track.
+    if clear.low == clear.high {
+      @follow(convoy, target, lead, edit standing)
+    } else {
+      @leads.push(lead)
     }
-
-    var lookout = Lookout {
-      circle: Circle { ..section.circle, origin: section.circle.origin.minus(target.moved_by) },
-      bound: Rectangle { ..section.bound, centre: section.bound.centre.minus(target.moved_by) },
-      farthest,
-      track: F32(section.levels.middle()),
-      low: F32(needed.low),
-      high: F32(needed.high),
-    }
-
-    lookout.visit(target.solid, target.solid.whole)
-    if lookout.low == F32(needed.low) and lookout.high == F32(needed.high) { continue }
-
-    floors = band.floors(section.circle, Levels { low: F64(lookout.low), high: F64(lookout.high) })
-    @leads.push(Lead { section: number, floors, worst_margin: least(difference(floors, limits)) })
   }
 
   @leads.sort_by(lead => lead.worst_margin)
+  for i in 0..@leads.size { @follow(convoy, target, @leads[i], edit standing) }
 }
 
-// Narrows `low` and `high`, from each side of the level `track`, until no point that's within
-// `farthest` of the bound is between them. The circle and the bound are where the object sees them.
-data Lookout { circle: Circle, bound: Rectangle, farthest: F64, track: F32, low: F32, high: F32 }
-
-// A box whose levels differ by less than this is as good as its points.
-const thin = F32(0.003)
-
-// With a point this near the track, the bands are no help, so there's no need to find the nearest.
-const on_track = F32(0.5)
-
-simd fn Lookout.visit(edit self, solid: Solid, part: Part) {
-  if part.is_small() { return @pass_points(solid.points(part, @circle.origin)) }
-
-  var lows = zeros, highs = zeros, open: Mask = 0
-  solid.with_boxes(part, boxes => {
-    open = boxes.near(@bound, @farthest)
-    (lows, highs) = @levels_of(boxes)
-  })
-
-  thin_ones = open & lanes_under(difference(highs, lows), thin)
-  if thin_ones != 0 { @narrow(lows, highs, thin_ones) }
-
-  open &= ~thin_ones
-  var distances = zeros
-  for k in 0..lanes { distances[k] = greater(lows[k] - @track, @track - highs[k]) }
+inline fn Search.follow(
+  edit self,
+  convoy: Convoy,
+  target: Target,
+  lead: Lead,
+  edit standing: Standing,
+) {
+  margins = difference(lead.floors, standing.limits)
+  var open = all_lanes
   loop {
-    open &= @in_the_way(lows, highs)
+    open &= rows.lanes_under_each(lead.floors, standing.cutoffs)
     if open == 0 { return }
 
-    (_, lane) = rows.lowest_lane(only(distances, open))
-    open &= ~bit(lane)
-    @visit(solid, solid.smaller_part(part, lane))
+    member = rows.lowest_of(margins, open)
+    open &= ~bit(member)
+    @hunt(convoy, target, lead, member, edit standing)
   }
 }
 
-inline fn Lookout.in_the_way(self, lows: Row, highs: Row) -> Mask {
-  if @low == @high { return 0 }
-  lanes_under(lows, @high) & rows.lanes_under_each([@low; lanes], highs)
-}
+// Searches one member's positions in one section, where no gap is under the floor.
+simd fn Search.hunt(
+  edit self,
+  convoy: Convoy,
+  target: Target,
+  lead: Lead,
+  k: Lane,
+  edit standing: Standing,
+) {
+  simd512.enable()
+  if standing.cutoffs[k] == -F32.infinity() { return }
 
-inline fn Lookout.narrow(edit self, lows: Row, highs: Row, among: Mask) {
-  open = among & @in_the_way(lows, highs)
-  if open == 0 { return }
-
-  outside = lanes_under(lows, @track)
-  @high = lesser(least(only(lows, open & ~outside)), @high)
-  @low = greater(-least(only(difference(zeros, highs), open & outside)), @low)
-  if lesser(@high - @track, @track - @low) < on_track { (@low, @high) = (@track, @track) }
-}
-
-inline fn Lookout.pass_points(edit self, points: Points) {
-  (inward_x, inward_y) = (F32(@circle.inward.x), F32(@circle.inward.y))
-  (centre, cos, sin) = (@bound.centre.minus(@circle.origin), F32(@bound.axis.x), F32(@bound.axis.y))
-  var levels = zeros, past = zeros
-  for k in 0..lanes {
-    (x, y) = (points.x[k], points.y[k])
-    levels[k] = x * inward_x + y * inward_y - F32(0.5 * @circle.curvature) * (x * x + y * y)
-    (dx, dy) = (x - F32(centre.x), y - F32(centre.y))
-    past[k] = greater(
-      (dx * cos + dy * sin).abs() - F32(@bound.half_length),
-      (dy * cos - dx * sin).abs() - F32(@bound.half_width),
-    )
+  (member, section) = (convoy.members[k], lead.section)
+  span = convoy.sections[section].span(member) else return
+  is_found = (standing.found & bit(k)) != 0
+  var hunt = Hunt {
+    member,
+    solid: target.solid,
+    moved_by: target.moved_by,
+    floor: F64(lead.floors[k]),
+    gap: if is_found { standing.closest[k].gap } else { F64(standing.cutoffs[k]) },
+    cutoff: if is_found { F32(standing.closest[k].gap - tie) } else { standing.cutoffs[k] },
   }
 
-  @narrow(levels, levels, lanes_under(past, F32(@farthest)))
+  @blocks.clear()
+  block = @blocks.add(member, convoy.sections[section].circle.origin, span)
+  hunt.visit(edit @blocks, block, @blocks.at(block).legs, lead.part)
+  (position, point) = hunt.closest else return
+  standing.note(convoy, k, Closest { gap: hunt.gap, section, position, point })
 }
-
-// The lowest and highest levels in each box.
-inline fn Lookout.levels_of(self, boxes: Boxes) -> (Row, Row) {
-  offset = boxes.origin.minus(@circle.origin)
-  (inward_x, inward_y) = (F32(@circle.inward.x), F32(@circle.inward.y))
-  curvature = F32(@circle.curvature)
-  var lows = zeros, highs = zeros
-  for k in 0..lanes {
-    (x, y) = (boxes.x[k] + F32(offset.x), boxes.y[k] + F32(offset.y))
-    (length, width) = (boxes.half_length[k], boxes.half_width[k])
-    middle = x * inward_x + y * inward_y - 0.5 * curvature * (x * x + y * y)
-    (slope_x, slope_y) = (inward_x - curvature * x, inward_y - curvature * y)
-    rise = length * (slope_x * boxes.cos[k] + slope_y * boxes.sin[k]).abs()
-      + width * (slope_y * boxes.cos[k] - slope_x * boxes.sin[k]).abs()
-    lows[k] = middle - rise - 0.5 * curvature * (length * length + width * width)
-    highs[k] = middle + rise
-  }
-
-  (lows, highs)
-}
-
-data Closest { gap: F64, position: Int, point: Point }
 
 // One vehicle's search. A gap has to be under `gap` to be the closest, but it's only worth looking
 // for one that's under `cutoff`.
@@ -234,9 +247,10 @@ data Hunt {
   member: read Motion,
   solid: read Solid,
   moved_by: Point,
+  floor: F64,
   gap: F64,
   cutoff: F32,
-  closest: Closest? = none,
+  closest: (Int, Point)? = none,
 }
 
 simd fn Hunt.visit(edit self, edit blocks: Blocks, block: Int, legs: Mask, part: Part) {
@@ -283,9 +297,9 @@ simd fn Hunt.visit_points(
   if blocks.at(block).is_complete() {
     hit = kernels.nearest_point(blocks.at(block), legs | (legs << 1), points, @gap) else return
     point = @solid.point(part, hit.second).plus(@moved_by)
-    @closest = Closest { gap: hit.gap, position: blocks.at(block).position(hit.first), point }
+    @closest = (blocks.at(block).position(hit.first), point)
     @gap = hit.gap
-    @cutoff = cutoff_for(@member, hit.gap - tie)
+    @cutoff = if hit.gap - band_tie > @floor { F32(hit.gap - tie) } else { -F32.infinity() }
     return
   }
 

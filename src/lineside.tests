@@ -5,17 +5,21 @@ import ./samples { Build, Measured, Wander, circle, coach, expect_plain_gap, tol
 import ./scan { Scan }
 import ./track { Shape }
 
+fn any_guide(place: Point) -> Circle {
+  Circle { origin: place, inward: at(0.6, 0.8), curvature: 0.002 }
+}
+
 fn loose(points: [Point]) -> Form { :points(Scan.of(points)) }
 
 fn nearest(motion: Motion, solid: Solid, limit: F64) -> Approach? {
   var search = Search()
   target = Target { solid, room: limit - motion.steps.allowance }
-  search.approaches(Convoy([motion]), target, :each).first().map(((_, approach)) => approach)
+  search.approaches(Convoy([motion]), target).first().map(((_, approach)) => approach)
 }
 
 fn expect_plain_point_gap(line: Line, shape: Shape, step: F64, points: [Point]) {
   (track, form) = (track_of(line), loose(points))
-  (motion, solid) = (Motion(track, shape, step), Solid(form, step))
+  (motion, solid) = (Motion(track, shape, step), Solid(form, step, any_guide))
   expected = plain.smallest_point_gap(line.bodies(shape, step), points)
   expect_plain_gap(expected, limit => nearest(motion, solid, limit))
 
@@ -29,9 +33,9 @@ test "a coach's middle cuts inside a curve, and its ends swing out, as the formu
   track = track_of(circle(400.0, 2000))
   motion = Motion(track, coach, 0.25)
   centre_radius = (400.0 * 400.0 - 100.0 * 100.0).sqrt()
-  inside = nearest(motion, Solid(:post(at(0.0, 365.0), 0.0), 0.25), 10.0)
+  inside = nearest(motion, Solid(:post(at(0.0, 365.0), 0.0), 0.25, any_guide), 10.0)
   expect inside is some(middle) and middle.gap.is_near(centre_radius - 18.0 - 365.0, tolerance)
-  outside = nearest(motion, Solid(:post(at(-435.0, 0.0), 0.0), 0.25), 10.0)
+  outside = nearest(motion, Solid(:post(at(-435.0, 0.0), 0.0), 0.25, any_guide), 10.0)
   expect outside is some(end)
     and end.gap.is_near(435.0 - (centre_radius + 18.0).hypot(140.0), tolerance)
 }
@@ -123,12 +127,12 @@ test "every member of a convoy gets its smallest gap, to an edge or a scan that'
   }
 
   form = if is_edge { Form.edge(line) } else { loose(points) }
-  solid = Solid(form, 0.9)
+  solid = Solid(form, 0.9, any_guide)
   moved_by = at(F64(moved[0]) / 10.0, F64(moved[1]) / 10.0)
   gaps =
     convoy.members.map(member => smallest_gap(member, points.map(point => point.plus(moved_by))))
   var search = Search()
-  found = search.approaches(convoy, Target { solid, moved_by, room: 200.0 }, :each)
+  found = search.approaches(convoy, Target { solid, moved_by, room: 200.0 })
   expect found.size == 3
   for (k, approach) in found { expect approach.gap.is_near(gaps[k], tolerance) }
 
@@ -136,11 +140,10 @@ test "every member of a convoy gets its smallest gap, to an edge or a scan that'
   least_margin = margins.min() else panic("there are three")
   just_short = Target { solid, moved_by, room: least_margin + tolerance }
   for target in [just_short, Target { ..just_short, room: 200.0 }] {
-    expect search.approaches(convoy, target, :worst) is [(k, approach)]
-      and approach.gap.is_near(gaps[k], tolerance)
-      and margins[k].is_near(least_margin, tolerance)
+    expect search.worst([convoy], target) is some(worst)
+      and worst.shortfall.is_near(target.room - least_margin, tolerance)
+      and gaps.any(gap => gap.is_near(worst.approach.gap, tolerance))
   }
 
-  expect search.approaches(convoy, Target { ..just_short, room: least_margin - tolerance }, :each)
-    == []
+  expect search.approaches(convoy, Target { ..just_short, room: least_margin - tolerance }) == []
 }

@@ -4,6 +4,7 @@
 // A block has 16 of the positions, evenly spread over part of the run, and says how far the body
 // can stray in each leg between two of them. A leg that might hold the smallest gap gets a block of
 // its own, and so on until the positions are consecutive.
+import cpu/simd512
 import ./geometry { Point, Rectangle }
 import ./rows { Lane, Mask, Row, all_lanes, greater, lanes, lesser, zeros }
 import ./track { Misfit, Shape, Steps, Track }
@@ -102,6 +103,7 @@ inline fn Trace.move(self, k: Lane) -> Move {
 }
 
 pub simd fn Motion.block(self, origin: Point, span: Span) -> Block {
+  simd512.enable()
   steps = span.last - span.first
   stride = max(steps.ceil_div(legs), 1)
   used = steps.ceil_div(stride)

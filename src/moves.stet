@@ -22,20 +22,29 @@ pub type Remedy = nudge(Point) | hemmed_in(across: Point?)
 // `push_after` measures the object after a move, and returns none if it's then clear.
 pub fn find(push_after: fn(Point) -> Push?) -> Remedy {
   first = push_after(no_move) else return :nudge(no_move)
-  if push_until_clear(push_after, none) is some(move) { return :nudge(move) }
+  if push_until_clear(push_after, first, none) is some(move) { return :nudge(move) }
 
   ways = [first.direction, first.direction.times(-1.0)]
-  :hemmed_in(ways.filter_map(way => push_until_clear(push_after, way)).min_by(Point.length))
+  :hemmed_in(ways.filter_map(way => push_until_clear(push_after, first, way)).min_by(Point.length))
 }
 
 // With no fixed direction, each push is away from the worst place.
-fn push_until_clear(push_after: fn(Point) -> Push?, fixed_direction: Point?) -> Point? {
-  var move = no_move
-  for _ in 0..max_pushes {
-    push = push_after(move) else return move
+fn push_until_clear(
+  push_after: fn(Point) -> Push?,
+  first: Push,
+  fixed_direction: Point?,
+) -> Point? {
+  var move = no_move, push = first, tried = [no_move; max_pushes]
+  for count in 1..max_pushes {
     direction = fixed_direction else push.direction
     next = move.plus(direction.times(max(push.shortfall, shortest_push)))
     move = Point { x: next.x.round_to(places), y: next.y.round_to(places) }
+
+    // From here it would only go round again.
+    if tried[..count].has(move) { return none }
+
+    tried[count] = move
+    push = push_after(move) else return move
   }
 
   none
@@ -44,7 +53,7 @@ fn push_until_clear(push_after: fn(Point) -> Push?, fixed_direction: Point?) -> 
 // Straight away from the track, unless the vehicle meets the object head on at the end of a route.
 pub fn way_out(track: Track, approach: Approach) -> Point {
   Approach { body, point, .. } = approach
-  bearing = track.bearing_of(point)
+  bearing = track.bearing_of(point, within: body.centre.distance_to(point) + body.half_length)
   local = body.local(point)
   is_at_end = local.x.abs() - body.half_length >= local.y.abs() - body.half_width - 0.01
   if bearing.is_past_end and is_at_end {

@@ -2,11 +2,12 @@
 //
 // The bands rule out most pairs of sections and of vehicles. The rest are searched by splitting a
 // leg of one run or the other, until the positions can be measured.
+import cpu/simd512
 import ./band { Band }
 import ./convoy { Convoy, Section }
 import ./floors { Floors }
 import ./geometry { Point, Rectangle }
-import ./kernels { Exemptions, tie }
+import ./kernels { Exemptions, band_tie, tie }
 import ./motion { Approach, Block, Blocks, Motion, Span, legs }
 import ./rows { Lane, Mask, Row, bit, each_lane, lanes, lanes_under_each, zeros }
 
@@ -104,6 +105,7 @@ data Contest {
 }
 
 simd fn Contest.search(edit self, pairs: [(Int, Int)]) {
+  simd512.enable()
   var firsts = Seating {}, seconds = Seating {}
   track = @first.track()
   lap: F64? = if track.is_loop { track.length } else { none }
@@ -122,12 +124,14 @@ simd fn Contest.search(edit self, pairs: [(Int, Int)]) {
       block = firsts.block(@first, number, i) else continue
       each_lane(open, k => {
         other_block = seconds.block(@second, other_number, k) else return
+        closest = @closest[i][k]
         var hunt = Hunt {
           first: member,
           second: @second.members[k],
           following: Following { within: @within[i][k], lap },
-          cutoff: @cutoffs[i][k],
-          closest: @closest[i][k],
+          floor: F64(floors[k]),
+          cutoff: if closest.positions is none { @cutoffs[i][k] } else { F32(closest.gap - tie) },
+          closest,
         }
 
         hunt.visit(
@@ -137,7 +141,9 @@ simd fn Contest.search(edit self, pairs: [(Int, Int)]) {
           Side { block: other_block, legs: seconds.blocks.at(other_block).legs },
         )
 
-        (@cutoffs[i][k], @closest[i][k]) = (hunt.cutoff, hunt.closest)
+        if hunt.closest.gap < closest.gap {
+          (@cutoffs[i][k], @closest[i][k]) = (F32(hunt.closest.gap - band_tie), hunt.closest)
+        }
       })
     }
   }
@@ -197,6 +203,7 @@ data Hunt {
   first: read Motion,
   second: read Motion,
   following: Following,
+  floor: F64,
   cutoff: F32,
   closest: Closest,
 }
@@ -259,7 +266,7 @@ inline fn Hunt.measure(edit self, block: Block, open_legs: Mask, other: Block) {
     positions: (block.position(hit.first), other.position(hit.second)),
   }
 
-  @cutoff = F32(hit.gap - tie)
+  @cutoff = if hit.gap - band_tie > @floor { F32(hit.gap - tie) } else { -F32.infinity() }
 }
 
 // Raises the floors of the legs in which one vehicle is following the other throughout.

@@ -12,6 +12,10 @@ pub type Mask = u32
 pub const all_lanes: Mask = 0xffff
 pub const zeros: Row = [F32(0); lanes]
 
+pub const lane_numbers: Row = [
+  0.0, 1.0, 2.0, 3.0, 4.0, 5.0, 6.0, 7.0, 8.0, 9.0, 10.0, 11.0, 12.0, 13.0, 14.0, 15.0,
+]
+
 // These are one instruction each, where `min` and `max` take several to pass on a NaN.
 pub inline fn lesser(a: F32, b: F32) -> F32 {
   if a < b { a } else { b }
@@ -84,4 +88,21 @@ pub inline fn shifted(row: Row, by: F64) -> Row {
   var moved = row
   for k in 0..lanes { moved[k] += F32(by) }
   moved
+}
+
+pub inline fn negated(row: Row) -> Row {
+  var minus = zeros
+  for k in 0..lanes { minus[k] = -row[k] }
+  minus
+}
+
+pub inline fn difference(a: Row, b: Row) -> Row {
+  var row = zeros
+  for k in 0..lanes { row[k] = a[k] - b[k] }
+  row
+}
+
+// The lane with the least value, of those in a mask that isn't empty.
+pub inline fn lowest_of(row: Row, mask: Mask) -> Lane {
+  if mask & (mask -% 1) == 0 { first_lane(mask) } else { lowest_lane(only(row, mask)).1 }
 }

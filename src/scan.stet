@@ -1,5 +1,6 @@
 // Loose points, which are packed small and sorted so that neighbours in the list are neighbours on
 // the plan.
+import cpu/simd512
 import ./geometry { Point }
 
 // A point in 32 bits each way. That reaches the plan's edges, and is exact to three decimal places.
@@ -45,6 +46,7 @@ pub fn Scan.of(points: [Point]) -> Scan {
 
 // The dots come in pieces, as they were read, and there's at least one.
 pub simd fn Scan.new(take pieces: List<List<Dot>>) -> Scan {
+  simd512.enable()
   var corners = List<Dot>(), count = 0
   for piece in pieces {
     if piece.is_empty() { continue }
@@ -128,6 +130,7 @@ fn Grid.sort_cells(self, ends: Cursors, edit dots: [Dot], edit spare: List<Dot>)
 }
 
 simd fn sort(edit dots: [Dot], edit spare: List<Dot>) {
+  simd512.enable()
   extent = extent_of(dots)
   if extent.longer_side() == 0 { return }
 

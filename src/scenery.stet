@@ -1,10 +1,11 @@
 // An object's points, under a tree of rectangles. An edge's points aren't stored, but worked out as
 // a search needs them.
-import ./boxes { Boxes, Node, Tree, blur }
+import ./band { Circle }
+import ./boxes { Boxes, Node, Tree, blur, no_size }
 import ./geometry { Point, Rectangle, dot_at }
 import ./layout { Form }
-import ./rows { Lane, Row, lanes, zeros }
-import ./scan { Dot, dots_per_mm, extent_of }
+import ./rows { Lane, Row, greater, lane_numbers, lanes, least, negated, zeros }
+import ./scan { Dot, dots_per_mm }
 
 // Evenly spaced points along a straight line.
 pub data Line { start: Point, step: Point, count: Int }
@@ -41,7 +42,8 @@ pub type Solid {
   dots: [Dot] = [],
 }
 
-pub fn Solid.new(form: read Form, step: F64) -> Solid {
+// `guide` gives a circle that follows the track near a place. Any will do, but that's the quickest.
+pub fn Solid.new(form: read Form, step: F64, guide: fn(Point) -> Circle) -> Solid {
   match form {
     :post(centre, radius) => Solid {
       radius,
@@ -54,7 +56,8 @@ pub fn Solid.new(form: read Form, step: F64) -> Solid {
       Solid { allowance: step / 2.0, whole: :node(tree.root()), bound: tree.bound, tree, lines }
     }
     :points(scan) => {
-      tree = tree_of(scan.dots)
+      guides = scan.dots.chunks(lanes * node_size).map(part => guide(part[part.size / 2].point()))
+      tree = tree_of(scan.dots, guides)
       Solid { whole: :node(tree.root()), bound: tree.bound, tree, dots: scan.dots }
     }
   }
@@ -78,33 +81,66 @@ fn along_line(start: Point, end: Point) -> Rectangle {
   }
 }
 
-inline fn around(dots: [Dot]) -> Rectangle {
-  extent = extent_of(dots)
-  half = 0.5 / F64(dots_per_mm)
-  (low, high) = (extent.low, extent.high)
-  Rectangle {
-    centre: Point { x: (F64(low.x) + F64(high.x)) * half, y: (F64(low.y) + F64(high.y)) * half },
-    axis: Point { x: 1.0, y: 0.0 },
-    half_length: (F64(high.x) - F64(low.x)) * half,
-    half_width: (F64(high.y) - F64(low.y)) * half,
-  }
-}
+// The number of dots under each of a tree's lowest nodes.
+const node_size = lanes * lanes
 
-simd fn tree_of(dots: [Dot]) -> Tree {
-  var nodes = List<Boxes>(), bounds = List<Rectangle>(), leaves = List<Rectangle>()
-  nodes.reserve(dots.size.ceil_div(lanes * lanes))
-  for part in dots.chunks(lanes * lanes) {
-    leaves.clear()
-    for leaf in part.chunks(lanes) {
-      // With its size known, a full leaf is done in vectors.
-      leaves.push(if leaf.size == lanes { around(leaf[..lanes]) } else { around(leaf) })
+// The rectangles lie along the guides, of which there's one for every 16 nodes. So they're tight on
+// the side that faces the trains.
+simd fn tree_of(dots: [Dot], guides: [Circle]) -> Tree {
+  var nodes = List<Boxes>(), bounds = List<Rectangle>()
+  nodes.reserve(dots.size.ceil_div(node_size))
+  for first in 0..dots.size by node_size {
+    part = dots[first..min(first + node_size, dots.size)]
+    origin = part[part.size / 2].point()
+    axis = guides[nodes.size / lanes].way_at(origin)
+    (cos, sin) = (F32(axis.x), F32(axis.y))
+
+    // Each of these is minus the farthest that a leaf's dots go one way.
+    var back = [F32.infinity(); lanes], front = copy back, right = copy back, left = copy back
+    for leaf in 0..part.size.ceil_div(lanes) {
+      points = points_of(part, leaf * lanes, origin)
+      var ahead = zeros, aside = zeros
+      for k in 0..lanes {
+        ahead[k] = points.x[k] * cos + points.y[k] * sin
+        aside[k] = points.y[k] * cos - points.x[k] * sin
+      }
+
+      (back[leaf], front[leaf]) = (least(ahead), least(negated(ahead)))
+      (right[leaf], left[leaf]) = (least(aside), least(negated(aside)))
     }
 
-    nodes.push(Boxes.of(leaves))
-    bounds.push(around(part))
+    frame = Rectangle { centre: origin, axis, half_length: 0.0, half_width: 0.0 }
+    ends = (F64(least(back)), F64(least(front)))
+    sides = (F64(least(right)), F64(least(left)))
+    padding = -2.0 * blur * (ends.0 + ends.1 + sides.0 + sides.1)
+    bounds.push(Rectangle {
+      centre: frame.on_plan(Point { x: (ends.0 - ends.1) / 2.0, y: (sides.0 - sides.1) / 2.0 }),
+      axis,
+      half_length: padding - (ends.0 + ends.1) / 2.0,
+      half_width: padding - (sides.0 + sides.1) / 2.0,
+    })
+
+    var boxes = Boxes { origin, cos: [cos; lanes], sin: [sin; lanes] }
+    for k in 0..lanes {
+      is_used = back[k] < F32.infinity()
+      ahead = if is_used { (back[k] - front[k]) * 0.5 } else { 0.0 }
+      aside = if is_used { (right[k] - left[k]) * 0.5 } else { 0.0 }
+      boxes.x[k] = ahead * cos - aside * sin
+      boxes.y[k] = ahead * sin + aside * cos
+      boxes.half_length[k] = greater(F32(padding) - (back[k] + front[k]) * 0.5, no_size)
+      boxes.half_width[k] = greater(F32(padding) - (right[k] + left[k]) * 0.5, no_size)
+    }
+
+    nodes.push(boxes)
   }
 
   Tree.above(nodes, bounds)
+}
+
+// A part with all of the points that are within `limit` of a rectangle, or none if there are none.
+pub inline fn Solid.part_near(self, other: Rectangle, limit: F64) -> Part? {
+  some(tree) = @tree else return @whole
+  :node(try tree.node_near(other, limit))
 }
 
 // Gives `use` a rectangle around each of a large part's smaller ones.
@@ -120,26 +156,21 @@ pub inline fn Solid.with_boxes(self, part: Part, use: fn(Boxes)) {
 }
 
 inline fn Line.boxes(self) -> Boxes {
-  (share, spacing) = (@share(), @step.length())
+  (share, spacing) = (F32(@share()), @step.length())
   padding = F32(blur * 2.0 * spacing * F64(@count))
-  var boxes = Boxes {
-    origin: @start,
-    cos: [F32(@step.x / spacing); lanes],
-    sin: [F32(@step.y / spacing); lanes],
-  }
-
+  used = F32(@count.ceil_div(@share()))
+  var x = zeros, y = zeros, half_length = zeros, half_width = zeros
   for k in 0..lanes {
-    first = F32(k) * F32(share)
-    last = rows.lesser(first + F32(share - 1), F32(@count - 1))
-    boxes.x[k] = (first + last) * F32(@step.x / 2.0)
-    boxes.y[k] = (first + last) * F32(@step.y / 2.0)
-    is_used = F32(k) < F32(@count.ceil_div(share))
-    half_length = (last - first) * F32(spacing / 2.0) + padding
-    boxes.half_length[k] = if is_used { half_length } else { boxes.half_length[k] }
-    boxes.half_width[k] = if is_used { padding } else { boxes.half_width[k] }
+    first = lane_numbers[k] * share
+    last = rows.lesser(first + share - 1.0, F32(@count - 1))
+    x[k] = (first + last) * F32(@step.x / 2.0)
+    y[k] = (first + last) * F32(@step.y / 2.0)
+    half_width[k] = if lane_numbers[k] < used { padding } else { no_size }
+    half_length[k] = (last - first) * F32(spacing / 2.0) + half_width[k]
   }
 
-  boxes
+  (cos, sin) = (F32(@step.x / spacing), F32(@step.y / spacing))
+  Boxes { origin: @start, x, y, cos: [cos; lanes], sin: [sin; lanes], half_length, half_width }
 }
 
 pub inline fn Solid.smaller_part(self, part: Part, lane: Lane) -> Part {
@@ -169,27 +200,45 @@ pub inline fn Solid.points(self, part: Part, origin: Point) -> Points {
     :line(line) => {
       start = line.start.minus(origin)
       for k in 0..lanes {
-        number = rows.lesser(F32(k), F32(line.count - 1))
+        number = rows.lesser(lane_numbers[k], F32(line.count - 1))
         points.x[k] = F32(start.x) + number * F32(line.step.x)
         points.y[k] = F32(start.y) + number * F32(line.step.y)
       }
     }
-    :dots(first) if first + lanes <= @dots.size => {
-      dots = @dots[first..first + lanes]
-      for k in 0..lanes { points.set(k, dots[k], origin) }
-    }
-    :dots(first) => for k in 0..lanes {
-      points.set(k, @dots[min(first + k, @dots.size - 1)], origin)
-    }
+    :dots(first) => points = points_of(@dots, first, origin)
     :node(_) => panic("it's large")
   }
 
   points
 }
 
-inline fn Points.set(edit self, k: Lane, dot: Dot, origin: Point) {
-  @x[k] = F32(F64(dot.x) * (1.0 / F64(dots_per_mm)) - origin.x)
-  @y[k] = F32(F64(dot.y) * (1.0 / F64(dots_per_mm)) - origin.y)
+inline fn offsets(dots: [i32; lanes], origin: F64) -> Row {
+  var row = zeros
+  for k in 0..lanes {
+    row[k] = F32(F64(dots[k]) * (1.0 / F64(dots_per_mm)) - origin)
+  }
+
+  row
+}
+
+// Up to 16 dots, from the one with this number.
+inline fn points_of(dots: [Dot], first: Int, origin: Point) -> Points {
+  if first + lanes > dots.size { return last_points(dots[first..], origin) }
+
+  leaf = dots[first..first + lanes]
+  var xs = [i32(0); lanes], ys = [i32(0); lanes]
+  for k in 0..lanes { (xs[k], ys[k]) = (leaf[k].x, leaf[k].y) }
+  Points { x: offsets(xs, origin.x), y: offsets(ys, origin.y) }
+}
+
+fn last_points(dots: [Dot], origin: Point) -> Points {
+  var points = Points { x: zeros, y: zeros }
+  for k in 0..lanes {
+    offset = dots[min(k, dots.size - 1)].point().minus(origin)
+    (points.x[k], points.y[k]) = (F32(offset.x), F32(offset.y))
+  }
+
+  points
 }
 
 // One of those points, on the plan.

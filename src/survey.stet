@@ -1,8 +1,10 @@
 // Rolls every vehicle along every route, and finds what bars it.
 import parallel
+import ./band { Circle }
 import ./convoy { Convoy }
+import ./geometry { Point }
 import ./layout { Layout, Run }
-import ./lineside { Search, Target }
+import ./lineside { Search, Target, Worst }
 import ./motion { Approach, Motion }
 import ./moves { Push, Remedy }
 import ./passing
@@ -50,9 +52,10 @@ type Rolled = swept(Motion) | misfit(Misfit) | kept_off
 data Trial { run: Run, rolled: Rolled }
 
 pub fn Survey.new(layout: Layout, step: F64) -> Survey {
-  solids = parallel.map(layout.objects, object => Solid(object.form, step))
   trials = parallel.map(all_runs(layout), run => Trial { run, rolled: roll(layout, run, step) })
   groups = group(layout, trials)
+  solids =
+    parallel.map(layout.objects, object => Solid(object.form, step, place => guide(groups, place)))
   meetings = measure_meetings(layout, trials, groups)
   var beside = List.filled(trials.size, List<Measurement>())
   for found in parallel.map(groups, group => measure_scenery(layout.gap, group, solids)) {
@@ -65,12 +68,15 @@ pub fn Survey.new(layout: Layout, step: F64) -> Survey {
     :kept_off => Outcome.kept_off
   })
 
+  var convoys = List<read Convoy>()
+  for group in groups { convoys.push(group.convoy) }
+  convoys.sort_by(convoy => -convoy.most_needed)
   Survey {
     outcomes: outcomes.chunks(layout.vehicles.size).map(route => copy route),
     suggestions: parallel.map(causes(trials, outcomes), ((cause, worst)) => match cause {
       :routes(first, second) => Suggestion.spread((first, second), worst)
       :object(number) =>
-        Suggestion.move(number, find_move(layout.gap, groups, solids[number]), worst)
+        Suggestion.move(number, find_move(layout.gap, convoys, solids[number]), worst)
     }),
   }
 }
@@ -113,6 +119,22 @@ fn group(layout: Layout, trials: [Trial]) -> List<Group> {
     trials: numbers,
     convoy: Convoy(members),
   })
+}
+
+// The circle of the section that's nearest to a place. One convoy is enough for each route.
+fn guide(groups: [Group], place: Point) -> Circle {
+  var circle = Circle { origin: place, inward: Point { x: 0.0, y: 1.0 }, curvature: 0.0 }
+  var nearest = F64.infinity()
+  for number, group in groups {
+    if number > 0 and groups[number - 1].route == group.route { continue }
+    for section in group.convoy.sections {
+      offset = section.bound.local(place)
+      distance = max(offset.x.abs() - (section.to - section.from) / 2.0, offset.y.abs())
+      if distance < nearest { (circle, nearest) = (section.circle, distance) }
+    }
+  }
+
+  circle
 }
 
 // Two trials' numbers, and what the first measures to the second.
@@ -191,7 +213,7 @@ fn measure_scenery(required: F64, group: Group, solids: [Solid]) -> List<(Int, M
   var search = Search(), found = List<(Int, Measurement)>()
   for number, solid in solids {
     target = Target { solid, room: required + solid.allowance + rounding }
-    for (member, approach) in search.approaches(group.convoy, target, :each) {
+    for (member, approach) in search.approaches(group.convoy, target) {
       allowance = group.convoy.members[member].steps.allowance + solid.allowance + rounding
       found.push(
         (group.trials[member], Measurement { obstacle: :object(number), allowance, approach })
@@ -239,21 +261,13 @@ fn causes(trials: [Trial], outcomes: [Outcome]) -> List<(Cause, TightSpot)> {
   })
 }
 
-fn find_move(required: F64, groups: [Group], solid: Solid) -> Remedy {
+fn find_move(required: F64, convoys: [read Convoy], solid: Solid) -> Remedy {
   // The extra `rounding` makes sure that the next survey agrees, though it rounds differently.
   room = required + solid.allowance + 2.0 * rounding
   var search = Search()
   moves.find(moved_by => {
-    var worst: (Int, Approach)? = none, shortfall = 0.0
-    for number, group in groups {
-      target = Target { solid, moved_by, room: room - shortfall }
-      for (member, approach) in search.approaches(group.convoy, target, :worst) {
-        worst = (number, approach)
-        shortfall = room + group.convoy.members[member].steps.allowance - approach.gap
-      }
-    }
-
-    (number, approach) = try worst
-    Push { shortfall, direction: moves.way_out(groups[number].convoy.track(), approach) }
+    Worst { convoy, shortfall, approach } =
+      try search.worst(convoys, Target { solid, moved_by, room })
+    Push { shortfall, direction: moves.way_out(convoys[convoy].track(), approach) }
   })
 }

@@ -235,9 +235,23 @@ pub fn Track.longest_segment(self, stretch: Stretch) -> F64 {
 // `outward` is a unit vector at right angles to the nearest part of the track, on the point's side.
 pub data Bearing { outward: Point, is_past_end: Bool }
 
-pub fn Track.bearing_of(self, point: Point) -> Bearing {
-  number =
-    @segments.find_min_by(segment => segment.distance_to(point)) else panic("it has segments")
+// Some part of the track is known to be `within` this distance of the point.
+pub fn Track.bearing_of(self, point: Point, within: F64) -> Bearing {
+  var number = 0, nearest = within + 1.0, next = 0
+  lap = if @is_loop { @segments.size / 2 } else { @segments.size }
+  while next < lap {
+    segment = @segments[next]
+    distance = segment.distance_to(point)
+    if distance < nearest { (number, nearest) = (next, distance) }
+
+    // The track can't come any nearer in less than this.
+    next += 1
+    spare = distance - nearest
+    if spare > 1.0 and next < lap {
+      next = max(next, @segment_at(@segments[next].along + spare - 1.0))
+    }
+  }
+
   Segment { start, end, direction, .. } = @segments[number]
   is_before = number == 0 and direction.dot(point.minus(start)) < 0.0
   is_after = number == @segments.size - 1 and direction.dot(point.minus(end)) > 0.0
