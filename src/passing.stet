@@ -8,8 +8,9 @@ import ./convoy { Convoy, Section }
 import ./floors { Floors }
 import ./geometry { Point, Rectangle }
 import ./kernels { Exemptions, band_tie, tie }
-import ./motion { Approach, Block, Blocks, Motion, Span, legs }
+import ./motion { Approach, Block, Blocks, Motion, Span }
 import ./rows { Lane, Mask, Row, bit, each_lane, lanes, lanes_under_each, zeros }
+import ./screen { Screen, Team }
 
 // Two vehicles on one route are following each other, and not passing, while their middles are less
 // than `within` apart along it. On a loop, that's measured the shorter way round.
@@ -33,10 +34,11 @@ pub fn meetings(
   room: F64,
   within: fn(Lane, Lane, F64) -> F64?,
 ) -> List<Meeting> {
-  pairs = near_sections(first, second, room + first.most_allowance + second.most_allowance)
+  farthest = room + first.most_allowance + second.most_allowance
+  pairs = near_sections(first, second, farthest)
   if pairs.is_empty() { return [] }
 
-  var contest = Contest { first, second }
+  var contest = Contest { first, second, farthest: F32(farthest) }
   for i, one in first.members {
     for k, other in second.members {
       limit = room + one.steps.allowance + other.steps.allowance
@@ -96,6 +98,8 @@ data Closest { gap: F64 = 0.0, positions: (Int, Int)? = none }
 data Contest {
   first: read Convoy,
   second: read Convoy,
+  // No cutoff is greater than this.
+  farthest: F32,
   cutoffs: [Row; lanes] = [[-F32.infinity(); lanes]; lanes],
   closest: [[Closest; lanes]; lanes] = [[Closest {}; lanes]; lanes],
   within: [[F64; lanes]; lanes] = [[0.0; lanes]; lanes],
@@ -104,9 +108,16 @@ data Contest {
   can_skip_gentle: Bool = true,
 }
 
+// The pairs of members that may have a gap under their cutoffs, in one pair of sections.
+data Entrants {
+  // For each member of the first convoy, those of the second, and a floor for each.
+  rivals: [Mask; lanes] = [u32(0); lanes],
+  floors: [Row; lanes] = [zeros; lanes],
+}
+
 simd fn Contest.search(edit self, pairs: [(Int, Int)]) {
   simd512.enable()
-  var firsts = Seating {}, seconds = Seating {}
+  var firsts = Seating {}, seconds = Seating {}, entrants = Entrants {}, screen = Screen()
   track = @first.track()
   lap: F64? = if track.is_loop { track.length } else { none }
   for (number, other_number) in pairs {
@@ -114,38 +125,58 @@ simd fn Contest.search(edit self, pairs: [(Int, Int)]) {
     if @can_skip_gentle and track.is_gentle_across(section.stretch, other.stretch) { continue }
 
     (band, other_band) = @bands(section, other)
-    firsts.make_room()
-    seconds.make_room()
-    for i, member in @first.members {
-      floors = other_band.floors_to_body(band.inner[i], band.outer[i])
-      open = lanes_under_each(floors, @cutoffs[i])
-      if open == 0 { continue }
-
-      block = firsts.block(@first, number, i) else continue
-      each_lane(open, k => {
-        other_block = seconds.block(@second, other_number, k) else return
-        closest = @closest[i][k]
-        var hunt = Hunt {
-          first: member,
-          second: @second.members[k],
-          following: Following { within: @within[i][k], lap },
-          floor: F64(floors[k]),
-          cutoff: if closest.positions is none { @cutoffs[i][k] } else { F32(closest.gap - tie) },
-          closest,
-        }
-
-        hunt.visit(
-          edit firsts.blocks,
-          edit seconds.blocks,
-          Side { block, legs: firsts.blocks.at(block).legs },
-          Side { block: other_block, legs: seconds.blocks.at(other_block).legs },
-        )
-
-        if hunt.closest.gap < closest.gap {
-          (@cutoffs[i][k], @closest[i][k]) = (F32(hunt.closest.gap - band_tie), hunt.closest)
-        }
-      })
+    var ones: Mask = 0, others: Mask = 0
+    for i in 0..@first.members.size {
+      entrants.floors[i] = other_band.floors_to_body(band.inner[i], band.outer[i])
+      entrants.rivals[i] = lanes_under_each(entrants.floors[i], @cutoffs[i])
+      ones |= u32(entrants.rivals[i] != 0) << i
+      others |= entrants.rivals[i]
     }
+
+    if ones == 0 { continue }
+
+    team = firsts.team(@first, number, ones)
+    other_team = seconds.team(@second, other_number, others)
+    if team.members == 0 or other_team.members == 0 { continue }
+
+    // The outer section has the other on the inside of its circle.
+    is_first_outer =
+      section.circle.level(other.circle.origin) > other.circle.level(section.circle.origin)
+    if is_first_outer {
+      screen.set(section, firsts.blocks, team, other, seconds.blocks, other_team, @farthest)
+    } else {
+      screen.set(other, seconds.blocks, other_team, section, firsts.blocks, team, @farthest)
+    }
+
+    each_lane(team.members, i => each_lane(entrants.rivals[i] & other_team.members, k => {
+      (outer, inner) = if is_first_outer { (i, k) } else { (k, i) }
+      legs = screen.open_legs(outer, inner, @cutoffs[i][k])
+      if legs == 0 { return }
+
+      var one = Side { block: team.blocks[i], legs: firsts.blocks.at(team.blocks[i]).legs }
+      var two = Side {
+        block: other_team.blocks[k],
+        legs: seconds.blocks.at(other_team.blocks[k]).legs,
+      }
+
+      if is_first_outer { one.legs &= legs } else { two.legs &= legs }
+      if one.legs == 0 or two.legs == 0 { return }
+
+      closest = @closest[i][k]
+      var hunt = Hunt {
+        first: @first.members[i],
+        second: @second.members[k],
+        following: Following { within: @within[i][k], lap },
+        floor: F64(entrants.floors[i][k]),
+        cutoff: if closest.positions is none { @cutoffs[i][k] } else { F32(closest.gap - tie) },
+        closest,
+      }
+
+      hunt.visit(edit firsts.blocks, edit seconds.blocks, one, two)
+      if hunt.closest.gap < closest.gap {
+        (@cutoffs[i][k], @closest[i][k]) = (F32(hunt.closest.gap - band_tie), hunt.closest)
+      }
+    }))
   }
 }
 
@@ -162,37 +193,32 @@ inline fn Contest.bands(self, section: Section, other: Section) -> (Band, Band) 
 // One convoy's blocks for the last few sections, which many pairs of vehicles share.
 data Seating { blocks: Blocks = Blocks(), slots: [Slot; slots] = [Slot {}; slots] }
 
-// The members in `known` have been looked at, and those in `present` have a block.
-data Slot {
-  section: Int = -1,
-  known: Mask = 0,
-  present: Mask = 0,
-  blocks: [u32; lanes] = [u32(0); lanes],
-}
+// The team has those of the `known` members that have a position in the section.
+data Slot { section: Int = -1, known: Mask = 0, team: Team = Team {} }
 
 const slots = 16
 const most_blocks = 400
 
-inline fn Seating.make_room(edit self) {
-  if @blocks.size() < most_blocks { return }
-
-  @blocks.clear()
-  for edit slot in @slots { slot.section = -1 }
-}
-
-// Returns none if the member has no position in the section.
-inline fn Seating.block(edit self, convoy: Convoy, section: Int, member: Lane) -> Int? {
-  edit slot = @slots[section % slots]
-  if slot.section != section { (slot.section, slot.known, slot.present) = (section, 0, 0) }
-  if (slot.known & bit(member)) == 0 {
-    slot.known |= bit(member)
-    span = try convoy.sections[section].span(convoy.members[member])
-    origin = convoy.sections[section].circle.origin
-    slot.blocks[member] = u32(@blocks.add(convoy.members[member], origin, span))
-    slot.present |= bit(member)
+inline fn Seating.team(edit self, convoy: Convoy, number: Int, wanted: Mask) -> Team {
+  if @blocks.size() > most_blocks {
+    @blocks.clear()
+    for edit slot in @slots { slot.section = -1 }
   }
 
-  if (slot.present & bit(member)) != 0 { Int(slot.blocks[member]) } else { none }
+  edit slot = @slots[number % slots]
+  if slot.section != number {
+    (slot.section, slot.known, slot.team.members) = (number, 0, 0)
+  }
+
+  section = convoy.sections[number]
+  each_lane(wanted & ~slot.known, k => {
+    span = section.span(convoy.members[k]) else return
+    slot.team.blocks[k] = u32(@blocks.add(convoy.members[k], section.circle.origin, span))
+    slot.team.members |= bit(k)
+  })
+
+  slot.known |= wanted
+  Team { ..slot.team, members: slot.team.members & wanted }
 }
 
 // Some of a block's legs.
