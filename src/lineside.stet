@@ -23,7 +23,7 @@ const no_move = Point { x: 0.0, y: 0.0 }
 pub data Target { solid: read Solid, moved_by: Point = no_move, room: F64 }
 
 // A section that may hold the smallest gap, with a floor for each member.
-data Lead { section: Int, part: Part, floors: Row, worst_margin: F32 }
+data Lead { section: Int, part: Part, floors: Row, worst_margin: F32, is_on_track: Bool = false }
 
 // Space that's kept from one search to the next.
 pub type Search {
@@ -32,6 +32,10 @@ pub type Search {
   leads: List<Lead> = [],
   // Where the last few searches for the worst place ended, with the latest first.
   recent: List<Place> = [],
+  // The moves that the last two of them were for, and what they saw of each convoy.
+  moves: [Point?; 2] = [none; 2],
+  turn: Int = 0,
+  memos: List<ConvoyMemo> = [],
 }
 
 pub fn Search.new() -> Search { Search {} }
@@ -55,53 +59,123 @@ data Place { convoy: Int, member: Lane, section: Int }
 
 pub data Worst { convoy: Int, shortfall: F64, approach: Approach }
 
-// The vehicle that's short of the most room, if any is. It's quickest if the convoys are in order
-// of `most_needed`, from the greatest, and each search is of much the same target as the last.
+// After a move, no member was short of `room`. Another move can take away no more than its length.
+data Sighting { moved_by: Point = no_move, room: F64 = -F64.infinity() }
+
+// An object that's hemmed in is pushed to and fro, so there's a sighting for each side.
+data Memo { sightings: [Sighting; 2] = [Sighting {}; 2] }
+
+inline fn Memo.room_after(self, moved_by: Point) -> F64 {
+  one = @sightings[0].room - @sightings[0].moved_by.distance_to(moved_by)
+  other = @sightings[1].room - @sightings[1].moved_by.distance_to(moved_by)
+  if one > other { one } else { other }
+}
+
+data ConvoyMemo { whole: Memo = Memo {}, sections: List<Memo> = [] }
+
+// While an object is pushed about in a small space, a search looks this much farther than it needs
+// to, so that the next few can skip what it saw to be clear.
+const foresight = 8.0
+
+// The worst place so far, and the room that's asked of any worse one.
+data Pursuit { target: Target, worst: (Place, Closest)? = none, shortfall: F64 = 0.0 }
+
+// The vehicle that's short of the most room, if any is. Every call has to be for the same convoys
+// and object. It's quickest if the convoys are in order of `most_needed`, from the greatest.
 pub fn Search.worst(edit self, convoys: [read Convoy], target: Target) -> Worst? {
-  var worst: (Place, Closest)? = none, shortfall = 0.0, room = target.room
-  guesses = @recent.size
-  for turn in 0..guesses + 1 + convoys.size {
-    // After the recent places, the latest one's whole convoy goes first.
-    latest = @recent.first()?.convoy
-    number = if turn < guesses {
-      @recent[turn].convoy
-    } else if turn == guesses {
-      latest else continue
-    } else {
-      turn - guesses - 1
+  @turn += 1
+  was = replace(edit @moves[@turn % 2], target.moved_by)
+  is_dwelling = was is some(move) and move.distance_to(target.moved_by) < foresight / 2.0
+  if is_dwelling { @memos.grow_to(convoys.size, ConvoyMemo {}) }
+
+  var pursuit = Pursuit { target }
+  for i in 0..@recent.size {
+    Place { convoy, member, section } = @recent[i]
+    var standing = Standing(convoys[convoy], pursuit.target, is_for_worst: true)
+    lead = Lead {
+      section,
+      part: target.solid.whole,
+      floors: convoys[convoy].deepest,
+      worst_margin: 0.0,
     }
 
-    convoy = convoys[number]
-    if turn > guesses and number == latest { continue }
-    if room + target.solid.radius + convoy.most_needed <= 0.0 { continue }
+    @hunt(convoys[convoy], pursuit.target, lead, member, edit standing)
+    pursuit.note(convoy, convoys[convoy], standing, target.room)
+  }
 
-    harder = Target { ..target, room }
-    if turn >= guesses and not @find_sections(convoy, harder) { continue }
+  latest = @recent.first()?.convoy else 0
+  for i in 0..convoys.size {
+    number = if i == 0 { latest } else if i <= latest { i - 1 } else { i }
+    (convoy, harder) = (convoys[number], pursuit.target)
+    if harder.room + target.solid.radius + convoy.most_needed <= 0.0 { continue }
+    if is_dwelling {
+      if @memos[number].whole.room_after(target.moved_by) >= harder.room { continue }
+    } else if not @find_sections(convoy, harder) {
+      continue
+    }
 
     var standing = Standing(convoy, harder, is_for_worst: true)
-    if turn < guesses {
-      Place { member, section, .. } = @recent[turn]
-      lead = Lead { section, part: target.solid.whole, floors: convoy.deepest, worst_margin: 0.0 }
-      @hunt(convoy, harder, lead, member, edit standing)
+    if is_dwelling {
+      @follow_with_memos(number, convoy, harder, edit standing)
     } else {
       @follow_leads(convoy, harder, edit standing)
     }
 
-    each_lane(standing.found, member => {
-      closest = standing.closest[member]
-      worst = (Place { convoy: number, member, section: closest.section }, closest)
-      needed = target.room + target.solid.radius + convoy.members[member].steps.allowance
-      shortfall = needed - closest.gap
-      room = target.room - shortfall - tie
-    })
+    pursuit.note(number, convoy, standing, target.room)
   }
 
-  (place, closest) = try worst
+  (place, closest) = try pursuit.worst
   @recent.retain(other => other != place)
   @recent.insert(0, place)
   @recent.truncate(2)
   approach = closest.approach(convoys[place.convoy].members[place.member], target.solid)
-  Worst { convoy: place.convoy, shortfall, approach }
+  Worst { convoy: place.convoy, shortfall: pursuit.shortfall, approach }
+}
+
+fn Pursuit.note(edit self, number: Int, convoy: Convoy, standing: Standing, room: F64) {
+  if standing.found == 0 { return }
+
+  member = rows.first_lane(standing.found)
+  closest = standing.closest[member]
+  @worst = (Place { convoy: number, member, section: closest.section }, closest)
+  @shortfall = room + @target.solid.radius + convoy.members[member].steps.allowance - closest.gap
+  @target.room = room - @shortfall - tie
+}
+
+// The same as `follow_leads`, but it skips the sections that are known to have room.
+simd fn Search.follow_with_memos(
+  edit self,
+  number: Int,
+  convoy: Convoy,
+  target: Target,
+  edit standing: Standing,
+) {
+  simd512.enable()
+  Target { moved_by, room, .. } = target
+  _ = @find_sections(convoy, Target { ..target, room: room + foresight })
+  edit memos = @memos[number]
+  if not @sections.is_empty() { memos.sections.grow_to(convoy.sections.size, Memo {}) }
+
+  @leads.clear()
+  cutoffs = rows.shifted(standing.limits, foresight)
+  var least_room = room + foresight
+  for section in @sections {
+    var known = memos.sections[section].room_after(moved_by)
+    if known < room {
+      known = room + foresight
+      if lead_at(convoy, section, target, cutoffs, standing.limits) is some(lead) {
+        known = min(known, room + F64(lead.worst_margin))
+        if lead.worst_margin < 0.0 { @leads.push(lead) }
+      }
+
+      memos.sections[section].sightings[@turn % 2] = Sighting { moved_by, room: known }
+    }
+
+    if known < least_room { least_room = known }
+  }
+
+  memos.whole.sightings[@turn % 2] = Sighting { moved_by, room: least_room }
+  @follow_worst_first(convoy, target, edit standing)
 }
 
 fn Search.find_sections(edit self, convoy: Convoy, target: Target) -> Bool {
@@ -161,32 +235,38 @@ simd fn Search.follow_leads(edit self, convoy: Convoy, target: Target, edit stan
   simd512.enable()
   @leads.clear()
   for i in 0..@sections.size {
-    section = convoy.sections[@sections[i]]
-    farthest = -least(rows.negated(standing.cutoffs))
-    if farthest == -F32.infinity() { return }
-
-    bound = Rectangle { ..section.bound, centre: section.bound.centre.minus(target.moved_by) }
-    part = target.solid.part_near(bound, F64(farthest)) else continue
-    band = convoy.band(section)
-    var lookout = Lookout(section, target.moved_by, farthest, band, standing.cutoffs)
-    clear = lookout.clear_levels(target.solid, part) else continue
-    var floors = band.floors(section.circle, clear)
-    for k in 0..lanes { floors[k] = greater(floors[k], convoy.deepest[k]) }
-    lead = Lead {
-      section: @sections[i],
-      part,
-      floors,
-      worst_margin: least(difference(floors, standing.limits)),
-    }
+    lead = lead_at(convoy, @sections[i], target, standing.cutoffs, standing.limits) else continue
 
     // Nothing can be worse than something that's on the track.
-    if clear.low == clear.high {
-      @follow(convoy, target, lead, edit standing)
-    } else {
-      @leads.push(lead)
-    }
+    if lead.is_on_track { @follow(convoy, target, lead, edit standing) } else { @leads.push(lead) }
   }
 
+  @follow_worst_first(convoy, target, edit standing)
+}
+
+// Returns none if it's clear that no gap in the section is under its cutoff.
+inline fn lead_at(convoy: Convoy, number: Int, target: Target, cutoffs: Row, limits: Row) -> Lead? {
+  farthest = -least(rows.negated(cutoffs))
+  if farthest == -F32.infinity() { return none }
+
+  section = convoy.sections[number]
+  bound = Rectangle { ..section.bound, centre: section.bound.centre.minus(target.moved_by) }
+  part = try target.solid.part_near(bound, F64(farthest))
+  band = convoy.band(section)
+  var lookout = Lookout(section, target.moved_by, farthest, band, cutoffs)
+  clear = try lookout.clear_levels(target.solid, part)
+  var floors = band.floors(section.circle, clear)
+  for k in 0..lanes { floors[k] = greater(floors[k], convoy.deepest[k]) }
+  worst_margin = least(difference(floors, limits))
+  Lead { section: number, part, floors, worst_margin, is_on_track: clear.low == clear.high }
+}
+
+inline fn Search.follow_worst_first(
+  edit self,
+  convoy: Convoy,
+  target: Target,
+  edit standing: Standing,
+) {
   @leads.sort_by(lead => lead.worst_margin)
   for i in 0..@leads.size { @follow(convoy, target, @leads[i], edit standing) }
 }

@@ -94,3 +94,16 @@ test "plain points are packed, exactly to three places" {
     :dots([Dot { x: 14_000, y: 16_000 }]),
   ]
 }
+
+test "a long scan is read exactly, though it has more patterns than there are slots" {
+  var file = "points a\n", expected = List<Dot>()
+  for i in 0..1500 {
+    (x, y) = ((i * 7919 % 2001 - 1000) * 10.pow(i % 4), i * 104_729 % 1_999_999 - 999_999)
+    file.add(
+      "{" ".repeat(i % 11)}{x / 2}{",".repeat(i % 2)} {(F64(y) / 1000.0).to_fixed(3 + i % 7)}\n"
+    )
+    expected.push(Dot { x: i32(x / 2 * 2000), y: i32(y * 2) })
+  }
+
+  expect cut(file)[1..] == [:dots(expected)]
+}

@@ -41,6 +41,8 @@ data Segment {
   along: F64,    // the distance from the start of the track
   heading: F64,  // in radians from the first segment's, counting whole turns
   turned: F64,   // all the turns so far, left or right, added up
+  // The last segment of the arc that this one is on, whose lengths and turns are all the same.
+  arc_end: Int = 0,
 }
 
 // The distances from the segment's start at which its line enters and leaves a circle that it's
@@ -98,6 +100,7 @@ pub fn Track.new(points: [Point], is_loop: Bool) -> Track {
     }
   }
 
+  mark_arcs(edit segments)
   parts = 4 * segments.size
   var index = List<u32>(), on = 0
   for part in 0..parts {
@@ -116,6 +119,24 @@ pub fn Track.new(points: [Point], is_loop: Bool) -> Track {
     is_loop,
     index,
     parts_per_mm: F64(parts) / along,
+  }
+}
+
+fn mark_arcs(edit segments: [Segment]) {
+  var first = 0
+  while first < segments.size {
+    var last = min(first + 1, segments.size - 1)
+    (length, turn) = (segments[first].length(), segments[last].heading - segments[first].heading)
+    if not segments[last].length().is_near(length, 1e-9) { last = first }
+    while last > first
+        and last + 1 < segments.size
+        and segments[last + 1].length().is_near(length, 1e-9)
+        and (segments[last + 1].heading - segments[last].heading).is_near(turn, 1e-10) {
+      last += 1
+    }
+
+    for edit segment in segments[first..last + 1] { segment.arc_end = last }
+    first = last + 1
   }
 }
 
@@ -351,13 +372,26 @@ fn Track.longest_front_move(self, pivots: F64, count: Int, spacing: F64) -> F64 
 
   segments = @segments[..]
   travel = F64(count) * spacing
-  var speed_to_beat = longest / spacing + 1e-9, tried_until = 1
+  var speed_to_beat = longest / spacing + 1e-9, tried_until = 1, slow_changes = 0
   var rear_on = 0, front_on = @front_on(segments[0].start, pivots, 0)
   while segments[rear_on].along <= travel {
+    // On an arc, the speeds repeat with each segment. So if a few changes are slow, they all are.
+    arc_end = segments[rear_on].arc_end
+    if front_on >= arc_end {
+      slow_changes = 0
+    } else if slow_changes >= 4 {
+      (rear_on, front_on) = (rear_on + arc_end - front_on, arc_end)
+    }
+
     (rear, front) = (segments[rear_on], segments[front_on])
     is_front_next = is_within(front.end, rear.end, pivots)
     if is_front_next { front_on += 1 } else { rear_on += 1 }
     if front_on == segments.size { break }
+
+    // The front pivot is faster by no more than one over the cosine of the turn between them.
+    slow_changes += 1
+    turn = segments[front_on].turned - rear.turned
+    if speed_to_beat * (1.0 - 0.5 * turn * turn) >= 1.0 { continue }
 
     chord = if is_front_next {
       front.end.minus(rear.point_at(rear.crossings(front.end, pivots).0))
@@ -371,6 +405,7 @@ fn Track.longest_front_move(self, pivots: F64, count: Int, spacing: F64) -> F64 
       > speed_to_beat * chord.dot(segments[front_on].direction)
     if not (was_faster | is_faster) { continue }
 
+    slow_changes = 0
     rolled = if is_front_next {
       rear.along + rear.crossings(front.end, pivots).0
     } else {

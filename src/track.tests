@@ -1,3 +1,4 @@
+import ./arc
 import ./plain { Line, at }
 import ./samples { Build, Measured, Wander, circle, coach, track_of }
 
@@ -120,4 +121,11 @@ test "the longest step is found where both pivots change segments at once" {
   line = circle(300.0, each(7, 12, 40))
   pivots = plain.distance(line.points[0], line.points[1])
   expect_same_as_every_step(line, Shape { ..coach, pivots }, 1.0)
+}
+
+test "skipping along an arc misses no longest step" (radius: u8, build: Build, step: u8) {
+  size = 150.0 + F64(radius)
+  curve = arc.through(at(0.0, 0.0), at(size, size), at(0.0, 2.0 * size)) else panic("it's a half")
+  line = Line { points: [at(-200.0, 9.0), at(0.0, 0.0)] + curve + [at(-200.0, 2.0 * size)] }
+  expect_same_as_every_step(line, build.shape(), 0.3 + F64(step) / 27.0)
 }
