@@ -106,3 +106,6 @@ pub inline fn difference(a: Row, b: Row) -> Row {
 pub inline fn lowest_of(row: Row, mask: Mask) -> Lane {
   if mask & (mask -% 1) == 0 { first_lane(mask) } else { lowest_lane(only(row, mask)).1 }
 }
+
+// More than 16 things are divided among the lanes in shares of this many, which is a power of 16.
+pub inline fn share_of(count: Int) -> Int { 1 << (((count - 1).bit_width() - 1) / 4 * 4) }

@@ -2,6 +2,7 @@
 // the plan.
 import cpu/simd512
 import ./geometry { Point }
+import ./rows { lanes }
 
 // A point in 32 bits each way. That reaches the plan's edges, and is exact to three decimal places.
 pub data Dot { x: i32, y: i32 }
@@ -19,9 +20,9 @@ pub fn Dot.point(self) -> Point {
 }
 
 // The corners of the smallest upright rectangle around some dots.
-pub data Extent { low: Dot, high: Dot }
+data Extent { low: Dot, high: Dot }
 
-pub inline fn extent_of(dots: [Dot]) -> Extent {
+inline fn extent_of(dots: [Dot]) -> Extent {
   var low_x = i32.max_value(), low_y = i32.max_value()
   var high_x = i32.min_value(), high_y = i32.min_value()
   for dot in dots {
@@ -34,9 +35,15 @@ pub inline fn extent_of(dots: [Dot]) -> Extent {
 
 fn Extent.longer_side(self) -> Int { max(Int(@high.x) - Int(@low.x), Int(@high.y) - Int(@low.y)) }
 
-pub type Scan { pub readonly dots: List<Dot> }
+// Consecutive dots that are near each other.
+pub data Cluster { first: Int, count: Int }
 
-pub fn Scan.empty() -> Scan { Scan { dots: [] } }
+pub const cluster_size = lanes * lanes
+
+// Each dot is in one cluster. Every 16 clusters are neighbours too, and every 256, and so on.
+pub type Scan { pub readonly dots: List<Dot>, pub readonly clusters: List<Cluster> }
+
+pub fn Scan.empty() -> Scan { Scan { dots: [], clusters: [] } }
 
 pub fn Scan.of(points: [Point]) -> Scan {
   require points.size > 0
@@ -62,7 +69,43 @@ pub simd fn Scan.new(take pieces: List<List<Dot>>) -> Scan {
   for piece in take pieces { grid.deal(piece, edit cursors, edit dots) }
   var spare = List<Dot>()
   grid.sort_cells(cursors, edit dots, edit spare)
-  Scan { dots }
+  var clusters = grid.clusters(cursors, count)
+  arrange(edit clusters, dots)
+  Scan { dots, clusters }
+}
+
+// The next cell that has any dots may be far away, so a cluster ends with its cell unless the cells
+// are nearly empty.
+fn Grid.clusters(self, ends: Cursors, count: Int) -> List<Cluster> {
+  var clusters = List<Cluster>(), start = 0
+  for cell in hilbert_curve[..@cells] {
+    end = ends[cell]
+    if end - start < cluster_size / 2 and end < count { continue }
+    for first in start..end by cluster_size {
+      clusters.push(Cluster { first, count: min(end - first, cluster_size) })
+    }
+
+    start = end
+  }
+
+  clusters
+}
+
+pub fn Cluster.middle(self, dots: [Dot]) -> Dot { dots[@first + @count / 2] }
+
+// Halves the clusters across their longer side, again and again.
+fn arrange(edit clusters: [Cluster], dots: [Dot]) {
+  if clusters.size <= lanes { return }
+
+  extent = extent_of(clusters.map(cluster => cluster.middle(dots)))
+  is_wide = Int(extent.high.x) - Int(extent.low.x) == extent.longer_side()
+  clusters.sort_by_int(
+    cluster => Int(if is_wide { cluster.middle(dots).x } else { cluster.middle(dots).y })
+  )
+  share = rows.share_of(clusters.size)
+  half = clusters.size.ceil_div(share) / 2 * share
+  arrange(edit clusters[..half], dots)
+  arrange(edit clusters[half..], dots)
 }
 
 // Any order gives the same gaps, so a cell with no more dots than this is left as it is.

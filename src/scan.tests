@@ -3,6 +3,16 @@ import ./plain { at }
 
 fn in_plain_order(dots: [Dot]) -> List<Dot> { dots.sorted_by(dot => (dot.x, dot.y)) }
 
+fn expect_clustered(scan: Scan) {
+  var next = 0
+  for cluster in scan.clusters.sorted_by(cluster => cluster.first) {
+    expect cluster.first == next and 0 < cluster.count <= cluster_size
+    next += cluster.count
+  }
+
+  expect next == scan.dots.size
+}
+
 test "sorting keeps every dot" (pieces: List<List<Dot>>, last: Dot) {
   all = pieces + [[last]]
   expect in_plain_order(Scan(all).dots) == in_plain_order(all.flatten())
@@ -16,13 +26,16 @@ test "sorting keeps every dot of a crowd, with repeats and a stray" (seed: u8, s
   })
 
   stray = Dot.at(at(-1e6, 1e6))
-  expect in_plain_order(Scan([crowd, [stray]]).dots) == in_plain_order(crowd + [stray])
+  scan = Scan([crowd, [stray]])
+  expect in_plain_order(scan.dots) == in_plain_order(crowd + [stray])
+  expect_clustered(scan)
 }
 
 test "sorted dots are near the ones before them" {
   var rng = random.new(1)
-  dots = Scan.of(List.filled_by(4000, _ => at(rng.float() * 200.0, rng.float() * 20.0))).dots
-  expect plain.length(dots.map(Dot.point)) < 4000.0 * 2.0
+  scan = Scan.of(List.filled_by(6000, _ => at(rng.float() * 300.0, rng.float() * 20.0)))
+  expect plain.length(scan.dots.map(Dot.point)) < 6000.0 * 2.0
+  expect_clustered(scan)
 }
 
 test "a dot is within a quarter of a micrometre each way" (x: i32, thousandths: i16) {

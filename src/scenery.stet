@@ -1,21 +1,20 @@
 // An object's points, under a tree of rectangles. An edge's points aren't stored, but worked out as
 // a search needs them.
+import cpu/simd512
 import ./band { Circle }
 import ./boxes { Boxes, Node, Tree, blur, no_size }
 import ./geometry { Point, Rectangle, dot_at }
 import ./layout { Form }
-import ./rows { Lane, Row, greater, lane_numbers, lanes, least, negated, zeros }
-import ./scan { Dot, dots_per_mm }
+import ./rows { Lane, Row, greater, lane_numbers, lanes, least, negated, share_of, zeros }
+import ./scan { Cluster, Dot, Scan, dots_per_mm }
 
 // Evenly spaced points along a straight line.
 pub data Line { start: Point, step: Point, count: Int }
 
 fn Line.point(self, number: Int) -> Point { @start.plus(@step.times(F64(number))) }
 
-// A line with too many points for one vector is cut into up to 16 lines of this many.
-fn Line.share(self) -> Int { 1 << (((@count - 1).bit_width() - 1) / 4 * 4) }
-
-// Some of an object's points. `dots` has the number of the first of up to 16 loose ones.
+// Some of an object's points. `dots` has the number of the first of up to 16 loose ones, which may
+// run on into the next cluster.
 pub type Part = node(Node) | line(Line) | dots(Int)
 
 // True if its points fit in one vector. Otherwise it has up to 16 smaller parts.
@@ -31,7 +30,8 @@ pub inline fn Part.is_small(self) -> Bool {
 pub data Points { x: Row, y: Row }
 
 // An object as it's measured: all that's within `radius` of its points. The real object may stand
-// out from that by `allowance`. The tree has a leaf for each line, or for each 16 dots.
+// out from that by `allowance`. The tree has a leaf for each line, or for each 16 dots of a
+// cluster.
 pub type Solid {
   pub readonly radius: F64 = 0.0,
   pub readonly allowance: F64 = 0.0,
@@ -40,6 +40,7 @@ pub type Solid {
   tree: Tree? = none,
   lines: List<Line> = [],
   dots: [Dot] = [],
+  clusters: [Cluster] = [],
 }
 
 // `guide` gives a circle that follows the track near a place. Any will do, but that's the quickest.
@@ -56,9 +57,15 @@ pub fn Solid.new(form: read Form, step: F64, guide: fn(Point) -> Circle) -> Soli
       Solid { allowance: step / 2.0, whole: :node(tree.root()), bound: tree.bound, tree, lines }
     }
     :points(scan) => {
-      guides = scan.dots.chunks(lanes * node_size).map(part => guide(part[part.size / 2].point()))
-      tree = tree_of(scan.dots, guides)
-      Solid { whole: :node(tree.root()), bound: tree.bound, tree, dots: scan.dots }
+      guides = scan.clusters.chunks(lanes).map(group => guide(group[0].middle(scan.dots).point()))
+      tree = tree_of(scan, guides)
+      Solid {
+        whole: :node(tree.root()),
+        bound: tree.bound,
+        tree,
+        dots: scan.dots,
+        clusters: scan.clusters,
+      }
     }
   }
 }
@@ -81,17 +88,15 @@ fn along_line(start: Point, end: Point) -> Rectangle {
   }
 }
 
-// The number of dots under each of a tree's lowest nodes.
-const node_size = lanes * lanes
-
 // The rectangles lie along the guides, of which there's one for every 16 nodes. So they're tight on
 // the side that faces the trains.
-simd fn tree_of(dots: [Dot], guides: [Circle]) -> Tree {
+simd fn tree_of(scan: Scan, guides: [Circle]) -> Tree {
+  simd512.enable()
   var nodes = List<Boxes>(), bounds = List<Rectangle>()
-  nodes.reserve(dots.size.ceil_div(node_size))
-  for first in 0..dots.size by node_size {
-    part = dots[first..min(first + node_size, dots.size)]
-    origin = part[part.size / 2].point()
+  nodes.reserve(scan.clusters.size)
+  for cluster in scan.clusters {
+    part = scan.dots[cluster.first..cluster.first + cluster.count]
+    origin = cluster.middle(scan.dots).point()
     axis = guides[nodes.size / lanes].way_at(origin)
     (cos, sin) = (F32(axis.x), F32(axis.y))
 
@@ -156,9 +161,9 @@ pub inline fn Solid.with_boxes(self, part: Part, use: fn(Boxes)) {
 }
 
 inline fn Line.boxes(self) -> Boxes {
-  (share, spacing) = (F32(@share()), @step.length())
+  (share, spacing) = (F32(share_of(@count)), @step.length())
   padding = F32(blur * 2.0 * spacing * F64(@count))
-  used = F32(@count.ceil_div(@share()))
+  used = F32(@count.ceil_div(share_of(@count)))
   var x = zeros, y = zeros, half_length = zeros, half_width = zeros
   for k in 0..lanes {
     first = lane_numbers[k] * share
@@ -182,12 +187,16 @@ pub inline fn Solid.smaller_part(self, part: Part, lane: Lane) -> Part {
       } else if @dots.is_empty() {
         :line(@lines[child.index])
       } else {
-        :dots(child.index * lanes)
+        :dots(@clusters[node.index].first + lane * lanes)
       }
     }
     :line(line) => {
-      first = lane * line.share()
-      :line(Line { ..line, start: line.point(first), count: min(line.share(), line.count - first) })
+      first = lane * share_of(line.count)
+      :line(Line {
+        ..line,
+        start: line.point(first),
+        count: min(share_of(line.count), line.count - first),
+      })
     }
     :dots(_) => panic("it's small")
   }
