@@ -77,12 +77,25 @@ pub fn Convoy.new(take members: List<Motion>) -> Convoy {
   }
 
   unit = max(section_share * members[0].shape.pivots, least_section)
+  cutter = Cutter { longest: members[0], unit, overhang_share, overhang, half_width }
   var sections = List<Section>()
-  Cutter { longest: members[0], unit, overhang_share, overhang, half_width }.cut(
-    start,
-    end,
-    edit sections,
-  )
+
+  // The band is only exact in a section that keeps to an arc, so each arc gets sections of its own.
+  Motion { track, shape, .. } = members[0]
+  for (arc_start, arc_end) in track.arcs() {
+    from = arc_start + shape.pivots / 2.0 + 0.01
+    if from >= end { break }
+
+    between_pivots = track.seat(shape.pivots, arc_start).front_along - arc_start
+    to = min(arc_end - between_pivots + shape.pivots / 2.0 - 0.02, end)
+    if from <= start or to - from < unit { continue }
+
+    cutter.cut(start, from, edit sections)
+    cutter.cut(from, to, edit sections)
+    start = to
+  }
+
+  if start < end { cutter.cut(start, end, edit sections) }
 
   var allowances = [-F32.infinity(); lanes]
   var deepest = zeros

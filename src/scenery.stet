@@ -70,6 +70,9 @@ pub fn Solid.new(form: read Form, step: F64, guide: fn(Point) -> Circle) -> Soli
   }
 }
 
+// How many dots or lines it has.
+pub fn Solid.size(self) -> Int { @dots.size + @lines.size }
+
 // Adds points along a line until they're at most `step` apart, so that no corner slips between.
 fn filled_in(start: Point, end: Point, step: F64) -> Line {
   // A length of a whole number of steps gets the same points wherever it's moved to, although

@@ -54,31 +54,55 @@ data Trial { run: Run, rolled: Rolled }
 pub fn Survey.new(layout: Layout, step: F64) -> Survey {
   trials = parallel.map(all_runs(layout), run => Trial { run, rolled: roll(layout, run, step) })
   groups = group(layout, trials)
-  solids =
-    parallel.map(layout.objects, object => Solid(object.form, step, place => guide(groups, place)))
-  meetings = measure_meetings(layout, trials, groups)
-  var beside = List.filled(trials.size, List<Measurement>())
-  for found in parallel.map(groups, group => measure_scenery(layout.gap, group, solids)) {
-    for (trial, measurement) in found { beside[trial].push(measurement) }
-  }
+  (lineside, meetings) = parallel.both_complete(
+    () => survey_lineside(layout, trials.size, groups, step),
+    () => measure_meetings(layout, trials, groups),
+  )
 
   outcomes = parallel.filled_by(trials.size, number => match trials[number].rolled {
-    :swept(_) => outcome_of(layout.gap, beside[number] + meetings[number])
+    :swept(_) => outcome_of(layout.gap, lineside.measurements[number] + meetings[number])
     :misfit(reason) => Outcome.misfit(reason)
     :kept_off => Outcome.kept_off
   })
 
+  Survey {
+    outcomes: outcomes.chunks(layout.vehicles.size).map(route => copy route),
+    suggestions: causes(trials, outcomes).map(((cause, worst)) => match cause {
+      :routes(first, second) => Suggestion.spread((first, second), worst)
+      :object(number) =>
+        Suggestion.move(number, lineside.remedies[number] else panic("it was measured"), worst)
+    }),
+  }
+}
+
+// The objects that are near each trial, in order, and a remedy for each object that's near any.
+data Lineside { measurements: List<List<Measurement>>, remedies: List<Remedy?> }
+
+fn survey_lineside(layout: Layout, trials: Int, groups: [Group], step: F64) -> Lineside {
+  solids =
+    parallel.map(layout.objects, object => Solid(object.form, step, place => guide(groups, place)))
+  var measurements = List.filled(trials, List<Measurement>())
+  var is_near = List.filled(solids.size, false)
+  for found in parallel.map(groups, group => measure_scenery(layout.gap, group, solids)) {
+    for (trial, measurement) in found {
+      if measurement.obstacle is :object(number) { is_near[number] = true }
+      measurements[trial].push(measurement)
+    }
+  }
+
   var convoys = List<read Convoy>()
   for group in groups { convoys.push(group.convoy) }
   convoys.sort_by(convoy => -convoy.most_needed)
-  Survey {
-    outcomes: outcomes.chunks(layout.vehicles.size).map(route => copy route),
-    suggestions: parallel.map(causes(trials, outcomes), ((cause, worst)) => match cause {
-      :routes(first, second) => Suggestion.spread((first, second), worst)
-      :object(number) =>
-        Suggestion.move(number, find_move(layout.gap, convoys, solids[number]), worst)
-    }),
+
+  // The objects with the most points can take the longest, so they start first.
+  near =
+    List.filled_by(solids.size, i => i).filter(i => is_near[i]).sorted_by(i => -solids[i].size())
+  var remedies: List<Remedy?> = List.filled(solids.size, none)
+  for i, remedy in parallel.map(near, number => find_move(layout.gap, convoys, solids[number])) {
+    remedies[near[i]] = remedy
   }
+
+  Lineside { measurements, remedies }
 }
 
 fn all_runs(layout: Layout) -> List<Run> {

@@ -242,6 +242,21 @@ pub fn Track.point_near(self, along: F64, within: F64) -> Point {
   }
 }
 
+// How far along the track each arc starts and ends, in order.
+pub fn Track.arcs(self) -> List<(F64, F64)> {
+  var arcs = List<(F64, F64)>(), first = 0
+  while first < @segments.size {
+    last = @segments[first].arc_end
+    if last - first >= 8 {
+      arcs.push((@segments[first].along, @segments[last].along + @segments[last].length()))
+    }
+
+    first = last + 1
+  }
+
+  arcs
+}
+
 // The length of the longest whole segment in the stretch.
 pub fn Track.longest_segment(self, stretch: Stretch) -> F64 {
   var longest = 0.0
