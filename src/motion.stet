@@ -6,8 +6,8 @@
 // its own, and so on until the positions are consecutive.
 import cpu/simd512
 import ./geometry { Point, Rectangle }
-import ./rows { Lane, Mask, Row, all_lanes, greater, lanes, lesser, zeros }
-import ./track { Misfit, Shape, Steps, Track }
+import ./rows { Lane, Mask, Row, all_lanes, greater, lane_numbers, lanes, lesser, zeros }
+import ./track { Column, Misfit, Shape, Steps, Trace, Track }
 
 pub const legs = lanes - 1
 
@@ -82,49 +82,50 @@ pub fn Block.leg(self, lane: Lane) -> Span {
   Span { first: @position(lane), last: @position(lane + 1) }
 }
 
-// Pivots from an origin, and how far each has rolled. There's an extra lane to end the last leg.
-data Trace { x: [F64; lanes + 1], y: [F64; lanes + 1], along: [F64; lanes + 1] }
-
-const no_trace = Trace { x: [0.0; lanes + 1], y: [0.0; lanes + 1], along: [0.0; lanes + 1] }
-
-inline fn Trace.set(edit self, lane: Int, offset: Point, along: F64) {
-  (@x[lane], @y[lane], @along[lane]) = (offset.x, offset.y, along)
-}
-
-// A pivot's move in one leg. If it went at an even speed, it would stay within `stray` of a point
+// A pivot's move in each leg. If it went at an even speed, it would stay within `stray` of a point
 // that went straight.
+data Moves { x: Row, y: Row, rolled: Row, stray: Row }
+
 data Move { x: F32, y: F32, rolled: F32, stray: F32 }
 
+inline fn Moves.at(self, k: Lane) -> Move {
+  Move { x: @x[k], y: @y[k], rolled: @rolled[k], stray: @stray[k] }
+}
+
+inline fn changes(column: Column) -> Column {
+  var change = [0.0; lanes]
+  for k in 0..lanes { change[k] = column[min(k + 1, lanes - 1)] - column[k] }
+  change
+}
+
 // The pivot stays inside an ellipse, whose foci are the ends of the leg.
-inline fn Trace.move(self, k: Lane) -> Move {
-  (x, y, rolled) = (@x[k + 1] - @x[k], @y[k + 1] - @y[k], @along[k + 1] - @along[k])
-  stray = greater(F32(rolled * rolled - x * x - y * y), 0.0).sqrt() * 0.5
-  Move { x: F32(x), y: F32(y), rolled: F32(rolled), stray }
+inline fn Moves.of(trace: Trace) -> Moves {
+  (dx, dy, along) = (changes(trace.x), changes(trace.y), changes(trace.along))
+  var x = zeros, y = zeros, rolled = zeros, stray = zeros
+  for k in 0..lanes {
+    (x[k], y[k], rolled[k]) = (F32(dx[k]), F32(dy[k]), F32(along[k]))
+    stray[k] = greater(F32(along[k] * along[k] - dx[k] * dx[k] - dy[k] * dy[k]), 0.0).sqrt() * 0.5
+  }
+
+  Moves { x, y, rolled, stray }
 }
 
 pub simd fn Motion.block(self, origin: Point, span: Span) -> Block {
   simd512.enable()
   steps = span.last - span.first
   stride = max(steps.ceil_div(legs), 1)
-  used = steps.ceil_div(stride)
-  var rear = no_trace, front = no_trace
-  for lane in 0..=used {
-    along = F64(min(span.first + lane * stride, span.last)) * @steps.spacing
-    seat = @track.seat(@shape.pivots, along)
-    rear.set(lane, seat.rear.minus(origin), along)
-    front.set(lane, seat.front.minus(origin), seat.front_along)
+  var along = [0.0; lanes]
+  for k in 0..lanes {
+    position = F64(span.first) + F64(lane_numbers[k]) * F64(stride)
+    along[k] = (if position < F64(span.last) { position } else { F64(span.last) }) * @steps.spacing
   }
 
-  for lane in used + 1..=lanes {
-    rear.set(lane, Point { x: rear.x[used], y: rear.y[used] }, rear.along[used])
-    front.set(lane, Point { x: front.x[used], y: front.y[used] }, front.along[used])
-  }
-
+  (rear, front) = @track.seats(@shape.pivots, along)
   per_pivots = 1.0 / @shape.pivots
   var x = zeros, y = zeros, cos = zeros, sin = zeros
   for k in 0..lanes {
-    x[k] = F32((rear.x[k] + front.x[k]) * 0.5)
-    y[k] = F32((rear.y[k] + front.y[k]) * 0.5)
+    x[k] = F32((rear.x[k] + front.x[k]) * 0.5 - origin.x)
+    y[k] = F32((rear.y[k] + front.y[k]) * 0.5 - origin.y)
     cos[k] = F32((front.x[k] - rear.x[k]) * per_pivots)
     sin[k] = F32((front.y[k] - rear.y[k]) * per_pivots)
   }
@@ -133,7 +134,7 @@ pub simd fn Motion.block(self, origin: Point, span: Span) -> Block {
     origin,
     span,
     stride,
-    legs: all_lanes >> (lanes - max(used, 1)),
+    legs: all_lanes >> (lanes - max(steps.ceil_div(stride), 1)),
     size: HalfSize { length: F32(@shape.half_length()), width: F32(@shape.half_width()) },
     x,
     y,
@@ -141,16 +142,16 @@ pub simd fn Motion.block(self, origin: Point, span: Span) -> Block {
     sin,
   }
 
-  if stride > 1 { block.set_slack(@shape, rear, front) }
+  if stride > 1 { block.set_slack(@shape, Moves.of(rear), Moves.of(front)) }
   block
 }
 
-inline fn Block.set_slack(edit self, shape: Shape, rears: Trace, fronts: Trace) {
+inline fn Block.set_slack(edit self, shape: Shape, rears: Moves, fronts: Moves) {
   (pivots, per_pivots) = (F32(shape.pivots), F32(1.0 / shape.pivots))
   (near, far) = shape.levers()
   half_diagonal = F32(shape.half_diagonal())
   for k in 0..lanes {
-    (rear, front) = (rears.move(k), fronts.move(k))
+    (rear, front) = (rears.at(k), fronts.at(k))
     (turn_x, turn_y) = ((front.x - rear.x) * per_pivots, (front.y - rear.y) * per_pivots)
     front_stray = front_stray(pivots, @cos[k], @sin[k], rear, front)
     @sway[k] =

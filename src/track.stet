@@ -1,6 +1,7 @@
 // A route's centre line, and where a vehicle stands on it at each step.
 import math { pi }
 import ./geometry { Point, Rectangle }
+import ./rows { lanes }
 
 // A vehicle may run either way round, so `overhang` is the longer of its two. The body that has
 // that overhang at both ends covers just what the two ways round do.
@@ -51,7 +52,8 @@ fn Segment.crossings(self, centre: Point, radius: F64) -> (F64, F64) {
   offset = centre.minus(@start)
   foot = @direction.dot(offset)
   aside = @direction.cross(offset)
-  half_chord = max(radius * radius - aside * aside, 0.0).sqrt()
+  square = radius * radius - aside * aside
+  half_chord = (if square > 0.0 { square } else { 0.0 }).sqrt()
   (foot - half_chord, foot + half_chord)
 }
 
@@ -193,6 +195,80 @@ pub inline fn Track.seat(self, pivots: F64, rear_along: F64) -> Seat {
     front: front_segment.point_at(distance),
     front_along: front_segment.along + distance,
   }
+}
+
+pub type Column = [F64; lanes]
+
+// One pivot at 16 positions, and how far along the track it is.
+pub data Trace { x: Column, y: Column, along: Column }
+
+const blank: Column = [0.0; lanes]
+
+// With no more segments than this under a pivot, it's quicker to try each in all lanes at once.
+const few_segments = 12
+
+// The rear and front pivots, as `seat` would give them for each of these places, which are in
+// order.
+pub inline fn Track.seats(self, pivots: F64, rear_along: Column) -> (Trace, Trace) {
+  (first, last) = (@segment_at(rear_along[0]), @segment_at(rear_along[lanes - 1]))
+  var x = blank, y = blank, front_x = blank, front_y = blank, front_along = blank
+  if last - first > few_segments {
+    for k in 0..lanes {
+      seat = @seat(pivots, rear_along[k])
+      (x[k], y[k]) = (seat.rear.x, seat.rear.y)
+      (front_x[k], front_y[k], front_along[k]) = (seat.front.x, seat.front.y, seat.front_along)
+    }
+
+    return (Trace { x, y, along: rear_along }, Trace { x: front_x, y: front_y, along: front_along })
+  }
+
+  for segment in @segments[first..last + 1] {
+    for k in 0..lanes {
+      distance = rear_along[k] - segment.along
+      x[k] = if distance >= 0.0 { segment.start.x + segment.direction.x * distance } else { x[k] }
+      y[k] = if distance >= 0.0 { segment.start.y + segment.direction.y * distance } else { y[k] }
+    }
+  }
+
+  // Each lane takes every segment up to the one that its front pivot is on.
+  var on = @segment_at(rear_along[0] + pivots), way_x = blank, way_y = blank
+  var past = [1.0; lanes]
+  loop {
+    segment = @segments[on]
+    for k in 0..lanes {
+      front_x[k] = if past[k] > 0.0 { segment.start.x } else { front_x[k] }
+      front_y[k] = if past[k] > 0.0 { segment.start.y } else { front_y[k] }
+      front_along[k] = if past[k] > 0.0 { segment.along } else { front_along[k] }
+      way_x[k] = if past[k] > 0.0 { segment.direction.x } else { way_x[k] }
+      way_y[k] = if past[k] > 0.0 { segment.direction.y } else { way_y[k] }
+    }
+
+    on += 1
+    if on == @segments.size { break }
+
+    end_along = @segments[on].along
+    for k in 0..lanes {
+      (dx, dy) = (segment.end.x - x[k], segment.end.y - y[k])
+      within = pivots * pivots - (dx * dx + dy * dy)
+      beyond = if rear_along[k] + pivots >= end_along { 1.0 } else { within }
+      past[k] = if past[k] > 0.0 { beyond } else { past[k] }
+    }
+
+    // The last lane's is the farthest on.
+    if not (past[lanes - 1] > 0.0) { break }
+  }
+
+  for k in 0..lanes {
+    (dx, dy) = (x[k] - front_x[k], y[k] - front_y[k])
+    aside = way_x[k] * dy - way_y[k] * dx
+    square = pivots * pivots - aside * aside
+    distance = way_x[k] * dx + way_y[k] * dy + (if square > 0.0 { square } else { 0.0 }).sqrt()
+    front_x[k] += way_x[k] * distance
+    front_y[k] += way_y[k] * distance
+    front_along[k] += distance
+  }
+
+  (Trace { x, y, along: rear_along }, Trace { x: front_x, y: front_y, along: front_along })
 }
 
 // The number of the segment that the front pivot is on, which is `earliest` or a later one.
