@@ -11,7 +11,7 @@ import ./track { Stretch, Track }
 
 // These only affect the speed. A section on a curve is as long as a share of the longest pivot
 // spacing, but no shorter than the least. One that's nearly straight can be much longer.
-const section_share = 0.4
+const section_share = 0.6
 const least_section = 40.0
 const longest_straight = 1500.0
 const straight_to_within = 1.0

@@ -4,7 +4,7 @@
 import ./boxes { Boxes }
 import ./geometry { Point }
 import ./kernels
-import ./motion { Block, HalfSize, legs }
+import ./motion { Block, legs }
 import ./rows {
   Lane, Mask, Row, bit, each_lane, first_lane, greater, lanes, last_lane, lesser, lowest_lane, only,
   zeros,
@@ -175,150 +175,140 @@ pub inline fn Floors.set_to_points(
   })
 }
 
-// A direction that's fixed to a body: along it or across it, and one way or the other.
-data Facing { ahead: F32, left: F32 }
-
-inline fn Facing.half_depth(self, size: HalfSize) -> F32 {
-  @ahead.abs() * size.length + @left.abs() * size.width
-}
-
-// The clear strip in front of a body, which faces along (x, y), to another that's `offset` from it.
-inline fn strip(
-  x: F32,
-  y: F32,
-  offset_x: F32,
-  offset_y: F32,
-  cos: F32,
-  sin: F32,
-  size: HalfSize,
-) -> F32 {
-  x * offset_x
-    + y * offset_y
-    - size.length * (x * cos + y * sin).abs()
-    - size.width * (y * cos - x * sin).abs()
-}
-
-// What's taken off a strip at the ends of two legs, to make a floor for all that's between.
-//
-// Only the part of the other body that's within the cutoff has to be kept to the strip. That isn't
-// so once the strip has passed right through the first body, and then all of the other counts.
-inline fn floor_of(strip: F32, slack: F32, leverage: F32, half_depth: F32, other: HalfSize) -> F32 {
-  floor = strip - half_depth - slack
-  if floor > -2.0 * half_depth {
-    floor
-  } else {
-    floor - leverage * 2.0 * (other.length + other.width)
-  }
-}
-
-inline fn next_lanes(row: Row) -> Row {
-  var next = zeros
-  for k in 0..lanes { next[k] = row[(k + 1) % lanes] }
-  next
-}
-
 // Two blocks, with the second's centres from the first's origin.
 data Pair { first: read Block, second: read Block, x: Row, y: Row, cutoff: F32 }
 
-// The strips from one position of the first block to each of the second's. They're in front of the
-// first body if `is_first`, and otherwise the second.
-inline fn Pair.strips(self, i: Lane, is_first: Bool, facing: Facing) -> Row {
-  Pair { first, second, .. } = self
-  var strips = zeros
-  if is_first {
-    x = facing.ahead * first.cos[i] - facing.left * first.sin[i]
-    y = facing.ahead * first.sin[i] + facing.left * first.cos[i]
-    for k in 0..lanes {
-      strips[k] = strip(
-        x,
-        y,
-        @x[k] - first.x[i],
-        @y[k] - first.y[i],
-        second.cos[k],
-        second.sin[k],
-        second.size,
-      )
-    }
-  } else {
-    for k in 0..lanes {
-      x = facing.ahead * second.cos[k] - facing.left * second.sin[k]
-      y = facing.ahead * second.sin[k] + facing.left * second.cos[k]
-      strips[k] =
-        strip(x, y, first.x[i] - @x[k], first.y[i] - @y[k], first.cos[i], first.sin[i], first.size)
-    }
-  }
+// One of the four axes that two bodies can be told apart along.
+data Axis { is_firsts: Bool, is_across: Bool }
 
-  next = next_lanes(strips)
-  for k in 0..lanes { strips[k] = lesser(strips[k], next[k]) }
-  strips
+// Where the other body's centre is along an axis, and how far that body extends each way from it.
+inline fn Pair.shadow(self, axis: Axis, i: Lane, k: Lane) -> (F32, F32) {
+  Pair { first, second, .. } = self
+  (dx, dy) = (@x[k] - first.x[i], @y[k] - first.y[i])
+  along = (first.cos[i] * second.cos[k] + first.sin[i] * second.sin[k]).abs()
+  across = (first.cos[i] * second.sin[k] - first.sin[i] * second.cos[k]).abs()
+  cos = if axis.is_firsts { first.cos[i] } else { second.cos[k] }
+  sin = if axis.is_firsts { first.sin[i] } else { second.sin[k] }
+  other = if axis.is_firsts { second.size } else { first.size }
+  if axis.is_across {
+    (dy * cos - dx * sin, other.length * across + other.width * along)
+  } else {
+    (dx * cos + dy * sin, other.length * along + other.width * across)
+  }
 }
 
-// Raises the floors to what one facing shows, and drops the legs that then have none under the
-// cutoff.
-inline fn Floors.raise(
+inline fn Pair.half_depth(self, axis: Axis) -> F32 {
+  size = if axis.is_firsts { @first.size } else { @second.size }
+  if axis.is_across { size.width } else { size.length }
+}
+
+// How far the other body keeps to one side along an axis, from one position of the first block and
+// at both ends of each leg of the second. `way` is 1 or -1.
+inline fn Pair.strips(self, axis: Axis, way: F32, i: Lane) -> Row {
+  var strips = zeros, narrower = zeros
+  for k in 0..lanes {
+    (middle, half) = @shadow(axis, i, k)
+    strips[k] = way * middle - half
+  }
+
+  for k in 0..lanes { narrower[k] = lesser(strips[k], strips[(k + 1) % lanes]) }
+  narrower
+}
+
+// Makes floors for all of a leg of the first block, from the strips at its two ends.
+//
+// Only the part of the other body that's within the cutoff has to be kept to the strip. That isn't
+// so once the strip has passed right through the axis's own body, and then all of the other counts.
+inline fn Pair.floors(self, axis: Axis, leg: Lane, start: Row, end: Row) -> Row {
+  Pair { first, second, cutoff, .. } = self
+  half_depth = @half_depth(axis)
+  other = if axis.is_firsts { second.size } else { first.size }
+  var floors = zeros
+  for k in 0..lanes {
+    slack = if axis.is_firsts {
+      slack_of(first, leg, cutoff) + second.sway[k]
+    } else {
+      slack_of(second, k, cutoff) + first.sway[leg]
+    }
+
+    leverage = if axis.is_firsts { first.leverage[leg] } else { second.leverage[k] }
+    floor = lesser(start[k], end[k]) - (half_depth + slack)
+    through = floor - leverage * (2.0 * (other.length + other.width))
+    floors[k] = if floor > -2.0 * half_depth { floor } else { through }
+  }
+
+  floors
+}
+
+// Sets the floors by one side of one body, and drops the legs that have none under the cutoff.
+inline fn Floors.set_by_side(
   edit self,
   pair: Pair,
-  is_first: Bool,
-  facing: Facing,
-  is_fresh: Bool,
+  axis: Axis,
+  way: F32,
   edit open_legs: Mask,
   edit open_lanes: Mask,
 ) {
-  Pair { first, second, cutoff, .. } = pair
-  (from, to) = (first_lane(open_legs), last_lane(open_legs))
-  half_depth = facing.half_depth(if is_first { first.size } else { second.size })
-  var start = pair.strips(from, is_first, facing), under = [u32(0); lanes]
-  for leg in from..=to {
-    end = pair.strips(leg + 1, is_first, facing)
-    var row = zeros
-    for k in 0..lanes {
-      narrower = lesser(start[k], end[k])
-      row[k] = if is_first {
-        floor_of(
-          narrower,
-          slack_of(first, leg, cutoff) + second.sway[k],
-          first.leverage[leg],
-          half_depth,
-          second.size,
-        )
-      } else {
-        floor_of(
-          narrower,
-          slack_of(second, k, cutoff) + first.sway[leg],
-          second.leverage[k],
-          half_depth,
-          first.size,
-        )
-      }
-    }
-
-    if not is_fresh {
-      for k in 0..lanes { row[k] = greater(row[k], @rows[leg][k]) }
-    }
-
-    for k in 0..lanes {
-      under[k] |= if row[k] < cutoff { bit(leg) } else { 0 }
-    }
-
+  var start = pair.strips(axis, way, first_lane(open_legs))
+  var legs_under: Mask = 0
+  var lanes_under: Mask = 0
+  for leg in first_lane(open_legs)..=last_lane(open_legs) {
+    end = pair.strips(axis, way, leg + 1)
+    row = pair.floors(axis, leg, start, end)
+    under = rows.lanes_under(row, pair.cutoff) & open_lanes
+    legs_under |= u32(under != 0) << leg
+    lanes_under |= under
     @rows[leg] = row
     start = end
   }
 
-  var legs_under: Mask = 0, lanes_under: Mask = 0
-  for k in 0..lanes {
-    legs_here = if (open_lanes & (u32(1) << k)) != 0 { under[k] & open_legs } else { 0 }
-    legs_under |= legs_here
-    lanes_under |= if legs_here != 0 { u32(1) << k } else { 0 }
-  }
-
-  (open_legs, open_lanes) = (legs_under, lanes_under)
+  (open_legs, open_lanes) = (legs_under & open_legs, lanes_under)
 }
 
-// With more legs and lanes open than this after the widest strip, the others are worth trying too.
+// The strips on both sides along an axis.
+data Sides { ahead: Row, behind: Row }
+
+inline fn Pair.sides(self, axis: Axis, i: Lane) -> Sides {
+  Sides { ahead: @strips(axis, 1.0, i), behind: @strips(axis, -1.0, i) }
+}
+
+// Raises a leg's floors to what an axis shows, and moves `start` on to the leg's end.
+inline fn Pair.raise(self, edit row: Row, axis: Axis, leg: Lane, edit start: Sides) {
+  end = @sides(axis, leg + 1)
+  var wider = zeros
+  for k in 0..lanes {
+    wider[k] = greater(lesser(start.ahead[k], end.ahead[k]), lesser(start.behind[k], end.behind[k]))
+  }
+
+  floors = @floors(axis, leg, wider, wider)
+  for k in 0..lanes { row[k] = greater(floors[k], row[k]) }
+  start = end
+}
+
+const across_first = Axis { is_firsts: true, is_across: true }
+const along_first = Axis { is_firsts: true, is_across: false }
+const across_second = Axis { is_firsts: false, is_across: true }
+const along_second = Axis { is_firsts: false, is_across: false }
+
+inline fn Floors.set_by_all_sides(edit self, pair: Pair, open_legs: Mask) {
+  from = first_lane(open_legs)
+  var a = pair.sides(across_first, from), b = pair.sides(along_first, from)
+  var c = pair.sides(across_second, from), d = pair.sides(along_second, from)
+  for leg in from..=last_lane(open_legs) {
+    var row = [-F32.infinity(); lanes]
+    pair.raise(edit row, across_first, leg, edit a)
+    pair.raise(edit row, along_first, leg, edit b)
+    pair.raise(edit row, across_second, leg, edit c)
+    pair.raise(edit row, along_second, leg, edit d)
+    @rows[leg] = row
+  }
+}
+
+// With more legs and lanes open than this after one side, the others are worth trying too.
 const many = 10
 
-// Sets the floors between the legs of two blocks, and drops those with none under the cutoff.
-// Returns false if that's all of them.
+// Sets the floors between the legs of two blocks. It may drop some that have none under the cutoff,
+// and returns false if that's all of them.
 pub inline fn Floors.set_to_bodies(
   edit self,
   first: Block,
@@ -336,47 +326,37 @@ pub inline fn Floors.set_to_bodies(
     cutoff,
   }
 
-  // The strip that's widest halfway through is usually enough.
+  // Unless the bodies are well into each other, the side with the wider strip halfway through is
+  // usually enough.
   i = (first_lane(open_legs) + last_lane(open_legs) + 1) / 2
   k = (first_lane(open_lanes) + last_lane(open_lanes) + 1) / 2
-  (dx, dy) = (second.x[k] + F32(offset.x) - first.x[i], second.y[k] + F32(offset.y) - first.y[i])
-  cos = (first.cos[i] * second.cos[k] + first.sin[i] * second.sin[k]).abs()
-  sin = (first.cos[i] * second.sin[k] - first.sin[i] * second.cos[k]).abs()
-  (a, b) = (first.size, second.size)
-  offsets = [
-    dy * first.cos[i] - dx * first.sin[i],
-    dx * first.cos[i] + dy * first.sin[i],
-    dx * second.sin[k] - dy * second.cos[k],
-    -dx * second.cos[k] - dy * second.sin[k],
-  ]
-
-  widths = [
-    offsets[0].abs() - a.width - b.length * sin - b.width * cos,
-    offsets[1].abs() - a.length - b.length * cos - b.width * sin,
-    offsets[2].abs() - b.width - a.length * sin - a.width * cos,
-    offsets[3].abs() - b.length - a.length * cos - a.width * sin,
-  ]
-
-  (of_first, of_second) = (Int(widths[1] > widths[0]), 2 + Int(widths[3] > widths[2]))
-  widest = if widths[of_second] > widths[of_first] { of_second } else { of_first }
-  for turn in 0..4 {
-    side = (widest + turn * 3) % 4
-    way = F32(1).copysign(offsets[side])
-    facing = if side % 2 == 0 {
-      Facing { ahead: 0.0, left: way }
+  (first_middle, second_half) = pair.shadow(across_first, i, k)
+  (second_middle, first_half) = pair.shadow(across_second, i, k)
+  from_first = first_middle.abs() - second_half - first.size.width
+  from_second = second_middle.abs() - first_half - second.size.width
+  if greater(from_first, from_second) > -lesser(first.size.width, second.size.width) {
+    if from_first > from_second {
+      @set_by_side(
+        pair,
+        across_first,
+        F32(1).copysign(first_middle),
+        edit open_legs,
+        edit open_lanes,
+      )
     } else {
-      Facing { ahead: way, left: 0.0 }
-    }
-
-    if side < 2 {
-      @raise(pair, true, facing, turn == 0, edit open_legs, edit open_lanes)
-    } else {
-      @raise(pair, false, facing, turn == 0, edit open_legs, edit open_lanes)
+      @set_by_side(
+        pair,
+        across_second,
+        F32(1).copysign(second_middle),
+        edit open_legs,
+        edit open_lanes,
+      )
     }
 
     if open_legs == 0 { return false }
-    if side % 2 == 0 and open_legs.count_ones() + open_lanes.count_ones() <= many { break }
+    if open_legs.count_ones() + open_lanes.count_ones() <= many { return true }
   }
 
+  @set_by_all_sides(pair, open_legs)
   true
 }

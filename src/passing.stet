@@ -2,6 +2,7 @@
 //
 // The bands rule out most pairs of sections and of vehicles. The rest are searched by splitting a
 // leg of one run or the other, until the positions can be measured.
+import parallel
 import cpu/simd512
 import ./band { Band }
 import ./convoy { Convoy, Section }
@@ -35,7 +36,7 @@ pub fn meetings(
   within: fn(Lane, Lane, F64) -> F64?,
 ) -> List<Meeting> {
   farthest = room + first.most_allowance + second.most_allowance
-  pairs = near_sections(first, second, farthest)
+  var pairs = near_sections(first, second, farthest)
   if pairs.is_empty() { return [] }
 
   var contest = Contest { first, second, farthest: F32(farthest) }
@@ -52,11 +53,29 @@ pub fn meetings(
     }
   }
 
-  contest.search(pairs)
+  // Where tracks meet, the deepest overlaps go first, so that the cutoffs fall early.
+  pairs.retain(((a, b)) => not contest.can_skip(first.sections[a], second.sections[b]))
+  if pairs.any(((a, b)) => overlap(first.sections[a], second.sections[b]) > 0.0) {
+    pairs.sort_by(
+      ((a, b)) => first.sections[a].circle.origin.distance_to(second.sections[b].circle.origin)
+    )
+  }
+
+  teams = contest.teams_for(pairs)
+  tables = parallel.filled_by(teams, team => {
+    var own = copy contest
+    for i in 0..lanes {
+      if i % teams != team { own.cutoffs[i] = [-F32.infinity(); lanes] }
+    }
+
+    own.search(pairs)
+    own.closest
+  })
+
   var found = List<Meeting>()
   for i, one in first.members {
     for k, other in second.members {
-      (position, other_position) = contest.closest[i][k].positions else continue
+      (position, other_position) = tables[i % teams][i][k].positions else continue
       approach = approach_of(one.body(position), other.body(other_position))
       found.push(Meeting { first: i, second: k, approach })
     }
@@ -75,6 +94,12 @@ fn near_sections(first: Convoy, second: Convoy, limit: F64) -> List<(Int, Int)> 
   }
 
   pairs
+}
+
+// Positive if two sections' rectangles overlap so far that their tracks may well meet.
+fn overlap(section: Section, other: Section) -> F64 {
+  -section.bound.separation(other.bound)
+    - 1.2 * max(section.bound.half_width, other.bound.half_width)
 }
 
 // Bodies that are apart are nearest at a corner of one. If they overlap, the place is the corner
@@ -108,6 +133,28 @@ data Contest {
   can_skip_gentle: Bool = true,
 }
 
+// How many ways to share out the first convoy's members among the cores. Each share has to seat the
+// second convoy for itself, so this guesses from a sample whether there's enough work.
+simd fn Contest.teams_for(self, pairs: [(Int, Int)]) -> Int {
+  simd512.enable()
+  var work = 0
+  for at in 0..pairs.size by 13 {
+    (section, other) = (@first.sections[pairs[at].0], @second.sections[pairs[at].1])
+    (band, other_band) = @bands(section, other)
+    cost = if overlap(section, other) > 0.0 { 20 } else { 1 }
+    for i in 0..@first.members.size {
+      floors = other_band.floors_to_body(band.inner[i], band.outer[i])
+      work += cost * lanes_under_each(floors, @cutoffs[i]).count_ones()
+    }
+  }
+
+  min(1 + work / 15_000, @first.members.size)
+}
+
+fn Contest.can_skip(self, section: Section, other: Section) -> Bool {
+  @can_skip_gentle and @first.track().is_gentle_across(section.stretch, other.stretch)
+}
+
 // The pairs of members that may have a gap under their cutoffs, in one pair of sections.
 data Entrants {
   // For each member of the first convoy, those of the second, and a floor for each.
@@ -122,8 +169,6 @@ simd fn Contest.search(edit self, pairs: [(Int, Int)]) {
   lap: F64? = if track.is_loop { track.length } else { none }
   for (number, other_number) in pairs {
     (section, other) = (@first.sections[number], @second.sections[other_number])
-    if @can_skip_gentle and track.is_gentle_across(section.stretch, other.stretch) { continue }
-
     (band, other_band) = @bands(section, other)
     var ones: Mask = 0, others: Mask = 0
     for i in 0..@first.members.size {
