@@ -1,4 +1,5 @@
 // A club's layout file, whose format README.md gives.
+import parallel
 import ./arc
 import ./geometry { Point }
 import ./pieces { Piece, starts_a_number }
@@ -50,8 +51,9 @@ Mistake is Shown {
 // they were read are in `dots`.
 data Statement { line: Int, words: List<Str>, points: List<Point> = [], dots: List<List<Dot>> = [] }
 
-// An object's number, and its loose points.
-data Unsorted { object: Int, dots: List<List<Dot>> }
+// What's slow to build waits until the file has been read, and is then built on all cores.
+data Unsorted { object: Int, dots: List<List<Dot>>, scan: Scan = Scan.empty() }
+data Unlaid { name: Text, points: List<Point>, is_loop: Bool }
 
 type Reader {
   layout: Layout = Layout { gap: 0.0 },
@@ -60,6 +62,7 @@ type Reader {
   route_numbers: Map<Text, Int> = Map(),
   object_numbers: Map<Text, Int> = Map(),
   unsorted: List<Unsorted> = [],
+  unlaid: List<Unlaid> = [],
 }
 
 pub fn parse(file: [u8]) -> Layout { of_pieces(pieces.cut(file)) }
@@ -67,7 +70,7 @@ pub fn parse(file: [u8]) -> Layout { of_pieces(pieces.cut(file)) }
 pub fn of_pieces(take file: List<Piece>) -> Layout {
   var runs = List<List<Dot>>()
   for edit piece in file {
-    if edit piece is :dots(dots) { runs.push(replace(edit dots, [])) }
+    if edit piece is :dots(dots, _) { runs.push(replace(edit dots, [])) }
   }
 
   runs.reverse()
@@ -75,9 +78,8 @@ pub fn of_pieces(take file: List<Piece>) -> Layout {
   for piece in file {
     :text(lines) = piece else {
       edit statement = open else panic("dots are under `points`")
-      dots = runs.pop() else panic("each was set aside above")
-      line += dots.size
-      statement.dots.push(dots)
+      statement.dots.push(runs.pop() else panic("each was set aside above"))
+      if piece is :dots(_, count) { line += count }
       continue
     }
 
@@ -101,15 +103,23 @@ pub fn of_pieces(take file: List<Piece>) -> Layout {
 }
 
 fn Reader.finish(take self) -> Layout {
-  Reader { layout, has_gap, unsorted, .. } = take self
+  Reader { layout, has_gap, unsorted, unlaid, .. } = take self
   if not has_gap { fail missing("there's no line such as `gap 2`") }
   if layout.vehicles.is_empty() { fail missing("there's no vehicle") }
-  if layout.routes.is_empty() { fail missing("there's no route or loop") }
+  if unlaid.is_empty() { fail missing("there's no route or loop") }
 
-  var scans = List<(Unsorted, Scan)>(), finished = layout
-  for each in take unsorted { scans.push((each, Scan.empty())) }
-  scans.parallel_each((_, edit pair) => { pair.1 = Scan(replace(edit pair.0.dots, [])) })
-  for (each, scan) in take scans { finished.objects[each.object].form = :points(scan) }
+  var scans = unsorted, finished = layout
+  (_, routes) = parallel.both_complete(
+    () => scans.parallel_each((_, edit each) => { each.scan = Scan(replace(edit each.dots, [])) }),
+    () => parallel.map(unlaid, route => Route {
+      name: route.name,
+      // allow(slow-guard): it's one pass over each route
+      track: Track(route.points, route.is_loop),
+    }),
+  )
+
+  finished.routes = routes
+  for each in take scans { finished.objects[each.object].form = :points(each.scan) }
   finished
 }
 
@@ -171,8 +181,8 @@ fn Reader.add(edit self, take whole: Statement) {
       @add_vehicle(line, name, parse_shape(line, length, width, pivots, none))
     (:vehicle, [name, "length", length, "width", width, "pivots", pivots, "overhang", overhang]) =>
       @add_vehicle(line, name, parse_shape(line, length, width, pivots, overhang))
-    (:route, [name]) => @add_route(line, name, statement.track(is_loop: false))
-    (:loop, [name]) => @add_route(line, name, statement.track(is_loop: true))
+    (:route, [name]) => @add_route(line, statement.route(name, is_loop: false))
+    (:loop, [name]) => @add_route(line, statement.route(name, is_loop: true))
     (:post, [name, x, y, "radius", radius]) => {
       centre = parse_coordinates(line, x, y)
       @add_object(line, name, :post(centre, parse_number(line, radius, "the radius", 0.0, max_gap)))
@@ -182,7 +192,6 @@ fn Reader.add(edit self, take whole: Statement) {
       if not statement.points.is_empty() { dots.push(statement.points.map(Dot.at)) }
       if dots.is_empty() { fail statement.mistake("this needs a point below it") }
 
-      // They're sorted at the end, on all cores.
       @unsorted.push(Unsorted { object: @layout.objects.size, dots })
       @add_object(line, name, :points(Scan.empty()))
     }
@@ -204,9 +213,9 @@ fn Reader.add_vehicle(edit self, line: Int, name: Str, shape: Shape) {
   @layout.vehicles.push(Vehicle { name, shape })
 }
 
-fn Reader.add_route(edit self, line: Int, name: Str, take track: Track) {
-  declare(edit @route_numbers, line, name)
-  @layout.routes.push(Route { name, track })
+fn Reader.add_route(edit self, line: Int, take route: Unlaid) {
+  declare(edit @route_numbers, line, route.name)
+  @unlaid.push(route)
 }
 
 fn Reader.add_object(edit self, line: Int, name: Str, take form: Form) {
@@ -256,7 +265,7 @@ fn Statement.joined_points(self) -> List<Point> {
   kept
 }
 
-fn Statement.track(self, is_loop: Bool) -> Track {
+fn Statement.route(self, name: Str, is_loop: Bool) -> Unlaid {
   var points = @joined_points()
   is_closed = points[0].distance_to(points[points.size - 1]) < same_place
 
@@ -266,7 +275,7 @@ fn Statement.track(self, is_loop: Bool) -> Track {
   }
 
   if is_loop and not is_closed { points.push(points[0]) }
-  Track(points, is_loop)  // allow(slow-guard): it's one pass over each route, as the file is read
+  Unlaid { name, points, is_loop }
 }
 
 fn parse_shape(line: Int, length_text: Str, width: Str, pivots_text: Str, overhang: Str?) -> Shape {

@@ -6,8 +6,9 @@ import parallel
 import ./patterns { Patterns, padding }
 import ./scan { Dot }
 
-// Whole lines, which each end with a line feed. A dot was a line under `points`.
-pub type Piece = text(List<u8>) | dots(List<Dot>)
+// Text is whole lines, which each end with a line feed. Dots were under the last `points` line, and
+// stand for some more lines.
+pub type Piece = text(List<u8>) | dots(List<Dot>, lines: Int)
 
 const chunk_size = 1 << 17
 
@@ -109,15 +110,20 @@ fn chunk_at<E>(
   split(bytes, first, wanted + bytes[wanted..].find_or_end('\n') + 1, is_under_points)
 }
 
+// A shorter run of dots leaves blank lines in the text, and waits to join the next.
+const shortest_run = 100
+
 fn split(bytes: [u8], first: Int, end: Int, starts_under_points: Bool) -> Chunk {
   var chunk = Chunk {}, at = first, dots = List<Dot>(), patterns = Patterns()
   while at < end {
     if chunk.ends_under_points else starts_under_points {
+      before = dots.size
       at = patterns.read_dots(bytes, at, end, edit dots)
-      if not dots.is_empty() {
-        chunk.pieces.push(:dots(copy dots[..]))
-        chunk.has_guessed = chunk.has_guessed or chunk.ends_under_points is none
-        dots.clear()
+      run = dots.size - before
+      if run >= shortest_run or at == end {
+        chunk.add_dots(edit dots, run)
+      } else {
+        for _ in 0..run { chunk.add_text("\n") }
       }
 
       if at == end { break }
@@ -125,18 +131,33 @@ fn split(bytes: [u8], first: Int, end: Int, starts_under_points: Bool) -> Chunk 
 
     line = bytes[at..at + bytes[at..].find_or_end('\n') + 1]
     at += line.size
-    if edit chunk.pieces.last() is some(:text(text)) {
-      text.extend(line)
-    } else {
-      chunk.pieces.push(:text(copy line))
-    }
-
     if line.cut('#').0.words().first() is some(word) and not starts_a_number(word[0]) {
+      chunk.add_dots(edit dots, 0)
       chunk.ends_under_points = word == "points"
     }
+
+    chunk.add_text(line)
   }
 
+  chunk.add_dots(edit dots, 0)
   chunk
+}
+
+fn Chunk.add_text(edit self, lines: [u8]) {
+  if edit @pieces.last() is some(:text(text)) {
+    text.extend(lines)
+  } else {
+    @pieces.push(:text(copy lines))
+  }
+}
+
+// The copy has no spare room.
+fn Chunk.add_dots(edit self, edit dots: List<Dot>, lines: Int) {
+  if dots.is_empty() { return }
+
+  @pieces.push(:dots(copy dots[..], lines))
+  @has_guessed = @has_guessed or @ends_under_points is none
+  dots.clear()
 }
 
 pub fn starts_a_number(byte: u8) -> Bool { byte is '0'..='9' | '-' | '+' | '.' }

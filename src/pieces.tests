@@ -66,7 +66,7 @@ fn take_dots(edit plan: Layout) -> List<(Int, Dot)> {
   var dots = List<(Int, Dot)>()
   for number, object in copy plan.objects {
     :points(scan) = object.form else continue
-    dots.append(scan.dots.map(dot => (number, dot)))
+    dots.append(scan.pieces.flatten().map(dot => (number, dot)))
     plan.objects[number].form = :edge([])
   }
 
@@ -88,10 +88,15 @@ test "a line can be longer than a chunk, and a file can be empty" {
 
 test "plain points are packed, exactly to three places" {
   expect cut("points a\n-1234.567 0.001\n  999999, -0.5\r\n1e3 2\n7 8.00025999") == [
-    :text(copy "points a\n".bytes),
-    :dots([Dot { x: -2_469_134, y: 2 }, Dot { x: 1_999_998_000, y: -1000 }]),
-    :text(copy "1e3 2\n".bytes),
-    :dots([Dot { x: 14_000, y: 16_000 }]),
+    :text(copy "points a\n\n\n1e3 2\n".bytes),
+    :dots(
+      [
+        Dot { x: -2_469_134, y: 2 },
+        Dot { x: 1_999_998_000, y: -1000 },
+        Dot { x: 14_000, y: 16_000 },
+      ],
+      1,
+    ),
   ]
 }
 
@@ -105,5 +110,5 @@ test "a long scan is read exactly, though it has more patterns than there are sl
     expected.push(Dot { x: i32(x / 2 * 2000), y: i32(y * 2) })
   }
 
-  expect cut(file)[1..] == [:dots(expected)]
+  expect cut(file)[1..] == [:dots(expected, 1500)]
 }

@@ -35,15 +35,15 @@ inline fn extent_of(dots: [Dot]) -> Extent {
 
 fn Extent.longer_side(self) -> Int { max(Int(@high.x) - Int(@low.x), Int(@high.y) - Int(@low.y)) }
 
-// Consecutive dots that are near each other.
-pub data Cluster { first: Int, count: Int }
+// Consecutive dots of one piece, which are near each other.
+pub data Cluster { piece: Int, first: Int, count: Int }
 
 pub const cluster_size = lanes * lanes
 
 // Each dot is in one cluster. Every 16 clusters are neighbours too, and every 256, and so on.
-pub type Scan { pub readonly dots: List<Dot>, pub readonly clusters: List<Cluster> }
+pub type Scan { pub readonly pieces: List<List<Dot>>, pub readonly clusters: List<Cluster> }
 
-pub fn Scan.empty() -> Scan { Scan { dots: [], clusters: [] } }
+pub fn Scan.empty() -> Scan { Scan { pieces: [], clusters: [] } }
 
 pub fn Scan.of(points: [Point]) -> Scan {
   require points.size > 0
@@ -51,12 +51,13 @@ pub fn Scan.of(points: [Point]) -> Scan {
   Scan([points.map(Dot.at)])
 }
 
-// The dots come in pieces, as they were read, and there's at least one.
-pub simd fn Scan.new(take pieces: List<List<Dot>>) -> Scan {
+// The dots come in pieces, as they were read, and there's at least one. They're sorted back into
+// the same pieces, so that a large file's aren't all in memory twice.
+pub simd fn Scan.new(take unsorted: List<List<Dot>>) -> Scan {
   simd512.enable()
-  var corners = List<Dot>(), count = 0
+  var pieces = unsorted, corners = List<Dot>(), count = 0
+  pieces.retain(piece => not piece.is_empty())
   for piece in pieces {
-    if piece.is_empty() { continue }
     extent = extent_of(piece)
     corners.extend([extent.low, extent.high])
     count += piece.size
@@ -66,46 +67,51 @@ pub simd fn Scan.new(take pieces: List<List<Dot>>) -> Scan {
   var dots = List.filled(count, Dot { x: 0, y: 0 }), cursors = no_cursors
   for piece in pieces { grid.count(piece, edit cursors) }
   grid.start_cells(edit cursors)
-  for piece in take pieces { grid.deal(piece, edit cursors, edit dots) }
+  for piece in pieces { grid.deal(piece, edit cursors, edit dots) }
   var spare = List<Dot>()
   grid.sort_cells(cursors, edit dots, edit spare)
-  var clusters = grid.clusters(cursors, count)
-  arrange(edit clusters, dots)
-  Scan { dots, clusters }
-}
 
-// The next cell that has any dots may be far away, so a cluster ends with its cell unless the cells
-// are nearly empty.
-fn Grid.clusters(self, ends: Cursors, count: Int) -> List<Cluster> {
-  var clusters = List<Cluster>(), start = 0
-  for cell in hilbert_curve[..@cells] {
-    end = ends[cell]
-    if end - start < cluster_size / 2 and end < count { continue }
-    for first in start..end by cluster_size {
-      clusters.push(Cluster { first, count: min(end - first, cluster_size) })
+  // The next cell that has any dots may be far away, so a cluster ends with its cell unless the
+  // cells are nearly empty.
+  var clusters = List<Cluster>(), start = 0, cell = 0
+  for number in 0..pieces.size {
+    size = pieces[number].size
+    pieces[number].copy_from(dots[start..start + size])
+    var first = 0
+    while first < size {
+      while cursors[hilbert_curve[cell]] <= start + first { cell += 1 }
+      var last = cell
+      while cursors[hilbert_curve[last]] < min(start + first + cluster_size / 4, count) {
+        last += 1
+      }
+
+      end = min(min(first + cluster_size, size), Int(cursors[hilbert_curve[last]]) - start)
+      clusters.push(Cluster { piece: number, first, count: end - first })
+      first = end
     }
 
-    start = end
+    start += size
   }
 
-  clusters
+  arrange(edit clusters, pieces)
+  Scan { pieces, clusters }
 }
 
-pub fn Cluster.middle(self, dots: [Dot]) -> Dot { dots[@first + @count / 2] }
+pub fn Cluster.middle(self, pieces: [List<Dot>]) -> Dot { pieces[@piece][@first + @count / 2] }
 
 // Halves the clusters across their longer side, again and again.
-fn arrange(edit clusters: [Cluster], dots: [Dot]) {
+fn arrange(edit clusters: [Cluster], pieces: [List<Dot>]) {
   if clusters.size <= lanes { return }
 
-  extent = extent_of(clusters.map(cluster => cluster.middle(dots)))
+  extent = extent_of(clusters.map(cluster => cluster.middle(pieces)))
   is_wide = Int(extent.high.x) - Int(extent.low.x) == extent.longer_side()
   clusters.sort_by_int(
-    cluster => Int(if is_wide { cluster.middle(dots).x } else { cluster.middle(dots).y })
+    cluster => Int(if is_wide { cluster.middle(pieces).x } else { cluster.middle(pieces).y })
   )
   share = rows.share_of(clusters.size)
   half = clusters.size.ceil_div(share) / 2 * share
-  arrange(edit clusters[..half], dots)
-  arrange(edit clusters[half..], dots)
+  arrange(edit clusters[..half], pieces)
+  arrange(edit clusters[half..], pieces)
 }
 
 // Any order gives the same gaps, so a cell with no more dots than this is left as it is.
@@ -115,7 +121,7 @@ const most_cells_across = 32
 const most_cells = most_cells_across * most_cells_across
 
 // A square that's cut into cells. A cell's number is its column times 32, plus its row.
-data Grid { corner: Dot, cells: Int, scale: u64 }
+data Grid { corner: Dot, cells: Int, scale: F32 }
 
 // For each cell, a count of its dots and then the place for its next one.
 type Cursors = [Int; most_cells]
@@ -136,18 +142,32 @@ fn Grid.new(extent: Extent, dots: Int) -> Grid {
   Grid {
     corner: extent.low,
     cells: across * across,
-    scale: u64((across << 32) / (extent.longer_side() + 1)),
+    scale: F32(across) * 0.9999 / F32(extent.longer_side() + 1),  // Rounding can't tip it over.
   }
 }
 
-inline fn Grid.cell_of(self, dot: Dot) -> Int {
-  column = (u64(u32.wrap(dot.x -% @corner.x)) *% @scale) >> 32
-  row = (u64(u32.wrap(dot.y -% @corner.y)) *% @scale) >> 32
-  Int(column *% most_cells_across +% row)
+inline fn Grid.index(self, coordinate: i32, corner: i32) -> u32 {
+  place = F32(u32.wrap(coordinate -% corner)) * @scale
+  u32(place.to_int_clamped(0, most_cells_across - 1))
 }
 
-fn Grid.count(self, dots: [Dot], edit cursors: Cursors) {
-  for dot in dots { cursors[@cell_of(dot)] += 1 }
+const batch = 256
+
+// The cells are worked out in vectors, a batch at a time.
+inline fn Grid.each_cell(self, dots: [Dot], visit: fn(Dot, Int)) {
+  var cells = [u32(0); batch]
+  for part in dots.chunks(batch) {
+    edit used = cells[..part.size]
+    for i, dot in part {
+      used[i] = @index(dot.x, @corner.x) * most_cells_across + @index(dot.y, @corner.y)
+    }
+
+    for i, dot in part { visit(dot, Int(used[i])) }
+  }
+}
+
+inline fn Grid.count(self, dots: [Dot], edit cursors: Cursors) {
+  @each_cell(dots, (_, cell) => { cursors[cell] += 1 })
 }
 
 fn Grid.start_cells(self, edit cursors: Cursors) {
@@ -155,12 +175,11 @@ fn Grid.start_cells(self, edit cursors: Cursors) {
   for cell in hilbert_curve[..@cells] { start += replace(edit cursors[cell], start) }
 }
 
-fn Grid.deal(self, dots: [Dot], edit cursors: Cursors, edit sorted: [Dot]) {
-  for dot in dots {
-    edit cursor = cursors[@cell_of(dot)]
-    sorted[cursor] = dot
-    cursor += 1
-  }
+inline fn Grid.deal(self, dots: [Dot], edit cursors: Cursors, edit sorted: [Dot]) {
+  @each_cell(dots, (dot, cell) => {
+    sorted[cursors[cell]] = dot
+    cursors[cell] += 1
+  })
 }
 
 // Sorts within each cell, once the dots have been dealt.

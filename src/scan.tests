@@ -5,17 +5,19 @@ fn in_plain_order(dots: [Dot]) -> List<Dot> { dots.sorted_by(dot => (dot.x, dot.
 
 fn expect_clustered(scan: Scan) {
   var next = 0
-  for cluster in scan.clusters.sorted_by(cluster => cluster.first) {
-    expect cluster.first == next and 0 < cluster.count <= cluster_size
+  for cluster in scan.clusters.sorted_by(cluster => (cluster.piece, cluster.first)) {
+    before = scan.pieces[..cluster.piece].sum(piece => piece.size)
+    expect cluster.first + cluster.count <= scan.pieces[cluster.piece].size
+    expect before + cluster.first == next and 0 < cluster.count <= cluster_size
     next += cluster.count
   }
 
-  expect next == scan.dots.size
+  expect next == scan.pieces.flatten().size
 }
 
 test "sorting keeps every dot" (pieces: List<List<Dot>>, last: Dot) {
   all = pieces + [[last]]
-  expect in_plain_order(Scan(all).dots) == in_plain_order(all.flatten())
+  expect in_plain_order(Scan(all).pieces.flatten()) == in_plain_order(all.flatten())
 }
 
 test "sorting keeps every dot of a crowd, with repeats and a stray" (seed: u8, spread: u8) {
@@ -27,14 +29,14 @@ test "sorting keeps every dot of a crowd, with repeats and a stray" (seed: u8, s
 
   stray = Dot.at(at(-1e6, 1e6))
   scan = Scan([crowd, [stray]])
-  expect in_plain_order(scan.dots) == in_plain_order(crowd + [stray])
+  expect in_plain_order(scan.pieces.flatten()) == in_plain_order(crowd + [stray])
   expect_clustered(scan)
 }
 
 test "sorted dots are near the ones before them" {
   var rng = random.new(1)
   scan = Scan.of(List.filled_by(6000, _ => at(rng.float() * 300.0, rng.float() * 20.0)))
-  expect plain.length(scan.dots.map(Dot.point)) < 6000.0 * 2.0
+  expect plain.length(scan.pieces.flatten().map(Dot.point)) < 6000.0 * 2.0
   expect_clustered(scan)
 }
 

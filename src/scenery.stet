@@ -13,16 +13,16 @@ pub data Line { start: Point, step: Point, count: Int }
 
 fn Line.point(self, number: Int) -> Point { @start.plus(@step.times(F64(number))) }
 
-// Some of an object's points. `dots` has the number of the first of up to 16 loose ones, which may
-// run on into the next cluster.
-pub type Part = node(Node) | line(Line) | dots(Int)
+// Some of an object's points. `dots` is up to 16 loose ones, which may run on into the next
+// cluster.
+pub type Part = node(Node) | line(Line) | dots(piece: Int, first: Int)
 
 // True if its points fit in one vector. Otherwise it has up to 16 smaller parts.
 pub inline fn Part.is_small(self) -> Bool {
   match self {
     :node(_) => false
     :line(line) => line.count <= lanes
-    :dots(_) => true
+    :dots(_, _) => true
   }
 }
 
@@ -39,7 +39,7 @@ pub type Solid {
   pub readonly bound: Rectangle,
   tree: Tree? = none,
   lines: List<Line> = [],
-  dots: [Dot] = [],
+  pieces: [List<Dot>] = [],
   clusters: [Cluster] = [],
 }
 
@@ -57,21 +57,21 @@ pub fn Solid.new(form: read Form, step: F64, guide: fn(Point) -> Circle) -> Soli
       Solid { allowance: step / 2.0, whole: :node(tree.root()), bound: tree.bound, tree, lines }
     }
     :points(scan) => {
-      guides = scan.clusters.chunks(lanes).map(group => guide(group[0].middle(scan.dots).point()))
+      guides = scan.clusters.chunks(lanes).map(group => guide(group[0].middle(scan.pieces).point()))
       tree = tree_of(scan, guides)
       Solid {
         whole: :node(tree.root()),
         bound: tree.bound,
         tree,
-        dots: scan.dots,
+        pieces: scan.pieces,
         clusters: scan.clusters,
       }
     }
   }
 }
 
-// How many dots or lines it has.
-pub fn Solid.size(self) -> Int { @dots.size + @lines.size }
+// About how many leaves its tree has.
+pub fn Solid.size(self) -> Int { @clusters.size * lanes + @lines.size }
 
 // Adds points along a line until they're at most `step` apart, so that no corner slips between.
 fn filled_in(start: Point, end: Point, step: F64) -> Line {
@@ -98,8 +98,8 @@ simd fn tree_of(scan: Scan, guides: [Circle]) -> Tree {
   var nodes = List<Boxes>(), bounds = List<Rectangle>()
   nodes.reserve(scan.clusters.size)
   for cluster in scan.clusters {
-    part = scan.dots[cluster.first..cluster.first + cluster.count]
-    origin = cluster.middle(scan.dots).point()
+    part = scan.pieces[cluster.piece][cluster.first..cluster.first + cluster.count]
+    origin = cluster.middle(scan.pieces).point()
     axis = guides[nodes.size / lanes].way_at(origin)
     (cos, sin) = (F32(axis.x), F32(axis.y))
 
@@ -159,7 +159,7 @@ pub inline fn Solid.with_boxes(self, part: Part, use: fn(Boxes)) {
       use(tree.boxes(node))
     }
     :line(line) => use(line.boxes())
-    :dots(_) => panic("it's small")
+    :dots(_, _) => panic("it's small")
   }
 }
 
@@ -187,10 +187,11 @@ pub inline fn Solid.smaller_part(self, part: Part, lane: Lane) -> Part {
       child = node.child(lane)
       if not child.is_leaf() {
         :node(child)
-      } else if @dots.is_empty() {
+      } else if @clusters.is_empty() {
         :line(@lines[child.index])
       } else {
-        :dots(@clusters[node.index].first + lane * lanes)
+        Cluster { piece, first, .. } = @clusters[node.index]
+        :dots(piece, first + lane * lanes)
       }
     }
     :line(line) => {
@@ -201,7 +202,7 @@ pub inline fn Solid.smaller_part(self, part: Part, lane: Lane) -> Part {
         count: min(share_of(line.count), line.count - first),
       })
     }
-    :dots(_) => panic("it's small")
+    :dots(_, _) => panic("it's small")
   }
 }
 
@@ -217,7 +218,7 @@ pub inline fn Solid.points(self, part: Part, origin: Point) -> Points {
         points.y[k] = F32(start.y) + number * F32(line.step.y)
       }
     }
-    :dots(first) => points = points_of(@dots, first, origin)
+    :dots(piece, first) => points = points_of(@pieces[piece], first, origin)
     :node(_) => panic("it's large")
   }
 
@@ -257,7 +258,7 @@ fn last_points(dots: [Dot], origin: Point) -> Points {
 pub fn Solid.point(self, part: Part, lane: Lane) -> Point {
   match part {
     :line(line) => line.point(min(lane, line.count - 1))
-    :dots(first) => @dots[min(first + lane, @dots.size - 1)].point()
+    :dots(piece, first) => @pieces[piece][min(first + lane, @pieces[piece].size - 1)].point()
     :node(_) => panic("it's large")
   }
 }

@@ -258,7 +258,7 @@ fn moved_form(form: Form, by: Point) -> Form {
   match form {
     :post(centre, radius) => :post(centre.plus(by), radius)
     :edge(points) => :edge(points.map(point => point.plus(by)))
-    :points(scan) => :points(Scan.of(scan.dots.map(dot => dot.point().plus(by))))
+    :points(scan) => :points(Scan.of(scan.pieces.flatten().map(dot => dot.point().plus(by))))
   }
 }
 

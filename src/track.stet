@@ -87,6 +87,7 @@ pub fn Track.new(points: [Point], is_loop: Bool) -> Track {
 
   laps = if is_loop { 2 } else { 1 }
   var segments = List<Segment>(), along = 0.0, heading = 0.0, turned = 0.0
+  segments.reserve(laps * (points.size - 1))
   for _ in 0..laps {
     for i in 1..points.size {
       (start, end) = (points[i - 1], points[i])
@@ -105,6 +106,7 @@ pub fn Track.new(points: [Point], is_loop: Bool) -> Track {
   mark_arcs(edit segments)
   parts = 4 * segments.size
   var index = List<u32>(), on = 0
+  index.reserve(parts + 1)
   for part in 0..parts {
     part_start = along * F64(part) / F64(parts)
     while on + 1 < segments.size and segments[on + 1].along <= part_start { on += 1 }
