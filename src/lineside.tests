@@ -2,7 +2,7 @@ import random
 import ./layout { Form }
 import ./plain { Line, at }
 import ./samples { Build, Measured, Wander, circle, coach, expect_plain_gap, tolerance, track_of }
-import ./scan { Scan }
+import ./scan { Dot, Scan }
 import ./track { Shape }
 
 fn any_guide(place: Point) -> Circle {
@@ -179,4 +179,42 @@ test "what earlier pushes saw never hides the worst place" (
     found = search.worst([convoys[0], convoys[1], convoys[2]], target)
     expect (found?.shortfall else 0.0).is_near(expected, tolerance)
   }
+}
+
+test "a scan that fills several levels of its tree gives the smallest gap" (
+  measured: Measured,
+  build: Build,
+  seed: u8,
+  depth: u8,
+) {
+  set_time_limit(120s)
+  track = track_of(measured.line(0.0))
+  motion = Motion(track, build.shape(), 10.0)
+  beside = measured.line(F64(depth) / 4.0 + 20.0).points
+  var rng = random.new(Int(seed))
+  points = List.filled_by(5000, _ => {
+    beside[rng.below(beside.size)].plus(at(rng.float() * 20.0 - 10.0, rng.float() * 20.0 - 10.0))
+  })
+
+  dots = points.map(Dot.at)
+  form = Form.points(Scan([copy dots[..1001], copy dots[1001..]]))
+  solid = Solid(form, 10.0, any_guide)
+  expect_plain_gap(smallest_gap(motion, points), limit => nearest(motion, solid, limit))
+}
+
+test "an arc beside an arc gives the smallest gap, however deep and whichever side" (
+  radius: u8,
+  build: Build,
+  aside: i8,
+) {
+  set_time_limit(120s)
+  size = 150.0 + F64(radius)
+  track = track_of(samples.bend(size))
+  motion = Motion(track, build.shape(), 1.5)
+  edge = samples.arc_of(size + F64(aside) / 2.0, 0.7, 0.9)
+  var points = List<Point>()
+  for i in 1..edge.size { points.append(plain.points_along(edge[i - 1], edge[i], 1.5)) }
+  form = Form.edge(edge)
+  solid = Solid(form, 1.5, any_guide)
+  expect_plain_gap(smallest_gap(motion, points), limit => nearest(motion, solid, limit))
 }

@@ -159,3 +159,37 @@ test "skipping gentle track misses no place where a route passes itself" (
   line = Line { points, is_loop }
   expect_every_pair([line, line], builds, 5.0, F64(room) / 4.0, true)
 }
+
+test "every pair gets its smallest gap on arcs with one centre, even if they're the same track" (
+  radius: u8,
+  builds: [Build; 2],
+  apart: u8,
+) {
+  set_time_limit(120s)
+  size = 150.0 + F64(radius)
+  lines = [samples.bend(size), samples.bend(size + F64(apart) / 3.0)]
+  expect_every_pair(lines, builds, 2.5, 40.0, false)
+}
+
+test "full convoys that overlap are shared out among the cores, and lose no pair" {
+  set_time_limit(120s)
+  track = track_of(circle(400.0, 60))
+  convoy =
+    Convoy(List.filled_by(16, i => Motion(track, Shape { ..coach, pivots: 100.0 - F64(i) }, 10.0)))
+  expect Contest {
+    first: convoy,
+    second: convoy,
+    farthest: 2.0,
+    cutoffs: [[2.0; 16]; 16],
+  }.teams_for(near_sections(convoy, convoy, 2.0)) > 1
+
+  found = meetings(convoy, convoy, 2.0, (_, _, _) => 0.0)
+  expect found.size == 256
+  for i in 0..16 {
+    Meeting { first, second, approach } = found[i * 16 + i * 7 % 16]
+    expect approach.gap.is_near(
+      smallest_gap(convoy.members[first], convoy.members[second], 0.0),
+      tolerance,
+    )
+  }
+}

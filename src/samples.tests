@@ -1,5 +1,6 @@
 // Tracks and vehicles for the tests, both fixed and generated.
 import math { tau }
+import ./arc
 import ./geometry { Point }
 import ./motion { Approach }
 import ./plain { Line, at }
@@ -75,4 +76,17 @@ pub fn expect_plain_gap(expected: F64, nearest: fn(F64) -> Approach?) {
   for limit in [expected + tolerance, expected + 500.0] {
     expect nearest(limit) is some(found) and found.gap.is_near(expected, tolerance)
   }
+}
+
+// An arc around the origin, from one angle to another, as a layout file's `via` would give it.
+pub fn arc_of(radius: F64, from: F64, to: F64) -> List<Point> {
+  start = at(radius * from.cos(), radius * from.sin())
+  via = at(radius * ((from + to) / 2.0).cos(), radius * ((from + to) / 2.0).sin())
+  end = at(radius * to.cos(), radius * to.sin())
+  [start] + (arc.through(start, via, end) else panic("it's under 270 degrees"))
+}
+
+// A quarter circle around the origin, with a straight at each end.
+pub fn bend(radius: F64) -> Line {
+  Line { points: [at(radius, -160.0)] + arc_of(radius, 0.0, tau / 4.0) + [at(-160.0, radius)] }
 }

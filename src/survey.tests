@@ -280,3 +280,68 @@ test "making the suggested moves gets the vehicle approved" (
 
   expect Survey(plan, 2.0).outcomes == [[:approved]]
 }
+
+const club_layout: [u8] = embed "../examples/club.layout"
+
+test "the sample layout lists just what measuring every position does" {
+  set_time_limit(120s)
+  plan = layout.parse(club_layout)
+  step = 8.0
+  runs = all_runs(plan)
+  motions =
+    runs.map(run => Motion(plan.routes[run.route].track, plan.vehicles[run.vehicle].shape, step))
+  bodies = motions.map(motion => List.filled_by(motion.steps.count + 1, i => motion.body(i)))
+  outcomes = Survey(plan, step).outcomes
+  for i, run in runs {
+    spots = spots_in(outcomes[run.route][run.vehicle])
+    needed = plan.gap + motions[i].steps.allowance + 0.01
+    for number, object in plan.objects {
+      var points = List<Point>(), radius = 0.0, allowance = 0.0
+      match object.form {
+        :post(centre, size) => (points, radius) = ([centre], size)
+        :points(scan) => points = scan.pieces.flatten().map(dot => dot.point())
+        :edge(line) => {
+          for k in 1..line.size {
+            points.append(plain.points_along(line[k - 1], line[k], step))
+          }
+
+          allowance = step / 2.0
+        }
+      }
+
+      var gap = F64.infinity()
+      for body in bodies[i] {
+        for point in points { gap = min(gap, body.gap_to(point) - radius) }
+      }
+
+      expect_listed(spots, :object(number), gap, needed + allowance)
+    }
+
+    // The branch is exclusive with the outer loop, and no route passes itself.
+    for k, other in runs {
+      if other.route == run.route or other.route + run.route == 3 {
+        expect_listed(spots, :train(other), F64.infinity(), 0.0)
+        continue
+      }
+
+      var gap = F64.infinity()
+      for body in bodies[i] {
+        for passing in bodies[k] {
+          if body.separation(passing) < min(gap, 30.0) {
+            gap = min(gap, plain.body_gap(body, passing))
+          }
+        }
+      }
+
+      expect_listed(spots, :train(other), gap, needed + motions[k].steps.allowance)
+    }
+  }
+}
+
+fn expect_listed(spots: [TightSpot], obstacle: Obstacle, gap: F64, needed: F64) {
+  match spots.filter(spot => spot.obstacle == obstacle) {
+    [] => expect gap > needed - 0.005
+    [spot] => expect spot.approach.gap.is_near(gap, 0.005) and spot.needed.is_near(needed, 1e-9)
+    else => panic("it's listed twice")
+  }
+}
