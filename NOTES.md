@@ -4,6 +4,7 @@
 - **Do heights matter?** The spec gives none, so the check is on the plan. Everything in the layout is taken to be tall enough to hit, and a body is a rectangle. That can bar a coach that would swing over a low platform, but never approves one that wouldn't.
 - **Which trains pass each other?** Any vehicle on any route may meet any other, unless the layout says that it can't. Forgetting to say so gives a false alarm, and never a false approval.
 - **Which of two vehicles that clash is barred?** Both are, since that choice is the club's. Once the layout keeps one off its route, the other is approved.
+- **Does a vehicle have to be seated at every step?** Every step is a tested position, but one is only seated if the bounds can't show that it's no nearer than another. The gaps are those of seating them all, to within the tolerance.
 
 ## Rules that must always hold
 1. A vehicle is approved for a route only if every tested position keeps the required gap, plus the allowance for the step size.
@@ -19,9 +20,9 @@
 - At each end of a route, the body overhangs the last point. Anything there counts, even a buffer stop.
 - A route is also checked against itself, as where a dogbone's sides run together. Two vehicles that are less than about two lengths apart along it are following each other, and aren't checked.
 - A negative gap is how deep a point is inside the body, or how far two bodies would have to move to part.
-- Where several places tie, as along a straight, the report names one of them, and `end` or `middle` goes by that one.
+- Where several places tie, as along a straight or an arc, the report names one of them. `end` or `middle` goes by that one, and so does the way that an object is first pushed in looking for its move.
 - An object's move is in tenths of a millimetre, and may not be the shortest. It isn't checked against other scenery. An object that stands on both sides of a track, or between two, is to be cut back, or moved right across if such a move is found.
 - The figure for cutting something back or spreading two routes is a lower bound, so run the check again afterwards.
 - A `route` that ends where it starts is refused, since the join would go untested.
 - A vehicle or a route has to be declared above a line that names it. Names are unique among vehicles, among routes and among objects.
-- To keep the stated precision, coordinates are within 1 km of the origin, a vehicle's sizes are from 1 to 5,000 mm, and a gap or a radius is at most 1,000 mm. An arc is at most 270 degrees, and is followed to within 0.001 mm.
+- To keep the stated precision, coordinates are within 1 km of the origin, a vehicle's sizes are from 1 to 5,000 mm, and a gap or a radius is at most 1,000 mm. An arc is at most 270 degrees, and is followed to within 0.001 mm. Loose points are rounded to 0.0005 mm.
