@@ -1,3 +1,4 @@
+import ./arc
 import ./plain { Line, at }
 import ./samples { Build, Measured, circle, track_of }
 
@@ -48,4 +49,18 @@ test "a route that's only as long as the pivot spacing has a section" {
 test "a straight takes few sections" {
   track = track_of(Line { points: [at(0.0, 0.0), at(3000.0, 4000.0)] })
   expect Convoy([Motion(track, samples.coach, 0.25)]).sections.size == 4
+}
+
+test "the sections cover a route that curls up at its end" (
+  radius: u8,
+  turn: u8,
+  builds: [Build; 3],
+) {
+  (size, angle) = (10.0 + F64(radius) / 2.0, 2.0 + F64(turn) / 100.0)
+  via = at(size * (angle / 2.0).sin(), size - size * (angle / 2.0).cos())
+  curl = arc.through(at(0.0, 0.0), via, at(size * angle.sin(), size - size * angle.cos()))
+  expect_covered(
+    Line { points: [at(-300.0, 0.0), at(0.0, 0.0)] + (curl else panic("it's under 270 degrees")) },
+    builds,
+  )
 }

@@ -152,7 +152,8 @@ pub fn smallest_body_gap(bodies: [Rectangle], others: [Rectangle]) -> F64 {
   smallest
 }
 
+// A length that's within a millionth of a step of a whole number of them counts as that number.
 pub fn points_along(a: Point, b: Point, step: F64) -> List<Point> {
-  count = (distance(a, b) / step).ceil().to_int() else panic("not finite")
+  count = max(distance(a, b) / step - 1e-6, 1.0).ceil().to_int() else panic("not finite")
   List.filled_by(count + 1, i => between(a, b, F64(i) / F64(count)))
 }

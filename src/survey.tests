@@ -345,3 +345,24 @@ fn expect_listed(spots: [TightSpot], obstacle: Obstacle, gap: F64, needed: F64) 
     else => panic("it's listed twice")
   }
 }
+
+test "a short vehicle is checked in a curl that a longer one never reaches" {
+  text = """
+    gap 0.2
+    vehicle short length 27.371 width 2.18 pivots 7.11 overhang 17.56
+    vehicle long length 21.678 width 3.12 pivots 18.61
+    route curl
+      0 10
+      26.338 10
+      61.485 16.760 via 44.234 11.705
+      54.103 23.798 via 63.275 26.027
+    single curl
+    post mast 63.779 38.814 radius 0.2
+    """
+
+  expect gaps_in(outcome(text, 0.25)) == [(:object(0), -1.12)]
+}
+
+test "an edge that's a hair over four steps long is cut into four" {
+  expect gaps_in(outcome(straight + "edge a\n250 5\n250.01 -11", 4.0)) == [(:object(0), -14.0)]
+}

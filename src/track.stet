@@ -431,15 +431,19 @@ pub data Steps {
   allowance: F64,
 }
 
+// True if no turn is too sharp for these pivots, wherever they are. Until the track has turned by a
+// right angle, it's at most the square root of 2 times as long as the straight line.
+pub fn Track.is_gentle_for(self, pivots: F64, step: F64) -> Bool {
+  1.42 * pivots + step < @shortest_sharp_turn
+}
+
 // Divides a vehicle's run from one end to the other into equal steps of at most `step`.
 pub fn Track.steps(self, shape: Shape, step: F64) -> Steps fails Misfit {
   travel = @travel(shape.pivots)
   count = max((travel / step).ceil().to_int() else panic("a length and a step are finite"), 1)
   spacing = travel / F64(count)
 
-  // Until the track has turned by a right angle, it's at most the square root of 2 times as long as
-  // the straight line.
-  longest_front_move = if 1.42 * shape.pivots + step < @shortest_sharp_turn {
+  longest_front_move = if @is_gentle_for(shape.pivots, step) {
     @longest_front_move(shape.pivots, count, spacing)
   } else {
     @try_every_step(shape.pivots, count, spacing)
