@@ -242,7 +242,7 @@ data Seating { blocks: Blocks = Blocks(), slots: [Slot; slots] = [Slot {}; slots
 data Slot { section: Int = -1, known: Mask = 0, team: Team = Team {} }
 
 const slots = 16
-const most_blocks = 400
+const most_blocks = 100
 
 inline fn Seating.team(edit self, convoy: Convoy, number: Int, wanted: Mask) -> Team {
   if @blocks.size() > most_blocks {
