@@ -3,18 +3,14 @@
 // The bands rule out most sections and vehicles. The rest are searched nearest first, by splitting
 // a leg of the run or a part of the object, until the positions and points can be measured.
 import cpu/simd512
-import ./band { Band, Circle, Levels }
 import ./boxes { Boxes }
-import ./convoy { Convoy, Section }
-import ./floors { Floors, slack_of }
+import ./convoy { Convoy }
+import ./floors { Floors }
 import ./geometry { Point, Rectangle, dot_at }
 import ./kernels { band_tie, tie }
 import ./lookout { Lookout }
 import ./motion { Approach, Blocks, Motion }
-import ./rows {
-  Lane, Mask, Row, all_lanes, bit, difference, each_lane, greater, lanes, lanes_under, least,
-  lesser, only, zeros,
-}
+import ./rows { Lane, Mask, Row, all_lanes, bit, difference, each_lane, greater, lanes, least }
 import ./scenery { Part, Points, Solid }
 
 const no_move = Point { x: 0.0, y: 0.0 }

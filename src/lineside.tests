@@ -1,4 +1,5 @@
 import random
+import ./band { Circle }
 import ./layout { Form }
 import ./plain { Line, at }
 import ./samples { Build, Measured, Wander, circle, coach, expect_plain_gap, tolerance, track_of }

@@ -7,7 +7,7 @@ import cpu/simd512
 import ./band { Band }
 import ./convoy { Convoy, Section }
 import ./floors { Floors }
-import ./geometry { Point, Rectangle }
+import ./geometry { Rectangle }
 import ./kernels { Exemptions, band_tie, tie }
 import ./motion { Approach, Block, Blocks, Motion, Span }
 import ./rows { Lane, Mask, Row, bit, each_lane, lanes, lanes_under_each, zeros }
@@ -53,19 +53,20 @@ pub fn meetings(
     }
   }
 
-  // Where tracks meet, the deepest overlaps go first, so that the cutoffs fall early.
   pairs.retain(((a, b)) => not contest.can_skip(first.sections[a], second.sections[b]))
+
+  // Where tracks meet, the deepest overlaps go first, so that the cutoffs fall early.
   if pairs.any(((a, b)) => overlap(first.sections[a], second.sections[b]) > 0.0) {
     pairs.sort_by(
       ((a, b)) => first.sections[a].circle.origin.distance_to(second.sections[b].circle.origin)
     )
   }
 
-  teams = contest.teams_for(pairs)
-  tables = parallel.filled_by(teams, team => {
+  shares = contest.shares_for(pairs)
+  tables = parallel.filled_by(shares, share => {
     var own = copy contest
     for i in 0..lanes {
-      if i % teams != team { own.cutoffs[i] = [-F32.infinity(); lanes] }
+      if i % shares != share { own.cutoffs[i] = [-F32.infinity(); lanes] }
     }
 
     own.search(pairs)
@@ -75,7 +76,7 @@ pub fn meetings(
   var found = List<Meeting>()
   for i, one in first.members {
     for k, other in second.members {
-      (position, other_position) = tables[i % teams][i][k].positions else continue
+      (position, other_position) = tables[i % shares][i][k].positions else continue
       approach = approach_of(one.body(position), other.body(other_position))
       found.push(Meeting { first: i, second: k, approach })
     }
@@ -133,22 +134,28 @@ data Contest {
   can_skip_gentle: Bool = true,
 }
 
+// Work is counted in pairs of vehicles that the bands leave open, in one pair of sections out of
+// every `sample_stride`. These were found by timing, and don't change what's found.
+const sample_stride = 13
+const overlap_cost = 20
+const work_per_share = 15_000
+
 // How many ways to share out the first convoy's members among the cores. Each share has to seat the
 // second convoy for itself, so this guesses from a sample whether there's enough work.
-simd fn Contest.teams_for(self, pairs: [(Int, Int)]) -> Int {
+simd fn Contest.shares_for(self, pairs: [(Int, Int)]) -> Int {
   simd512.enable()
   var work = 0
-  for at in 0..pairs.size by 13 {
+  for at in 0..pairs.size by sample_stride {
     (section, other) = (@first.sections[pairs[at].0], @second.sections[pairs[at].1])
     (band, other_band) = @bands(section, other)
-    cost = if overlap(section, other) > 0.0 { 20 } else { 1 }
+    cost = if overlap(section, other) > 0.0 { overlap_cost } else { 1 }
     for i in 0..@first.members.size {
       floors = other_band.floors_to_body(band.inner[i], band.outer[i])
       work += cost * lanes_under_each(floors, @cutoffs[i]).count_ones()
     }
   }
 
-  min(1 + work / 15_000, @first.members.size)
+  min(1 + work / work_per_share, @first.members.size)
 }
 
 fn Contest.can_skip(self, section: Section, other: Section) -> Bool {

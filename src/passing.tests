@@ -181,7 +181,7 @@ test "full convoys that overlap are shared out among the cores, and lose no pair
     second: convoy,
     farthest: 2.0,
     cutoffs: [[2.0; 16]; 16],
-  }.teams_for(near_sections(convoy, convoy, 2.0)) > 1
+  }.shares_for(near_sections(convoy, convoy, 2.0)) > 1
 
   found = meetings(convoy, convoy, 2.0, (_, _, _) => 0.0)
   expect found.size == 256

@@ -164,6 +164,8 @@ fn guide(groups: [Group], place: Point) -> Circle {
 // Two trials' numbers, and what the first measures to the second.
 data Passing { first: Int, second: Int, allowance: F64, approach: Approach }
 
+fn Passing.order(self) -> (Int, Int) { (min(@first, @second), max(@first, @second)) }
+
 // For each trial, the trains that come near it, in order. Each pair is measured once, so that both
 // vehicles get the same answer.
 fn measure_meetings(layout: Layout, trials: [Trial], groups: [Group]) -> List<List<Measurement>> {
@@ -176,22 +178,14 @@ fn measure_meetings(layout: Layout, trials: [Trial], groups: [Group]) -> List<Li
     }
   }
 
-  passings = parallel
-    .map(
-      pairs,
-      ((first, second)) => measure_passings(
-        layout.gap,
-        groups[first],
-        groups[second],
-        first == second,
-      ),
-    )
-    .flatten()
+  found = parallel.map(pairs, ((first, second)) => {
+    measure_passings(layout.gap, groups[first], groups[second], first == second)
+  })
+
+  passings = found.flatten().sorted_by(Passing.order)
 
   var meetings = List.filled(trials.size, List<Measurement>())
-  for Passing { first, second, allowance, approach } in passings.sorted_by(
-    p => (min(p.first, p.second), max(p.first, p.second))
-  ) {
+  for Passing { first, second, allowance, approach } in passings {
     meetings[first].push(Measurement { obstacle: :train(trials[second].run), allowance, approach })
     if second == first { continue }
     meetings[second].push(Measurement {
