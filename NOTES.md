@@ -5,6 +5,7 @@
 - **Which trains pass each other?** Any vehicle on any route may meet any other, unless the layout says that it can't. Forgetting to say so gives a false alarm, and never a false approval.
 - **Which of two vehicles that clash is barred?** Both are, since that choice is the club's. Once the layout keeps one off its route, the other is approved.
 - **Does a vehicle have to be seated at every step?** Every step is a tested position, but one is only seated if the bounds can't show that it's no nearer than another. The gaps are those of seating them all, to within the tolerance.
+- **Where does a run end, on a route that curls up at its end?** It ends when the rear pivot is last a pivot spacing from the route's last point, in a straight line. So a long vehicle may stop short of a tight curl, untested there, and be approved, while a shorter one is barred because the curl is too sharp.
 
 ## Rules that must always hold
 1. A vehicle is approved for a route only if every tested position keeps the required gap, plus the allowance for the step size.
