@@ -1,8 +1,9 @@
 // Tracks and vehicles for the tests, both fixed and generated.
 import math { tau }
+import random { Rng }
 import ./arc
-import ./geometry { Point }
-import ./motion { Approach }
+import ./geometry { Point, Rectangle }
+import ./motion { Approach, Motion, Span }
 import ./plain { Line, at }
 import ./track { Shape, Track }
 
@@ -90,3 +91,93 @@ pub fn arc_of(radius: F64, from: F64, to: F64) -> List<Point> {
 pub fn bend(radius: F64) -> Line {
   Line { points: [at(radius, -160.0)] + arc_of(radius, 0.0, tau / 4.0) + [at(-160.0, radius)] }
 }
+
+// What follows is drawn from a seed, and is wilder than the above: kinks, arcs, zigzags and curls,
+// and vehicles of any proportions, which may not fit.
+pub fn between(edit rng: Rng, low: F64, high: F64) -> F64 { low + (high - low) * rng.float() }
+
+// Small ones are as likely as large ones.
+pub fn any_size(edit rng: Rng, low: F64, high: F64) -> F64 { low * (high / low).pow(rng.float()) }
+
+pub fn any_way(edit rng: Rng) -> Point {
+  angle = between(edit rng, 0.0, tau)
+  at(angle.cos(), angle.sin())
+}
+
+pub fn any_shape(edit rng: Rng) -> Shape {
+  if rng.below(2) == 0 {
+    Build { pivots: u8(rng.below(256)), overhang: u8(rng.below(256)), width: 150 }.shape()
+  } else {
+    Shape {
+      pivots: any_size(edit rng, 1.0, 200.0),
+      overhang: any_size(edit rng, 1.0, 200.0) - 1.0,
+      width: any_size(edit rng, 1.0, 200.0),
+    }
+  }
+}
+
+pub fn any_line(edit rng: Rng) -> Line {
+  if rng.below(6) == 0 {
+    return circle(any_size(edit rng, 20.0, 200.0), 5 + rng.below(60))
+  }
+
+  var points: List<Point> = [at(0.0, 0.0)], heading = between(edit rng, 0.0, tau)
+  for _ in 0..2 + rng.below(4) {
+    if rng.below(2) == 0 { heading += between(edit rng, -1.2, 1.2) * rng.float() }
+    sides = 1 + rng.below(2) * rng.below(40)
+    side = any_size(edit rng, 15.0, 250.0) / F64(sides)
+    turn = between(edit rng, -2.5, 2.5) * rng.float() / F64(sides)
+    zigzag = if rng.below(5) == 0 { between(edit rng, 0.0, 0.6) } else { 0.0 }
+    for i in 0..sides {
+      heading += turn
+      way = heading + if i % 2 == 0 { zigzag } else { -zigzag }
+      points.push(points[points.size - 1].plus(at(way.cos(), way.sin()).times(side)))
+    }
+  }
+
+  Line { points }
+}
+
+// A second route: beside the first, on top of it, or with a course of its own.
+pub fn any_neighbour(edit rng: Rng, line: Line) -> Line {
+  offset = any_way(edit rng).times(any_size(edit rng, 1.0, 150.0) - 1.0)
+  other = if rng.below(2) == 0 { copy line } else { any_line(edit rng) }
+  points = other.points.map(point => point.plus(offset))
+  Line {
+    points: if rng.below(2) == 0 { points } else { points.reversed() },
+    is_loop: other.is_loop,
+  }
+}
+
+// Those of `count` vehicles that fit the track, longest first.
+pub fn any_motions(edit rng: Rng, track: read Track, count: Int, step: F64) -> List<Motion> {
+  var motions = List<Motion>()
+  for _ in 0..count {
+    motions.push(Motion(track, any_shape(edit rng), step) catch _ { continue })
+  }
+
+  motions.sort_by(motion => -motion.shape.pivots)
+  motions
+}
+
+pub fn any_span(edit rng: Rng, motion: Motion, longest: Int) -> Span {
+  first = rng.below(motion.steps.count + 1)
+  Span { first, last: min(first + rng.below(longest + 1), motion.steps.count) }
+}
+
+pub fn bodies_in(motion: Motion, span: Span) -> List<Rectangle> {
+  List.filled_by(span.last - span.first + 1, i => motion.body(span.first + i))
+}
+
+// A point that's inside the body at one of these positions, or near it. Most are by a corner or a
+// side.
+pub fn any_point_by(edit rng: Rng, motion: Motion, span: Span) -> Point {
+  body = motion.body(span.first + rng.below(span.last - span.first + 1))
+  share = at(between(edit rng, -2.0, 2.0), between(edit rng, -2.0, 2.0))
+  local =
+    at(share.x.clamp(-1.0, 1.0) * body.half_length, share.y.clamp(-1.0, 1.0) * body.half_width)
+  body.on_plan(local).plus(any_way(edit rng).times(any_size(edit rng, 0.1, 100.0)))
+}
+
+// How far rounding to 32 bits may lift a bound. With the searches' ties, it's within the tolerance.
+pub const blur = 0.001
