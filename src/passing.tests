@@ -1,5 +1,9 @@
+import random
 import ./plain { Line, at }
-import ./samples { Build, Measured, Wander, circle, coach, track_of, expect_plain_gap, tolerance }
+import ./samples {
+  Build, Measured, Wander, any_line, any_motions, any_neighbour, blur, bodies_in, circle, coach,
+  expect_plain_gap, tolerance, track_of,
+}
 import ./track { Shape }
 
 fn nearest(
@@ -191,5 +195,30 @@ test "full convoys that overlap are shared out among the cores, and lose no pair
       smallest_gap(convoy.members[first], convoy.members[second], 0.0),
       tolerance,
     )
+  }
+}
+
+test "the sections' rectangles and bands hide no gap between two convoys" (seed: u32) {
+  var rng = random.new(Int(seed))
+  line = any_line(edit rng)
+  (track, other_track) = (track_of(line), track_of(any_neighbour(edit rng, line)))
+  (ones, others) =
+    (any_motions(edit rng, track, 2, 10.0), any_motions(edit rng, other_track, 2, 10.0))
+  if ones.is_empty() or others.is_empty() { return }
+
+  (first, second) = (Convoy(ones), Convoy(others))
+  for _ in 0..8 {
+    (a, b) = (rng.below(first.sections.size), rng.below(second.sections.size))
+    (section, other_section) = (first.sections[a], second.sections[b])
+    (band, other_band) = Contest { first, second, farthest: 0.0 }.bands(section, other_section)
+    for i, one in first.members {
+      for k, other in second.members {
+        span = section.span(one) else continue
+        other_span = other_section.span(other) else continue
+        gap = plain.smallest_body_gap(bodies_in(one, span), bodies_in(other, other_span))
+        expect F64(other_band.floors_to_body(band.inner[i], band.outer[i])[k]) <= gap + blur
+        expect near_sections(first, second, gap + blur).has((a, b))
+      }
+    }
   }
 }
