@@ -5,7 +5,6 @@
 - **Which trains pass each other?** Any vehicle on any route may meet any other, unless the layout says that it can't. Forgetting to say so gives a false alarm, and never a false approval.
 - **Which of two vehicles that clash is barred?** Both are, since that choice is the club's. Once the layout keeps one off its route, the other is approved.
 - **Does a vehicle have to be seated at every step?** Every step is a tested position, but one is only seated if the bounds can't show that it's no nearer than another. The gaps are those of seating them all, to within the tolerance.
-- **Where does a run end, on a route that curls up at its end?** It ends when the rear pivot is last a pivot spacing from the route's last point, in a straight line. So a long vehicle may stop short of a tight curl, untested there, and be approved, while a shorter one is barred because the curl is too sharp.
 
 ## Rules that must always hold
 1. A vehicle is approved for a route only if every tested position keeps the required gap, plus the allowance for the step size.
@@ -17,7 +16,7 @@
 
 ## Other rules
 - A vehicle is checked both ways round, so its longer overhang counts at both ends.
-- A vehicle is barred, with no list of spots, if its pivots don't fit on a route or the track between them turns by a right angle or more. It then doesn't count as a passing train on that route. One that's barred for any other reason still does.
+- A vehicle is barred, with no list of spots, if its pivots don't fit on a route or the track between them turns by a right angle or more, even in a curl at the very end. It then doesn't count as a passing train on that route. One that's barred for any other reason still does.
 - At each end of a route, the body overhangs the last point. Anything there counts, even a buffer stop.
 - A route is also checked against itself, as where a dogbone's sides run together. Two vehicles that are less than about two lengths apart along it are following each other, and aren't checked.
 - A negative gap is how deep a point is inside the body, or how far two bodies would have to move to part.

@@ -78,16 +78,8 @@ pub fn Convoy.new(take members: List<Motion>) -> Convoy {
 
   unit = max(section_share * members[0].shape.pivots, least_section)
 
-  // Of all the vehicles with the same middle, the longest has its pivots farthest out. But if a
-  // route curls up at its end, the longest may stop short of where the others go.
-  Motion { track, shape, steps } = members[0]
-  leaders = if track.is_gentle_for(shape.pivots, steps.spacing) {
-    members[..1]
-  } else {
-    members[..]
-  }
-
-  cutter = Cutter { leaders, unit, overhang_share, overhang, half_width }
+  Motion { track, shape, .. } = members[0]
+  cutter = Cutter { leader: members[0], unit, overhang_share, overhang, half_width }
   var sections = List<Section>()
 
   // The band is only exact in a section that keeps to an arc, so each arc gets sections of its own.
@@ -129,9 +121,9 @@ pub fn Convoy.new(take members: List<Motion>) -> Convoy {
   }
 }
 
-// No member's front pivot is ahead of all the leaders', of which the first is the longest. The last
-// three fields are the greatest of any member's.
-data Cutter { leaders: [Motion], unit: F64, overhang_share: F64, overhang: F64, half_width: F64 }
+// Of all the members with the same middle, the leader has its pivots farthest out, as it's the
+// longest. The last three fields are the greatest of any member's.
+data Cutter { leader: read Motion, unit: F64, overhang_share: F64, overhang: F64, half_width: F64 }
 
 simd fn Cutter.cut(self, from: F64, to: F64, edit sections: List<Section>) {
   units = ((to - from) / @unit).ceil()
@@ -147,14 +139,10 @@ simd fn Cutter.cut(self, from: F64, to: F64, edit sections: List<Section>) {
 }
 
 inline fn Cutter.section(self, from: F64, to: F64, must_be_straight: Bool) -> Section? {
-  track = @leaders[0].track
-  first = max(from - @leaders[0].shape.pivots / 2.0, 0.0)
-  var last = first
-  for Motion { shape, steps, .. } in @leaders {
-    rear = (to - shape.pivots / 2.0).clamp(0.0, F64(steps.count) * steps.spacing)
-    last = max(last, track.seat(shape.pivots, rear).front_along + 0.001)
-  }
-
+  Motion { track, shape, steps } = @leader
+  first = max(from - shape.pivots / 2.0, 0.0)
+  last_rear = (to - shape.pivots / 2.0).clamp(0.0, F64(steps.count) * steps.spacing)
+  last = max(first, track.seat(shape.pivots, last_rear).front_along + 0.001)
   stretch = track.stretch(first, last)
 
   chord = stretch.end.minus(stretch.start)

@@ -1,6 +1,7 @@
+import random
 import ./arc
 import ./plain { Line, at }
-import ./samples { Build, Measured, circle, track_of }
+import ./samples { Build, Measured, any_line, any_motions, any_size, circle, track_of }
 
 test "vehicles are grouped by size, up to 16 at a time" {
   expect group([]) == []
@@ -12,7 +13,10 @@ test "vehicles are grouped by size, up to 16 at a time" {
 fn expect_covered(line: Line, builds: [Build; 3]) {
   track = track_of(line)
   shapes = builds.map(build => build.shape()).sorted_by(shape => -shape.pivots)
-  convoy = Convoy(shapes.map(shape => Motion(track, shape, 6.0))) catch _ { return }
+  expect_members_covered(Convoy(shapes.map(shape => Motion(track, shape, 6.0))) catch _ { return })
+}
+
+fn expect_members_covered(convoy: Convoy) {
   for k, member in convoy.members {
     var next = 0
     for section in convoy.sections {
@@ -39,6 +43,13 @@ test "the sections cover a route" (measured: Measured, builds: [Build; 3]) {
 
 test "the sections cover a loop" (radius: u8, sides: u8, builds: [Build; 3]) {
   expect_covered(circle(40.0 + F64(radius), 5 + Int(sides)), builds)
+}
+
+test "the sections cover any track, for any vehicles" (seed: u32) {
+  var rng = random.new(Int(seed))
+  track = track_of(any_line(edit rng))
+  members = any_motions(edit rng, track, 4, any_size(edit rng, 2.0, 10.0))
+  if not members.is_empty() { expect_members_covered(Convoy(members)) }
 }
 
 test "a route that's only as long as the pivot spacing has a section" {

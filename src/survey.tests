@@ -346,7 +346,7 @@ fn expect_listed(spots: [TightSpot], obstacle: Obstacle, gap: F64, needed: F64) 
   }
 }
 
-test "a short vehicle is checked in a curl that a longer one never reaches" {
+test "a short vehicle is checked in a curl that's too sharp for a longer one" {
   text = """
     gap 0.2
     vehicle short length 27.371 width 2.18 pivots 7.11 overhang 17.56
@@ -361,6 +361,7 @@ test "a short vehicle is checked in a curl that a longer one never reaches" {
     """
 
   expect gaps_in(outcome(text, 0.25)) == [(:object(0), -1.12)]
+  expect Survey(layout.parse(text), 0.25).outcomes[0][1] is :misfit(:too_sharp(_))
 }
 
 test "an edge that's a hair over four steps long is cut into four" {

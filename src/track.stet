@@ -426,14 +426,14 @@ pub data Steps {
   count: Int,
   // The distance that the rear pivot rolls from one tested position to the next.
   spacing: F64,
-  // Wherever the vehicle really is, there's a tested position from which no part of its body is
-  // farther than this.
+  // Wherever the vehicle really is, each part of its body is within this of where it was at a
+  // tested position. That may be the one before for one part, and the one after for another.
   allowance: F64,
 }
 
 // True if no turn is too sharp for these pivots, wherever they are. Until the track has turned by a
 // right angle, it's at most the square root of 2 times as long as the straight line.
-pub fn Track.is_gentle_for(self, pivots: F64, step: F64) -> Bool {
+fn Track.is_gentle_for(self, pivots: F64, step: F64) -> Bool {
   1.42 * pivots + step < @shortest_sharp_turn
 }
 
@@ -552,6 +552,11 @@ fn Track.try_every_step(self, pivots: F64, count: Int, spacing: F64) -> F64 fail
     front_along = @segments[front_on].along + @segments[front_on].crossings(rear, pivots).1
     if position > 0 { longest = max(longest, front_along - front_was) }
     front_was = front_along
+  }
+
+  // If a route curls back at its end, the run stops before the front pivot has come to the turn.
+  if not @is_loop and sharp_turn_in(@segments[rear_on..]) is some(point) {
+    fail Misfit.too_sharp(point)
   }
 
   longest

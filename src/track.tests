@@ -1,6 +1,7 @@
+import random
 import ./arc
 import ./plain { Line, at }
-import ./samples { Build, Measured, Wander, circle, coach, track_of }
+import ./samples { Build, Measured, Wander, any_line, any_shape, any_size, circle, coach, track_of }
 
 fn rolled(line: Line, shape: Shape, step: F64) -> (List<Rectangle>, Steps) {
   track = track_of(line)
@@ -71,6 +72,11 @@ test "a right angle between the pivots is refused" {
   corner = at(500.0, 0.0)
   end = each(at(500.0, 500.0), at(500.0, -500.0), at(0.0, 0.0), at(0.0, 1.0))
   expect rolled(Line { points: [at(0.0, 0.0), corner, end] }, coach, 1.0) fails :too_sharp(_)
+}
+
+test "a sharp turn is refused even if the route ends just after it" {
+  hook = Line { points: [at(0.0, 0.0), at(500.0, 0.0), at(470.0, 80.0)] }
+  expect rolled(hook, coach, 1.0) fails found and found == Misfit.too_sharp(at(500.0, 0.0))
 }
 
 test "a loop that's too small is refused" {
@@ -148,4 +154,24 @@ test "a bearing is from the nearest segment" (measured: Measured, x: i8, y: i8, 
       and outward.dot(way).abs() < 1e-9
       and outward.dot(point.minus(line.points[i])) >= 0.0
   })
+}
+
+test "on any track, each corner stays within the allowance of a tested position" (seed: u32) {
+  var rng = random.new(Int(seed))
+  (line, shape, step) = (any_line(edit rng), any_shape(edit rng), any_size(edit rng, 0.5, 10.0))
+  expect_same_as_every_step(line, shape, step)
+  (bodies, steps) = rolled(line, shape, step) catch _ { return }
+
+  // The run is the whole of the track.
+  last = bodies[steps.count]
+  pivot = last.on_plan(at(if line.is_loop { -shape.pivots / 2.0 } else { shape.pivots / 2.0 }, 0.0))
+  expect plain.distance(pivot, line.points[line.points.size - 1]) < 1e-6
+  for _ in 0..40 {
+    i = rng.below(steps.count)
+    (before, after) = (plain.corners(bodies[i]), plain.corners(bodies[i + 1]))
+    for k, corner in plain.corners(line.seat(shape, (F64(i) + rng.float()) * steps.spacing)) {
+      moved = min(plain.distance(before[k], corner), plain.distance(after[k], corner))
+      expect moved <= steps.allowance + 1e-6
+    }
+  }
 }
