@@ -73,6 +73,17 @@ test "a coach's legs of 5 mm on a smooth curve have little slack" {
   expect block.slack.all(slack => slack < 0.03)
 }
 
+// These are a hair before the starts of segments, and rounding once put them at the origin.
+test "a block that starts at a join is seated on the track" {
+  track = track_of(circle(371.0, 41))
+  motion = Motion(track, coach, 0.1)
+  for first in 0..=motion.steps.count by motion.steps.count / 41 {
+    body = motion.body(first)
+    block = motion.block(body.centre, Span { first, last: first })
+    expect at(F64(block.x[0]), F64(block.y[0])).length() < 1e-4
+  }
+}
+
 test "a leg is seated only once" {
   track = track_of(circle(600.0, 20))
   motion = Motion(track, coach, 0.25)

@@ -171,6 +171,17 @@ fn shortest_sharp_turn(segments: [Segment]) -> F64 {
 
 // The number of the segment that's this far along. The first and last go on for ever.
 inline fn Track.segment_at(self, along: F64) -> Int {
+  claim if result > 0 { not (@segments[result].along > along) }
+  claim if result + 1 < @segments.size { not (@segments[result + 1].along <= along) }
+
+  // The index is only a guide, since rounding can put a place in the part beside its own.
+  var number = @segment_near(along)
+  while number + 1 < @segments.size and @segments[number + 1].along <= along { number += 1 }
+  while number > 0 and @segments[number].along > along { number -= 1 }
+  number
+}
+
+inline fn Track.segment_near(self, along: F64) -> Int {
   part = (along * @parts_per_mm).to_int_clamped(0, @index.size - 2)
   var low = Int(@index[part]), high = Int(@index[part + 1])
   while high > low + 1 {
