@@ -1,7 +1,8 @@
-import ./geometry { Point }
+import random { Rng }
+import ./geometry { Point, Rectangle }
 import ./layout { Form, Object, Route, Vehicle }
 import ./plain { Line, at }
-import ./samples { Build, Wander, track_of }
+import ./samples { Build, Wander, any_line, any_neighbour, any_shape, any_size, any_way, track_of }
 import ./scan { Scan }
 
 // The van's sides are 15 mm from the centre line.
@@ -366,4 +367,156 @@ test "a short vehicle is checked in a curl that's too sharp for a longer one" {
 
 test "an edge that's a hair over four steps long is cut into four" {
   expect gaps_in(outcome(straight + "edge a\n250 5\n250.01 -11", 4.0)) == [(:object(0), -14.0)]
+}
+
+fn any_object(edit rng: Rng, line: Line) -> Object {
+  start = line.points[rng.below(line.points.size)].plus(
+    any_way(edit rng).times(any_size(edit rng, 3.0, 200.0))
+  )
+  way = any_way(edit rng).times(any_size(edit rng, 1.0, 100.0))
+  form: Form = match rng.below(3) {
+    0 => :post(start, any_size(edit rng, 0.1, 20.0))
+    1 => :edge([start, start.plus(way), start.plus(way.turned_left())])
+    else => :points(Scan.of(List.filled_by(1 + rng.below(40), _ => {
+      start.plus(way.times(rng.float())).plus(any_way(edit rng))
+    })))
+  }
+
+  Object { name: "object", form }
+}
+
+fn any_layout(edit rng: Rng) -> Layout {
+  line = any_line(edit rng)
+  lines = [copy line] + List.filled_by(rng.below(3), _ => any_neighbour(edit rng, line))
+  var plan = Layout {
+    gap: any_size(edit rng, 1.0, 50.0) - 1.0,
+    vehicles: List.filled_by(1 + rng.below(4), _ => Vehicle {
+      name: "van",
+      shape: any_shape(edit rng),
+    }),
+    routes: lines.map(each => Route { name: "main", track: track_of(each) }),
+    objects: List.filled_by(rng.below(5), _ => any_object(edit rng, line)),
+  }
+
+  for route in 0..lines.size {
+    if rng.below(3) == 0 {
+      plan.kept_off.add(Run { route, vehicle: rng.below(plan.vehicles.size) })
+    }
+
+    other = rng.below(lines.size)
+    if rng.below(2) == 0 { plan.exclusive.extend([(route, other), (other, route)]) }
+  }
+
+  plan
+}
+
+// A vehicle that can run on a route, at every tested position.
+data Sweep { run: Run, motion: Motion, bodies: List<Rectangle> }
+
+fn expect_object_listed(spots: [TightSpot], plan: Layout, step: F64, sweep: Sweep, number: Int) {
+  var points = List<Point>(), radius = 0.0, allowance = 0.0
+  match plan.objects[number].form {
+    :post(centre, size) => (points, radius) = ([centre], size)
+    :points(scan) => points = scan.pieces.flatten().map(dot => dot.point())
+    :edge(line) => {
+      for k in 1..line.size {
+        points.append(plain.points_along(line[k - 1], line[k], step))
+      }
+
+      allowance = step / 2.0
+    }
+  }
+
+  var gap = F64.infinity()
+  for body in sweep.bodies {
+    for point in points { gap = min(gap, body.gap_to(point) - radius) }
+  }
+
+  needed = plan.gap + sweep.motion.steps.allowance + 0.01 + allowance
+  expect_listed(spots, :object(number), gap, needed)
+}
+
+fn expect_train_listed(spots: [TightSpot], plan: Layout, sweep: Sweep, other: Sweep) {
+  (one, two) = (sweep.motion, other.motion)
+  needed = plan.gap + one.steps.allowance + two.steps.allowance + 0.01
+  if plan.exclusive.has((sweep.run.route, other.run.route)) {
+    return expect_listed(spots, :train(other.run), F64.infinity(), needed)
+  }
+
+  lap = if one.track.is_loop { one.track.length } else { F64.infinity() }
+  following = if sweep.run.route == other.run.route {
+    2.0 * (one.shape.half_diagonal() + two.shape.half_diagonal() + needed)
+  } else {
+    0.0
+  }
+
+  var gap = F64.infinity()
+  for i, body in sweep.bodies {
+    for k, passing in other.bodies {
+      apart = (one.middle(i) - two.middle(k)).abs()
+      if min(apart, (lap - apart).abs()) < following { continue }
+      if body.separation(passing) < min(gap, needed + 1.0) {
+        gap = min(gap, plain.body_gap(body, passing))
+      }
+    }
+  }
+
+  expect_listed(spots, :train(other.run), gap, needed)
+}
+
+fn expect_all_listed(plan: Layout, step: F64) {
+  outcomes = Survey(plan, step).outcomes
+  var sweeps = List<Sweep>()
+  for route in 0..plan.routes.size {
+    for vehicle in 0..plan.vehicles.size {
+      (run, outcome) = (Run { route, vehicle }, outcomes[route][vehicle])
+      expect (outcome is :kept_off) == plan.kept_off.has(run)
+      if outcome is :kept_off { continue }
+
+      motion = Motion(plan.routes[route].track, plan.vehicles[vehicle].shape, step) catch reason {
+        expect outcome == :misfit(reason)
+        continue
+      }
+
+      bodies = List.filled_by(motion.steps.count + 1, i => motion.body(i))
+      sweeps.push(Sweep { run, motion, bodies })
+    }
+  }
+
+  for sweep in sweeps {
+    outcome = outcomes[sweep.run.route][sweep.run.vehicle]
+    spots = spots_in(outcome)
+    expect (outcome is :approved) == spots.is_empty()
+    for number in 0..plan.objects.size { expect_object_listed(spots, plan, step, sweep, number) }
+    for other in sweeps { expect_train_listed(spots, plan, sweep, other) }
+    for spot in spots {
+      if spot.obstacle is :train(run) { expect sweeps.any(other => other.run == run) }
+    }
+  }
+}
+
+test "any layout lists just what measuring every position does" (seed: u32) {
+  set_time_limit(120s)
+  var rng = random.new(Int(seed))
+  expect_all_listed(any_layout(edit rng), any_size(edit rng, 4.0, 10.0))
+}
+
+test "after a suggested move, no vehicle on any route is short of room from the object" (
+  seed: u32,
+) {
+  set_time_limit(120s)
+  var rng = random.new(Int(seed))
+  var plan = any_layout(edit rng), moved = List<Int>()
+  step = any_size(edit rng, 0.1, 10.0)
+  for suggestion in Survey(plan, step).suggestions {
+    :move(number, :nudge(by) | :hemmed_in(some(by)), _) = suggestion else continue
+    plan.objects[number].form = moved_form(plan.objects[number].form, by)
+    moved.push(number)
+  }
+
+  for outcome in Survey(plan, step).outcomes.flatten() {
+    for spot in spots_in(outcome) {
+      expect not moved.any(number => spot.obstacle == :object(number))
+    }
+  }
 }
