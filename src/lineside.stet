@@ -186,6 +186,7 @@ data Closest { gap: F64 = 0.0, section: Int = 0, position: Int = 0, point: Point
 
 fn Closest.approach(self, member: Motion, solid: Solid) -> Approach {
   body = member.body(@position)
+  motion.confirm(@gap, body.gap_to(@point))
   Approach { gap: body.gap_to(@point) - solid.radius, body, other: dot_at(@point), point: @point }
 }
 

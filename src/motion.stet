@@ -43,6 +43,17 @@ pub data Approach { gap: F64, body: Rectangle, other: Rectangle, point: Point }
 // The same meeting of two vehicles, as the other one sees it.
 pub fn Approach.swapped(self) -> Approach { Approach { ..self, body: @other, other: @body } }
 
+// Rounding comes nowhere near this, even for the largest vehicle.
+const most_disagreement = 0.1
+
+// A search passes over whatever can't beat the gap that it has found. So if that gap wasn't real,
+// it's better to stop than to approve anything.
+pub fn confirm(found: F64, measured: F64) {
+  if not found.is_near(measured, most_disagreement) {
+    panic("a search found a gap that isn't there")
+  }
+}
+
 // A run of consecutive positions.
 pub data Span { first: Int, last: Int }
 

@@ -76,8 +76,10 @@ pub fn meetings(
   var found = List<Meeting>()
   for i, one in first.members {
     for k, other in second.members {
-      (position, other_position) = tables[i % shares][i][k].positions else continue
+      closest = tables[i % shares][i][k]
+      (position, other_position) = closest.positions else continue
       approach = approach_of(one.body(position), other.body(other_position))
+      motion.confirm(closest.gap, approach.gap)
       found.push(Meeting { first: i, second: k, approach })
     }
   }
