@@ -127,12 +127,12 @@ pub fn Tree.find_near(self, other: Rectangle, limit: F64, edit leaves: List<Int>
 }
 
 simd fn Tree.add_near(self, node: Node, other: Rectangle, limit: F64, edit leaves: List<Int>) {
-  each_lane(@boxes(node).near(other, limit), lane => {
+  for lane in each_lane(@boxes(node).near(other, limit)) {
     child = node.child(lane)
     if child.is_leaf() {
       leaves.push(child.index)
     } else {
       @add_near(child, other, limit, edit leaves)
     }
-  })
+  }
 }

@@ -29,14 +29,14 @@ pub inline fn Floors.lowest(
   cutoff: F32,
 ) -> Lowest? {
   var lows = [F32.infinity(); lanes], low_legs = [u32(0); lanes], under = [u32(0); lanes]
-  each_lane(open_legs, leg => {
+  for leg in each_lane(open_legs) {
     row = @rows[leg]
     for k in 0..lanes {
       low_legs[k] = if row[k] < lows[k] { u32(leg) } else { low_legs[k] }
       lows[k] = lesser(row[k], lows[k])
       under[k] |= if row[k] < cutoff { bit(leg) } else { 0 }
     }
-  })
+  }
 
   open_lanes &= rows.lanes_under(lows, cutoff)
   if open_lanes == 0 { return none }
@@ -152,7 +152,7 @@ pub inline fn Floors.set_to_points(
   cutoff: F32,
 ) {
   (length, width) = (block.size.length, block.size.width)
-  each_lane(open_legs, leg => {
+  for leg in each_lane(open_legs) {
     (start, end) =
       (kernels.seen_from(block, leg, points), kernels.seen_from(block, leg + 1, points))
     slack = slack_of(block, leg, cutoff)
@@ -172,7 +172,7 @@ pub inline fn Floors.set_to_points(
         from_sides - slack,
       )
     }
-  })
+  }
 }
 
 // Two blocks, with the second's centres from the first's origin.

@@ -40,7 +40,7 @@ test "no gap to a point is under its floor" (seed: u32) {
       (points.x[k], points.y[k]) = (F32(place.x - block.origin.x), F32(place.y - block.origin.y))
     }
 
-    each_lane(block.legs, leg => {
+    for leg in each_lane(block.legs) {
       bodies = bodies_in(motion, block.leg(leg))
       for k, place in places {
         gap = plain.smallest_point_gap(bodies, [place])
@@ -48,7 +48,7 @@ test "no gap to a point is under its floor" (seed: u32) {
         floors.set_to_points(block, bit(leg), points, cutoff)
         expect_floor(floors.rows[leg][k], gap, cutoff)
       }
-    })
+    }
   }
 }
 
@@ -79,7 +79,7 @@ test "no gap to anything in a box is under its floor" (seed: u32) {
 
     boxes = Boxes.of(parts.map(part => Rectangle { ..part, centre: part.centre.minus(moved_by) }))
     open_legs = any_legs(edit rng, block)
-    each_lane(open_legs, leg => {
+    for leg in each_lane(open_legs) {
       bodies = bodies_in(motion, block.leg(leg))
       for k, part in parts {
         gap = plain.smallest_point_gap(bodies, any_points_in(edit rng, part))
@@ -87,7 +87,7 @@ test "no gap to anything in a box is under its floor" (seed: u32) {
         floors.set_to_boxes(block, open_legs, boxes, moved_by, cutoff)
         expect_floor(floors.rows[leg][k], gap, cutoff)
       }
-    })
+    }
   }
 }
 
@@ -120,7 +120,7 @@ test "no gap between two bodies is under its floor, and no leg that has one is d
 
 fn any_lane(edit rng: Rng, mask: Mask) -> Lane {
   var open = List<Lane>()
-  each_lane(mask, lane => open.push(lane))
+  for lane in each_lane(mask) { open.push(lane) }
   open[rng.below(open.size)]
 }
 

@@ -76,12 +76,12 @@ pub simd fn nearest_point(block: Block, positions: Mask, points: Points, cutoff:
 
   simd512.enable()
   var lowest = Lowest.under(rank_of(cutoff))
-  each_lane(positions, i => {
+  for i in each_lane(positions) {
     seen = seen_from(block, i, points)
     var ranks = zeros
     for k in 0..lanes { ranks[k] = point_rank(block.size, seen.x[k], seen.y[k]) }
     lowest.note(ranks, u32(i))
-  })
+  }
 
   lowest.hit(rank_of(cutoff))
 }
@@ -136,7 +136,7 @@ pub simd fn nearest_body(
   x = shifted(second.x, second.origin.x - first.origin.x)
   y = shifted(second.y, second.origin.y - first.origin.y)
   var lowest = Lowest.under(rank_of(cutoff))
-  each_lane(positions, i => {
+  for i in each_lane(positions) {
     var strips = zeros
     for k in 0..lanes {
       seen = view(first, i, x[k], y[k], second.cos[k], second.sin[k])
@@ -145,7 +145,7 @@ pub simd fn nearest_body(
     }
 
     // No gap is narrower than its strip, so most positions need no corners.
-    if not any_under(strips, F32(cutoff)) { return }
+    if not any_under(strips, F32(cutoff)) { continue }
 
     // Bodies that are apart are nearest at a corner of one. If they overlap, the strip is the gap.
     var ranks = zeros
@@ -161,7 +161,7 @@ pub simd fn nearest_body(
     }
 
     lowest.note(ranks, u32(i))
-  })
+  }
 
   lowest.hit(rank_of(cutoff))
 }

@@ -43,9 +43,9 @@ pub fn Search.approaches(edit self, convoy: Convoy, target: Target) -> List<(Int
   var standing = Standing(convoy, target, is_for_worst: false)
   @follow_leads(convoy, target, edit standing)
   var approaches = List<(Int, Approach)>()
-  each_lane(standing.found, k => {
+  for k in each_lane(standing.found) {
     approaches.push((k, standing.closest[k].approach(convoy.members[k], target.solid)))
-  })
+  }
 
   approaches
 }

@@ -202,35 +202,37 @@ simd fn Contest.search(edit self, pairs: [(Int, Int)]) {
       screen.set(other, seconds.blocks, other_team, section, firsts.blocks, team, @farthest)
     }
 
-    each_lane(team.members, i => each_lane(entrants.rivals[i] & other_team.members, k => {
-      (outer, inner) = if is_first_outer { (i, k) } else { (k, i) }
-      legs = screen.open_legs(outer, inner, @cutoffs[i][k])
-      if legs == 0 { return }
+    for i in each_lane(team.members) {
+      for k in each_lane(entrants.rivals[i] & other_team.members) {
+        (outer, inner) = if is_first_outer { (i, k) } else { (k, i) }
+        legs = screen.open_legs(outer, inner, @cutoffs[i][k])
+        if legs == 0 { continue }
 
-      var one = Side { block: team.blocks[i], legs: firsts.blocks.at(team.blocks[i]).legs }
-      var two = Side {
-        block: other_team.blocks[k],
-        legs: seconds.blocks.at(other_team.blocks[k]).legs,
+        var one = Side { block: team.blocks[i], legs: firsts.blocks.at(team.blocks[i]).legs }
+        var two = Side {
+          block: other_team.blocks[k],
+          legs: seconds.blocks.at(other_team.blocks[k]).legs,
+        }
+
+        if is_first_outer { one.legs &= legs } else { two.legs &= legs }
+        if one.legs == 0 or two.legs == 0 { continue }
+
+        closest = @closest[i][k]
+        var hunt = Hunt {
+          first: @first.members[i],
+          second: @second.members[k],
+          following: Following { within: @within[i][k], lap },
+          floor: F64(entrants.floors[i][k]),
+          cutoff: if closest.positions is none { @cutoffs[i][k] } else { F32(closest.gap - tie) },
+          closest,
+        }
+
+        hunt.visit(edit firsts.blocks, edit seconds.blocks, one, two)
+        if hunt.closest.gap < closest.gap {
+          (@cutoffs[i][k], @closest[i][k]) = (F32(hunt.closest.gap - band_tie), hunt.closest)
+        }
       }
-
-      if is_first_outer { one.legs &= legs } else { two.legs &= legs }
-      if one.legs == 0 or two.legs == 0 { return }
-
-      closest = @closest[i][k]
-      var hunt = Hunt {
-        first: @first.members[i],
-        second: @second.members[k],
-        following: Following { within: @within[i][k], lap },
-        floor: F64(entrants.floors[i][k]),
-        cutoff: if closest.positions is none { @cutoffs[i][k] } else { F32(closest.gap - tie) },
-        closest,
-      }
-
-      hunt.visit(edit firsts.blocks, edit seconds.blocks, one, two)
-      if hunt.closest.gap < closest.gap {
-        (@cutoffs[i][k], @closest[i][k]) = (F32(hunt.closest.gap - band_tie), hunt.closest)
-      }
-    }))
+    }
   }
 }
 
@@ -265,11 +267,11 @@ inline fn Seating.team(edit self, convoy: Convoy, number: Int, wanted: Mask) -> 
   }
 
   section = convoy.sections[number]
-  each_lane(wanted & ~slot.known, k => {
-    span = section.span(convoy.members[k]) else return
+  for k in each_lane(wanted & ~slot.known) {
+    span = section.span(convoy.members[k]) else continue
     slot.team.blocks[k] = u32(@blocks.add(convoy.members[k], section.circle.origin, span))
     slot.team.members |= bit(k)
-  })
+  }
 
   slot.known |= wanted
   Team { ..slot.team, members: slot.team.members & wanted }
@@ -358,9 +360,11 @@ fn Hunt.exempt(
   other: Block,
   other_legs: Mask,
 ) {
-  each_lane(open_legs, i => each_lane(other_legs, k => {
-    if @is_following(block.leg(i), other.leg(k)) { floors.rows[i][k] = F32.infinity() }
-  }))
+  for i in each_lane(open_legs) {
+    for k in each_lane(other_legs) {
+      if @is_following(block.leg(i), other.leg(k)) { floors.rows[i][k] = F32.infinity() }
+    }
+  }
 }
 
 // True only if the vehicles are following each other wherever they are in the two spans.

@@ -46,8 +46,8 @@ pub simd fn Screen.set(
 
   var lowest = [F32.infinity(); lanes], highest = [-F32.infinity(); lanes]
   @screened = 0
-  each_lane(outers.members, member => {
-    sides = frame.sides(outer_blocks.at(outers.blocks[member]), farthest) else return
+  for member in each_lane(outers.members) {
+    sides = frame.sides(outer_blocks.at(outers.blocks[member]), farthest) else continue
     for k in 0..lanes {
       (lowest[k], highest[k]) =
         (lesser(sides.slopes[k], lowest[k]), greater(sides.slopes[k], highest[k]))
@@ -55,14 +55,14 @@ pub simd fn Screen.set(
 
     @sides[member] = sides
     @screened |= rows.bit(member)
-  })
+  }
 
   if @screened == 0 { return }
 
   @fan = Fan.between(lowest, highest)
-  each_lane(inners.members, member => {
+  for member in each_lane(inners.members) {
     @backs[member] = frame.backs(@fan, inner_blocks.at(inners.blocks[member]))
-  })
+  }
 }
 
 // The legs of an outer member's block in which its gap to an inner one may be under the cutoff.

@@ -38,16 +38,18 @@ test "a leg that has a gap under the cutoff is left open" (seed: u32) {
   var blocks = Blocks(), other_blocks = Blocks(), screen = Screen()
   (team, other_team) =
     (team_in(outer, section, edit blocks), team_in(inner, other, edit other_blocks))
-  each_lane(team.members, i => each_lane(other_team.members, k => {
-    block = blocks.at(team.blocks[i])
-    passing = bodies_in(inner.members[k], other_blocks.at(other_team.blocks[k]).span)
-    each_lane(block.legs, leg => {
-      gap = plain.smallest_body_gap(bodies_in(outer.members[i], block.leg(leg)), passing)
-      cutoff = F32(gap + 2.0 * blur)
-      screen.set(section, blocks, team, other, other_blocks, other_team, cutoff)
-      expect screen.open_legs(i, k, cutoff) & bit(leg) != 0
-    })
-  }))
+  for i in each_lane(team.members) {
+    for k in each_lane(other_team.members) {
+      block = blocks.at(team.blocks[i])
+      passing = bodies_in(inner.members[k], other_blocks.at(other_team.blocks[k]).span)
+      for leg in each_lane(block.legs) {
+        gap = plain.smallest_body_gap(bodies_in(outer.members[i], block.leg(leg)), passing)
+        cutoff = F32(gap + 2.0 * blur)
+        screen.set(section, blocks, team, other, other_blocks, other_team, cutoff)
+        expect screen.open_legs(i, k, cutoff) & bit(leg) != 0
+      }
+    }
+  }
 }
 
 test "on a double curve, no leg is left open once the cutoff is a little under the gap" {
