@@ -6,8 +6,8 @@ import ./geometry { Point }
 import ./kernels
 import ./motion { Block, legs }
 import ./rows {
-  Lane, Mask, Row, bit, each_lane, first_lane, greater, lanes, last_lane, lesser, lowest_lane, only,
-  zeros,
+  Lane, Mask, Row, all_lanes, bit, each_lane, first_lane, greater, has_lane, lanes, last_lane,
+  lesser, lowest_lane, only, zeros,
 }
 import ./scenery { Points }
 
@@ -28,8 +28,37 @@ pub inline fn Floors.lowest(
   edit open_lanes: Mask,
   cutoff: F32,
 ) -> Lowest? {
+  // No pair of a leg and a lane is dropped while its floor is under the cutoff. If it shares the
+  // lowest's lane or leg, it's searched along with that.
+  claim if old open_legs <= all_lanes {
+    every leg in 0..legs {
+      every k in 0..lanes {
+        if has_lane(old open_legs, leg) and has_lane(old open_lanes, k) and @rows[leg][k] < cutoff {
+          result is some(lowest)
+            and has_lane(open_legs, leg)
+            and has_lane(open_lanes, k)
+            and (k != lowest.lane or has_lane(lowest.legs, leg))
+            and (leg != lowest.leg or has_lane(lowest.lanes, k))
+        }
+      }
+    }
+  }
+
   var lows = [F32.infinity(); lanes], low_legs = [u32(0); lanes], under = [u32(0); lanes]
   for leg in each_lane(open_legs) {
+    invariant rows.is_numbers(lows)
+    invariant if open_legs <= all_lanes {
+      _rest.left <= all_lanes and every done in 0..legs {
+        every k in 0..lanes {
+          if has_lane(open_legs, done)
+              and not has_lane(_rest.left, done)
+              and @rows[done][k] < cutoff {
+            lows[k] < cutoff and has_lane(under[k], done)
+          }
+        }
+      }
+    }
+
     row = @rows[leg]
     for k in 0..lanes {
       low_legs[k] = if row[k] < lows[k] { u32(leg) } else { low_legs[k] }
@@ -43,6 +72,12 @@ pub inline fn Floors.lowest(
 
   open_legs = 0
   for k in 0..lanes {
+    invariant every done in 0..k {
+      every leg in 0..lanes {
+        if has_lane(open_lanes, done) and has_lane(under[done], leg) { has_lane(open_legs, leg) }
+      }
+    }
+
     open_legs |= if (open_lanes & (u32(1) << k)) != 0 { under[k] } else { 0 }
   }
 

@@ -6,7 +6,7 @@
 // its own, and so on until the positions are consecutive.
 import cpu/simd512
 import ./geometry { Point, Rectangle }
-import ./rows { Lane, Mask, Row, all_lanes, greater, lane_numbers, lanes, lesser, zeros }
+import ./rows { Lane, Mask, Row, all_lanes, greater, has_lane, lane_numbers, lanes, lesser, zeros }
 import ./track { Column, Misfit, Shape, Steps, Trace, Track }
 
 pub const legs = lanes - 1
@@ -121,10 +121,35 @@ inline fn Moves.of(trace: Trace) -> Moves {
   Moves { x, y, rolled, stray }
 }
 
-pub simd fn Motion.block(self, origin: Point, span: Span) -> Block {
-  simd512.enable()
-  steps = span.last - span.first
+// True if each of the span's positions is in one of the legs.
+spec fn Span.is_covered(self, stride: Int, used: Mask) -> Bool {
+  every position in @first..=@last {
+    any leg in 0..legs {
+      has_lane(used, leg) and leg * stride <= position - @first <= (leg + 1) * stride
+    }
+  }
+}
+
+// The stride that spreads a span over the lanes, and the legs that it takes.
+inline fn Span.legs(self) -> (Int, Mask) {
+  claim @is_covered(result.0, result.1)
+
+  steps = @last - @first
   stride = max(steps.ceil_div(legs), 1)
+  used = max(steps.ceil_div(stride), 1)
+  prove every position in @first..=@last {
+    leg = min((position - @first) / stride, used - 1)
+    0 <= leg < used <= legs and @first + leg * stride <= position <= @first + (leg + 1) * stride
+  }
+
+  (stride, all_lanes >> (lanes - used))
+}
+
+pub simd fn Motion.block(self, origin: Point, span: Span) -> Block {
+  claim result.span == span and span.is_covered(result.stride, result.legs)
+
+  simd512.enable()
+  (stride, used_legs) = span.legs()
   var along = [0.0; lanes]
   for k in 0..lanes {
     position = F64(span.first) + F64(lane_numbers[k]) * F64(stride)
@@ -145,7 +170,7 @@ pub simd fn Motion.block(self, origin: Point, span: Span) -> Block {
     origin,
     span,
     stride,
-    legs: all_lanes >> (lanes - max(steps.ceil_div(stride), 1)),
+    legs: used_legs,
     size: HalfSize { length: F32(@shape.half_length()), width: F32(@shape.half_width()) },
     x,
     y,
