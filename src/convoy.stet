@@ -45,12 +45,75 @@ pub type Convoy {
   pub readonly most_needed: F64,
   shapes: Shapes,
 }
+  claim 0 < @members.size <= lanes
+
+  // Each position of each member is in one of the sections.
+  claim every member in @members { covers(@sections, member) }
+
+spec fn covers(sections: [Section], member: Motion) -> Bool {
+  not member.is_modest() or every position in 0..=member.steps.count {
+    any section in sections { section.has(member, position) }
+  }
+}
+
+spec fn Section.has(self, member: Motion, position: Int) -> Bool {
+  member.positions_before(@from) <= position < member.positions_before(@to)
+}
+
+pub spec fn has_no_repeats(groups: [List<Int>]) -> Bool {
+  every g, numbers in groups {
+    every h, others in groups {
+      every i, number in numbers {
+        every k, other in others {
+          if number == other { g == h and i == k }
+        }
+      }
+    }
+  }
+}
 
 // Shares out vehicles by their pivot spacings. Each list has the numbers of one convoy's, longest
 // first.
 pub fn group(pivots: [F64]) -> List<List<Int>> {
+  // Each vehicle is in exactly one convoy, and has a lane there.
+  claim every number in 0..pivots.size {
+    any numbers in result { numbers.has(number) }
+  }
+
+  claim has_no_repeats(result)
+  claim every numbers in result {
+    0 < numbers.size <= lanes and every number in numbers { 0 <= number < pivots.size }
+  }
+
+  claim if every spacing in pivots { not spacing.is_nan() } {
+    every numbers in result {
+      every number in numbers { pivots[number] <= pivots[numbers[0]] }
+    }
+  }
+
   var groups = List<List<Int>>()
-  for number in List.filled_by(pivots.size, i => i).sorted_by(i => -pivots[i]) {
+  order = List.filled_by(pivots.size, i => i).sorted_by(i => -pivots[i])
+  prove every i in 0..pivots.size { order.has(i) }
+  prove every i in 0..order.size {
+    every j in 0..i { order[i] != order[j] }
+  }
+
+  for at, number in order {
+    invariant every done in order[..at] {
+      any numbers in groups { numbers.has(done) }
+    }
+
+    invariant every numbers in groups {
+      0 < numbers.size <= lanes and every each in numbers { order[..at].has(each) }
+    }
+
+    invariant has_no_repeats(groups)
+    invariant if every spacing in pivots { not spacing.is_nan() } {
+      every numbers in groups {
+        every each in numbers { pivots[each] <= pivots[numbers[0]] }
+      }
+    }
+
     if edit groups.last() is some(open)
         and open.size < lanes
         and pivots[open[0]] <= size_ratio * pivots[number] {
@@ -66,11 +129,10 @@ pub fn group(pivots: [F64]) -> List<List<Int>> {
 // The members are on one track, and none has a longer pivot spacing than the first.
 pub fn Convoy.new(take members: List<Motion>) -> Convoy {
   require 0 < members.size <= lanes
+  claim identical(result.members, old members)
 
-  var start = F64.infinity(), end = 0.0, overhang_share = 0.0, overhang = 0.0, half_width = 0.0
+  var overhang_share = 0.0, overhang = 0.0, half_width = 0.0
   for member in members {
-    start = min(start, member.middle(0))
-    end = max(end, member.middle(member.steps.count) + 0.001)
     overhang_share = max(overhang_share, member.shape.overhang / member.shape.pivots)
     overhang = max(overhang, member.shape.overhang)
     half_width = max(half_width, member.shape.half_width())
@@ -78,25 +140,12 @@ pub fn Convoy.new(take members: List<Motion>) -> Convoy {
 
   unit = max(section_share * members[0].shape.pivots, least_section)
 
-  Motion { track, shape, .. } = members[0]
   cutter = Cutter { leader: members[0], unit, overhang_share, overhang, half_width }
-  var sections = List<Section>()
-
-  // The band is only exact in a section that keeps to an arc, so each arc gets sections of its own.
-  for (arc_start, arc_end) in track.arcs() {
-    from = arc_start + shape.pivots / 2.0 + 0.01
-    if from >= end { break }
-
-    between_pivots = track.seat(shape.pivots, arc_start).front_along - arc_start
-    to = min(arc_end - between_pivots + shape.pivots / 2.0 - 0.02, end)
-    if from <= start or to - from < unit { continue }
-
-    cutter.cut(start, from, edit sections)
-    cutter.cut(from, to, edit sections)
-    start = to
+  (first, last) = ends_of(members)
+  sections = cutter.sections(first, last)
+  prove every member in members { covers(sections, member) } by {
+    if member.is_modest() { chain_covers(sections, first, last, member) }
   }
-
-  if start < end { cutter.cut(start, end, edit sections) }
 
   var allowances = [-F32.infinity(); lanes]
   var deepest = zeros
@@ -121,11 +170,67 @@ pub fn Convoy.new(take members: List<Motion>) -> Convoy {
   }
 }
 
+// Places before and after the middles of all the members' positions.
+fn ends_of(members: [Motion]) -> (F64, F64) {
+  claim every member in members {
+    if member.is_modest() {
+      result.0 < result.1
+        and 0.0 < result.1
+        and member.positions_before(result.0) == 0
+        and member.positions_before(result.1) == member.steps.count + 1
+    }
+  }
+
+  var start = F64.infinity(), end = 0.0
+  for at, member in members {
+    invariant not start.is_nan() and not end.is_nan()
+    invariant every done in members[..at] {
+      start <= done.middle(0) and done.middle(done.steps.count) + 0.001 <= end
+    }
+
+    start = min(start, member.middle(0))
+    end = max(end, member.middle(member.steps.count) + 0.001)
+  }
+
+  (start, end)
+}
+
 // Of all the members with the same middle, the leader has its pivots farthest out, as it's the
 // longest. The last three fields are the greatest of any member's.
 data Cutter { leader: read Motion, unit: F64, overhang_share: F64, overhang: F64, half_width: F64 }
 
+fn Cutter.sections(self, first: F64, end: F64) -> List<Section> {
+  claim if first < end and 0.0 < end { is_chain(result, first, end) }
+
+  Motion { track, shape, .. } = @leader
+  var sections = List<Section>(), start = first
+
+  // The band is only exact in a section that keeps to an arc, so each arc gets sections of its own.
+  for (arc_start, arc_end) in track.arcs() {
+    invariant is_chain(sections, first, start)
+    invariant if first < end { start <= end }
+
+    from = arc_start + shape.pivots / 2.0 + 0.01
+    if from >= end { break }
+
+    between_pivots = track.seat(shape.pivots, arc_start).front_along - arc_start
+    to = min(arc_end - between_pivots + shape.pivots / 2.0 - 0.02, end)
+    if not (from > start and to - from >= @unit) { continue }
+
+    @cut(start, from, edit sections)
+    @cut(from, to, edit sections)
+    start = to
+  }
+
+  if start < end { @cut(start, end, edit sections) }
+  sections
+}
+
 simd fn Cutter.cut(self, from: F64, to: F64, edit sections: List<Section>) {
+  claim every start: F64 {
+    if is_chain(old sections, start, from) { is_chain(sections, start, to) }
+  }
+
   units = ((to - from) / @unit).ceil()
   if units <= 1.0 or to - from <= longest_straight {
     if @section(from, to, must_be_straight: units > 1.0) is some(section) {
@@ -139,6 +244,8 @@ simd fn Cutter.cut(self, from: F64, to: F64, edit sections: List<Section>) {
 }
 
 inline fn Cutter.section(self, from: F64, to: F64, must_be_straight: Bool) -> Section? {
+  claim if result is some(section) { identical(section.from, from) and identical(section.to, to) }
+
   Motion { track, shape, steps } = @leader
   first = max(from - shape.pivots / 2.0, 0.0)
   last_rear = (to - shape.pivots / 2.0).clamp(0.0, F64(steps.count) * steps.spacing)
@@ -196,6 +303,48 @@ pub inline fn Convoy.band_around(self, section: Section, circle: Circle) -> Band
 
 // A member's positions in a section, unless it has none there.
 pub fn Section.span(self, member: Motion) -> Span? {
+  claim every position: Int {
+    @has(member, position) == (result is some(span) and span.first <= position <= span.last)
+  }
+
   span = Span { first: member.positions_before(@from), last: member.positions_before(@to) - 1 }
   if span.first <= span.last { span } else { none }
+}
+
+// True if each section starts where the one before it ends, and together they go from `from` to
+// `to`.
+spec fn is_chain(sections: [Section], from: F64, to: F64) -> Bool {
+  if sections.size == 0 { return identical(from, to) }
+  identical(sections[0].from, from)
+    and identical(sections[sections.size - 1].to, to)
+    and every i in 1..sections.size { identical(sections[i].from, sections[i - 1].to) }
+}
+
+proof fn chain_has_position(
+  sections: [Section],
+  from: F64,
+  to: F64,
+  member: Motion,
+  position: Int,
+) {
+  require is_chain(sections, from, to)
+  require member.positions_before(from) <= position < member.positions_before(to)
+  claim any section in sections { section.has(member, position) }
+  decreases sections.size
+
+  if sections.size > 0 and not sections[0].has(member, position) {
+    chain_has_position(sections[1..], sections[0].to, to, member, position)
+  }
+}
+
+proof fn chain_covers(sections: [Section], from: F64, to: F64, member: Motion) {
+  require is_chain(sections, from, to)
+  require member.positions_before(from) == 0, member.positions_before(to) == member.steps.count + 1
+  claim covers(sections, member)
+
+  prove every position in 0..=member.steps.count {
+    any section in sections { section.has(member, position) }
+  } by {
+    chain_has_position(sections, from, to, member, position)
+  }
 }

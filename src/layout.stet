@@ -4,11 +4,10 @@ import ./arc
 import ./geometry { Point }
 import ./pieces { Piece, starts_a_number }
 import ./scan { Dot, Scan }
-import ./track { Shape, Track }
+import ./track { Shape, Track, max_size }
 
 // The vector loops keep their precision up to these sizes.
 const max_coordinate = 1_000_000.0
-const max_size = 5000.0
 const max_gap = 1000.0
 
 // Points that are nearer than this are one point that was written twice.

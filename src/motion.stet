@@ -28,13 +28,14 @@ pub fn Motion.middle(self, position: Int) -> F64 {
 
 // How many of the positions have their middles before this place.
 pub fn Motion.positions_before(self, along: F64) -> Int {
-  rolled = along - @shape.pivots / 2.0
-  if rolled <= 0.0 {
-    0
-  } else {
-    (rolled / @steps.spacing).ceil().to_int_clamped(0, @steps.count + 1)
-  }
+  if along <= @middle(0) { return 0 }
+  if along > @middle(@steps.count) { return @steps.count + 1 }
+
+  ((along - @shape.pivots / 2.0) / @steps.spacing).ceil().to_int_clamped(0, @steps.count + 1)
 }
+
+// True unless the run is over a million kilometres long.
+pub spec fn Motion.is_modest(self) -> Bool { @middle(@steps.count) <= 1e12 }
 
 // Where a vehicle comes nearest to something. The gap is negative if that's inside its body.
 // `other` is the other vehicle's body, or has no size if it's a point.

@@ -3,9 +3,13 @@ import math { pi }
 import ./geometry { Point, Rectangle }
 import ./rows { lanes }
 
+// The vector loops keep their precision up to this size.
+pub const max_size = 5000.0
+
 // A vehicle may run either way round, so `overhang` is the longer of its two. The body that has
 // that overhang at both ends covers just what the two ways round do.
 pub data Shape { pivots: F64, overhang: F64, width: F64 }
+  where 1.0 <= pivots <= max_size and 0.0 <= overhang <= max_size and 1.0 <= width <= max_size
 
 pub fn Shape.half_length(self) -> F64 { @pivots / 2.0 + @overhang }
 pub fn Shape.half_width(self) -> F64 { @width / 2.0 }
@@ -17,6 +21,8 @@ pub fn Shape.half_diagonal(self) -> F64 { Point { x: @half_length(), y: @half_wi
 // from the rear pivot over the pivot spacing, and |1 - c| likewise from the front. The sum is
 // greatest at a corner, which is near one pivot and far from the other.
 pub fn Shape.levers(self) -> (F64, F64) {
+  claim 0.0 <= result.0 <= 1e5 and 1.0 <= result.1 <= 1e5
+
   near = Point { x: @overhang, y: @half_width() }.length()
   far = Point { x: @pivots + @overhang, y: @half_width() }.length()
   (near / @pivots, far / @pivots)
@@ -24,6 +30,10 @@ pub fn Shape.levers(self) -> (F64, F64) {
 
 // The farthest that any part of the body can move while its pivots move this far.
 fn Shape.farthest_move(self, rear_move: F64, front_move: F64) -> F64 {
+  claim if 0.0 <= rear_move <= 1e9 and 0.0 <= front_move {
+    result >= rear_move and result >= front_move
+  }
+
   (near, far) = @levers()
   far * max(rear_move, front_move) + near * min(rear_move, front_move)
 }
@@ -432,6 +442,7 @@ fn Track.is_gentle(self, first: Int, last: Int) -> Bool {
     and sharp_turn_in(@segments[first..last + 1]) is none
 }
 
+// A search would find nothing near if the allowance weren't a number, so that's checked.
 pub data Steps {
   // There's one more tested position than this.
   count: Int,
@@ -440,7 +451,7 @@ pub data Steps {
   // Wherever the vehicle really is, each part of its body is within this of where it was at a
   // tested position. That may be the one before for one part, and the one after for another.
   allowance: F64,
-}
+} where 1 <= count <= 1 << 53 and 0.0 <= spacing <= 1e8 and 0.0 <= allowance <= 1e8
 
 // True if no turn is too sharp for these pivots, wherever they are. Until the track has turned by a
 // right angle, it's at most the square root of 2 times as long as the straight line.
@@ -450,6 +461,16 @@ fn Track.is_gentle_for(self, pivots: F64, step: F64) -> Bool {
 
 // Divides a vehicle's run from one end to the other into equal steps of at most `step`.
 pub fn Track.steps(self, shape: Shape, step: F64) -> Steps fails Misfit {
+  // No step is longer than was asked for, and the allowance covers at least half of one.
+  claim if succeeds and 0.01 <= step <= 10.0 {
+    result.spacing <= step + 1e-9 and result.allowance >= result.spacing / 2.0
+  }
+
+  // The last position is at the end of the run.
+  claim if succeeds and 0.01 <= step <= 10.0 and @travel(shape.pivots) returns run and run <= 1e9 {
+    (F64(result.count) * result.spacing - run).abs() <= 1e-6
+  }
+
   travel = @travel(shape.pivots)
   count = max((travel / step).ceil().to_int() else panic("a length and a step are finite"), 1)
   spacing = travel / F64(count)
@@ -471,6 +492,8 @@ pub fn Track.steps(self, shape: Shape, step: F64) -> Steps fails Misfit {
 // longest step is the first, the last, or beside a place where a pivot changes segments. Few of
 // those places are fast enough to beat the longest so far.
 fn Track.longest_front_move(self, pivots: F64, count: Int, spacing: F64) -> F64 {
+  claim not (result < 0.0)
+
   var longest = max(
     @longest_of_steps(pivots, spacing, 0, 1),
     @longest_of_steps(pivots, spacing, count - 1, count),
@@ -533,6 +556,8 @@ fn Track.longest_front_move(self, pivots: F64, count: Int, spacing: F64) -> F64 
 
 // The front pivot's longest move in the steps between two positions.
 fn Track.longest_of_steps(self, pivots: F64, spacing: F64, first: Int, last: Int) -> F64 {
+  claim not (result < 0.0)
+
   var longest = 0.0, front_was = @seat(pivots, F64(first) * spacing).front_along
   for position in first + 1..=last {
     front_along = @seat(pivots, F64(position) * spacing).front_along
@@ -545,6 +570,8 @@ fn Track.longest_of_steps(self, pivots: F64, spacing: F64, first: Int, last: Int
 
 // The same as `longest_front_move`, for any track. It fails at the first turn that's too sharp.
 fn Track.try_every_step(self, pivots: F64, count: Int, spacing: F64) -> F64 fails Misfit {
+  claim if succeeds { not (result < 0.0) }
+
   last = @segments.size - 1
   var rear_on = 0, front_on = 0, front_was = 0.0, longest = 0.0
   for position in 0..=count {
