@@ -38,13 +38,24 @@ pub fn Search.new() -> Search { Search {} }
 
 // Each member that's short of room, by its place in the convoy.
 pub fn Search.approaches(edit self, convoy: Convoy, target: Target) -> List<(Int, Approach)> {
+  // No member comes twice, and each comes with its own body.
+  claim every i in 0..result.size {
+    every j in 0..i { result[j].0 != result[i].0 }
+  }
+
+  claim every (k, approach) in result {
+    0 <= k < convoy.members.size and convoy.members[k].has_body(approach.body)
+  }
+
   if not @find_sections(convoy, target) { return [] }
 
   var standing = Standing(convoy, target, is_for_worst: false)
   @follow_leads(convoy, target, edit standing)
   var approaches = List<(Int, Approach)>()
-  for k in each_lane(standing.found) {
-    approaches.push((k, standing.closest[k].approach(convoy.members[k], target.solid)))
+  for k, member in convoy.members {
+    if standing.found & bit(k) != 0 {
+      approaches.push((k, standing.closest[k].approach(member, target.solid)))
+    }
   }
 
   approaches
@@ -185,6 +196,8 @@ fn Search.find_sections(edit self, convoy: Convoy, target: Target) -> Bool {
 data Closest { gap: F64 = 0.0, section: Int = 0, position: Int = 0, point: Point = no_move }
 
 fn Closest.approach(self, member: Motion, solid: Solid) -> Approach {
+  claim member.has_body(result.body)
+
   body = member.body(@position)
   motion.confirm(@gap, body.gap_to(@point))
   Approach { gap: body.gap_to(@point) - solid.radius, body, other: dot_at(@point), point: @point }

@@ -21,6 +21,13 @@ pub fn Motion.body(self, position: Int) -> Rectangle {
   @shape.body(@track.seat(@shape.pivots, F64(position) * @steps.spacing))
 }
 
+// True if a body is this vehicle's, on this track, at one of its steps.
+pub spec fn Motion.has_body(self, body: Rectangle) -> Bool {
+  any position: Int {
+    @body(position) returns _ and identical(@body(position), body)
+  }
+}
+
 // How far along the track a position is. It's half of the pivot spacing beyond the rear pivot.
 pub fn Motion.middle(self, position: Int) -> F64 {
   F64(position) * @steps.spacing + @shape.pivots / 2.0

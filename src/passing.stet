@@ -26,6 +26,21 @@ pub fn following_distance(first: Motion, second: Motion, limit: F64) -> F64 {
 // Two members, by their places in their convoys, and where they're nearest.
 pub data Meeting { first: Int, second: Int, approach: Approach }
 
+// True if no pair comes twice, and each comes with its own two bodies.
+pub spec fn are_between(found: [Meeting], first: Convoy, second: Convoy) -> Bool {
+  (every i in 0..found.size {
+    every j in 0..i {
+      found[j].first != found[i].first or found[j].second != found[i].second
+    }
+  })
+    and every meeting in found {
+      0 <= meeting.first < first.members.size
+        and 0 <= meeting.second < second.members.size
+        and first.members[meeting.first].has_body(meeting.approach.body)
+        and second.members[meeting.second].has_body(meeting.approach.other)
+    }
+}
+
 // Finds each pair that comes nearer than `room` plus both allowances. `within` is given a pair and
 // that limit. It returns none if they aren't to be measured, and otherwise the distance within
 // which they're following each other, which is 0 on different routes.
@@ -35,6 +50,8 @@ pub fn meetings(
   room: F64,
   within: fn(Lane, Lane, F64) -> F64?,
 ) -> List<Meeting> {
+  claim are_between(result, first, second)
+
   farthest = room + first.most_allowance + second.most_allowance
   var pairs = near_sections(first, second, farthest)
   if pairs.is_empty() { return [] }
@@ -73,10 +90,27 @@ pub fn meetings(
     own.closest
   })
 
+  meetings_at(first, second, (i, k) => tables[i % shares][i][k])
+}
+
+fn meetings_at(
+  first: Convoy,
+  second: Convoy,
+  closest_of: fn(Lane, Lane) -> Closest,
+) -> List<Meeting> {
+  claim are_between(result, first, second)
+
   var found = List<Meeting>()
   for i, one in first.members {
+    invariant are_between(found, first, second) and every meeting in found { meeting.first < i }
+
     for k, other in second.members {
-      closest = tables[i % shares][i][k]
+      invariant are_between(found, first, second)
+      invariant every meeting in found {
+        meeting.first < i or meeting.first == i and meeting.second < k
+      }
+
+      closest = closest_of(i, k)
       (position, other_position) = closest.positions else continue
       approach = approach_of(one.body(position), other.body(other_position))
       motion.confirm(closest.gap, approach.gap)
@@ -108,6 +142,8 @@ fn overlap(section: Section, other: Section) -> F64 {
 // Bodies that are apart are nearest at a corner of one. If they overlap, the place is the corner
 // that's nearest to the other body, or deepest inside it.
 fn approach_of(body: Rectangle, other: Rectangle) -> Approach {
+  claim identical(result.body, body) and identical(result.other, other)
+
   var nearest = F64.infinity(), point = body.centre
   for (one, two) in [(body, other), (other, body)] {
     for corner in one.corners() {
