@@ -7,7 +7,7 @@ import ./layout { Layout, Run }
 import ./lineside { Search, Target, Worst }
 import ./motion { Approach, Motion }
 import ./moves { Push, Remedy }
-import ./passing
+import ./passing { Meeting }
 import ./scenery { Solid }
 import ./track { Misfit }
 import ./verdict { Reading, judge }
@@ -45,49 +45,140 @@ data Measurement { obstacle: Obstacle, allowance: F64, approach: Approach }
 
 fn Measurement.reading(self) -> Reading { Reading { gap: @approach.gap, allowance: @allowance } }
 
-// A convoy, and the number of each member's trial.
-data Group { route: Int, trials: List<Int>, convoy: Convoy }
-
 type Rolled = swept(Motion) | misfit(Misfit) | kept_off
-data Trial { run: Run, rolled: Rolled }
+
+// A convoy, and the number of each member's vehicle.
+data Group { route: Int, vehicles: List<Int>, convoy: Convoy }
+
+fn Group.run(self, member: Int) -> Run { Run { route: @route, vehicle: @vehicles[member] } }
+
+// An object that's near one member of a convoy. The allowance is the object's own.
+data Near { member: Int, object: Int, allowance: F64, approach: Approach }
+
+// All that the searches found.
+data Findings {
+  // A list for each route, with an item for each vehicle.
+  rolled: [List<Rolled>],
+  groups: List<Group>,
+  // For each group, the objects that are near its members.
+  objects: List<List<Near>>,
+  // For each group, its meetings with itself and then with each later one. A pair of vehicles is
+  // measured once, so that both get the same answer.
+  meetings: List<List<List<Meeting>>>,
+  // A remedy for each object that's near anything.
+  remedies: List<Remedy?>,
+}
 
 pub fn Survey.new(layout: Layout, step: F64) -> Survey {
-  trials = parallel.map(all_runs(layout), run => Trial { run, rolled: roll(layout, run, step) })
-  groups = group(layout, trials)
-  (lineside, meetings) = parallel.both_complete(
-    () => survey_lineside(layout, trials.size, groups, step),
-    () => measure_meetings(layout, trials, groups),
-  )
-
-  outcomes = parallel.filled_by(trials.size, number => match trials[number].rolled {
-    :swept(_) => outcome_of(layout.gap, lineside.measurements[number] + meetings[number])
-    :misfit(reason) => Outcome.misfit(reason)
-    :kept_off => Outcome.kept_off
+  rolled = roll_all(layout, step)
+  findings = Findings(layout, step, rolled)
+  outcomes = parallel.filled_by(layout.routes.size, route => {
+    List.filled_by(layout.vehicles.size, vehicle => findings.outcome(layout.gap, Run {
+      route,
+      vehicle,
+    }))
   })
 
   Survey {
-    outcomes: outcomes.chunks(layout.vehicles.size).map(route => copy route),
-    suggestions: causes(trials, outcomes).map(((cause, worst)) => match cause {
+    suggestions: causes(outcomes).map(((cause, worst)) => match cause {
       :routes(first, second) => Suggestion.spread((first, second), worst)
       :object(number) =>
-        Suggestion.move(number, lineside.remedies[number] else panic("it was measured"), worst)
+        Suggestion.move(number, findings.remedies[number] else panic("it was measured"), worst)
     }),
+    outcomes,
   }
 }
 
-// The objects that are near each trial, in order, and a remedy for each object that's near any.
-data Lineside { measurements: List<List<Measurement>>, remedies: List<Remedy?> }
+fn Findings.new(layout: Layout, step: F64, rolled: [List<Rolled>]) -> Findings {
+  groups = group(rolled)
+  ((objects, remedies), meetings) = parallel.both_complete(
+    () => survey_lineside(layout, groups, step),
+    () => measure_meetings(layout, groups),
+  )
 
-fn survey_lineside(layout: Layout, trials: Int, groups: [Group], step: F64) -> Lineside {
+  Findings { rolled, groups, objects, meetings, remedies }
+}
+
+fn Findings.outcome(self, required: F64, run: Run) -> Outcome {
+  match @rolled[run.route][run.vehicle] {
+    :swept(_) => {
+      (group, member) = place_of(@groups, run) else panic("each vehicle that can run has a convoy")
+      outcome_of(required, @measurements(group, member))
+    }
+    :misfit(reason) => :misfit(reason)
+    :kept_off => :kept_off
+  }
+}
+
+// The number of a run's group, and its place in that convoy.
+fn place_of(groups: [Group], run: Run) -> (Int, Int)? {
+  for number, group in groups {
+    if group.route == run.route and group.vehicles.find(run.vehicle) is some(member) {
+      return (number, member)
+    }
+  }
+
+  none
+}
+
+// All that was found to be near one member of one group.
+fn Findings.measurements(self, group: Int, member: Int) -> List<Measurement> {
+  own = @groups[group].convoy.members[member].steps.allowance
+  var found = List<Measurement>()
+  for Near { member: by, object, allowance, approach } in @objects[group] {
+    if by == member {
+      found.push(Measurement {
+        obstacle: :object(object),
+        allowance: own + allowance + rounding,
+        approach,
+      })
+    }
+  }
+
+  for number, other in @groups {
+    for meeting in @meetings[min(group, number)][(group - number).abs()] {
+      (rival, approach) = seen_by(meeting, group, member, number) else continue
+      allowance = own + other.convoy.members[rival].steps.allowance + rounding
+      found.push(Measurement { obstacle: :train(other.run(rival)), allowance, approach })
+    }
+  }
+
+  found
+}
+
+// If a member of a group is one of a meeting's two vehicles, the other's place in its group, and
+// the meeting as this one sees it.
+fn seen_by(meeting: Meeting, group: Int, member: Int, other_group: Int) -> (Int, Approach)? {
+  if group == other_group and meeting.second < meeting.first { return none }
+  if group <= other_group and meeting.first == member { return (meeting.second, meeting.approach) }
+  if group >= other_group and meeting.second == member {
+    return (meeting.first, meeting.approach.swapped())
+  }
+
+  none
+}
+
+fn survey_lineside(
+  layout: Layout,
+  groups: [Group],
+  step: F64,
+) -> (List<List<Near>>, List<Remedy?>) {
   solids =
     parallel.map(layout.objects, object => Solid(object.form, step, place => guide(groups, place)))
-  var measurements = List.filled(trials, List<Measurement>())
+  objects = parallel.map(groups, group => measure_scenery(layout.gap, group.convoy, solids))
+  remedies = find_moves(layout.gap, groups, solids, objects)
+  (objects, remedies)
+}
+
+fn find_moves(
+  required: F64,
+  groups: [Group],
+  solids: [Solid],
+  objects: [List<Near>],
+) -> List<Remedy?> {
   var is_near = List.filled(solids.size, false)
-  for found in parallel.map(groups, group => measure_scenery(layout.gap, group, solids)) {
-    for (trial, measurement) in found {
-      if measurement.obstacle is :object(number) { is_near[number] = true }
-      measurements[trial].push(measurement)
-    }
+  for found in objects {
+    for near in found { is_near[near.object] = true }
   }
 
   var convoys = List<read Convoy>()
@@ -98,20 +189,17 @@ fn survey_lineside(layout: Layout, trials: Int, groups: [Group], step: F64) -> L
   near =
     List.filled_by(solids.size, i => i).filter(i => is_near[i]).sorted_by(i => -solids[i].size())
   var remedies: List<Remedy?> = List.filled(solids.size, none)
-  for i, remedy in parallel.map(near, number => find_move(layout.gap, convoys, solids[number])) {
+  for i, remedy in parallel.map(near, number => find_move(required, convoys, solids[number])) {
     remedies[near[i]] = remedy
   }
 
-  Lineside { measurements, remedies }
+  remedies
 }
 
-fn all_runs(layout: Layout) -> List<Run> {
-  var runs = List<Run>()
-  for route in 0..layout.routes.size {
-    for vehicle in 0..layout.vehicles.size { runs.push(Run { route, vehicle }) }
-  }
-
-  runs
+fn roll_all(layout: read Layout, step: F64) -> List<List<Rolled>> {
+  parallel.filled_by(layout.routes.size, route => {
+    parallel.filled_by(layout.vehicles.size, vehicle => roll(layout, Run { route, vehicle }, step))
+  })
 }
 
 fn roll(layout: read Layout, run: Run, step: F64) -> Rolled {
@@ -123,25 +211,22 @@ fn roll(layout: read Layout, run: Run, step: F64) -> Rolled {
 }
 
 // Shares out the vehicles that can run on each route among convoys.
-fn group(layout: Layout, trials: [Trial]) -> List<Group> {
-  var plans = List<(Int, List<Int>, List<Motion>)>()
-  for route in 0..layout.routes.size {
-    var numbers = List<Int>(), motions = List<Motion>()
-    for number in route * layout.vehicles.size..(route + 1) * layout.vehicles.size {
-      :swept(motion) = trials[number].rolled else continue
-      numbers.push(number)
-      motions.push(motion)
-    }
+fn group(rolled: [List<Rolled>]) -> List<Group> {
+  parallel.filled_by(rolled.size, route => groups_on(route, rolled[route])).flatten()
+}
 
-    for members in convoy.group(motions.map(motion => motion.shape.pivots)) {
-      plans.push((route, members.map(i => numbers[i]), members.map(i => motions[i])))
-    }
+fn groups_on(route: Int, rolled: [Rolled]) -> List<Group> {
+  var vehicles = List<Int>(), motions = List<Motion>()
+  for vehicle, each in rolled {
+    :swept(motion) = each else continue
+    vehicles.push(vehicle)
+    motions.push(motion)
   }
 
-  parallel.map(plans, ((route, numbers, members)) => Group {
+  parallel.map(convoy.group(motions.map(motion => motion.shape.pivots)), members => Group {
     route,
-    trials: numbers,
-    convoy: Convoy(members),
+    vehicles: members.map(i => vehicles[i]),
+    convoy: Convoy(members.map(i => motions[i])),
   })
 }
 
@@ -161,51 +246,22 @@ fn guide(groups: [Group], place: Point) -> Circle {
   circle
 }
 
-// Two trials' numbers, and what the first measures to the second.
-data Passing { first: Int, second: Int, allowance: F64, approach: Approach }
-
-fn Passing.order(self) -> (Int, Int) { (min(@first, @second), max(@first, @second)) }
-
-// For each trial, the trains that come near it, in order. Each pair is measured once, so that both
-// vehicles get the same answer.
-fn measure_meetings(layout: Layout, trials: [Trial], groups: [Group]) -> List<List<Measurement>> {
-  var pairs = List<(Int, Int)>()
-  for first in 0..groups.size {
-    for second in first..groups.size {
-      if not layout.exclusive.has((groups[first].route, groups[second].route)) {
-        pairs.push((first, second))
-      }
-    }
-  }
-
-  found = parallel.map(pairs, ((first, second)) => {
-    measure_passings(layout.gap, groups[first], groups[second], first == second)
-  })
-
-  passings = found.flatten().sorted_by(Passing.order)
-
-  var meetings = List.filled(trials.size, List<Measurement>())
-  for Passing { first, second, allowance, approach } in passings {
-    meetings[first].push(Measurement { obstacle: :train(trials[second].run), allowance, approach })
-    if second == first { continue }
-    meetings[second].push(Measurement {
-      obstacle: :train(trials[first].run),
-      allowance,
-      approach: approach.swapped(),
-    })
-  }
-
-  meetings
+fn measure_meetings(layout: Layout, groups: [Group]) -> List<List<List<Meeting>>> {
+  parallel.filled_by(groups.size, first => parallel.filled_by(groups.size - first, later => {
+    measure_passings(layout, groups[first], groups[first + later], later == 0)
+  }))
 }
 
 fn measure_passings(
-  required: F64,
+  layout: Layout,
   first: Group,
   second: Group,
   is_same_group: Bool,
-) -> List<Passing> {
+) -> List<Meeting> {
+  if layout.exclusive.has((first.route, second.route)) { return [] }
+
   (ones, others) = (first.convoy.members[..], second.convoy.members[..])
-  meetings = passing.meetings(first.convoy, second.convoy, required + rounding, (i, k, limit) => {
+  passing.meetings(first.convoy, second.convoy, layout.gap + rounding, (i, k, limit) => {
     if is_same_group and k < i { return none }
 
     // A route can pass itself, as a dogbone's two sides do.
@@ -215,27 +271,14 @@ fn measure_passings(
       0.0
     }
   })
-
-  meetings.map(meeting => Passing {
-    first: first.trials[meeting.first],
-    second: second.trials[meeting.second],
-    allowance: ones[meeting.first].steps.allowance
-      + others[meeting.second].steps.allowance
-      + rounding,
-    approach: meeting.approach,
-  })
 }
 
-// Each measurement comes with the number of its trial.
-fn measure_scenery(required: F64, group: Group, solids: [Solid]) -> List<(Int, Measurement)> {
-  var search = Search(), found = List<(Int, Measurement)>()
-  for number, solid in solids {
+fn measure_scenery(required: F64, convoy: Convoy, solids: [Solid]) -> List<Near> {
+  var search = Search(), found = List<Near>()
+  for object, solid in solids {
     target = Target { solid, room: required + solid.allowance + rounding }
-    for (member, approach) in search.approaches(group.convoy, target) {
-      allowance = group.convoy.members[member].steps.allowance + solid.allowance + rounding
-      found.push(
-        (group.trials[member], Measurement { obstacle: :object(number), allowance, approach })
-      )
+    for (member, approach) in search.approaches(convoy, target) {
+      found.push(Near { member, object, allowance: solid.allowance, approach })
     }
   }
 
@@ -250,26 +293,35 @@ fn outcome_of(required: F64, measurements: [Measurement]) -> Outcome {
     TightSpot { obstacle, approach, needed: required + allowance }
   })
 
-  :barred(spots.sorted_by(spot => spot.approach.gap))
+  :barred(spots.sorted_by(spot => (spot.approach.gap, spot.obstacle.order())))
+}
+
+// Objects come before trains, and each are in the order of the layout file.
+fn Obstacle.order(self) -> (Int, Int) {
+  match self {
+    :object(number) => (-1, number)
+    :train(run) => (run.route, run.vehicle)
+  }
 }
 
 // What the club could move. The lower-numbered route is first.
 type Cause = object(Int) | routes(Int, Int)
 
 // Each cause with its worst spot, in the order of the layout file.
-fn causes(trials: [Trial], outcomes: [Outcome]) -> List<(Cause, TightSpot)> {
+fn causes(outcomes: [List<Outcome>]) -> List<(Cause, TightSpot)> {
   var worst = Map<Cause, TightSpot>()
-  for number, outcome in outcomes {
-    :barred(spots) = outcome else continue
-    route = trials[number].run.route
-    for spot in spots {
-      cause: Cause = match spot.obstacle {
-        :object(object) => :object(object)
-        :train(other) => :routes(min(route, other.route), max(route, other.route))
-      }
+  for route, on_route in outcomes {
+    for outcome in on_route {
+      :barred(spots) = outcome else continue
+      for spot in spots {
+        cause: Cause = match spot.obstacle {
+          :object(object) => :object(object)
+          :train(other) => :routes(min(route, other.route), max(route, other.route))
+        }
 
-      edit so_far = worst.get_or_insert(cause, spot)
-      if spot.shortfall() > so_far.shortfall() { so_far = spot }
+        edit so_far = worst.get_or_insert(cause, spot)
+        if spot.shortfall() > so_far.shortfall() { so_far = spot }
+      }
     }
   }
 

@@ -288,7 +288,12 @@ test "the sample layout lists just what measuring every position does" {
   set_time_limit(120s)
   plan = layout.parse(club_layout)
   step = 8.0
-  runs = all_runs(plan)
+  vehicles = plan.vehicles.size
+  runs = List.filled_by(plan.routes.size * vehicles, i => Run {
+    route: i / vehicles,
+    vehicle: i % vehicles,
+  })
+
   motions =
     runs.map(run => Motion(plan.routes[run.route].track, plan.vehicles[run.vehicle].shape, step))
   bodies = motions.map(motion => List.filled_by(motion.steps.count + 1, i => motion.body(i)))
