@@ -126,9 +126,12 @@ pub fn group(pivots: [F64]) -> List<List<Int>> {
   groups
 }
 
-// The members are on one track, and none has a longer pivot spacing than the first.
 pub fn Convoy.new(take members: List<Motion>) -> Convoy {
   require 0 < members.size <= lanes
+  proved require every member in members {
+    identical(member.track, members[0].track) and member.shape.pivots <= members[0].shape.pivots
+  }
+
   claim identical(result.members, old members)
 
   var overhang_share = 0.0, overhang = 0.0, half_width = 0.0

@@ -5,9 +5,10 @@ import ./convoy { Convoy }
 import ./geometry { Point }
 import ./layout { Layout, Run }
 import ./lineside { Search, Target, Worst }
-import ./motion { Approach, Motion }
+import ./motion { Approach }
 import ./moves { Push, Remedy }
 import ./passing { Meeting }
+import ./roster { Group, Rolled, are_on_one_track, place_of, roll_all }
 import ./scenery { Solid }
 import ./track { Misfit }
 import ./verdict { Reading, judge }
@@ -44,13 +45,6 @@ pub fn Survey.bars_anything(self) -> Bool {
 data Measurement { obstacle: Obstacle, allowance: F64, approach: Approach }
 
 fn Measurement.reading(self) -> Reading { Reading { gap: @approach.gap, allowance: @allowance } }
-
-type Rolled = swept(Motion) | misfit(Misfit) | kept_off
-
-// A convoy, and the number of each member's vehicle.
-data Group { route: Int, vehicles: List<Int>, convoy: Convoy }
-
-fn Group.run(self, member: Int) -> Run { Run { route: @route, vehicle: @vehicles[member] } }
 
 // An object that's near one member of a convoy. The allowance is the object's own.
 data Near { member: Int, object: Int, allowance: F64, approach: Approach }
@@ -90,7 +84,9 @@ pub fn Survey.new(layout: Layout, step: F64) -> Survey {
 }
 
 fn Findings.new(layout: Layout, step: F64, rolled: [List<Rolled>]) -> Findings {
-  groups = group(rolled)
+  proved require every on_route in rolled { are_on_one_track(on_route) }
+
+  groups = roster.group(rolled)
   ((objects, remedies), meetings) = parallel.both_complete(
     () => survey_lineside(layout, groups, step),
     () => measure_meetings(layout, groups),
@@ -108,17 +104,6 @@ fn Findings.outcome(self, required: F64, run: Run) -> Outcome {
     :misfit(reason) => :misfit(reason)
     :kept_off => :kept_off
   }
-}
-
-// The number of a run's group, and its place in that convoy.
-fn place_of(groups: [Group], run: Run) -> (Int, Int)? {
-  for number, group in groups {
-    if group.route == run.route and group.vehicles.find(run.vehicle) is some(member) {
-      return (number, member)
-    }
-  }
-
-  none
 }
 
 // All that was found to be near one member of one group.
@@ -194,40 +179,6 @@ fn find_moves(
   }
 
   remedies
-}
-
-fn roll_all(layout: read Layout, step: F64) -> List<List<Rolled>> {
-  parallel.filled_by(layout.routes.size, route => {
-    parallel.filled_by(layout.vehicles.size, vehicle => roll(layout, Run { route, vehicle }, step))
-  })
-}
-
-fn roll(layout: read Layout, run: Run, step: F64) -> Rolled {
-  if layout.kept_off.has(run) { return :kept_off }
-
-  track = layout.routes[run.route].track
-  shape = layout.vehicles[run.vehicle].shape
-  :swept(Motion(track, shape, step) catch reason { return :misfit(reason) })
-}
-
-// Shares out the vehicles that can run on each route among convoys.
-fn group(rolled: [List<Rolled>]) -> List<Group> {
-  parallel.filled_by(rolled.size, route => groups_on(route, rolled[route])).flatten()
-}
-
-fn groups_on(route: Int, rolled: [Rolled]) -> List<Group> {
-  var vehicles = List<Int>(), motions = List<Motion>()
-  for vehicle, each in rolled {
-    :swept(motion) = each else continue
-    vehicles.push(vehicle)
-    motions.push(motion)
-  }
-
-  parallel.map(convoy.group(motions.map(motion => motion.shape.pivots)), members => Group {
-    route,
-    vehicles: members.map(i => vehicles[i]),
-    convoy: Convoy(members.map(i => motions[i])),
-  })
 }
 
 // The circle of the section that's nearest to a place. One convoy is enough for each route.

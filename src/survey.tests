@@ -1,6 +1,7 @@
 import random { Rng }
 import ./geometry { Point, Rectangle }
 import ./layout { Form, Object, Route, Vehicle }
+import ./motion { Motion }
 import ./plain { Line, at }
 import ./samples { Build, Wander, any_line, any_neighbour, any_shape, any_size, any_way, track_of }
 import ./scan { Scan }
