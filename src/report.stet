@@ -1,8 +1,9 @@
 // The survey, as the text that the club reads.
 import unicode
+import ./findings { Obstacle }
 import ./geometry { Point }
 import ./layout { Layout, Route }
-import ./survey { Obstacle, Outcome, Suggestion, Survey, TightSpot }
+import ./survey { Outcome, Suggestion, Survey, TightSpot }
 
 pub fn write(layout: Layout, survey: Survey, step: F64) -> Text {
   var text = "Required gap {layout.gap} mm, tested every {step} mm. Lengths are in mm.\n"
