@@ -5,11 +5,12 @@ import ./convoy { Convoy }
 import ./geometry { Point }
 import ./layout { Layout, Run }
 import ./lineside { Search, Target, Worst }
-import ./motion { Approach }
+import ./motion { Approach, Motion }
 import ./moves { Push, Remedy }
-import ./passing { Meeting }
-import ./roster { Group, Rolled, are_on_one_track, place_of }
+import ./passing { Meeting, are_between }
+import ./roster { Group, Rolled, are_on_one_track, are_shared_out, place_of }
 import ./scenery { Solid }
+import ./track { Step }
 
 // Part of every allowance. It's twice the most that a gap differs from the plain version's.
 const rounding = 0.01
@@ -35,9 +36,39 @@ pub type Findings {
   // A remedy for each object that's near anything.
   pub readonly remedies: List<Remedy?>,
 }
+  claim are_shared_out(@groups, @rolled)
+  claim are_objects_of(@objects, @groups)
+  claim are_meetings_of(@meetings, @groups)
 
-pub fn Findings.new(layout: Layout, step: F64, rolled: [List<Rolled>]) -> Findings {
+// True if no object is near a member twice, and each is near that member's own body.
+spec fn are_near(objects: [Near], convoy: Convoy) -> Bool {
+  (every i in 0..objects.size {
+    every j in 0..i {
+      objects[j].member != objects[i].member or objects[j].object != objects[i].object
+    }
+  })
+    and every near in objects {
+      0 <= near.member < convoy.members.size
+        and convoy.members[near.member].has_body(near.approach.body)
+        and 0.0 <= near.allowance <= 5.0
+    }
+}
+
+spec fn are_objects_of(objects: [List<Near>], groups: [Group]) -> Bool {
+  objects.size == groups.size and every g, near in objects { are_near(near, groups[g].convoy) }
+}
+
+spec fn are_meetings_of(meetings: [List<List<Meeting>>], groups: [Group]) -> Bool {
+  meetings.size == groups.size and every g, row in meetings {
+    row.size == groups.size - g and every later, found in row {
+      are_between(found, groups[g].convoy, groups[g + later].convoy)
+    }
+  }
+}
+
+pub fn Findings.new(layout: Layout, step: Step, rolled: [List<Rolled>]) -> Findings {
   proved require every on_route in rolled { are_on_one_track(on_route) }
+  claim identical(result.rolled, rolled)
 
   groups = roster.group(rolled)
   ((objects, remedies), meetings) = parallel.both_complete(
@@ -48,27 +79,172 @@ pub fn Findings.new(layout: Layout, step: F64, rolled: [List<Rolled>]) -> Findin
   Findings { rolled, groups, objects, meetings, remedies }
 }
 
-// All that was found to be near a vehicle that can run on a route.
-pub fn Findings.measurements(self, run: Run) -> List<Measurement> {
-  (group, member) = place_of(@groups, run) else panic("each vehicle that can run has a convoy")
-  own = @groups[group].convoy.members[member].steps.allowance
-  var found = List<Measurement>()
-  for Near { member: by, object, allowance, approach } in @objects[group] {
-    if by == member {
-      found.push(Measurement {
-        obstacle: :object(object),
-        allowance: own + allowance + rounding,
-        approach,
-      })
+pub spec fn has_each_once(found: [Measurement]) -> Bool {
+  every i in 0..found.size {
+    every j in 0..i { found[j].obstacle != found[i].obstacle }
+  }
+}
+
+// The motion of a vehicle that can run on a route.
+pub spec fn Findings.motion(self, run: Run) -> Motion? {
+  if 0 <= run.route < @rolled.size
+      and 0 <= run.vehicle < @rolled[run.route].size
+      and @rolled[run.route][run.vehicle] is :swept(motion) {
+    motion
+  } else {
+    none
+  }
+}
+
+// True if it's measured from this vehicle on this route, and a train is the one that it's named as.
+pub spec fn Findings.is_of(self, run: Run, obstacle: Obstacle, approach: Approach) -> Bool {
+  @motion(run) is some(own) and own.has_body(approach.body) and match obstacle {
+    :object(_) => true
+    :train(other) => @motion(other) is some(passing) and passing.has_body(approach.other)
+  }
+}
+
+// True if it has each vehicle's allowance for the step, and some to spare for rounding.
+pub spec fn Findings.allows_for_steps(self, run: Run, measurement: Measurement) -> Bool {
+  0.001 <= measurement.allowance <= 1e9
+    and @motion(run) is some(own)
+    and match measurement.obstacle {
+      :object(_) => measurement.allowance >= own.steps.allowance
+      :train(other) => @motion(other) is some(passing)
+        and measurement.allowance >= own.steps.allowance + passing.steps.allowance
+    }
+}
+
+spec fn Findings.are_of(self, run: Run, found: [Measurement]) -> Bool {
+  has_each_once(found) and every each in found {
+    @is_of(run, each.obstacle, each.approach) and @allows_for_steps(run, each)
+  }
+}
+
+spec fn has_gap(found: [Measurement], obstacle: Obstacle, gap: F64) -> Bool {
+  any each in found {
+    each.obstacle == obstacle and identical(each.approach.gap, gap)
+  }
+}
+
+spec fn run_of(group: Group, member: Int) -> Run {
+  Run { route: group.route, vehicle: group.vehicles.get(member) else -1 }
+}
+
+spec fn Findings.has_objects(self, run: Run, found: [Measurement]) -> Bool {
+  every g, group in @groups {
+    every near in @objects[g] {
+      if run_of(group, near.member) == run {
+        has_gap(found, :object(near.object), near.approach.gap)
+      }
     }
   }
+}
 
-  for number, other in @groups {
-    for meeting in @meetings[min(group, number)][(group - number).abs()] {
-      (rival, approach) = seen_by(meeting, group, member, number) else continue
-      allowance = own + other.convoy.members[rival].steps.allowance + rounding
-      found.push(Measurement { obstacle: :train(other.run(rival)), allowance, approach })
+// A group's meetings with itself are only measured one way round.
+spec fn Findings.has_trains(self, run: Run, found: [Measurement], g: Int, later: Int) -> Bool {
+  every meeting in @meetings[g][later] {
+    (one, other) = (run_of(@groups[g], meeting.first), run_of(@groups[g + later], meeting.second))
+    later == 0 and meeting.second < meeting.first
+      or (one != run or has_gap(found, :train(other), meeting.approach.gap))
+        and (other != run or has_gap(found, :train(one), meeting.approach.gap))
+  }
+}
+
+// All that was found to be near a vehicle that can run on a route.
+pub fn Findings.measurements(self, run: Run) -> List<Measurement> {
+  claim @are_of(run, result)
+
+  // Nothing is lost, and each vehicle of a pair has the other.
+  claim @has_objects(run, result)
+  claim every g, row in @meetings {
+    every later in 0..row.size { @has_trains(run, result, g, later) }
+  }
+
+  (group, member) = place_of(@groups, run) else panic("each vehicle that can run has a convoy")
+  var found = @objects_near(group, member)
+  for other in 0..@groups.size {
+    invariant @are_of(run, found) and @has_objects(run, found)
+    invariant every each in found {
+      if each.obstacle is :train(train) {
+        any done in @groups[..other] {
+          done.route == train.route and done.vehicles.has(train.vehicle)
+        }
+      }
     }
+
+    invariant every done in 0..other {
+      @has_trains(run, found, min(group, done), (group - done).abs())
+    }
+
+    found.append(@trains_near(group, member, other))
+  }
+
+  found
+}
+
+fn Findings.objects_near(self, group: Int, member: Int) -> List<Measurement> {
+  proved require 0 <= group < @groups.size and 0 <= member < @groups[group].vehicles.size
+  spec run = run_of(@groups[group], member)
+  claim @are_of(run, result) and @has_objects(run, result)
+  claim every each in result { each.obstacle is :object(_) }
+
+  own = @groups[group].convoy.members[member].steps.allowance
+  var found = List<Measurement>()
+  for at, near in @objects[group] {
+    invariant @are_of(run, found)
+    invariant every each in found {
+      any done in @objects[group][..at] {
+        done.member == member and each.obstacle == :object(done.object)
+      }
+    }
+
+    invariant every done in @objects[group][..at] {
+      if done.member == member { has_gap(found, :object(done.object), done.approach.gap) }
+    }
+
+    if near.member != member { continue }
+    allowance = own + near.allowance + rounding
+    found.push(Measurement { obstacle: :object(near.object), allowance, approach: near.approach })
+  }
+
+  found
+}
+
+// The members of another group, or of its own, that are near one member of a group.
+fn Findings.trains_near(self, group: Int, member: Int, other: Int) -> List<Measurement> {
+  proved require 0 <= group < @groups.size and 0 <= member < @groups[group].vehicles.size
+  proved require 0 <= other < @groups.size
+  spec run = run_of(@groups[group], member)
+  claim @are_of(run, result)
+  claim @has_trains(run, result, min(group, other), (group - other).abs())
+  claim every each in result {
+    each.obstacle is :train(train)
+      and train.route == @groups[other].route
+      and @groups[other].vehicles.has(train.vehicle)
+  }
+
+  own = @groups[group].convoy.members[member].steps.allowance
+  meetings = @meetings[min(group, other)][(group - other).abs()]
+  var found = List<Measurement>()
+  for at, meeting in meetings {
+    invariant @are_of(run, found)
+    invariant every each in found {
+      any done in meetings[..at] {
+        seen_by(done, group, member, other) is some((rival, _))
+          and each.obstacle == :train(run_of(@groups[other], rival))
+      }
+    }
+
+    invariant every done in meetings[..at] {
+      if seen_by(done, group, member, other) is some((rival, _)) {
+        has_gap(found, :train(run_of(@groups[other], rival)), done.approach.gap)
+      }
+    }
+
+    (rival, approach) = seen_by(meeting, group, member, other) else continue
+    allowance = own + @groups[other].convoy.members[rival].steps.allowance + rounding
+    found.push(Measurement { obstacle: :train(@groups[other].run(rival)), allowance, approach })
   }
 
   found
@@ -89,8 +265,10 @@ fn seen_by(meeting: Meeting, group: Int, member: Int, other_group: Int) -> (Int,
 fn survey_lineside(
   layout: Layout,
   groups: [Group],
-  step: F64,
+  step: Step,
 ) -> (List<List<Near>>, List<Remedy?>) {
+  claim are_objects_of(result.0, groups)
+
   solids =
     parallel.map(layout.objects, object => Solid(object.form, step, place => guide(groups, place)))
   objects = parallel.map(groups, group => measure_scenery(layout.gap, group.convoy, solids))
@@ -141,6 +319,8 @@ fn guide(groups: [Group], place: Point) -> Circle {
 }
 
 fn measure_meetings(layout: Layout, groups: [Group]) -> List<List<List<Meeting>>> {
+  claim are_meetings_of(result, groups)
+
   parallel.filled_by(groups.size, first => parallel.filled_by(groups.size - first, later => {
     measure_passings(layout, groups[first], groups[first + later], later == 0)
   }))
@@ -152,6 +332,8 @@ fn measure_passings(
   second: Group,
   is_same_group: Bool,
 ) -> List<Meeting> {
+  claim are_between(result, first.convoy, second.convoy)
+
   if layout.exclusive.has((first.route, second.route)) { return [] }
 
   (ones, others) = (first.convoy.members[..], second.convoy.members[..])
@@ -167,13 +349,41 @@ fn measure_passings(
   })
 }
 
+spec fn has_all(found: [Near], object: Int, approaches: [(Int, Approach)]) -> Bool {
+  every (member, approach) in approaches {
+    any near in found {
+      near.member == member and near.object == object and identical(near.approach, approach)
+    }
+  }
+}
+
 fn measure_scenery(required: F64, convoy: Convoy, solids: [Solid]) -> List<Near> {
+  claim are_near(result, convoy)
+
+  // Every object is searched, and all that's found is kept.
+  claim every object in 0..solids.size {
+    any Search.approaches(_, _, target) returned approaches {
+      identical(target.solid, solids[object]) and has_all(result, object, approaches)
+    }
+  }
+
   var search = Search(), found = List<Near>()
   for object, solid in solids {
-    target = Target { solid, room: required + solid.allowance + rounding }
-    for (member, approach) in search.approaches(convoy, target) {
-      found.push(Near { member, object, allowance: solid.allowance, approach })
+    invariant are_near(found, convoy) and every near in found { near.object < object }
+    invariant every done in 0..object {
+      any Search.approaches(_, _, searched) returned given {
+        identical(searched.solid, solids[done]) and has_all(found, done, given)
+      }
     }
+
+    target = Target { solid, room: required + solid.allowance + rounding }
+    approaches = search.approaches(convoy, target)
+    found.append(approaches.map(((member, approach)) => Near {
+      member,
+      object,
+      allowance: solid.allowance,
+      approach,
+    }))
   }
 
   found

@@ -6,8 +6,7 @@ import ./layout
 import ./pieces
 import ./report
 import ./survey { Survey }
-
-type Step = F64 where 0.01 <= it <= 10.0, "has to be from 0.01 to 10"
+import ./track { Step }
 
 // Rolls each vehicle along each route of a model railway, and reports what it would strike.
 // Exits with 0 if no vehicle is barred from a route, and 1 if one is.

@@ -7,6 +7,7 @@ import ./geometry { Point, Rectangle, dot_at }
 import ./layout { Form }
 import ./rows { Lane, Row, greater, lane_numbers, lanes, least, negated, share_of, zeros }
 import ./scan { Cluster, Dot, Scan, dots_per_mm }
+import ./track { Step }
 
 // Evenly spaced points along a straight line.
 pub data Line { start: Point, step: Point, count: Int }
@@ -42,9 +43,10 @@ pub type Solid {
   pieces: [List<Dot>] = [],
   clusters: [Cluster] = [],
 }
+  claim 0.0 <= @allowance <= 5.0
 
 // `guide` gives a circle that follows the track near a place. Any will do, but that's the quickest.
-pub fn Solid.new(form: read Form, step: F64, guide: fn(Point) -> Circle) -> Solid {
+pub fn Solid.new(form: read Form, step: Step, guide: fn(Point) -> Circle) -> Solid {
   match form {
     :post(centre, radius) => Solid {
       radius,

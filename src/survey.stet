@@ -5,7 +5,7 @@ import ./layout { Layout, Run }
 import ./motion { Approach }
 import ./moves { Remedy }
 import ./roster { roll_all }
-import ./track { Misfit }
+import ./track { Misfit, Step }
 import ./verdict { Reading, judge }
 
 // `needed` is the required gap plus the allowance.
@@ -31,7 +31,7 @@ pub fn Survey.bars_anything(self) -> Bool {
   @outcomes.any(route => route.any(outcome => outcome is :barred(_) | :misfit(_)))
 }
 
-pub fn Survey.new(layout: Layout, step: F64) -> Survey {
+pub fn Survey.new(layout: Layout, step: Step) -> Survey {
   rolled = roll_all(layout, step)
   findings = Findings(layout, step, rolled)
   outcomes = parallel.filled_by(layout.routes.size, route => {

@@ -442,6 +442,9 @@ fn Track.is_gentle(self, first: Int, last: Int) -> Bool {
     and sharp_turn_in(@segments[first..last + 1]) is none
 }
 
+// The most that a vehicle may roll from one tested position to the next.
+pub type Step = F64 where 0.01 <= it <= 10.0, "has to be from 0.01 to 10"
+
 // A search would find nothing near if the allowance weren't a number, so that's checked.
 pub data Steps {
   // There's one more tested position than this.
