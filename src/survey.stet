@@ -1,6 +1,6 @@
 // Rolls every vehicle along every route, and finds what bars it.
 import parallel
-import ./findings { Findings, Measurement, Obstacle }
+import ./findings { Findings, Measurement, Obstacle, has_each_once }
 import ./layout { Layout, Run }
 import ./motion { Approach }
 import ./moves { Remedy }
@@ -28,10 +28,85 @@ pub data Survey {
 }
 
 pub fn Survey.bars_anything(self) -> Bool {
+  claim result != every on_route in @outcomes {
+    every outcome in on_route { outcome is :approved | :kept_off }
+  }
+
   @outcomes.any(route => route.any(outcome => outcome is :barred(_) | :misfit(_)))
 }
 
+spec fn lists_none_twice(outcome: Outcome) -> Bool {
+  :barred(spots) = outcome else return true
+  every i in 0..spots.size {
+    every j in 0..spots.size { i == j or spots[i].obstacle != spots[j].obstacle }
+  }
+}
+
+spec fn has_room(measurement: Measurement, required: F64) -> Bool {
+  measurement.approach.gap >= required + measurement.allowance
+}
+
+spec fn is_spot_for(spot: TightSpot, measurement: Measurement, required: F64) -> Bool {
+  spot.obstacle == measurement.obstacle
+    and identical(spot.approach, measurement.approach)
+    and identical(spot.needed, required + measurement.allowance)
+}
+
+// An approved vehicle has the gap and the allowance from everything, and so touches nothing. A
+// barred one has a spot for each thing that it's short of room from, and no other.
+spec fn follows_from(outcome: Outcome, required: F64, found: [Measurement]) -> Bool {
+  match outcome {
+    :approved => every each in found {
+      has_room(each, required)
+        and if 0.0 <= required <= 1e6 {
+          each.approach.gap > 0.0 and each.approach.gap >= required
+        } else {
+          true
+        }
+    }
+    :barred(spots) => spots.size > 0
+      and (every each in found {
+        has_room(each, required) or any spot in spots { is_spot_for(spot, each, required) }
+      })
+      and every spot in spots {
+        any each in found {
+          not has_room(each, required) and is_spot_for(spot, each, required)
+        }
+      }
+    :misfit(_) | :kept_off => false
+  }
+}
+
+spec fn is_judged(outcome: Outcome, findings: Findings, required: F64, run: Run) -> Bool {
+  match findings.rolled[run.route][run.vehicle] {
+    :swept(_) => findings.measurements(run) returns _
+      and follows_from(outcome, required, findings.measurements(run))
+    :misfit(reason) => outcome is :misfit(given) and identical(given, reason)
+    :kept_off => outcome is :kept_off
+  }
+}
+
 pub fn Survey.new(layout: Layout, step: Step) -> Survey {
+  // Each vehicle has an outcome on each route, and it follows from all that was found near it
+  // there.
+  claim result.outcomes.size == layout.routes.size
+  claim every route, on_route in result.outcomes {
+    on_route.size == layout.vehicles.size and every vehicle, outcome in on_route {
+      is_judged(outcome, Findings(layout, step, roll_all(layout, step)), layout.gap, Run {
+        route,
+        vehicle,
+      })
+    }
+  }
+
+  // Whatever was found, no obstacle is listed twice, and a vehicle is only kept off by the layout.
+  claim every route, on_route in result.outcomes {
+    every vehicle, outcome in on_route {
+      (outcome is :kept_off) == layout.kept_off.has(Run { route, vehicle })
+        and lists_none_twice(outcome)
+    }
+  }
+
   rolled = roll_all(layout, step)
   findings = Findings(layout, step, rolled)
   outcomes = parallel.filled_by(layout.routes.size, route => {
@@ -51,6 +126,13 @@ pub fn Survey.new(layout: Layout, step: Step) -> Survey {
 }
 
 fn outcome_for(findings: Findings, required: F64, run: Run) -> Outcome {
+  claim if 0 <= run.route < findings.rolled.size
+      and 0 <= run.vehicle < findings.rolled[run.route].size {
+    is_judged(result, findings, required, run)
+  }
+
+  claim lists_none_twice(result)
+
   match findings.rolled[run.route][run.vehicle] {
     :swept(_) => outcome_of(required, findings.measurements(run))
     :misfit(reason) => :misfit(reason)
@@ -64,6 +146,11 @@ fn reading_of(measurement: Measurement) -> Reading {
 
 // A barred vehicle's worst spot comes first.
 fn outcome_of(required: F64, measurements: [Measurement]) -> Outcome {
+  proved require has_each_once(measurements)
+  proved require every each in measurements { 0.001 <= each.allowance <= 1e9 }
+  claim follows_from(result, required, measurements)
+  claim lists_none_twice(result)
+
   :barred(numbers) = judge(required, measurements.map(reading_of)) else return :approved
   spots = numbers.map(number => {
     Measurement { obstacle, allowance, approach } = measurements[number]

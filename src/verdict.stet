@@ -17,6 +17,8 @@ spec fn times_listed(verdict: Verdict, number: Int) -> Int {
 }
 
 pub fn judge(required: F64, readings: [Reading]) -> Verdict {
+  proved require every reading in readings { 0.001 <= reading.allowance <= 1e9 }
+
   // A vehicle is approved just when every reading has the required gap and its allowance.
   claim (result is :approved)
     == every reading in readings { reading.gap >= required + reading.allowance }
@@ -27,14 +29,14 @@ pub fn judge(required: F64, readings: [Reading]) -> Verdict {
   }
 
   claim if result is :barred(listed) {
-    every number in listed { 0 <= number < readings.size }
+    every number in listed { 0 <= number < readings.size } and every i in 0..listed.size {
+      every j in 0..i { listed[j] < listed[i] }
+    }
   }
 
   // An approved vehicle touches nothing, even if the club asks for no gap at all.
   claim if result is :approved and 0.0 <= required <= 1e6 {
-    every reading in readings {
-      if 0.001 <= reading.allowance <= 1e9 { reading.gap > 0.0 and reading.gap >= required }
-    }
+    every reading in readings { reading.gap > 0.0 and reading.gap >= required }
   }
 
   var listed = List<Int>()
