@@ -63,10 +63,13 @@ type Reader {
   unsorted: List<Unsorted> = [],
   unlaid: List<Unlaid> = [],
 }
+  claim 0.0 <= @layout.gap <= max_gap
 
 pub fn parse(file: [u8]) -> Layout { of_pieces(pieces.cut(file)) }
 
 pub fn of_pieces(take file: List<Piece>) -> Layout {
+  claim if succeeds { 0.0 <= result.gap <= max_gap }
+
   var runs = List<List<Dot>>()
   for edit piece in file {
     if edit piece is :dots(dots, _) { runs.push(replace(edit dots, [])) }
@@ -308,6 +311,8 @@ fn parse_coordinates(line: Int, x: Str, y: Str) -> Point {
 }
 
 fn parse_number(line: Int, text: Str, what: Str, low: F64, high: F64) -> F64 {
+  claim if succeeds { low <= result <= high }
+
   if text.to_float() is some(number) and low <= number <= high { return number }
   fail Mistake { line, message: "{what} has to be a number from {low} to {high}, not `{text}`" }
 }

@@ -26,6 +26,14 @@ fn stop(exit_code: u8, message: Str) -> u8 {
 }
 
 fn main() -> u8 {
+  // The gap is one for which an approved vehicle is proved to touch nothing.
+  claim before Survey.new(plan, _) { 0.0 <= plan.gap <= 1e6 }
+
+  // The exit code is never 0 if anything is barred, and is only 1 if something is.
+  claim every Survey.new(_, _) returned survey {
+    if survey.bars_anything() { result != 0 } else { result != barred_code }
+  }
+
   options = cli.read<Options>("coachclear") catch e { return cli.report(e) }
   plan = layout.of_pieces(pieces.read(options.layout.path())) catch e {
     return stop(bad_input_code, "{e}")

@@ -21,12 +21,22 @@ pub type Remedy = nudge(Point) | hemmed_in(across: Point?)
 
 // `push_after` measures the object after a move, and returns none if it's then clear.
 pub fn find(push_after: fn(Point) -> Push?) -> Remedy {
-  first = push_after(no_move) else return :nudge(no_move)
+  // The move that's suggested is one that was measured, and found to be clear.
+  claim if result is :nudge(by) | :hemmed_in(some(by)) {
+    any measure(_, tried) returned none { identical(tried, by) }
+  }
+
+  first = measure(push_after, no_move) else return :nudge(no_move)
   if push_until_clear(push_after, first, none) is some(move) { return :nudge(move) }
 
-  ways = [first.direction, first.direction.times(-1.0)]
-  :hemmed_in(ways.filter_map(way => push_until_clear(push_after, first, way)).min_by(Point.length))
+  ahead = push_until_clear(push_after, first, first.direction)
+  back = push_until_clear(push_after, first, first.direction.times(-1.0))
+  is_back_shorter = back is some(way) and (ahead?.length() else F64.infinity()) > way.length()
+  :hemmed_in(if is_back_shorter { back } else { ahead })
 }
+
+// A claim can't name a callback's calls, but it can name this one's.
+fn measure(push_after: fn(Point) -> Push?, move: Point) -> Push? { push_after(move) }
 
 // With no fixed direction, each push is away from the worst place.
 fn push_until_clear(
@@ -44,7 +54,7 @@ fn push_until_clear(
     if tried[..count].has(move) { return none }
 
     tried[count] = move
-    push = push_after(move) else return move
+    push = measure(push_after, move) else return move
   }
 
   none

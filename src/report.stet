@@ -17,10 +17,10 @@ pub fn write(layout: Layout, survey: Survey, step: F64) -> Text {
 }
 
 fn route_section(layout: Layout, route: Route, outcomes: [Outcome]) -> Text {
-  var approved = List<Text>(), others = ""
+  var others = ""
   for number, vehicle in layout.vehicles {
     match outcomes[number] {
-      :approved => approved.push(vehicle.name)
+      :approved => {}
       :kept_off => others.add("  {vehicle.name} is kept off\n")
       :barred(spots) => others.add("  {vehicle.name} is barred:\n" + spot_table(layout, spots))
       :misfit(:too_short) =>
@@ -30,12 +30,43 @@ fn route_section(layout: Layout, route: Route, outcomes: [Outcome]) -> Text {
     }
   }
 
+  approved = approved_names(layout, outcomes)
   names = if approved.is_empty() { "(none)" } else { approved.join(", ") }
   "Route {route.name}, {route.track.length.to_fixed(0)} long\n  May use it: {names}\n{others}"
 }
 
+fn approved_names(layout: Layout, outcomes: [Outcome]) -> List<Text> {
+  require outcomes.size == layout.vehicles.size
+  claim every name: Text {
+    result.has(name) == any number, vehicle in layout.vehicles {
+      vehicle.name == name and outcomes[number] is :approved
+    }
+  }
+
+  var names = List<Text>()
+  for number, vehicle in layout.vehicles {
+    if outcomes[number] is :approved { names.push(vehicle.name) }
+  }
+
+  names
+}
+
 fn spot_table(layout: Layout, spots: [TightSpot]) -> Text {
-  rows = spots.map(spot => {
+  var text = ""
+  for line in unicode.format_table(spot_rows(layout, spots), [:left, :left, :left, :right])
+      .lines() {
+    text.add("    {line}\n")
+  }
+
+  text
+}
+
+fn spot_rows(layout: Layout, spots: [TightSpot]) -> List<List<Text>> {
+  // Each spot has one row, with its obstacle's name.
+  claim result.size == spots.size
+  claim every i, row in result { row.get(1) == obstacle_name(layout, spots[i].obstacle) }
+
+  spots.map(spot => {
     row: List<Text> = [
       severity(layout.gap, spot.approach.gap),
       obstacle_name(layout, spot.obstacle),
@@ -48,13 +79,6 @@ fn spot_table(layout: Layout, spots: [TightSpot]) -> Text {
 
     row
   })
-
-  var text = ""
-  for line in unicode.format_table(rows, [:left, :left, :left, :right]).lines() {
-    text.add("    {line}\n")
-  }
-
-  text
 }
 
 // This goes by the gap as it's printed, so that the word and the number agree.

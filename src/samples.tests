@@ -3,8 +3,10 @@ import math { tau }
 import random { Rng }
 import ./arc
 import ./geometry { Point, Rectangle }
+import ./layout { Form, Layout, Object, Route, Run, Vehicle }
 import ./motion { Approach, Motion, Span }
 import ./plain { Line, at }
+import ./scan { Scan }
 import ./track { Shape, Track }
 
 pub const coach = Shape { pivots: 200.0, overhang: 40.0, width: 36.0 }
@@ -177,6 +179,48 @@ pub fn any_point_by(edit rng: Rng, motion: Motion, span: Span) -> Point {
   local =
     at(share.x.clamp(-1.0, 1.0) * body.half_length, share.y.clamp(-1.0, 1.0) * body.half_width)
   body.on_plan(local).plus(any_way(edit rng).times(any_size(edit rng, 0.1, 100.0)))
+}
+
+fn any_form(edit rng: Rng, line: Line) -> Form {
+  start = line.points[rng.below(line.points.size)].plus(
+    any_way(edit rng).times(any_size(edit rng, 3.0, 200.0))
+  )
+  way = any_way(edit rng).times(any_size(edit rng, 1.0, 100.0))
+  match rng.below(3) {
+    0 => :post(start, any_size(edit rng, 0.1, 20.0))
+    1 => :edge([start, start.plus(way), start.plus(way.turned_left())])
+    else => :points(Scan.of(List.filled_by(1 + rng.below(40), _ => {
+      start.plus(way.times(rng.float())).plus(any_way(edit rng))
+    })))
+  }
+}
+
+pub fn any_layout(edit rng: Rng) -> Layout {
+  line = any_line(edit rng)
+  lines = [copy line] + List.filled_by(rng.below(3), _ => any_neighbour(edit rng, line))
+  var plan = Layout {
+    gap: any_size(edit rng, 1.0, 50.0) - 1.0,
+    vehicles: List.filled_by(1 + rng.below(4), i => Vehicle {
+      name: "van{i}",
+      shape: any_shape(edit rng),
+    }),
+    routes: List.filled_by(lines.size, i => Route { name: "route{i}", track: track_of(lines[i]) }),
+    objects: List.filled_by(rng.below(5), i => Object {
+      name: "object{i}",
+      form: any_form(edit rng, line),
+    }),
+  }
+
+  for route in 0..lines.size {
+    if rng.below(3) == 0 {
+      plan.kept_off.add(Run { route, vehicle: rng.below(plan.vehicles.size) })
+    }
+
+    other = rng.below(lines.size)
+    if rng.below(2) == 0 { plan.exclusive.extend([(route, other), (other, route)]) }
+  }
+
+  plan
 }
 
 // How far rounding to 32 bits may lift a bound. With the searches' ties, it's within the tolerance.

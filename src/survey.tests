@@ -1,9 +1,9 @@
-import random { Rng }
+import random
 import ./geometry { Point, Rectangle }
 import ./layout { Form, Object, Route, Vehicle }
 import ./motion { Motion }
 import ./plain { Line, at }
-import ./samples { Build, Wander, any_line, any_neighbour, any_shape, any_size, any_way, track_of }
+import ./samples { Build, Wander, any_layout, any_size, track_of }
 import ./scan { Scan }
 
 // The van's sides are 15 mm from the centre line.
@@ -373,47 +373,6 @@ test "a short vehicle is checked in a curl that's too sharp for a longer one" {
 
 test "an edge that's a hair over four steps long is cut into four" {
   expect gaps_in(outcome(straight + "edge a\n250 5\n250.01 -11", 4.0)) == [(:object(0), -14.0)]
-}
-
-fn any_object(edit rng: Rng, line: Line) -> Object {
-  start = line.points[rng.below(line.points.size)].plus(
-    any_way(edit rng).times(any_size(edit rng, 3.0, 200.0))
-  )
-  way = any_way(edit rng).times(any_size(edit rng, 1.0, 100.0))
-  form: Form = match rng.below(3) {
-    0 => :post(start, any_size(edit rng, 0.1, 20.0))
-    1 => :edge([start, start.plus(way), start.plus(way.turned_left())])
-    else => :points(Scan.of(List.filled_by(1 + rng.below(40), _ => {
-      start.plus(way.times(rng.float())).plus(any_way(edit rng))
-    })))
-  }
-
-  Object { name: "object", form }
-}
-
-fn any_layout(edit rng: Rng) -> Layout {
-  line = any_line(edit rng)
-  lines = [copy line] + List.filled_by(rng.below(3), _ => any_neighbour(edit rng, line))
-  var plan = Layout {
-    gap: any_size(edit rng, 1.0, 50.0) - 1.0,
-    vehicles: List.filled_by(1 + rng.below(4), _ => Vehicle {
-      name: "van",
-      shape: any_shape(edit rng),
-    }),
-    routes: lines.map(each => Route { name: "main", track: track_of(each) }),
-    objects: List.filled_by(rng.below(5), _ => any_object(edit rng, line)),
-  }
-
-  for route in 0..lines.size {
-    if rng.below(3) == 0 {
-      plan.kept_off.add(Run { route, vehicle: rng.below(plan.vehicles.size) })
-    }
-
-    other = rng.below(lines.size)
-    if rng.below(2) == 0 { plan.exclusive.extend([(route, other), (other, route)]) }
-  }
-
-  plan
 }
 
 // A vehicle that can run on a route, at every tested position.
