@@ -51,56 +51,129 @@ pub fn Scan.of(points: [Point]) -> Scan {
   Scan([points.map(Dot.at)])
 }
 
+pub spec fn Cluster.has(self, piece: Int, at: Int) -> Bool {
+  @piece == piece and @first <= at < @first + @count
+}
+
+// True if the dot is in one of the clusters.
+pub spec fn Scan.has(self, dot: Dot) -> Bool {
+  any number, piece in @pieces {
+    any at, each in piece {
+      each == dot and any cluster in @clusters { cluster.has(number, at) }
+    }
+  }
+}
+
 // The dots come in pieces, as they were read, and there's at least one. They're sorted back into
 // the same pieces, so that a large file's aren't all in memory twice.
 pub simd fn Scan.new(take unsorted: List<List<Dot>>) -> Scan {
+  // No dot is lost.
+  claim every piece in old unsorted {
+    every dot in piece { result.has(dot) }
+  }
+
   simd512.enable()
-  var pieces = unsorted, corners = List<Dot>(), count = 0
+  var pieces = unsorted, corners = List<Dot>()
   pieces.retain(piece => not piece.is_empty())
   for piece in pieces {
     extent = extent_of(piece)
     corners.extend([extent.low, extent.high])
-    count += piece.size
   }
 
+  count = pieces.sum(piece => piece.size)
   grid = Grid(extent_of(corners), count)
-  var dots = List.filled(count, Dot { x: 0, y: 0 }), cursors = no_cursors
-  for piece in pieces { grid.count(piece, edit cursors) }
-  grid.start_cells(edit cursors)
-  for piece in pieces { grid.deal(piece, edit cursors, edit dots) }
-  var spare = List<Dot>()
-  grid.sort_cells(cursors, edit dots, edit spare)
+  var dots = List.filled(count, Dot { x: 0, y: 0 }), spare: Spare = [List<Dot>()]
+  ends = grid.deal(pieces, edit dots)
+  grid.sort_cells(ends, edit dots, edit spare)
+  prove every piece in old unsorted {
+    every dot in piece { dots.has(dot) }
+  }
 
-  // The next cell that has any dots may be far away, so a cluster ends with its cell unless the
-  // cells are nearly empty.
-  var clusters = List<Cluster>(), start = 0, cell = 0
+  refill(edit pieces, dots)
+  var clusters = clusters_of(pieces, ends, count)
+  arrange(edit clusters, pieces)
+  prove every number, piece in pieces {
+    every at in 0..piece.size {
+      any cluster in clusters { cluster.has(number, at) }
+    }
+  }
+
+  scan = Scan { pieces, clusters }
+  prove every dot in dots { scan.has(dot) }
+  scan
+}
+
+fn refill(edit pieces: [List<Dot>], dots: [Dot]) {
+  proved require dots.size == pieces.sum(piece => piece.size)
+  claim every dot in dots {
+    any piece in pieces { piece.has(dot) }
+  }
+
+  var start = 0
   for number in 0..pieces.size {
+    invariant start == (old pieces)[..number].sum(piece => piece.size)
+    invariant every later in number..pieces.size { pieces[later].size == (old pieces)[later].size }
+    invariant every at in 0..start {
+      any done in 0..number { pieces[done].has(dots[at]) }
+    }
+
     size = pieces[number].size
     pieces[number].copy_from(dots[start..start + size])
+    start += size
+  }
+}
+
+// `ends` says where each cell's dots end, of the `count` in all the pieces.
+fn clusters_of(pieces: [List<Dot>], ends: Cursors, count: Int) -> List<Cluster> {
+  claim every number, piece in pieces {
+    every at in 0..piece.size {
+      any cluster in result { cluster.has(number, at) }
+    }
+  }
+
+  var clusters = List<Cluster>(), start = 0, cell = 0
+  for number, piece in pieces {
+    invariant every done in 0..number {
+      every at in 0..pieces[done].size {
+        any cluster in clusters { cluster.has(done, at) }
+      }
+    }
+
     var first = 0
-    while first < size {
-      while cursors[hilbert_curve[cell]] <= start + first { cell += 1 }
-      var last = cell
-      while cursors[hilbert_curve[last]] < min(start + first + cluster_size / 4, count) {
-        last += 1
+    while first < piece.size {
+      invariant every done in 0..number {
+        every at in 0..pieces[done].size {
+          any cluster in clusters { cluster.has(done, at) }
+        }
       }
 
-      end = min(min(first + cluster_size, size), Int(cursors[hilbert_curve[last]]) - start)
+      invariant every at in 0..first {
+        any cluster in clusters { cluster.has(number, at) }
+      }
+
+      // The next cell that has any dots may be far away, so a cluster ends with its cell unless the
+      // cells are nearly empty.
+      while ends[hilbert_curve[cell]] <= start + first { cell += 1 }
+      var last = cell
+      while ends[hilbert_curve[last]] < min(start + first + cluster_size / 4, count) { last += 1 }
+
+      end = min(min(first + cluster_size, piece.size), ends[hilbert_curve[last]] - start)
       clusters.push(Cluster { piece: number, first, count: end - first })
       first = end
     }
 
-    start += size
+    start += piece.size
   }
 
-  arrange(edit clusters, pieces)
-  Scan { pieces, clusters }
+  clusters
 }
 
 pub fn Cluster.middle(self, pieces: [List<Dot>]) -> Dot { pieces[@piece][@first + @count / 2] }
 
 // Halves the clusters across their longer side, again and again.
 fn arrange(edit clusters: [Cluster], pieces: [List<Dot>]) {
+  claim is_permutation(clusters, old clusters)
+
   if clusters.size <= lanes { return }
 
   extent = extent_of(clusters.map(cluster => cluster.middle(pieces)))
@@ -121,7 +194,12 @@ const most_cells_across = 32
 const most_cells = most_cells_across * most_cells_across
 
 // A square that's cut into cells. A cell's number is its column times 32, plus its row.
-data Grid { corner: Dot, cells: Int, scale: F32 }
+data Grid { corner: Dot, across: Across, scale: F32 }
+
+type Across = Int where it is 4 | 8 | 16 | 32
+
+// Its cells are this many from the start of the curve.
+fn Grid.cells(self) -> Int { @across * @across }
 
 // For each cell, a count of its dots and then the place for its next one.
 type Cursors = [Int; most_cells]
@@ -139,71 +217,259 @@ fn Grid.new(extent: Extent, dots: Int) -> Grid {
     4
   }
 
-  Grid {
-    corner: extent.low,
-    cells: across * across,
-    scale: F32(across) * 0.9999 / F32(extent.longer_side() + 1),  // Rounding can't tip it over.
-  }
+  Grid { corner: extent.low, across, scale: F32(across) * 0.9999 / F32(extent.longer_side() + 1) }
 }
 
 inline fn Grid.index(self, coordinate: i32, corner: i32) -> u32 {
+  claim result < @across
+
   place = F32(u32.wrap(coordinate -% corner)) * @scale
-  u32(place.to_int_clamped(0, most_cells_across - 1))
+  min(u32(place.to_int_clamped(0, most_cells_across - 1)), u32(@across - 1))
+}
+
+inline fn Grid.cell_of(self, dot: Dot) -> u32 {
+  claim result < most_cells
+    and result / most_cells_across < @across
+    and result % most_cells_across < @across
+
+  @index(dot.x, @corner.x) * most_cells_across + @index(dot.y, @corner.y)
+}
+
+spec fn Grid.count_in(self, cell: Int, dots: [Dot]) -> Int {
+  dots.count(dot => @cell_of(dot) == cell)
 }
 
 const batch = 256
 
 // The cells are worked out in vectors, a batch at a time.
-inline fn Grid.each_cell(self, dots: [Dot], visit: fn(Dot, Int)) {
-  var cells = [u32(0); batch]
-  for part in dots.chunks(batch) {
-    edit used = cells[..part.size]
-    for i, dot in part {
-      used[i] = @index(dot.x, @corner.x) * most_cells_across + @index(dot.y, @corner.y)
+inline fn Grid.set_cells(self, dots: [Dot], edit cells: [u32]) {
+  require cells.size == dots.size
+  claim every i, dot in dots { cells[i] == @cell_of(dot) }
+
+  for i, dot in dots { cells[i] = @cell_of(dot) }
+}
+
+inline fn Grid.count(self, dots: [Dot], edit counts: Cursors) {
+  claim every cell in 0..most_cells { counts[cell] == (old counts)[cell] + @count_in(cell, dots) }
+
+  var cells = [u32(0); batch], start = 0
+  while start < dots.size {
+    invariant 0 <= start <= dots.size
+    invariant every cell in 0..most_cells {
+      counts[cell] == (old counts)[cell] + @count_in(cell, dots[..start])
     }
 
-    for i, dot in part { visit(dot, Int(used[i])) }
+    size = min(batch, dots.size - start)
+    @set_cells(dots[start..start + size], edit cells[..size])
+    for i in 0..size {
+      invariant every cell in 0..most_cells {
+        counts[cell] == (old counts)[cell] + @count_in(cell, dots[..start + i])
+      }
+
+      counts[cells[i]] += 1
+    }
+
+    start += size
   }
 }
 
-inline fn Grid.count(self, dots: [Dot], edit cursors: Cursors) {
-  @each_cell(dots, (_, cell) => { cursors[cell] += 1 })
+// True if no place is in the room that's left for two cells. Each has from its cursor to its end.
+spec fn are_apart(cursors: Cursors, ends: [Int]) -> Bool {
+  ends.size == most_cells and every cell in 0..most_cells {
+    every other in 0..most_cells {
+      cell == other
+        or ends[cell] <= cursors[cell]
+        or ends[other] <= cursors[other]
+        or ends[cell] <= cursors[other]
+        or ends[other] <= cursors[cell]
+    }
+  }
 }
 
+// True if the dot is in a place that no later one will take.
+spec fn is_placed(dot: Dot, sorted: [Dot], cursors: Cursors, ends: [Int]) -> Bool {
+  ends.size == most_cells and any at, each in sorted {
+    each == dot and every cell in 0..most_cells { not (cursors[cell] <= at < ends[cell]) }
+  }
+}
+
+spec fn ends_of(starts: Cursors, counts: Cursors) -> [Int] {
+  claim result.size == most_cells
+    and every cell in 0..most_cells { result[cell] == starts[cell] + counts[cell] }
+
+  range_list(0, most_cells).map(cell => starts[cell] + counts[cell])
+}
+
+// Turns each cell's count into the place for its first dot.
 fn Grid.start_cells(self, edit cursors: Cursors) {
+  proved require every cell in 0..most_cells { cursors[cell] >= 0 }
+  claim every i in 0..@cells() {
+    every j in 0..i {
+      cursors[hilbert_curve[j]] + (old cursors)[hilbert_curve[j]] <= cursors[hilbert_curve[i]]
+    }
+  }
+
+  proof curve_is_whole()
   var start = 0
-  for cell in hilbert_curve[..@cells] { start += replace(edit cursors[cell], start) }
+  for at, cell in hilbert_curve[..@cells()] {
+    invariant every i in at..most_cells {
+      cursors[hilbert_curve[i]] == (old cursors)[hilbert_curve[i]]
+    }
+
+    invariant every j in 0..at {
+      cursors[hilbert_curve[j]] + (old cursors)[hilbert_curve[j]] <= start
+    }
+
+    invariant every i in 0..at {
+      every j in 0..i {
+        cursors[hilbert_curve[j]] + (old cursors)[hilbert_curve[j]] <= cursors[hilbert_curve[i]]
+      }
+    }
+
+    start += replace(edit cursors[cell], start)
+  }
 }
 
-inline fn Grid.deal(self, dots: [Dot], edit cursors: Cursors, edit sorted: [Dot]) {
-  @each_cell(dots, (dot, cell) => {
-    sorted[cursors[cell]] = dot
-    cursors[cell] += 1
-  })
+inline fn Grid.place(
+  self,
+  dots: [Dot],
+  edit cursors: Cursors,
+  edit sorted: [Dot],
+  ends: ProofOnly<List<Int>>,
+) {
+  proved require are_apart(cursors, ends)
+  proved require every cell in 0..most_cells { cursors[cell] + @count_in(cell, dots) <= ends[cell] }
+  claim every cell in 0..most_cells { cursors[cell] == (old cursors)[cell] + @count_in(cell, dots) }
+  claim every dot: Dot {
+    if dots.has(dot) or is_placed(dot, old sorted, old cursors, ends) {
+      is_placed(dot, sorted, cursors, ends)
+    }
+  }
+
+  var cells = [u32(0); batch], start = 0
+  while start < dots.size {
+    invariant 0 <= start <= dots.size
+    invariant every cell in 0..most_cells {
+      cursors[cell] == (old cursors)[cell] + @count_in(cell, dots[..start])
+    }
+
+    invariant every dot: Dot {
+      if dots[..start].has(dot) or is_placed(dot, old sorted, old cursors, ends) {
+        is_placed(dot, sorted, cursors, ends)
+      }
+    }
+
+    size = min(batch, dots.size - start)
+    @set_cells(dots[start..start + size], edit cells[..size])
+    for i in 0..size {
+      invariant every cell in 0..most_cells {
+        cursors[cell] == (old cursors)[cell] + @count_in(cell, dots[..start + i])
+      }
+
+      invariant every dot: Dot {
+        if dots[..start + i].has(dot) or is_placed(dot, old sorted, old cursors, ends) {
+          is_placed(dot, sorted, cursors, ends)
+        }
+      }
+
+      prove @count_in(cells[i], dots[..start + i]) < @count_in(cells[i], dots)
+      put(dots[start + i], cells[i], edit cursors, edit sorted, ends)
+    }
+
+    start += size
+  }
 }
+
+inline fn put(
+  dot: Dot,
+  cell: Int,
+  edit cursors: Cursors,
+  edit sorted: [Dot],
+  ends: ProofOnly<List<Int>>,
+) {
+  proved require are_apart(cursors, ends) and 0 <= cell < most_cells and cursors[cell] < ends[cell]
+  claim every other in 0..most_cells { cursors[other] == (old cursors)[other] + Int(other == cell) }
+  claim every each: Dot {
+    if each == dot or is_placed(each, old sorted, old cursors, ends) {
+      is_placed(each, sorted, cursors, ends)
+    }
+  }
+
+  sorted[cursors[cell]] = dot
+  cursors[cell] += 1
+}
+
+// Copies the dots a cell at a time, in the curve's order, and returns where each cell's dots end.
+inline fn Grid.deal(self, pieces: [List<Dot>], edit sorted: [Dot]) -> Cursors {
+  claim every piece in pieces {
+    every dot in piece { sorted.has(dot) }
+  }
+
+  var cursors = no_cursors
+  for at, piece in pieces {
+    invariant every cell in 0..most_cells {
+      cursors[cell] == pieces[..at].sum(done => @count_in(cell, done))
+    }
+
+    @count(piece, edit cursors)
+  }
+
+  spec counts = cursors
+  prove every cell in 0..most_cells { counts[cell] >= 0 }
+  prove every cell in 0..most_cells {
+    if counts[cell] > 0 {
+      cell / most_cells_across < @across and cell % most_cells_across < @across
+    }
+  }
+
+  @start_cells(edit cursors)
+  spec starts = cursors
+  spec ends = ends_of(starts, counts)
+  prove are_apart(starts, ends) by { curve_is_whole() }
+  for at, piece in pieces {
+    invariant every cell in 0..most_cells {
+      cursors[cell] == starts[cell] + pieces[..at].sum(done => @count_in(cell, done))
+    }
+
+    invariant are_apart(cursors, ends)
+    invariant every done in pieces[..at] {
+      every dot in done { is_placed(dot, sorted, cursors, ends) }
+    }
+
+    @place(piece, edit cursors, edit sorted, proof_only(ends))
+  }
+
+  cursors
+}
+
+// Room for a copy of one cell's dots, as a single piece.
+type Spare = [List<Dot>; 1]
 
 // Sorts within each cell, once the dots have been dealt.
-fn Grid.sort_cells(self, ends: Cursors, edit dots: [Dot], edit spare: List<Dot>) {
+fn Grid.sort_cells(self, ends: Cursors, edit dots: [Dot], edit spare: Spare) {
+  claim every dot in old dots { dots.has(dot) }
+
   var start = 0
-  for cell in hilbert_curve[..@cells] {
+  for cell in hilbert_curve[..@cells()] {
+    invariant every dot in old dots { dots.has(dot) }
+
     if ends[cell] - start > few { sort(edit dots[start..ends[cell]], edit spare) }
     start = ends[cell]
   }
 }
 
-simd fn sort(edit dots: [Dot], edit spare: List<Dot>) {
+simd fn sort(edit dots: [Dot], edit spare: Spare) {
+  claim every dot in old dots { dots.has(dot) }
+
   simd512.enable()
   extent = extent_of(dots)
   if extent.longer_side() == 0 { return }
 
   grid = Grid(extent, dots.size)
-  spare.clear()
-  spare.extend(dots)
-  var cursors = no_cursors
-  grid.count(spare, edit cursors)
-  grid.start_cells(edit cursors)
-  grid.deal(spare, edit cursors, edit dots)
-  grid.sort_cells(cursors, edit dots, edit spare)
+  spare[0].clear()
+  spare[0].extend(dots)
+  ends = grid.deal(spare, edit dots)
+  grid.sort_cells(ends, edit dots, edit spare)
 }
 
 // The cells, in an order that only steps to a neighbour. It fills each smaller square first.
@@ -224,4 +490,48 @@ fn hilbert_cell(distance: Int) -> u16 {
   }
 
   u16(column * most_cells_across + row)
+}
+
+// How far along the curve each cell is.
+const hilbert_distances: List<Int> =
+  List.filled_by(most_cells, cell => hilbert_curve.find(u16(cell)) else most_cells)
+
+// The build works this out.
+const is_curve_whole: Bool = is_whole()
+
+fn is_whole() -> Bool {
+  hilbert_curve.size == most_cells
+    and hilbert_distances.size == most_cells
+    and (every i in 0..most_cells {
+      hilbert_curve[i] < most_cells and hilbert_distances[hilbert_curve[i]] == i
+    })
+    and every cell in 0..most_cells {
+      0 <= hilbert_distances[cell] < most_cells
+        and hilbert_curve[hilbert_distances[cell]] == cell
+        and [4, 8, 16, 32].all(across => {
+          cell / most_cells_across >= across
+            or cell % most_cells_across >= across
+            or hilbert_distances[cell] < across * across
+        })
+    }
+}
+
+// The curve has each cell once, and those of a smaller square come first.
+proof fn curve_is_whole() {
+  claim hilbert_curve.size == most_cells and hilbert_distances.size == most_cells
+  claim every i in 0..most_cells {
+    hilbert_curve[i] < most_cells and hilbert_distances[hilbert_curve[i]] == i
+  }
+
+  claim every cell in 0..most_cells {
+    0 <= hilbert_distances[cell] < most_cells
+      and hilbert_curve[hilbert_distances[cell]] == cell
+      and every across in [4, 8, 16, 32] {
+        cell / most_cells_across >= across
+          or cell % most_cells_across >= across
+          or hilbert_distances[cell] < across * across
+      }
+  }
+
+  prove is_curve_whole
 }
