@@ -321,9 +321,25 @@ fn guide(groups: [Group], place: Point) -> Circle {
 fn measure_meetings(layout: Layout, groups: [Group]) -> List<List<List<Meeting>>> {
   claim are_meetings_of(result, groups)
 
-  parallel.filled_by(groups.size, first => parallel.filled_by(groups.size - first, later => {
-    measure_passings(layout, groups[first], groups[first + later], later == 0)
-  }))
+  // The cores share out one flat table more evenly than a list of lists.
+  count = groups.size
+  table = parallel.filled_by(count * count, at => {
+    (first, second) = (at / count, at % count)
+    if second < first { return [] }
+    measure_passings(layout, groups[first], groups[second], first == second)
+  })
+
+  prove every first in 0..count {
+    every second in first..count {
+      first * count + second < table.size
+        and are_between(table[first * count + second], groups[first].convoy, groups[second].convoy)
+    }
+  }
+
+  List.filled_by(
+    count,
+    first => List.filled_by(count - first, later => table[first * count + first + later]),
+  )
 }
 
 fn measure_passings(
