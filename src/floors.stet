@@ -106,6 +106,14 @@ inline fn Shadow.new(middles: Row, halves: Row) -> Shadow {
 
 // How far each of them stays from zero, on its way from one shadow to another.
 inline fn Shadow.clearances(self, next: Shadow) -> Row {
+  claim every k in 0..lanes {
+    every place: F32 {
+      if min(@back[k], next.back[k]) <= place <= max(@front[k], next.front[k]) {
+        result[k] <= place.abs()
+      }
+    }
+  }
+
   var row = zeros
   for k in 0..lanes {
     row[k] = greater(lesser(@back[k], next.back[k]), -greater(@front[k], next.front[k]))
@@ -114,9 +122,21 @@ inline fn Shadow.clearances(self, next: Shadow) -> Row {
   row
 }
 
+spec fn plain_gap(past_end: F64, past_side: F64) -> F64 {
+  if past_end > 0.0 and past_side > 0.0 {
+    (past_end * past_end + past_side * past_side).sqrt()
+  } else {
+    max(past_end, past_side)
+  }
+}
+
 // A floor under the distance to something that's this far past a body's end and past its side. The
 // last term is its distance along a diagonal.
 inline fn past_corner(past_end: F32, past_side: F32) -> F32 {
+  claim if past_end.abs() <= 1e4 and past_side.abs() <= 1e4 {
+    F64(result) <= plain_gap(F64(past_end), F64(past_side)) + 0.002
+  }
+
   greater(greater(past_end, past_side), (past_end + past_side) * 0.70710677)
 }
 

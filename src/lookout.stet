@@ -6,8 +6,8 @@ import ./boxes { Boxes }
 import ./convoy { Section }
 import ./geometry { Point }
 import ./rows {
-  Mask, Row, bit, difference, greater, lanes, lanes_under, lanes_under_each, least, lesser, negated,
-  only, zeros,
+  Mask, Row, bit, difference, greater, has_lane, is_numbers, lanes, lanes_under, lanes_under_each,
+  least, lesser, negated, only, zeros,
 }
 import ./scenery { Part, Points, Solid }
 
@@ -97,10 +97,30 @@ simd fn Lookout.visit(edit self, solid: Solid, part: Part) {
 }
 
 inline fn Lookout.in_the_way(self, lows: Row, highs: Row) -> Mask {
+  claim every k in 0..lanes { has_lane(result, k) == (lows[k] < @high and @low < highs[k]) }
+
   lanes_under(lows, @high) & lanes_under_each([@low; lanes], highs)
 }
 
+// True if nothing from one level to another is between `low` and `high`.
+spec fn Lookout.keeps_clear_of(self, from: F32, to: F32) -> Bool {
+  from >= @high or to <= @low or @low == @high
+}
+
 inline fn Lookout.narrow(edit self, lows: Row, highs: Row, open: Mask) {
+  claim if is_numbers(lows)
+      and is_numbers(highs)
+      and not @track.is_nan()
+      and not (old @low).is_nan()
+      and not (old @high).is_nan() {
+    every k in 0..lanes {
+      if has_lane(open, k) { @keeps_clear_of(lows[k], highs[k]) }
+    }
+  }
+
+  // What was clear stays clear.
+  claim @low == @high or not (@low < old @low or @high > old @high)
+
   outside = lanes_under(lows, @track)
   if open & ~outside != 0 { @high = lesser(least(only(lows, open & ~outside)), @high) }
   if open & outside != 0 {
