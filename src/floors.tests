@@ -22,15 +22,16 @@ fn any_legs(edit rng: Rng, block: Block) -> Mask {
 }
 
 // A floor is at its highest when the cutoff is only just above the gap.
-fn any_cutoff(edit rng: Rng, gap: F64) -> F32 { F32(gap + any_size(edit rng, 2.0 * blur, 50.0)) }
+fn any_cutoff(edit rng: Rng, gap: F64) -> F32 {
+  F32(gap + if rng.below(2) == 0 { 2.0 * blur } else { 50.0 * rng.float() + 2.0 * blur })
+}
 
 // This also fails on a floor that isn't a number, which a search would take for a high one.
 fn expect_floor(floor: F32, gap: F64, cutoff: F32) {
   if gap < F64(cutoff) { expect F64(floor) <= gap + blur }
 }
 
-test "no gap to a point is under its floor" (seed: u32) {
-  var rng = random.new(Int(seed))
+fn try_points(edit rng: Rng) {
   track = track_of(any_line(edit rng))
   for motion in any_motions(edit rng, track, 2, any_size(edit rng, 0.01, 10.0)) {
     block = any_block(edit rng, motion, 120)
@@ -52,6 +53,12 @@ test "no gap to a point is under its floor" (seed: u32) {
   }
 }
 
+test "no gap to a point is under its floor" (seed: u32) {
+  set_time_limit(120s)
+  var rng = random.new(Int(seed))
+  for _ in 0..10 { try_points(edit rng) }
+}
+
 // Its corners and middle, and a few more of its points.
 fn any_points_in(edit rng: Rng, box: Rectangle) -> List<Point> {
   var points: List<Point> = [box.centre]
@@ -64,8 +71,7 @@ fn any_points_in(edit rng: Rng, box: Rectangle) -> List<Point> {
   points
 }
 
-test "no gap to anything in a box is under its floor" (seed: u32) {
-  var rng = random.new(Int(seed))
+fn try_boxes(edit rng: Rng) {
   track = track_of(any_line(edit rng))
   for motion in any_motions(edit rng, track, 2, any_size(edit rng, 0.01, 10.0)) {
     block = any_block(edit rng, motion, 75)
@@ -73,7 +79,7 @@ test "no gap to anything in a box is under its floor" (seed: u32) {
     parts = List.filled_by(1 + rng.below(lanes), _ => Rectangle {
       centre: any_point_by(edit rng, motion, block.span),
       axis: if rng.below(2) == 0 { any_way(edit rng) } else { motion.body(block.span.last).axis },
-      half_length: any_size(edit rng, 0.01, 100.0),
+      half_length: any_size(edit rng, 0.001, 100.0),
       half_width: any_size(edit rng, 0.001, 30.0),
     })
 
@@ -91,10 +97,19 @@ test "no gap to anything in a box is under its floor" (seed: u32) {
   }
 }
 
-test "no gap between two bodies is under its floor, and no leg that has one is dropped" (
-  seed: u32,
-) {
+test "no gap to anything in a box is under its floor" (seed: u32) {
+  set_time_limit(120s)
   var rng = random.new(Int(seed))
+  for _ in 0..10 { try_boxes(edit rng) }
+}
+
+// Few seeds have such a box. If the generators change, find another by halving that slack.
+test "no gap is under its floor where a box needs most of the slack across it" {
+  var rng = random.new(2130)
+  for _ in 0..10 { try_boxes(edit rng) }
+}
+
+fn try_bodies(edit rng: Rng) {
   line = any_line(edit rng)
   (track, other_track) = (track_of(line), track_of(any_neighbour(edit rng, line)))
   step = any_size(edit rng, 0.1, 10.0)
@@ -116,6 +131,14 @@ test "no gap between two bodies is under its floor, and no leg that has one is d
       }
     }
   }
+}
+
+test "no gap between two bodies is under its floor, and no leg that has one is dropped" (
+  seed: u32,
+) {
+  set_time_limit(120s)
+  var rng = random.new(Int(seed))
+  for _ in 0..10 { try_bodies(edit rng) }
 }
 
 fn any_lane(edit rng: Rng, mask: Mask) -> Lane {

@@ -178,7 +178,7 @@ pub fn any_point_by(edit rng: Rng, motion: Motion, span: Span) -> Point {
   share = at(between(edit rng, -2.0, 2.0), between(edit rng, -2.0, 2.0))
   local =
     at(share.x.clamp(-1.0, 1.0) * body.half_length, share.y.clamp(-1.0, 1.0) * body.half_width)
-  body.on_plan(local).plus(any_way(edit rng).times(any_size(edit rng, 0.1, 100.0)))
+  body.on_plan(local).plus(any_way(edit rng).times(any_size(edit rng, 0.1, 1000.0)))
 }
 
 fn any_form(edit rng: Rng, line: Line) -> Form {

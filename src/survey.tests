@@ -5,6 +5,7 @@ import ./motion { Motion }
 import ./plain { Line, at }
 import ./samples { Build, Wander, any_layout, any_size, track_of }
 import ./scan { Scan }
+import ./track { Shape }
 
 // The van's sides are 15 mm from the centre line.
 const straight = "gap 2\nvehicle van length 80 width 30 pivots 40\nroute main\n0 0\n500 0\n"
@@ -23,6 +24,16 @@ test "a vehicle needs the allowance as well as the gap, and a finer step shrinks
   text = straight + "post mast 250 18.5 radius 1"
   expect gaps_in(outcome(text, 1.0)) == [(:object(0), 2.5)]
   expect outcome(text, 0.25) == :approved
+}
+
+// Besides the gap and each van's own allowance, 0.01 mm is for rounding.
+test "a vehicle that's a hair short of room is barred, and one with a hair to spare isn't" {
+  (hair, is_train) = (each(-0.002, 0.002), each(false, true))
+  own = layout.parse(straight).routes[0].track
+    .steps(Shape { pivots: 40.0, overhang: 20.0, width: 30.0 }, 0.25).allowance
+  y = 17.01 + own + hair + if is_train { 15.0 + own } else { 0.0 }
+  beside = if is_train { "route other\n0 {y}\n500 {y}" } else { "post mast 250 {y} radius 0" }
+  expect (outcome(straight + beside, 0.25) is :approved) == (hair > 0.0)
 }
 
 test "a post that a coarse step jumps over still bars a vehicle" {
