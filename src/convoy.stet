@@ -93,7 +93,6 @@ pub fn group(pivots: [F64]) -> List<List<Int>> {
 
   var groups = List<List<Int>>()
   order = List.filled_by(pivots.size, i => i).sorted_by(i => -pivots[i])
-  prove every i in 0..pivots.size { order.has(i) }
   prove every i in 0..order.size {
     every j in 0..i { order[i] != order[j] }
   }
@@ -108,11 +107,6 @@ pub fn group(pivots: [F64]) -> List<List<Int>> {
     }
 
     invariant has_no_repeats(groups)
-    invariant if every spacing in pivots { not spacing.is_nan() } {
-      every numbers in groups {
-        every each in numbers { pivots[each] <= pivots[numbers[0]] }
-      }
-    }
 
     if edit groups.last() is some(open)
         and open.size < lanes

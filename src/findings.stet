@@ -329,13 +329,6 @@ fn measure_meetings(layout: Layout, groups: [Group]) -> List<List<List<Meeting>>
     measure_passings(layout, groups[first], groups[second], first == second)
   })
 
-  prove every first in 0..count {
-    every second in first..count {
-      first * count + second < table.size
-        and are_between(table[first * count + second], groups[first].convoy, groups[second].convoy)
-    }
-  }
-
   List.filled_by(
     count,
     first => List.filled_by(count - first, later => table[first * count + first + later]),

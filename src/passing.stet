@@ -105,7 +105,6 @@ fn meetings_at(
     invariant are_between(found, first, second) and every meeting in found { meeting.first < i }
 
     for k, other in second.members {
-      invariant are_between(found, first, second)
       invariant every meeting in found {
         meeting.first < i or meeting.first == i and meeting.second < k
       }

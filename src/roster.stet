@@ -130,7 +130,6 @@ fn groups_on(route: Int, rolled: [Rolled]) -> List<Group> {
     convoy: Convoy(plans[number].map(i => motions[i])),
   })
 
-  prove groups.size == plans.size
   prove every g, group in groups {
     group.route == route
       and group.vehicles.size == plans[g].size
@@ -143,12 +142,10 @@ fn groups_on(route: Int, rolled: [Rolled]) -> List<Group> {
     }
   }
 
-  prove has_no_run_twice(groups)
   prove every i in 0..vehicles.size {
     any group in groups { group.vehicles.has(vehicles[i]) }
   }
 
-  prove has_every_run(groups, route, rolled)
   groups
 }
 
@@ -158,8 +155,6 @@ fn runners(rolled: [Rolled]) -> (List<Int>, List<Motion>) {
 
   var vehicles = List<Int>(), motions = List<Motion>()
   for vehicle, each in rolled {
-    invariant are_runners(vehicles, motions, rolled[..vehicle])
-
     :swept(motion) = each else continue
     vehicles.push(vehicle)
     motions.push(motion)

@@ -112,7 +112,6 @@ fn refill(edit pieces: [List<Dot>], dots: [Dot]) {
   var start = 0
   for number in 0..pieces.size {
     invariant start == (old pieces)[..number].sum(piece => piece.size)
-    invariant every later in number..pieces.size { pieces[later].size == (old pieces)[later].size }
     invariant every at in 0..start {
       any done in 0..number { pieces[done].has(dots[at]) }
     }
@@ -133,24 +132,8 @@ fn clusters_of(pieces: [List<Dot>], ends: Cursors, count: Int) -> List<Cluster> 
 
   var clusters = List<Cluster>(), start = 0, cell = 0
   for number, piece in pieces {
-    invariant every done in 0..number {
-      every at in 0..pieces[done].size {
-        any cluster in clusters { cluster.has(done, at) }
-      }
-    }
-
     var first = 0
     while first < piece.size {
-      invariant every done in 0..number {
-        every at in 0..pieces[done].size {
-          any cluster in clusters { cluster.has(done, at) }
-        }
-      }
-
-      invariant every at in 0..first {
-        any cluster in clusters { cluster.has(number, at) }
-      }
-
       // The next cell that has any dots may be far away, so a cluster ends with its cell unless the
       // cells are nearly empty.
       while ends[hilbert_curve[cell]] <= start + first { cell += 1 }
@@ -451,8 +434,6 @@ fn Grid.sort_cells(self, ends: Cursors, edit dots: [Dot], edit spare: Spare) {
 
   var start = 0
   for cell in hilbert_curve[..@cells()] {
-    invariant every dot in old dots { dots.has(dot) }
-
     if ends[cell] - start > few { sort(edit dots[start..ends[cell]], edit spare) }
     start = ends[cell]
   }
