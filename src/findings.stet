@@ -269,11 +269,21 @@ fn survey_lineside(
 ) -> (List<List<Near>>, List<Remedy?>) {
   claim are_objects_of(result.0, groups)
 
-  solids =
-    parallel.map(layout.objects, object => Solid(object.form, step, place => guide(groups, place)))
+  // No group is left out.
+  claim every g, found in result.0 {
+    identical(found, measure_scenery(layout.gap, groups[g].convoy, solids_of(layout, groups, step)))
+  }
+
+  solids = solids_of(layout, groups, step)
   objects = parallel.map(groups, group => measure_scenery(layout.gap, group.convoy, solids))
   remedies = find_moves(layout.gap, groups, solids, objects)
   (objects, remedies)
+}
+
+fn solids_of(layout: read Layout, groups: [Group], step: Step) -> List<Solid> {
+  claim result.size == layout.objects.size
+
+  parallel.map(layout.objects, object => Solid(object.form, step, place => guide(groups, place)))
 }
 
 fn find_moves(
@@ -321,6 +331,13 @@ fn guide(groups: [Group], place: Point) -> Circle {
 fn measure_meetings(layout: Layout, groups: [Group]) -> List<List<List<Meeting>>> {
   claim are_meetings_of(result, groups)
 
+  // No pair of groups is left out.
+  claim every first, row in result {
+    every later, found in row {
+      identical(found, measure_passings(layout, groups[first], groups[first + later], later == 0))
+    }
+  }
+
   // The cores share out one flat table more evenly than a list of lists.
   count = groups.size
   table = parallel.filled_by(count * count, at => {
@@ -342,6 +359,12 @@ fn measure_passings(
   is_same_group: Bool,
 ) -> List<Meeting> {
   claim are_between(result, first.convoy, second.convoy)
+
+  // Only the layout can excuse two convoys from the search.
+  claim layout.exclusive.has((first.route, second.route))
+    or any passing.meetings(one, other, _, _) returned found {
+      identical(one, first.convoy) and identical(other, second.convoy) and identical(found, result)
+    }
 
   if layout.exclusive.has((first.route, second.route)) { return [] }
 

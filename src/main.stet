@@ -34,6 +34,9 @@ fn main() -> u8 {
     if survey.bars_anything() { result != 0 } else { result != barred_code }
   }
 
+  // Unless the command line asks for help, it's only 0 after a survey.
+  claim if result == 0 { Survey.new returned _ or cli.report called }
+
   options = cli.read<Options>("coachclear") catch e { return cli.report(e) }
   plan = layout.of_pieces(pieces.read(options.layout.path())) catch e {
     return stop(bad_input_code, "{e}")
