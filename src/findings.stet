@@ -69,6 +69,8 @@ spec fn are_meetings_of(meetings: [List<List<Meeting>>], groups: [Group]) -> Boo
 pub fn Findings.new(layout: Layout, step: Step, rolled: [List<Rolled>]) -> Findings {
   proved require every on_route in rolled { are_on_one_track(on_route) }
   claim identical(result.rolled, rolled)
+  claim identical(result.objects, survey_lineside(layout, result.groups, step).0)
+  claim identical(result.meetings, measure_meetings(layout, result.groups))
 
   groups = roster.group(rolled)
   ((objects, remedies), meetings) = parallel.both_complete(
