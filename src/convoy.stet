@@ -106,6 +106,7 @@ pub fn group(pivots: [F64]) -> List<List<Int>> {
       0 < numbers.size <= lanes and every each in numbers { order[..at].has(each) }
     }
 
+    // Each number comes once in `order`, so the next is in no group yet.
     invariant has_no_repeats(groups)
 
     if edit groups.last() is some(open)
