@@ -231,6 +231,31 @@ test "a route with a single train doesn't pass itself" {
   expect outcome(dogbone + "single dogbone", 0.25) == :approved
 }
 
+// A figure of eight. The two passes of its crossing are 665 mm apart along it, either way round.
+const eight = """
+  loop eight
+    -70 -70
+    70 70
+    70 -70 via 238.99 0
+    -70 70
+    -70 -70 via -238.99 0
+  """
+
+fn strikes_own_kind(outcome: Outcome) -> Bool {
+  spots_in(outcome) is [spot] and spot.obstacle == train(0, 0) and spot.approach.gap < 0.0
+}
+
+test "vans that collide on a crossing are barred, however wide a gap is asked for" {
+  text = "gap {each(2, 300, 1000)}\nvehicle van length 80 width 30 pivots 40\n{eight}"
+  expect strikes_own_kind(outcome(text, 0.25))
+}
+
+// With its pivots so close together, it has a large allowance.
+test "cranes that collide on a crossing are barred, however coarse the step" {
+  text = "gap 2\nvehicle crane length 200 width 30 pivots 12\n{eight}"
+  expect strikes_own_kind(outcome(text, each(0.25, 10.0)))
+}
+
 fn remedies(text: Str) -> List<Remedy> {
   Survey(layout.parse(text), 0.25).suggestions.map(suggestion => {
     :move(_, remedy, _) = suggestion else panic("no trains meet in these layouts")
