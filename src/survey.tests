@@ -3,7 +3,7 @@ import ./geometry { Point, Rectangle }
 import ./layout { Form, Object, Route, Vehicle }
 import ./motion { Motion }
 import ./plain { Line, at }
-import ./samples { Build, Wander, any_layout, any_size, track_of }
+import ./samples { Build, Wander, any_layout, any_line, any_shape, any_size, track_of }
 import ./scan { Scan }
 import ./track { Shape }
 
@@ -254,6 +254,60 @@ test "vans that collide on a crossing are barred, however wide a gap is asked fo
 test "cranes that collide on a crossing are barred, however coarse the step" {
   text = "gap 2\nvehicle crane length 200 width 30 pivots 12\n{eight}"
   expect strikes_own_kind(outcome(text, each(0.25, 10.0)))
+}
+
+// The smallest gap between two vehicles on one route that can't be taken for neighbours in a train.
+// They're at least two diagonals apart along it, and either touch or are at a right angle or more.
+fn smallest_gap_head_on(line: Line, shapes: [Shape; 2]) -> F64 {
+  lap = if line.is_loop { plain.length(line.points) } else { F64.infinity() }
+  places = shapes.map(shape => {
+    travel = line.travel(shape)
+    List
+      .filled_by(51, i => travel * F64(i) / 50.0)
+      .map(along => (along + shape.pivots / 2.0, line.seat(shape, along)))
+  })
+
+  var smallest = F64.infinity()
+  for (here, body) in places[0] {
+    for (there, other) in places[1] {
+      apart = min((here - there).abs(), (lap - (here - there).abs()).abs())
+      if apart < diagonal(body) + diagonal(other) { continue }
+
+      gap = plain.body_gap(body, other)
+      if gap <= 0.0 or body.axis.dot(other.axis) <= 0.0 { smallest = min(smallest, gap) }
+    }
+  }
+
+  smallest
+}
+
+fn diagonal(body: Rectangle) -> F64 { 2.0 * body.half_length.hypot(body.half_width) }
+
+test "no gap or step lets through vehicles that come too near on their own route" (seed: u32) {
+  set_time_limit(120s)
+  var rng = random.new(Int(seed))
+  line = any_line(edit rng)
+  shapes = [any_shape(edit rng), any_shape(edit rng)]
+  plan = Layout {
+    gap: 0.0,
+    vehicles: shapes.map(shape => Vehicle { name: "van", shape }),
+    routes: [Route { name: "main", track: track_of(line) }],
+  }
+
+  if Survey(plan, 10.0).outcomes[0].any(outcome => outcome is :misfit(_)) { return }
+
+  real_gap = smallest_gap_head_on(line, shapes)
+  if not real_gap.is_finite() { return }
+
+  for spare in [0.001, any_size(edit rng, 1.0, 1000.0)] {
+    for step in [any_size(edit rng, 0.5, 10.0), 10.0] {
+      found = Survey(Layout { ..plan, gap: max(real_gap, 0.0) + spare }, step).outcomes[0]
+      if found.any(outcome => outcome is :misfit(_)) { continue }
+
+      expect spots_in(found[0]).any(spot => spot.obstacle == train(0, 1))
+      expect spots_in(found[1]).any(spot => spot.obstacle == train(0, 0))
+    }
+  }
 }
 
 fn remedies(text: Str) -> List<Remedy> {
