@@ -19,7 +19,7 @@
 - A vehicle is checked both ways round, so its longer overhang counts at both ends.
 - A vehicle is barred, with no list of spots, if its pivots don't fit on a route or the track between them turns by a right angle or more, even in a curl at the very end. It then doesn't count as a passing train on that route. One that's barred for any other reason still does.
 - At each end of a route, the body overhangs the last point. Anything there counts, even a buffer stop.
-- A route is also checked against itself, as where a dogbone's sides run together. Two vehicles that are less than about two lengths apart along it are following each other, and aren't checked.
+- A route is also checked against itself, as where a dogbone's sides run together. Two vehicles on it are following each other, and aren't checked, if they're less than about two lengths apart, or too near for the route's tightest right-angle turn to fit under and between them. That doesn't grow with the gap or the step. So a gap of about a vehicle's length or more can bar it for the one that's ahead of it on a curve.
 - A negative gap is how deep a point is inside the body, or how far two bodies would have to move to part.
 - Where several places tie, as along a straight or an arc, the report names one of them. `end` or `middle` goes by that one, and so does the way that an object is first pushed in looking for its move.
 - An object's move is in tenths of a millimetre, and may not be the shortest. It isn't checked against other scenery. An object that stands on both sides of a track, or between two, is to be cut back, or moved right across if such a move is found.

@@ -371,15 +371,11 @@ fn measure_passings(
   if layout.exclusive.has((first.route, second.route)) { return [] }
 
   (ones, others) = (first.convoy.members[..], second.convoy.members[..])
-  passing.meetings(first.convoy, second.convoy, layout.gap + rounding, (i, k, limit) => {
+  passing.meetings(first.convoy, second.convoy, layout.gap + rounding, (i, k) => {
     if is_same_group and k < i { return none }
 
     // A route can pass itself, as a dogbone's two sides do.
-    if first.route == second.route {
-      passing.following_distance(ones[i], others[k], limit)
-    } else {
-      0.0
-    }
+    if first.route == second.route { passing.following_distance(ones[i], others[k]) } else { 0.0 }
   })
 }
 

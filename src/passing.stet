@@ -17,10 +17,23 @@ import ./screen { Screen, Team }
 // than `within` apart along it. On a loop, that's measured the shorter way round.
 data Following { within: F64, lap: F64? }
 
-// Neighbours in one train don't count, so two vehicles on one route have to be twice as far apart
-// along it as any that could be nearer than the limit.
-pub fn following_distance(first: Motion, second: Motion, limit: F64) -> F64 {
-  2.0 * (first.shape.half_diagonal() + second.shape.half_diagonal() + limit)
+// Two vehicles on one route are neighbours in a train while they're less than two lengths apart, or
+// too near for any right-angle turn of the route to fit under and between them. Neither a wider gap
+// nor a coarser step may lengthen this, or it would hide a meeting.
+pub fn following_distance(first: Motion, second: Motion) -> F64 {
+  two_lengths = 2.0 * (first.shape.half_diagonal() + second.shape.half_diagonal())
+  gentle = first.track.shortest_sharp_turn - first.shape.pivots - second.shape.pivots
+
+  // Each may be a step from the tested position that stands for it.
+  max(two_lengths, gentle) - first.steps.spacing - second.steps.spacing
+}
+
+// A floor under the gap between vehicles that are at least this far apart along track that turns by
+// less than a right angle. All of that track goes within 45 degrees of one way, so it gains 0.707
+// of its length. The body behind may cut a corner, and be a little ahead of its middle.
+fn gap_on_gentle_track(first: Motion, second: Motion, apart: F64) -> F64 {
+  between_centres = 0.707 * apart - 0.147 * max(first.shape.pivots, second.shape.pivots)
+  between_centres - first.shape.half_diagonal() - second.shape.half_diagonal()
 }
 
 // Two members, by their places in their convoys, and where they're nearest.
@@ -41,14 +54,14 @@ pub spec fn are_between(found: [Meeting], first: Convoy, second: Convoy) -> Bool
     }
 }
 
-// Finds each pair that comes nearer than `room` plus both allowances. `within` is given a pair and
-// that limit. It returns none if they aren't to be measured, and otherwise the distance within
-// which they're following each other, which is 0 on different routes.
+// Finds each pair that comes nearer than `room` plus both allowances. `within` is given a pair. It
+// returns none if they aren't to be measured, and otherwise the distance within which they're
+// following each other, which is 0 on different routes.
 pub fn meetings(
   first: Convoy,
   second: Convoy,
   room: F64,
-  within: fn(Lane, Lane, F64) -> F64?,
+  within: fn(Lane, Lane) -> F64?,
 ) -> List<Meeting> {
   claim are_between(result, first, second)
 
@@ -60,11 +73,11 @@ pub fn meetings(
   for i, one in first.members {
     for k, other in second.members {
       limit = room + one.steps.allowance + other.steps.allowance
-      distance = within(i, k, limit) else continue
+      distance = within(i, k) else continue
       contest.cutoffs[i][k] = F32(limit)
       contest.closest[i][k].gap = limit
       contest.within[i][k] = distance
-      if limit < 0.0 or distance < following_distance(one, other, limit) {
+      if limit < 0.0 or gap_on_gentle_track(one, other, distance) < limit {
         contest.can_skip_gentle = false
       }
     }
@@ -166,8 +179,8 @@ data Contest {
   cutoffs: [Row; lanes] = [[-F32.infinity(); lanes]; lanes],
   closest: [[Closest; lanes]; lanes] = [[Closest {}; lanes]; lanes],
   within: [[F64; lanes]; lanes] = [[0.0; lanes]; lanes],
-  // On track that turns by less than a right angle, vehicles that are the following distance apart
-  // along it are at least half of that apart on the plan, so they have room.
+  // True if they're on one route, and each pair that isn't following has room wherever the track
+  // between them turns by less than a right angle.
   can_skip_gentle: Bool = true,
 }
 

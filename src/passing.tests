@@ -18,7 +18,7 @@ fn nearest(
   (track, other_track) = (track_of(first), track_of(second))
   (one, other) = (Motion(track, shape, step), Motion(other_track, other_shape, step))
   room = limit - one.steps.allowance - other.steps.allowance
-  meetings(Convoy([one]), Convoy([other]), room, (_, _, _) => within).first()?.approach
+  meetings(Convoy([one]), Convoy([other]), room, (_, _) => within).first()?.approach
 }
 
 test "gaps between passing vehicles match the plain version" (
@@ -110,12 +110,8 @@ fn expect_every_pair(
   shapes = builds.map(build => build.shape()).sorted_by(shape => -shape.pivots)
   first = Convoy(shapes.map(shape => Motion(track, shape, step))) catch _ { return }
   second = Convoy(shapes.map(shape => Motion(other_track, shape, step))) catch _ { return }
-  found = meetings(first, second, room, (i, k, limit) => {
-    if is_one_route {
-      following_distance(first.members[i], second.members[k], limit)
-    } else {
-      0.0
-    }
+  found = meetings(first, second, room, (i, k) => {
+    if is_one_route { following_distance(first.members[i], second.members[k]) } else { 0.0 }
   })
 
   for i, one in first.members {
@@ -124,7 +120,7 @@ fn expect_every_pair(
       gap = smallest_gap(
         one,
         other,
-        if is_one_route { following_distance(one, other, limit) } else { 0.0 },
+        if is_one_route { following_distance(one, other) } else { 0.0 },
       )
       match found.filter(meeting => meeting.first == i and meeting.second == k) {
         [] => expect gap > limit - tolerance
@@ -187,7 +183,7 @@ test "full convoys that overlap are shared out among the cores, and lose no pair
     cutoffs: [[2.0; 16]; 16],
   }.shares_for(near_sections(convoy, convoy, 2.0)) > 1
 
-  found = meetings(convoy, convoy, 2.0, (_, _, _) => 0.0)
+  found = meetings(convoy, convoy, 2.0, (_, _) => 0.0)
   expect found.size == 256
   for i in 0..16 {
     Meeting { first, second, approach } = found[i * 16 + i * 7 % 16]

@@ -256,6 +256,10 @@ test "cranes that collide on a crossing are barred, however coarse the step" {
   expect strikes_own_kind(outcome(text, each(0.25, 10.0)))
 }
 
+test "on a straight, a vehicle isn't barred by the one ahead, even if the gap is longer than it" {
+  expect outcome(straight.replace("gap 2", "gap {each(2, 1000)}"), each(0.25, 10.0)) == :approved
+}
+
 // The smallest gap between two vehicles on one route that can't be taken for neighbours in a train.
 // They're at least two diagonals apart along it, and either touch or are at a right angle or more.
 fn smallest_gap_head_on(line: Line, shapes: [Shape; 2]) -> F64 {
@@ -500,7 +504,10 @@ fn expect_train_listed(spots: [TightSpot], plan: Layout, sweep: Sweep, other: Sw
 
   lap = if one.track.is_loop { one.track.length } else { F64.infinity() }
   following = if sweep.run.route == other.run.route {
-    2.0 * (one.shape.half_diagonal() + two.shape.half_diagonal() + needed)
+    max(
+      diagonal(sweep.bodies[0]) + diagonal(other.bodies[0]),
+      one.track.shortest_sharp_turn - one.shape.pivots - two.shape.pivots,
+    ) - (one.steps.spacing + two.steps.spacing)
   } else {
     0.0
   }

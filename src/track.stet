@@ -87,7 +87,7 @@ pub type Track {
   index: List<u32>,
   parts_per_mm: F64,
   // The length of the shortest stretch that turns too sharply for any vehicle to span it.
-  shortest_sharp_turn: F64,
+  pub readonly shortest_sharp_turn: F64,
 }
 
 // A loop's last point is the same as its first.
