@@ -5,9 +5,10 @@ import ./geometry { Rectangle }
 import ./motion { Motion, Span }
 import ./plain { at }
 import ./rows { all_lanes }
+import ./track { Track }
 import ./samples {
-  any_line, any_motions, any_neighbour, any_point_by, any_size, any_span, any_way, blur, bodies_in,
-  circle, coach, track_of,
+  any_line, any_motions, any_neighbour, any_point_by, any_shape, any_size, any_span, any_way, blur,
+  bodies_in, circle, coach, track_of,
 }
 
 fn any_block(edit rng: Rng, motion: Motion, longest: Int) -> Block {
@@ -168,5 +169,23 @@ test "beside a smooth curve, the floors are close to the gaps" {
   var open_legs = block.legs, open_lanes = beside.legs
   expect floors.set_to_bodies(block, edit open_legs, beside, edit open_lanes, 30.0)
   gap = plain.smallest_body_gap(bodies, bodies_in(outer, beside.leg(7)))
+  expect F64(floors.rows[7][7]).is_near(gap, 0.1)
+}
+
+// A floor that's loose however short the legs are leaves a search to seat every pair of positions.
+test "whichever way two bodies face, the floor for short legs is close to their gap" (seed: u32) {
+  var rng = random.new(Int(seed))
+  start = any_way(edit rng).times(any_size(edit rng, 50.0, 1500.0))
+  track = Track([at(0.0, 0.0), any_way(edit rng).times(300.0)], false)
+  other_track = Track([start, start.plus(any_way(edit rng).times(300.0))], false)
+  one = Motion(track, any_shape(edit rng), 0.01)
+  other = Motion(other_track, any_shape(edit rng), 0.01)
+  span = Span { first: 0, last: 60 }
+  (first, second) = (one.block(at(0.0, 0.0), span), other.block(start, span))
+  gap = plain.smallest_body_gap(bodies_in(one, first.leg(7)), bodies_in(other, second.leg(7)))
+  if gap < 1.0 { return }
+
+  var floors = Floors(), open_legs = first.legs, open_lanes = second.legs
+  expect floors.set_to_bodies(first, edit open_legs, second, edit open_lanes, F32(gap + 10.0))
   expect F64(floors.rows[7][7]).is_near(gap, 0.1)
 }
