@@ -359,6 +359,58 @@ inline fn Floors.set_by_all_sides(edit self, pair: Pair, open_legs: Mask) {
   }
 }
 
+// The way from the first body to the second, between their nearest pair of corners. Each of the 16
+// pairs has a lane.
+inline fn Pair.between_corners(self, i: Lane, j: Lane) -> (F32, F32) {
+  var x = zeros, y = zeros, squares = zeros
+  for k in 0..lanes {
+    (from_x, from_y) = corner_of(@first, i, k % 4)
+    (to_x, to_y) = corner_of(@second, j, k / 4)
+    (x[k], y[k]) = (@x[j] + to_x - @first.x[i] - from_x, @y[j] + to_y - @first.y[i] - from_y)
+    squares[k] = x[k] * x[k] + y[k] * y[k]
+  }
+
+  (square, lane) = lowest_lane(squares)
+  (x[lane] / square.sqrt(), y[lane] / square.sqrt())
+}
+
+// One of a body's four corners, from its centre.
+inline fn corner_of(block: Block, i: Lane, corner: Int) -> (F32, F32) {
+  ahead = if corner % 2 == 0 { block.size.length } else { -block.size.length }
+  left = if corner < 2 { block.size.width } else { -block.size.width }
+  (ahead * block.cos[i] - left * block.sin[i], ahead * block.sin[i] + left * block.cos[i])
+}
+
+// How far any part of the body gets along a unit vector, in each leg. `x` and `y` are its centres.
+inline fn reaches(block: Block, x: Row, y: Row, way_x: F32, way_y: F32) -> Row {
+  var ends = zeros, row = zeros
+  for k in 0..lanes {
+    along = (way_x * block.cos[k] + way_y * block.sin[k]).abs()
+    across = (way_y * block.cos[k] - way_x * block.sin[k]).abs()
+    ends[k] = way_x * x[k] + way_y * y[k] + (block.size.length * along + block.size.width * across)
+  }
+
+  for k in 0..lanes {
+    row[k] = greater(ends[k], ends[(k + 1) % lanes]) + block.sway[k]
+  }
+
+  row
+}
+
+// Bodies that are nearest corner to corner are farther apart than any side's strip shows. A strip
+// across any fixed direction is a floor too, so this takes the one that's best at positions i and
+// j. If two corners meet there, it isn't a number, and raises nothing.
+inline fn Floors.raise_by_corners(edit self, pair: Pair, open_legs: Mask, i: Lane, j: Lane) {
+  (way_x, way_y) = pair.between_corners(i, j)
+  fronts = reaches(pair.first, pair.first.x, pair.first.y, way_x, way_y)
+  backs = rows.negated(reaches(pair.second, pair.x, pair.y, -way_x, -way_y))
+  for leg in each_lane(open_legs) {
+    for k in 0..lanes {
+      @rows[leg][k] = greater(backs[k] - fronts[leg], @rows[leg][k])
+    }
+  }
+}
+
 // With more legs and lanes open than this after one side, the others are worth trying too.
 const many = 10
 
@@ -413,5 +465,6 @@ pub inline fn Floors.set_to_bodies(
   }
 
   @set_by_all_sides(pair, open_legs)
+  if cutoff > 0.0 { @raise_by_corners(pair, open_legs, i, k) }
   true
 }
