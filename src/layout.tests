@@ -59,6 +59,10 @@ test "a file from Windows is read" {
   expect parse("\u{feff}" + start.replace("\n", "\r\n")) == parse(start)
 }
 
+test "a comment that ends with only a carriage return doesn't hide the mast below it" {
+  expect parse(start + "# masts\rpost a 250 0 radius 1\r") fails Mistake { line: 6, .. }
+}
+
 test mistake_in {
   ""                                       => "none"
   "vehicle a length 80.3 width 30 pivots 40.1 overhang 40.2" => "none"
