@@ -1,3 +1,4 @@
+import sim
 import ./plain { at }
 
 const start = "gap 2\nvehicle van length 80 width 30 pivots 40\nroute main\n0 0\n500 0\n"
@@ -61,6 +62,49 @@ test "a file from Windows is read" {
 
 test "a comment that ends with only a carriage return doesn't hide the mast below it" {
   expect parse(start + "# masts\rpost a 250 0 radius 1\r") fails Mistake { line: 6, .. }
+}
+
+const line_feeds: List<Text> = ["\n", "\r\n", "\r\r\n", "\n\r"]
+const other_line_ends: List<Text> = ["\r", "\u{b}", "\u{c}", "\u{85}", "\u{2028}", "\u{2029}"]
+
+test "however its lines end, a file is read in full or refused with a line number" (odd: u8) {
+  lines: List<Text> = [
+    "post a 1 2 radius 3",
+    "points b",
+    "4,5",
+    "6 7",
+    "edge c",
+    "1,1",
+    "2 2",
+    "3 4",
+  ]
+  var file: Text = start, has_only_line_feeds = true
+  for number, line in lines {
+    is_odd = number == Int(odd) % (lines.size + 1)
+    if is_odd { has_only_line_feeds = false }
+    file.add(line + sim.one_of(["", "#", " # a note", " # é # "]))
+    file.add(sim.one_of(if is_odd { other_line_ends } else { line_feeds }))
+  }
+
+  found = parse(file) catch mistake {
+    expect mistake.line is not none and not has_only_line_feeds
+    return
+  }
+
+  expect places_in(found) == places_in(parse(start + lines.join("\n")))
+}
+
+// Each object's name and points. A comment can change how loose ones are stored.
+fn places_in(layout: Layout) -> List<(Text, List<Point>)> {
+  layout.objects.map(object => {
+    places: List<Point> = match object.form {
+      :post(centre, _) => [centre]
+      :edge(points) => points
+      :points(scan) => scan.pieces.flatten().map(dot => dot.point()).sorted_by(point => point.x)
+    }
+
+    (object.name, places)
+  })
 }
 
 test mistake_in {
