@@ -25,5 +25,6 @@
 - An object's move is in tenths of a millimetre, and may not be the shortest. It isn't checked against other scenery. An object that stands on both sides of a track, or between two, is to be cut back, or moved right across if such a move is found.
 - The figure for cutting something back or spreading two routes is a lower bound, so run the check again afterwards.
 - A `route` that ends where it starts is refused, since the join would go untested.
+- Lines end with LF or CR LF. A comment that runs on past any other line break, such as a lone CR, is refused.
 - A vehicle or a route has to be declared above a line that names it. Names are unique among vehicles, among routes and among objects.
 - To keep the stated precision, coordinates are within 1 km of the origin, a vehicle's sizes are from 1 to 5,000 mm, and a gap or a radius is at most 1,000 mm. An arc is at most 270 degrees, and is followed to within 0.001 mm. Loose points are rounded to 0.0005 mm.

@@ -87,7 +87,12 @@ pub fn of_pieces(take file: List<Piece>) -> Layout {
 
     for bytes in lines[..lines.size - 1].split('\n') {
       line += 1
-      text = bytes.cut('#').0.utf8() else fail Mistake { line, message: "this isn't UTF-8" }
+      (before, comment) = bytes.cut('#')
+      if comment is some(rest) and hides_a_line(rest) {
+        fail Mistake { line, message: "this comment has no line feed, so it hides the next line" }
+      }
+
+      text = before.utf8() else fail Mistake { line, message: "this isn't UTF-8" }
       first = text.words().first() else continue
       if starts_a_number(first[0]) {
         edit statement = open else fail Mistake { line, message: no_points_here }
@@ -102,6 +107,13 @@ pub fn of_pieces(take file: List<Piece>) -> Layout {
 
   if open.take() is some(statement) { reader.add(statement) }
   reader.finish()
+}
+
+// An editor may start a new line at any of these, so what follows doesn't look like a comment.
+const line_breaks: List<Text> = ["\r", "\u{b}", "\u{c}", "\u{85}", "\u{2028}", "\u{2029}"]
+
+fn hides_a_line(comment: [u8]) -> Bool {
+  line_breaks.any(mark => comment.cut_bytes(mark).1 is some(rest) and not rest.trim().is_empty())
 }
 
 fn Reader.finish(take self) -> Layout {
