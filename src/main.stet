@@ -29,6 +29,11 @@ fn main() -> u8 {
   // The gap is one for which an approved vehicle is proved to touch nothing.
   claim before Survey.new(plan, _) { 0.0 <= plan.gap <= 1e6 }
 
+  // The survey is at the step that the command line gave.
+  claim before Survey.new(_, step) {
+    any cli.read<Options>(_) returned options { options.step == step }
+  }
+
   // The exit code is never 0 if anything is barred, and is only 1 if something is.
   claim every Survey.new(_, _) returned survey {
     if survey.bars_anything() { result != 0 } else { result != barred_code }

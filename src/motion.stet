@@ -14,7 +14,20 @@ pub const legs = lanes - 1
 pub data Motion { track: read Track, shape: Shape, steps: Steps }
 
 pub fn Motion.new(track: read Track, shape: Shape, step: F64) -> Motion fails Misfit {
+  claim if succeeds {
+    identical(result.track, track) and identical(result.shape, shape) and result.keeps_to(step)
+  }
+
   Motion { track, shape, steps: track.steps(shape, step) }
+}
+
+// True if no step is longer than the one asked for, and the allowance covers at least half of one.
+pub spec fn Motion.keeps_to(self, step: F64) -> Bool {
+  if 0.01 <= step <= 10.0 {
+    @steps.spacing <= step + 1e-9 and @steps.allowance >= @steps.spacing / 2.0
+  } else {
+    true
+  }
 }
 
 pub fn Motion.body(self, position: Int) -> Rectangle {

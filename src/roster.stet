@@ -12,12 +12,14 @@ pub data Group { route: Int, vehicles: List<Int>, convoy: Convoy }
 
 pub fn Group.run(self, member: Int) -> Run { Run { route: @route, vehicle: @vehicles[member] } }
 
-// True if it's kept off just when the layout says so, and is this vehicle on this route.
-pub spec fn is_rolled(rolled: Rolled, layout: Layout, run: Run) -> Bool {
+// True if it's kept off just when the layout says so, and is this vehicle on this route at this
+// step.
+pub spec fn is_rolled(rolled: Rolled, layout: Layout, step: F64, run: Run) -> Bool {
   (rolled is :kept_off) == layout.kept_off.has(run)
     and if rolled is :swept(motion) {
       identical(motion.track, layout.routes[run.route].track)
         and identical(motion.shape, layout.vehicles[run.vehicle].shape)
+        and motion.keeps_to(step)
     } else {
       true
     }
@@ -27,8 +29,9 @@ pub spec fn is_rolled(rolled: Rolled, layout: Layout, run: Run) -> Bool {
 pub fn roll_all(layout: read Layout, step: F64) -> List<List<Rolled>> {
   claim result.size == layout.routes.size
   claim every route, on_route in result {
-    on_route.size == layout.vehicles.size
-      and every vehicle, rolled in on_route { is_rolled(rolled, layout, Run { route, vehicle }) }
+    on_route.size == layout.vehicles.size and every vehicle, rolled in on_route {
+      is_rolled(rolled, layout, step, Run { route, vehicle })
+    }
   }
 
   parallel.filled_by(layout.routes.size, route => {
@@ -38,7 +41,7 @@ pub fn roll_all(layout: read Layout, step: F64) -> List<List<Rolled>> {
 
 fn roll(layout: read Layout, run: Run, step: F64) -> Rolled {
   claim if 0 <= run.route < layout.routes.size and 0 <= run.vehicle < layout.vehicles.size {
-    is_rolled(result, layout, run)
+    is_rolled(result, layout, step, run)
   }
 
   if layout.kept_off.has(run) { return :kept_off }
