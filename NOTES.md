@@ -6,14 +6,17 @@
 - **Which of two vehicles that clash is barred?** Both are, since that choice is the club's. Once the layout keeps one off its route, the other is approved.
 - **Does a vehicle have to be seated at every step?** Every step is a tested position, but one is only seated if the bounds can't show that it's no nearer than another. The gaps are those of seating them all, to within the tolerance.
 - **Does a sharp turn just before a route's end bar a vehicle?** It does, like one anywhere else, since the front pivot can't be rolled to the last point. The other choice is to stop the run short, and approve the vehicle with the end untested.
+- **Does a very wide gap apply between a vehicle and the one ahead of it?** It does once they're two lengths apart and a right-angle turn could lie between them, so `gap 300` bars a coach on a plain oval for its own kind. `single` stops that. The other choice is to ask only that such a pair doesn't touch, but then a wider gap could approve what a narrower one bars.
+- **How near is "ends where it starts"?** Within a millionth of a millimetre. So a measured loop that overshoots its start by 0.01 mm is barred as too sharp there. A `route` that misses its start by that much is accepted, and its join is untested. The other choice is to treat points within a measuring error as one.
 
 ## Rules that must always hold
 1. A vehicle is approved for a route only if every tested position keeps the required gap, plus the allowance for the step size.
 2. An approved vehicle keeps the gap between the tested positions too. A coarse step may bar it, but never lets it through.
 3. Each object that's struck or too close is listed exactly once for each vehicle and route, at its worst place.
 4. Gaps match the plain version's to within 0.005 mm.
-5. If I move something as suggested, every vehicle that can run on a route clears it there.
-6. A mistake in my layout file is refused with its line number, and is never skipped.
+5. Asking for a wider gap never gets a barred vehicle approved.
+6. If I move something as suggested, every vehicle that can run on a route clears it there.
+7. A mistake in my layout file is refused with its line number, and is never skipped.
 
 ## Other rules
 - A vehicle is checked both ways round, so its longer overhang counts at both ends.
