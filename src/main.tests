@@ -127,6 +127,100 @@ test "bad input exits with 2" with scenarios {
   })
 }
 
+const coach_and_van = """
+  gap 2
+  vehicle mk3 length 303 width 36 pivots 213
+  vehicle van length 80 width 32 pivots 40
+
+  """
+
+const heading = "Required gap 2 mm, tested every 0.25 mm. Lengths are in mm.\n\n"
+
+// It starts on a straight.
+fn oval(last: Str) -> Text {
+  coach_and_van
+    + "loop oval\n750 -438\n1500 -438\n1500 438 via 1938 0\n0 438\n0 -438 via -438 0\n{last}\n"
+}
+
+fn ring(keyword: Str, last: Str) -> Text {
+  coach_and_van + "{keyword} ring\n-440 0\n440 0 via 0 -440\n{last} via 0 440\n"
+}
+
+const mast_by_the_join = "post mast -412 0 radius 1.5\n"
+
+test "a route that misses its start by a measuring error is refused" with scenarios {
+  input = ring("route", "-440 0.01") + "single ring\n" + mast_by_the_join
+  with_tool(() => {
+    expect run_command("-", input: input) == CommandResult {
+      exit_code: 2,
+      stderr: "coachclear: line 4: this ends where it starts, so call it a `loop`\n",
+    }
+  })
+}
+
+test "a loop that misses its start by a measuring error bars nothing" with scenarios {
+  input = each(oval("750.01 -438"), oval("750 -439") + "post mast 750 -460 radius 1.5\n")
+  with_tool(() => {
+    expect run_command("-", input: input)
+      == CommandResult { stdout: heading + "Route oval, 5752 long\n  May use it: mk3, van\n" }
+  })
+}
+
+test "a mast is found by the join of a loop whose last arc misses its start" with scenarios {
+  with_tool(() => {
+    expect run_command("-", input: ring("loop", "-440.3 -0.4") + mast_by_the_join)
+      == CommandResult {
+        exit_code: 1,
+        stdout: heading + """
+          Route ring, 2765 long
+            May use it: van
+            mk3 is barred:
+              strikes  mast  gap  -4.58  needs 2.19  middle  at (-412.0, 0.0)
+
+          Suggestions
+            Move mast 6.8, by adding (6.8, 0.0) to its position
+
+          """,
+      }
+  })
+}
+
+test "a last point that's over 1 mm from the first is taken as written" with scenarios {
+  with_tool(() => {
+    expect run_command("-", input: ring("route", "-440 2") + "single ring\n")
+      == CommandResult { stdout: heading + "Route ring, 2763 long\n  May use it: mk3, van\n" }
+    expect run_command("-", input: oval("751.5 -438")) == CommandResult {
+      exit_code: 1,
+      stdout: heading + """
+        Route oval, 5755 long
+          May use it: (none)
+          mk3 is barred: the track turns too sharply at (751.5, -438.0)
+          van is barred: the track turns too sharply at (751.5, -438.0)
+
+        """,
+    }
+  })
+}
+
+test "an edge that ends near its start keeps its last point" with scenarios {
+  input = ring("loop", "-440 0") + "edge kiosk\n-411.2 0\n-380 10\n-380 -10\n-412 0\n"
+  with_tool(() => {
+    expect run_command("-", input: input) == CommandResult {
+      exit_code: 1,
+      stdout: heading + """
+        Route ring, 2765 long
+          May use it: van
+          mk3 is barred:
+            strikes  kiosk  gap  -3.08  needs 2.32  middle  at (-412.0, 0.0)
+
+        Suggestions
+          Move kiosk 5.5, by adding (5.5, 0.0) to its position
+
+        """,
+    }
+  })
+}
+
 const club_layout: [u8] = embed "../examples/club.layout"
 
 // By hand, the mk3's middle is 406.85 from the centre of a curve whose platform is at 415. On the
