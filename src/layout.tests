@@ -1,5 +1,7 @@
+import random { Rng }
 import sim
 import ./plain { at }
+import ./samples { any_way }
 
 const start = "gap 2\nvehicle van length 80 width 30 pivots 40\nroute main\n0 0\n500 0\n"
 
@@ -144,4 +146,126 @@ test "a file needs a gap, a vehicle and a route" {
   expect parse(start.cut_text("route").0) fails missing("there's no route or loop")
   expect parse("1 2") fails Mistake { line: 1, .. }
   expect parse([u8('\n'), 255]) fails Mistake { line: 2, .. }
+}
+
+// In whole thousandths of a millimetre, so that "1 mm or less" is exact.
+data Mark { x: Int, y: Int }
+data Written { mark: Mark, via: Mark? = none }
+
+fn Mark.point(self) -> Point { at(F64(@x) / 1000.0, F64(@y) / 1000.0) }
+fn Mark.words(self) -> Text { "{@point().x.to_fixed(3)} {@point().y.to_fixed(3)}" }
+
+fn Mark.moved(self, by: Point) -> Mark {
+  [x, y] = [by.x, by.y].map(mm => (mm * 1000.0).round().to_int() else panic("it's finite"))
+    else panic("there are two")
+  Mark { x: @x + x, y: @y + y }
+}
+
+// Many are exactly 1 mm away, or only just over.
+fn any_mark_by(edit rng: Rng, first: Mark) -> Mark {
+  (x, y) = rng.choice([
+    (1.0, 0.0),
+    (0.0, -1.0),
+    (-0.6, 0.8),
+    (0.28, 0.96),
+    (1.0, 0.001),
+    (0.0, 0.0),
+  ]) else panic("there are some")
+  first.moved(if rng.below(2) == 0 { at(x, y) } else { any_way(edit rng).times(1.5 * rng.float()) })
+}
+
+// Some arcs are so near to 270 degrees that a millimetre decides whether they're allowed.
+fn any_via(edit rng: Rng, from: Mark, to: Mark) -> Mark? {
+  if rng.below(2) == 0 { return none }
+
+  half_chord = to.point().minus(from.point()).times(0.5)
+  bulge = if rng.below(4) == 0 { 2.4142 } else { 4.0 * rng.float() - 2.0 }
+  from.moved(half_chord.plus(half_chord.turned_left().times(bulge)))
+}
+
+// Any point may come back to the first, and the last one usually does. Any may be written again.
+fn any_circuit(edit rng: Rng) -> List<Written> {
+  first = Mark { x: 0, y: 0 }.moved(any_way(edit rng).times(10.0.pow(5.99 * rng.float())))
+  var lines: List<Written> = [Written { mark: first }]
+  for left in reverse 0..1 + rng.below(4) {
+    mark = if rng.below(5) < (if left == 0 { 4 } else { 1 }) {
+      any_mark_by(edit rng, first)
+    } else {
+      first.moved(any_way(edit rng).times(100.0))
+    }
+
+    lines.push(Written { mark, via: any_via(edit rng, lines[lines.size - 1].mark, mark) })
+    while rng.below(4) == 0 { lines.push(Written { mark }) }
+  }
+
+  lines
+}
+
+// A last point that's 1 mm or less from the first is given the first's coordinates.
+fn as_meant(take lines: List<Written>) -> List<Written> {
+  var meant = lines
+  (first, last) = (meant[0].mark, meant[meant.size - 1].mark)
+  if (last.x - first.x).pow(2) + (last.y - first.y).pow(2) > 1000 * 1000 { return meant }
+
+  for i in reverse 0..meant.size {
+    if meant[i].mark != last { break }
+    meant[i].mark = first
+    if meant[i].via is not none { break }
+  }
+
+  meant
+}
+
+// The line through the points just as they stand, under a keyword on line 6.
+fn plain_line(keyword: Str, lines: [Written]) -> List<Point> {
+  var points = List<Point>()
+  for i, written in lines {
+    some(via) = written.via else {
+      points.push(written.mark.point())
+      continue
+    }
+
+    points.append(
+      arc.through(lines[i - 1].mark.point(), via.point(), written.mark.point())
+        else fail Mistake { line: 7 + i, message: "" }
+    )
+  }
+
+  points.dedup()
+  is_closed = points[0] == points[points.size - 1]
+  if points.size < 2 or (keyword == "route" and is_closed) { fail Mistake { line: 6, message: "" } }
+  if keyword == "loop" and not is_closed { points.push(points[0]) }
+  points
+}
+
+fn expect_read_as_meant(keyword: Str, lines: [Written], rest: Str) {
+  var file = "{start}{keyword} a"
+  for written in lines {
+    file.add("\n{written.mark.words()}")
+    if written.via is some(via) { file.add(" via {via.words()}") }
+  }
+
+  file.add(rest)
+  points = plain_line(
+    keyword,
+    if keyword == "edge" { copy lines } else { as_meant(lines) },
+  ) catch mistake {
+    expect parse(file) fails found and found.line == mistake.line
+    return
+  }
+
+  if keyword == "edge" {
+    expect parse(file).objects[0].form == :edge(points)
+  } else {
+    expect parse(file).routes[1].track == Track(points, keyword == "loop")
+  }
+}
+
+test "a track's last point is its first if it's within 1 mm, and no other point moves" (seed: Int) {
+  var rng = random.new(seed)
+  for _ in 0..20 {
+    lines = any_circuit(edit rng)
+    rest = sim.one_of(["", "\n\n# the end\n", "\nsingle main"])
+    for keyword in ["route", "loop", "edge"] { expect_read_as_meant(keyword, lines, rest) }
+  }
 }
