@@ -7,7 +7,6 @@
 - **Does a vehicle have to be seated at every step?** Every step is a tested position, but one is only seated if the bounds can't show that it's no nearer than another. The gaps are those of seating them all, to within the tolerance.
 - **Does a sharp turn just before a route's end bar a vehicle?** It does, like one anywhere else, since the front pivot can't be rolled to the last point. The other choice is to stop the run short, and approve the vehicle with the end untested.
 - **Does a very wide gap apply between a vehicle and the one ahead of it?** It does once they're two lengths apart and a right-angle turn could lie between them, so `gap 300` bars a coach on a plain oval for its own kind. `single` stops that. The other choice is to ask only that such a pair doesn't touch, but then a wider gap could approve what a narrower one bars.
-- **How near is "ends where it starts"?** Within a millionth of a millimetre. So a measured loop that overshoots its start by 0.01 mm is barred as too sharp there. A `route` that misses its start by that much is accepted, and its join is untested. The other choice is to treat points within a measuring error as one.
 
 ## Rules that must always hold
 1. A vehicle is approved for a route only if every tested position keeps the required gap, plus the allowance for the step size.
@@ -17,6 +16,8 @@
 5. Asking for a wider gap never gets a barred vehicle approved.
 6. If I move something as suggested, every vehicle that can run on a route clears it there.
 7. A mistake in my layout file is refused with its line number, and is never skipped.
+8. A loop that ends within 1 mm of its start gets exactly the report of the same loop closed on its start.
+9. A `route` that ends within 1 mm of its start is always refused, so no vehicle is approved with that join untested.
 
 ## Other rules
 - A vehicle is checked both ways round, so its longer overhang counts at both ends.
@@ -27,7 +28,9 @@
 - Where several places tie, as along a straight or an arc, the report names one of them. `end` or `middle` goes by that one, and so does the way that an object is first pushed in looking for its move.
 - An object's move is in tenths of a millimetre, and may not be the shortest. It isn't checked against other scenery. An object that stands on both sides of a track, or between two, is to be cut back, or moved right across if such a move is found.
 - The figure for cutting something back or spreading two routes is a lower bound, so run the check again afterwards.
-- A `route` that ends where it starts is refused, since the join would go untested.
+- A last point that's written again on the lines below it is still one point. The point before it is taken as written, even if it's within 1 mm of the start too.
+- The 1 mm is in a straight line, with a billionth of a millimetre to spare for rounding.
+- Only the arc to the first point has to be allowed, and not the one to the last point as it was written.
 - Lines end with LF or CR LF. A comment that runs on past any other line break, such as a lone CR, is refused.
 - A vehicle or a route has to be declared above a line that names it. Names are unique among vehicles, among routes and among objects.
 - To keep the stated precision, coordinates are within 1 km of the origin, a vehicle's sizes are from 1 to 5,000 mm, and a gap or a radius is at most 1,000 mm. An arc is at most 270 degrees, and is followed to within 0.001 mm. Loose points are rounded to 0.0005 mm.

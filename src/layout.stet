@@ -13,6 +13,10 @@ const max_gap = 1000.0
 // Points that are nearer than this are one point that was written twice.
 const same_place = 1e-6
 
+// A track's last point is its first, measured again, if it's no farther from it than this. The
+// extra is for rounding, which can put two points that are written 1 mm apart a little farther.
+const measuring_error = 1.0 + 1e-9
+
 pub data Vehicle { name: Text, shape: Shape }
 pub data Route { name: Text, track: Track }
 
@@ -46,9 +50,19 @@ Mistake is Shown {
   }
 }
 
+// A point as it's written. An arc leads to it if it has a `via`.
+data Reading { line: Int, end: Point, via: Point? }
+
 // A line that starts with a word, and the points on the lines below it. Those that were packed as
 // they were read are in `dots`.
-data Statement { line: Int, words: List<Str>, points: List<Point> = [], dots: List<List<Dot>> = [] }
+data Statement {
+  line: Int,
+  words: List<Str>,
+  points: List<Point> = [],
+  dots: List<List<Dot>> = [],
+  // A point that's back at a track's start isn't drawn until it's known whether it's the last.
+  closing: Reading? = none,
+}
 
 // What's slow to build waits until the file has been read, and is then built on all cores.
 data Unsorted { object: Int, dots: List<List<Dot>>, scan: Scan = Scan.empty() }
@@ -169,20 +183,53 @@ fn Statement.takes_points(self) -> Bool { @keyword().takes_points }
 fn Statement.add_point(edit self, line: Int, text: Str) {
   (end_text, via_text) = text.cut_text("via")
   end = parse_point(line, end_text)
-  some(via) = via_text else return @points.push(end)
+  if via_text is none and @closing is some(held) and held.end.distance_to(end) < same_place {
+    return
+  }
+
+  if @closing.take() is some(held) { @draw(held) }
+  reading = Reading { line, end, via: @parse_via(line, via_text) }
+  if @could_close(reading) { @closing = reading } else { @draw(reading) }
+}
+
+fn Statement.parse_via(self, line: Int, via_text: Str?) -> Point? {
+  text = try via_text
   if @keyword() is :points {
     fail Mistake { line, message: "loose points can't be joined by `via`" }
   }
 
-  start = @points.last() else fail Mistake { line, message: "an arc needs a point before it" }
-  @points.append(arc.through(start, parse_point(line, via), end) else fail Mistake {
-    line,
+  if @points.is_empty() {
+    fail Mistake { line, message: "an arc needs a point before it" }
+  }
+
+  parse_point(line, text)
+}
+
+fn Statement.could_close(self, reading: Reading) -> Bool {
+  first = @points.first() else return false
+  if first.distance_to(reading.end) > measuring_error or @keyword() is not (:route | :loop) {
+    return false
+  }
+
+  // An arc that's allowed to neither end mustn't wait, or a later mistake would be named first.
+  via = reading.via else return true
+  [first, reading.end].any(end => arc.through(@points[@points.size - 1], via, end) is not none)
+}
+
+fn Statement.draw(edit self, reading: Reading) {
+  via = reading.via else return @points.push(reading.end)
+  @points.append(arc.through(@points[@points.size - 1], via, reading.end) else fail Mistake {
+    line: reading.line,
     message: "the three points have to be on an arc of at most 270 degrees",
   })
 }
 
 fn Reader.add(edit self, take whole: Statement) {
   var statement = whole
+  if statement.closing.take() is some(last) {
+    statement.draw(Reading { ..last, end: statement.points[0] })
+  }
+
   var dots = replace(edit statement.dots, [])
   line = statement.line
   match (statement.keyword(), statement.words[1..]) {

@@ -134,6 +134,13 @@ test mistake_in {
   "points a"                               => "line 6: this needs a point below it"
   "edge a\n1 1\n1 1"                       => "line 6: this needs at least two different points below it"
   "500 500\n0 0"                           => "line 3: this ends where it starts, so call it a `loop`"
+  "500 500\n0.6 -0.8\n0.6 -0.8"            => "line 3: this ends where it starts, so call it a `loop`"
+  "500 500\n1.000001 0"                    => "none"
+  "500 500\n0.5 0\n-300 0"                 => "none"
+  "loop a\n0 0\n0.5 0"                     => "line 6: this needs at least two different points below it"
+  "loop a\n0 0\n100 0\n-0.9 0 via 50 121"  => "line 9: the three points have to be on an arc of at most 270 degrees"
+  "loop a\n0 0\n100 0\n0.9 0 via 50 120.5" => "none"
+  "0.5 0 via 900 0\n1 2 3"                 => "line 6: the three points have to be on an arc of at most 270 degrees"
   "vehicle a length 80 width 30 pivots 81" =>
     "line 6: the distance between the pivots has to be a number from 1 to 80, not `81`"
   "vehicle a length 80 width 30 pivots 50 overhang 31" =>
