@@ -1,12 +1,7 @@
 # Notes
 
 ## Open questions about the spec
-- **Do heights matter?** The spec gives none, so the check is on the plan. Everything in the layout is taken to be tall enough to hit, and a body is a rectangle. That can bar a coach that would swing over a low platform, but never approves one that wouldn't.
-- **Which trains pass each other?** Any vehicle on any route may meet any other, unless the layout says that it can't. Forgetting to say so gives a false alarm, and never a false approval.
-- **Which of two vehicles that clash is barred?** Both are, since that choice is the club's. Once the layout keeps one off its route, the other is approved.
-- **Does a vehicle have to be seated at every step?** Every step is a tested position, but one is only seated if the bounds can't show that it's no nearer than another. The gaps are those of seating them all, to within the tolerance.
-- **Does a sharp turn just before a route's end bar a vehicle?** It does, like one anywhere else, since the front pivot can't be rolled to the last point. The other choice is to stop the run short, and approve the vehicle with the end untested.
-- **Does a very wide gap apply between a vehicle and the one ahead of it?** It does once they're two lengths apart and a right-angle turn could lie between them, so `gap 300` bars a coach on a plain oval for its own kind. `single` stops that. The other choice is to ask only that such a pair doesn't touch, but then a wider gap could approve what a narrower one bars.
+None.
 
 ## Rules that must always hold
 1. A vehicle is approved for a route only if every tested position keeps the required gap, plus the allowance for the step size.
@@ -20,10 +15,15 @@
 9. A `route` that ends within 1 mm of its start is always refused, so no vehicle is approved with that join untested.
 
 ## Other rules
+- Heights don't count. Everything in the layout is taken to be tall enough to hit, and a body is a rectangle on the plan. That can bar a coach that would swing over a low platform.
+- Any vehicle on any route may meet any other, unless the layout says that it can't.
+- Two vehicles that clash are both barred. Once the layout keeps one off its route, the other is approved.
+- Every step is a tested position, but a vehicle is only seated at one if the bounds can't show that it's no nearer than another. The gaps are those of seating them all, to within the tolerance.
 - A vehicle is checked both ways round, so its longer overhang counts at both ends.
 - A vehicle is barred, with no list of spots, if its pivots don't fit on a route or the track between them turns by a right angle or more, even in a curl at the very end. It then doesn't count as a passing train on that route. One that's barred for any other reason still does.
 - At each end of a route, the body overhangs the last point. Anything there counts, even a buffer stop.
-- A route is also checked against itself, as where a dogbone's sides run together. Two vehicles on it are following each other, and aren't checked, if they're less than about two lengths apart, or too near for the route's tightest right-angle turn to fit under and between them. That doesn't grow with the gap or the step. So a gap of about a vehicle's length or more can bar it for the one that's ahead of it on a curve.
+- A route is also checked against itself, as where a dogbone's sides run together. Two vehicles on it are following each other, and aren't checked, if they're less than about two lengths apart, or too near for the route's tightest right-angle turn to fit under and between them. That doesn't grow with the gap or the step.
+- A very wide gap applies to the vehicle ahead on a curve, once the two no longer count as following. So a gap of about a vehicle's length or more can bar it, as `gap 300` bars a coach on a plain oval for its own kind. `single` stops that.
 - A negative gap is how deep a point is inside the body, or how far two bodies would have to move to part.
 - Where several places tie, as along a straight or an arc, the report names one of them. `end` or `middle` goes by that one, and so does the way that an object is first pushed in looking for its move.
 - An object's move is in tenths of a millimetre, and may not be the shortest. It isn't checked against other scenery. An object that stands on both sides of a track, or between two, is to be cut back, or moved right across if such a move is found.
