@@ -1,21 +1,27 @@
 # Notes
 
 ## Open questions about the spec
-None.
+- Should a shift be suggested if it takes a height past 5,000 mm either way? The ticket doesn't rule it out, so it is: `height signal -5000 to 15` can get `Or lower signal by 0.6`. The signal would then be clear, but the file is refused if it says -5000.6.
 
 ## Rules that must always hold
-1. A vehicle is approved for a route only if every tested position keeps the required gap, plus the allowance for the step size.
+1. A vehicle is approved for a route only if each of its tiers keeps the required gap from everything: either in height, or on the plan at every tested position, plus the allowance for the step size.
 2. An approved vehicle keeps the gap between the tested positions too. A coarse step may bar it, but never lets it through.
-3. Each object that's struck or too close is listed exactly once for each vehicle and route, at its worst place.
+3. Each object that's struck or too close is listed exactly once for each vehicle and route, at its worst place over the tiers that don't pass it.
 4. Gaps match the plain version's to within 0.005 mm.
 5. Asking for a wider gap never gets a barred vehicle approved.
 6. If I move something as suggested, every vehicle that can run on a route clears it there.
 7. A mistake in my layout file is refused with its line number, and is never skipped.
 8. A loop that ends within 1 mm of its start gets exactly the report of the same loop closed on its start.
 9. A `route` that ends within 1 mm of its start is always refused, so no vehicle is approved with that join untested.
+10. If I raise or lower something as suggested, it bars no vehicle on any route.
+11. A layout with no `tier`, `height` or `level` gets the report of one that's judged on the plan alone, and as quickly.
 
 ## Other rules
-- Heights don't count. Everything in the layout is taken to be tall enough to hit, and a body is a rectangle on the plan. That can bar a coach that would swing over a low platform.
+- A tier passes over or under something if the vertical space is at least the required gap, and more than zero, with no allowance. Otherwise it's measured on the plan, as a rectangle of its own width.
+- Heights, and the gap that they're compared with, are read to the nearest billionth of a millimetre, and are exact from there on.
+- On a gradient, each train may be at any height in the range, whatever the other's is. That holds for two on the same route too, so a route that climbs over itself has to be `single`, or be written as two.
+- `needs`, and which vehicles count as following each other, go by a vehicle's full width.
+- A tier's name is unique within its vehicle. A vehicle that has no tier of its full width is only named once the rest of the file has been read without a mistake.
 - Any vehicle on any route may meet any other, unless the layout says that it can't.
 - Two vehicles that clash are both barred. Once the layout keeps one off its route, the other is approved.
 - Every step is a tested position, but a vehicle is only seated at one if the bounds can't show that it's no nearer than another. The gaps are those of seating them all, to within the tolerance.
@@ -26,11 +32,12 @@ None.
 - A very wide gap applies to the vehicle ahead on a curve, once the two no longer count as following. So a gap of about a vehicle's length or more can bar it, as `gap 300` bars a coach on a plain oval for its own kind. `single` stops that.
 - A negative gap is how deep a point is inside the body, or how far two bodies would have to move to part.
 - Where several places tie, as along a straight or an arc, the report names one of them. `end` or `middle` goes by that one, and so does the way that an object is first pushed in looking for its move.
-- An object's move is in tenths of a millimetre, and may not be the shortest. It isn't checked against other scenery. An object that stands on both sides of a track, or between two, is to be cut back, or moved right across if such a move is found.
+- An object's move is in tenths of a millimetre, need only clear the tiers that don't pass it, and may not be the shortest. It isn't checked against other scenery. An object that stands on both sides of a track, or between two, is to be cut back, or moved right across if such a move is found.
+- A shift up or down is instead of the move or the cutting back, and isn't checked against other scenery either. It's the smallest in whole tenths, and on a tie it's a raise. An object is only raised if its underside is now above the highest rails where it bars a vehicle, and only lowered if its top stays above them. On a gradient, those are at the top of the range.
 - The figure for cutting something back or spreading two routes is a lower bound, so run the check again afterwards.
 - A last point that's written again on the lines below it is still one point. The point before it is taken as written, even if it's within 1 mm of the start too.
 - The 1 mm is in a straight line, with a billionth of a millimetre to spare for rounding.
 - Only the arc to the first point has to be allowed, and not the one to the last point as it was written.
 - Lines end with LF or CR LF. A comment that runs on past any other line break, such as a lone CR, is refused.
-- A vehicle or a route has to be declared above a line that names it. Names are unique among vehicles, among routes and among objects.
+- A vehicle, a route or an object has to be declared above a line that names it. Names are unique among vehicles, among routes and among objects.
 - To keep the stated precision, coordinates are within 1 km of the origin, a vehicle's sizes are from 1 to 5,000 mm, and a gap or a radius is at most 1,000 mm. An arc is at most 270 degrees, and is followed to within 0.001 mm. Loose points are rounded to 0.0005 mm.
