@@ -2,6 +2,7 @@
 import parallel
 import ./arc
 import ./geometry { Point }
+import ./heights { Height, Heights, baseboard }
 import ./pieces { Piece, starts_a_number }
 import ./scan { Dot, Scan }
 import ./track { Shape, Track, max_size }
@@ -9,6 +10,8 @@ import ./track { Shape, Track, max_size }
 // The vector loops keep their precision up to these sizes.
 const max_coordinate = 1_000_000.0
 const max_gap = 1000.0
+
+const max_height = 5000.0
 
 // Points that are nearer than this are one point that was written twice.
 const same_place = 1e-6
@@ -18,14 +21,15 @@ const same_place = 1e-6
 const measuring_error = 1.0 + 1e-9
 
 pub data Vehicle { name: Text, shape: Shape }
-pub data Route { name: Text, track: Track }
+pub data Route { name: Text, track: Track, rails: Heights = baseboard }
 
 pub type Form =
   | post(centre: Point, radius: F64)
   | edge(List<Point>)  // each point is joined to the next
   | points(Scan)       // there's nothing between them
 
-pub data Object { name: Text, form: Form }
+// An object with no heights is at every height.
+pub data Object { name: Text, form: Form, heights: Heights? = none }
 
 // One vehicle on one route, by their numbers in the layout.
 pub data Run { route: Int, vehicle: Int }
@@ -66,7 +70,7 @@ data Statement {
 
 // What's slow to build waits until the file has been read, and is then built on all cores.
 data Unsorted { object: Int, dots: List<List<Dot>>, scan: Scan = Scan.empty() }
-data Unlaid { name: Text, points: List<Point>, is_loop: Bool }
+data Unlaid { name: Text, points: List<Point>, is_loop: Bool, rails: Heights? = none }
 
 type Reader {
   layout: Layout = Layout { gap: 0.0 },
@@ -143,6 +147,7 @@ fn Reader.finish(take self) -> Layout {
       name: route.name,
       // allow(slow-guard): it's one pass over each route
       track: Track(route.points, route.is_loop),
+      rails: route.rails else baseboard,
     }),
   )
 
@@ -166,6 +171,8 @@ table Keyword | usage: Str                  | takes_points: Bool {
   exclusive   | "exclusive ROUTE ROUTE ..." | false
   single      | "single ROUTE"              | false
   keep        | "keep VEHICLE off ROUTE"    | false
+  height      | "height OBJECT LOW to HIGH" | false
+  level       | "level ROUTE LOW [to HIGH]" | false
 }
 
 fn Statement.mistake(self, message: Str) -> Mistake { Mistake { line: @line, message } }
@@ -265,6 +272,9 @@ fn Reader.add(edit self, take whole: Statement) {
       vehicle: look_up(@vehicle_numbers, line, "vehicle", vehicle),
       route: look_up(@route_numbers, line, "route", route),
     })
+    (:height, [object, low, "to", high]) => @set_heights(line, object, low, high)
+    (:level, [route, level]) => @set_rails(line, route, level, level)
+    (:level, [route, low, "to", high]) => @set_rails(line, route, low, high)
     (keyword, _) => fail statement.mistake("expected `{keyword.usage}`")
   }
 }
@@ -292,6 +302,24 @@ fn Reader.add_exclusive(edit self, line: Int, names: [Str]) {
       if first != second { @layout.exclusive.add((first, second)) }
     }
   }
+}
+
+fn Reader.set_heights(edit self, line: Int, name: Str, low: Str, high: Str) {
+  edit object = @layout.objects[look_up(@object_numbers, line, "object", name)]
+  if object.heights is not none {
+    fail Mistake { line, message: "the height of `{name}` was already given" }
+  }
+
+  object.heights = parse_heights(line, low, high)
+}
+
+fn Reader.set_rails(edit self, line: Int, name: Str, low: Str, high: Str) {
+  edit route = @unlaid[look_up(@route_numbers, line, "route", name)]
+  if route.rails is not none {
+    fail Mistake { line, message: "the level of `{name}` was already given" }
+  }
+
+  route.rails = parse_heights(line, low, high)
 }
 
 fn look_up(numbers: Map<Text, Int>, line: Int, kind: Str, name: Str) -> Int {
@@ -353,6 +381,22 @@ fn parse_shape(line: Int, length_text: Str, width: Str, pivots_text: Str, overha
     overhang: max(one_end, both_ends - one_end),
     width: parse_number(line, width, "the width", 1.0, max_size),
   }
+}
+
+fn parse_heights(line: Int, low_text: Str, high_text: Str) -> Heights {
+  (low, high) = (parse_height(line, low_text), parse_height(line, high_text))
+  if low > high {
+    fail Mistake {
+      line,
+      message: "the lower height comes first, but {low_text} is above {high_text}",
+    }
+  }
+
+  Heights { low, high }
+}
+
+fn parse_height(line: Int, text: Str) -> Height {
+  heights.of_mm(parse_number(line, text, "a height", -max_height, max_height))
 }
 
 // The numbers are separated by spaces or a comma, so that they can be pasted from a spreadsheet.

@@ -113,7 +113,7 @@ test mistake_in {
   ""                                       => "none"
   "vehicle a length 80.3 width 30 pivots 40.1 overhang 40.2" => "none"
   "gap 3"                                  => "line 6: the gap was already given"
-  "mast a 1 2\n3 4"                        => "line 6: expected a point, or one of gap, vehicle, route, loop, post, edge, points, exclusive, single, keep, but found `mast`"
+  "mast a 1 2\n3 4"                        => "line 6: expected a point, or one of gap, vehicle, route, loop, post, edge, points, exclusive, single, keep, height, level, but found `mast`"
   "post a 1 2"                             => "line 6: expected `post NAME X Y radius MM`"
   "post a 1 2 radius -1"                   => "line 6: the radius has to be a number from 0 to 1000, not `-1`"
   "post a 1 2 radius 1\n3 4"               => "line 7: a point has to be under `route`, `loop`, `edge` or `points`"
@@ -145,6 +145,50 @@ test mistake_in {
     "line 6: the distance between the pivots has to be a number from 1 to 80, not `81`"
   "vehicle a length 80 width 30 pivots 50 overhang 31" =>
     "line 6: the overhang has to be a number from 0 to 30, not `31`"
+}
+
+test "an object can have a height, and a route a level or a gradient" {
+  layout = parse(
+    start + """
+      points river
+        5 6
+      post mast 1 2 radius 3
+      height river -5000 to -0.1
+      route ramp
+        0 0
+        9 9
+      loop upper
+        0 0
+        9 9
+      level upper 60
+      level ramp 14.4 to 5e3
+      """
+  )
+
+  expect layout.objects.map(object => object.heights)
+    == [Heights { low: -5_000_000_000_000, high: -100_000_000 }, none]
+  expect layout.routes.map(route => (route.rails.low, route.rails.high))
+    == [(0, 0), (14_400_000_000, 5_000_000_000_000), (60_000_000_000, 60_000_000_000)]
+}
+
+// The text starts on line 7.
+fn height_mistake_in(text: Str) -> Text { mistake_in("post a 1 2 radius 3\n" + text) }
+
+test height_mistake_in {
+  "height a 5 to 5\nlevel main 5 to 5"   => "none"
+  "height a 5"                           => "line 7: expected `height OBJECT LOW to HIGH`"
+  "level main 1 2"                       => "line 7: expected `level ROUTE LOW [to HIGH]`"
+  "height main 1 to 2"                   => "line 7: there's no object `main` above this line"
+  "height b 1 to 2\npost b 1 2 radius 3" => "line 7: there's no object `b` above this line"
+  "level a 1"                            => "line 7: there's no route `a` above this line"
+  "height a 0 to 5000.1"                 => "line 7: a height has to be a number from -5000 to 5000, not `5000.1`"
+  "level main -5001 to 0"                => "line 7: a height has to be a number from -5000 to 5000, not `-5001`"
+  "level main nan"                       => "line 7: a height has to be a number from -5000 to 5000, not `nan`"
+  "height a 2.001 to 2"                  => "line 7: the lower height comes first, but 2.001 is above 2"
+  "level main 0 to -1"                   => "line 7: the lower height comes first, but 0 is above -1"
+  "height a 1 to 2\nheight a 1 to 2"     => "line 8: the height of `a` was already given"
+  "level main 0\nlevel main 0 to 9"      => "line 8: the level of `main` was already given"
+  "points b\n1 2\nheight b 1 to 2\n3 4"  => "line 10: a point has to be under `route`, `loop`, `edge` or `points`"
 }
 
 test "a file needs a gap, a vehicle and a route" {
