@@ -12,6 +12,7 @@ const max_coordinate = 1_000_000.0
 const max_gap = 1000.0
 
 const max_height = 5000.0
+const max_tiers = 8
 
 // Points that are nearer than this are one point that was written twice.
 const same_place = 1e-6
@@ -20,7 +21,11 @@ const same_place = 1e-6
 // extra is for rounding, which can put two points that are written 1 mm apart a little farther.
 const measuring_error = 1.0 + 1e-9
 
-pub data Vehicle { name: Text, shape: Shape }
+// A slice of a vehicle, of its full length. It starts at the rails, or at the top of the one
+// before.
+pub data Tier { name: Text, top: Height, width: F64 }
+
+pub data Vehicle { name: Text, shape: Shape, tiers: List<Tier> = [] }
 pub data Route { name: Text, track: Track, rails: Heights = baseboard }
 
 pub type Form =
@@ -76,6 +81,7 @@ type Reader {
   layout: Layout = Layout { gap: 0.0 },
   has_gap: Bool = false,
   vehicle_numbers: Map<Text, Int> = Map(),
+  vehicle_lines: List<Int> = [],
   route_numbers: Map<Text, Int> = Map(),
   object_numbers: Map<Text, Int> = Map(),
   unsorted: List<Unsorted> = [],
@@ -135,7 +141,11 @@ fn hides_a_line(comment: [u8]) -> Bool {
 }
 
 fn Reader.finish(take self) -> Layout {
-  Reader { layout, has_gap, unsorted, unlaid, .. } = take self
+  Reader { layout, has_gap, vehicle_lines, unsorted, unlaid, .. } = take self
+  if layout.vehicles.find_where(lacks_full_width) is some(number) {
+    fail Mistake { line: vehicle_lines[number], message: "none of its tiers has its full width" }
+  }
+
   if not has_gap { fail missing("there's no line such as `gap 2`") }
   if layout.vehicles.is_empty() { fail missing("there's no vehicle") }
   if unlaid.is_empty() { fail missing("there's no route or loop") }
@@ -156,23 +166,28 @@ fn Reader.finish(take self) -> Layout {
   finished
 }
 
+fn lacks_full_width(vehicle: Vehicle) -> Bool {
+  not vehicle.tiers.is_empty() and vehicle.tiers.all(tier => tier.width < vehicle.shape.width)
+}
+
 const no_points_here = "a point has to be under `route`, `loop`, `edge` or `points`"
 
 fn missing(message: Str) -> Mistake { Mistake { line: none, message } }
 
-table Keyword | usage: Str                  | takes_points: Bool {
-  gap         | "gap MM"                    | false
+table Keyword | usage: Str                          | takes_points: Bool {
+  gap         | "gap MM"                            | false
   vehicle     | "vehicle NAME length MM width MM pivots MM [overhang MM]" | false
-  route       | "route NAME"                | true
-  loop        | "loop NAME"                 | true
-  post        | "post NAME X Y radius MM"   | false
-  edge        | "edge NAME"                 | true
-  points      | "points NAME"               | true
-  exclusive   | "exclusive ROUTE ROUTE ..." | false
-  single      | "single ROUTE"              | false
-  keep        | "keep VEHICLE off ROUTE"    | false
-  height      | "height OBJECT LOW to HIGH" | false
-  level       | "level ROUTE LOW [to HIGH]" | false
+  route       | "route NAME"                        | true
+  loop        | "loop NAME"                         | true
+  post        | "post NAME X Y radius MM"           | false
+  edge        | "edge NAME"                         | true
+  points      | "points NAME"                       | true
+  exclusive   | "exclusive ROUTE ROUTE ..."         | false
+  single      | "single ROUTE"                      | false
+  keep        | "keep VEHICLE off ROUTE"            | false
+  tier        | "tier VEHICLE NAME to TOP width MM" | false
+  height      | "height OBJECT LOW to HIGH"         | false
+  level       | "level ROUTE LOW [to HIGH]"         | false
 }
 
 fn Statement.mistake(self, message: Str) -> Mistake { Mistake { line: @line, message } }
@@ -272,6 +287,8 @@ fn Reader.add(edit self, take whole: Statement) {
       vehicle: look_up(@vehicle_numbers, line, "vehicle", vehicle),
       route: look_up(@route_numbers, line, "route", route),
     })
+    (:tier, [vehicle, name, "to", top, "width", width]) =>
+      @add_tier(line, vehicle, name, top, width)
     (:height, [object, low, "to", high]) => @set_heights(line, object, low, high)
     (:level, [route, level]) => @set_rails(line, route, level, level)
     (:level, [route, low, "to", high]) => @set_rails(line, route, low, high)
@@ -282,6 +299,23 @@ fn Reader.add(edit self, take whole: Statement) {
 fn Reader.add_vehicle(edit self, line: Int, name: Str, shape: Shape) {
   declare(edit @vehicle_numbers, line, name)
   @layout.vehicles.push(Vehicle { name, shape })
+  @vehicle_lines.push(line)
+}
+
+fn Reader.add_tier(edit self, line: Int, owner: Str, name: Str, top_text: Str, width_text: Str) {
+  edit vehicle = @layout.vehicles[look_up(@vehicle_numbers, line, "vehicle", owner)]
+  if vehicle.tiers.size >= max_tiers {
+    fail Mistake { line, message: "a vehicle can have at most {max_tiers} tiers" }
+  }
+
+  check_name(line, name, is_used: vehicle.tiers.any(tier => tier.name == name))
+  top = parse_height(line, top_text)
+  if top <= (vehicle.tiers.last()?.top else 0) {
+    fail Mistake { line, message: "the top has to be above the rails and the tier before" }
+  }
+
+  width = parse_number(line, width_text, "the width", 1.0, vehicle.shape.width)
+  vehicle.tiers.push(Tier { name, top, width })
 }
 
 fn Reader.add_route(edit self, line: Int, take route: Unlaid) {
@@ -328,15 +362,18 @@ fn look_up(numbers: Map<Text, Int>, line: Int, kind: Str, name: Str) -> Int {
 }
 
 fn declare(edit numbers: Map<Text, Int>, line: Int, name: Str) {
+  check_name(line, name, is_used: numbers.has(name))
+  numbers.put(name, numbers.size)
+}
+
+fn check_name(line: Int, name: Str, is_used: Bool) {
   if name.chars.any(char => char.is_unsafe_to_print()) {
     fail Mistake { line, message: "a name can't have a control character" }
   }
 
-  if numbers.has(name) {
+  if is_used {
     fail Mistake { line, message: "the name `{name}` was already used" }
   }
-
-  numbers.put(name, numbers.size)
 }
 
 // The points of a line, without those that only repeat the one before.

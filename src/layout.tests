@@ -113,7 +113,7 @@ test mistake_in {
   ""                                       => "none"
   "vehicle a length 80.3 width 30 pivots 40.1 overhang 40.2" => "none"
   "gap 3"                                  => "line 6: the gap was already given"
-  "mast a 1 2\n3 4"                        => "line 6: expected a point, or one of gap, vehicle, route, loop, post, edge, points, exclusive, single, keep, height, level, but found `mast`"
+  "mast a 1 2\n3 4"                        => "line 6: expected a point, or one of gap, vehicle, route, loop, post, edge, points, exclusive, single, keep, tier, height, level, but found `mast`"
   "post a 1 2"                             => "line 6: expected `post NAME X Y radius MM`"
   "post a 1 2 radius -1"                   => "line 6: the radius has to be a number from 0 to 1000, not `-1`"
   "post a 1 2 radius 1\n3 4"               => "line 7: a point has to be under `route`, `loop`, `edge` or `points`"
@@ -189,6 +189,46 @@ test height_mistake_in {
   "height a 1 to 2\nheight a 1 to 2"     => "line 8: the height of `a` was already given"
   "level main 0\nlevel main 0 to 9"      => "line 8: the level of `main` was already given"
   "points b\n1 2\nheight b 1 to 2\n3 4"  => "line 10: a point has to be under `route`, `loop`, `edge` or `points`"
+}
+
+test "a vehicle's tiers are kept in order, and two vehicles can use one name" {
+  layout = parse(
+    start + """
+      vehicle tank length 130 width 34 pivots 60
+      tier van frame to 16.4 width 1
+      tier tank body to 40 width 34
+      tier van body to 5000 width 30.0
+      """
+  )
+
+  expect layout.vehicles[0].tiers == [
+    Tier { name: "frame", top: 16_400_000_000, width: 1.0 },
+    Tier { name: "body", top: 5_000_000_000_000, width: 30.0 },
+  ]
+  expect layout.vehicles[1].tiers == [Tier { name: "body", top: 40_000_000_000, width: 34.0 }]
+}
+
+// The text starts on line 7.
+fn tier_mistake_in(text: Str) -> Text { mistake_in("tier van body to 40 width 30\n" + text) }
+
+test tier_mistake_in {
+  "tier van roof to 40.001 width 30"                           => "none"
+  "tier van roof 48 20"                                        => "line 7: expected `tier VEHICLE NAME to TOP width MM`"
+  "tier main roof to 48 width 20"                              => "line 7: there's no vehicle `main` above this line"
+  "tier van body to 48 width 20"                               => "line 7: the name `body` was already used"
+  "tier van a\u{1b} to 48 width 20"                            => "line 7: a name can't have a control character"
+  "tier van roof to 40 width 20"                               => "line 7: the top has to be above the rails and the tier before"
+  "tier van roof to 5001 width 20"                             => "line 7: a height has to be a number from -5000 to 5000, not `5001`"
+  "tier van roof to 48 width 0.9"                              => "line 7: the width has to be a number from 1 to 30, not `0.9`"
+  "tier van roof to 48 width 30.1"                             => "line 7: the width has to be a number from 1 to 30, not `30.1`"
+  "vehicle a length 9 width 9 pivots 9\ntier a b to 0 width 9" => "line 8: the top has to be above the rails and the tier before"
+  "vehicle a length 9 width 9 pivots 9\n\ntier a b to 1 width 8.99" => "line 7: none of its tiers has its full width"
+}
+
+test "a vehicle can have eight tiers, but not nine" {
+  tiers = List.filled_by(9, i => "tier van t{i} to {i + 1} width 30")
+  expect mistake_in(tiers[..8].join("\n")) == "none"
+  expect mistake_in(tiers.join("\n")) == "line 14: a vehicle can have at most 8 tiers"
 }
 
 test "a file needs a gap, a vehicle and a route" {
