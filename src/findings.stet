@@ -3,22 +3,23 @@ import parallel
 import ./band { Circle }
 import ./convoy { Convoy }
 import ./geometry { Point }
-import ./layout { Layout, Run }
+import ./layout { Layer, Layout, Run }
 import ./lineside { Search, Target, Worst }
 import ./motion { Approach, Motion }
 import ./moves { Push, Remedy }
 import ./passing { Meeting, are_between }
-import ./roster { Group, Rolled, are_on_one_track, are_shared_out, place_of }
+import ./roster { Group, Rolled, are_on_one_track, are_shared_out, motion_in, place_of }
 import ./scenery { Solid }
 import ./track { Step }
 
 // Part of every allowance. It's twice the most that a gap differs from the plain version's.
 const rounding = 0.01
 
-pub type Obstacle = object(Int) | train(Run)
+// What a tier can come near: an object, or one tier of a train.
+pub type Neighbour = object(Int) | train(Layer)
 
-// There's one for each obstacle that the searches found to be near.
-pub data Measurement { obstacle: Obstacle, allowance: F64, approach: Approach }
+// There's one for each tier and each neighbour that the searches found to be near it on the plan.
+pub data Measurement { layer: Layer, neighbour: Neighbour, allowance: F64, approach: Approach }
 
 // An object that's near one member of a convoy. The allowance is the object's own.
 data Near { member: Int, object: Int, allowance: F64, approach: Approach }
@@ -30,7 +31,7 @@ pub type Findings {
   groups: List<Group>,
   // For each group, the objects that are near its members.
   objects: List<List<Near>>,
-  // For each group, its meetings with itself and then with each later one. A pair of vehicles is
+  // For each group, its meetings with itself and then with each later one. A pair of tiers is
   // measured once, so that both get the same answer.
   meetings: List<List<List<Meeting>>>,
   // A remedy for each object that's near anything.
@@ -81,102 +82,117 @@ pub fn Findings.new(layout: Layout, step: Step, rolled: [List<Rolled>]) -> Findi
   Findings { rolled, groups, objects, meetings, remedies }
 }
 
-pub spec fn has_each_once(found: [Measurement]) -> Bool {
+spec fn has_each_once(found: [Measurement]) -> Bool {
   every i in 0..found.size {
-    every j in 0..i { found[j].obstacle != found[i].obstacle }
+    every j in 0..i { found[j].neighbour != found[i].neighbour }
   }
 }
 
-// The motion of a vehicle that can run on a route.
-pub spec fn Findings.motion(self, run: Run) -> Motion? {
-  if 0 <= run.route < @rolled.size
-      and 0 <= run.vehicle < @rolled[run.route].size
-      and @rolled[run.route][run.vehicle] is :swept(motion) {
-    motion
+// The motion of a tier of a vehicle that can run on a route.
+pub spec fn Findings.motion(self, layer: Layer) -> Motion? {
+  if 0 <= layer.run.route < @rolled.size {
+    motion_in(@rolled[layer.run.route], layer)
   } else {
     none
   }
 }
 
-// True if it's measured from this vehicle on this route, and a train is the one that it's named as.
-pub spec fn Findings.is_of(self, run: Run, obstacle: Obstacle, approach: Approach) -> Bool {
-  @motion(run) is some(own) and own.has_body(approach.body) and match obstacle {
+// True if it's measured from the tier that it's down as, and a train's is the one that it's named
+// as.
+pub spec fn Findings.has_bodies(self, measurement: Measurement) -> Bool {
+  Measurement { layer, neighbour, approach, .. } = measurement
+  @motion(layer) is some(own) and own.has_body(approach.body) and match neighbour {
     :object(_) => true
     :train(other) => @motion(other) is some(passing) and passing.has_body(approach.other)
   }
 }
 
 // True if it has each vehicle's allowance for the step, and some to spare for rounding.
-pub spec fn Findings.allows_for_steps(self, run: Run, measurement: Measurement) -> Bool {
+pub spec fn Findings.allows_for_steps(self, measurement: Measurement) -> Bool {
   0.001 <= measurement.allowance <= 1e9
-    and @motion(run) is some(own)
-    and match measurement.obstacle {
+    and @motion(measurement.layer) is some(own)
+    and match measurement.neighbour {
       :object(_) => measurement.allowance >= own.steps.allowance
       :train(other) => @motion(other) is some(passing)
         and measurement.allowance >= own.steps.allowance + passing.steps.allowance
     }
 }
 
-spec fn Findings.are_of(self, run: Run, found: [Measurement]) -> Bool {
+spec fn Findings.are_of(self, layer: Layer, found: [Measurement]) -> Bool {
   has_each_once(found) and every each in found {
-    @is_of(run, each.obstacle, each.approach) and @allows_for_steps(run, each)
+    each.layer == layer and @has_bodies(each) and @allows_for_steps(each)
   }
 }
 
-spec fn has_gap(found: [Measurement], obstacle: Obstacle, gap: F64) -> Bool {
+spec fn has_gap(found: [Measurement], layer: Layer, neighbour: Neighbour, gap: F64) -> Bool {
   any each in found {
-    each.obstacle == obstacle and identical(each.approach.gap, gap)
+    each.layer == layer and each.neighbour == neighbour and identical(each.approach.gap, gap)
   }
 }
 
-spec fn run_of(group: Group, member: Int) -> Run {
-  Run { route: group.route, vehicle: group.vehicles.get(member) else -1 }
+spec fn layer_of(group: Group, member: Int) -> Layer {
+  group.layers.get(member) else Layer { run: Run { route: -1, vehicle: -1 }, tier: -1 }
 }
 
-spec fn Findings.has_objects(self, run: Run, found: [Measurement]) -> Bool {
+spec fn Findings.has_objects(self, layer: Layer, found: [Measurement]) -> Bool {
   every g, group in @groups {
     every near in @objects[g] {
-      if run_of(group, near.member) == run {
-        has_gap(found, :object(near.object), near.approach.gap)
+      if layer_of(group, near.member) == layer {
+        has_gap(found, layer, :object(near.object), near.approach.gap)
       }
     }
   }
 }
 
 // A group's meetings with itself are only measured one way round.
-spec fn Findings.has_trains(self, run: Run, found: [Measurement], g: Int, later: Int) -> Bool {
+spec fn Findings.has_trains(self, layer: Layer, found: [Measurement], g: Int, later: Int) -> Bool {
   every meeting in @meetings[g][later] {
-    (one, other) = (run_of(@groups[g], meeting.first), run_of(@groups[g + later], meeting.second))
+    (one, other) =
+      (layer_of(@groups[g], meeting.first), layer_of(@groups[g + later], meeting.second))
     later == 0 and meeting.second < meeting.first
-      or (one != run or has_gap(found, :train(other), meeting.approach.gap))
-        and (other != run or has_gap(found, :train(one), meeting.approach.gap))
+      or (one != layer or has_gap(found, layer, :train(other), meeting.approach.gap))
+        and (other != layer or has_gap(found, layer, :train(one), meeting.approach.gap))
   }
 }
 
-// All that was found to be near a vehicle that can run on a route.
-pub fn Findings.measurements(self, run: Run) -> List<Measurement> {
-  claim @are_of(run, result)
+// True if nothing that's near this tier is lost, and each tier of a pair has the other.
+spec fn Findings.has_all_near(self, layer: Layer, found: [Measurement]) -> Bool {
+  @has_objects(layer, found) and every g, row in @meetings {
+    every later in 0..row.size { @has_trains(layer, found, g, later) }
+  }
+}
 
-  // Nothing is lost, and each vehicle of a pair has the other.
-  claim @has_objects(run, result)
-  claim every g, row in @meetings {
-    every later in 0..row.size { @has_trains(run, result, g, later) }
+// All that was found to be near any tier of a vehicle on a route.
+pub fn Findings.measurements(self, run: Run) -> List<Measurement> {
+  claim every each in result {
+    each.layer.run == run and @has_bodies(each) and @allows_for_steps(each)
   }
 
-  (group, member) = place_of(@groups, run) else panic("each vehicle that can run has a convoy")
+  claim every layer: Layer {
+    if layer.run == run and @motion(layer) is not none { @has_all_near(layer, result) }
+  }
+
+  :swept(tiers) = @rolled[run.route][run.vehicle] else return []
+  var found = List<Measurement>()
+  for tier in 0..tiers.size { found.append(@all_near(Layer { run, tier })) }
+  found
+}
+
+fn Findings.all_near(self, layer: Layer) -> List<Measurement> {
+  claim @are_of(layer, result) and @has_all_near(layer, result)
+
+  (group, member) = place_of(@groups, layer) else panic("each tier that can run has a convoy")
   var found = @objects_near(group, member)
   for other in 0..@groups.size {
-    invariant @are_of(run, found) and @has_objects(run, found)
+    invariant @are_of(layer, found) and @has_objects(layer, found)
     invariant every each in found {
-      if each.obstacle is :train(train) {
-        any done in @groups[..other] {
-          done.route == train.route and done.vehicles.has(train.vehicle)
-        }
+      if each.neighbour is :train(train) {
+        any done in @groups[..other] { done.layers.has(train) }
       }
     }
 
     invariant every done in 0..other {
-      @has_trains(run, found, min(group, done), (group - done).abs())
+      @has_trains(layer, found, min(group, done), (group - done).abs())
     }
 
     found.append(@trains_near(group, member, other))
@@ -186,28 +202,36 @@ pub fn Findings.measurements(self, run: Run) -> List<Measurement> {
 }
 
 fn Findings.objects_near(self, group: Int, member: Int) -> List<Measurement> {
-  proved require 0 <= group < @groups.size and 0 <= member < @groups[group].vehicles.size
-  spec run = run_of(@groups[group], member)
-  claim @are_of(run, result) and @has_objects(run, result)
-  claim every each in result { each.obstacle is :object(_) }
+  proved require 0 <= group < @groups.size and 0 <= member < @groups[group].layers.size
+  claim @are_of(layer_of(@groups[group], member), result)
+  claim @has_objects(layer_of(@groups[group], member), result)
+  claim every each in result { each.neighbour is :object(_) }
 
+  layer = @groups[group].layers[member]
   own = @groups[group].convoy.members[member].steps.allowance
   var found = List<Measurement>()
   for at, near in @objects[group] {
-    invariant @are_of(run, found)
+    invariant @are_of(layer, found)
     invariant every each in found {
       any done in @objects[group][..at] {
-        done.member == member and each.obstacle == :object(done.object)
+        done.member == member and each.neighbour == :object(done.object)
       }
     }
 
     invariant every done in @objects[group][..at] {
-      if done.member == member { has_gap(found, :object(done.object), done.approach.gap) }
+      if done.member == member {
+        has_gap(found, layer, :object(done.object), done.approach.gap)
+      }
     }
 
     if near.member != member { continue }
     allowance = own + near.allowance + rounding
-    found.push(Measurement { obstacle: :object(near.object), allowance, approach: near.approach })
+    found.push(Measurement {
+      layer,
+      neighbour: :object(near.object),
+      allowance,
+      approach: near.approach,
+    })
   }
 
   found
@@ -215,44 +239,52 @@ fn Findings.objects_near(self, group: Int, member: Int) -> List<Measurement> {
 
 // The members of another group, or of its own, that are near one member of a group.
 fn Findings.trains_near(self, group: Int, member: Int, other: Int) -> List<Measurement> {
-  proved require 0 <= group < @groups.size and 0 <= member < @groups[group].vehicles.size
+  proved require 0 <= group < @groups.size and 0 <= member < @groups[group].layers.size
   proved require 0 <= other < @groups.size
-  spec run = run_of(@groups[group], member)
-  claim @are_of(run, result)
-  claim @has_trains(run, result, min(group, other), (group - other).abs())
+  claim @are_of(layer_of(@groups[group], member), result)
+  claim @has_trains(
+    layer_of(@groups[group], member),
+    result,
+    min(group, other),
+    (group - other).abs(),
+  )
   claim every each in result {
-    each.obstacle is :train(train)
-      and train.route == @groups[other].route
-      and @groups[other].vehicles.has(train.vehicle)
+    each.neighbour is :train(train) and @groups[other].layers.has(train)
   }
 
+  layer = @groups[group].layers[member]
   own = @groups[group].convoy.members[member].steps.allowance
   meetings = @meetings[min(group, other)][(group - other).abs()]
   var found = List<Measurement>()
   for at, meeting in meetings {
-    invariant @are_of(run, found)
+    invariant @are_of(layer, found)
     invariant every each in found {
       any done in meetings[..at] {
         seen_by(done, group, member, other) is some((rival, _))
-          and each.obstacle == :train(run_of(@groups[other], rival))
+          and each.neighbour == :train(layer_of(@groups[other], rival))
       }
     }
 
     invariant every done in meetings[..at] {
       if seen_by(done, group, member, other) is some((rival, _)) {
-        has_gap(found, :train(run_of(@groups[other], rival)), done.approach.gap)
+        has_gap(found, layer, :train(layer_of(@groups[other], rival)), done.approach.gap)
       }
     }
 
     (rival, approach) = seen_by(meeting, group, member, other) else continue
     allowance = own + @groups[other].convoy.members[rival].steps.allowance + rounding
-    found.push(Measurement { obstacle: :train(@groups[other].run(rival)), allowance, approach })
+    found.push(Measurement {
+      layer,
+      neighbour: :train(@groups[other].layers[rival]),
+      allowance,
+      approach,
+    })
   }
 
   found
 }
 
-// If a member of a group is one of a meeting's two vehicles, the other's place in its group, and
+// If a member of a group is one of a meeting's two tiers, the other's place in its group, and
 // the meeting as this one sees it.
 fn seen_by(meeting: Meeting, group: Int, member: Int, other_group: Int) -> (Int, Approach)? {
   if group == other_group and meeting.second < meeting.first { return none }
@@ -370,13 +402,19 @@ fn measure_passings(
 
   if layout.exclusive.has((first.route, second.route)) { return [] }
 
-  (ones, others) = (first.convoy.members[..], second.convoy.members[..])
   passing.meetings(first.convoy, second.convoy, layout.gap + rounding, (i, k) => {
     if is_same_group and k < i { return none }
+    if first.route != second.route { return 0.0 }
 
     // A route can pass itself, as a dogbone's two sides do.
-    if first.route == second.route { passing.following_distance(ones[i], others[k]) } else { 0.0 }
+    passing.following_distance(whole_of(layout, first, i), whole_of(layout, second, k))
   })
+}
+
+// A member's motion, with its vehicle's full width.
+fn whole_of(layout: Layout, group: Group, member: Int) -> Motion {
+  vehicle = layout.vehicles[group.layers[member].run.vehicle]
+  group.convoy.members[member].with_width(vehicle.shape.width)
 }
 
 spec fn has_all(found: [Near], object: Int, approaches: [(Int, Approach)]) -> Bool {

@@ -26,6 +26,12 @@ const measuring_error = 1.0 + 1e-9
 pub data Tier { name: Text, top: Height, width: F64 }
 
 pub data Vehicle { name: Text, shape: Shape, tiers: List<Tier> = [] }
+
+// A vehicle that has no tiers is measured as if it had one, of its full width.
+pub fn Vehicle.widths(self) -> List<F64> {
+  if @tiers.is_empty() { [@shape.width] } else { @tiers.map(tier => tier.width) }
+}
+
 pub data Route { name: Text, track: Track, rails: Heights = baseboard }
 
 pub type Form =
@@ -38,6 +44,9 @@ pub data Object { name: Text, form: Form, heights: Heights? = none }
 
 // One vehicle on one route, by their numbers in the layout.
 pub data Run { route: Int, vehicle: Int }
+
+// One tier of a vehicle on a route. The lowest is number 0.
+pub data Layer { run: Run, tier: Int }
 
 pub data Layout {
   gap: F64,

@@ -221,6 +221,38 @@ test "an edge that ends near its start keeps its last point" with scenarios {
   })
 }
 
+const tiered_mk3 = """
+  gap 2
+  vehicle mk3 length 303 width 36 pivots 213
+  tier mk3 frame to 16.4 width 20
+  tier mk3 body to 44 width 36
+  tier mk3 roof to 51 width 30
+
+  """
+
+fn single_ring(name: Str) -> Text {
+  "loop {name}\n-440 0\n440 0 via 0 -440\n-440 0 via 0 440\nsingle {name}\n"
+}
+
+test "an object that several tiers strike has one row, which names the nearest" with scenarios {
+  with_tool(() => {
+    expect run_command("-", input: tiered_mk3 + single_ring("ring") + mast_by_the_join)
+      == CommandResult {
+        exit_code: 1,
+        stdout: heading + """
+          Route ring, 2765 long
+            May use it: (none)
+            mk3 is barred:
+              strikes  mast  gap  -4.58  needs 2.19  body middle  at (-412.0, 0.0)
+
+          Suggestions
+            Move mast 6.8, by adding (6.8, 0.0) to its position
+
+          """,
+      }
+  })
+}
+
 const club_layout: [u8] = embed "../examples/club.layout"
 
 // By hand, the mk3's middle is 406.85 from the centre of a curve whose platform is at 415. On the

@@ -21,6 +21,11 @@ pub fn Motion.new(track: read Track, shape: Shape, step: F64) -> Motion fails Mi
   Motion { track, shape, steps: track.steps(shape, step) }
 }
 
+// It keeps its steps, and their allowance covers a body that's no wider.
+pub fn Motion.with_width(self, width: F64) -> Motion {
+  Motion { ..self, shape: Shape { ..@shape, width } }
+}
+
 // True if no step is longer than the one asked for, and the allowance covers at least half of one.
 pub spec fn Motion.keeps_to(self, step: F64) -> Bool {
   if 0.01 <= step <= 10.0 {

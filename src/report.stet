@@ -1,9 +1,8 @@
 // The survey, as the text that the club reads.
 import unicode
-import ./findings { Obstacle }
 import ./geometry { Point }
-import ./layout { Layout, Route }
-import ./survey { Outcome, Suggestion, Survey, TightSpot }
+import ./layout { Layout, Route, Vehicle }
+import ./survey { Obstacle, Outcome, Suggestion, Survey, TightSpot }
 
 pub fn write(layout: Layout, survey: Survey, step: F64) -> Text {
   var text = "Required gap {layout.gap} mm, tested every {step} mm. Lengths are in mm.\n"
@@ -22,7 +21,8 @@ fn route_section(layout: Layout, route: Route, outcomes: [Outcome]) -> Text {
     match outcomes[number] {
       :approved => {}
       :kept_off => others.add("  {vehicle.name} is kept off\n")
-      :barred(spots) => others.add("  {vehicle.name} is barred:\n" + spot_table(layout, spots))
+      :barred(spots) =>
+        others.add("  {vehicle.name} is barred:\n" + spot_table(layout, vehicle, spots))
       :misfit(:too_short) =>
         others.add("  {vehicle.name} is barred: its pivots don't fit on the route\n")
       :misfit(:too_sharp(point)) =>
@@ -51,9 +51,9 @@ fn approved_names(layout: Layout, outcomes: [Outcome]) -> List<Text> {
   names
 }
 
-fn spot_table(layout: Layout, spots: [TightSpot]) -> Text {
+fn spot_table(layout: Layout, vehicle: Vehicle, spots: [TightSpot]) -> Text {
   var text = ""
-  for line in unicode.format_table(spot_rows(layout, spots), [:left, :left, :left, :right])
+  for line in unicode.format_table(spot_rows(layout, vehicle, spots), [:left, :left, :left, :right])
       .lines() {
     text.add("    {line}\n")
   }
@@ -61,7 +61,7 @@ fn spot_table(layout: Layout, spots: [TightSpot]) -> Text {
   text
 }
 
-fn spot_rows(layout: Layout, spots: [TightSpot]) -> List<List<Text>> {
+fn spot_rows(layout: Layout, vehicle: Vehicle, spots: [TightSpot]) -> List<List<Text>> {
   // Each spot has one row, with its obstacle's name.
   claim result.size == spots.size
   claim every i, row in result { row.get(1) == obstacle_name(layout, spots[i].obstacle) }
@@ -73,7 +73,7 @@ fn spot_rows(layout: Layout, spots: [TightSpot]) -> List<List<Text>> {
       "gap",
       fixed(spot.approach.gap, 2),
       "needs {fixed(spot.needed, 2)}",
-      part_of_body(spot),
+      part_of_body(vehicle, spot),
       "at {place(spot.approach.point)}",
     ]
 
@@ -94,9 +94,11 @@ fn obstacle_name(layout: Layout, obstacle: Obstacle) -> Text {
   }
 }
 
-fn part_of_body(spot: TightSpot) -> Str {
+fn part_of_body(vehicle: Vehicle, spot: TightSpot) -> Text {
   body = spot.approach.body
-  if body.local(spot.approach.point).x.abs() > body.half_length / 2.0 { "end" } else { "middle" }
+  is_end = body.local(spot.approach.point).x.abs() > body.half_length / 2.0
+  part = if is_end { "end" } else { "middle" }
+  if vehicle.tiers.is_empty() { part } else { "{vehicle.tiers[spot.tier].name} {part}" }
 }
 
 fn suggestion_line(layout: Layout, suggestion: Suggestion) -> Text {

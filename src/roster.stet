@@ -1,28 +1,38 @@
-// Says which vehicles can run on each route, and shares them out among convoys.
+// Says which vehicles can run on each route, and shares out their tiers among convoys.
 import parallel
 import ./convoy { Convoy }
-import ./layout { Layout, Run }
+import ./layout { Layer, Layout, Run, Vehicle }
 import ./motion { Motion }
-import ./track { Misfit }
+import ./track { Misfit, Shape }
 
-pub type Rolled = swept(Motion) | misfit(Misfit) | kept_off
+// A vehicle that can run has a motion for each tier.
+pub type Rolled = swept(List<Motion>) | misfit(Misfit) | kept_off
 
-// A convoy, and the number of each member's vehicle.
-pub data Group { route: Int, vehicles: List<Int>, convoy: Convoy }
+// A convoy, and the tier that each member is.
+pub data Group { route: Int, layers: List<Layer>, convoy: Convoy }
 
-pub fn Group.run(self, member: Int) -> Run { Run { route: @route, vehicle: @vehicles[member] } }
-
-// True if it's kept off just when the layout says so, and is this vehicle on this route at this
-// step.
+// True if it's kept off just when the layout says so, and is each tier of this vehicle on this
+// route at this step.
 pub spec fn is_rolled(rolled: Rolled, layout: Layout, step: F64, run: Run) -> Bool {
+  (track, vehicle) = (layout.routes[run.route].track, layout.vehicles[run.vehicle])
   (rolled is :kept_off) == layout.kept_off.has(run)
-    and if rolled is :swept(motion) {
-      identical(motion.track, layout.routes[run.route].track)
-        and identical(motion.shape, layout.vehicles[run.vehicle].shape)
-        and motion.keeps_to(step)
+    and if rolled is :swept(motions) {
+      motions.size == max(vehicle.tiers.size, 1) and every tier, motion in motions {
+        identical(motion.track, track)
+          and is_shape_of(motion.shape, vehicle, tier)
+          and motion.keeps_to(step)
+          and track.steps(vehicle.shape, step) returns whole
+          and identical(motion.steps, whole)
+      }
     } else {
       true
     }
+}
+
+spec fn is_shape_of(shape: Shape, vehicle: Vehicle, tier: Int) -> Bool {
+  identical(shape.pivots, vehicle.shape.pivots)
+    and identical(shape.overhang, vehicle.shape.overhang)
+    and identical(shape.width, vehicle.tiers.get(tier)?.width else vehicle.shape.width)
 }
 
 // A list for each route, with an item for each vehicle.
@@ -47,49 +57,66 @@ fn roll(layout: read Layout, run: Run, step: F64) -> Rolled {
   if layout.kept_off.has(run) { return :kept_off }
 
   track = layout.routes[run.route].track
-  shape = layout.vehicles[run.vehicle].shape
-  :swept(Motion(track, shape, step) catch reason { return :misfit(reason) })
+  vehicle = layout.vehicles[run.vehicle]
+  whole = Motion(track, vehicle.shape, step) catch reason { return :misfit(reason) }
+  :swept(vehicle.widths().map(width => whole.with_width(width)))
 }
 
-// True if each member is the motion of the vehicle that it's down as.
-spec fn Group.is_from(self, rolled: [Rolled]) -> Bool {
-  @vehicles.size == @convoy.members.size and every member, vehicle in @vehicles {
-    0 <= vehicle < rolled.size
-      and rolled[vehicle] is :swept(motion)
-      and identical(motion, @convoy.members[member])
+// The motion of a tier, if its vehicle can run on the route that these are for.
+pub spec fn motion_in(rolled: [Rolled], layer: Layer) -> Motion? {
+  if 0 <= layer.run.vehicle < rolled.size
+      and rolled[layer.run.vehicle] is :swept(motions)
+      and 0 <= layer.tier < motions.size {
+    motions[layer.tier]
+  } else {
+    none
   }
 }
 
-spec fn has_no_run_twice(groups: [Group]) -> Bool {
+// True if each motion is that of the tier that it's down as.
+spec fn are_from(layers: [Layer], motions: [Motion], route: Int, rolled: [Rolled]) -> Bool {
+  layers.size == motions.size and every i, layer in layers {
+    layer.run.route == route
+      and motion_in(rolled, layer) is some(motion)
+      and identical(motion, motions[i])
+  }
+}
+
+spec fn Group.is_from(self, rolled: [Rolled]) -> Bool {
+  are_from(@layers, @convoy.members, @route, rolled)
+}
+
+spec fn has_no_layer_twice(groups: [Group]) -> Bool {
   every g, group in groups {
     every h, other in groups {
-      every i, vehicle in group.vehicles {
-        every k, rival in other.vehicles {
-          if group.route == other.route and vehicle == rival { g == h and i == k }
+      every i, layer in group.layers {
+        every k, rival in other.layers {
+          if layer == rival { g == h and i == k }
         }
       }
     }
   }
 }
 
-spec fn has_every_run(groups: [Group], route: Int, rolled: [Rolled]) -> Bool {
-  every vehicle, each in rolled {
-    if each is :swept(_) {
-      any group in groups { group.route == route and group.vehicles.has(vehicle) }
+spec fn has_every_layer(groups: [Group], route: Int, rolled: [Rolled]) -> Bool {
+  every layer: Layer {
+    if layer.run.route == route and motion_in(rolled, layer) is not none {
+      any group in groups { group.layers.has(layer) }
     }
   }
 }
 
-// True if each vehicle that can run on a route is in exactly one convoy there, and no other is.
+// True if each tier of each vehicle that can run on a route is in exactly one convoy there, and no
+// other is.
 pub spec fn are_shared_out(groups: [Group], rolled: [List<Rolled>]) -> Bool {
-  has_no_run_twice(groups)
+  has_no_layer_twice(groups)
     and (every group in groups {
       0 <= group.route < rolled.size and group.is_from(rolled[group.route])
     })
-    and every route, on_route in rolled { has_every_run(groups, route, on_route) }
+    and every route, on_route in rolled { has_every_layer(groups, route, on_route) }
 }
 
-// Shares out the vehicles that can run on each route among convoys.
+// Shares out the tiers of the vehicles that can run on each route among convoys.
 pub fn group(rolled: [List<Rolled>]) -> List<Group> {
   proved require every on_route in rolled { are_on_one_track(on_route) }
   claim are_shared_out(result, rolled)
@@ -108,16 +135,18 @@ pub fn group(rolled: [List<Rolled>]) -> List<Group> {
 }
 
 pub spec fn are_on_one_track(rolled: [Rolled]) -> Bool {
-  every one in rolled {
-    every other in rolled {
-      if one is :swept(first) and other is :swept(second) { identical(first.track, second.track) }
+  every one: Layer {
+    every other: Layer {
+      if motion_in(rolled, one) is some(first) and motion_in(rolled, other) is some(second) {
+        identical(first.track, second.track)
+      }
     }
   }
 }
 
 spec fn are_on(groups: [Group], route: Int, rolled: [Rolled]) -> Bool {
-  has_no_run_twice(groups)
-    and has_every_run(groups, route, rolled)
+  has_no_layer_twice(groups)
+    and has_every_layer(groups, route, rolled)
     and every group in groups { group.route == route and group.is_from(rolled) }
 }
 
@@ -125,76 +154,82 @@ fn groups_on(route: Int, rolled: [Rolled]) -> List<Group> {
   proved require are_on_one_track(rolled)
   claim are_on(result, route, rolled)
 
-  (vehicles, motions) = runners(rolled)
+  (layers, motions) = runners(route, rolled)
   plans = convoy.group(motions.map(motion => motion.shape.pivots))
   groups = parallel.filled_by(plans.size, number => Group {
     route,
-    vehicles: plans[number].map(i => vehicles[i]),
+    layers: plans[number].map(i => layers[i]),
     convoy: Convoy(plans[number].map(i => motions[i])),
   })
 
   prove every g, group in groups {
     group.route == route
-      and group.vehicles.size == plans[g].size
+      and group.layers.size == plans[g].size
       and group.convoy.members.size == plans[g].size
   }
 
   prove every g, group in groups {
     every k, i in plans[g] {
-      group.vehicles[k] == vehicles[i] and identical(group.convoy.members[k], motions[i])
+      group.layers[k] == layers[i] and identical(group.convoy.members[k], motions[i])
     }
   }
 
-  prove every i in 0..vehicles.size {
-    any group in groups { group.vehicles.has(vehicles[i]) }
+  prove every i in 0..layers.size {
+    any group in groups { group.layers.has(layers[i]) }
   }
 
   groups
 }
 
-// The numbers and motions of the vehicles that can run.
-fn runners(rolled: [Rolled]) -> (List<Int>, List<Motion>) {
-  claim are_runners(result.0, result.1, rolled)
+// The tiers of the vehicles that can run, and their motions.
+fn runners(route: Int, rolled: [Rolled]) -> (List<Layer>, List<Motion>) {
+  claim are_from(result.0, result.1, route, rolled)
+  claim are_all_before(result.0, route, rolled, rolled.size, 0)
 
-  var vehicles = List<Int>(), motions = List<Motion>()
+  var layers = List<Layer>(), motions = List<Motion>()
   for vehicle, each in rolled {
-    :swept(motion) = each else continue
-    vehicles.push(vehicle)
-    motions.push(motion)
+    :swept(tiers) = each else continue
+    for tier, motion in tiers {
+      layers.push(Layer { run: Run { route, vehicle }, tier })
+      motions.push(motion)
+    }
   }
 
-  (vehicles, motions)
+  (layers, motions)
 }
 
-spec fn are_runners(vehicles: [Int], motions: [Motion], rolled: [Rolled]) -> Bool {
-  vehicles.size == motions.size
-    and (every i, vehicle in vehicles {
-      0 <= vehicle < rolled.size
-        and rolled[vehicle] is :swept(motion)
-        and identical(motion, motions[i])
-    })
-    and (every i in 0..vehicles.size {
-      every j in 0..i { vehicles[j] < vehicles[i] }
-    })
-    and every vehicle, each in rolled {
-      if each is :swept(_) { vehicles.has(vehicle) }
+// True if it has each tier that comes before this one of this vehicle once, and no other.
+spec fn are_all_before(
+  layers: [Layer],
+  route: Int,
+  rolled: [Rolled],
+  vehicle: Int,
+  tier: Int,
+) -> Bool {
+  (every i in 0..layers.size {
+    every j in 0..i { layers[j] != layers[i] }
+  })
+    and every layer: Layer {
+      layers.has(layer)
+        == (layer.run.route == route
+          and motion_in(rolled, layer) is not none
+          and (layer.run.vehicle < vehicle or layer.run.vehicle == vehicle and layer.tier < tier))
     }
 }
 
-// The number of a run's group, and its place in that convoy.
-pub fn place_of(groups: [Group], run: Run) -> (Int, Int)? {
+// The number of a tier's group, and its place in that convoy.
+pub fn place_of(groups: [Group], layer: Layer) -> (Int, Int)? {
   claim if result is some((number, member)) {
     0 <= number < groups.size
-      and 0 <= member < groups[number].vehicles.size
-      and groups[number].route == run.route
-      and groups[number].vehicles[member] == run.vehicle
+      and 0 <= member < groups[number].layers.size
+      and groups[number].layers[member] == layer
   }
 
   claim (result is not none)
-    == any group in groups { group.route == run.route and group.vehicles.has(run.vehicle) }
+    == any group in groups { group.route == layer.run.route and group.layers.has(layer) }
 
   for number, group in groups {
-    if group.route == run.route and group.vehicles.find(run.vehicle) is some(member) {
+    if group.route == layer.run.route and group.layers.find(layer) is some(member) {
       return (number, member)
     }
   }

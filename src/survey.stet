@@ -1,6 +1,6 @@
 // Rolls every vehicle along every route, and finds what bars it.
 import parallel
-import ./findings { Findings, Measurement, Obstacle, has_each_once }
+import ./findings { Findings, Measurement, Neighbour }
 import ./layout { Layout, Run }
 import ./motion { Approach }
 import ./moves { Remedy }
@@ -8,8 +8,17 @@ import ./roster { roll_all }
 import ./track { Misfit, Step }
 import ./verdict { Reading, judge }
 
-// `needed` is the required gap plus the allowance.
-pub data TightSpot { obstacle: Obstacle, approach: Approach, needed: F64 }
+pub type Obstacle = object(Int) | train(Run)
+
+fn obstacle_of(neighbour: Neighbour) -> Obstacle {
+  match neighbour {
+    :object(number) => :object(number)
+    :train(layer) => :train(layer.run)
+  }
+}
+
+// `tier` is the barred vehicle's, and `needed` is the required gap plus the allowance.
+pub data TightSpot { obstacle: Obstacle, tier: Int, approach: Approach, needed: F64 }
 
 pub fn TightSpot.shortfall(self) -> F64 { @needed - @approach.gap }
 
@@ -46,14 +55,28 @@ spec fn has_room(measurement: Measurement, required: F64) -> Bool {
   measurement.approach.gap >= required + measurement.allowance
 }
 
+spec fn is_named(spot: TightSpot, measurement: Measurement) -> Bool {
+  match measurement.neighbour {
+    :object(number) => spot.obstacle == :object(number)
+    :train(layer) => spot.obstacle == :train(layer.run)
+  }
+}
+
+// True if it's for the same object or train, and its gap is no greater.
+spec fn stands_for(spot: TightSpot, measurement: Measurement) -> Bool {
+  is_named(spot, measurement) and not (measurement.approach.gap < spot.approach.gap)
+}
+
 spec fn is_spot_for(spot: TightSpot, measurement: Measurement, required: F64) -> Bool {
-  spot.obstacle == measurement.obstacle
+  is_named(spot, measurement)
+    and spot.tier == measurement.layer.tier
     and identical(spot.approach, measurement.approach)
     and identical(spot.needed, required + measurement.allowance)
 }
 
 // An approved vehicle has the gap and the allowance from everything, and so touches nothing. A
-// barred one has a spot for each thing that it's short of room from, and no other.
+// barred one has a spot for each thing that it's short of room from, with the smallest of its
+// tiers' gaps, and no other.
 spec fn follows_from(outcome: Outcome, required: F64, found: [Measurement]) -> Bool {
   match outcome {
     :approved => every each in found {
@@ -66,7 +89,7 @@ spec fn follows_from(outcome: Outcome, required: F64, found: [Measurement]) -> B
     }
     :barred(spots) => spots.size > 0
       and (every each in found {
-        has_room(each, required) or any spot in spots { is_spot_for(spot, each, required) }
+        has_room(each, required) or any spot in spots { stands_for(spot, each) }
       })
       and every spot in spots {
         any each in found {
@@ -146,18 +169,34 @@ fn reading_of(measurement: Measurement) -> Reading {
 
 // A barred vehicle's worst spot comes first.
 fn outcome_of(required: F64, measurements: [Measurement]) -> Outcome {
-  proved require has_each_once(measurements)
   proved require every each in measurements { 0.001 <= each.allowance <= 1e9 }
   claim follows_from(result, required, measurements)
   claim lists_none_twice(result)
 
   :barred(numbers) = judge(required, measurements.map(reading_of)) else return :approved
-  spots = numbers.map(number => {
-    Measurement { obstacle, allowance, approach } = measurements[number]
-    TightSpot { obstacle, approach, needed: required + allowance }
-  })
+  spots = nearest_of_each(numbers.map(number => {
+    Measurement { layer, neighbour, allowance, approach } = measurements[number]
+    TightSpot {
+      obstacle: obstacle_of(neighbour),
+      tier: layer.tier,
+      approach,
+      needed: required + allowance,
+    }
+  }))
 
   :barred(spots.sorted_by(spot => (spot.approach.gap, order_of(spot.obstacle))))
+}
+
+// Of the spots that several tiers have for one obstacle, only the one with the smallest gap is
+// kept.
+fn nearest_of_each(spots: [TightSpot]) -> List<TightSpot> {
+  var nearest = Map<Obstacle, TightSpot>()
+  for spot in spots {
+    edit so_far = nearest.get_or_insert(spot.obstacle, spot)
+    if spot.approach.gap < so_far.approach.gap { so_far = spot }
+  }
+
+  nearest.values()
 }
 
 // Objects come before trains, and each are in the order of the layout file.

@@ -314,6 +314,18 @@ test "no gap or step lets through vehicles that come too near on their own route
   }
 }
 
+test "a train is listed once, with the gap between the two widest tiers" {
+  tiers = """
+    tier van frame to 10 width 28
+    tier van body to 40 width 30
+    tier wide body to 30 width 34
+    tier wide roof to 50 width 33
+    """
+
+  expect all_gaps(double_track + tiers) == all_gaps(double_track)
+  expect spots_in(outcome(double_track + tiers, 0.25)).map(spot => spot.tier) == [1]
+}
+
 fn remedies(text: Str) -> List<Remedy> {
   Survey(layout.parse(text), 0.25).suggestions.map(suggestion => {
     :move(_, remedy, _) = suggestion else panic("no trains meet in these layouts")
