@@ -3,7 +3,7 @@ import parallel
 import ./band { Circle }
 import ./convoy { Convoy }
 import ./geometry { Point }
-import ./layout { Layer, Layout, Run }
+import ./layout { Layer, Layout, Neighbour, Run }
 import ./lineside { Search, Target, Worst }
 import ./motion { Approach, Motion }
 import ./moves { Push, Remedy }
@@ -15,10 +15,8 @@ import ./track { Step }
 // Part of every allowance. It's twice the most that a gap differs from the plain version's.
 const rounding = 0.01
 
-// What a tier can come near: an object, or one tier of a train.
-pub type Neighbour = object(Int) | train(Layer)
-
 // There's one for each tier and each neighbour that the searches found to be near it on the plan.
+// That includes the objects that it passes over or under.
 pub data Measurement { layer: Layer, neighbour: Neighbour, allowance: F64, approach: Approach }
 
 // An object that's near one member of a convoy. The allowance is the object's own.
@@ -404,6 +402,7 @@ fn measure_passings(
 
   passing.meetings(first.convoy, second.convoy, layout.gap + rounding, (i, k) => {
     if is_same_group and k < i { return none }
+    if layout.passes(first.layers[i], :train(second.layers[k])) { return none }
     if first.route != second.route { return 0.0 }
 
     // A route can pass itself, as a dogbone's two sides do.

@@ -13,3 +13,32 @@ pub fn of_mm(mm: F64) -> Height {
 pub data Heights { low: Height, high: Height }
 
 pub const baseboard = Heights { low: 0, high: 0 }
+
+// All the heights that something may take up. With no `high`, it goes up without limit.
+pub data Extent { low: Height, high: Height? }
+
+pub fn Heights.extent(self) -> Extent { Extent { low: @low, high: @high } }
+
+pub spec fn Extent.has(self, height: Int) -> Bool {
+  @low <= height and not (@high is some(top) and top < height)
+}
+
+// True if one is over the other, with at least the gap between them, and more than nothing.
+pub fn Extent.passes(self, other: Extent, gap: Height) -> Bool {
+  // No part of one is level with any part of the other, or within the gap of that.
+  claim every here: Int {
+    every there: Int {
+      if result and @has(here) and other.has(there) {
+        here != there and (here - there).abs() >= gap
+      }
+    }
+  }
+
+  @is_under(other, gap) or other.is_under(self, gap)
+}
+
+fn Extent.is_under(self, other: Extent, gap: Height) -> Bool {
+  @high is some(top) and other.low - top >= least_space(gap)
+}
+
+fn least_space(gap: Height) -> Height { max(gap, 1) }

@@ -2,7 +2,7 @@
 import parallel
 import ./arc
 import ./geometry { Point }
-import ./heights { Height, Heights, baseboard }
+import ./heights { Extent, Height, Heights, baseboard }
 import ./pieces { Piece, starts_a_number }
 import ./scan { Dot, Scan }
 import ./track { Shape, Track, max_size }
@@ -57,6 +57,28 @@ pub data Layout {
   // The pairs of routes that never both have a train, each way round. A route that has only one
   // train at a time is paired with itself.
   exclusive: Set<(Int, Int)> = Set(),
+}
+
+// The heights that a tier may take up, wherever its rails are on a gradient.
+pub fn Layout.extent(self, layer: Layer) -> Extent {
+  (rails, tiers) = (@routes[layer.run.route].rails, @vehicles[layer.run.vehicle].tiers)
+  if tiers.is_empty() { return Extent { low: rails.low, high: none } }
+
+  bottom = if layer.tier == 0 { 0 } else { tiers[layer.tier - 1].top }
+  Extent { low: rails.low + bottom, high: rails.high + tiers[layer.tier].top }
+}
+
+// What a tier can come near: an object, or one tier of a train.
+pub type Neighbour = object(Int) | train(Layer)
+
+// True if a tier has room over or under something, so that their gap on the plan doesn't matter.
+pub fn Layout.passes(self, layer: Layer, neighbour: Neighbour) -> Bool {
+  other = match neighbour {
+    :object(number) => (@objects[number].heights else return false).extent()
+    :train(train) => @extent(train)
+  }
+
+  @extent(layer).passes(other, heights.of_mm(@gap))
 }
 
 // There's no line if something is missing from the whole file.

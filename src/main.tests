@@ -253,6 +253,134 @@ test "an object that several tiers strike has one row, which names the nearest" 
   })
 }
 
+test "a coach swings over a signal, under a bridge and across a river" with scenarios {
+  input = tiered_mk3 + single_ring("ring") + """
+    post signal -412 0 radius 1.5
+    height signal 0 to 14.4
+    edge bridge
+      400 0
+      480 0
+    height bridge 53 to 70
+    points river
+      0 440
+    height river -30 to -2
+    """
+
+  with_tool(() => {
+    expect run_command("-", input: input)
+      == CommandResult { stdout: heading + "Route ring, 2765 long\n  May use it: mk3\n" }
+  })
+}
+
+test "a vehicle without tiers passes over what's below its rails, but under nothing"
+    with scenarios {
+  input = tiered_mk3 + "vehicle coach length 303 width 36 pivots 213\n" + single_ring("ring") + """
+    post lamp 412 0 radius 1.5
+    height lamp 60 to 70
+    post pier 0 440 radius 5
+    height pier -80 to -2
+    """
+
+  with_tool(() => {
+    expect run_command("-", input: input) == CommandResult {
+      exit_code: 1,
+      stdout: heading + """
+        Route ring, 2765 long
+          May use it: mk3
+          coach is barred:
+            strikes  lamp  gap  -4.58  needs 2.19  middle  at (412.0, 0.0)
+
+        Suggestions
+          Move lamp 6.8, by adding (-6.8, 0.0) to its position
+
+        """,
+    }
+  })
+}
+
+const tiered_van = """
+  gap 2
+  vehicle van length 80 width 32 pivots 40
+  tier van body to 40 width 32
+  tier van roof to 48 width 20
+
+  """
+
+test "a train passes under a flyover, and its roof beside a train on a ramp" with scenarios {
+  input = tiered_van + """
+    route main
+      -200 0
+      200 0
+    route flyover
+      0 -200
+      0 200
+    level flyover 50 to 80
+    route ramp
+      -200 29
+      -100 29
+    level ramp 42
+    """
+
+  with_tool(() => {
+    expect run_command("-", input: input) == CommandResult {
+      stdout: heading + """
+        Route main, 400 long
+          May use it: van
+
+        Route flyover, 400 long
+          May use it: van
+
+        Route ramp, 100 long
+          May use it: van
+
+        """,
+    }
+  })
+}
+
+test "each of two trains at different levels is told its own tier" with scenarios {
+  input = tiered_van + """
+    route main
+      -21 0
+      21.4 0
+    route ramp
+      -90.24 156.32
+      0 36
+    level ramp 45 to 80
+    """
+
+  with_tool(() => {
+    expect run_command("-", input: input) == CommandResult {
+      exit_code: 1,
+      stdout: heading + """
+        Route main, 42 long
+          May use it: (none)
+          van is barred:
+            too close  van on ramp  gap  0.40  needs 2.55  roof middle  at (-0.8, 10.4)
+
+        Route ramp, 150 long
+          May use it: (none)
+          van is barred:
+            too close  van on main  gap  0.40  needs 2.55  body end  at (-0.8, 10.4)
+
+        Suggestions
+          Move main away from ramp. They need at least 2.2 more at (-0.8, 10.4)
+
+        """,
+    }
+  })
+}
+
+test "a vehicle with no tier of its full width is refused at its own line" with scenarios {
+  input = tiered_mk3.cut_text("tier mk3 body").0 + single_ring("ring")
+  with_tool(() => {
+    expect run_command("-", input: input) == CommandResult {
+      exit_code: 2,
+      stderr: "coachclear: line 2: none of its tiers has its full width\n",
+    }
+  })
+}
+
 const club_layout: [u8] = embed "../examples/club.layout"
 
 // By hand, the mk3's middle is 406.85 from the centre of a curve whose platform is at 415. On the

@@ -83,6 +83,9 @@ pub fn meetings(
     }
   }
 
+  // With no pair to measure, `can_skip_gentle` would be true even of two different routes.
+  if contest.cutoffs.all(row => row.all(cutoff => cutoff == -F32.infinity())) { return [] }
+
   pairs.retain(((a, b)) => not contest.can_skip(first.sections[a], second.sections[b]))
 
   // Where tracks meet, the deepest overlaps go first, so that the cutoffs fall early.

@@ -1,7 +1,7 @@
 // Rolls every vehicle along every route, and finds what bars it.
 import parallel
-import ./findings { Findings, Measurement, Neighbour }
-import ./layout { Layout, Run }
+import ./findings { Findings, Measurement }
+import ./layout { Layout, Neighbour, Run }
 import ./motion { Approach }
 import ./moves { Remedy }
 import ./roster { roll_all }
@@ -74,36 +74,47 @@ spec fn is_spot_for(spot: TightSpot, measurement: Measurement, required: F64) ->
     and identical(spot.needed, required + measurement.allowance)
 }
 
-// An approved vehicle has the gap and the allowance from everything, and so touches nothing. A
-// barred one has a spot for each thing that it's short of room from, with the smallest of its
-// tiers' gaps, and no other.
-spec fn follows_from(outcome: Outcome, required: F64, found: [Measurement]) -> Bool {
+spec fn is_passed(measurement: Measurement, layout: Layout) -> Bool {
+  layout.passes(measurement.layer, measurement.neighbour) returns _
+    and layout.passes(measurement.layer, measurement.neighbour)
+}
+
+// Each tier of an approved vehicle has the gap and the allowance from everything that it doesn't
+// pass over or under, and so touches nothing. A barred one has a spot for each other thing, with
+// the smallest of its tiers' gaps, and no more.
+spec fn follows_from(outcome: Outcome, layout: Layout, found: [Measurement]) -> Bool {
+  required = layout.gap
   match outcome {
     :approved => every each in found {
-      has_room(each, required)
-        and if 0.0 <= required <= 1e6 {
-          each.approach.gap > 0.0 and each.approach.gap >= required
-        } else {
-          true
-        }
+      is_passed(each, layout)
+        or has_room(each, required)
+          and if 0.0 <= required <= 1e6 {
+            each.approach.gap > 0.0 and each.approach.gap >= required
+          } else {
+            true
+          }
     }
     :barred(spots) => spots.size > 0
       and (every each in found {
-        has_room(each, required) or any spot in spots { stands_for(spot, each) }
+        is_passed(each, layout)
+          or has_room(each, required)
+          or any spot in spots { stands_for(spot, each) }
       })
       and every spot in spots {
         any each in found {
-          not has_room(each, required) and is_spot_for(spot, each, required)
+          not is_passed(each, layout)
+            and not has_room(each, required)
+            and is_spot_for(spot, each, required)
         }
       }
     :misfit(_) | :kept_off => false
   }
 }
 
-spec fn is_judged(outcome: Outcome, findings: Findings, required: F64, run: Run) -> Bool {
+spec fn is_judged(outcome: Outcome, findings: Findings, layout: Layout, run: Run) -> Bool {
   match findings.rolled[run.route][run.vehicle] {
     :swept(_) => findings.measurements(run) returns _
-      and follows_from(outcome, required, findings.measurements(run))
+      and follows_from(outcome, layout, findings.measurements(run))
     :misfit(reason) => outcome is :misfit(given) and identical(given, reason)
     :kept_off => outcome is :kept_off
   }
@@ -115,7 +126,7 @@ pub fn Survey.new(layout: Layout, step: Step) -> Survey {
   claim result.outcomes.size == layout.routes.size
   claim every route, on_route in result.outcomes {
     on_route.size == layout.vehicles.size and every vehicle, outcome in on_route {
-      is_judged(outcome, Findings(layout, step, roll_all(layout, step)), layout.gap, Run {
+      is_judged(outcome, Findings(layout, step, roll_all(layout, step)), layout, Run {
         route,
         vehicle,
       })
@@ -134,7 +145,7 @@ pub fn Survey.new(layout: Layout, step: Step) -> Survey {
   findings = Findings(layout, step, rolled)
   outcomes = parallel.filled_by(layout.routes.size, route => {
     List.filled_by(layout.vehicles.size, vehicle => {
-      outcome_for(findings, layout.gap, Run { route, vehicle })
+      outcome_for(findings, layout, Run { route, vehicle })
     })
   })
 
@@ -148,16 +159,16 @@ pub fn Survey.new(layout: Layout, step: Step) -> Survey {
   }
 }
 
-fn outcome_for(findings: Findings, required: F64, run: Run) -> Outcome {
+fn outcome_for(findings: Findings, layout: Layout, run: Run) -> Outcome {
   claim if 0 <= run.route < findings.rolled.size
       and 0 <= run.vehicle < findings.rolled[run.route].size {
-    is_judged(result, findings, required, run)
+    is_judged(result, findings, layout, run)
   }
 
   claim lists_none_twice(result)
 
   match findings.rolled[run.route][run.vehicle] {
-    :swept(_) => outcome_of(required, findings.measurements(run))
+    :swept(_) => outcome_of(layout, findings.measurements(run))
     :misfit(reason) => :misfit(reason)
     :kept_off => :kept_off
   }
@@ -168,19 +179,20 @@ fn reading_of(measurement: Measurement) -> Reading {
 }
 
 // A barred vehicle's worst spot comes first.
-fn outcome_of(required: F64, measurements: [Measurement]) -> Outcome {
+fn outcome_of(layout: Layout, measurements: [Measurement]) -> Outcome {
   proved require every each in measurements { 0.001 <= each.allowance <= 1e9 }
-  claim follows_from(result, required, measurements)
+  claim follows_from(result, layout, measurements)
   claim lists_none_twice(result)
 
-  :barred(numbers) = judge(required, measurements.map(reading_of)) else return :approved
+  in_the_way = measurements.filter(each => not layout.passes(each.layer, each.neighbour))
+  :barred(numbers) = judge(layout.gap, in_the_way.map(reading_of)) else return :approved
   spots = nearest_of_each(numbers.map(number => {
-    Measurement { layer, neighbour, allowance, approach } = measurements[number]
+    Measurement { layer, neighbour, allowance, approach } = in_the_way[number]
     TightSpot {
       obstacle: obstacle_of(neighbour),
       tier: layer.tier,
       approach,
-      needed: required + allowance,
+      needed: layout.gap + allowance,
     }
   }))
 

@@ -326,6 +326,22 @@ test "a train is listed once, with the gap between the two widest tiers" {
   expect spots_in(outcome(double_track + tiers, 0.25)).map(spot => spot.tier) == [1]
 }
 
+// The ring has many more segments than the straight, and no tier on one is level with any on the
+// other.
+test "a curve that passes over a straight bars nothing, until its gradient dips too low" {
+  text =
+    straight + "tier van body to 40 width 30\nloop ring\n0 0\n500 0 via 250 250\n0 0 via 250 -250\n"
+  expect all_gaps(text + "level ring {each("42", "42 to 90", "-90 to -42")}") == [[[]], [[]]]
+  expect spots_in(outcome(text + "level ring {each("41.9 to 90", "-90 to -41.9")}", 0.25))
+      .map(spot => spot.obstacle)
+    == [train(1, 0)]
+}
+
+test "a route that climbs may still meet itself, since its rails may be anywhere in the range" {
+  text = "gap 2\nvehicle van length 80 width 30 pivots 40\ntier van body to 40 width 30\n{eight}"
+  expect strikes_own_kind(outcome(text + "\nlevel eight 0 to 100", 0.25))
+}
+
 fn remedies(text: Str) -> List<Remedy> {
   Survey(layout.parse(text), 0.25).suggestions.map(suggestion => {
     :move(_, remedy, _) = suggestion else panic("no trains meet in these layouts")
