@@ -9,6 +9,7 @@ import ./motion { Approach, Motion }
 import ./moves { Push, Remedy }
 import ./passing { Meeting, are_between }
 import ./roster { Group, Rolled, are_on_one_track, are_shared_out, motion_in, place_of }
+import ./rows { Mask, all_lanes, bit }
 import ./scenery { Solid }
 import ./track { Step }
 
@@ -32,7 +33,7 @@ pub type Findings {
   // For each group, its meetings with itself and then with each later one. A pair of tiers is
   // measured once, so that both get the same answer.
   meetings: List<List<List<Meeting>>>,
-  // A remedy for each object that's near anything.
+  // A remedy for each object that's near a tier that doesn't pass it.
   pub readonly remedies: List<Remedy?>,
 }
   claim are_shared_out(@groups, @rolled)
@@ -308,7 +309,7 @@ fn survey_lineside(
 
   solids = solids_of(layout, groups, step)
   objects = parallel.map(groups, group => measure_scenery(layout.gap, group.convoy, solids))
-  remedies = find_moves(layout.gap, groups, solids, objects)
+  remedies = find_moves(layout, groups, solids, objects)
   (objects, remedies)
 }
 
@@ -319,29 +320,47 @@ fn solids_of(layout: read Layout, groups: [Group], step: Step) -> List<Solid> {
 }
 
 fn find_moves(
-  required: F64,
+  layout: Layout,
   groups: [Group],
   solids: [Solid],
   objects: [List<Near>],
 ) -> List<Remedy?> {
   var is_near = List.filled(solids.size, false)
-  for found in objects {
-    for near in found { is_near[near.object] = true }
+  for g, found in objects {
+    for near in found {
+      if not layout.passes(groups[g].layers[near.member], :object(near.object)) {
+        is_near[near.object] = true
+      }
+    }
   }
 
+  order = List.filled_by(groups.size, g => g).sorted_by(g => -groups[g].convoy.most_needed)
   var convoys = List<read Convoy>()
-  for group in groups { convoys.push(group.convoy) }
-  convoys.sort_by(convoy => -convoy.most_needed)
+  for g in order { convoys.push(groups[g].convoy) }
 
   // The objects with the most points can take the longest, so they start first.
   near =
     List.filled_by(solids.size, i => i).filter(i => is_near[i]).sorted_by(i => -solids[i].size())
+  found = parallel.map(near, object => {
+    among = order.map(g => members_to_clear(layout, groups[g], object))
+    find_move(layout.gap, convoys, among, solids[object])
+  })
+
   var remedies: List<Remedy?> = List.filled(solids.size, none)
-  for i, remedy in parallel.map(near, number => find_move(required, convoys, solids[number])) {
-    remedies[near[i]] = remedy
+  for i, remedy in found { remedies[near[i]] = remedy }
+  remedies
+}
+
+// A move on the plan need only clear the tiers that don't pass the object.
+fn members_to_clear(layout: Layout, group: Group, object: Int) -> Mask {
+  if layout.objects[object].heights is none { return all_lanes }
+
+  var members: Mask = 0
+  for k, layer in group.layers {
+    if not layout.passes(layer, :object(object)) { members |= bit(k) }
   }
 
-  remedies
+  members
 }
 
 // The circle of the section that's nearest to a place. One convoy is enough for each route.
@@ -456,13 +475,13 @@ fn measure_scenery(required: F64, convoy: Convoy, solids: [Solid]) -> List<Near>
   found
 }
 
-fn find_move(required: F64, convoys: [read Convoy], solid: Solid) -> Remedy {
+fn find_move(required: F64, convoys: [read Convoy], among: [Mask], solid: Solid) -> Remedy {
   // The extra `rounding` makes sure that the next survey agrees, though it rounds differently.
   room = required + solid.allowance + 2.0 * rounding
   var search = Search()
   moves.find(moved_by => {
     Worst { convoy, shortfall, approach } =
-      try search.worst(convoys, Target { solid, moved_by, room })
+      try search.worst(convoys, among, Target { solid, moved_by, room })
     Push { shortfall, direction: moves.way_out(convoys[convoy].track(), approach) }
   })
 }

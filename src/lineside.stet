@@ -49,7 +49,7 @@ pub fn Search.approaches(edit self, convoy: Convoy, target: Target) -> List<(Int
 
   if not @find_sections(convoy, target) { return [] }
 
-  var standing = Standing(convoy, target, is_for_worst: false)
+  var standing = Standing(convoy, all_lanes, target, is_for_worst: false)
   @follow_leads(convoy, target, edit standing)
   var approaches = List<(Int, Approach)>()
   for k, member in convoy.members {
@@ -87,9 +87,10 @@ const foresight = 8.0
 // The worst place so far, and the room that's asked of any worse one.
 data Pursuit { target: Target, worst: (Place, Closest)? = none, shortfall: F64 = 0.0 }
 
-// The vehicle that's short of the most room, if any is. Every call has to be for the same convoys
-// and object. It's quickest if the convoys are in order of `most_needed`, from the greatest.
-pub fn Search.worst(edit self, convoys: [read Convoy], target: Target) -> Worst? {
+// The member that's short of the most room, if any is. `among` has the members of each convoy that
+// count. Every call has to be for the same ones, and the same object. It's quickest if the convoys
+// are in order of `most_needed`, from the greatest.
+pub fn Search.worst(edit self, convoys: [read Convoy], among: [Mask], target: Target) -> Worst? {
   @turn += 1
   was = replace(edit @moves[@turn % 2], target.moved_by)
   is_dwelling = was is some(move) and move.distance_to(target.moved_by) < foresight / 2.0
@@ -98,7 +99,7 @@ pub fn Search.worst(edit self, convoys: [read Convoy], target: Target) -> Worst?
   var pursuit = Pursuit { target }
   for i in 0..@recent.size {
     Place { convoy, member, section } = @recent[i]
-    var standing = Standing(convoys[convoy], pursuit.target, is_for_worst: true)
+    var standing = Standing(convoys[convoy], among[convoy], pursuit.target, is_for_worst: true)
     lead = Lead {
       section,
       part: target.solid.whole,
@@ -114,14 +115,17 @@ pub fn Search.worst(edit self, convoys: [read Convoy], target: Target) -> Worst?
   for i in 0..convoys.size {
     number = if i == 0 { latest } else if i <= latest { i - 1 } else { i }
     (convoy, harder) = (convoys[number], pursuit.target)
-    if harder.room + target.solid.radius + convoy.most_needed <= 0.0 { continue }
+    if among[number] == 0 or harder.room + target.solid.radius + convoy.most_needed <= 0.0 {
+      continue
+    }
+
     if is_dwelling {
       if @memos[number].whole.room_after(target.moved_by) >= harder.room { continue }
     } else if not @find_sections(convoy, harder) {
       continue
     }
 
-    var standing = Standing(convoy, harder, is_for_worst: true)
+    var standing = Standing(convoy, among[number], harder, is_for_worst: true)
     if is_dwelling {
       @follow_with_memos(number, convoy, harder, edit standing)
     } else {
@@ -213,8 +217,15 @@ data Standing {
   closest: [Closest; lanes] = [Closest {}; lanes],
 }
 
-inline fn Standing.new(convoy: Convoy, target: Target, is_for_worst: Bool) -> Standing {
-  limits = rows.shifted(convoy.allowances, target.room + target.solid.radius)
+// A member that doesn't count has no limit, like an empty lane.
+inline fn Standing.new(
+  convoy: Convoy,
+  among: Mask,
+  target: Target,
+  is_for_worst: Bool,
+) -> Standing {
+  var limits = rows.shifted(convoy.allowances, target.room + target.solid.radius)
+  for k in each_lane(all_lanes & ~among) { limits[k] = -F32.infinity() }
   var standing = Standing { is_for_worst, limits, cutoffs: limits }
   standing.drop_hopeless(convoy)
   standing

@@ -141,7 +141,7 @@ test "every member of a convoy gets its smallest gap, to an edge or a scan that'
   least_margin = margins.min() else panic("there are three")
   just_short = Target { solid, moved_by, room: least_margin + tolerance }
   for target in [just_short, Target { ..just_short, room: 200.0 }] {
-    expect search.worst([convoy], target) is some(worst)
+    expect search.worst([convoy], [all_lanes], target) is some(worst)
       and worst.shortfall.is_near(target.room - least_margin, tolerance)
       and gaps.any(gap => gap.is_near(worst.approach.gap, tolerance))
   }
@@ -177,7 +177,7 @@ test "what earlier pushes saw never hides the worst place" (
       }
     }
 
-    found = search.worst([convoys[0], convoys[1], convoys[2]], target)
+    found = search.worst([convoys[0], convoys[1], convoys[2]], [all_lanes; 3], target)
     expect (found?.shortfall else 0.0).is_near(expected, tolerance)
   }
 }

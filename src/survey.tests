@@ -354,6 +354,20 @@ test "an object is moved once, far enough for the widest vehicle" {
   expect remedies(text) == [:nudge(at(0.0, -7.4))]
 }
 
+const framed = straight + "tier van frame to 10 width 20\ntier van body to 40 width 30\n"
+
+test "an object is only moved clear of the tiers that don't pass it" {
+  text = framed + "post signal 250 -11 radius 1\n"
+  expect remedies(text + "height signal 0 to 8") == [:nudge(at(0.0, -2.3))]
+  expect remedies(text + "height signal 0 to 8.1") == [:nudge(at(0.0, -7.3))]
+}
+
+test "an object can be moved under a route that passes over it" {
+  text = framed + "route other\n0 36\n500 36\nlevel other 60\npost mast 250 16 radius 1\n"
+  expect remedies(text + "height mast 0 to 58") == [:nudge(at(0.0, 2.3))]
+  expect remedies(text + "height mast 0 to 70") == [:hemmed_in(at(0.0, -34.3))]
+}
+
 test "a wall at the end of a siding is moved back, and not sideways" {
   expect remedies(straight + "edge wall\n519 -200\n519 200") == [:nudge(at(3.5, 0.0))]
   expect remedies(straight + "edge wall\n-15 -200\n-15 200") == [:nudge(at(-7.5, 0.0))]
