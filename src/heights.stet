@@ -3,7 +3,7 @@
 // In billionths of a millimetre.
 pub type Height = Int
 
-const per_mm = 1_000_000_000
+pub const per_mm = 1_000_000_000
 
 pub fn of_mm(mm: F64) -> Height {
   (mm * F64(per_mm)).round().to_int() else panic("heights and gaps are a few metres at most")
@@ -41,4 +41,5 @@ fn Extent.is_under(self, other: Extent, gap: Height) -> Bool {
   @high is some(top) and other.low - top >= least_space(gap)
 }
 
-fn least_space(gap: Height) -> Height { max(gap, 1) }
+// Even with no gap, two things mustn't touch.
+pub fn least_space(gap: Height) -> Height { max(gap, 1) }

@@ -381,6 +381,102 @@ test "a vehicle with no tier of its full width is refused at its own line" with 
   })
 }
 
+test "an object with a height may be raised or lowered instead of being moved" with scenarios {
+  input = tiered_mk3 + single_ring("ring") + """
+    post signal -412 0 radius 1.5
+    height signal 0 to 15
+    post lamp 412 0 radius 1.5
+    height lamp 48 to 56
+    post mast 0 411 radius 1.5
+    """
+
+  with_tool(() => {
+    expect run_command("-", input: input) == CommandResult {
+      exit_code: 1,
+      stdout: heading + """
+        Route ring, 2765 long
+          May use it: (none)
+          mk3 is barred:
+            strikes  signal  gap  -4.58  needs 2.19  body middle  at (-412.0, 0.0)
+            strikes  mast    gap  -3.58  needs 2.19  body middle  at (0.0, 411.0)
+            strikes  lamp    gap  -1.58  needs 2.19  roof middle  at (412.0, 0.0)
+
+        Suggestions
+          Move signal 6.8, by adding (6.8, 0.0) to its position
+          Or lower signal by 0.6
+          Move lamp 3.8, by adding (-3.8, 0.0) to its position
+          Or raise lamp by 5.0
+          Move mast 5.8, by adding (0.0, -5.8) to its position
+
+        """,
+    }
+  })
+}
+
+test "a lamp isn't raised into the way of a route above" with scenarios {
+  input = tiered_mk3 + single_ring("low") + single_ring("high") + """
+    level high 60
+    post lamp 420 0 radius 1.5
+    height lamp 48 to 56
+    """
+
+  with_tool(() => {
+    expect run_command("-", input: input) == CommandResult {
+      exit_code: 1,
+      stdout: heading + """
+        Route low, 2765 long
+          May use it: (none)
+          mk3 is barred:
+            strikes  lamp  gap  -9.58  needs 2.19  roof middle  at (420.0, 0.0)
+
+        Route high, 2765 long
+          May use it: mk3
+
+        Suggestions
+          Move lamp 11.8, by adding (-11.8, 0.0) to its position
+          Or raise lamp by 65.0
+
+        """,
+    }
+  })
+}
+
+test "with no gap asked for, a roof still mustn't touch a lamp" with scenarios {
+  input = tiered_mk3.replace("gap 2", "gap 0") + single_ring("ring") + """
+    post lamp 412 0 radius 1.5
+    height lamp 51 to 60
+    """
+
+  with_tool(() => {
+    expect run_command("-", input: input) == CommandResult {
+      exit_code: 1,
+      stdout: heading.replace("gap 2", "gap 0") + """
+        Route ring, 2765 long
+          May use it: (none)
+          mk3 is barred:
+            strikes  lamp  gap  -1.58  needs 0.19  roof middle  at (412.0, 0.0)
+
+        Suggestions
+          Move lamp 1.8, by adding (-1.8, 0.0) to its position
+          Or raise lamp by 0.1
+
+        """,
+    }
+  })
+}
+
+test "a tunnel that's to be cut back may be raised instead" with scenarios {
+  input =
+    siding + "tier van body to 40 width 30\nedge roof\n9 -3000\n9 3000\nheight roof 41.25 to 50"
+  with_tool(() => {
+    expect run_command("-", input: input).stdout.ends_with("""
+        Cut back roof. It needs at least 17.5 more at (9.0, 0.0)
+        Or raise roof by 0.8
+
+      """)
+  })
+}
+
 const club_layout: [u8] = embed "../examples/club.layout"
 
 // By hand, the mk3's middle is 406.85 from the centre of a curve whose platform is at 415. On the

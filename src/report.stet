@@ -113,6 +113,10 @@ fn suggestion_line(layout: Layout, suggestion: Suggestion) -> Text {
 
       "Cut back {layout.objects[object].name}. It needs {room_needed(worst)}{otherwise}"
     }
+    :shift(object, tenths) => {
+      way = if tenths > 0 { "raise" } else { "lower" }
+      "Or {way} {layout.objects[object].name} by {tenths.abs() / 10}.{tenths.abs() % 10}"
+    }
     :spread((first, second), worst) => {
       other = if first == second { "its other side" } else { layout.routes[second].name }
       "Move {layout.routes[first].name} away from {other}. They need {room_needed(worst)}"

@@ -1,10 +1,12 @@
 // Rolls every vehicle along every route, and finds what bars it.
 import parallel
 import ./findings { Findings, Measurement }
-import ./layout { Layout, Neighbour, Run }
+import ./heights
+import ./layout { Layer, Layout, Neighbour, Run }
 import ./motion { Approach }
 import ./moves { Remedy }
 import ./roster { roll_all }
+import ./shifts
 import ./track { Misfit, Step }
 import ./verdict { Reading, judge }
 
@@ -27,12 +29,14 @@ pub type Outcome = approved | barred(List<TightSpot>) | misfit(Misfit) | kept_of
 // Each `worst` is the spot that's short of the most room.
 pub type Suggestion =
   | move(object: Int, remedy: Remedy, worst: TightSpot)
+  | shift(object: Int, tenths: Int)
   | spread(routes: (Int, Int), worst: TightSpot)
 
 pub data Survey {
   // A list for each route, with an outcome for each vehicle.
   outcomes: List<List<Outcome>>,
-  // One for each object, and then each pair of routes, that bars any vehicle.
+  // One for each object, and then each pair of routes, that bars any vehicle. If an object could
+  // be raised or lowered instead, that comes after its move.
   suggestions: List<Suggestion>,
 }
 
@@ -149,14 +153,7 @@ pub fn Survey.new(layout: Layout, step: Step) -> Survey {
     })
   })
 
-  Survey {
-    suggestions: causes(outcomes).map(((cause, worst)) => match cause {
-      :routes(first, second) => Suggestion.spread((first, second), worst)
-      :object(number) =>
-        Suggestion.move(number, findings.remedies[number] else panic("it was measured"), worst)
-    }),
-    outcomes,
-  }
+  Survey { suggestions: suggest(findings, layout, outcomes), outcomes }
 }
 
 fn outcome_for(findings: Findings, layout: Layout, run: Run) -> Outcome {
@@ -217,6 +214,58 @@ fn order_of(obstacle: Obstacle) -> (Int, Int) {
     :object(number) => (-1, number)
     :train(run) => (run.route, run.vehicle)
   }
+}
+
+fn suggest(findings: Findings, layout: Layout, outcomes: [List<Outcome>]) -> List<Suggestion> {
+  too_near = tiers_too_near(findings, layout)
+  var suggestions = List<Suggestion>()
+  for (cause, worst) in causes(outcomes) {
+    match cause {
+      :routes(first, second) => suggestions.push(:spread((first, second), worst))
+      :object(number) => {
+        suggestions.push(
+          :move(number, findings.remedies[number] else panic("it was measured"), worst)
+        )
+        if shift_for(layout, number, too_near[number]) is some(tenths) {
+          suggestions.push(:shift(number, tenths))
+        }
+      }
+    }
+  }
+
+  suggestions
+}
+
+// For each object, the tiers that it would bar if they didn't pass it. The searches for objects
+// take no notice of heights, so after a shift the next survey finds just these again.
+fn tiers_too_near(findings: Findings, layout: Layout) -> List<List<Layer>> {
+  var layers = List.filled(layout.objects.size, List<Layer>())
+  if layout.objects.all(object => object.heights is none) { return layers }
+
+  for route in 0..layout.routes.size {
+    for vehicle in 0..layout.vehicles.size {
+      found = findings.measurements(Run { route, vehicle })
+      :barred(numbers) = judge(layout.gap, found.map(reading_of)) else continue
+      for number in numbers {
+        if found[number].neighbour is :object(object) { layers[object].push(found[number].layer) }
+      }
+    }
+  }
+
+  layers
+}
+
+fn shift_for(layout: Layout, object: Int, too_near: [Layer]) -> Int? {
+  own = try layout.objects[object].heights
+  barred = too_near.filter(layer => not layout.passes(layer, :object(object)))
+  rails =
+    barred.map(layer => layout.routes[layer.run.route].rails.high).max() else panic("it bars one")
+  shifts.smallest(
+    own,
+    too_near.map(layer => layout.extent(layer)),
+    rails,
+    heights.of_mm(layout.gap),
+  )
 }
 
 // What the club could move. The lower-numbered route is first.

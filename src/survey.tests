@@ -343,9 +343,12 @@ test "a route that climbs may still meet itself, since its rails may be anywhere
 }
 
 fn remedies(text: Str) -> List<Remedy> {
-  Survey(layout.parse(text), 0.25).suggestions.map(suggestion => {
-    :move(_, remedy, _) = suggestion else panic("no trains meet in these layouts")
-    remedy
+  Survey(layout.parse(text), 0.25).suggestions.filter_map(suggestion => {
+    match suggestion {
+      :move(_, remedy, _) => remedy
+      :shift(_, _) => none
+      :spread(_, _) => panic("no trains meet in these layouts")
+    }
   })
 }
 
