@@ -1,6 +1,7 @@
 // The plain version, which the tests compare the program with. It's slow and obvious, works in
 // 64-bit floats, and shares only record types with the program.
 import ./geometry { Point, Rectangle }
+import ./layout { Layout, Object, Run }
 import ./track { Shape }
 
 pub fn at(x: F64, y: F64) -> Point { Point { x, y } }
@@ -156,4 +157,39 @@ pub fn smallest_body_gap(bodies: [Rectangle], others: [Rectangle]) -> F64 {
 pub fn points_along(a: Point, b: Point, step: F64) -> List<Point> {
   count = max(distance(a, b) / step - 1e-6, 1.0).ceil().to_int() else panic("not finite")
   List.filled_by(count + 1, i => between(a, b, F64(i) / F64(count)))
+}
+
+// A tier or an object, from its underside to its top. The tests' heights are whole quarters of a
+// millimetre, which floats hold exactly.
+pub data Slab { low: F64, high: F64, width: F64 = 0.0 }
+
+pub fn in_mm(height: Int) -> F64 { F64(height) / 1e9 }
+
+pub fn slabs_of(plan: Layout, run: Run) -> List<Slab> {
+  (vehicle, rails) = (plan.vehicles[run.vehicle], plan.routes[run.route].rails)
+  var slabs = List<Slab>(), low = in_mm(rails.low)
+  if vehicle.tiers.is_empty() {
+    slabs.push(Slab { low, high: F64.infinity(), width: vehicle.shape.width })
+  }
+
+  for tier in vehicle.tiers {
+    slabs.push(Slab { low, high: in_mm(rails.high) + in_mm(tier.top), width: tier.width })
+    low = in_mm(rails.low) + in_mm(tier.top)
+  }
+
+  slabs
+}
+
+pub fn slab_of(object: Object) -> Slab {
+  heights = object.heights else return Slab { low: -F64.infinity(), high: F64.infinity() }
+  Slab { low: in_mm(heights.low), high: in_mm(heights.high) }
+}
+
+pub fn pass(one: Slab, other: Slab, gap: F64) -> Bool {
+  space = max(one.low - other.high, other.low - one.high)
+  space >= gap and space > 0.0
+}
+
+pub fn Slab.of_body(self, body: Rectangle) -> Rectangle {
+  Rectangle { ..body, half_width: @width / 2.0 }
 }

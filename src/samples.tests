@@ -3,7 +3,8 @@ import math { tau }
 import random { Rng }
 import ./arc
 import ./geometry { Point, Rectangle }
-import ./layout { Form, Layout, Object, Route, Run, Vehicle }
+import ./heights { Heights }
+import ./layout { Form, Layout, Object, Route, Run, Tier, Vehicle }
 import ./motion { Approach, Motion, Span }
 import ./plain { Line, at }
 import ./scan { Scan }
@@ -218,6 +219,48 @@ pub fn any_layout(edit rng: Rng) -> Layout {
 
     other = rng.below(lines.size)
     if rng.below(2) == 0 { plan.exclusive.extend([(route, other), (other, route)]) }
+  }
+
+  plan
+}
+
+// In whole quarters of a millimetre. Most are on a coarser grid, so that spaces often equal the
+// gap.
+fn any_height(edit rng: Rng, low: Int, high: Int) -> Int {
+  quarters = if rng.below(4) == 0 { rng.below(8) } else { 0 }
+  ((low + 2 * rng.below((high - low) / 2)) * 4 + quarters) * 250_000_000
+}
+
+fn any_heights(edit rng: Rng, low: Int, high: Int) -> Heights {
+  bottom = any_height(edit rng, low, high)
+  Heights { low: bottom, high: bottom + rng.below(2) * any_height(edit rng, 0, 16) }
+}
+
+// Most of its vehicles have tiers, most of its objects have heights, and its routes have levels.
+pub fn any_tall_layout(edit rng: Rng) -> Layout {
+  var plan = any_layout(edit rng)
+  plan.gap = 2.0 * F64(rng.below(4))
+  for edit vehicle in plan.vehicles {
+    count = if rng.below(12) == 0 { 8 } else { rng.below(4) }
+    var top = 0
+    for i in 0..count {
+      top += any_height(edit rng, 2, 12)
+      vehicle.tiers.push(Tier {
+        name: "tier{i}",
+        top,
+        width: between(edit rng, 1.0, vehicle.shape.width),
+      })
+    }
+
+    if count > 0 { vehicle.tiers[rng.below(count)].width = vehicle.shape.width }
+  }
+
+  for edit route in plan.routes {
+    if rng.below(3) > 0 { route.rails = any_heights(edit rng, -16, 16) }
+  }
+
+  for edit object in plan.objects {
+    if rng.below(6) > 0 { object.heights = any_heights(edit rng, -10, 30) }
   }
 
   plan

@@ -1,9 +1,12 @@
 import random
 import ./geometry { Point, Rectangle }
+import ./heights { Heights }
 import ./layout { Form, Object, Route, Vehicle }
 import ./motion { Motion }
-import ./plain { Line, at }
-import ./samples { Build, Wander, any_layout, any_line, any_shape, any_size, track_of }
+import ./plain { Line, Slab, at }
+import ./samples {
+  Build, Wander, any_layout, any_line, any_shape, any_size, any_tall_layout, track_of,
+}
 import ./scan { Scan }
 import ./track { Shape }
 
@@ -517,7 +520,8 @@ test "an edge that's a hair over four steps long is cut into four" {
 // A vehicle that can run on a route, at every tested position.
 data Sweep { run: Run, motion: Motion, bodies: List<Rectangle> }
 
-fn expect_object_listed(spots: [TightSpot], plan: Layout, step: F64, sweep: Sweep, number: Int) {
+// The gap on the plan from each tier to an object, and the gap that they all need.
+fn tier_gaps(plan: Layout, step: F64, sweep: Sweep, number: Int) -> (List<F64>, F64) {
   var points = List<Point>(), radius = 0.0, allowance = 0.0
   match plan.objects[number].form {
     :post(centre, size) => (points, radius) = ([centre], size)
@@ -531,13 +535,38 @@ fn expect_object_listed(spots: [TightSpot], plan: Layout, step: F64, sweep: Swee
     }
   }
 
-  var gap = F64.infinity()
-  for body in sweep.bodies {
-    for point in points { gap = min(gap, body.gap_to(point) - radius) }
+  gaps = plain.slabs_of(plan, sweep.run).map(slab => {
+    var gap = F64.infinity()
+    for body in sweep.bodies {
+      for point in points { gap = min(gap, slab.of_body(body).gap_to(point) - radius) }
+    }
+
+    gap
+  })
+
+  (gaps, plan.gap + sweep.motion.steps.allowance + 0.01 + allowance)
+}
+
+// `gaps` has one for each tier, which is infinite if it passes. The spot names a tier that's
+// nearest.
+fn expect_tier_listed(spots: [TightSpot], obstacle: Obstacle, gaps: [F64], needed: F64) {
+  smallest = gaps.min() else panic("there's a tier")
+  expect_listed(spots, obstacle, smallest, needed)
+  if spots.first_where(spot => spot.obstacle == obstacle) is some(spot) {
+    expect gaps[spot.tier].is_near(spot.approach.gap, 0.005)
+  }
+}
+
+fn expect_object_listed(spots: [TightSpot], plan: Layout, step: F64, sweep: Sweep, number: Int) {
+  (on_plan, needed) = tier_gaps(plan, step, sweep, number)
+  var gaps = on_plan
+  for tier, slab in plain.slabs_of(plan, sweep.run) {
+    if plain.pass(slab, plain.slab_of(plan.objects[number]), plan.gap) {
+      gaps[tier] = F64.infinity()
+    }
   }
 
-  needed = plan.gap + sweep.motion.steps.allowance + 0.01 + allowance
-  expect_listed(spots, :object(number), gap, needed)
+  expect_tier_listed(spots, :object(number), gaps, needed)
 }
 
 fn expect_train_listed(spots: [TightSpot], plan: Layout, sweep: Sweep, other: Sweep) {
@@ -557,22 +586,29 @@ fn expect_train_listed(spots: [TightSpot], plan: Layout, sweep: Sweep, other: Sw
     0.0
   }
 
-  var gap = F64.infinity()
+  (slabs, others) = (plain.slabs_of(plan, sweep.run), plain.slabs_of(plan, other.run))
+  var gaps = List.filled(slabs.size, F64.infinity())
   for i, body in sweep.bodies {
     for k, passing in other.bodies {
       apart = (one.middle(i) - two.middle(k)).abs()
       if min(apart, (lap - apart).abs()) < following { continue }
-      if body.separation(passing) < min(gap, needed + 1.0) {
-        gap = min(gap, plain.body_gap(body, passing))
+      if body.separation(passing) >= needed + 1.0 { continue }
+
+      for tier, slab in slabs {
+        for rival in others {
+          (ours, theirs) = (slab.of_body(body), rival.of_body(passing))
+          if not plain.pass(slab, rival, plan.gap) and ours.separation(theirs) < gaps[tier] {
+            gaps[tier] = min(gaps[tier], plain.body_gap(ours, theirs))
+          }
+        }
       }
     }
   }
 
-  expect_listed(spots, :train(other.run), gap, needed)
+  expect_tier_listed(spots, :train(other.run), gaps, needed)
 }
 
-fn expect_all_listed(plan: Layout, step: F64) {
-  outcomes = Survey(plan, step).outcomes
+fn sweeps_of(plan: read Layout, step: F64, outcomes: [List<Outcome>]) -> List<Sweep> {
   var sweeps = List<Sweep>()
   for route in 0..plan.routes.size {
     for vehicle in 0..plan.vehicles.size {
@@ -590,6 +626,12 @@ fn expect_all_listed(plan: Layout, step: F64) {
     }
   }
 
+  sweeps
+}
+
+fn expect_all_listed(plan: Layout, step: F64) {
+  outcomes = Survey(plan, step).outcomes
+  sweeps = sweeps_of(plan, step, outcomes)
   for sweep in sweeps {
     outcome = outcomes[sweep.run.route][sweep.run.vehicle]
     spots = spots_in(outcome)
@@ -608,22 +650,110 @@ test "any layout lists just what measuring every position does" (seed: u32) {
   expect_all_listed(any_layout(edit rng), any_size(edit rng, 4.0, 10.0))
 }
 
+test "with heights, a layout lists just what measuring every tier at every position does" (
+  seed: u32,
+) {
+  set_time_limit(120s)
+  var rng = random.new(Int(seed))
+  expect_all_listed(any_tall_layout(edit rng), any_size(edit rng, 6.0, 10.0))
+}
+
 test "after a suggested move, no vehicle on any route is short of room from the object" (
   seed: u32,
 ) {
   set_time_limit(120s)
   var rng = random.new(Int(seed))
-  var plan = any_layout(edit rng), moved = List<Int>()
-  step = any_size(edit rng, 0.1, 10.0)
+  expect_moves_clear(any_layout(edit rng), any_size(edit rng, 0.1, 10.0))
+  expect_moves_clear(any_tall_layout(edit rng), any_size(edit rng, 0.1, 10.0))
+}
+
+fn expect_moves_clear(take before: Layout, step: F64) {
+  var plan = before, moved = List<Int>()
   for suggestion in Survey(plan, step).suggestions {
     :move(number, :nudge(by) | :hemmed_in(some(by)), _) = suggestion else continue
     plan.objects[number].form = moved_form(plan.objects[number].form, by)
     moved.push(number)
   }
 
+  expect_none_bars(plan, step, moved)
+}
+
+fn expect_none_bars(plan: Layout, step: F64, moved: [Int]) {
   for outcome in Survey(plan, step).outcomes.flatten() {
     for spot in spots_in(outcome) {
       expect not moved.any(number => spot.obstacle == :object(number))
     }
+  }
+}
+
+test "after a suggested shift, the object bars no vehicle on any route" (seed: u32) {
+  set_time_limit(120s)
+  var rng = random.new(Int(seed))
+  var plan = any_tall_layout(edit rng), shifted = List<Int>()
+  step = any_size(edit rng, 0.1, 10.0)
+  for suggestion in Survey(plan, step).suggestions {
+    :shift(number, tenths) = suggestion else continue
+    Heights { low, high } = plan.objects[number].heights else panic("only a height can be shifted")
+    by = tenths * 100_000_000
+    plan.objects[number].heights = Heights { low: low + by, high: high + by }
+    shifted.push(number)
+  }
+
+  expect_none_bars(plan, step, shifted)
+}
+
+// Tries every tenth, as far as the generated heights go. Each tier comes with its highest rails.
+fn plain_shift(object: Slab, too_near: [(Slab, F64)], gap: F64) -> Int? {
+  barred = too_near.filter(((slab, _)) => not plain.pass(slab, object, gap))
+  rails = try barred.map(((_, highest)) => highest).max()
+  for size in 1..2000 {
+    for tenths in [size, -size] {
+      by = F64(tenths) / 10.0
+      shifted = Slab { low: object.low + by, high: object.high + by }
+      counts = if tenths > 0 { object.low > rails } else { shifted.high > rails }
+      if counts and too_near.all(((slab, _)) => plain.pass(slab, shifted, gap)) { return tenths }
+    }
+  }
+
+  none
+}
+
+test "the shift that's suggested is the first that works when every tenth is tried" (seed: u32) {
+  set_time_limit(120s)
+  var rng = random.new(Int(seed))
+  (plan, step) = (any_tall_layout(edit rng), any_size(edit rng, 4.0, 10.0))
+  survey = Survey(plan, step)
+  sweeps = sweeps_of(plan, step, survey.outcomes)
+  for number, object in plan.objects {
+    var too_near = List<(Slab, F64)>(), is_in_doubt = false
+    for sweep in sweeps {
+      (gaps, needed) = tier_gaps(plan, step, sweep, number)
+      rails = plain.in_mm(plan.routes[sweep.run.route].rails.high)
+      for tier, slab in plain.slabs_of(plan, sweep.run) {
+        if gaps[tier] < needed { too_near.push((slab, rails)) }
+        if gaps[tier].is_near(needed, 0.005) { is_in_doubt = true }
+      }
+    }
+
+    // Within the tolerance, a tier may or may not count as too near.
+    if is_in_doubt { continue }
+
+    suggested = survey.suggestions.filter_map(each => {
+      if each is :shift(shifted, tenths) and shifted == number { tenths } else { none }
+    })
+
+    expect suggested.size <= 1
+    expect suggested.first() == plain_shift(plain.slab_of(object), too_near, plan.gap)
+  }
+}
+
+test "a wider gap never gets a barred vehicle approved, whatever the heights" (seed: u32) {
+  set_time_limit(120s)
+  var rng = random.new(Int(seed))
+  plan = any_tall_layout(edit rng)
+  wider = Layout { ..plan, gap: plan.gap + any_size(edit rng, 0.1, 50.0) }
+  after = Survey(wider, 5.0).outcomes.flatten()
+  for i, outcome in Survey(plan, 5.0).outcomes.flatten() {
+    if outcome is :barred(_) { expect after[i] is :barred(_) }
   }
 }
