@@ -173,7 +173,12 @@ pub fn Findings.measurements(self, run: Run) -> List<Measurement> {
 
   :swept(tiers) = @rolled[run.route][run.vehicle] else return []
   var found = List<Measurement>()
-  for tier in 0..tiers.size { found.append(@all_near(Layer { run, tier })) }
+  for tier in 0..tiers.size {
+    invariant every done in 0..tier { @has_all_near(Layer { run, tier: done }, found) }
+
+    found.append(@all_near(Layer { run, tier }))
+  }
+
   found
 }
 

@@ -188,8 +188,14 @@ fn runners(route: Int, rolled: [Rolled]) -> (List<Layer>, List<Motion>) {
 
   var layers = List<Layer>(), motions = List<Motion>()
   for vehicle, each in rolled {
+    invariant are_from(layers, motions, route, rolled)
+    invariant are_all_before(layers, route, rolled, vehicle, 0)
+
     :swept(tiers) = each else continue
     for tier, motion in tiers {
+      invariant are_from(layers, motions, route, rolled)
+      invariant are_all_before(layers, route, rolled, vehicle, tier)
+
       layers.push(Layer { run: Run { route, vehicle }, tier })
       motions.push(motion)
     }

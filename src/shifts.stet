@@ -13,9 +13,13 @@ pub spec fn clears(object: Heights, tenths: Int, tier: Extent, gap: Height) -> B
     or tier.high is some(top) and low > top and low - top >= gap
 }
 
+spec fn clears_all(object: Heights, tenths: Int, tiers: [Extent], gap: Height) -> Bool {
+  every tier in tiers { clears(object, tenths, tier, gap) }
+}
+
 spec fn will_do(object: Heights, tenths: Int, tiers: [Extent], rails: Height, gap: Height) -> Bool {
   (tenths > 0 and object.low > rails or tenths < 0 and object.high + tenths * tenth > rails)
-    and every tier in tiers { clears(object, tenths, tier, gap) }
+    and clears_all(object, tenths, tiers, gap)
 }
 
 // An object is only raised if it's now above the rails, and only lowered if its top stays above
@@ -39,13 +43,47 @@ pub fn smallest(object: Heights, tiers: [Extent], rails: Height, gap: Height) ->
   }
 }
 
+spec fn goes(tenths: Int, is_upward: Bool) -> Bool {
+  if is_upward { tenths > 0 } else { tenths < 0 }
+}
+
+// True if it goes that way, and no smaller shift that does is clear.
+spec fn skips_none(
+  object: Heights,
+  tenths: Int,
+  tiers: [Extent],
+  gap: Height,
+  is_upward: Bool,
+) -> Bool {
+  goes(tenths, is_upward) and every other: Int {
+    if goes(other, is_upward) and clears_all(object, other, tiers, gap) {
+      tenths.abs() <= other.abs()
+    }
+  }
+}
+
 // Getting past one tier can put the object in the way of another, so it goes on until none stops
 // it.
 fn first_clear(object: Heights, tiers: [Extent], gap: Height, is_upward: Bool) -> Int? {
+  claim if result is some(tenths) {
+    goes(tenths, is_upward) and clears_all(object, tenths, tiers, gap)
+  }
+
+  claim every other: Int {
+    if goes(other, is_upward) and clears_all(object, other, tiers, gap) {
+      result is some(tenths) and tenths.abs() <= other.abs()
+    }
+  }
+
   var tenths = if is_upward { 1 } else { -1 }
   loop {
+    invariant skips_none(object, tenths, tiers, gap, is_upward)
+
     before = tenths
-    for tier in tiers {
+    for at, tier in tiers {
+      invariant skips_none(object, tenths, tiers, gap, is_upward) and before.abs() <= tenths.abs()
+      invariant if tenths == before { clears_all(object, tenths, tiers[..at], gap) }
+
       shifted = Extent { low: object.low + tenths * tenth, high: object.high + tenths * tenth }
       if tier.passes(shifted, gap) { continue }
 

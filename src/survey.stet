@@ -83,6 +83,10 @@ spec fn is_passed(measurement: Measurement, layout: Layout) -> Bool {
     and layout.passes(measurement.layer, measurement.neighbour)
 }
 
+spec fn bars(measurement: Measurement, layout: Layout) -> Bool {
+  not is_passed(measurement, layout) and not has_room(measurement, layout.gap)
+}
+
 // Each tier of an approved vehicle has the gap and the allowance from everything that it doesn't
 // pass over or under, and so touches nothing. A barred one has a spot for each other thing, with
 // the smallest of its tiers' gaps, and no more.
@@ -100,16 +104,12 @@ spec fn follows_from(outcome: Outcome, layout: Layout, found: [Measurement]) -> 
     }
     :barred(spots) => spots.size > 0
       and (every each in found {
-        is_passed(each, layout)
-          or has_room(each, required)
-          or any spot in spots { stands_for(spot, each) }
+        if bars(each, layout) {
+          any spot in spots { stands_for(spot, each) }
+        }
       })
       and every spot in spots {
-        any each in found {
-          not is_passed(each, layout)
-            and not has_room(each, required)
-            and is_spot_for(spot, each, required)
-        }
+        any each in found { bars(each, layout) and is_spot_for(spot, each, required) }
       }
     :misfit(_) | :kept_off => false
   }
@@ -181,26 +181,81 @@ fn outcome_of(layout: Layout, measurements: [Measurement]) -> Outcome {
   claim follows_from(result, layout, measurements)
   claim lists_none_twice(result)
 
-  in_the_way = measurements.filter(each => not layout.passes(each.layer, each.neighbour))
-  :barred(numbers) = judge(layout.gap, in_the_way.map(reading_of)) else return :approved
-  spots = nearest_of_each(numbers.map(number => {
-    Measurement { layer, neighbour, allowance, approach } = in_the_way[number]
-    TightSpot {
-      obstacle: obstacle_of(neighbour),
-      tier: layer.tier,
-      approach,
-      needed: layout.gap + allowance,
-    }
-  }))
+  spots = nearest_of_each(tight_spots(layout, measurements))
+  if spots.is_empty() { return :approved }
 
   :barred(spots.sorted_by(spot => (spot.approach.gap, order_of(spot.obstacle))))
+}
+
+// Those that are short of room on the plan, whatever their heights.
+fn short_of_room(required: F64, measurements: [Measurement]) -> List<Measurement> {
+  proved require every each in measurements { 0.001 <= each.allowance <= 1e9 }
+  claim every each in measurements {
+    has_room(each, required) or any short in result { identical(short, each) }
+  }
+
+  claim every short in result {
+    not has_room(short, required) and any each in measurements { identical(short, each) }
+  }
+
+  :barred(numbers) = judge(required, measurements.map(reading_of)) else return []
+  numbers.map(number => measurements[number])
+}
+
+// A spot for each tier and each thing that's too near it, unless the tier passes over or under.
+fn tight_spots(layout: Layout, measurements: [Measurement]) -> List<TightSpot> {
+  proved require every each in measurements { 0.001 <= each.allowance <= 1e9 }
+  claim every each in measurements {
+    if bars(each, layout) {
+      any spot in result { is_spot_for(spot, each, layout.gap) }
+    }
+  }
+
+  claim every spot in result {
+    any each in measurements { bars(each, layout) and is_spot_for(spot, each, layout.gap) }
+  }
+
+  var spots = List<TightSpot>()
+  for short in short_of_room(layout.gap, measurements) {
+    Measurement { layer, neighbour, allowance, approach } = short
+    if layout.passes(layer, neighbour) { continue }
+
+    needed = layout.gap + allowance
+    spots.push(TightSpot { obstacle: obstacle_of(neighbour), tier: layer.tier, approach, needed })
+  }
+
+  spots
+}
+
+spec fn is_as_near(spot: TightSpot, other: TightSpot) -> Bool {
+  spot.obstacle == other.obstacle and not (other.approach.gap < spot.approach.gap)
 }
 
 // Of the spots that several tiers have for one obstacle, only the one with the smallest gap is
 // kept.
 fn nearest_of_each(spots: [TightSpot]) -> List<TightSpot> {
+  claim every i in 0..result.size {
+    every j in 0..i { result[j].obstacle != result[i].obstacle }
+  }
+
+  claim every kept in result {
+    any spot in spots { identical(spot, kept) }
+  }
+
+  claim every spot in spots {
+    any kept in result { is_as_near(kept, spot) }
+  }
+
   var nearest = Map<Obstacle, TightSpot>()
-  for spot in spots {
+  for at, spot in spots {
+    invariant every obstacle, kept in nearest {
+      kept.obstacle == obstacle and any done in spots[..at] { identical(done, kept) }
+    }
+
+    invariant every done in spots[..at] {
+      nearest.get(done.obstacle) is some(kept) and is_as_near(kept, done)
+    }
+
     edit so_far = nearest.get_or_insert(spot.obstacle, spot)
     if spot.approach.gap < so_far.approach.gap { so_far = spot }
   }
@@ -244,10 +299,8 @@ fn tiers_too_near(findings: Findings, layout: Layout) -> List<List<Layer>> {
 
   for route in 0..layout.routes.size {
     for vehicle in 0..layout.vehicles.size {
-      found = findings.measurements(Run { route, vehicle })
-      :barred(numbers) = judge(layout.gap, found.map(reading_of)) else continue
-      for number in numbers {
-        if found[number].neighbour is :object(object) { layers[object].push(found[number].layer) }
+      for short in short_of_room(layout.gap, findings.measurements(Run { route, vehicle })) {
+        if short.neighbour is :object(object) { layers[object].push(short.layer) }
       }
     }
   }
