@@ -23,8 +23,14 @@ pub spec fn Extent.has(self, height: Int) -> Bool {
   @low <= height and not (@high is some(top) and top < height)
 }
 
+pub spec fn is_enough(space: Int, gap: Height) -> Bool { space >= gap and space > 0 }
+
 // True if one is over the other, with at least the gap between them, and more than nothing.
 pub fn Extent.passes(self, other: Extent, gap: Height) -> Bool {
+  claim result
+    == (@high is some(top) and is_enough(other.low - top, gap)
+      or other.high is some(other_top) and is_enough(@low - other_top, gap))
+
   // No part of one is level with any part of the other, or within the gap of that.
   claim every here: Int {
     every there: Int {

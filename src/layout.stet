@@ -2,7 +2,7 @@
 import parallel
 import ./arc
 import ./geometry { Point }
-import ./heights { Extent, Height, Heights, baseboard }
+import ./heights { Extent, Height, Heights, baseboard, is_enough }
 import ./pieces { Piece, starts_a_number }
 import ./scan { Dot, Scan }
 import ./track { Shape, Track, max_size }
@@ -59,8 +59,34 @@ pub data Layout {
   exclusive: Set<(Int, Int)> = Set(),
 }
 
-// The heights that a tier may take up, wherever its rails are on a gradient.
+// True if part of a tier may be at this height, wherever its rails are on a gradient.
+spec fn Layout.may_fill(self, layer: Layer, height: Int) -> Bool {
+  route = @routes.get(layer.run.route) else return false
+  vehicle = @vehicles.get(layer.run.vehicle) else return false
+  any rail in route.rails.low..=route.rails.high {
+    if vehicle.tiers.size == 0 {
+      rail <= height
+    } else {
+      vehicle.tiers.get(layer.tier) is some(tier)
+        and (vehicle.tiers.get(layer.tier - 1)?.top else 0) <= height - rail <= tier.top
+    }
+  }
+}
+
+spec fn Layout.may_meet(self, neighbour: Neighbour, height: Int) -> Bool {
+  match neighbour {
+    :object(number) => @objects.get(number) is some(object)
+      and not (object.heights is some(own) and (height < own.low or height > own.high))
+    :train(layer) => @may_fill(layer, height)
+  }
+}
+
+// The heights that a tier may take up.
 pub fn Layout.extent(self, layer: Layer) -> Extent {
+  claim every height: Int {
+    if @may_fill(layer, height) { result.has(height) }
+  }
+
   (rails, tiers) = (@routes[layer.run.route].rails, @vehicles[layer.run.vehicle].tiers)
   if tiers.is_empty() { return Extent { low: rails.low, high: none } }
 
@@ -73,6 +99,16 @@ pub type Neighbour = object(Int) | train(Layer)
 
 // True if a tier has room over or under something, so that their gap on the plan doesn't matter.
 pub fn Layout.passes(self, layer: Layer, neighbour: Neighbour) -> Bool {
+  // Every part of one then has the gap above or below every part of the other, and doesn't touch
+  // it.
+  claim every here: Int {
+    every there: Int {
+      if result and @may_fill(layer, here) and @may_meet(neighbour, there) {
+        is_enough((here - there).abs(), heights.of_mm(@gap))
+      }
+    }
+  }
+
   other = match neighbour {
     :object(number) => (@objects[number].heights else return false).extent()
     :train(train) => @extent(train)

@@ -2,18 +2,17 @@
 // it.
 //
 // A shift is in whole tenths of a millimetre, and is negative if it's downward.
-import ./heights { Extent, Height, Heights, least_space, per_mm }
+import ./heights { Extent, Height, Heights, is_enough, least_space, per_mm }
 
 const tenth = per_mm / 10
 
 // True if each tier has the gap, and more than nothing, over or under the object after a shift.
 pub spec fn clears(object: Heights, tenths: Int, tier: Extent, gap: Height) -> Bool {
   (low, high) = (object.low + tenths * tenth, object.high + tenths * tenth)
-  tier.low > high and tier.low - high >= gap
-    or tier.high is some(top) and low > top and low - top >= gap
+  is_enough(tier.low - high, gap) or tier.high is some(top) and is_enough(low - top, gap)
 }
 
-spec fn clears_all(object: Heights, tenths: Int, tiers: [Extent], gap: Height) -> Bool {
+pub spec fn clears_all(object: Heights, tenths: Int, tiers: [Extent], gap: Height) -> Bool {
   every tier in tiers { clears(object, tenths, tier, gap) }
 }
 

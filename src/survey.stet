@@ -124,6 +124,50 @@ spec fn is_judged(outcome: Outcome, findings: Findings, layout: Layout, run: Run
   }
 }
 
+// True if a tier passes an object that's been raised or lowered.
+spec fn passes_after(layout: Layout, layer: Layer, object: Int, tenths: Int) -> Bool {
+  layout.objects.get(object)?.heights is some(own)
+    and layout.extent(layer) returns _
+    and heights.of_mm(layout.gap) returns _
+    and shifts.clears(own, tenths, layout.extent(layer), heights.of_mm(layout.gap))
+}
+
+// True if it has each tier that's short of room from the object, of the first so many vehicles on a
+// route.
+spec fn has_all_short(
+  layers: [Layer],
+  object: Int,
+  findings: Findings,
+  required: F64,
+  route: Int,
+  vehicles: Int,
+) -> Bool {
+  every vehicle in 0..vehicles {
+    run = Run { route, vehicle }
+    findings.measurements(run) returns _ and every each in findings.measurements(run) {
+      if each.neighbour == :object(object) { has_room(each, required) or layers.has(each.layer) }
+    }
+  }
+}
+
+// True if, after each shift, every tier on every route has room from the object or passes it.
+spec fn are_sound(suggestions: [Suggestion], findings: Findings, layout: Layout) -> Bool {
+  every suggestion in suggestions {
+    if suggestion is :shift(object, tenths) {
+      every route in 0..layout.routes.size {
+        every vehicle in 0..layout.vehicles.size {
+          run = Run { route, vehicle }
+          findings.measurements(run) returns _ and every each in findings.measurements(run) {
+            if each.neighbour == :object(object) {
+              has_room(each, layout.gap) or passes_after(layout, each.layer, object, tenths)
+            }
+          }
+        }
+      }
+    }
+  }
+}
+
 pub fn Survey.new(layout: Layout, step: Step) -> Survey {
   // Each vehicle has an outcome on each route, and it follows from all that was found near it
   // there.
@@ -144,6 +188,9 @@ pub fn Survey.new(layout: Layout, step: Step) -> Survey {
         and lists_none_twice(outcome)
     }
   }
+
+  // An object that's raised or lowered as suggested bars nothing.
+  claim are_sound(result.suggestions, Findings(layout, step, roll_all(layout, step)), layout)
 
   rolled = roll_all(layout, step)
   findings = Findings(layout, step, rolled)
@@ -272,9 +319,13 @@ fn order_of(obstacle: Obstacle) -> (Int, Int) {
 }
 
 fn suggest(findings: Findings, layout: Layout, outcomes: [List<Outcome>]) -> List<Suggestion> {
+  claim are_sound(result, findings, layout)
+
   too_near = tiers_too_near(findings, layout)
   var suggestions = List<Suggestion>()
   for (cause, worst) in causes(outcomes) {
+    invariant are_sound(suggestions, findings, layout)
+
     match cause {
       :routes(first, second) => suggestions.push(:spread((first, second), worst))
       :object(number) => {
@@ -294,21 +345,56 @@ fn suggest(findings: Findings, layout: Layout, outcomes: [List<Outcome>]) -> Lis
 // For each object, the tiers that it would bar if they didn't pass it. The searches for objects
 // take no notice of heights, so after a shift the next survey finds just these again.
 fn tiers_too_near(findings: Findings, layout: Layout) -> List<List<Layer>> {
+  claim result.size == layout.objects.size
+  claim every object, layers in result {
+    layout.objects[object].heights is none or every route in 0..layout.routes.size {
+      has_all_short(layers, object, findings, layout.gap, route, layout.vehicles.size)
+    }
+  }
+
   var layers = List.filled(layout.objects.size, List<Layer>())
   if layout.objects.all(object => object.heights is none) { return layers }
 
   for route in 0..layout.routes.size {
-    for vehicle in 0..layout.vehicles.size {
-      for short in short_of_room(layout.gap, findings.measurements(Run { route, vehicle })) {
-        if short.neighbour is :object(object) { layers[object].push(short.layer) }
+    invariant layers.size == layout.objects.size and every object, listed in layers {
+      every done in 0..route {
+        has_all_short(listed, object, findings, layout.gap, done, layout.vehicles.size)
       }
+    }
+
+    for vehicle in 0..layout.vehicles.size {
+      invariant layers.size == layout.objects.size and every object, listed in layers {
+        has_all_short(listed, object, findings, layout.gap, route, vehicle)
+          and every done in 0..route {
+            has_all_short(listed, object, findings, layout.gap, done, layout.vehicles.size)
+          }
+      }
+
+      found = findings.measurements(Run { route, vehicle })
+      file_by_object(edit layers, short_of_room(layout.gap, found))
     }
   }
 
   layers
 }
 
+fn file_by_object(edit layers: List<List<Layer>>, found: [Measurement]) {
+  claim layers.size == old layers.size and every object, listed in layers {
+    (every layer in (old layers)[object] { listed.has(layer) }) and every each in found {
+      if each.neighbour == :object(object) { listed.has(each.layer) }
+    }
+  }
+
+  for each in found {
+    if each.neighbour is :object(object) { layers[object].push(each.layer) }
+  }
+}
+
 fn shift_for(layout: Layout, object: Int, too_near: [Layer]) -> Int? {
+  claim if result is some(tenths) {
+    every layer in too_near { passes_after(layout, layer, object, tenths) }
+  }
+
   own = try layout.objects[object].heights
   barred = too_near.filter(layer => not layout.passes(layer, :object(object)))
   rails =
