@@ -19,7 +19,7 @@
 ## Other rules
 - A tier passes over or under something if the vertical space is at least the required gap, and more than zero, with no allowance. Otherwise it's measured on the plan, as a rectangle of its own width.
 - Heights, and the gap that they're compared with, are read to the nearest billionth of a millimetre, and are exact from there on.
-- On a gradient, each train may be at any height in the range, whatever the other's is. That holds for two on the same route too, so a route that climbs over itself has to be `single`, or be written as two.
+- On a gradient, each train may be at any height in the range, whatever the other's is. That holds for two on the same route too, so a route that climbs over itself has to be `single`.
 - `needs`, and which vehicles count as following each other, go by a vehicle's full width.
 - A tier's name is unique within its vehicle. A vehicle that has no tier of its full width is only named once the rest of the file has been read without a mistake.
 - Any vehicle on any route may meet any other, unless the layout says that it can't.

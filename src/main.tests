@@ -491,3 +491,22 @@ test "the README's example" with scenarios {
     expect lines.has("too close mast gap 1.65 needs 2.19 end at (-524.0, 0.0)")
   })
 }
+
+const flyover_layout: [u8] = embed "../examples/flyover.layout"
+
+// The mk3's roof is 51 high and 30 wide, and the bridge's underside is at 50.
+test "the README's example with a bridge and a flyover" with scenarios {
+  with_tool(() => {
+    write_file("flyover.layout", flyover_layout)
+    lines = run_command("flyover.layout").stdout.lines()
+    expect lines.filter(line => line.contains("May use it"))
+      == ["  May use it: van", "  May use it: van, mk3"]
+    expect lines.filter(line => line.contains(" needs ")) is [row]
+      and row.starts_with("    strikes  bridge  gap  -15.00  needs 2.32  roof ")
+    expect lines.last() == "  Or raise bridge by 3.0"
+
+    raised = flyover_layout.replace("bridge 50 to 65", "bridge 53 to 68")
+    write_file("raised.layout", raised)
+    expect run_command("raised.layout").exit_code == 0
+  })
+}
