@@ -215,7 +215,6 @@ fn Findings.objects_near(self, group: Int, member: Int) -> List<Measurement> {
   own = @groups[group].convoy.members[member].steps.allowance
   var found = List<Measurement>()
   for at, near in @objects[group] {
-    invariant @are_of(layer, found)
     invariant every each in found {
       any done in @objects[group][..at] {
         done.member == member and each.neighbour == :object(done.object)

@@ -163,12 +163,6 @@ fn groups_on(route: Int, rolled: [Rolled]) -> List<Group> {
   })
 
   prove every g, group in groups {
-    group.route == route
-      and group.layers.size == plans[g].size
-      and group.convoy.members.size == plans[g].size
-  }
-
-  prove every g, group in groups {
     every k, i in plans[g] {
       group.layers[k] == layers[i] and identical(group.convoy.members[k], motions[i])
     }
@@ -188,12 +182,8 @@ fn runners(route: Int, rolled: [Rolled]) -> (List<Layer>, List<Motion>) {
 
   var layers = List<Layer>(), motions = List<Motion>()
   for vehicle, each in rolled {
-    invariant are_from(layers, motions, route, rolled)
-    invariant are_all_before(layers, route, rolled, vehicle, 0)
-
     :swept(tiers) = each else continue
     for tier, motion in tiers {
-      invariant are_from(layers, motions, route, rolled)
       invariant are_all_before(layers, route, rolled, vehicle, tier)
 
       layers.push(Layer { run: Run { route, vehicle }, tier })

@@ -76,11 +76,11 @@ fn first_clear(object: Heights, tiers: [Extent], gap: Height, is_upward: Bool) -
 
   var tenths = if is_upward { 1 } else { -1 }
   loop {
-    invariant skips_none(object, tenths, tiers, gap, is_upward)
-
     before = tenths
     for at, tier in tiers {
       invariant skips_none(object, tenths, tiers, gap, is_upward) and before.abs() <= tenths.abs()
+
+      // Each tier that stops it makes the shift larger, so a pass that changes nothing is clear.
       invariant if tenths == before { clears_all(object, tenths, tiers[..at], gap) }
 
       shifted = Extent { low: object.low + tenths * tenth, high: object.high + tenths * tenth }

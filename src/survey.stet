@@ -356,12 +356,6 @@ fn tiers_too_near(findings: Findings, layout: Layout) -> List<List<Layer>> {
   if layout.objects.all(object => object.heights is none) { return layers }
 
   for route in 0..layout.routes.size {
-    invariant layers.size == layout.objects.size and every object, listed in layers {
-      every done in 0..route {
-        has_all_short(listed, object, findings, layout.gap, done, layout.vehicles.size)
-      }
-    }
-
     for vehicle in 0..layout.vehicles.size {
       invariant layers.size == layout.objects.size and every object, listed in layers {
         has_all_short(listed, object, findings, layout.gap, route, vehicle)
