@@ -374,6 +374,22 @@ test "an object can be moved under a route that passes over it" {
   expect remedies(text + "height mast 0 to 70") == [:hemmed_in(at(0.0, -34.3))]
 }
 
+fn shifts_in(text: Str) -> List<Int> {
+  Survey(layout.parse(text), 0.25).suggestions.filter_map(suggestion => {
+    if suggestion is :shift(_, tenths) { tenths } else { none }
+  })
+}
+
+test "a shift goes by the highest rails of just the routes where the object bars a vehicle" {
+  text = framed + "post lamp 250 0 radius 1\nheight lamp 5 to 20\n"
+  expect shifts_in(text + "level main 0 to 4.9") == [419]
+  expect shifts_in(text + "level main 0 to 5") == []
+
+  beside = text + "route other\n0 1\n500 1\nexclusive main other\n"
+  expect shifts_in(beside + "level other 100") == [370]
+  expect shifts_in(beside + "level other 5") == []
+}
+
 test "a wall at the end of a siding is moved back, and not sideways" {
   expect remedies(straight + "edge wall\n519 -200\n519 200") == [:nudge(at(3.5, 0.0))]
   expect remedies(straight + "edge wall\n-15 -200\n-15 200") == [:nudge(at(-7.5, 0.0))]
