@@ -1,3 +1,4 @@
+import arrays
 import random
 import ./geometry { Point, Rectangle }
 import ./heights { Heights }
@@ -5,7 +6,7 @@ import ./layout { Form, Object, Route, Vehicle }
 import ./motion { Motion }
 import ./plain { Line, Slab, at }
 import ./samples {
-  Build, Wander, any_layout, any_line, any_shape, any_size, any_tall_layout, track_of,
+  Build, Piece, Wander, any_layout, any_line, any_shape, any_size, any_tall_layout, track_of,
 }
 import ./scan { Scan }
 import ./track { Shape }
@@ -129,12 +130,25 @@ test "what's approved at a coarse step keeps the gap at a fine one" (
   build: Build,
   sketch: Sketch,
 ) {
-  line = wander.line(at(0.0, 0.0))
+  // A gap that wide can also bar a vehicle for its own kind, round a bend.
+  found = barred_by_a_hair(wander, build, sketch)
+  expect found.filter(obstacle => obstacle != train(0, 0)) == [:object(0)]
+}
 
-  // Asking for a hair more than there really is has to bar the vehicle.
+// Asking for a hair more than there really is has to bar the vehicle.
+fn barred_by_a_hair(wander: Wander, build: Build, sketch: Sketch) -> List<Obstacle> {
+  line = wander.line(at(0.0, 0.0))
   gap = sketch.plain_gap(line, build, 1.1) + 0.001
   found = Survey(Layout { ..sketched_layout(line, build, [sketch]), gap }, 10.0).outcomes[0][0]
-  expect found is :barred([_])
+  spots_in(found).map(spot => spot.obstacle)
+}
+
+test "a wide gap at a coarse step bars a short vehicle for a post, and for its own kind" {
+  turns: [i8; 5] = [0, -97, -102, -102, -102]
+  wander = Wander { pieces: arrays.map(turns, turn => Piece { extra_length: 0, turn }), heading: 0 }
+  sketch = Sketch { kind: :post, share: 0, aside: -105, dx: 0, dy: 0 }
+  expect barred_by_a_hair(wander, Build { pivots: 240, overhang: 97, width: 225 }, sketch)
+    == [:object(0), train(0, 0)]
 }
 
 // Two vans are 3 mm apart, a van and a wide 1 mm, and two wides overlap by 1 mm.
