@@ -1,4 +1,3 @@
-import arrays
 import random
 import ./geometry { Point, Rectangle }
 import ./heights { Heights }
@@ -144,8 +143,8 @@ fn barred_by_a_hair(wander: Wander, build: Build, sketch: Sketch) -> List<Obstac
 }
 
 test "a wide gap at a coarse step bars a short vehicle for a post, and for its own kind" {
-  turns: [i8; 5] = [0, -97, -102, -102, -102]
-  wander = Wander { pieces: arrays.map(turns, turn => Piece { extra_length: 0, turn }), heading: 0 }
+  var wander = Wander { pieces: [Piece { extra_length: 0, turn: -102 }; 5], heading: 0 }
+  (wander.pieces[0].turn, wander.pieces[1].turn) = (0, -97)
   sketch = Sketch { kind: :post, share: 0, aside: -105, dx: 0, dy: 0 }
   expect barred_by_a_hair(wander, Build { pivots: 240, overhang: 97, width: 225 }, sketch)
     == [:object(0), train(0, 0)]
