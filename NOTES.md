@@ -1,7 +1,7 @@
 # Notes
 
 ## Open questions about the spec
-- Should a shift be suggested if it takes a height past 5,000 mm either way? The ticket doesn't rule it out, so it is: `height signal -5000 to 15` can get `Or lower signal by 0.6`. The signal would then be clear, but the file is refused if it says -5000.6.
+None.
 
 ## Rules that must always hold
 1. A vehicle is approved for a route only if each of its tiers keeps the required gap from everything: either in height, or on the plan at every tested position, plus the allowance for the step size.
@@ -15,6 +15,8 @@
 9. A `route` that ends within 1 mm of its start is always refused, so no vehicle is approved with that join untested.
 10. If I raise or lower something as suggested, it bars no vehicle on any route.
 11. A layout with no `tier`, `height` or `level` gets the report of one that's judged on the plan alone, and as quickly.
+12. `--whole` changes nothing above `Suggestions`, and doesn't change the exit code.
+13. Without `--whole`, every layout gets the report that it got before there was such an option, as quickly.
 
 ## Other rules
 - A tier passes over or under something if the vertical space is at least the required gap, and more than zero, with no allowance. Otherwise it's measured on the plan, as a rectangle of its own width.
@@ -32,9 +34,12 @@
 - A very wide gap applies to the vehicle ahead on a curve, once the two no longer count as following. So a gap of about a vehicle's length or more can bar it, as `gap 300` bars a coach on a plain oval for its own kind. `single` stops that.
 - A negative gap is how deep a point is inside the body, or how far two bodies would have to move to part.
 - Where several places tie, as along a straight or an arc, the report names one of them. `end` or `middle` goes by that one, and so does the way that an object is first pushed in looking for its move.
-- An object's move is in tenths of a millimetre, need only clear the tiers that don't pass it, and may not be the shortest. It isn't checked against other scenery. An object that stands on both sides of a track, or between two, is to be cut back, or moved right across if such a move is found.
-- A shift up or down is instead of the move or the cutting back, and isn't checked against other scenery either. It's the smallest in whole tenths, and on a tie it's a raise. An object is only raised if its underside is now above the highest rails where it bars a vehicle, and only lowered if its top stays above them. On a gradient, those are at the top of the range.
-- The figure for cutting something back or spreading two routes is a lower bound, so run the check again afterwards.
+- An object's move is in tenths of a millimetre unless `--whole` is given, need only clear the tiers that don't pass it, and may not be the shortest. It isn't checked against other scenery. An object that stands on both sides of a track, or between two, is to be cut back, or moved right across if such a move is found.
+- A shift up or down is instead of the move or the cutting back, and isn't checked against other scenery either. Without `--whole`, it's the smallest in whole tenths, and on a tie it's a raise. An object is only raised if its underside is now above the highest rails where it bars a vehicle, and only lowered if its top stays above them. On a gradient, those are at the top of the range.
+- A shift is suggested even if it takes a height past 5,000 mm either way. That height is then written as the limit.
+- With `--whole`, each number of a move is rounded to the nearest millimetre, and a half away from zero. Rule 6 outranks that: the rounded move is measured, with 0.01 mm to spare like any other, and if it isn't clear, the nearest whole move that is takes its place. If there's none within 2 mm each way of the rounded one, a move is looked for afresh in whole millimetres. If that finds no room, the object is to be cut back, or moved right across.
+- With `--whole`, rule 10 outranks rounding a shift to the nearest millimetre, since one that's rounded down is never enough. So 2.3 becomes 3. If that's too far, because it meets another tier or sinks the top to the rails, the smallest whole shift that will do takes its place, either way. If none will, there's no such line.
+- The figure for cutting something back or spreading two routes is a lower bound that's rounded up, so run the check again afterwards.
 - A last point that's written again on the lines below it is still one point. The point before it is taken as written, even if it's within 1 mm of the start too.
 - The 1 mm is in a straight line, with a billionth of a millimetre to spare for rounding.
 - Only the arc to the first point has to be allowed, and not the one to the last point as it was written.
