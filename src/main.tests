@@ -477,6 +477,19 @@ test "a tunnel that's to be cut back may be raised instead" with scenarios {
   })
 }
 
+test "a shift may take a height past the limit, which is then written as the limit" with scenarios {
+  (before, line, after) = each(
+    ("-5000 to 15", "lower mast by 0.6", "-5000 to 14.4"),
+    ("48 to 5000", "raise mast by 5.0", "53 to 5000"),
+  )
+
+  input = tiered_mk3 + single_ring("ring") + mast_by_the_join + "height mast "
+  with_tool(() => {
+    expect run_command("-", input: input + before).stdout.ends_with("  Or {line}\n")
+    expect run_command("-", input: input + after).exit_code == 0
+  })
+}
+
 const club_layout: [u8] = embed "../examples/club.layout"
 
 // By hand, the mk3's middle is 406.85 from the centre of a curve whose platform is at 415. On the
