@@ -393,11 +393,12 @@ fn shift_for(layout: Layout, object: Int, too_near: [Layer]) -> Int? {
   barred = too_near.filter(layer => not layout.passes(layer, :object(object)))
   rails =
     barred.map(layer => layout.routes[layer.run.route].rails.high).max() else panic("it bars one")
-  shifts.smallest(
+  shifts.find(
     own,
     too_near.map(layer => layout.extent(layer)),
     rails,
     heights.of_mm(layout.gap),
+    :tenths,
   )
 }
 
