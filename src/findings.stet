@@ -8,6 +8,7 @@ import ./lineside { Search, Target, Worst }
 import ./motion { Approach, Motion }
 import ./moves { Push, Remedy }
 import ./passing { Meeting, are_between }
+import ./precision { Precision }
 import ./roster { Group, Rolled, are_on_one_track, are_shared_out, motion_in, place_of }
 import ./rows { Mask, all_lanes, bit }
 import ./scenery { Solid }
@@ -66,15 +67,20 @@ spec fn are_meetings_of(meetings: [List<List<Meeting>>], groups: [Group]) -> Boo
   }
 }
 
-pub fn Findings.new(layout: Layout, step: Step, rolled: [List<Rolled>]) -> Findings {
+pub fn Findings.new(
+  layout: Layout,
+  step: Step,
+  rolled: [List<Rolled>],
+  precision: Precision,
+) -> Findings {
   proved require every on_route in rolled { are_on_one_track(on_route) }
   claim identical(result.rolled, rolled)
-  claim identical(result.objects, survey_lineside(layout, result.groups, step).0)
+  claim identical(result.objects, survey_lineside(layout, result.groups, step, precision).0)
   claim identical(result.meetings, measure_meetings(layout, result.groups))
 
   groups = roster.group(rolled)
   ((objects, remedies), meetings) = parallel.both_complete(
-    () => survey_lineside(layout, groups, step),
+    () => survey_lineside(layout, groups, step, precision),
     () => measure_meetings(layout, groups),
   )
 
@@ -303,6 +309,7 @@ fn survey_lineside(
   layout: Layout,
   groups: [Group],
   step: Step,
+  precision: Precision,
 ) -> (List<List<Near>>, List<Remedy?>) {
   claim are_objects_of(result.0, groups)
 
@@ -313,7 +320,7 @@ fn survey_lineside(
 
   solids = solids_of(layout, groups, step)
   objects = parallel.map(groups, group => measure_scenery(layout.gap, group.convoy, solids))
-  remedies = find_moves(layout, groups, solids, objects)
+  remedies = find_moves(layout, groups, solids, objects, precision)
   (objects, remedies)
 }
 
@@ -328,6 +335,7 @@ fn find_moves(
   groups: [Group],
   solids: [Solid],
   objects: [List<Near>],
+  precision: Precision,
 ) -> List<Remedy?> {
   var is_near = List.filled(solids.size, false)
   for g, found in objects {
@@ -347,7 +355,7 @@ fn find_moves(
     List.filled_by(solids.size, i => i).filter(i => is_near[i]).sorted_by(i => -solids[i].size())
   found = parallel.map(near, object => {
     among = order.map(g => members_to_clear(layout, groups[g], object))
-    find_move(layout.gap, convoys, among, solids[object])
+    find_move(layout.gap, convoys, among, solids[object], precision)
   })
 
   var remedies: List<Remedy?> = List.filled(solids.size, none)
@@ -479,11 +487,17 @@ fn measure_scenery(required: F64, convoy: Convoy, solids: [Solid]) -> List<Near>
   found
 }
 
-fn find_move(required: F64, convoys: [read Convoy], among: [Mask], solid: Solid) -> Remedy {
+fn find_move(
+  required: F64,
+  convoys: [read Convoy],
+  among: [Mask],
+  solid: Solid,
+  precision: Precision,
+) -> Remedy {
   // The extra `rounding` makes sure that the next survey agrees, though it rounds differently.
   room = required + solid.allowance + 2.0 * rounding
   var search = Search()
-  moves.find(moved_by => {
+  moves.find(precision, moved_by => {
     Worst { convoy, shortfall, approach } =
       try search.worst(convoys, among, Target { solid, moved_by, room })
     Push { shortfall, direction: moves.way_out(convoys[convoy].track(), approach) }

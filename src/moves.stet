@@ -1,14 +1,14 @@
 // Looks for a short move that takes an object clear of every vehicle on every route.
 import ./geometry { Point }
 import ./motion { Approach }
+import ./precision { Precision }
 import ./track { Track }
-
-// Moves are in whole tenths of a millimetre, so the move that's printed is the one that was tried.
-const places = 1
-const shortest_push = 0.1
 
 // An object that's hemmed in on both sides would be pushed to and fro for ever.
 const max_pushes = 60
+
+// If a rounded move isn't clear, those within this many millimetres of it each way are tried.
+const reach = 2
 
 const no_move = Point { x: 0.0, y: 0.0 }
 
@@ -20,19 +20,61 @@ pub data Push { shortfall: F64, direction: Point }
 pub type Remedy = nudge(Point) | hemmed_in(across: Point?)
 
 // `push_after` measures the object after a move, and returns none if it's then clear.
-pub fn find(push_after: fn(Point) -> Push?) -> Remedy {
+pub fn find(precision: Precision, push_after: fn(Point) -> Push?) -> Remedy {
   // The move that's suggested is one that was measured, and found to be clear.
   claim if result is :nudge(by) | :hemmed_in(some(by)) {
     any measure(_, tried) returned none { identical(tried, by) }
   }
 
   first = measure(push_after, no_move) else return :nudge(no_move)
-  if push_until_clear(push_after, first, none) is some(move) { return :nudge(move) }
+  remedy = push_clear(push_after, first, :tenths)
+  if precision is :tenths { return remedy }
 
-  ahead = push_until_clear(push_after, first, first.direction)
-  back = push_until_clear(push_after, first, first.direction.times(-1.0))
+  match remedy {
+    :nudge(by) =>
+      :nudge(nearest_whole(push_after, by) else return push_clear(push_after, first, :whole))
+    :hemmed_in(some(by)) =>
+      :hemmed_in(nearest_whole(push_after, by) else push_across(push_after, first, :whole))
+    :hemmed_in(none) => remedy
+  }
+}
+
+fn push_clear(push_after: fn(Point) -> Push?, first: Push, precision: Precision) -> Remedy {
+  if push_until_clear(push_after, first, none, precision) is some(move) { return :nudge(move) }
+
+  :hemmed_in(push_across(push_after, first, precision))
+}
+
+fn push_across(push_after: fn(Point) -> Push?, first: Push, precision: Precision) -> Point? {
+  ahead = push_until_clear(push_after, first, first.direction, precision)
+  back = push_until_clear(push_after, first, first.direction.times(-1.0), precision)
   is_back_shorter = back is some(way) and (ahead?.length() else F64.infinity()) > way.length()
-  :hemmed_in(if is_back_shorter { back } else { ahead })
+  if is_back_shorter { back } else { ahead }
+}
+
+// Rounding can leave an object short of room, or put it in another train's way. Then the nearest
+// whole move that's clear is taken.
+fn nearest_whole(push_after: fn(Point) -> Push?, move: Point) -> Point? {
+  nearest = rounded(move, :whole)
+  if measure(push_after, nearest) is none { return nearest }
+
+  var others = List<Point>()
+  for x in -reach..=reach {
+    for y in -reach..=reach {
+      if x != 0 or y != 0 { others.push(nearest.plus(Point { x: F64(x), y: F64(y) })) }
+    }
+  }
+
+  for other in others.sorted_by(other => other.distance_to(move)) {
+    if measure(push_after, other) is none { return other }
+  }
+
+  none
+}
+
+// A move is rounded before it's measured, so the one that's printed is the one that was tried.
+fn rounded(move: Point, precision: Precision) -> Point {
+  Point { x: move.x.round_to(precision.places), y: move.y.round_to(precision.places) }
 }
 
 // A claim can't name a callback's calls, but it can name this one's.
@@ -43,12 +85,13 @@ fn push_until_clear(
   push_after: fn(Point) -> Push?,
   first: Push,
   fixed_direction: Point?,
+  precision: Precision,
 ) -> Point? {
+  shortest_push = F64(precision.in_tenths) / 10.0
   var move = no_move, push = first, tried = [no_move; max_pushes]
   for count in 1..max_pushes {
     direction = fixed_direction else push.direction
-    next = move.plus(direction.times(max(push.shortfall, shortest_push)))
-    move = Point { x: next.x.round_to(places), y: next.y.round_to(places) }
+    move = rounded(move.plus(direction.times(max(push.shortfall, shortest_push))), precision)
 
     // From here it would only go round again.
     if tried[..count].has(move) { return none }

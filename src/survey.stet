@@ -5,6 +5,7 @@ import ./heights
 import ./layout { Layer, Layout, Neighbour, Run }
 import ./motion { Approach }
 import ./moves { Remedy }
+import ./precision { Precision }
 import ./roster { roll_all }
 import ./shifts
 import ./track { Misfit, Step }
@@ -38,6 +39,8 @@ pub data Survey {
   // One for each object, and then each pair of routes, that bars any vehicle. If an object could
   // be raised or lowered instead, that comes after its move.
   suggestions: List<Suggestion>,
+  // What the moves and shifts were found in, and so have to be printed in.
+  precision: Precision,
 }
 
 pub fn Survey.bars_anything(self) -> Bool {
@@ -168,13 +171,13 @@ spec fn are_sound(suggestions: [Suggestion], findings: Findings, layout: Layout)
   }
 }
 
-pub fn Survey.new(layout: Layout, step: Step) -> Survey {
+pub fn Survey.new(layout: Layout, step: Step, precision: Precision = :tenths) -> Survey {
   // Each vehicle has an outcome on each route, and it follows from all that was found near it
   // there.
   claim result.outcomes.size == layout.routes.size
   claim every route, on_route in result.outcomes {
     on_route.size == layout.vehicles.size and every vehicle, outcome in on_route {
-      is_judged(outcome, Findings(layout, step, roll_all(layout, step)), layout, Run {
+      is_judged(outcome, Findings(layout, step, roll_all(layout, step), precision), layout, Run {
         route,
         vehicle,
       })
@@ -190,17 +193,21 @@ pub fn Survey.new(layout: Layout, step: Step) -> Survey {
   }
 
   // An object that's raised or lowered as suggested bars nothing.
-  claim are_sound(result.suggestions, Findings(layout, step, roll_all(layout, step)), layout)
+  claim are_sound(
+    result.suggestions,
+    Findings(layout, step, roll_all(layout, step), precision),
+    layout,
+  )
 
   rolled = roll_all(layout, step)
-  findings = Findings(layout, step, rolled)
+  findings = Findings(layout, step, rolled, precision)
   outcomes = parallel.filled_by(layout.routes.size, route => {
     List.filled_by(layout.vehicles.size, vehicle => {
       outcome_for(findings, layout, Run { route, vehicle })
     })
   })
 
-  Survey { suggestions: suggest(findings, layout, outcomes), outcomes }
+  Survey { suggestions: suggest(findings, layout, outcomes, precision), outcomes, precision }
 }
 
 fn outcome_for(findings: Findings, layout: Layout, run: Run) -> Outcome {
@@ -318,7 +325,12 @@ fn order_of(obstacle: Obstacle) -> (Int, Int) {
   }
 }
 
-fn suggest(findings: Findings, layout: Layout, outcomes: [List<Outcome>]) -> List<Suggestion> {
+fn suggest(
+  findings: Findings,
+  layout: Layout,
+  outcomes: [List<Outcome>],
+  precision: Precision,
+) -> List<Suggestion> {
   claim are_sound(result, findings, layout)
 
   too_near = tiers_too_near(findings, layout)
@@ -332,7 +344,7 @@ fn suggest(findings: Findings, layout: Layout, outcomes: [List<Outcome>]) -> Lis
         suggestions.push(
           :move(number, findings.remedies[number] else panic("it was measured"), worst)
         )
-        if shift_for(layout, number, too_near[number]) is some(tenths) {
+        if shift_for(layout, number, too_near[number], precision) is some(tenths) {
           suggestions.push(:shift(number, tenths))
         }
       }
@@ -384,7 +396,7 @@ fn file_by_object(edit layers: List<List<Layer>>, found: [Measurement]) {
   }
 }
 
-fn shift_for(layout: Layout, object: Int, too_near: [Layer]) -> Int? {
+fn shift_for(layout: Layout, object: Int, too_near: [Layer], precision: Precision) -> Int? {
   claim if result is some(tenths) {
     every layer in too_near { passes_after(layout, layer, object, tenths) }
   }
@@ -398,7 +410,7 @@ fn shift_for(layout: Layout, object: Int, too_near: [Layer]) -> Int? {
     too_near.map(layer => layout.extent(layer)),
     rails,
     heights.of_mm(layout.gap),
-    :tenths,
+    precision,
   )
 }
 

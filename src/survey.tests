@@ -358,8 +358,8 @@ test "a route that climbs may still meet itself, since its rails may be anywhere
   expect strikes_own_kind(outcome(text + "\nlevel eight 0 to 100", 0.25))
 }
 
-fn remedies(text: Str) -> List<Remedy> {
-  Survey(layout.parse(text), 0.25).suggestions.filter_map(suggestion => {
+fn remedies(text: Str, precision: Precision = :tenths) -> List<Remedy> {
+  Survey(layout.parse(text), 0.25, precision).suggestions.filter_map(suggestion => {
     match suggestion {
       :move(_, remedy, _) => remedy
       :shift(_, _) => none
@@ -425,6 +425,38 @@ test "an edge that lies across the track is moved off it the shorter way" {
 
 test "there's no move for an edge that lies far across the track" {
   expect remedies(straight + "edge wall\n250 -2000\n250 2000") == [:hemmed_in(none)]
+}
+
+// It has to be 2.3 mm from the van's side.
+test "a whole move is the nearest, unless that isn't far enough" {
+  expect remedies(straight + "post mast 250 {each(15.3, 15.6, 15.8)} radius 1", :whole)
+    == [:nudge(at(0.0, 3.0))]
+  expect remedies(straight + "post mast 250 {each(15.9, 16.2)} radius 1", :whole)
+    == [:nudge(at(0.0, 3.0))]
+  expect remedies(straight + "post mast 250 -18.2 radius 1", :whole) == [:nudge(at(0.0, -1.0))]
+}
+
+const slanting = straight.replace("500 0", "500 25")
+
+test "one number of a whole move is rounded down, if the other makes up for it" {
+  expect remedies(slanting + "post mast 250 24.1 radius 1") == [:nudge(at(-0.3, 6.7))]
+  expect remedies(slanting + "post mast 250 24.1 radius 1", :whole) == [:nudge(at(0.0, 7.0))]
+}
+
+// Between the two tracks, the mast's centre has to be from 18.3 to 18.7.
+const narrow_slot = straight + "route other\n0 37\n500 37\n"
+
+test "a move isn't rounded into another train's way" {
+  expect remedies(narrow_slot + "post mast 250 15.6 radius 1", :whole) == [:nudge(at(0.0, 3.0))]
+  expect remedies(narrow_slot + "post mast 250 15.8 radius 1") == [:nudge(at(0.0, 2.5))]
+  expect remedies(narrow_slot + "post mast 250 15.8 radius 1", :whole)
+    == [:hemmed_in(at(0.0, -35.0))]
+}
+
+test "a move across the track is made whole like any other, and none is made up" {
+  expect remedies(straight + "edge sign\n250 -30\n250 {each(20.0, 19.7)}", :whole)
+    == [:hemmed_in(at(0.0, -38.0))]
+  expect remedies(straight + "edge wall\n250 -2000\n250 2000", :whole) == [:hemmed_in(none)]
 }
 
 fn moved_form(form: Form, by: Point) -> Form {
