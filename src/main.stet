@@ -1,4 +1,4 @@
-// coachclear LAYOUT [--step MM]
+// coachclear LAYOUT [--step MM] [--whole]
 import cli
 import io
 import system
@@ -13,6 +13,7 @@ import ./track { Step }
 data Options {
   layout: cli.FileOrDash,  // the layout file, or - for standard input
   step: Step = 0.25,       // the distance between tested positions
+  whole: Bool,             // give the suggestions in whole millimetres
 }
 
 Options is cli.Cli { layout as "LAYOUT", step as "--step MM" }
@@ -27,15 +28,17 @@ fn stop(exit_code: u8, message: Str) -> u8 {
 
 fn main() -> u8 {
   // The gap is one for which an approved vehicle is proved to touch nothing.
-  claim before Survey.new(plan, _) { 0.0 <= plan.gap <= 1e6 }
+  claim before Survey.new(plan, _, _) { 0.0 <= plan.gap <= 1e6 }
 
-  // The survey is at the step that the command line gave.
-  claim before Survey.new(_, step) {
-    any cli.read<Options>(_) returned options { options.step == step }
+  // The survey is at the step and the precision that the command line gave.
+  claim before Survey.new(_, step, precision) {
+    any cli.read<Options>(_) returned options {
+      options.step == step and options.whole == (precision is :whole)
+    }
   }
 
   // The exit code is never 0 if anything is barred, and is only 1 if something is.
-  claim every Survey.new(_, _) returned survey {
+  claim every Survey.new(_, _, _) returned survey {
     if survey.bars_anything() { result != 0 } else { result != barred_code }
   }
 
@@ -47,7 +50,7 @@ fn main() -> u8 {
     return stop(bad_input_code, "{e}")
   }
 
-  survey = Survey(plan, options.step)
+  survey = Survey(plan, options.step, if options.whole { :whole } else { :tenths })
   io.write_stdout(report.write(plan, survey, options.step)) catch e {
     return stop(lost_output_code, "the report is incomplete: {e}")
   }

@@ -490,6 +490,157 @@ test "a shift may take a height past the limit, which is then written as the lim
   })
 }
 
+const plain_mk3 = "gap 2\nvehicle mk3 length 303 width 36 pivots 213\n"
+
+// Expects these suggestions with --whole, and above them the same report as without it.
+fn expect_whole(input: Str, suggestions: Str) {
+  write_file("club.layout", input)
+  (rows, _) = run_command("club.layout").stdout.cut_text("Suggestions\n")
+  expect run_command("club.layout --whole")
+    == CommandResult { exit_code: 1, stdout: "{rows}Suggestions\n{suggestions}\n" }
+}
+
+test "--whole rounds each move, and leaves the rows as they are" with scenarios {
+  input =
+    plain_mk3 + single_ring("ring") + "post mast 412 0 radius 1.5\npost signal 0 -406 radius 1.5\n"
+  rows = heading + """
+    Route ring, 2765 long
+      May use it: (none)
+      mk3 is barred:
+        strikes    mast    gap  -4.58  needs 2.19  middle  at (412.0, 0.0)
+        too close  signal  gap   1.42  needs 2.19  middle  at (0.0, -406.0)
+
+    """
+
+  with_tool(() => {
+    expect run_command("-", input: input) == CommandResult {
+      exit_code: 1,
+      stdout: rows + """
+
+        Suggestions
+          Move mast 6.8, by adding (-6.8, 0.0) to its position
+          Move signal 0.8, by adding (0.0, 0.8) to its position
+
+        """,
+    }
+
+    expect_whole(input, """
+        Move mast 7, by adding (-7, 0) to its position
+        Move signal 1, by adding (0, 1) to its position
+      """)
+  })
+}
+
+test "with --whole, a distance is that of the move that's printed" with scenarios {
+  with_tool(() => {
+    expect_whole(
+      plain_mk3 + single_ring("ring") + "post mast -245.9 327.8 radius 1.5",
+      "  Move mast 5, by adding (3, -4) to its position",
+    )
+
+    // In tenths it's 3.7, by adding (2.6, 2.6).
+    expect_whole(
+      plain_mk3 + single_ring("ring") + "post mast -289.05 -289.05 radius 1.5",
+      "  Move mast 4, by adding (3, 3) to its position",
+    )
+
+    // In tenths it's 2.3, by adding (1.6, 1.6).
+    expect_whole(
+      plain_mk3 + single_ring("ring") + "post mast -288.05 -288.05 radius 1.5",
+      "  Move mast 3, by adding (2, 2) to its position",
+    )
+  })
+}
+
+test "with --whole, a small negative number is printed as 0" with scenarios {
+  input = siding.replace("500 0", "500 25") + "post mast 250 24.1 radius 1"
+  with_tool(() => {
+    expect run_command("-", input: input).stdout.contains("by adding (-0.3, 6.7)")
+    expect_whole(input, "  Move mast 7, by adding (0, 7) to its position")
+  })
+}
+
+test "--whole rounds a raise or a lowering" with scenarios {
+  input = tiered_mk3 + single_ring("ring") + """
+    post signal -412 0 radius 1.5
+    height signal 0 to 15.2
+    post lamp 412 0 radius 1.5
+    height lamp 48 to 56
+    post sign 0 412 radius 1.5
+    height sign 50.3 to 60
+    """
+
+  with_tool(() => {
+    expect_whole(input, """
+        Move signal 7, by adding (7, 0) to its position
+        Or lower signal by 1
+        Move lamp 4, by adding (-4, 0) to its position
+        Or raise lamp by 5
+        Move sign 4, by adding (0, -4) to its position
+        Or raise sign by 3
+      """)
+  })
+}
+
+// In tenths it's to be moved 3.3, or raised by 2.3.
+test "--whole doesn't round down to a move or a raise that isn't enough" with scenarios {
+  input = tiered_mk3 + single_ring("ring") + "post lamp 411.5 0 radius 1.5\nheight lamp 50.7 to 56"
+  with_tool(() => {
+    expect_whole(input, "  Move lamp 4, by adding (-4, 0) to its position\n  Or raise lamp by 3")
+  })
+}
+
+test "--whole rounds up the room that's needed, and a place keeps its tenths" with scenarios {
+  with_tool(() => {
+    expect_whole(
+      tiered_van
+        + "route main\n-21 0\n21.4 0\nroute ramp\n-90.24 156.32\n0 36\nlevel ramp 45 to 80",
+      "  Move main away from ramp. They need at least 3 more at (-0.8, 10.4)",
+    )
+
+    expect_whole(plain_mk3 + single_ring("ring") + "points portal\n412.4 -0.3\n470 0", """
+        Cut back portal. It needs at least 6 more at (412.4, -0.3). Or move it across the track: 60, by adding (60, 0) to its position
+      """)
+  })
+}
+
+test "--whole adds nothing to a clear layout's report" with scenarios {
+  input = plain_mk3 + single_ring("ring") + "post mast 400 0 radius 1.5\n"
+  with_tool(() => {
+    expect run_command("- --whole", input: input)
+      == CommandResult { stdout: heading + "Route ring, 2765 long\n  May use it: mk3\n" }
+  })
+}
+
+test "--whole works with --step and standard input" with scenarios {
+  input = plain_mk3 + single_ring("ring") + "post mast 0 412 radius 1.5\n"
+  with_tool(() => {
+    expect run_command("--whole - --step 0.1", input: input) == CommandResult {
+      exit_code: 1,
+      stdout: """
+        Required gap 2 mm, tested every 0.1 mm. Lengths are in mm.
+
+        Route ring, 2765 long
+          May use it: (none)
+          mk3 is barred:
+            strikes  mast  gap  -4.58  needs 2.08  middle  at (0.0, 412.0)
+
+        Suggestions
+          Move mast 7, by adding (0, -7) to its position
+
+        """,
+    }
+  })
+}
+
+test "--whole is in the help, and takes no value" with scenarios {
+  with_tool(() => {
+    expect run_command("--help").stdout.contains("--whole")
+    refused = run_command("in {each("--whole=1", "--whole=true", "--whole 1")}")
+    expect refused.exit_code == 2 and refused.stdout == ""
+  })
+}
+
 const club_layout: [u8] = embed "../examples/club.layout"
 
 // By hand, the mk3's middle is 406.85 from the centre of a curve whose platform is at 415. On the

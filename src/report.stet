@@ -2,6 +2,7 @@
 import unicode
 import ./geometry { Point }
 import ./layout { Layout, Route, Vehicle }
+import ./precision { Precision }
 import ./survey { Obstacle, Outcome, Suggestion, Survey, TightSpot }
 
 pub fn write(layout: Layout, survey: Survey, step: F64) -> Text {
@@ -11,7 +12,10 @@ pub fn write(layout: Layout, survey: Survey, step: F64) -> Text {
   }
 
   if not survey.suggestions.is_empty() { text.add("\nSuggestions\n") }
-  for suggestion in survey.suggestions { text.add("  {suggestion_line(layout, suggestion)}\n") }
+  for suggestion in survey.suggestions {
+    text.add("  {suggestion_line(layout, suggestion, survey.precision)}\n")
+  }
+
   text
 }
 
@@ -101,37 +105,41 @@ fn part_of_body(vehicle: Vehicle, spot: TightSpot) -> Text {
   if vehicle.tiers.is_empty() { part } else { "{vehicle.tiers[spot.tier].name} {part}" }
 }
 
-fn suggestion_line(layout: Layout, suggestion: Suggestion) -> Text {
+fn suggestion_line(layout: Layout, suggestion: Suggestion, precision: Precision) -> Text {
   match suggestion {
-    :move(object, :nudge(by), _) => "Move {layout.objects[object].name} {move_text(by)}"
+    :move(object, :nudge(by), _) => "Move {layout.objects[object].name} {move_text(by, precision)}"
     :move(object, :hemmed_in(across), worst) => {
       otherwise = if across is some(by) {
-        ". Or move it across the track: {move_text(by)}"
+        ". Or move it across the track: {move_text(by, precision)}"
       } else {
         ""
       }
 
-      "Cut back {layout.objects[object].name}. It needs {room_needed(worst)}{otherwise}"
+      "Cut back {layout.objects[object].name}. It needs {room_needed(worst, precision)}{otherwise}"
     }
     :shift(object, tenths) => {
       way = if tenths > 0 { "raise" } else { "lower" }
-      "Or {way} {layout.objects[object].name} by {tenths.abs() / 10}.{tenths.abs() % 10}"
+      "Or {way} {layout.objects[object].name} by {amount(F64(tenths.abs()) / 10.0, precision)}"
     }
     :spread((first, second), worst) => {
       other = if first == second { "its other side" } else { layout.routes[second].name }
-      "Move {layout.routes[first].name} away from {other}. They need {room_needed(worst)}"
+      "Move {layout.routes[first].name} away from {other}. They need {room_needed(worst, precision)}"
     }
   }
 }
 
-fn move_text(by: Point) -> Text {
-  "{fixed(by.length(), 1)}, by adding {place(by)} to its position"
+fn move_text(by: Point, precision: Precision) -> Text {
+  (x, y) = (amount(by.x, precision), amount(by.y, precision))
+  "{amount(by.length(), precision)}, by adding ({x}, {y}) to its position"
 }
 
-fn room_needed(spot: TightSpot) -> Text {
-  shortfall = (spot.shortfall() * 10.0).ceil() / 10.0
-  "at least {fixed(shortfall, 1)} more at {place(spot.approach.point)}"
+fn room_needed(spot: TightSpot, precision: Precision) -> Text {
+  in_tenths = (spot.shortfall() * 10.0).ceil() / 10.0
+  shortfall = if precision is :whole { in_tenths.ceil() } else { in_tenths }
+  "at least {amount(shortfall, precision)} more at {place(spot.approach.point)}"
 }
+
+fn amount(mm: F64, precision: Precision) -> Text { fixed(mm, precision.places) }
 
 fn place(point: Point) -> Text { "({fixed(point.x, 1)}, {fixed(point.y, 1)})" }
 
