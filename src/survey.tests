@@ -724,14 +724,17 @@ test "after a suggested move, no vehicle on any route is short of room from the 
 ) {
   set_time_limit(120s)
   var rng = random.new(Int(seed))
-  expect_moves_clear(any_layout(edit rng), any_size(edit rng, 0.1, 10.0))
-  expect_moves_clear(any_tall_layout(edit rng), any_size(edit rng, 0.1, 10.0))
+  for plan in [any_layout(edit rng), any_tall_layout(edit rng)] {
+    step = any_size(edit rng, 0.1, 10.0)
+    for precision in Precision.all { expect_moves_clear(plan, step, precision) }
+  }
 }
 
-fn expect_moves_clear(take before: Layout, step: F64) {
+fn expect_moves_clear(take before: Layout, step: F64, precision: Precision) {
   var plan = before, moved = List<Int>()
-  for suggestion in Survey(plan, step).suggestions {
+  for suggestion in Survey(plan, step, precision).suggestions {
     :move(number, :nudge(by) | :hemmed_in(some(by)), _) = suggestion else continue
+    if precision is :whole { expect by == at(by.x.floor(), by.y.floor()) }
     plan.objects[number].form = moved_form(plan.objects[number].form, by)
     moved.push(number)
   }
@@ -747,12 +750,54 @@ fn expect_none_bars(plan: Layout, step: F64, moved: [Int]) {
   }
 }
 
+// Each line but the shifts, without its move.
+fn subjects(survey: Survey) -> List<Suggestion> {
+  survey.suggestions.filter_map(suggestion => match suggestion {
+    :move(object, _, worst) => Suggestion.move(object, :hemmed_in(none), worst)
+    :shift(_, _) => none
+    :spread(_, _) => copy suggestion
+  })
+}
+
+test "a whole move is the one in tenths rounded to the nearest, whenever that's clear" (seed: u32) {
+  set_time_limit(120s)
+  var rng = random.new(Int(seed))
+  (plan, step) = (any_layout(edit rng), any_size(edit rng, 0.1, 10.0))
+  (fine, whole) = (Survey(plan, step), Survey(plan, step, :whole))
+  for i, suggestion in fine.suggestions {
+    :move(number, remedy, worst) = suggestion else continue
+    :nudge(by) | :hemmed_in(some(by)) = remedy else continue
+    rounded = at(by.x.round(), by.y.round())
+
+    // A move has to have 0.01 mm to spare, and a gap may be out by the tolerance.
+    var moved = Layout { ..plan, gap: plan.gap + 0.02 }
+    moved.objects[number].form = moved_form(plan.objects[number].form, rounded)
+    spots = Survey(moved, step).outcomes.flatten().flat_map(spots_in)
+    if spots.any(spot => spot.obstacle == :object(number)) { continue }
+
+    expected: Remedy = if remedy is :nudge(_) { :nudge(rounded) } else { :hemmed_in(rounded) }
+    expect whole.suggestions[i] == :move(number, expected, worst)
+  }
+}
+
+test "whole millimetres change no outcome, and nothing about what's to be moved" (seed: u32) {
+  set_time_limit(120s)
+  var rng = random.new(Int(seed))
+  (plan, step) = (any_tall_layout(edit rng), any_size(edit rng, 0.1, 10.0))
+  (fine, whole) = (Survey(plan, step), Survey(plan, step, :whole))
+  expect whole.outcomes == fine.outcomes and subjects(whole) == subjects(fine)
+}
+
 test "after a suggested shift, the object bars no vehicle on any route" (seed: u32) {
   set_time_limit(120s)
   var rng = random.new(Int(seed))
-  var plan = any_tall_layout(edit rng), shifted = List<Int>()
-  step = any_size(edit rng, 0.1, 10.0)
-  for suggestion in Survey(plan, step).suggestions {
+  (plan, step) = (any_tall_layout(edit rng), any_size(edit rng, 0.1, 10.0))
+  for precision in Precision.all { expect_shifts_clear(plan, step, precision) }
+}
+
+fn expect_shifts_clear(take before: Layout, step: F64, precision: Precision) {
+  var plan = before, shifted = List<Int>()
+  for suggestion in Survey(plan, step, precision).suggestions {
     :shift(number, tenths) = suggestion else continue
     Heights { low, high } = plan.objects[number].heights else panic("only a height can be shifted")
     by = tenths * 100_000_000
@@ -763,27 +808,46 @@ test "after a suggested shift, the object bars no vehicle on any route" (seed: u
   expect_none_bars(plan, step, shifted)
 }
 
-// Tries every tenth, as far as the generated heights go. Each tier comes with its highest rails.
-fn plain_shift(object: Slab, too_near: [(Slab, F64)], gap: F64) -> Int? {
+// Each tier comes with its highest rails.
+fn plain_shift_works(object: Slab, too_near: [(Slab, F64)], gap: F64, tenths: Int) -> Bool {
   barred = too_near.filter(((slab, _)) => not plain.pass(slab, object, gap))
-  rails = try barred.map(((_, highest)) => highest).max()
+  rails = barred.map(((_, highest)) => highest).max() else return false
+  by = F64(tenths) / 10.0
+  shifted = Slab { low: object.low + by, high: object.high + by }
+  counts = if tenths > 0 { object.low > rails } else { shifted.high > rails }
+  counts and too_near.all(((slab, _)) => plain.pass(slab, shifted, gap))
+}
+
+// Tries every tenth, as far as the generated heights go.
+fn plain_shift(object: Slab, too_near: [(Slab, F64)], gap: F64) -> Int? {
   for size in 1..2000 {
     for tenths in [size, -size] {
-      by = F64(tenths) / 10.0
-      shifted = Slab { low: object.low + by, high: object.high + by }
-      counts = if tenths > 0 { object.low > rails } else { shifted.high > rails }
-      if counts and too_near.all(((slab, _)) => plain.pass(slab, shifted, gap)) { return tenths }
+      if plain_shift_works(object, too_near, gap, tenths) { return tenths }
     }
   }
 
   none
 }
 
+// Tries that shift rounded to the nearest millimetre, then rounded up, and then every millimetre.
+fn plain_whole_shift(object: Slab, too_near: [(Slab, F64)], gap: F64) -> Int? {
+  fine = try plain_shift(object, too_near, gap)
+  var tries: List<Int> = [(fine + 5 * fine.sign()) / 10, (fine + 9 * fine.sign()) / 10]
+  for mm in 1..=200 { tries.extend([mm, -mm]) }
+  tries.map(mm => mm * 10).first_where(tenths => plain_shift_works(object, too_near, gap, tenths))
+}
+
+fn shifts_of(survey: Survey, object: Int) -> List<Int> {
+  survey.suggestions.filter_map(each => {
+    if each is :shift(shifted, tenths) and shifted == object { tenths } else { none }
+  })
+}
+
 test "the shift that's suggested is the first that works when every tenth is tried" (seed: u32) {
   set_time_limit(120s)
   var rng = random.new(Int(seed))
   (plan, step) = (any_tall_layout(edit rng), any_size(edit rng, 4.0, 10.0))
-  survey = Survey(plan, step)
+  (survey, whole) = (Survey(plan, step), Survey(plan, step, :whole))
   sweeps = sweeps_of(plan, step, survey.outcomes)
   for number, object in plan.objects {
     var too_near = List<(Slab, F64)>(), is_in_doubt = false
@@ -799,12 +863,10 @@ test "the shift that's suggested is the first that works when every tenth is tri
     // Within the tolerance, a tier may or may not count as too near.
     if is_in_doubt { continue }
 
-    suggested = survey.suggestions.filter_map(each => {
-      if each is :shift(shifted, tenths) and shifted == number { tenths } else { none }
-    })
-
-    expect suggested.size <= 1
+    (suggested, rounded) = (shifts_of(survey, number), shifts_of(whole, number))
+    expect suggested.size <= 1 and rounded.size <= 1
     expect suggested.first() == plain_shift(plain.slab_of(object), too_near, plan.gap)
+    expect rounded.first() == plain_whole_shift(plain.slab_of(object), too_near, plan.gap)
   }
 }
 
