@@ -674,3 +674,45 @@ test "the README's example with a bridge and a flyover" with scenarios {
     expect run_command("raised.layout").exit_code == 0
   })
 }
+
+fn hairpin(radius: F64) -> Text {
+  "route inner\n-400 -{radius}\n0 -{radius}\n0 {radius} via {radius} 0\n-400 {radius}\n"
+}
+
+// The track between the mk3's pivots turns by 89.6 degrees.
+test "a coach that only just fits a curve strikes the van nearby" with scenarios {
+  input = coach_and_van
+    + hairpin(151.2)
+    + "route stub\n-100 12\n68 12\nkeep van off inner\nkeep mk3 off stub\n"
+  with_tool(() => {
+    expect run_command("-", input: input) == CommandResult {
+      exit_code: 1,
+      stdout: heading + """
+        Route inner, 1275 long
+          May use it: (none)
+          mk3 is barred:
+            strikes  van on stub  gap  -3.02  needs 2.50  middle  at (88.0, 28.0)
+          van is kept off
+
+        Route stub, 168 long
+          May use it: (none)
+          mk3 is kept off
+          van is barred:
+            strikes  mk3 on inner  gap  -3.02  needs 2.50  end  at (88.0, 28.0)
+
+        Suggestions
+          Move inner away from stub. They need at least 5.6 more at (88.0, 28.0)
+
+        """,
+    }
+  })
+}
+
+test "a coarse step doesn't make a curve too sharp" with scenarios {
+  step = each("5", "10")
+  with_tool(() => {
+    expect run_command("- --step {step}", input: plain_mk3 + hairpin(155.0)) == CommandResult {
+      stdout: heading.replace("0.25", step) + "Route inner, 1287 long\n  May use it: mk3\n",
+    }
+  })
+}
