@@ -108,6 +108,30 @@ fn other_pivot_along(line: [Point], along: F64, pivots: F64) -> F64 {
 // A centre line. A loop's last point is the same as its first.
 pub data Line { points: List<Point>, is_loop: Bool = false }
 
+// The longest pivot spacing that never has a right angle of track between the pivots. For that,
+// they would have to reach from one segment to a later one, and past every point on the way.
+pub fn Line.longest_pivots(self) -> F64 {
+  line = if @is_loop { @points + @points[1..] } else { @points }
+  var longest = F64.infinity()
+  for rear in 1..line.size - 1 {
+    var reach = 0.0, turn = 0.0
+    for i in rear..line.size - 1 {
+      reach = max(reach, distance(line[rear], line[i]))
+      turn += turn_at(line[i - 1], line[i], line[i + 1])
+      if turn.abs().to_degrees() >= 89.99995 { longest = min(longest, reach) }
+    }
+  }
+
+  longest
+}
+
+// In radians, and positive to the left.
+fn turn_at(before: Point, corner: Point, after: Point) -> F64 {
+  (a, b) =
+    (at(corner.x - before.x, corner.y - before.y), at(after.x - corner.x, after.y - corner.y))
+  (a.x * b.y - a.y * b.x).atan2(a.x * b.x + a.y * b.y)
+}
+
 // How far the rear pivot rolls.
 pub fn Line.travel(self, shape: Shape) -> F64 {
   length(@points)

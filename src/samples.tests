@@ -119,6 +119,14 @@ pub fn any_shape(edit rng: Rng) -> Shape {
   }
 }
 
+// A vehicle whose pivots are a little nearer or farther apart than the line's curves allow. It may
+// be any size if they don't set a limit that a vehicle could have.
+pub fn any_tight_shape(edit rng: Rng, line: Line) -> Shape {
+  shape = any_shape(edit rng)
+  pivots = line.longest_pivots() + any_size(edit rng, 0.001, 10.0).copysign(rng.float() - 0.7)
+  if 1.0 <= pivots <= 1000.0 { Shape { ..shape, pivots } } else { shape }
+}
+
 pub fn any_line(edit rng: Rng) -> Line {
   if rng.below(6) == 0 {
     return circle(any_size(edit rng, 20.0, 200.0), 5 + rng.below(60))

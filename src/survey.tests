@@ -5,7 +5,8 @@ import ./layout { Form, Object, Route, Vehicle }
 import ./motion { Motion }
 import ./plain { Line, Slab, at }
 import ./samples {
-  Build, Piece, Wander, any_layout, any_line, any_shape, any_size, any_tall_layout, track_of,
+  Build, Piece, Wander, any_layout, any_line, any_shape, any_size, any_tall_layout, any_neighbour,
+  any_tight_shape, arc_of, track_of,
 }
 import ./scan { Scan }
 import ./track { Shape }
@@ -212,6 +213,33 @@ test "trains that are approved at a coarse step keep the gap wherever they meet"
   outcomes = Survey(plan, 10.0).outcomes
   expect spots_in(outcomes[0][0]).count(spot => spot.obstacle == train(1, 1)) == 1
   expect spots_in(outcomes[1][1]).count(spot => spot.obstacle == train(0, 0)) == 1
+}
+
+test "no step approves a vehicle that a finer one shows to be struck" (seed: u32) {
+  set_time_limit(120s)
+  var rng = random.new(Int(seed))
+  curve = Line { points: arc_of(any_size(edit rng, 10.0, 150.0), 0.0, 3.0) }
+  line = if rng.below(2) == 0 { curve } else { any_line(edit rng) }
+  plan = Layout {
+    gap: 0.0,
+    vehicles: [any_tight_shape(edit rng, line), any_shape(edit rng)].map(shape => Vehicle {
+      name: "van",
+      shape,
+    }),
+    routes: [copy line, any_neighbour(edit rng, line)].map(each => Route {
+      name: "main",
+      track: track_of(each),
+    }),
+    kept_off: Set.of([Run { route: 0, vehicle: 1 }, Run { route: 1, vehicle: 0 }]),
+  }
+
+  var is_struck = [false; 4]
+  for step in [0.1, any_size(edit rng, 0.1, 2.0), any_size(edit rng, 2.0, 10.0), 10.0] {
+    for i, outcome in Survey(plan, step).outcomes.flatten() {
+      if is_struck[i] { expect outcome is :barred(_) }
+      if spots_in(outcome).any(spot => spot.approach.gap <= 0.0) { is_struck[i] = true }
+    }
+  }
 }
 
 // The two sides are 31 mm apart between x = 0 and x = 500. Where they part, each end swings 5 mm.

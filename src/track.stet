@@ -489,6 +489,12 @@ pub fn Track.steps(self, shape: Shape, step: F64) -> Steps fails Misfit {
   Steps { count, spacing, allowance: shape.farthest_move(spacing, longest_front_move) / 2.0 }
 }
 
+// Whether a vehicle can run on a track doesn't depend on the step. If it did, a step could take a
+// train off its route, and so get another approved that it strikes.
+pub proof fn any_step_fits_if_one_does(track: Track, shape: Shape, step: Step, other: Step) {
+  claim not (track.steps(shape, step) returns _ and track.steps(shape, other) fails _)
+}
+
 // The farthest that the front pivot rolls in one step, on a track with no sharp turn.
 //
 // While each pivot stays on one segment, the front one only gains speed or only loses it. So the

@@ -1,7 +1,9 @@
 import random
 import ./arc
 import ./plain { Line, at }
-import ./samples { Build, Measured, Wander, any_line, any_shape, any_size, circle, coach, track_of }
+import ./samples {
+  Build, Measured, Wander, any_line, any_shape, any_size, any_tight_shape, circle, coach, track_of,
+}
 
 fn rolled(line: Line, shape: Shape, step: F64) -> (List<Rectangle>, Steps) {
   track = track_of(line)
@@ -81,6 +83,20 @@ test "a sharp turn is refused even if the route ends just after it" {
 
 test "a loop that's too small is refused" {
   expect rolled(circle(each(10.0, 100.0, 140.0), 90), coach, 1.0) fails :too_sharp(_)
+}
+
+test "at any step, a turn is too sharp just if a right angle fits between the pivots" (seed: u32) {
+  var rng = random.new(Int(seed))
+  line = any_line(edit rng)
+  (track, shape) = (track_of(line), any_tight_shape(edit rng, line))
+  for step in [any_size(edit rng, 0.1, 10.0), 10.0] {
+    _ = track.steps(shape, step) catch misfit {
+      expect misfit is :too_short or shape.pivots > line.longest_pivots()
+      continue
+    }
+
+    expect shape.pivots <= line.longest_pivots()
+  }
 }
 
 test "wobbles in the measurements don't add up to a sharp turn" {
