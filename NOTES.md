@@ -5,7 +5,7 @@ None.
 
 ## Rules that must always hold
 1. A vehicle is approved for a route only if each of its tiers keeps the required gap from everything: either in height, or on the plan at every tested position, plus the allowance for the step size.
-2. An approved vehicle keeps the gap between the tested positions too. A coarse step may bar it, but never lets it through.
+2. An approved vehicle keeps the gap between the tested positions too. A coarse step may bar it, but never lets it through: no step approves a vehicle that a finer one shows to be struck.
 3. Each object that's struck or too close is listed exactly once for each vehicle and route, at its worst place over the tiers that don't pass it.
 4. Gaps match the plain version's to within 0.005 mm.
 5. Asking for a wider gap never gets a barred vehicle approved.
@@ -28,7 +28,7 @@ None.
 - Two vehicles that clash are both barred. Once the layout keeps one off its route, the other is approved.
 - Every step is a tested position, but a vehicle is only seated at one if the bounds can't show that it's no nearer than another. The gaps are those of seating them all, to within the tolerance.
 - A vehicle is checked both ways round, so its longer overhang counts at both ends.
-- A vehicle is barred, with no list of spots, if its pivots don't fit on a route or the track between them turns by a right angle or more, even in a curl at the very end. It then doesn't count as a passing train on that route. One that's barred for any other reason still does.
+- A vehicle is barred, with no list of spots, if its pivots don't fit on a route or the track between them turns by a right angle or more, even in a curl at the very end. The step has no part in that, and the place that's named is where the first such turn reaches a right angle. The vehicle then doesn't count as a passing train on that route. One that's barred for any other reason still does.
 - At each end of a route, the body overhangs the last point. Anything there counts, even a buffer stop.
 - A route is also checked against itself, as where a dogbone's sides run together. Two vehicles on it are following each other, and aren't checked, if they're less than about two lengths apart, or too near for the route's tightest right-angle turn to fit under and between them. That doesn't grow with the gap or the step.
 - A very wide gap applies to the vehicle ahead on a curve, once the two no longer count as following. So a gap of about a vehicle's length or more can bar it, as `gap 300` bars a coach on a plain oval for its own kind. `single` stops that.

@@ -88,7 +88,13 @@ pub type Track {
   parts_per_mm: F64,
   // The length of the shortest stretch that turns too sharply for any vehicle to span it.
   pub readonly shortest_sharp_turn: F64,
+  // In order along the track, each of those turns that has a shorter chord than any before it.
+  sharp_turns: List<SharpTurn>,
 }
+
+// The track between two segments that differ in heading by a right angle or more. Pivots that are
+// farther apart than its chord would be on both at once.
+data SharpTurn { chord: F64, end: Point }
 
 // A loop's last point is the same as its first.
 pub fn Track.new(points: [Point], is_loop: Bool) -> Track {
@@ -124,8 +130,10 @@ pub fn Track.new(points: [Point], is_loop: Bool) -> Track {
   }
 
   index.push(u32(segments.size - 1))
+  (shortest_sharp_turn, sharp_turns) = find_sharp_turns(segments)
   Track {
-    shortest_sharp_turn: shortest_sharp_turn(segments),
+    shortest_sharp_turn,
+    sharp_turns,
     xs: segments.map(segment => segment.start.x),
     ys: segments.map(segment => segment.start.y),
     segments,
@@ -154,16 +162,23 @@ fn mark_arcs(edit segments: [Segment]) {
   }
 }
 
-// The least track between two segments that differ in heading by a right angle or more.
-fn shortest_sharp_turn(segments: [Segment]) -> F64 {
-  var shortest = F64.infinity()
-  for leftward in [1.0, -1.0] {
-    // The earlier segments that no later one has turned back past.
-    var starts = Deque<Int>()
-    for number, segment in segments {
+// Gives a track's `shortest_sharp_turn` and its `sharp_turns`.
+fn find_sharp_turns(segments: [Segment]) -> (F64, List<SharpTurn>) {
+  var shortest = F64.infinity(), turns = List<SharpTurn>()
+
+  // For each way of turning, the earlier segments that no later one has turned back past.
+  var earlier = [Deque<Int>(), Deque<Int>()]
+  for number, segment in segments {
+    for way, leftward in [1.0, -1.0] {
+      edit starts = earlier[way]
       while starts.first() is some(start)
           and leftward * (segment.heading - segments[start].heading) >= sharpest_turn {
         shortest = min(shortest, segment.along - segments[start + 1].along)
+        chord = segments[start].end.distance_to(segment.start)
+        if chord < (turns.last()?.chord else F64.infinity()) {
+          turns.push(SharpTurn { chord, end: segment.start })
+        }
+
         _ = starts.pop_front()
       }
 
@@ -176,7 +191,7 @@ fn shortest_sharp_turn(segments: [Segment]) -> F64 {
     }
   }
 
-  shortest
+  (shortest, turns)
 }
 
 // The number of the segment that's this far along. The first and last go on for ever.
@@ -410,19 +425,18 @@ fn Track.travel(self, pivots: F64) -> F64 {
   fail Misfit.too_short
 }
 
-// The start of the first segment that differs in heading from an earlier one by a right angle or
-// more.
-fn sharp_turn_in(span: [Segment]) -> Point? {
-  if span[span.size - 1].turned - span[0].turned < sharpest_turn { return none }
+// True if any two of the segments differ in heading by a right angle or more.
+fn has_sharp_turn(span: [Segment]) -> Bool {
+  if span[span.size - 1].turned - span[0].turned < sharpest_turn { return false }
 
   var lowest = span[0].heading, highest = span[0].heading
   for segment in span {
     lowest = min(lowest, segment.heading)
     highest = max(highest, segment.heading)
-    if highest - lowest >= sharpest_turn { return segment.start }
+    if highest - lowest >= sharpest_turn { return true }
   }
 
-  none
+  false
 }
 
 // True if the track turns by less than a right angle over both stretches and all that's between. On
@@ -439,7 +453,7 @@ pub fn Track.is_gentle_across(self, one: Stretch, other: Stretch) -> Bool {
 
 fn Track.is_gentle(self, first: Int, last: Int) -> Bool {
   (@segments[last].heading - @segments[first].heading).abs() < sharpest_turn
-    and sharp_turn_in(@segments[first..last + 1]) is none
+    and not has_sharp_turn(@segments[first..last + 1])
 }
 
 // The most that a vehicle may roll from one tested position to the next.
@@ -456,12 +470,6 @@ pub data Steps {
   allowance: F64,
 } where 1 <= count <= 1 << 53 and 0.0 <= spacing <= 1e8 and 0.0 <= allowance <= 1e8
 
-// True if no turn is too sharp for these pivots, wherever they are. Until the track has turned by a
-// right angle, it's at most the square root of 2 times as long as the straight line.
-fn Track.is_gentle_for(self, pivots: F64, step: F64) -> Bool {
-  1.42 * pivots + step < @shortest_sharp_turn
-}
-
 // Divides a vehicle's run from one end to the other into equal steps of at most `step`.
 pub fn Track.steps(self, shape: Shape, step: F64) -> Steps fails Misfit {
   // No step is longer than was asked for, and the allowance covers at least half of one.
@@ -475,14 +483,13 @@ pub fn Track.steps(self, shape: Shape, step: F64) -> Steps fails Misfit {
   }
 
   travel = @travel(shape.pivots)
+  if @sharp_turns.first_where(turn => turn.chord < shape.pivots) is some(turn) {
+    fail Misfit.too_sharp(turn.end)
+  }
+
   count = max((travel / step).ceil().to_int() else panic("a length and a step are finite"), 1)
   spacing = travel / F64(count)
-
-  longest_front_move = if @is_gentle_for(shape.pivots, step) {
-    @longest_front_move(shape.pivots, count, spacing)
-  } else {
-    @try_every_step(shape.pivots, count, spacing)
-  }
+  longest_front_move = @longest_front_move(shape.pivots, count, spacing)
 
   // Part-way through a step, the moves from its start and to its end add up to the whole step's,
   // so one of them is at most half.
@@ -495,7 +502,7 @@ pub proof fn any_step_fits_if_one_does(track: Track, shape: Shape, step: Step, o
   claim not (track.steps(shape, step) returns _ and track.steps(shape, other) fails _)
 }
 
-// The farthest that the front pivot rolls in one step, on a track with no sharp turn.
+// The farthest that the front pivot rolls in one step, if no turn is too sharp for it.
 //
 // While each pivot stays on one segment, the front one only gains speed or only loses it. So the
 // longest step is the first, the last, or beside a place where a pivot changes segments. Few of
@@ -572,38 +579,6 @@ fn Track.longest_of_steps(self, pivots: F64, spacing: F64, first: Int, last: Int
     front_along = @seat(pivots, F64(position) * spacing).front_along
     longest = max(longest, front_along - front_was)
     front_was = front_along
-  }
-
-  longest
-}
-
-// The same as `longest_front_move`, for any track. It fails at the first turn that's too sharp.
-fn Track.try_every_step(self, pivots: F64, count: Int, spacing: F64) -> F64 fails Misfit {
-  claim if succeeds { not (result < 0.0) }
-
-  last = @segments.size - 1
-  var rear_on = 0, front_on = 0, front_was = 0.0, longest = 0.0
-  for position in 0..=count {
-    rear_along = F64(position) * spacing
-    (rear_was_on, front_was_on) = (rear_on, front_on)
-    while rear_on < last and @segments[rear_on + 1].along <= rear_along { rear_on += 1 }
-    rear = @segments[rear_on].point_at(rear_along - @segments[rear_on].along)
-    front_on = @front_on(rear, pivots, max(front_on, rear_on))
-
-    // This span has all the track that was under the vehicle at any time during the step.
-    if front_on != front_was_on
-        and sharp_turn_in(@segments[rear_was_on..front_on + 1]) is some(point) {
-      fail Misfit.too_sharp(point)
-    }
-
-    front_along = @segments[front_on].along + @segments[front_on].crossings(rear, pivots).1
-    if position > 0 { longest = max(longest, front_along - front_was) }
-    front_was = front_along
-  }
-
-  // If a route curls back at its end, the run stops before the front pivot has come to the turn.
-  if not @is_loop and sharp_turn_in(@segments[rear_on..]) is some(point) {
-    fail Misfit.too_sharp(point)
   }
 
   longest

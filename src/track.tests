@@ -104,18 +104,35 @@ test "wobbles in the measurements don't add up to a sharp turn" {
   expect_plain_positions(wobbly, coach, 7.0)
 }
 
-// Skipping steps has to find the same longest step as trying them all, and the same sharp turn.
+// The farthest that the front pivot rolls in one step.
+fn Track.try_every_step(self, pivots: F64, count: Int, spacing: F64) -> F64 {
+  last = @segments.size - 1
+  var rear_on = 0, front_on = 0, front_was = 0.0, longest = 0.0
+  for position in 0..=count {
+    rear_along = F64(position) * spacing
+    while rear_on < last and @segments[rear_on + 1].along <= rear_along { rear_on += 1 }
+    rear = @segments[rear_on].point_at(rear_along - @segments[rear_on].along)
+    front_on = @front_on(rear, pivots, max(front_on, rear_on))
+    front_along = @segments[front_on].along + @segments[front_on].crossings(rear, pivots).1
+    if position > 0 { longest = max(longest, front_along - front_was) }
+    front_was = front_along
+  }
+
+  longest
+}
+
+// Skipping steps has to find the same longest step as trying them all.
 fn expect_same_as_every_step(line: Line, shape: Shape, step: F64) {
   track = track_of(line)
   travel = track.travel(shape.pivots) catch _ { return }
-  count = max((travel / step).ceil().to_int() else panic("it's finite"), 1)
-  spacing = travel / F64(count)
-  longest = track.try_every_step(shape.pivots, count, spacing) catch misfit {
-    expect track.steps(shape, step) fails found and found == misfit
+  if shape.pivots > line.longest_pivots() {
+    expect track.steps(shape, step) fails :too_sharp(_)
     return
   }
 
-  expected = shape.farthest_move(spacing, longest) / 2.0
+  count = max((travel / step).ceil().to_int() else panic("it's finite"), 1)
+  spacing = travel / F64(count)
+  expected = shape.farthest_move(spacing, track.try_every_step(shape.pivots, count, spacing)) / 2.0
   expect track.steps(shape, step).allowance.is_near(expected, 1e-6)
 }
 
@@ -175,6 +192,12 @@ test "a bearing is from the nearest segment" (measured: Measured, x: i8, y: i8, 
 test "on any track, each corner stays within the allowance of a tested position" (seed: u32) {
   var rng = random.new(Int(seed))
   (line, shape, step) = (any_line(edit rng), any_shape(edit rng), any_size(edit rng, 0.5, 10.0))
+  for each in [shape, any_tight_shape(edit rng, line)] {
+    expect_within_allowance(edit rng, line, each, step)
+  }
+}
+
+fn expect_within_allowance(edit rng: random.Rng, line: Line, shape: Shape, step: F64) {
   expect_same_as_every_step(line, shape, step)
   (bodies, steps) = rolled(line, shape, step) catch _ { return }
 
