@@ -490,6 +490,41 @@ test "a shift may take a height past the limit, which is then written as the lim
   })
 }
 
+test "a raise isn't offered if it takes an underside past the limit" with scenarios {
+  input = plain_mk3
+    + """
+      tier mk3 body to 4998 width 36
+      tier mk3 pole to 5000 width 10
+
+      """
+    + single_ring("ring")
+    + """
+      post sign 0 421 radius 1.5
+      height sign 40 to 60
+      post lamp 412 0 radius 1.5
+      height lamp 40 to 60
+      """
+
+  with_tool(() => {
+    expect run_command("-", input: input) == CommandResult {
+      exit_code: 1,
+      stdout: heading + """
+        Route ring, 2765 long
+          May use it: (none)
+          mk3 is barred:
+            strikes  sign  gap  -13.58  needs 2.19  body middle  at (0.0, 421.0)
+            strikes  lamp  gap   -4.58  needs 2.19  body middle  at (412.0, 0.0)
+
+        Suggestions
+          Move sign 15.8, by adding (0.0, -15.8) to its position
+          Move lamp 6.8, by adding (-6.8, 0.0) to its position
+          Or raise lamp by 4960.0
+
+        """,
+    }
+  })
+}
+
 const plain_mk3 = "gap 2\nvehicle mk3 length 303 width 36 pivots 213\n"
 
 // Expects these suggestions with --whole, and above them the same report as without it.

@@ -24,6 +24,17 @@ test "nothing is raised over a vehicle that has no top" {
   expect shift(60.0, 70.0, [tier(0.0, none)]) is none
 }
 
+test "a lowering takes the place of a raise that would put the underside above 5,000" {
+  expect shift(4990.0, 5000.0, [tier(100.0, 4998.0)], each(Precision.all)) == 100
+  expect shift(4990.0, 5000.0, [tier(100.0, 4998.001)], each(Precision.all)) == -49_020
+  expect shift(4990.0, 5000.0, [tier(0.0, 4998.001)], each(Precision.all)) is none
+}
+
+test "a raise isn't rounded up past 5,000" {
+  expect shift(4990.5, 5000.0, [tier(100.0, 4998.0)]) == 95
+  expect shift(4990.5, 5000.0, [tier(100.0, 4998.0)], :whole) == -49_020
+}
+
 test "an object stops between two tiers only if it fits there" {
   expect shift(39.0, 47.0, [tier(52.0, 90.0), tier(0.0, 40.0)]) == 30
   expect shift(39.0, 47.0, [tier(51.9, 90.0), tier(0.0, 40.0)]) == 530

@@ -436,6 +436,12 @@ test "a wall at the end of a siding is moved back, and not sideways" {
   expect remedies(straight + "edge wall\n-15 -200\n-15 200") == [:nudge(at(-7.5, 0.0))]
 }
 
+test "nothing is moved off the plan, where the file couldn't say that it is" {
+  by_the_edge = straight.replace("0 0\n500 0", "0 999982\n500 999982")
+  expect remedies(by_the_edge + "post mast 250 999998 radius 0") == [:nudge(at(0.0, 1.3))]
+  expect remedies(by_the_edge + "post mast 250 999998 radius 1") == [:hemmed_in(at(0.0, -34.3))]
+}
+
 test "a mast isn't moved out of one train's way and into another's" {
   text = straight + "route other\n0 36\n500 36\npost mast 250 16 radius 1"
   expect remedies(text) == [:hemmed_in(at(0.0, -34.3))]
