@@ -5,12 +5,15 @@ pub type Height = Int
 
 pub const per_mm = 1_000_000_000
 
+// A layout file can't give a height that's farther from zero than this.
+pub const max_height = 5000 * per_mm
+
 pub fn of_mm(mm: F64) -> Height {
   (mm * F64(per_mm)).round().to_int() else panic("heights and gaps are a few metres at most")
 }
 
 // An object's underside and top, or the lowest and highest that a route's rails may be.
-pub data Heights { low: Height, high: Height }
+pub data Heights { low: Height, high: Height } where -max_height <= low <= high <= max_height
 
 pub const baseboard = Heights { low: 0, high: 0 }
 

@@ -11,7 +11,6 @@ import ./track { Shape, Track, max_size }
 const max_coordinate = 1_000_000.0
 const max_gap = 1000.0
 
-const max_height = 5000.0
 const max_tiers = 8
 
 // Points that are nearer than this are one point that was written twice.
@@ -500,7 +499,8 @@ fn parse_heights(line: Int, low_text: Str, high_text: Str) -> Heights {
 }
 
 fn parse_height(line: Int, text: Str) -> Height {
-  heights.of_mm(parse_number(line, text, "a height", -max_height, max_height))
+  limit = F64(heights.max_height / heights.per_mm)
+  heights.of_mm(parse_number(line, text, "a height", -limit, limit))
 }
 
 // The numbers are separated by spaces or a comma, so that they can be pasted from a spreadsheet.

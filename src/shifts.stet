@@ -2,14 +2,21 @@
 // it.
 //
 // A shift is in whole tenths of a millimetre, and is negative if it's downward.
-import ./heights { Extent, Height, Heights, is_enough, least_space, per_mm }
+import ./heights { Extent, Height, Heights, is_enough, least_space, max_height, per_mm }
 import ./precision { Precision }
 
 const tenth = per_mm / 10
 
 // True if each tier has the gap, and more than nothing, over or under the object after a shift.
-pub spec fn clears(object: Heights, tenths: Int, tier: Extent, gap: Height) -> Bool {
+spec fn clears(object: Heights, tenths: Int, tier: Extent, gap: Height) -> Bool {
   (low, high) = (object.low + tenths * tenth, object.high + tenths * tenth)
+  is_enough(tier.low - high, gap) or tier.high is some(top) and is_enough(low - top, gap)
+}
+
+// The same, once the club has written the new heights, with any that's past the limit as the limit.
+pub spec fn clears_as_written(object: Heights, tenths: Int, tier: Extent, gap: Height) -> Bool {
+  low = (object.low + tenths * tenth).clamp(-max_height, max_height)
+  high = (object.high + tenths * tenth).clamp(-max_height, max_height)
   is_enough(tier.low - high, gap) or tier.high is some(top) and is_enough(low - top, gap)
 }
 

@@ -127,12 +127,12 @@ spec fn is_judged(outcome: Outcome, findings: Findings, layout: Layout, run: Run
   }
 }
 
-// True if a tier passes an object that's been raised or lowered.
+// True if a tier passes an object that's been raised or lowered in the file.
 spec fn passes_after(layout: Layout, layer: Layer, object: Int, tenths: Int) -> Bool {
   layout.objects.get(object)?.heights is some(own)
     and layout.extent(layer) returns _
     and heights.of_mm(layout.gap) returns _
-    and shifts.clears(own, tenths, layout.extent(layer), heights.of_mm(layout.gap))
+    and shifts.clears_as_written(own, tenths, layout.extent(layer), heights.of_mm(layout.gap))
 }
 
 // True if it has each tier that's short of room from the object, of the first so many vehicles on a

@@ -6,7 +6,7 @@ import ./motion { Motion }
 import ./plain { Line, Slab, at }
 import ./samples {
   Build, Piece, Wander, any_layout, any_line, any_shape, any_size, any_tall_layout, any_neighbour,
-  any_tight_shape, arc_of, track_of,
+  any_tight_shape, arc_of, between, track_of,
 }
 import ./scan { Scan }
 import ./track { Shape }
@@ -781,6 +781,33 @@ fn expect_none_bars(plan: Layout, step: F64, moved: [Int]) {
     for spot in spots_in(outcome) {
       expect not moved.any(number => spot.obstacle == :object(number))
     }
+  }
+}
+
+// A layout file with one object, which is a post if it has one point.
+fn file_with(rest: Str, keyword: Str, points: [Point]) -> Text {
+  lines = points.map(point => "{point.x.to_fixed(3)} {point.y.to_fixed(3)}")
+  if lines is [centre] { return "{rest}\npost it {centre} radius 1" }
+  "{rest}\n{keyword} it\n{lines.join("\n")}"
+}
+
+test "at the edge of the plan, a move can be made in the file, and then clears" (seed: u32) {
+  var rng = random.new(Int(seed))
+  way = rng.choice([at(1.0, 0.0), at(0.0, 1.0), at(-1.0, 0.0), at(0.0, -1.0)]) else panic("four")
+  end = way.times(1e6 - between(edit rng, 0.0, 40.0))
+  start = end.minus(way.times(rng.float() * F64(rng.below(2)) * 300.0))
+    .plus(way.turned_left().times(200.0))
+  rest = straight.replace("0 0\n500 0", "{start.x} {start.y}\n{end.x} {end.y}")
+  keyword = if rng.below(2) == 0 { "edge" } else { "points" }
+  points = List.filled_by(1 + rng.below(3), _ => {
+    way.times(1e6 - between(edit rng, 0.0, 30.0))
+      .plus(way.turned_left().times(between(edit rng, -30.0, 30.0)))
+  })
+
+  for precision in Precision.all {
+    [:nudge(by) | :hemmed_in(some(by))] =
+      remedies(file_with(rest, keyword, points), precision) else continue
+    expect outcome(file_with(rest, keyword, points.map(point => point.plus(by))), 0.25) == :approved
   }
 }
 
