@@ -9,11 +9,11 @@ None.
 3. Each object that's struck or too close is listed exactly once for each vehicle and route, at its worst place over the tiers that don't pass it.
 4. Gaps match the plain version's to within 0.005 mm.
 5. Asking for a wider gap never gets a barred vehicle approved.
-6. If I move something as suggested, every vehicle that can run on a route clears it there.
+6. If I move something in the file as suggested, every vehicle that can run on a route clears it there.
 7. A mistake in my layout file is refused with its line number, and is never skipped.
 8. A loop that ends within 1 mm of its start gets exactly the report of the same loop closed on its start.
 9. A `route` that ends within 1 mm of its start is always refused, so no vehicle is approved with that join untested.
-10. If I raise or lower something as suggested, it bars no vehicle on any route.
+10. If I raise or lower something in the file as suggested, it bars no vehicle on any route.
 11. A layout with no `tier`, `height` or `level` gets the report of one that's judged on the plan alone, and as quickly.
 12. `--whole` changes nothing above `Suggestions`, and doesn't change the exit code.
 13. Without `--whole`, every layout gets the report that it got before there was such an option, as quickly.
@@ -36,9 +36,9 @@ None.
 - Where several places tie, as along a straight or an arc, the report names one of them. `end` or `middle` goes by that one, and so does the way that an object is first pushed in looking for its move.
 - An object's move is in tenths of a millimetre unless `--whole` is given, need only clear the tiers that don't pass it, and may not be the shortest. It isn't checked against other scenery. An object that stands on both sides of a track, or between two, is to be cut back, or moved right across if such a move is found.
 - A shift up or down is instead of the move or the cutting back, and isn't checked against other scenery either. Without `--whole`, it's the smallest in whole tenths, and on a tie it's a raise. An object is only raised if its underside is now above the highest rails where it bars a vehicle, and only lowered if its top stays above them. On a gradient, those are at the top of the range.
-- A shift is suggested even if it takes a height past 5,000 mm either way. That height is then written as the limit.
+- A shift may take a top above 5,000 mm or an underside below -5,000, which is then written as the limit. It never takes an underside above 5,000, though exactly that is allowed. Likewise, no move takes any of an object's points past the limit on coordinates.
 - With `--whole`, each number of a move is rounded to the nearest millimetre, and a half away from zero. Rule 6 outranks that: the rounded move is measured, with 0.01 mm to spare like any other, and if it isn't clear, the nearest whole move that is takes its place. If there's none within 2 mm each way of the rounded one, a move is looked for afresh in whole millimetres. If that finds no room, the object is to be cut back, or moved right across.
-- With `--whole`, rule 10 outranks rounding a shift to the nearest millimetre, since one that's rounded down is never enough. So 2.3 becomes 3. If that's too far, because it meets another tier or sinks the top to the rails, the smallest whole shift that will do takes its place, either way. If none will, there's no such line.
+- With `--whole`, rule 10 outranks rounding a shift to the nearest millimetre, since one that's rounded down is never enough. So 2.3 becomes 3. If that's too far, because it meets another tier, sinks the top to the rails or lifts the underside past the limit, the smallest whole shift that will do takes its place, either way. If none will, there's no such line.
 - The figure for cutting something back or spreading two routes is a lower bound that's rounded up, so run the check again afterwards.
 - A last point that's written again on the lines below it is still one point. The point before it is taken as written, even if it's within 1 mm of the start too.
 - The 1 mm is in a straight line, with a billionth of a millimetre to spare for rounding.

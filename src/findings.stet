@@ -498,8 +498,12 @@ fn find_move(
   room = required + solid.allowance + 2.0 * rounding
   var search = Search()
   moves.find(precision, moved_by => {
-    Worst { convoy, shortfall, approach } =
-      try search.worst(convoys, among, Target { solid, moved_by, room })
+    Worst { convoy, shortfall, approach } = search.worst(convoys, among, Target {
+      solid,
+      moved_by,
+      room,
+    }) else return moves.push_onto_plan(solid, moved_by)
+
     Push { shortfall, direction: moves.way_out(convoys[convoy].track(), approach) }
   })
 }

@@ -8,7 +8,7 @@ import ./scan { Dot, Scan }
 import ./track { Shape, Track, max_size }
 
 // The vector loops keep their precision up to these sizes.
-const max_coordinate = 1_000_000.0
+pub const max_coordinate = 1_000_000.0
 const max_gap = 1000.0
 
 const max_tiers = 8

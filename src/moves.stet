@@ -1,7 +1,9 @@
 // Looks for a short move that takes an object clear of every vehicle on every route.
 import ./geometry { Point }
+import ./layout { max_coordinate }
 import ./motion { Approach }
 import ./precision { Precision }
+import ./scenery { Solid }
 import ./track { Track }
 
 // An object that's hemmed in on both sides would be pushed to and fro for ever.
@@ -114,4 +116,25 @@ pub fn way_out(track: Track, approach: Approach) -> Point {
   } else {
     bearing.outward
   }
+}
+
+// A point of an arc or a scan is only kept to about a thousandth of a millimetre.
+const edge_of_plan = max_coordinate - 0.002
+
+// The file can't put an object past the edge of the plan, so that pushes it back as a train would.
+pub fn push_onto_plan(solid: Solid, move: Point) -> Push? {
+  for way in [
+    Point { x: F64(1).copysign(move.x), y: 0.0 },
+    Point { x: 0.0, y: F64(1).copysign(move.y) },
+  ] {
+    limit = edge_of_plan - move.dot(way)
+    if move.dot(way) == 0.0 or solid.bound.centre.dot(way) + solid.bound.extent(way) <= limit {
+      continue
+    }
+
+    shortfall = solid.farthest(way) - limit
+    if shortfall > 0.0 { return Push { shortfall, direction: way.times(-1.0) } }
+  }
+
+  none
 }

@@ -13,6 +13,7 @@ import ./track { Step }
 pub data Line { start: Point, step: Point, count: Int }
 
 fn Line.point(self, number: Int) -> Point { @start.plus(@step.times(F64(number))) }
+fn Line.end(self) -> Point { @point(@count - 1) }
 
 // Some of an object's points. `dots` is up to 16 loose ones, which may run on into the next
 // cluster.
@@ -74,6 +75,22 @@ pub fn Solid.new(form: read Form, step: Step, guide: fn(Point) -> Circle) -> Sol
 
 // About how many leaves its tree has.
 pub fn Solid.size(self) -> Int { @clusters.size * lanes + @lines.size }
+
+// How far along a unit vector its farthest point is, from the plan's origin.
+pub fn Solid.farthest(self, way: Point) -> F64 {
+  if @whole is :line(post) { return post.start.dot(way) }
+
+  var farthest = -F64.infinity()
+  for line in @lines {
+    farthest = max(farthest, max(line.start.dot(way), line.end().dot(way)))
+  }
+
+  for dots in @pieces {
+    for dot in dots { farthest = max(farthest, dot.point().dot(way)) }
+  }
+
+  farthest
+}
 
 // Adds points along a line until they're at most `step` apart, so that no corner slips between.
 fn filled_in(start: Point, end: Point, step: F64) -> Line {

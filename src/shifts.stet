@@ -25,7 +25,8 @@ pub spec fn clears_all(object: Heights, tenths: Int, tiers: [Extent], gap: Heigh
 }
 
 spec fn will_do(object: Heights, tenths: Int, tiers: [Extent], rails: Height, gap: Height) -> Bool {
-  (tenths > 0 and object.low > rails or tenths < 0 and object.high + tenths * tenth > rails)
+  (tenths > 0 and object.low > rails and object.low + tenths * tenth <= max_height
+      or tenths < 0 and object.high + tenths * tenth > rails)
     and clears_all(object, tenths, tiers, gap)
 }
 
@@ -70,6 +71,7 @@ pub fn find(
 
   rounded = least.sign() * least.abs().round_up(precision.in_tenths)
   if object.high + rounded * tenth > rails
+      and can_be_written(object, rounded)
       and tiers.all(tier => tier.passes(shifted(object, rounded), gap)) {
     return rounded
   }
@@ -79,6 +81,11 @@ pub fn find(
 
 fn shifted(object: Heights, tenths: Int) -> Extent {
   Extent { low: object.low + tenths * tenth, high: object.high + tenths * tenth }
+}
+
+// A top that passes the limit can be written as the limit. An underside would then be too low.
+fn can_be_written(object: Heights, tenths: Int) -> Bool {
+  object.low + tenths * tenth <= max_height
 }
 
 // An object is only raised if it's now above the rails, and only lowered if its top stays above
@@ -101,8 +108,10 @@ fn smallest(
     }
   }
 
-  up = if object.low > rails {
-    first_clear(object, tiers, gap, precision, is_upward: true)
+  up = if object.low > rails
+      and first_clear(object, tiers, gap, precision, is_upward: true) is some(raise)
+      and can_be_written(object, raise) {
+    some(raise)
   } else {
     none
   }

@@ -875,7 +875,12 @@ fn plain_shift_works(object: Slab, too_near: [(Slab, F64)], gap: F64, tenths: In
   rails = barred.map(((_, highest)) => highest).max() else return false
   by = F64(tenths) / 10.0
   shifted = Slab { low: object.low + by, high: object.high + by }
-  counts = if tenths > 0 { object.low > rails } else { shifted.high > rails }
+  counts = if tenths > 0 {
+    object.low > rails and shifted.low <= 5000.0
+  } else {
+    shifted.high > rails
+  }
+
   counts and too_near.all(((slab, _)) => plain.pass(slab, shifted, gap))
 }
 
