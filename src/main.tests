@@ -127,6 +127,19 @@ test "bad input exits with 2" with scenarios {
   })
 }
 
+test "a typing mistake at the top of a list is refused at its own line" with scenarios {
+  (points, line, word) =
+    each(("1000 0\npoints scan\nx,y\n500,10\n501,11\n", 7, "x,y"), ("l000 0\n2000 0\n", 5, "l000"))
+
+  input = "gap 2\nvehicle van length 80 width 32 pivots 40\nroute a\n0 0\n" + points
+  with_tool(() => {
+    refused = run_command("-", input: input)
+    expect refused.exit_code == 2 and refused.stdout == ""
+    expect refused.stderr.starts_with("coachclear: line {line}: expected a point, or one of ")
+    expect refused.stderr.ends_with(", but found `{word}`\n")
+  })
+}
+
 const coach_and_van = """
   gap 2
   vehicle mk3 length 303 width 36 pivots 213
