@@ -246,6 +246,10 @@ data Written { mark: Mark, via: Mark? = none }
 fn Mark.point(self) -> Point { at(F64(@x) / 1000.0, F64(@y) / 1000.0) }
 fn Mark.words(self) -> Text { "{@point().x.to_fixed(3)} {@point().y.to_fixed(3)}" }
 
+fn Written.words(self) -> Text {
+  if @via is some(via) { "{@mark.words()} via {via.words()}" } else { @mark.words() }
+}
+
 fn Mark.moved(self, by: Point) -> Mark {
   [x, y] = [by.x, by.y].map(mm => (mm * 1000.0).round().to_int() else panic("it's finite"))
     else panic("there are two")
@@ -331,11 +335,7 @@ fn plain_line(keyword: Str, lines: [Written]) -> List<Point> {
 
 fn expect_read_as_meant(keyword: Str, lines: [Written], rest: Str) {
   var file = "{start}{keyword} a"
-  for written in lines {
-    file.add("\n{written.mark.words()}")
-    if written.via is some(via) { file.add(" via {via.words()}") }
-  }
-
+  for written in lines { file.add("\n{written.words()}") }
   file.add(rest)
   points = plain_line(
     keyword,
@@ -349,6 +349,33 @@ fn expect_read_as_meant(keyword: Str, lines: [Written], rest: Str) {
     expect parse(file).objects[0].form == :edge(points)
   } else {
     expect parse(file).routes[1].track == Track(points, keyword == "loop")
+  }
+}
+
+const slips: List<Text> = [
+  "x,y",
+  "l000 0",
+  "\"5\",\"6\"",
+  "\u{a0}5 6",
+  "O 0 via 1 1",
+  "5 6 7",
+  "5;6",
+]
+
+// The list above a slip may be too short, or back at its start, though the whole list isn't.
+test "wherever a slip is put in a good list, it's refused at its own line" (seed: Int) {
+  var rng = random.new(seed)
+  for keyword in ["route", "loop", "edge", "points"] {
+    lines = ["{keyword} a"] + any_circuit(edit rng)
+      .map(each => if keyword == "points" { each.mark.words() } else { each.words() })
+
+    if mistake_in(lines.join("\n")) != "none" { continue }
+
+    for place in 1..=lines.size {
+      var slipped = copy lines
+      slipped.insert(place, sim.one_of(slips))
+      expect mistake_in(slipped.join("\n")).starts_with("line {6 + place}: ")
+    }
   }
 }
 
