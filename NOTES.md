@@ -10,7 +10,7 @@ None.
 4. Gaps match the plain version's to within 0.005 mm.
 5. Asking for a wider gap never gets a barred vehicle approved.
 6. If I move something in the file as suggested, every vehicle that can run on a route clears it there.
-7. A mistake in my layout file is refused with its line number, and is never skipped.
+7. A mistake in my layout file is refused with its own line number, and is never skipped.
 8. A loop that ends within 1 mm of its start gets exactly the report of the same loop closed on its start.
 9. A `route` that ends within 1 mm of its start is always refused, so no vehicle is approved with that join untested.
 10. If I raise or lower something in the file as suggested, it bars no vehicle on any route.
@@ -44,5 +44,6 @@ None.
 - The 1 mm is in a straight line, with a billionth of a millimetre to spare for rounding.
 - Only the arc to the first point has to be allowed, and not the one to the last point as it was written.
 - Lines end with LF or CR LF. A comment that runs on past any other line break, such as a lone CR, is refused.
+- A line in a list that's neither a point nor starts with a keyword may be a mistyped point. So it's the one that's refused, even if the points above it are too few, or end where they start.
 - A vehicle, a route or an object has to be declared above a line that names it. Names are unique among vehicles, among routes and among objects.
 - To keep the stated precision, coordinates are within 1 km of the origin, a vehicle's sizes are from 1 to 5,000 mm, and a gap or a radius is at most 1,000 mm. An arc is at most 270 degrees, and is followed to within 0.001 mm. Loose points are rounded to 0.0005 mm.

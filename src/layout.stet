@@ -137,6 +137,8 @@ data Statement {
   dots: List<List<Dot>> = [],
   // A point that's back at a track's start isn't drawn until it's known whether it's the last.
   closing: Reading? = none,
+  // The mistake on the line below the points, if that starts with no keyword.
+  slip_below: Mistake? = none,
 }
 
 // What's slow to build waits until the file has been read, and is then built on all cores.
@@ -189,8 +191,10 @@ pub fn of_pieces(take file: List<Piece>) -> Layout {
         if not statement.takes_points() { fail Mistake { line, message: no_points_here } }
         statement.add_point(line, text)
       } else {
+        next = Statement { line, words: text.words().list() }
+        if edit open is some(statement) { statement.slip_below = next.slip() }
         if open.take() is some(statement) { reader.add(statement) }
-        open = Statement { line, words: text.words().list() }
+        open = next
       }
     }
   }
@@ -265,6 +269,14 @@ fn Statement.keyword(self) -> Keyword {
   }
 }
 
+fn Statement.slip(self) -> Mistake? {
+  _ = @keyword() catch mistake { return mistake }
+  none
+}
+
+// For a mistake in how a list ends. A slip may be a mistyped point, and then it doesn't end there.
+fn Statement.blame_end(self, take mistake: Mistake) -> Mistake { @slip_below else mistake }
+
 fn Statement.takes_points(self) -> Bool { @keyword().takes_points }
 
 // `X Y via X Y` is a point that's reached by an arc through another.
@@ -315,7 +327,9 @@ fn Statement.draw(edit self, reading: Reading) {
 fn Reader.add(edit self, take whole: Statement) {
   var statement = whole
   if statement.closing.take() is some(last) {
-    statement.draw(Reading { ..last, end: statement.points[0] })
+    statement.draw(Reading { ..last, end: statement.points[0] }) catch mistake {
+      fail statement.blame_end(mistake)
+    }
   }
 
   var dots = replace(edit statement.dots, [])
@@ -339,7 +353,9 @@ fn Reader.add(edit self, take whole: Statement) {
     (:edge, [name]) => @add_object(line, name, :edge(statement.joined_points()))
     (:points, [name]) => {
       if not statement.points.is_empty() { dots.push(statement.points.map(Dot.at)) }
-      if dots.is_empty() { fail statement.mistake("this needs a point below it") }
+      if dots.is_empty() {
+        fail statement.blame_end(statement.mistake("this needs a point below it"))
+      }
 
       @unsorted.push(Unsorted { object: @layout.objects.size, dots })
       @add_object(line, name, :points(Scan.empty()))
@@ -451,7 +467,7 @@ fn Statement.joined_points(self) -> List<Point> {
   }
 
   if kept.size < 2 {
-    fail @mistake("this needs at least two different points below it")
+    fail @blame_end(@mistake("this needs at least two different points below it"))
   }
 
   kept
@@ -463,7 +479,7 @@ fn Statement.route(self, name: Str, is_loop: Bool) -> Unlaid {
 
   // As a route, it would never be tested with a vehicle across the join.
   if is_closed and not is_loop {
-    fail @mistake("this ends where it starts, so call it a `loop`")
+    fail @blame_end(@mistake("this ends where it starts, so call it a `loop`"))
   }
 
   if is_loop and not is_closed { points.push(points[0]) }

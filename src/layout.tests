@@ -132,6 +132,9 @@ test mistake_in {
   "edge a\n9 0 via 5 1"                    => "line 7: an arc needs a point before it"
   "points a\n0 0\n9 0 via 5 1"             => "line 8: loose points can't be joined by `via`"
   "points a"                               => "line 6: this needs a point below it"
+  "points a\npost b 1 2 radius 3"          => "line 6: this needs a point below it"
+  "edge a b\n1 1\nl000 0"                  => "line 6: expected `edge NAME`"
+  "route main\n1 1\n9 9\nl000 0"           => "line 6: the name `main` was already used"
   "edge a\n1 1\n1 1"                       => "line 6: this needs at least two different points below it"
   "500 500\n0 0"                           => "line 3: this ends where it starts, so call it a `loop`"
   "500 500\n0.6 -0.8\n0.6 -0.8"            => "line 3: this ends where it starts, so call it a `loop`"
