@@ -764,3 +764,64 @@ test "a coarse step doesn't make a curve too sharp" with scenarios {
     }
   })
 }
+
+const wide_oval =
+  plain_mk3 + "loop oval\n0 -438\n1500 -438\n1500 438 via 1938 0\n0 438\n0 -438 via -438 0\n"
+
+fn suggestions_for(input: Str) -> Text {
+  run_command("-", input: input).stdout.cut_text("Suggestions\n").1 else "none"
+}
+
+test "a platform that follows 120 degrees of a curve gets a nudge" with scenarios {
+  input = wide_oval + """
+    edge platform
+      1702.4 -350.6
+      1786.2 -286.2
+      1850.6 -202.4
+      1891 -104.8
+      1905 0
+      1891 104.8
+      1850.6 202.4
+      1786.2 286.2
+      1702.4 350.6
+    """
+
+  with_tool(() => {
+    expect suggestions_for(input) == "  Move platform 0.7, by adding (-0.7, 0.0) to its position\n"
+    expect run_command("- --whole", input: input) == CommandResult {
+      exit_code: 1,
+      stdout: heading + """
+        Route oval, 5752 long
+          May use it: (none)
+          mk3 is barred:
+            too close  platform  gap  1.85  needs 2.32  middle  at (1905.0, 0.0)
+
+        Suggestions
+          Move platform 1, by adding (-1, 0) to its position
+
+        """,
+    }
+  })
+}
+
+test "a long curved platform is moved away from the track, on either side" with scenarios {
+  (points, move) = each(
+    ("1702.4 -350.6\n1702.4 350.6 via 1904.8 0", "0.7, by adding (-0.7, 0.0)"),
+    ("1702 -351\n1702 351 via 1905 0", "1.0, by adding (-1.0, 0.0)"),
+    ("1659 -437\n1659 437 via 1965 0", "15.1, by adding (15.1, 0.0)"),
+  )
+
+  with_tool(() => {
+    expect suggestions_for(wide_oval + "edge platform\n{points}")
+      == "  Move platform {move} to its position\n"
+  })
+}
+
+test "a move along a track isn't said to go across it" with scenarios {
+  input =
+    plain_mk3 + "route a\n0 0\n1000 0\nroute b\n1060 0\n1600 0\nedge wall\n1030 -1500\n1030 1500"
+  with_tool(() => {
+    expect suggestions_for(input)
+      .starts_with("  Cut back wall. It needs at least 17.4 more at (1030.0, -3.0)\n")
+  })
+}
