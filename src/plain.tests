@@ -1,7 +1,7 @@
 // The plain version, which the tests compare the program with. It's slow and obvious, works in
 // 64-bit floats, and shares only record types with the program.
 import ./geometry { Point, Rectangle }
-import ./layout { Layout, Object, Run }
+import ./layout { Form, Layout, Object, Run }
 import ./track { Shape }
 
 pub fn at(x: F64, y: F64) -> Point { Point { x, y } }
@@ -181,6 +181,40 @@ pub fn smallest_body_gap(bodies: [Rectangle], others: [Rectangle]) -> F64 {
 pub fn points_along(a: Point, b: Point, step: F64) -> List<Point> {
   count = max(distance(a, b) / step - 1e-6, 1.0).ceil().to_int() else panic("not finite")
   List.filled_by(count + 1, i => between(a, b, F64(i) / F64(count)))
+}
+
+// True if the line from a to b and the one from c to d go through each other.
+fn intersect(a: Point, b: Point, c: Point, d: Point) -> Bool {
+  leftward(c, a, b) * leftward(d, a, b) < 0.0 and leftward(a, c, d) * leftward(b, c, d) < 0.0
+}
+
+// True if a move takes part of the edge from `start` to `end` over this line. The edge sweeps a
+// parallelogram, which the line has to enter or start in. A loose point has the same two ends.
+fn Line.is_crossed(self, start: Point, end: Point, move: Point) -> Bool {
+  swept = [start, end, at(end.x + move.x, end.y + move.y), at(start.x + move.x, start.y + move.y)]
+  for i in 1..@points.size {
+    for k in 0..4 {
+      if intersect(@points[i - 1], @points[i], swept[k], swept[(k + 1) % 4]) { return true }
+    }
+  }
+
+  intersect(start, end, @points[0], at(@points[0].x - move.x, @points[0].y - move.y))
+}
+
+// A post counts as 72 spokes.
+pub fn Line.is_crossed_by(self, form: Form, move: Point) -> Bool {
+  match form {
+    :post(centre, radius) => List.filled_by(72, i => F64(5 * i).to_radians()).any(angle => {
+      @is_crossed(
+        centre,
+        at(centre.x + radius * angle.cos(), centre.y + radius * angle.sin()),
+        move,
+      )
+    })
+    :edge(points) =>
+      List.filled_by(points.size - 1, i => i).any(i => @is_crossed(points[i], points[i + 1], move))
+    :points(scan) => scan.pieces.flatten().any(dot => @is_crossed(dot.point(), dot.point(), move))
+  }
 }
 
 // A tier or an object, from its underside to its top. The tests' heights are whole quarters of a

@@ -14,6 +14,12 @@ pub const coach = Shape { pivots: 200.0, overhang: 40.0, width: 36.0 }
 
 pub fn track_of(line: Line) -> Track { Track(line.points, line.is_loop) }
 
+pub fn line_of(track: Track) -> Line {
+  count = if track.is_loop { track.xs.size / 2 } else { track.xs.size }
+  starts = List.filled_by(count, i => at(track.xs[i], track.ys[i]))
+  Line { points: starts + [track.stretch(0.0, track.length).end], is_loop: track.is_loop }
+}
+
 // An anticlockwise loop around the origin.
 pub fn circle(radius: F64, sides: Size) -> Line {
   points = List.filled_by(sides + 1, i => {

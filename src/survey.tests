@@ -1,3 +1,4 @@
+import math { pi }
 import random
 import ./geometry { Point, Rectangle }
 import ./heights { Heights }
@@ -6,7 +7,7 @@ import ./motion { Motion }
 import ./plain { Line, Slab, at }
 import ./samples {
   Build, Piece, Wander, any_layout, any_line, any_shape, any_size, any_tall_layout, any_neighbour,
-  any_tight_shape, arc_of, between, track_of,
+  any_tight_shape, arc_of, any_way, between, line_of, track_of,
 }
 import ./scan { Scan }
 import ./track { Shape }
@@ -780,6 +781,92 @@ fn expect_none_bars(plan: Layout, step: F64, moved: [Int]) {
   for outcome in Survey(plan, step).outcomes.flatten() {
     for spot in spots_in(outcome) {
       expect not moved.any(number => spot.obstacle == :object(number))
+    }
+  }
+}
+
+test "a move is only said to go across the track if it takes some of the object over one" (
+  seed: u32,
+) {
+  set_time_limit(120s)
+  var rng = random.new(Int(seed))
+  var plan = any_layout(edit rng)
+  step = any_size(edit rng, 1.0, 10.0)
+
+  // Small objects are seldom hemmed in, so these follow each route, or stand past its end.
+  for route in plan.routes {
+    points = line_of(route.track).points
+    (end, before) = (points[points.size - 1], points[points.size - 2])
+    past = end.plus(end.minus(before).unit().times(any_size(edit rng, 1.0, 100.0)))
+    half = any_way(edit rng).times(any_size(edit rng, 10.0, 1000.0))
+    plan.objects.push(Object { name: "wall", form: :edge([past.minus(half), past.plus(half)]) })
+    plan.objects.push(Object { name: "platform", form: moved_form(:edge(points), half.times(0.1)) })
+  }
+
+  for precision in Precision.all {
+    for suggestion in Survey(plan, step, precision).suggestions {
+      :move(number, :hemmed_in(some(by)), _) = suggestion else continue
+      expect plan.routes.any(
+        route => line_of(route.track).is_crossed_by(plan.objects[number].form, by)
+      )
+    }
+  }
+}
+
+// True if the one object, after a move, leaves every vehicle this much to spare.
+fn is_clear_after(plan: Layout, step: F64, by: Point, spare: F64 = 0.0) -> Bool {
+  var moved = Layout { ..plan, gap: plan.gap + spare }
+  moved.objects[0].form = moved_form(plan.objects[0].form, by)
+  Survey(moved, step).outcomes.flatten().flat_map(spots_in).is_empty()
+}
+
+// One vehicle, alone on a line, and one object.
+fn lone_layout(line: Line, shape: Shape, take form: Form) -> Layout {
+  Layout {
+    gap: 2.0,
+    vehicles: [Vehicle { name: "coach", shape }],
+    routes: [Route { name: "main", track: track_of(line) }],
+    objects: [Object { name: "object", form }],
+    exclusive: Set.of([(0, 0)]),
+  }
+}
+
+// The track is a half circle between two straights, and the scenery follows up to all of it.
+test "scenery that a move straight away from its track would clear is moved, on its own side" (
+  seed: u32,
+) {
+  set_time_limit(120s)
+  var rng = random.new(Int(seed))
+  (radius, heading) = (between(edit rng, 150.0, 500.0), between(edit rng, 0.0, 2.0 * pi))
+  curve = arc_of(radius, heading - pi / 2.0, heading + pi / 2.0)
+  back = at(heading.cos(), heading.sin()).times(-500.0)
+  line = Line { points: [curve[0].plus(back)] + curve + [curve[curve.size - 1].plus(back)] }
+
+  shape = Build { pivots: u8(rng.below(256)), overhang: u8(rng.below(256)), width: 150 }.shape()
+  side = if rng.below(2) == 0 { 1.0 } else { -1.0 }
+  spare_angle = if rng.below(6) == 0 { 0.0 } else { 1.4 * rng.float().pow(2.0) }
+  middle = heading + between(edit rng, -spare_angle, spare_angle)
+  half_angle = pi / 2.0 - spare_angle
+  points =
+    arc_of(radius + side * between(edit rng, 2.0, 28.0), middle - half_angle, middle + half_angle)
+  plan = lone_layout(
+    line,
+    shape,
+    if rng.below(3) == 0 { :points(Scan.of(points)) } else { :edge(points) },
+  )
+
+  away = at(middle.cos(), middle.sin()).times(side)
+  if not [1.0, 4.0, 15.0, 60.0, 200.0].any(
+    far => is_clear_after(plan, 2.0, away.times(far), spare: 1.0)
+  ) {
+    return
+  }
+
+  for precision in Precision.all {
+    for suggestion in Survey(plan, 2.0, precision).suggestions {
+      expect suggestion is :move(_, :nudge(by), _)
+        and is_clear_after(plan, 2.0, by)
+        and not line.is_crossed_by(plan.objects[0].form, by)
     }
   }
 }
