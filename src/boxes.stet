@@ -136,3 +136,25 @@ simd fn Tree.add_near(self, node: Node, other: Rectangle, limit: F64, edit leave
     }
   }
 }
+
+// Tries the leaves under a node that may be nearer than `limit` to the rectangle.
+pub simd fn Tree.any_near(
+  self,
+  node: Node,
+  other: Rectangle,
+  limit: F64,
+  test: fn(Int) -> Bool,
+) -> Bool {
+  for lane in each_lane(@boxes(node).near(other, limit)) {
+    child = node.child(lane)
+    is_found = if child.is_leaf() {
+      test(child.index)
+    } else {
+      @any_near(child, other, limit, test)
+    }
+
+    if is_found { return true }
+  }
+
+  false
+}

@@ -12,7 +12,8 @@ import ./precision { Precision }
 import ./roster { Group, Rolled, are_on_one_track, are_shared_out, motion_in, place_of }
 import ./rows { Mask, all_lanes, bit }
 import ./scenery { Solid }
-import ./track { Step }
+import ./stance
+import ./track { Step, Track }
 
 // Part of every allowance. It's twice the most that a gap differs from the plain version's.
 const rounding = 0.01
@@ -355,7 +356,8 @@ fn find_moves(
     List.filled_by(solids.size, i => i).filter(i => is_near[i]).sorted_by(i => -solids[i].size())
   found = parallel.map(near, object => {
     among = order.map(g => members_to_clear(layout, groups[g], object))
-    find_move(layout.gap, convoys, among, solids[object], precision)
+    tracks = tracks_in_the_way(layout, groups, object)
+    find_move(layout.gap, convoys, among, tracks, solids[object], precision)
   })
 
   var remedies: List<Remedy?> = List.filled(solids.size, none)
@@ -373,6 +375,19 @@ fn members_to_clear(layout: Layout, group: Group, object: Int) -> Mask {
   }
 
   members
+}
+
+// A track only counts as crossed if it has a tier to clear.
+fn tracks_in_the_way(layout: read Layout, groups: [Group], object: Int) -> List<read Track> {
+  var routes = Set<Int>(), tracks = List<read Track>()
+  for group in groups {
+    if routes.has(group.route) or members_to_clear(layout, group, object) == 0 { continue }
+
+    routes.add(group.route)
+    tracks.push(layout.routes[group.route].track)
+  }
+
+  tracks
 }
 
 // The circle of the section that's nearest to a place. One convoy is enough for each route.
@@ -491,19 +506,24 @@ fn find_move(
   required: F64,
   convoys: [read Convoy],
   among: [Mask],
+  tracks: [read Track],
   solid: Solid,
   precision: Precision,
 ) -> Remedy {
   // The extra `rounding` makes sure that the next survey agrees, though it rounds differently.
   room = required + solid.allowance + 2.0 * rounding
   var search = Search()
-  moves.find(precision, moved_by => {
-    Worst { convoy, shortfall, approach } = search.worst(convoys, among, Target {
-      solid,
-      moved_by,
-      room,
-    }) else return moves.push_onto_plan(solid, moved_by)
+  moves.find(
+    precision,
+    move => stance.course_of(tracks, solid, move),
+    moved_by => {
+      Worst { convoy, shortfall, approach } = search.worst(convoys, among, Target {
+        solid,
+        moved_by,
+        room,
+      }) else return moves.push_onto_plan(solid, moved_by)
 
-    Push { shortfall, direction: moves.way_out(convoys[convoy].track(), approach) }
-  })
+      Push { shortfall, direction: moves.way_out(convoys[convoy].track(), approach) }
+    },
+  )
 }

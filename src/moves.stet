@@ -4,6 +4,7 @@ import ./layout { max_coordinate }
 import ./motion { Approach }
 import ./precision { Precision }
 import ./scenery { Solid }
+import ./stance { Course }
 import ./track { Track }
 
 // An object that's hemmed in on both sides would be pushed to and fro for ever.
@@ -22,44 +23,84 @@ pub data Push { shortfall: F64, direction: Point }
 pub type Remedy = nudge(Point) | hemmed_in(across: Point?)
 
 // `push_after` measures the object after a move, and returns none if it's then clear.
-pub fn find(precision: Precision, push_after: fn(Point) -> Push?) -> Remedy {
+pub fn find(
+  precision: Precision,
+  course_of: fn(Point) -> Course,
+  push_after: fn(Point) -> Push?,
+) -> Remedy {
   // The move that's suggested is one that was measured, and found to be clear.
   claim if result is :nudge(by) | :hemmed_in(some(by)) {
     any measure(_, tried) returned none { identical(tried, by) }
   }
 
+  // It's only said to go across the track if it was found to.
+  claim if result is :hemmed_in(some(by)) {
+    any follow(_, tried) returned :across { identical(tried, by) }
+  }
+
   first = measure(push_after, no_move) else return :nudge(no_move)
-  remedy = push_clear(push_after, first, :tenths)
+  remedy = push_clear(course_of, push_after, first, :tenths)
   if precision is :tenths { return remedy }
 
   match remedy {
-    :nudge(by) =>
-      :nudge(nearest_whole(push_after, by) else return push_clear(push_after, first, :whole))
-    :hemmed_in(some(by)) =>
-      :hemmed_in(nearest_whole(push_after, by) else push_across(push_after, first, :whole))
+    :nudge(by) => {
+      if nearest_whole(course_of, push_after, by, follow(course_of, by)) is some(whole) {
+        return :nudge(whole)
+      }
+
+      push_clear(course_of, push_after, first, :whole)
+    }
+    :hemmed_in(some(by)) => {
+      if nearest_whole(course_of, push_after, by, :across) is some(whole) {
+        return :hemmed_in(whole)
+      }
+
+      push_through(course_of, push_after, first, :whole)
+    }
     :hemmed_in(none) => remedy
   }
 }
 
-fn push_clear(push_after: fn(Point) -> Push?, first: Push, precision: Precision) -> Remedy {
+fn push_clear(
+  course_of: fn(Point) -> Course,
+  push_after: fn(Point) -> Push?,
+  first: Push,
+  precision: Precision,
+) -> Remedy {
   if push_until_clear(push_after, first, none, precision) is some(move) { return :nudge(move) }
 
-  :hemmed_in(push_across(push_after, first, precision))
+  push_through(course_of, push_after, first, precision)
 }
 
-fn push_across(push_after: fn(Point) -> Push?, first: Push, precision: Precision) -> Point? {
-  ahead = push_until_clear(push_after, first, first.direction, precision)
-  back = push_until_clear(push_after, first, first.direction.times(-1.0), precision)
-  is_back_shorter = back is some(way) and (ahead?.length() else F64.infinity()) > way.length()
-  if is_back_shorter { back } else { ahead }
+// Keeps on one way, and then the other, past whatever is there.
+fn push_through(
+  course_of: fn(Point) -> Course,
+  push_after: fn(Point) -> Push?,
+  first: Push,
+  precision: Precision,
+) -> Remedy {
+  var across: Point? = none
+  for way in [first.direction, first.direction.times(-1.0)] {
+    move = push_until_clear(push_after, first, way, precision) else continue
+    match follow(course_of, move) {
+      :off_track => return :nudge(move)
+      :along => {}
+      :across => if move.length() < (across?.length() else F64.infinity()) { across = move }
+    }
+  }
+
+  :hemmed_in(across)
 }
 
-// Rounding can leave an object short of room, or put it in another train's way. Then the nearest
-// whole move that's clear is taken.
-fn nearest_whole(push_after: fn(Point) -> Push?, move: Point) -> Point? {
+// Rounding can leave an object short of room, put it in another train's way or change its course.
+// Then the nearest whole move that will do is taken.
+fn nearest_whole(
+  course_of: fn(Point) -> Course,
+  push_after: fn(Point) -> Push?,
+  move: Point,
+  course: Course,
+) -> Point? {
   nearest = rounded(move, :whole)
-  if measure(push_after, nearest) is none { return nearest }
-
   var others = List<Point>()
   for x in -reach..=reach {
     for y in -reach..=reach {
@@ -67,8 +108,8 @@ fn nearest_whole(push_after: fn(Point) -> Push?, move: Point) -> Point? {
     }
   }
 
-  for other in others.sorted_by(other => other.distance_to(move)) {
-    if measure(push_after, other) is none { return other }
+  for whole in [nearest] + others.sorted_by(other => other.distance_to(move)) {
+    if measure(push_after, whole) is none and follow(course_of, whole) == course { return whole }
   }
 
   none
@@ -79,8 +120,9 @@ fn rounded(move: Point, precision: Precision) -> Point {
   Point { x: move.x.round_to(precision.places), y: move.y.round_to(precision.places) }
 }
 
-// A claim can't name a callback's calls, but it can name this one's.
+// A claim can't name a callback's calls, but it can name these.
 fn measure(push_after: fn(Point) -> Push?, move: Point) -> Push? { push_after(move) }
+fn follow(course_of: fn(Point) -> Course, move: Point) -> Course { course_of(move) }
 
 // With no fixed direction, each push is away from the worst place.
 fn push_until_clear(

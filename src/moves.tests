@@ -2,12 +2,16 @@ import ./plain { at }
 
 // An object that's clear only where `is_clear` says, and is otherwise pushed towards a place.
 fn whole_remedy(goal: Point, is_clear: fn(Point) -> Bool) -> Remedy {
-  find(:whole, move => {
-    if move == goal or is_clear(move) { return none }
+  find(
+    :whole,
+    _ => :off_track,
+    move => {
+      if move == goal or is_clear(move) { return none }
 
-    way = goal.minus(move)
-    Push { shortfall: way.length(), direction: way.unit() }
-  })
+      way = goal.minus(move)
+      Push { shortfall: way.length(), direction: way.unit() }
+    },
+  )
 }
 
 test "each number is rounded to the nearest, and a half away from zero, if that's clear" {
@@ -33,13 +37,29 @@ test "if no whole move is clear, none is suggested" {
 
 // The room is a narrow wedge, whose tip is at (10.5, 0.5).
 test "if no whole move near the rounded one is clear, one is looked for afresh" {
-  remedy = find(:whole, move => {
-    missing = 20.0 * (move.y - 0.5).abs() + 10.5 - move.x
-    if missing <= 0.0 { return none }
+  remedy = find(
+    :whole,
+    _ => :off_track,
+    move => {
+      missing = 20.0 * (move.y - 0.5).abs() + 10.5 - move.x
+      if missing <= 0.0 { return none }
 
-    way = if move == no_move { at(10.5, 0.5) } else { at(missing, 0.0) }
-    Push { shortfall: way.length(), direction: way.unit() }
-  })
+      way = if move == no_move { at(10.5, 0.5) } else { at(missing, 0.0) }
+      Push { shortfall: way.length(), direction: way.unit() }
+    },
+  )
 
   expect remedy == :nudge(at(21.0, 1.0))
+}
+
+test "a move isn't rounded over a track" {
+  remedy = find(
+    :whole,
+    move => if move.y > 0.5 { :across } else { :off_track },
+    move => {
+      if move == no_move { Push { shortfall: 5.0, direction: at(0.995, 0.1) } } else { none }
+    },
+  )
+
+  expect remedy == :nudge(at(5.0, 0.0))
 }

@@ -196,7 +196,7 @@ pub fn any_point_by(edit rng: Rng, motion: Motion, span: Span) -> Point {
   body.on_plan(local).plus(any_way(edit rng).times(any_size(edit rng, 0.1, 1000.0)))
 }
 
-fn any_form(edit rng: Rng, line: Line) -> Form {
+pub fn any_form(edit rng: Rng, line: Line) -> Form {
   start = line.points[rng.below(line.points.size)].plus(
     any_way(edit rng).times(any_size(edit rng, 3.0, 200.0))
   )

@@ -92,6 +92,24 @@ pub fn Solid.farthest(self, way: Point) -> F64 {
   farthest
 }
 
+// Tries the two ends of each line that may be within `limit` of a rectangle. A post's centre or a
+// loose point is a line with no length.
+pub fn Solid.any_line_near(
+  self,
+  other: Rectangle,
+  limit: F64,
+  test: fn(Point, Point) -> Bool,
+) -> Bool {
+  some(tree) = @tree
+    else return other.gap_to(@bound.centre) < limit + @radius and test(@bound.centre, @bound.centre)
+  tree.any_near(tree.root(), other, limit, index => match @leaf(index) {
+    :line(line) => test(line.start, line.end())
+    :dots(piece, first) =>
+      @pieces[piece][first..].first_items(lanes).any(dot => test(dot.point(), dot.point()))
+    :node(_) => panic("it's a leaf")
+  })
+}
+
 // Adds points along a line until they're at most `step` apart, so that no corner slips between.
 fn filled_in(start: Point, end: Point, step: F64) -> Line {
   // A length of a whole number of steps gets the same points wherever it's moved to, although
@@ -204,14 +222,7 @@ pub inline fn Solid.smaller_part(self, part: Part, lane: Lane) -> Part {
   match part {
     :node(node) => {
       child = node.child(lane)
-      if not child.is_leaf() {
-        :node(child)
-      } else if @clusters.is_empty() {
-        :line(@lines[child.index])
-      } else {
-        Cluster { piece, first, .. } = @clusters[node.index]
-        :dots(piece, first + lane * lanes)
-      }
+      if child.is_leaf() { @leaf(child.index) } else { :node(child) }
     }
     :line(line) => {
       first = lane * share_of(line.count)
@@ -223,6 +234,13 @@ pub inline fn Solid.smaller_part(self, part: Part, lane: Lane) -> Part {
     }
     :dots(_, _) => panic("it's small")
   }
+}
+
+inline fn Solid.leaf(self, index: Int) -> Part {
+  if @clusters.is_empty() { return :line(@lines[index]) }
+
+  Cluster { piece, first, .. } = @clusters[index / lanes]
+  :dots(piece, first + index % lanes * lanes)
 }
 
 // The points of a small part.

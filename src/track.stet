@@ -382,13 +382,31 @@ pub fn Track.longest_segment(self, stretch: Stretch) -> F64 {
   longest
 }
 
+// How many segments it has, going once round a loop.
+pub fn Track.lap(self) -> Int {
+  if @is_loop { @segments.size / 2 } else { @segments.size }
+}
+
+// A rectangle around the segments from `first` up to `end`. They keep inside an ellipse, whose foci
+// are their two ends. For one segment, it has no width.
+pub fn Track.bound(self, first: Int, end: Int) -> Rectangle {
+  (head, tail) = (@segments[first], @segments[end - 1])
+  (length, chord) = (tail.along - head.along + tail.length(), tail.end.minus(head.start))
+  Rectangle {
+    centre: head.start.plus(chord.times(0.5)),
+    axis: if chord.length() > 0.0 { chord.unit() } else { head.direction },
+    half_length: length / 2.0,
+    half_width: max(length * length - chord.dot(chord), 0.0).sqrt() / 2.0,
+  }
+}
+
 // `outward` is a unit vector at right angles to the nearest part of the track, on the point's side.
 pub data Bearing { outward: Point, is_past_end: Bool }
 
 // Some part of the track is known to be `within` this distance of the point.
 pub fn Track.bearing_of(self, point: Point, within: F64) -> Bearing {
   var number = 0, nearest = within + 1.0, next = 0
-  lap = if @is_loop { @segments.size / 2 } else { @segments.size }
+  lap = @lap()
   while next < lap {
     segment = @segments[next]
     distance = segment.distance_to(point)
