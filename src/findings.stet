@@ -12,7 +12,7 @@ import ./precision { Precision }
 import ./roster { Group, Rolled, are_on_one_track, are_shared_out, motion_in, place_of }
 import ./rows { Mask, all_lanes, bit }
 import ./scenery { Solid }
-import ./stance
+import ./stance { Clash }
 import ./track { Step, Track }
 
 // Part of every allowance. It's twice the most that a gap differs from the plain version's.
@@ -338,11 +338,14 @@ fn find_moves(
   objects: [List<Near>],
   precision: Precision,
 ) -> List<Remedy?> {
-  var is_near = List.filled(solids.size, false)
+  var clashes = List.filled(solids.size, List<Clash>())
   for g, found in objects {
     for near in found {
       if not layout.passes(groups[g].layers[near.member], :object(near.object)) {
-        is_near[near.object] = true
+        clashes[near.object].push(Clash {
+          track: groups[g].convoy.track(),
+          approach: near.approach,
+        })
       }
     }
   }
@@ -352,12 +355,14 @@ fn find_moves(
   for g in order { convoys.push(groups[g].convoy) }
 
   // The objects with the most points can take the longest, so they start first.
-  near =
-    List.filled_by(solids.size, i => i).filter(i => is_near[i]).sorted_by(i => -solids[i].size())
+  near = List
+    .filled_by(solids.size, i => i)
+    .filter(i => not clashes[i].is_empty())
+    .sorted_by(i => -solids[i].size())
   found = parallel.map(near, object => {
     among = order.map(g => members_to_clear(layout, groups[g], object))
     tracks = tracks_in_the_way(layout, groups, object)
-    find_move(layout.gap, convoys, among, tracks, solids[object], precision)
+    find_move(layout.gap, convoys, among, tracks, solids[object], clashes[object], precision)
   })
 
   var remedies: List<Remedy?> = List.filled(solids.size, none)
@@ -508,6 +513,7 @@ fn find_move(
   among: [Mask],
   tracks: [read Track],
   solid: Solid,
+  clashes: [Clash],
   precision: Precision,
 ) -> Remedy {
   // The extra `rounding` makes sure that the next survey agrees, though it rounds differently.
@@ -515,6 +521,7 @@ fn find_move(
   var search = Search()
   moves.find(
     precision,
+    () => (try clashes.min_by(clash => clash.approach.gap)).way_off(solid, room),
     move => stance.course_of(tracks, solid, move),
     moved_by => {
       Worst { convoy, shortfall, approach } = search.worst(convoys, among, Target {

@@ -16,6 +16,9 @@ pub fn Point.length(self) -> F64 { @dot(self).sqrt() }
 pub fn Point.distance_to(self, other: Point) -> F64 { other.minus(self).length() }
 pub fn Point.unit(self) -> Point { @times(1.0 / @length()) }
 
+// In radians, anticlockwise from the x axis.
+pub fn Point.angle(self) -> F64 { @y.atan2(@x) }
+
 // A vehicle's body at one position, or a bound around many bodies or points. `axis` is a unit
 // vector along its length.
 pub data Rectangle { centre: Point, axis: Point, half_length: F64, half_width: F64 }

@@ -4,7 +4,7 @@ import ./layout { max_coordinate }
 import ./motion { Approach }
 import ./precision { Precision }
 import ./scenery { Solid }
-import ./stance { Course }
+import ./stance { Clash, Course }
 import ./track { Track }
 
 // An object that's hemmed in on both sides would be pushed to and fro for ever.
@@ -18,20 +18,27 @@ const no_move = Point { x: 0.0, y: 0.0 }
 // How much more room an object needs at its worst place, and a unit vector for which way that is.
 pub data Push { shortfall: F64, direction: Point }
 
+// True if it's within about 45 degrees of straight back, so that something is in the way.
+fn Push.is_against(self, way: Point) -> Bool { @direction.dot(way) < -0.7 }
+
 // A move has been measured and is clear, but it may not be the shortest. An object is hemmed in if
 // it stands on both sides of a track or between two, and then it may still go right across one.
 pub type Remedy = nudge(Point) | hemmed_in(across: Point?)
 
-// `push_after` measures the object after a move, and returns none if it's then clear.
+spec fn was_found_clear(move: Point) -> Bool {
+  any measure(_, tried) returned none { identical(tried, move) }
+}
+
+// `push_after` measures the object after a move, and returns none if it's then clear. `way_off`
+// gives the way straight away from the track, if the object stands on one side of it.
 pub fn find(
   precision: Precision,
+  way_off: fn() -> Point?,
   course_of: fn(Point) -> Course,
   push_after: fn(Point) -> Push?,
 ) -> Remedy {
   // The move that's suggested is one that was measured, and found to be clear.
-  claim if result is :nudge(by) | :hemmed_in(some(by)) {
-    any measure(_, tried) returned none { identical(tried, by) }
-  }
+  claim if result is :nudge(by) | :hemmed_in(some(by)) { was_found_clear(by) }
 
   // It's only said to go across the track if it was found to.
   claim if result is :hemmed_in(some(by)) {
@@ -39,7 +46,7 @@ pub fn find(
   }
 
   first = measure(push_after, no_move) else return :nudge(no_move)
-  remedy = push_clear(course_of, push_after, first, :tenths)
+  remedy = push_clear(way_off, course_of, push_after, first, :tenths)
   if precision is :tenths { return remedy }
 
   match remedy {
@@ -48,7 +55,7 @@ pub fn find(
         return :nudge(whole)
       }
 
-      push_clear(course_of, push_after, first, :whole)
+      push_clear(way_off, course_of, push_after, first, :whole)
     }
     :hemmed_in(some(by)) => {
       if nearest_whole(course_of, push_after, by, :across) is some(whole) {
@@ -62,14 +69,31 @@ pub fn find(
 }
 
 fn push_clear(
+  way_off: fn() -> Point?,
   course_of: fn(Point) -> Course,
   push_after: fn(Point) -> Push?,
   first: Push,
   precision: Precision,
 ) -> Remedy {
-  if push_until_clear(push_after, first, none, precision) is some(move) { return :nudge(move) }
+  pushed = push_until_clear(push_after, first, none, precision)
+  if off_track(course_of, pushed) is some(move) { return :nudge(move) }
 
-  push_through(course_of, push_after, first, precision)
+  // The two ends of a long curve push an object to and fro, or right over the track.
+  if way_off() is some(way) {
+    found = off_track(course_of, go_straight(push_after, first, way, precision))
+      else off_track(course_of, weave(push_after, first, way, precision))
+    if found is some(move) { return :nudge(move) }
+  }
+
+  if pushed is some(move) {
+    :nudge(move)
+  } else {
+    push_through(course_of, push_after, first, precision)
+  }
+}
+
+fn off_track(course_of: fn(Point) -> Course, move: Point?) -> Point? {
+  if move is some(by) and follow(course_of, by) is :off_track { by } else { none }
 }
 
 // Keeps on one way, and then the other, past whatever is there.
@@ -131,7 +155,7 @@ fn push_until_clear(
   fixed_direction: Point?,
   precision: Precision,
 ) -> Point? {
-  shortest_push = F64(precision.in_tenths) / 10.0
+  shortest_push = precision.in_mm()
   var move = no_move, push = first, tried = [no_move; max_pushes]
   for count in 1..max_pushes {
     direction = fixed_direction else push.direction
@@ -147,13 +171,70 @@ fn push_until_clear(
   none
 }
 
+// The shortest move one way that's clear. Where it gains little room for each millimetre, the
+// strides have to grow, so the last is halved to find where the room begins.
+fn go_straight(
+  push_after: fn(Point) -> Push?,
+  first: Push,
+  way: Point,
+  precision: Precision,
+) -> Point? {
+  claim if result is some(move) { was_found_clear(move) }
+
+  unit = precision.in_mm()
+  var too_short = 0.0, push = first, stride = unit / 2.0
+  for _ in 0..max_pushes {
+    if push.is_against(way) { return none }
+
+    distance = too_short + max(push.shortfall, stride)
+    move = rounded(way.times(distance), precision)
+    if measure(push_after, move) is some(next) {
+      (too_short, push, stride) = (distance, next, stride * 1.3)
+      continue
+    }
+
+    // No move gains more room than its length.
+    var low = too_short + max(push.shortfall - unit, 0.0), high = distance, shortest = move
+    while high - low > unit / 2.0 {
+      middle = (low + high) / 2.0
+      shorter = rounded(way.times(middle), precision)
+      if measure(push_after, shorter) is none {
+        (high, shortest) = (middle, shorter)
+      } else {
+        low = middle
+      }
+    }
+
+    return shortest
+  }
+
+  none
+}
+
+// Goes one way in growing strides, and gives way to either side by up to a stride each time. That
+// finds room that's a little to one side of the straight line.
+fn weave(push_after: fn(Point) -> Push?, first: Push, way: Point, precision: Precision) -> Point? {
+  var move = no_move, push = first, stride = 1.0
+  for _ in 0..max_pushes {
+    if push.is_against(way) { return none }
+
+    aside = way.cross(push.direction) * max(push.shortfall, precision.in_mm())
+    onward = way.times(stride).plus(way.turned_left().times(aside.clamp(-stride, stride)))
+    move = rounded(move.plus(onward), precision)
+    push = measure(push_after, move) else return move
+    stride *= 1.2
+  }
+
+  none
+}
+
 // Straight away from the track, unless the vehicle meets the object head on at the end of a route.
 pub fn way_out(track: Track, approach: Approach) -> Point {
   Approach { body, point, .. } = approach
-  bearing = track.bearing_of(point, within: body.centre.distance_to(point) + body.half_length)
+  bearing = Clash { track, approach }.bearing()
   local = body.local(point)
   is_at_end = local.x.abs() - body.half_length >= local.y.abs() - body.half_width - 0.01
-  if bearing.is_past_end and is_at_end {
+  if bearing.past is not none and is_at_end {
     body.axis.times(F64(1).copysign(local.x))
   } else {
     bearing.outward

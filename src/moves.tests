@@ -4,6 +4,7 @@ import ./plain { at }
 fn whole_remedy(goal: Point, is_clear: fn(Point) -> Bool) -> Remedy {
   find(
     :whole,
+    () => none,
     _ => :off_track,
     move => {
       if move == goal or is_clear(move) { return none }
@@ -39,6 +40,7 @@ test "if no whole move is clear, none is suggested" {
 test "if no whole move near the rounded one is clear, one is looked for afresh" {
   remedy = find(
     :whole,
+    () => none,
     _ => :off_track,
     move => {
       missing = 20.0 * (move.y - 0.5).abs() + 10.5 - move.x
@@ -55,6 +57,7 @@ test "if no whole move near the rounded one is clear, one is looked for afresh" 
 test "a move isn't rounded over a track" {
   remedy = find(
     :whole,
+    () => none,
     move => if move.y > 0.5 { :across } else { :off_track },
     move => {
       if move == no_move { Push { shortfall: 5.0, direction: at(0.995, 0.1) } } else { none }

@@ -5,3 +5,5 @@ pub table Precision | places: Int | in_tenths: Int {
   tenths            | 1           | 1
   whole             | 0           | 10
 }
+
+pub fn Precision.in_mm(self) -> F64 { F64(@in_tenths) / 10.0 }

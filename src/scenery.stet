@@ -92,6 +92,21 @@ pub fn Solid.farthest(self, way: Point) -> F64 {
   farthest
 }
 
+// Up to about this many of its points, from all over it. They include both ends of an edge.
+pub fn Solid.sample(self, count: Int) -> List<Point> {
+  if @whole is :line(post) { return [post.start] }
+
+  stride = 1 + (@lines.size + @pieces.sum(dots => dots.size)) / count
+  var points = List<Point>()
+  for i in 0..@lines.size by stride { points.push(@lines[i].start) }
+  if @lines.last() is some(line) { points.push(line.end()) }
+  for dots in @pieces {
+    for i in 0..dots.size by stride { points.push(dots[i].point()) }
+  }
+
+  points
+}
+
 // Tries the two ends of each line that may be within `limit` of a rectangle. A post's centre or a
 // loose point is a line with no length.
 pub fn Solid.any_line_near(

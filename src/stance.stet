@@ -1,7 +1,9 @@
-// How an object stands to the tracks, and what a move would take it over.
+// How an object stands to the tracks: what a move would take it over, and which way is away.
+import math { pi, tau }
 import ./geometry { Point, Rectangle, enclose }
+import ./motion { Approach }
 import ./scenery { Solid }
-import ./track { Track }
+import ./track { Bearing, Track }
 
 // Arcs and loose points are only kept to half of this, so whatever is nearer to a line is on it.
 const on_line = 0.002
@@ -77,4 +79,50 @@ fn enters_box(from: Point, to: Point, corner: Point) -> Bool {
   middle.x.abs() <= corner.x + half.x.abs()
     and middle.y.abs() <= corner.y + half.y.abs()
     and half.cross(middle).abs() <= corner.x * half.y.abs() + corner.y * half.x.abs()
+}
+
+// A place where an object bars a vehicle on a track.
+pub data Clash { track: read Track, approach: read Approach }
+
+pub fn Clash.bearing(self) -> Bearing {
+  Approach { body, point, .. } = @approach
+  @track.bearing_of(point, within: body.centre.distance_to(point) + body.half_length)
+}
+
+// So many of an object's points are enough to show how it curves.
+const sample_size = 256
+
+// A unit vector straight away from the track, if the object stands on one side of it. Each point
+// that's about as near as the clash has its own way out, and this is midway between the two that
+// differ most.
+pub fn Clash.way_off(self, solid: Solid, room: F64) -> Point? {
+  half_width = @approach.body.half_width
+  reach = @bearing().distance + (room - @approach.gap).abs() + half_width
+  var angles = List<F64>(), sides = Set<Bool>()
+  for point in solid.sample(sample_size) + [@approach.point] {
+    bearing = @track.bearing_of(point, within: reach)
+    if bearing.distance > reach { continue }
+
+    if bearing.past is some(end) {
+      is_head_on = bearing.leftward.abs() < half_width
+      angles.push((if is_head_on { end.way } else { bearing.outward }).angle())
+    } else {
+      angles.push(bearing.outward.angle())
+      sides.add(bearing.leftward > 0.0)
+    }
+  }
+
+  if sides.size > 1 { return none }
+
+  // The ways out fan round from one side of the widest space between them to the other.
+  angles.sort()
+  angles.push(angles[0] + tau)
+  spaces = List.filled_by(angles.size - 1, i => angles[i + 1] - angles[i])
+
+  // Between two sides of one route, they're opposite, and midway would be along the track.
+  if spaces.count(space => space > 0.98 * pi) > 1 { return none }
+
+  widest = spaces.find_max_by(space => space) else panic("the clash is within reach")
+  midway = angles[widest] + spaces[widest] / 2.0 + pi
+  Point { x: midway.cos(), y: midway.sin() }
 }

@@ -454,6 +454,33 @@ test "a platform that follows a curve is moved until both of its ends are clear"
   expect remedies(text) is [:nudge(by)] and by.x < -1.7 and by.y > 1.7 and by.length() < 4.0
 }
 
+test "what's between the sides of a dogbone, or round a track, isn't slid along it" {
+  sides =
+    dogbone + "single dogbone\nkeep van off dogbone\nvehicle mid length 80 width 24 pivots 40\n"
+  expect remedies(sides + "edge island\n300 13\n400 13\n400 18\n300 18") is [:hemmed_in(_)]
+  expect remedies(straight + "points tunnel\n400 16\n450 16\n400 -16\n450 -16") is [:hemmed_in(_)]
+}
+
+// It has to move 15.1 mm, and the siding leaves it less than a millimetre more.
+test "a curved platform is moved into a narrow space between its track and the next" {
+  text = """
+    gap 2
+    vehicle mk3 length 303 width 36 pivots 213
+    route main
+      0 -438
+      1500 -438
+      1500 438 via 1938 0
+      0 438
+    edge platform
+      1659 -437
+      1659 437 via 1965 0
+
+    """
+
+  expect remedies(text + "route siding\n2001 -900\n2001 900") == [:nudge(at(15.1, 0.0))]
+  expect remedies(text + "route siding\n2000 -900\n2000 900") is [:hemmed_in(_)]
+}
+
 test "an edge that lies across the track is moved off it the shorter way" {
   expect remedies(straight + "edge sign\n250 -30\n250 20") == [:hemmed_in(at(0.0, -37.5))]
 }

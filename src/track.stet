@@ -401,9 +401,26 @@ pub fn Track.bound(self, first: Int, end: Int) -> Rectangle {
 }
 
 // `outward` is a unit vector at right angles to the nearest part of the track, on the point's side.
-pub data Bearing { outward: Point, is_past_end: Bool }
+// `leftward` is how far the point is to the left of that part, and `past` is an end that it's
+// beyond.
+pub data Bearing { distance: F64, outward: Point, leftward: F64, past: End? }
 
-// Some part of the track is known to be `within` this distance of the point.
+// `way` is a unit vector that goes straight on, where the track stops.
+pub data End { place: Point, way: Point }
+
+// The start and then the finish, or neither for a loop.
+pub fn Track.ends(self) -> List<End> {
+  if @is_loop { return [] }
+
+  (first, last) = (@segments[0], @segments[@segments.size - 1])
+  [
+    End { place: first.start, way: first.direction.times(-1.0) },
+    End { place: last.end, way: last.direction },
+  ]
+}
+
+// If no part of the track is `within` this distance of the point, only the greater `distance` means
+// anything.
 pub fn Track.bearing_of(self, point: Point, within: F64) -> Bearing {
   var number = 0, nearest = within + 1.0, next = 0
   lap = @lap()
@@ -423,9 +440,12 @@ pub fn Track.bearing_of(self, point: Point, within: F64) -> Bearing {
   Segment { start, end, direction, .. } = @segments[number]
   is_before = number == 0 and direction.dot(point.minus(start)) < 0.0
   is_after = number == @segments.size - 1 and direction.dot(point.minus(end)) > 0.0
+  leftward = direction.cross(point.minus(start))
   Bearing {
-    outward: direction.turned_left().times(F64(1).copysign(direction.cross(point.minus(start)))),
-    is_past_end: not @is_loop and (is_before or is_after),
+    distance: nearest,
+    outward: direction.turned_left().times(F64(1).copysign(leftward)),
+    leftward,
+    past: if is_before or is_after { @ends().get(Int(is_after)) } else { none },
   }
 }
 
