@@ -825,3 +825,39 @@ test "a move along a track isn't said to go across it" with scenarios {
       .starts_with("  Cut back wall. It needs at least 17.4 more at (1030.0, -3.0)\n")
   })
 }
+
+test "a wall beyond a siding is moved straight back, whichever way the siding is written"
+    with scenarios {
+  (route, half) = (each("0 0\n1000 0", "1000 0\n0 0"), each(1500, 300))
+  input = plain_mk3 + "route siding\n{route}\nedge wall\n-25 -{half}\n-25 {half}\n"
+  with_tool(() => {
+    expect suggestions_for(input) == "  Move wall 22.4, by adding (-22.4, 0.0) to its position\n"
+    if route.starts_with("0 0") and half == 1500 {
+      expect run_command("-", input: input).stdout
+        .contains("    strikes  wall  gap  -18.00  needs 2.32  end  at (-25.0, 0.0)\n")
+    }
+  })
+}
+
+test "a buffer stop is moved back along the line" with scenarios {
+  input = plain_mk3 + "route siding\n0 0\n1000 0\nedge stop\n1005 -20\n1005 20\n"
+  with_tool(() => {
+    expect run_command("-", input: input) == CommandResult {
+      exit_code: 1,
+      stdout: heading + """
+        Route siding, 1000 long
+          May use it: (none)
+          mk3 is barred:
+            strikes  stop  gap  -18.00  needs 2.32  end  at (1005.0, 0.0)
+
+        Suggestions
+          Move stop 42.4, by adding (42.4, 0.0) to its position
+
+        """,
+    }
+
+    expect_whole(input, "  Move stop 43, by adding (43, 0) to its position")
+    expect suggestions_for(input.replace("1005", "1000"))
+      == "  Move stop 47.4, by adding (47.4, 0.0) to its position\n"
+  })
+}
