@@ -898,6 +898,52 @@ test "scenery that a move straight away from its track would clear is moved, on 
   }
 }
 
+// Up to four points, which are `beyond` the end or farther, and on both sides of the line.
+fn any_form_past(edit rng: random.Rng, end: Rectangle, beyond: F64) -> Form {
+  size = any_size(edit rng, 1.0, 1000.0)
+  points = List.filled_by(2 + rng.below(3), i => {
+    farther = F64(rng.below(2)) * size * rng.float()
+    end.on_plan(at(beyond + farther, (0.1 + size * rng.float()).copysign(F64(i % 2) - 0.5)))
+  })
+
+  match rng.below(4) {
+    0 => :post(end.on_plan(at(beyond + 3.0, between(edit rng, -3.0, 3.0))), 3.0)
+    1 => :points(Scan.of(points))
+    else => :edge(points)
+  }
+}
+
+test "what's beyond an end, and across the line, goes straight back as far as it needs" (
+  seed: u32,
+) {
+  set_time_limit(120s)
+  var rng = random.new(Int(seed))
+  (place, way, shape) = (any_way(edit rng).times(900.0), any_way(edit rng), any_shape(edit rng))
+  end = Rectangle { centre: place, axis: way, half_length: 0.0, half_width: 0.0 }
+  points = [
+    end.on_plan(at(-900.0, between(edit rng, -200.0, 200.0))),
+    end.on_plan(at(-450.0, 0.0)),
+    place,
+  ]
+  line = Line { points: if rng.below(2) == 0 { points } else { points.reversed() } }
+  beyond = F64(rng.below(4).sign()) * between(edit rng, 0.0, shape.overhang + 2.0)
+  (plan, step) =
+    (lone_layout(line, shape, any_form_past(edit rng, end, beyond)), any_size(edit rng, 0.1, 10.0))
+  for (precision, unit) in [(Precision.tenths, 0.1), (Precision.whole, 1.0)] {
+    for suggestion in Survey(plan, step, precision).suggestions {
+      expect suggestion is :move(_, :nudge(by), _)
+        and is_clear_after(plan, step, by)
+        and way.cross(by).abs() < 1.5 * unit
+        and way.dot(by) > 0.0
+
+      // A shorter move isn't clear, by more than what rounding to tenths can gain.
+      if precision is :tenths and suggestion is :move(_, :nudge(by), _) {
+        expect not is_clear_after(plan, step, by.minus(way.times(0.25)), spare: 0.1)
+      }
+    }
+  }
+}
+
 // A layout file with one object, which is a post if it has one point.
 fn file_with(rest: Str, keyword: Str, points: [Point]) -> Text {
   lines = points.map(point => "{point.x.to_fixed(3)} {point.y.to_fixed(3)}")
