@@ -35,6 +35,7 @@ None.
 - A negative gap is how deep a point is inside the body, or how far two bodies would have to move to part.
 - Where several places tie, as along a straight or an arc, the report names one of them. `end` or `middle` goes by that one, and so does the way that an object is first pushed in looking for its move.
 - An object's move is in tenths of a millimetre unless `--whole` is given, need only clear the tiers that don't pass it, and may not be the shortest. It isn't checked against other scenery. An object that stands on one side of a track, and that a move straight away from it would clear, gets a `Move` line that keeps it on its own side. On a curve, straight away is midway between the ways out at the two ends of the part that's near the track. An object that stands on both sides of a track, or between two, is to be cut back, or moved right across if such a move is found.
+- An object that bars a vehicle at a route's end, and lies wholly beyond it and across its line, is moved straight back by no more than it needs, unless that puts it in another train's way, or over a track when it wasn't standing on one. The line is that of the route's last piece. An object that's level with the end counts as beyond it, and loose points on both sides count as across. Of several such ends, the one with the smallest gap decides.
 - `across the track` is only said of a move that takes some of the object over the centre line of a route where it has a tier to clear. One that crosses no such line gets a `Move` line, however it was found. One that only slides the object along a track, to within 1 in 10, isn't offered after `Cut back`.
 - A shift up or down is instead of the move or the cutting back, and isn't checked against other scenery either. Without `--whole`, it's the smallest in whole tenths, and on a tie it's a raise. An object is only raised if its underside is now above the highest rails where it bars a vehicle, and only lowered if its top stays above them. On a gradient, those are at the top of the range.
 - A shift may take a top above 5,000 mm or an underside below -5,000, which is then written as the limit. It never takes an underside above 5,000, though exactly that is allowed. Likewise, no move takes any of an object's points past the limit on coordinates.

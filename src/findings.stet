@@ -521,6 +521,7 @@ fn find_move(
   var search = Search()
   moves.find(
     precision,
+    stance.way_back(solid, clashes),
     () => (try clashes.min_by(clash => clash.approach.gap)).way_off(solid, room),
     move => stance.course_of(tracks, solid, move),
     moved_by => {

@@ -29,10 +29,12 @@ spec fn was_found_clear(move: Point) -> Bool {
   any measure(_, tried) returned none { identical(tried, move) }
 }
 
-// `push_after` measures the object after a move, and returns none if it's then clear. `way_off`
-// gives the way straight away from the track, if the object stands on one side of it.
+// `push_after` measures the object after a move, and returns none if it's then clear. `way_back`
+// is for one that lies across a route's line beyond its end. `way_off` gives the way straight away
+// from the track, if the object stands on one side of it.
 pub fn find(
   precision: Precision,
+  way_back: Point?,
   way_off: fn() -> Point?,
   course_of: fn(Point) -> Course,
   push_after: fn(Point) -> Push?,
@@ -46,7 +48,7 @@ pub fn find(
   }
 
   first = measure(push_after, no_move) else return :nudge(no_move)
-  remedy = push_clear(way_off, course_of, push_after, first, :tenths)
+  remedy = push_clear(way_back, way_off, course_of, push_after, first, :tenths)
   if precision is :tenths { return remedy }
 
   match remedy {
@@ -55,7 +57,7 @@ pub fn find(
         return :nudge(whole)
       }
 
-      push_clear(way_off, course_of, push_after, first, :whole)
+      push_clear(way_back, way_off, course_of, push_after, first, :whole)
     }
     :hemmed_in(some(by)) => {
       if nearest_whole(course_of, push_after, by, :across) is some(whole) {
@@ -69,12 +71,21 @@ pub fn find(
 }
 
 fn push_clear(
+  way_back: Point?,
   way_off: fn() -> Point?,
   course_of: fn(Point) -> Course,
   push_after: fn(Point) -> Push?,
   first: Push,
   precision: Precision,
 ) -> Remedy {
+  // It mustn't go back onto another track, but it may have to slide off one that it's standing on.
+  if way_back is some(way)
+      and go_straight(push_after, first, way, precision) is some(move)
+      and (follow(course_of, move) is :off_track
+        or follow(course_of, way.times(0.1)) is not :off_track) {
+    return :nudge(move)
+  }
+
   pushed = push_until_clear(push_after, first, none, precision)
   if off_track(course_of, pushed) is some(move) { return :nudge(move) }
 

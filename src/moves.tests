@@ -4,6 +4,7 @@ import ./plain { at }
 fn whole_remedy(goal: Point, is_clear: fn(Point) -> Bool) -> Remedy {
   find(
     :whole,
+    none,
     () => none,
     _ => :off_track,
     move => {
@@ -40,6 +41,7 @@ test "if no whole move is clear, none is suggested" {
 test "if no whole move near the rounded one is clear, one is looked for afresh" {
   remedy = find(
     :whole,
+    none,
     () => none,
     _ => :off_track,
     move => {
@@ -57,6 +59,7 @@ test "if no whole move near the rounded one is clear, one is looked for afresh" 
 test "a move isn't rounded over a track" {
   remedy = find(
     :whole,
+    none,
     () => none,
     move => if move.y > 0.5 { :across } else { :off_track },
     move => {

@@ -76,6 +76,14 @@ pub fn Solid.new(form: read Form, step: Step, guide: fn(Point) -> Circle) -> Sol
 // About how many leaves its tree has.
 pub fn Solid.size(self) -> Int { @clusters.size * lanes + @lines.size }
 
+// Tries a post's centre, the ends of an edge's lines, or a scan's points.
+pub fn Solid.any_point(self, test: fn(Point) -> Bool) -> Bool {
+  if @whole is :line(post) { return test(post.start) }
+
+  @lines.any(line => test(line.start) or test(line.end()))
+    or @pieces.any(dots => dots.any(dot => test(dot.point())))
+}
+
 // How far along a unit vector its farthest point is, from the plan's origin.
 pub fn Solid.farthest(self, way: Point) -> F64 {
   if @whole is :line(post) { return post.start.dot(way) }

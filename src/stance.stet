@@ -3,7 +3,7 @@ import math { pi, tau }
 import ./geometry { Point, Rectangle, enclose }
 import ./motion { Approach }
 import ./scenery { Solid }
-import ./track { Bearing, Track }
+import ./track { Bearing, End, Track }
 
 // Arcs and loose points are only kept to half of this, so whatever is nearer to a line is on it.
 const on_line = 0.002
@@ -125,4 +125,34 @@ pub fn Clash.way_off(self, solid: Solid, room: F64) -> Point? {
   widest = spaces.find_max_by(space => space) else panic("the clash is within reach")
   midway = angles[widest] + spaces[widest] / 2.0 + pi
   Point { x: midway.cos(), y: midway.sin() }
+}
+
+// A unit vector straight back from the end of a route, if the object bars a vehicle there, and lies
+// wholly beyond it and across its line. Of several such ends, it's the one with the worst clash.
+pub fn way_back(solid: Solid, clashes: [Clash]) -> Point? {
+  var tried = List<End>()
+  for clash in clashes
+      .filter(clash => not clash.track.is_loop)
+      .sorted_by(clash => clash.approach.gap) {
+    distance = clash.bearing().distance
+    for end in clash.track.ends() {
+      is_nearest = end.place.distance_to(clash.approach.point) < distance + on_line
+      if not is_nearest or tried.has(end) { continue }
+      if lies_beyond_and_across(solid, end) { return end.way }
+
+      tried.push(end)
+    }
+  }
+
+  none
+}
+
+// True if none of an object is short of the end, and some is on each side of its line, or on it.
+fn lies_beyond_and_across(solid: Solid, end: End) -> Bool {
+  not solid.any_point(point => end.way.dot(point.minus(end.place)) - solid.radius < -on_line)
+    and [1.0, -1.0].all(side => {
+      solid.any_point(
+        point => side * end.way.cross(point.minus(end.place)) + solid.radius > -on_line
+      )
+    })
 }

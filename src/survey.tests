@@ -437,6 +437,29 @@ test "a wall at the end of a siding is moved back, and not sideways" {
   expect remedies(straight + "edge wall\n-15 -200\n-15 200") == [:nudge(at(-7.5, 0.0))]
 }
 
+test "a wall isn't moved back into another track's way, or over it" {
+  wall = "\nedge wall\n502 -100\n502 100"
+  expect remedies(straight + "route other\n540.5 -900\n540.5 900" + wall) == [:nudge(at(20.5, 0.0))]
+  expect remedies(straight + "route other\n539.5 -900\n539.5 900" + wall) is [:hemmed_in(_)]
+}
+
+test "a wall across several sidings is moved back from the longest" {
+  (end, by) = each((490, 20.5), (501, 21.5), (530, 50.5))
+  expect remedies(straight + "route other\n0 50\n{end} 50\nedge wall\n502 -900\n502 900")
+    == [:nudge(at(by, 0.0))]
+}
+
+test "a mast that's beside the line, or in line with a far-off end, is still moved sideways" {
+  expect remedies(straight + "post mast 505 16 radius 1") == [:nudge(at(0.0, 2.3))]
+  expect remedies(straight + "route other\n900 16\n1400 16\npost mast 1000 0 radius 1")
+    == [:nudge(at(0.0, -2.3))]
+}
+
+// The van's corner is at (520, -15), where the wall is at 509, and it needs 2.42.
+test "a slanting wall is moved back too, though its far end is level with the siding" {
+  expect remedies(straight + "edge wall\n410 -1500\n610 1500") == [:nudge(at(13.5, 0.0))]
+}
+
 test "nothing is moved off the plan, where the file couldn't say that it is" {
   by_the_edge = straight.replace("0 0\n500 0", "0 999982\n500 999982")
   expect remedies(by_the_edge + "post mast 250 999998 radius 0") == [:nudge(at(0.0, 1.3))]
