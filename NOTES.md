@@ -39,7 +39,7 @@ None.
 - `across the track` is only said of a move that takes some of the object over the centre line of a route where it has a tier to clear. One that crosses no such line gets a `Move` line, however it was found. One that only slides the object along a track, to within 1 in 10, isn't offered after `Cut back`.
 - A shift up or down is instead of the move or the cutting back, and isn't checked against other scenery either. Without `--whole`, it's the smallest in whole tenths, and on a tie it's a raise. An object is only raised if its underside is now above the highest rails where it bars a vehicle, and only lowered if its top stays above them. On a gradient, those are at the top of the range.
 - A shift may take a top above 5,000 mm or an underside below -5,000, which is then written as the limit. It never takes an underside above 5,000, though exactly that is allowed. Likewise, no move takes any of an object's points past the limit on coordinates.
-- With `--whole`, each number of a move is rounded to the nearest millimetre, and a half away from zero. Rule 6 outranks that: the rounded move is measured, with 0.01 mm to spare like any other, and if it isn't clear, or rounding changes whether it crosses a track, the nearest whole move that will do takes its place. If there's none within 2 mm each way of the rounded one, a move is looked for afresh in whole millimetres. If that finds no room, the object is to be cut back, or moved right across.
+- With `--whole`, each number of a move is rounded to the nearest millimetre, and a half away from zero. Rule 6 outranks that: the rounded move is measured, with 0.01 mm to spare like any other, and if it isn't clear, or rounding takes it over a track or makes `across the track` untrue, the nearest whole move that will do takes its place. If there's none within 2 mm each way of the rounded one, a move is looked for afresh in whole millimetres. If that finds no room, the object is to be cut back, or moved right across.
 - With `--whole`, rule 10 outranks rounding a shift to the nearest millimetre, since one that's rounded down is never enough. So 2.3 becomes 3. If that's too far, because it meets another tier, sinks the top to the rails or lifts the underside past the limit, the smallest whole shift that will do takes its place, either way. If none will, there's no such line.
 - The figure for cutting something back or spreading two routes is a lower bound that's rounded up, so run the check again afterwards.
 - A last point that's written again on the lines below it is still one point. The point before it is taken as written, even if it's within 1 mm of the start too.

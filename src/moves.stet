@@ -53,9 +53,8 @@ pub fn find(
 
   match remedy {
     :nudge(by) => {
-      if nearest_whole(course_of, push_after, by, follow(course_of, by)) is some(whole) {
-        return :nudge(whole)
-      }
+      course: Course? = if follow(course_of, by) is :off_track { :off_track } else { none }
+      if nearest_whole(course_of, push_after, by, course) is some(whole) { return :nudge(whole) }
 
       push_clear(way_back, way_off, course_of, push_after, first, :whole)
     }
@@ -127,13 +126,13 @@ fn push_through(
   :hemmed_in(across)
 }
 
-// Rounding can leave an object short of room, put it in another train's way or change its course.
-// Then the nearest whole move that will do is taken.
+// Rounding can leave an object short of room, put it in another train's way or take it off the
+// `course` that it has to keep. Then the nearest whole move that will do is taken.
 fn nearest_whole(
   course_of: fn(Point) -> Course,
   push_after: fn(Point) -> Push?,
   move: Point,
-  course: Course,
+  course: Course?,
 ) -> Point? {
   nearest = rounded(move, :whole)
   var others = List<Point>()
@@ -144,7 +143,10 @@ fn nearest_whole(
   }
 
   for whole in [nearest] + others.sorted_by(other => other.distance_to(move)) {
-    if measure(push_after, whole) is none and follow(course_of, whole) == course { return whole }
+    if measure(push_after, whole) is none
+        and (course is none or course == follow(course_of, whole)) {
+      return whole
+    }
   }
 
   none

@@ -56,6 +56,20 @@ test "if no whole move near the rounded one is clear, one is looked for afresh" 
   expect remedy == :nudge(at(21.0, 1.0))
 }
 
+test "a move that already goes over a track is rounded like any other" {
+  remedy = find(
+    :whole,
+    none,
+    () => none,
+    move => if move.y > 0.5 { :across } else { :along },
+    move => {
+      if move == no_move { Push { shortfall: 5.0, direction: at(0.995, 0.1) } } else { none }
+    },
+  )
+
+  expect remedy == :nudge(at(5.0, 1.0))
+}
+
 test "a move isn't rounded over a track" {
   remedy = find(
     :whole,

@@ -69,7 +69,7 @@ fn passes_over(from: Point, to: Point, by: Point, half_length: F64) -> Bool {
   enters_box(
     Point { x: from.x - from.y * by.x / by.y, y: from.y + by.y / 2.0 },
     Point { x: to.x - to.y * by.x / by.y, y: to.y + by.y / 2.0 },
-    Point { x: half_length + 1e-9, y: by.y.abs() / 2.0 - on_line },
+    Point { x: half_length + 1e-9, y: by.y.abs() * (0.5 - on_line / by.length()) },
   )
 }
 

@@ -40,6 +40,11 @@ test "a wall at the very end of a track goes off it one way, and along it the ot
   expect course(siding(), wall, at(-600.0, rounding)) == :along
 }
 
+test "a wall that only just stands on a track slides along it, however nearly in line" {
+  wall = Form.edge([at(499.85, -90.0), at(499.85, 90.0)])
+  expect course(siding(), wall, at(300.0, each(0.0, 0.01, 0.4))) == :along
+}
+
 test "a move is off the track just when the plain version finds no crossing" (seed: u32) {
   var rng = random.new(Int(seed))
   line = any_line(edit rng)

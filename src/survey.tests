@@ -835,6 +835,10 @@ fn expect_none_bars(plan: Layout, step: F64, moved: [Int]) {
   }
 }
 
+fn crosses_a_track(plan: Layout, form: Form, by: Point) -> Bool {
+  plan.routes.any(route => line_of(route.track).is_crossed_by(form, by))
+}
+
 test "a move is only said to go across the track if it takes some of the object over one" (
   seed: u32,
 ) {
@@ -856,9 +860,7 @@ test "a move is only said to go across the track if it takes some of the object 
   for precision in Precision.all {
     for suggestion in Survey(plan, step, precision).suggestions {
       :move(number, :hemmed_in(some(by)), _) = suggestion else continue
-      expect plan.routes.any(
-        route => line_of(route.track).is_crossed_by(plan.objects[number].form, by)
-      )
+      expect crosses_a_track(plan, plan.objects[number].form, by)
     }
   }
 }
@@ -1012,6 +1014,14 @@ test "a whole move is the one in tenths rounded to the nearest, whenever that's 
     :move(number, remedy, worst) = suggestion else continue
     :nudge(by) | :hemmed_in(some(by)) = remedy else continue
     rounded = at(by.x.round(), by.y.round())
+
+    // A move that crosses no track isn't rounded over one, and one that's across stays across. A
+    // post that only brushes a track's end may count either way.
+    form = plan.objects[number].form
+    middle: Form = if form is :post(centre, _) { :points(Scan.of([centre])) } else { form }
+    was_off = not crosses_a_track(plan, middle, by)
+    crosses = crosses_a_track(plan, form, rounded)
+    if (if remedy is :nudge(_) { was_off and crosses } else { not crosses }) { continue }
 
     // A move has to have 0.01 mm to spare, and a gap may be out by the tolerance.
     var moved = Layout { ..plan, gap: plan.gap + 0.02 }
