@@ -384,11 +384,11 @@ fn members_to_clear(layout: Layout, group: Group, object: Int) -> Mask {
 
 // A track only counts as crossed if it has a tier to clear.
 fn tracks_in_the_way(layout: read Layout, groups: [Group], object: Int) -> List<read Track> {
-  var routes = Set<Int>(), tracks = List<read Track>()
+  var tracks = List<read Track>(), last_route = -1
   for group in groups {
-    if routes.has(group.route) or members_to_clear(layout, group, object) == 0 { continue }
+    if group.route == last_route or members_to_clear(layout, group, object) == 0 { continue }
 
-    routes.add(group.route)
+    last_route = group.route
     tracks.push(layout.routes[group.route].track)
   }
 

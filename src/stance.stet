@@ -94,12 +94,15 @@ const sample_size = 256
 
 // A unit vector straight away from the track, if the object stands on one side of it. Each point
 // that's about as near as the clash has its own way out, and this is midway between the two that
-// differ most.
+// differ most. There's none for a post, since the first push is already straight away.
 pub fn Clash.way_off(self, solid: Solid, room: F64) -> Point? {
+  points = solid.sample(sample_size)
+  if points.size == 1 { return none }
+
   half_width = @approach.body.half_width
   reach = @bearing().distance + (room - @approach.gap).abs() + half_width
   var angles = List<F64>(), sides = Set<Bool>()
-  for point in solid.sample(sample_size) + [@approach.point] {
+  for point in points + [@approach.point] {
     bearing = @track.bearing_of(point, within: reach)
     if bearing.distance > reach { continue }
 
