@@ -16,7 +16,6 @@ None.
 10. If I raise or lower something in the file as suggested, it bars no vehicle on any route.
 11. A layout with no `tier`, `height` or `level` gets the report of one that's judged on the plan alone, and as quickly.
 12. `--whole` changes nothing above `Suggestions`, and doesn't change the exit code.
-13. Without `--whole`, every layout gets the report that it got before there was such an option, as quickly.
 
 ## Other rules
 - A tier passes over or under something if the vertical space is at least the required gap, and more than zero, with no allowance. Otherwise it's measured on the plan, as a rectangle of its own width.
