@@ -1,18 +1,67 @@
 // These tests run the real main on a simulated machine.
 import server/scenarios { CommandResult, run_command, write_file }
 
-const siding = """
-  gap 2
-  vehicle van length 80 width 30 pivots 40
-  route siding
-    0 0
-    500 0
+// ---- The parts that the layouts are put together from ----
+
+const gap = "gap 2\n"
+const mk3 = "vehicle mk3 length 303 width 36 pivots 213\n"
+const van = "vehicle van length 80 width 32 pivots 40\n"
+
+const mk3_tiers = """
+  tier mk3 frame to 16.4 width 20
+  tier mk3 body to 44 width 36
+  tier mk3 roof to 51 width 30
 
   """
+
+const van_tiers = "tier van body to 40 width 32\ntier van roof to 48 width 20\n"
+
+// A circle around the origin, which starts at (-440, 0).
+fn ring(
+  name: Str = "ring",
+  keyword: Str = "loop",
+  last: Str = "-440 0",
+  is_single: Bool = true,
+) -> Text {
+  track = "{keyword} {name}\n-440 0\n440 0 via 0 -440\n{last} via 0 440\n"
+  if is_single { track + "single {name}\n" } else { track }
+}
+
+const mast_by_the_join = "post mast -412 0 radius 1.5\n"
+
+// It starts on its lower straight, and its last point is at the start of that straight.
+fn oval(start_x: Int = 0) -> Text {
+  "loop oval\n{start_x} -438\n1500 -438\n1500 438 via 1938 0\n0 438\n0 -438 via -438 0\n"
+}
+
+fn hairpin(radius: F64) -> Text {
+  "route inner\n-400 -{radius}\n0 -{radius}\n0 {radius} via {radius} 0\n-400 {radius}\n"
+}
+
+// A whole layout, which is also in the file `in`.
+const siding = gap + "vehicle van length 80 width 30 pivots 40\nroute siding\n0 0\n500 0\n"
+
+// ---- Running the tool ----
+
+const heading = "Required gap 2 mm, tested every 0.25 mm. Lengths are in mm.\n\n"
 
 fn with_tool(scene: fn()) {
   scenarios.run(main, autostart: false, files: [("in", siding)], scene)
 }
+
+fn suggestions_for(input: Str) -> Text {
+  run_command("-", input: input).stdout.cut_text("Suggestions\n").1 else "none"
+}
+
+// Expects these suggestions with --whole, and above them the same report as without it.
+fn expect_whole(input: Str, suggestions: Str) {
+  write_file("club.layout", input)
+  (rows, _) = run_command("club.layout").stdout.cut_text("Suggestions\n")
+  expect run_command("club.layout --whole")
+    == CommandResult { exit_code: 1, stdout: "{rows}Suggestions\n{suggestions}\n" }
+}
+
+// ---- The report and the exit code ----
 
 test "a clear layout exits with 0" with scenarios {
   with_tool(() => {
@@ -92,27 +141,47 @@ test "a passing train is named with its route" with scenarios {
   })
 }
 
-test "where no nudge will do, the report says how much room is missing" with scenarios {
-  input = siding + "route spur\n526 40\n926 340\npoints tunnel\n100 16\n100 -17"
+// The track between the mk3's pivots turns by 89.6 degrees.
+test "a coach that only just fits a curve strikes the van nearby" with scenarios {
+  input = gap
+    + mk3
+    + van
+    + hairpin(151.2)
+    + "route stub\n-100 12\n68 12\nkeep van off inner\nkeep mk3 off stub\n"
   with_tool(() => {
-    expect run_command("-", input: input).stdout.ends_with("""
-      Suggestions
-        Cut back tunnel. It needs at least 1.3 more at (100.0, 16.0). Or move it across the track: 33.3, by adding (0.0, -33.3) to its position
-        Move siding away from spur. They need at least 1.6 more at (519.0, 16.0)
+    expect run_command("-", input: input) == CommandResult {
+      exit_code: 1,
+      stdout: heading + """
+        Route inner, 1275 long
+          May use it: (none)
+          mk3 is barred:
+            strikes  van on stub  gap  -3.02  needs 2.50  middle  at (88.0, 28.0)
+          van is kept off
 
-      """)
+        Route stub, 168 long
+          May use it: (none)
+          mk3 is kept off
+          van is barred:
+            strikes  mk3 on inner  gap  -3.02  needs 2.50  end  at (88.0, 28.0)
+
+        Suggestions
+          Move inner away from stub. They need at least 5.6 more at (88.0, 28.0)
+
+        """,
+    }
   })
 }
 
-test "a route that crosses itself, and a wall that can't be moved clear" with scenarios {
-  input =
-    siding + "500 200 via 600 100\n400 100 via 429.3 170.7\n400 -200\nedge wall\n9 -3000\n9 3000"
+test "a coarse step doesn't make a curve too sharp" with scenarios {
+  step = each("5", "10")
   with_tool(() => {
-    expect run_command("- --step 2", input: input).stdout.cut_text("Suggestions\n").1 is some(lines)
-      and lines.starts_with("  Cut back wall. It needs at least 20.2 more at (9.0, 0.0)\n")
-      and lines.contains("  Move siding away from its other side. They need at least ")
+    expect run_command("- --step {step}", input: gap + mk3 + hairpin(155.0)) == CommandResult {
+      stdout: heading.replace("0.25", step) + "Route inner, 1287 long\n  May use it: mk3\n",
+    }
   })
 }
+
+// ---- Bad input ----
 
 test "bad input exits with 2" with scenarios {
   with_tool(() => {
@@ -140,29 +209,20 @@ test "a typing mistake at the top of a list is refused at its own line" with sce
   })
 }
 
-const coach_and_van = """
-  gap 2
-  vehicle mk3 length 303 width 36 pivots 213
-  vehicle van length 80 width 32 pivots 40
-
-  """
-
-const heading = "Required gap 2 mm, tested every 0.25 mm. Lengths are in mm.\n\n"
-
-// It starts on a straight.
-fn oval(last: Str) -> Text {
-  coach_and_van
-    + "loop oval\n750 -438\n1500 -438\n1500 438 via 1938 0\n0 438\n0 -438 via -438 0\n{last}\n"
+test "a vehicle with no tier of its full width is refused at its own line" with scenarios {
+  input = gap + mk3 + "tier mk3 frame to 16.4 width 20\n" + ring()
+  with_tool(() => {
+    expect run_command("-", input: input) == CommandResult {
+      exit_code: 2,
+      stderr: "coachclear: line 2: none of its tiers has its full width\n",
+    }
+  })
 }
 
-fn ring(keyword: Str, last: Str) -> Text {
-  coach_and_van + "{keyword} ring\n-440 0\n440 0 via 0 -440\n{last} via 0 440\n"
-}
-
-const mast_by_the_join = "post mast -412 0 radius 1.5\n"
+// ---- Circuits ----
 
 test "a route that misses its start by a measuring error is refused" with scenarios {
-  input = ring("route", "-440 0.01") + "single ring\n" + mast_by_the_join
+  input = gap + mk3 + van + ring(keyword: "route", last: "-440 0.01") + mast_by_the_join
   with_tool(() => {
     expect run_command("-", input: input) == CommandResult {
       exit_code: 2,
@@ -172,7 +232,8 @@ test "a route that misses its start by a measuring error is refused" with scenar
 }
 
 test "a loop that misses its start by a measuring error bars nothing" with scenarios {
-  input = each(oval("750.01 -438"), oval("750 -439") + "post mast 750 -460 radius 1.5\n")
+  ending = each("750.01 -438\n", "750 -439\npost mast 750 -460 radius 1.5\n")
+  input = gap + mk3 + van + oval(start_x: 750) + ending
   with_tool(() => {
     expect run_command("-", input: input)
       == CommandResult { stdout: heading + "Route oval, 5752 long\n  May use it: mk3, van\n" }
@@ -181,42 +242,44 @@ test "a loop that misses its start by a measuring error bars nothing" with scena
 
 test "a mast is found by the join of a loop whose last arc misses its start" with scenarios {
   with_tool(() => {
-    expect run_command("-", input: ring("loop", "-440.3 -0.4") + mast_by_the_join)
-      == CommandResult {
-        exit_code: 1,
-        stdout: heading + """
-          Route ring, 2765 long
-            May use it: van
-            mk3 is barred:
-              strikes  mast  gap  -4.58  needs 2.19  middle  at (-412.0, 0.0)
-
-          Suggestions
-            Move mast 6.8, by adding (6.8, 0.0) to its position
-
-          """,
-      }
-  })
-}
-
-test "a last point that's over 1 mm from the first is taken as written" with scenarios {
-  with_tool(() => {
-    expect run_command("-", input: ring("route", "-440 2") + "single ring\n")
-      == CommandResult { stdout: heading + "Route ring, 2763 long\n  May use it: mk3, van\n" }
-    expect run_command("-", input: oval("751.5 -438")) == CommandResult {
+    input = gap + mk3 + van + ring(last: "-440.3 -0.4", is_single: false) + mast_by_the_join
+    expect run_command("-", input: input) == CommandResult {
       exit_code: 1,
       stdout: heading + """
-        Route oval, 5755 long
-          May use it: (none)
-          mk3 is barred: the track turns too sharply at (751.5, -438.0)
-          van is barred: the track turns too sharply at (751.5, -438.0)
+        Route ring, 2765 long
+          May use it: van
+          mk3 is barred:
+            strikes  mast  gap  -4.58  needs 2.19  middle  at (-412.0, 0.0)
+
+        Suggestions
+          Move mast 6.8, by adding (6.8, 0.0) to its position
 
         """,
     }
   })
 }
 
+test "a last point that's over 1 mm from the first is taken as written" with scenarios {
+  with_tool(() => {
+    expect run_command("-", input: gap + mk3 + van + ring(keyword: "route", last: "-440 2"))
+      == CommandResult { stdout: heading + "Route ring, 2763 long\n  May use it: mk3, van\n" }
+    expect run_command("-", input: gap + mk3 + van + oval(start_x: 750) + "751.5 -438\n")
+      == CommandResult {
+        exit_code: 1,
+        stdout: heading + """
+          Route oval, 5755 long
+            May use it: (none)
+            mk3 is barred: the track turns too sharply at (751.5, -438.0)
+            van is barred: the track turns too sharply at (751.5, -438.0)
+
+          """,
+      }
+  })
+}
+
 test "an edge that ends near its start keeps its last point" with scenarios {
-  input = ring("loop", "-440 0") + "edge kiosk\n-411.2 0\n-380 10\n-380 -10\n-412 0\n"
+  input =
+    gap + mk3 + van + ring(is_single: false) + "edge kiosk\n-411.2 0\n-380 10\n-380 -10\n-412 0\n"
   with_tool(() => {
     expect run_command("-", input: input) == CommandResult {
       exit_code: 1,
@@ -234,22 +297,11 @@ test "an edge that ends near its start keeps its last point" with scenarios {
   })
 }
 
-const tiered_mk3 = """
-  gap 2
-  vehicle mk3 length 303 width 36 pivots 213
-  tier mk3 frame to 16.4 width 20
-  tier mk3 body to 44 width 36
-  tier mk3 roof to 51 width 30
-
-  """
-
-fn single_ring(name: Str) -> Text {
-  "loop {name}\n-440 0\n440 0 via 0 -440\n-440 0 via 0 440\nsingle {name}\n"
-}
+// ---- Heights ----
 
 test "an object that several tiers strike has one row, which names the nearest" with scenarios {
   with_tool(() => {
-    expect run_command("-", input: tiered_mk3 + single_ring("ring") + mast_by_the_join)
+    expect run_command("-", input: gap + mk3 + mk3_tiers + ring() + mast_by_the_join)
       == CommandResult {
         exit_code: 1,
         stdout: heading + """
@@ -267,7 +319,7 @@ test "an object that several tiers strike has one row, which names the nearest" 
 }
 
 test "a coach swings over a signal, under a bridge and across a river" with scenarios {
-  input = tiered_mk3 + single_ring("ring") + """
+  input = gap + mk3 + mk3_tiers + ring() + """
     post signal -412 0 radius 1.5
     height signal 0 to 14.4
     edge bridge
@@ -287,7 +339,7 @@ test "a coach swings over a signal, under a bridge and across a river" with scen
 
 test "a vehicle without tiers passes over what's below its rails, but under nothing"
     with scenarios {
-  input = tiered_mk3 + "vehicle coach length 303 width 36 pivots 213\n" + single_ring("ring") + """
+  input = gap + mk3 + mk3_tiers + "vehicle coach length 303 width 36 pivots 213\n" + ring() + """
     post lamp 412 0 radius 1.5
     height lamp 60 to 70
     post pier 0 440 radius 5
@@ -311,16 +363,8 @@ test "a vehicle without tiers passes over what's below its rails, but under noth
   })
 }
 
-const tiered_van = """
-  gap 2
-  vehicle van length 80 width 32 pivots 40
-  tier van body to 40 width 32
-  tier van roof to 48 width 20
-
-  """
-
 test "a train passes under a flyover, and its roof beside a train on a ramp" with scenarios {
-  input = tiered_van + """
+  input = gap + van + van_tiers + """
     route main
       -200 0
       200 0
@@ -352,7 +396,7 @@ test "a train passes under a flyover, and its roof beside a train on a ramp" wit
 }
 
 test "each of two trains at different levels is told its own tier" with scenarios {
-  input = tiered_van + """
+  input = gap + van + van_tiers + """
     route main
       -21 0
       21.4 0
@@ -384,18 +428,124 @@ test "each of two trains at different levels is told its own tier" with scenario
   })
 }
 
-test "a vehicle with no tier of its full width is refused at its own line" with scenarios {
-  input = tiered_mk3.cut_text("tier mk3 body").0 + single_ring("ring")
+// ---- Moves ----
+
+test "where no nudge will do, the report says how much room is missing" with scenarios {
+  input = siding + "route spur\n526 40\n926 340\npoints tunnel\n100 16\n100 -17"
   with_tool(() => {
-    expect run_command("-", input: input) == CommandResult {
-      exit_code: 2,
-      stderr: "coachclear: line 2: none of its tiers has its full width\n",
+    expect run_command("-", input: input).stdout.ends_with("""
+      Suggestions
+        Cut back tunnel. It needs at least 1.3 more at (100.0, 16.0). Or move it across the track: 33.3, by adding (0.0, -33.3) to its position
+        Move siding away from spur. They need at least 1.6 more at (519.0, 16.0)
+
+      """)
+  })
+}
+
+test "a route that crosses itself, and a wall that can't be moved clear" with scenarios {
+  input =
+    siding + "500 200 via 600 100\n400 100 via 429.3 170.7\n400 -200\nedge wall\n9 -3000\n9 3000"
+  with_tool(() => {
+    expect run_command("- --step 2", input: input).stdout.cut_text("Suggestions\n").1 is some(lines)
+      and lines.starts_with("  Cut back wall. It needs at least 20.2 more at (9.0, 0.0)\n")
+      and lines.contains("  Move siding away from its other side. They need at least ")
+  })
+}
+
+test "a platform that follows 120 degrees of a curve gets a nudge" with scenarios {
+  input = gap + mk3 + oval() + """
+    edge platform
+      1702.4 -350.6
+      1786.2 -286.2
+      1850.6 -202.4
+      1891 -104.8
+      1905 0
+      1891 104.8
+      1850.6 202.4
+      1786.2 286.2
+      1702.4 350.6
+    """
+
+  with_tool(() => {
+    expect suggestions_for(input) == "  Move platform 0.7, by adding (-0.7, 0.0) to its position\n"
+    expect run_command("- --whole", input: input) == CommandResult {
+      exit_code: 1,
+      stdout: heading + """
+        Route oval, 5752 long
+          May use it: (none)
+          mk3 is barred:
+            too close  platform  gap  1.85  needs 2.32  middle  at (1905.0, 0.0)
+
+        Suggestions
+          Move platform 1, by adding (-1, 0) to its position
+
+        """,
     }
   })
 }
 
+test "a long curved platform is moved away from the track, on either side" with scenarios {
+  (points, move) = each(
+    ("1702.4 -350.6\n1702.4 350.6 via 1904.8 0", "0.7, by adding (-0.7, 0.0)"),
+    ("1702 -351\n1702 351 via 1905 0", "1.0, by adding (-1.0, 0.0)"),
+    ("1659 -437\n1659 437 via 1965 0", "15.1, by adding (15.1, 0.0)"),
+  )
+
+  with_tool(() => {
+    expect suggestions_for(gap + mk3 + oval() + "edge platform\n{points}")
+      == "  Move platform {move} to its position\n"
+  })
+}
+
+test "a move along a track isn't said to go across it" with scenarios {
+  input =
+    gap + mk3 + "route a\n0 0\n1000 0\nroute b\n1060 0\n1600 0\nedge wall\n1030 -1500\n1030 1500"
+  with_tool(() => {
+    expect suggestions_for(input)
+      .starts_with("  Cut back wall. It needs at least 17.4 more at (1030.0, -3.0)\n")
+  })
+}
+
+test "a wall beyond a siding is moved straight back, whichever way the siding is written"
+    with scenarios {
+  (route, half) = (each("0 0\n1000 0", "1000 0\n0 0"), each(1500, 300))
+  input = gap + mk3 + "route siding\n{route}\nedge wall\n-25 -{half}\n-25 {half}\n"
+  with_tool(() => {
+    expect suggestions_for(input) == "  Move wall 22.4, by adding (-22.4, 0.0) to its position\n"
+    if route.starts_with("0 0") and half == 1500 {
+      expect run_command("-", input: input).stdout
+        .contains("    strikes  wall  gap  -18.00  needs 2.32  end  at (-25.0, 0.0)\n")
+    }
+  })
+}
+
+test "a buffer stop is moved back along the line" with scenarios {
+  input = gap + mk3 + "route siding\n0 0\n1000 0\nedge stop\n1005 -20\n1005 20\n"
+  with_tool(() => {
+    expect run_command("-", input: input) == CommandResult {
+      exit_code: 1,
+      stdout: heading + """
+        Route siding, 1000 long
+          May use it: (none)
+          mk3 is barred:
+            strikes  stop  gap  -18.00  needs 2.32  end  at (1005.0, 0.0)
+
+        Suggestions
+          Move stop 42.4, by adding (42.4, 0.0) to its position
+
+        """,
+    }
+
+    expect_whole(input, "  Move stop 43, by adding (43, 0) to its position")
+    expect suggestions_for(input.replace("1005", "1000"))
+      == "  Move stop 47.4, by adding (47.4, 0.0) to its position\n"
+  })
+}
+
+// ---- Raising and lowering ----
+
 test "an object with a height may be raised or lowered instead of being moved" with scenarios {
-  input = tiered_mk3 + single_ring("ring") + """
+  input = gap + mk3 + mk3_tiers + ring() + """
     post signal -412 0 radius 1.5
     height signal 0 to 15
     post lamp 412 0 radius 1.5
@@ -427,7 +577,7 @@ test "an object with a height may be raised or lowered instead of being moved" w
 }
 
 test "a lamp isn't raised into the way of a route above" with scenarios {
-  input = tiered_mk3 + single_ring("low") + single_ring("high") + """
+  input = gap + mk3 + mk3_tiers + ring("low") + ring("high") + """
     level high 60
     post lamp 420 0 radius 1.5
     height lamp 48 to 56
@@ -455,7 +605,7 @@ test "a lamp isn't raised into the way of a route above" with scenarios {
 }
 
 test "with no gap asked for, a roof still mustn't touch a lamp" with scenarios {
-  input = tiered_mk3.replace("gap 2", "gap 0") + single_ring("ring") + """
+  input = "gap 0\n" + mk3 + mk3_tiers + ring() + """
     post lamp 412 0 radius 1.5
     height lamp 51 to 60
     """
@@ -496,7 +646,7 @@ test "a shift may take a height past the limit, which is then written as the lim
     ("48 to 5000", "raise mast by 5.0", "53 to 5000"),
   )
 
-  input = tiered_mk3 + single_ring("ring") + mast_by_the_join + "height mast "
+  input = gap + mk3 + mk3_tiers + ring() + mast_by_the_join + "height mast "
   with_tool(() => {
     expect run_command("-", input: input + before).stdout.ends_with("  Or {line}\n")
     expect run_command("-", input: input + after).exit_code == 0
@@ -504,19 +654,13 @@ test "a shift may take a height past the limit, which is then written as the lim
 }
 
 test "a raise isn't offered if it takes an underside past the limit" with scenarios {
-  input = plain_mk3
-    + """
-      tier mk3 body to 4998 width 36
-      tier mk3 pole to 5000 width 10
-
-      """
-    + single_ring("ring")
-    + """
-      post sign 0 421 radius 1.5
-      height sign 40 to 60
-      post lamp 412 0 radius 1.5
-      height lamp 40 to 60
-      """
+  input =
+    gap + mk3 + "tier mk3 body to 4998 width 36\ntier mk3 pole to 5000 width 10\n" + ring() + """
+        post sign 0 421 radius 1.5
+        height sign 40 to 60
+        post lamp 412 0 radius 1.5
+        height lamp 40 to 60
+        """
 
   with_tool(() => {
     expect run_command("-", input: input) == CommandResult {
@@ -538,19 +682,10 @@ test "a raise isn't offered if it takes an underside past the limit" with scenar
   })
 }
 
-const plain_mk3 = "gap 2\nvehicle mk3 length 303 width 36 pivots 213\n"
-
-// Expects these suggestions with --whole, and above them the same report as without it.
-fn expect_whole(input: Str, suggestions: Str) {
-  write_file("club.layout", input)
-  (rows, _) = run_command("club.layout").stdout.cut_text("Suggestions\n")
-  expect run_command("club.layout --whole")
-    == CommandResult { exit_code: 1, stdout: "{rows}Suggestions\n{suggestions}\n" }
-}
+// ---- Whole millimetres ----
 
 test "--whole rounds each move, and leaves the rows as they are" with scenarios {
-  input =
-    plain_mk3 + single_ring("ring") + "post mast 412 0 radius 1.5\npost signal 0 -406 radius 1.5\n"
+  input = gap + mk3 + ring() + "post mast 412 0 radius 1.5\npost signal 0 -406 radius 1.5\n"
   rows = heading + """
     Route ring, 2765 long
       May use it: (none)
@@ -582,19 +717,19 @@ test "--whole rounds each move, and leaves the rows as they are" with scenarios 
 test "with --whole, a distance is that of the move that's printed" with scenarios {
   with_tool(() => {
     expect_whole(
-      plain_mk3 + single_ring("ring") + "post mast -245.9 327.8 radius 1.5",
+      gap + mk3 + ring() + "post mast -245.9 327.8 radius 1.5",
       "  Move mast 5, by adding (3, -4) to its position",
     )
 
     // In tenths it's 3.7, by adding (2.6, 2.6).
     expect_whole(
-      plain_mk3 + single_ring("ring") + "post mast -289.05 -289.05 radius 1.5",
+      gap + mk3 + ring() + "post mast -289.05 -289.05 radius 1.5",
       "  Move mast 4, by adding (3, 3) to its position",
     )
 
     // In tenths it's 2.3, by adding (1.6, 1.6).
     expect_whole(
-      plain_mk3 + single_ring("ring") + "post mast -288.05 -288.05 radius 1.5",
+      gap + mk3 + ring() + "post mast -288.05 -288.05 radius 1.5",
       "  Move mast 3, by adding (2, 2) to its position",
     )
   })
@@ -609,7 +744,7 @@ test "with --whole, a small negative number is printed as 0" with scenarios {
 }
 
 test "--whole rounds a raise or a lowering" with scenarios {
-  input = tiered_mk3 + single_ring("ring") + """
+  input = gap + mk3 + mk3_tiers + ring() + """
     post signal -412 0 radius 1.5
     height signal 0 to 15.2
     post lamp 412 0 radius 1.5
@@ -632,7 +767,7 @@ test "--whole rounds a raise or a lowering" with scenarios {
 
 // In tenths it's to be moved 3.3, or raised by 2.3.
 test "--whole doesn't round down to a move or a raise that isn't enough" with scenarios {
-  input = tiered_mk3 + single_ring("ring") + "post lamp 411.5 0 radius 1.5\nheight lamp 50.7 to 56"
+  input = gap + mk3 + mk3_tiers + ring() + "post lamp 411.5 0 radius 1.5\nheight lamp 50.7 to 56"
   with_tool(() => {
     expect_whole(input, "  Move lamp 4, by adding (-4, 0) to its position\n  Or raise lamp by 3")
   })
@@ -641,19 +776,21 @@ test "--whole doesn't round down to a move or a raise that isn't enough" with sc
 test "--whole rounds up the room that's needed, and a place keeps its tenths" with scenarios {
   with_tool(() => {
     expect_whole(
-      tiered_van
+      gap
+        + van
+        + van_tiers
         + "route main\n-21 0\n21.4 0\nroute ramp\n-90.24 156.32\n0 36\nlevel ramp 45 to 80",
       "  Move main away from ramp. They need at least 3 more at (-0.8, 10.4)",
     )
 
-    expect_whole(plain_mk3 + single_ring("ring") + "points portal\n412.4 -0.3\n470 0", """
+    expect_whole(gap + mk3 + ring() + "points portal\n412.4 -0.3\n470 0", """
         Cut back portal. It needs at least 6 more at (412.4, -0.3). Or move it across the track: 60, by adding (60, 0) to its position
       """)
   })
 }
 
 test "--whole adds nothing to a clear layout's report" with scenarios {
-  input = plain_mk3 + single_ring("ring") + "post mast 400 0 radius 1.5\n"
+  input = gap + mk3 + ring() + "post mast 400 0 radius 1.5\n"
   with_tool(() => {
     expect run_command("- --whole", input: input)
       == CommandResult { stdout: heading + "Route ring, 2765 long\n  May use it: mk3\n" }
@@ -661,7 +798,7 @@ test "--whole adds nothing to a clear layout's report" with scenarios {
 }
 
 test "--whole works with --step and standard input" with scenarios {
-  input = plain_mk3 + single_ring("ring") + "post mast 0 412 radius 1.5\n"
+  input = gap + mk3 + ring() + "post mast 0 412 radius 1.5\n"
   with_tool(() => {
     expect run_command("--whole - --step 0.1", input: input) == CommandResult {
       exit_code: 1,
@@ -688,6 +825,8 @@ test "--whole is in the help, and takes no value" with scenarios {
     expect refused.exit_code == 2 and refused.stdout == ""
   })
 }
+
+// ---- README.md's examples ----
 
 const club_layout: [u8] = embed "../examples/club.layout"
 
@@ -720,144 +859,5 @@ test "the README's example with a bridge and a flyover" with scenarios {
     raised = flyover_layout.replace("bridge 50 to 65", "bridge 53 to 68")
     write_file("raised.layout", raised)
     expect run_command("raised.layout").exit_code == 0
-  })
-}
-
-fn hairpin(radius: F64) -> Text {
-  "route inner\n-400 -{radius}\n0 -{radius}\n0 {radius} via {radius} 0\n-400 {radius}\n"
-}
-
-// The track between the mk3's pivots turns by 89.6 degrees.
-test "a coach that only just fits a curve strikes the van nearby" with scenarios {
-  input = coach_and_van
-    + hairpin(151.2)
-    + "route stub\n-100 12\n68 12\nkeep van off inner\nkeep mk3 off stub\n"
-  with_tool(() => {
-    expect run_command("-", input: input) == CommandResult {
-      exit_code: 1,
-      stdout: heading + """
-        Route inner, 1275 long
-          May use it: (none)
-          mk3 is barred:
-            strikes  van on stub  gap  -3.02  needs 2.50  middle  at (88.0, 28.0)
-          van is kept off
-
-        Route stub, 168 long
-          May use it: (none)
-          mk3 is kept off
-          van is barred:
-            strikes  mk3 on inner  gap  -3.02  needs 2.50  end  at (88.0, 28.0)
-
-        Suggestions
-          Move inner away from stub. They need at least 5.6 more at (88.0, 28.0)
-
-        """,
-    }
-  })
-}
-
-test "a coarse step doesn't make a curve too sharp" with scenarios {
-  step = each("5", "10")
-  with_tool(() => {
-    expect run_command("- --step {step}", input: plain_mk3 + hairpin(155.0)) == CommandResult {
-      stdout: heading.replace("0.25", step) + "Route inner, 1287 long\n  May use it: mk3\n",
-    }
-  })
-}
-
-const wide_oval =
-  plain_mk3 + "loop oval\n0 -438\n1500 -438\n1500 438 via 1938 0\n0 438\n0 -438 via -438 0\n"
-
-fn suggestions_for(input: Str) -> Text {
-  run_command("-", input: input).stdout.cut_text("Suggestions\n").1 else "none"
-}
-
-test "a platform that follows 120 degrees of a curve gets a nudge" with scenarios {
-  input = wide_oval + """
-    edge platform
-      1702.4 -350.6
-      1786.2 -286.2
-      1850.6 -202.4
-      1891 -104.8
-      1905 0
-      1891 104.8
-      1850.6 202.4
-      1786.2 286.2
-      1702.4 350.6
-    """
-
-  with_tool(() => {
-    expect suggestions_for(input) == "  Move platform 0.7, by adding (-0.7, 0.0) to its position\n"
-    expect run_command("- --whole", input: input) == CommandResult {
-      exit_code: 1,
-      stdout: heading + """
-        Route oval, 5752 long
-          May use it: (none)
-          mk3 is barred:
-            too close  platform  gap  1.85  needs 2.32  middle  at (1905.0, 0.0)
-
-        Suggestions
-          Move platform 1, by adding (-1, 0) to its position
-
-        """,
-    }
-  })
-}
-
-test "a long curved platform is moved away from the track, on either side" with scenarios {
-  (points, move) = each(
-    ("1702.4 -350.6\n1702.4 350.6 via 1904.8 0", "0.7, by adding (-0.7, 0.0)"),
-    ("1702 -351\n1702 351 via 1905 0", "1.0, by adding (-1.0, 0.0)"),
-    ("1659 -437\n1659 437 via 1965 0", "15.1, by adding (15.1, 0.0)"),
-  )
-
-  with_tool(() => {
-    expect suggestions_for(wide_oval + "edge platform\n{points}")
-      == "  Move platform {move} to its position\n"
-  })
-}
-
-test "a move along a track isn't said to go across it" with scenarios {
-  input =
-    plain_mk3 + "route a\n0 0\n1000 0\nroute b\n1060 0\n1600 0\nedge wall\n1030 -1500\n1030 1500"
-  with_tool(() => {
-    expect suggestions_for(input)
-      .starts_with("  Cut back wall. It needs at least 17.4 more at (1030.0, -3.0)\n")
-  })
-}
-
-test "a wall beyond a siding is moved straight back, whichever way the siding is written"
-    with scenarios {
-  (route, half) = (each("0 0\n1000 0", "1000 0\n0 0"), each(1500, 300))
-  input = plain_mk3 + "route siding\n{route}\nedge wall\n-25 -{half}\n-25 {half}\n"
-  with_tool(() => {
-    expect suggestions_for(input) == "  Move wall 22.4, by adding (-22.4, 0.0) to its position\n"
-    if route.starts_with("0 0") and half == 1500 {
-      expect run_command("-", input: input).stdout
-        .contains("    strikes  wall  gap  -18.00  needs 2.32  end  at (-25.0, 0.0)\n")
-    }
-  })
-}
-
-test "a buffer stop is moved back along the line" with scenarios {
-  input = plain_mk3 + "route siding\n0 0\n1000 0\nedge stop\n1005 -20\n1005 20\n"
-  with_tool(() => {
-    expect run_command("-", input: input) == CommandResult {
-      exit_code: 1,
-      stdout: heading + """
-        Route siding, 1000 long
-          May use it: (none)
-          mk3 is barred:
-            strikes  stop  gap  -18.00  needs 2.32  end  at (1005.0, 0.0)
-
-        Suggestions
-          Move stop 42.4, by adding (42.4, 0.0) to its position
-
-        """,
-    }
-
-    expect_whole(input, "  Move stop 43, by adding (43, 0) to its position")
-    expect suggestions_for(input.replace("1005", "1000"))
-      == "  Move stop 47.4, by adding (47.4, 0.0) to its position\n"
   })
 }
