@@ -181,6 +181,125 @@ test "a coarse step doesn't make a curve too sharp" with scenarios {
   })
 }
 
+test "the longer overhang counts, whichever end's is given" with scenarios {
+  input = gap
+    + """
+      vehicle tank length 135 width 35 pivots 62 overhang 28
+      vehicle even length 135 width 35 pivots 62
+
+      """
+    + ring()
+    + "post mast 466.3 0 radius 1.5\n"
+
+  with_tool(() => {
+    expect run_command("-", input: input) == CommandResult {
+      exit_code: 1,
+      stdout: heading + """
+        Route ring, 2765 long
+          May use it: even
+          tank is barred:
+            marginal  mast  gap  2.11  needs 2.33  end  at (466.3, 0.0)
+
+        Suggestions
+          Move mast 0.3, by adding (0.3, 0.0) to its position
+
+        """,
+    }
+  })
+}
+
+test "a file can have CR LF, comments and commas, and exclusive routes can cross" with scenarios {
+  input = """
+    # A flat crossing
+    gap 2
+    vehicle van length 80 width 32 pivots 40  # a box van
+
+    route main
+    -300, 0
+    300, 0
+    route quay
+    0,-200
+    0,200
+    exclusive main quay
+
+    """.replace("\n", "\r\n")
+
+  with_tool(() => {
+    expect run_command("-", input: input) == CommandResult {
+      stdout: heading + """
+        Route main, 600 long
+          May use it: van
+
+        Route quay, 400 long
+          May use it: van
+
+        """,
+    }
+  })
+}
+
+test "a route can be too short or too sharp for just one vehicle" with scenarios {
+  input = gap + van + mk3 + """
+    route stub
+      0 0
+      200 0
+    route yard
+      0 500
+      400 500
+      450 586.6
+      400 673.2
+      0 673.2
+    single yard
+    """
+
+  with_tool(() => {
+    expect run_command("-", input: input) == CommandResult {
+      exit_code: 1,
+      stdout: heading + """
+        Route stub, 200 long
+          May use it: van
+          mk3 is barred: its pivots don't fit on the route
+
+        Route yard, 1000 long
+          May use it: van
+          mk3 is barred: the track turns too sharply at (450.0, 586.6)
+
+        """,
+    }
+  })
+}
+
+test "a route that comes back near its start is to be moved away from its other side"
+    with scenarios {
+  input = gap + van + """
+    route balloon
+      0 0
+      400 0
+      400 600 via 700 300
+      -200 600
+      -400 480
+      -440 330
+      -366.6 244.2
+      -46.6 4.2
+    """
+
+  with_tool(() => {
+    expect run_command("-", input: input) == CommandResult {
+      exit_code: 1,
+      stdout: heading + """
+        Route balloon, 2844 long
+          May use it: (none)
+          van is barred:
+            too close  van on balloon  gap  1.00  needs 2.84  end  at (-21.0, 5.0)
+
+        Suggestions
+          Move balloon away from its other side. They need at least 1.9 more at (-21.0, 5.0)
+
+        """,
+    }
+  })
+}
+
 // ---- Bad input ----
 
 test "bad input exits with 2" with scenarios {
@@ -216,6 +335,19 @@ test "a vehicle with no tier of its full width is refused at its own line" with 
       exit_code: 2,
       stderr: "coachclear: line 2: none of its tiers has its full width\n",
     }
+  })
+}
+
+test "a name that's declared too late, or a comment that hides a line, is refused" with scenarios {
+  rest = each(
+    "exclusive main quay\nroute quay\n250 -200\n250 200\n",
+    "# masts\rpost mast 250 0 radius 1\n",
+  )
+
+  with_tool(() => {
+    refused = run_command("-", input: gap + van + "route main\n0 0\n500 0\n" + rest)
+    expect refused.exit_code == 2 and refused.stdout == ""
+    expect refused.stderr.starts_with("coachclear: line 6: ")
   })
 }
 
@@ -542,6 +674,41 @@ test "a buffer stop is moved back along the line" with scenarios {
   })
 }
 
+test "a mast by the edge of the plan is moved the other way, to stay on it" with scenarios {
+  input = gap + van + """
+    route near
+      0 0
+      500 0
+    route far
+      0 999982
+      500 999982
+    post lamp 505 16.5 radius 1
+    post mast 505 999998.5 radius 1
+    """
+
+  with_tool(() => {
+    expect run_command("-", input: input) == CommandResult {
+      exit_code: 1,
+      stdout: heading + """
+        Route near, 500 long
+          May use it: (none)
+          van is barred:
+            strikes  lamp  gap  -0.50  needs 2.28  end  at (505.0, 16.5)
+
+        Route far, 500 long
+          May use it: (none)
+          van is barred:
+            strikes  mast  gap  -0.50  needs 2.28  end  at (505.0, 999998.5)
+
+        Suggestions
+          Move lamp 2.8, by adding (0.0, 2.8) to its position
+          Move mast 35.8, by adding (0.0, -35.8) to its position
+
+        """,
+    }
+  })
+}
+
 // ---- Raising and lowering ----
 
 test "an object with a height may be raised or lowered instead of being moved" with scenarios {
@@ -676,6 +843,36 @@ test "a raise isn't offered if it takes an underside past the limit" with scenar
           Move sign 15.8, by adding (0.0, -15.8) to its position
           Move lamp 6.8, by adding (-6.8, 0.0) to its position
           Or raise lamp by 4960.0
+
+        """,
+    }
+  })
+}
+
+test "a bridge that can't be moved has a row, and may be cut back or raised" with scenarios {
+  input = gap + van + """
+    tier van body to 40 width 32
+    route stub
+      0 0
+      50 0
+    edge bridge
+      25 -3000
+      25 3000
+    height bridge 41.25 to 50
+    """
+
+  with_tool(() => {
+    expect run_command("-", input: input) == CommandResult {
+      exit_code: 1,
+      stdout: heading + """
+        Route stub, 50 long
+          May use it: (none)
+          van is barred:
+            strikes  bridge  gap  -16.00  needs 2.41  body middle  at (25.0, 0.0)
+
+        Suggestions
+          Cut back bridge. It needs at least 18.5 more at (25.0, 0.0)
+          Or raise bridge by 0.8
 
         """,
     }
