@@ -5,7 +5,8 @@
 // true arc this is exact, so a whole curve of tied positions needs only one of them to be measured.
 import ./geometry { Point }
 import ./rows { Row, greater, lanes, lesser, zeros }
-import ./track { Shape, Stretch, Track }
+import ./shape { Shape }
+import ./track { Stretch, Track }
 
 // A circle through `origin`, or a straight line if it has no curvature. `inward` is a unit vector
 // toward its centre.

@@ -5,7 +5,8 @@ import ./geometry { Point }
 import ./heights { Extent, Height, Heights, baseboard, is_enough }
 import ./pieces { Piece, starts_a_number }
 import ./scan { Dot, Scan }
-import ./track { Shape, Track, max_size }
+import ./shape { Shape, max_size }
+import ./track { Track }
 
 // The vector loops keep their precision up to these sizes.
 pub const max_coordinate = 1_000_000.0

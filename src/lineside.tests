@@ -4,7 +4,7 @@ import ./layout { Form }
 import ./plain { Line, at }
 import ./samples { Build, Measured, Wander, circle, coach, expect_plain_gap, tolerance, track_of }
 import ./scan { Dot, Scan }
-import ./track { Shape }
+import ./shape { Shape }
 
 fn any_guide(place: Point) -> Circle {
   Circle { origin: place, inward: at(0.6, 0.8), curvature: 0.002 }

@@ -7,7 +7,8 @@
 import cpu/simd512
 import ./geometry { Point, Rectangle }
 import ./rows { Lane, Mask, Row, all_lanes, greater, has_lane, lane_numbers, lanes, lesser, zeros }
-import ./track { Column, Misfit, Shape, Steps, Trace, Track }
+import ./shape { Shape }
+import ./track { Column, Misfit, Steps, Trace, Track }
 
 pub const legs = lanes - 1
 
@@ -36,7 +37,7 @@ pub spec fn Motion.keeps_to(self, step: F64) -> Bool {
 }
 
 pub fn Motion.body(self, position: Int) -> Rectangle {
-  @shape.body(@track.seat(@shape.pivots, F64(position) * @steps.spacing))
+  @track.seat(@shape.pivots, F64(position) * @steps.spacing).body(@shape)
 }
 
 // True if a body is this vehicle's, on this track, at one of its steps.

@@ -4,7 +4,7 @@ import ./samples {
   Build, Measured, Wander, any_line, any_motions, any_neighbour, blur, bodies_in, circle, coach,
   expect_plain_gap, tolerance, track_of,
 }
-import ./track { Shape }
+import ./shape { Shape }
 
 fn nearest(
   first: Line,

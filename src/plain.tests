@@ -2,7 +2,7 @@
 // 64-bit floats, and shares only record types with the program.
 import ./geometry { Point, Rectangle }
 import ./layout { Form, Layout, Object, Run }
-import ./track { Shape }
+import ./shape { Shape }
 
 pub fn at(x: F64, y: F64) -> Point { Point { x, y } }
 

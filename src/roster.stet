@@ -3,7 +3,8 @@ import parallel
 import ./convoy { Convoy }
 import ./layout { Layer, Layout, Run, Vehicle }
 import ./motion { Motion }
-import ./track { Misfit, Shape }
+import ./shape { Shape }
+import ./track { Misfit }
 
 // A vehicle that can run has a motion for each tier.
 pub type Rolled = swept(List<Motion>) | misfit(Misfit) | kept_off

@@ -8,7 +8,8 @@ import ./layout { Form, Layout, Object, Route, Run, Tier, Vehicle }
 import ./motion { Approach, Motion, Span }
 import ./plain { Line, at }
 import ./scan { Scan }
-import ./track { Shape, Track }
+import ./shape { Shape }
+import ./track { Track }
 
 pub const coach = Shape { pivots: 200.0, overhang: 40.0, width: 36.0 }
 

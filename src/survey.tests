@@ -10,7 +10,7 @@ import ./samples {
   any_tight_shape, arc_of, any_way, between, line_of, track_of,
 }
 import ./scan { Scan }
-import ./track { Shape }
+import ./shape { Shape }
 
 // The van's sides are 15 mm from the centre line.
 const straight = "gap 2\nvehicle van length 80 width 30 pivots 40\nroute main\n0 0\n500 0\n"

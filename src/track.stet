@@ -2,41 +2,7 @@
 import math { pi }
 import ./geometry { Point, Rectangle }
 import ./rows { lanes }
-
-// The vector loops keep their precision up to this size.
-pub const max_size = 5000.0
-
-// A vehicle may run either way round, so `overhang` is the longer of its two. The body that has
-// that overhang at both ends covers just what the two ways round do.
-pub data Shape { pivots: F64, overhang: F64, width: F64 }
-  where 1.0 <= pivots <= max_size and 0.0 <= overhang <= max_size and 1.0 <= width <= max_size
-
-pub fn Shape.half_length(self) -> F64 { @pivots / 2.0 + @overhang }
-pub fn Shape.half_width(self) -> F64 { @width / 2.0 }
-
-pub fn Shape.half_diagonal(self) -> F64 { Point { x: @half_length(), y: @half_width() }.length() }
-
-// The most that any part of the body moves for each millimetre that one pivot moves, and then the
-// other. As a complex number, each part is (1 - c) * rear + c * front, where |c| is its distance
-// from the rear pivot over the pivot spacing, and |1 - c| likewise from the front. The sum is
-// greatest at a corner, which is near one pivot and far from the other.
-pub fn Shape.levers(self) -> (F64, F64) {
-  claim 0.0 <= result.0 <= 1e5 and 1.0 <= result.1 <= 1e5
-
-  near = Point { x: @overhang, y: @half_width() }.length()
-  far = Point { x: @pivots + @overhang, y: @half_width() }.length()
-  (near / @pivots, far / @pivots)
-}
-
-// The farthest that any part of the body can move while its pivots move this far.
-fn Shape.farthest_move(self, rear_move: F64, front_move: F64) -> F64 {
-  claim if 0.0 <= rear_move <= 1e9 and 0.0 <= front_move {
-    result >= rear_move and result >= front_move
-  }
-
-  (near, far) = @levers()
-  far * max(rear_move, front_move) + near * min(rear_move, front_move)
-}
+import ./shape { Shape }
 
 // Why a vehicle's pivots can't follow a track.
 pub type Misfit = too_short | too_sharp(Point)
@@ -220,6 +186,15 @@ inline fn Track.segment_near(self, along: F64) -> Int {
 // Where a vehicle's pivots are. Both are on the centre line, a straight `pivots` apart.
 pub data Seat { rear: Point, front: Point, front_along: F64 }
 
+pub fn Seat.body(self, shape: Shape) -> Rectangle {
+  Rectangle {
+    centre: @rear.plus(@front).times(0.5),
+    axis: @front.minus(@rear).times(1.0 / shape.pivots),
+    half_length: shape.half_length(),
+    half_width: shape.half_width(),
+  }
+}
+
 // Seats a vehicle that fits the track, with its rear pivot this far along.
 pub inline fn Track.seat(self, pivots: F64, rear_along: F64) -> Seat {
   rear_segment = @segments[@segment_at(rear_along)]
@@ -314,15 +289,6 @@ inline fn Track.front_on(self, rear: Point, pivots: F64, earliest: Int) -> Int {
   var on = earliest
   while on + 1 < @segments.size and is_within(@segments[on].end, rear, pivots) { on += 1 }
   on
-}
-
-pub fn Shape.body(self, seat: Seat) -> Rectangle {
-  Rectangle {
-    centre: seat.rear.plus(seat.front).times(0.5),
-    axis: seat.front.minus(seat.rear).times(1.0 / @pivots),
-    half_length: @half_length(),
-    half_width: @half_width(),
-  }
 }
 
 // Part of a track. It goes from `start` to `end` by the starts of the segments after `first`, up to

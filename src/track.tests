@@ -10,7 +10,7 @@ fn rolled(line: Line, shape: Shape, step: F64) -> (List<Rectangle>, Steps) {
   steps = track.steps(shape, step)
   bodies = List.filled_by(
     steps.count + 1,
-    i => shape.body(track.seat(shape.pivots, F64(i) * steps.spacing)),
+    i => track.seat(shape.pivots, F64(i) * steps.spacing).body(shape),
   )
   (bodies, steps)
 }
