@@ -22,7 +22,7 @@ data Following { within: F64, lap: F64? }
 // nor a coarser step may lengthen this, or it would hide a meeting.
 pub fn following_distance(first: Motion, second: Motion) -> F64 {
   two_lengths = 2.0 * (first.shape.half_diagonal() + second.shape.half_diagonal())
-  gentle = first.track.shortest_sharp_turn - first.shape.pivots - second.shape.pivots
+  gentle = first.track.sharp_turns.shortest_length - first.shape.pivots - second.shape.pivots
 
   // Each may be a step from the tested position that stands for it.
   max(two_lengths, gentle) - first.steps.spacing - second.steps.spacing

@@ -726,7 +726,7 @@ fn expect_train_listed(spots: [TightSpot], plan: Layout, sweep: Sweep, other: Sw
   following = if sweep.run.route == other.run.route {
     max(
       diagonal(sweep.bodies[0]) + diagonal(other.bodies[0]),
-      one.track.shortest_sharp_turn - one.shape.pivots - two.shape.pivots,
+      one.track.sharp_turns.shortest_length - one.shape.pivots - two.shape.pivots,
     ) - (one.steps.spacing + two.steps.spacing)
   } else {
     0.0

@@ -1,45 +1,12 @@
 // A route's centre line, and where a vehicle stands on it at each step.
-import math { pi }
 import ./geometry { Point, Rectangle }
 import ./rows { lanes }
+import ./segment { Segment, mark_arcs }
 import ./shape { Shape }
+import ./turns { SharpTurns, is_gentle }
 
 // Why a vehicle's pivots can't follow a track.
 pub type Misfit = too_short | too_sharp(Point)
-
-// If the track between the pivots turns by less than a right angle, the front pivot has just one
-// place to be, and it moves forward whenever the rear one does. The allowance relies on both.
-const sharpest_turn = pi / 2.0 - 1e-6
-
-data Segment {
-  start: Point,
-  end: Point,
-  direction: Point,
-  along: F64,    // the distance from the start of the track
-  heading: F64,  // in radians from the first segment's, counting whole turns
-  turned: F64,   // all the turns so far, left or right, added up
-  // The last segment of the arc that this one is on, whose lengths and turns are all the same.
-  arc_end: Int = 0,
-}
-
-// The distances from the segment's start at which its line enters and leaves a circle that it's
-// known to meet. Only rounding can make the square negative.
-fn Segment.crossings(self, centre: Point, radius: F64) -> (F64, F64) {
-  offset = centre.minus(@start)
-  foot = @direction.dot(offset)
-  aside = @direction.cross(offset)
-  square = radius * radius - aside * aside
-  half_chord = (if square > 0.0 { square } else { 0.0 }).sqrt()
-  (foot - half_chord, foot + half_chord)
-}
-
-fn Segment.length(self) -> F64 { @start.distance_to(@end) }
-fn Segment.point_at(self, distance: F64) -> Point { @start.plus(@direction.times(distance)) }
-
-fn Segment.distance_to(self, point: Point) -> F64 {
-  foot = @direction.dot(point.minus(@start))
-  @point_at(foot.clamp(0.0, @length())).distance_to(point)
-}
 
 // A loop has the segments of two laps, so that a vehicle can roll across the join.
 pub type Track {
@@ -52,15 +19,8 @@ pub type Track {
   // The segment that each of many equal parts of the track starts on, and then the last segment.
   index: List<u32>,
   parts_per_mm: F64,
-  // The length of the shortest stretch that turns too sharply for any vehicle to span it.
-  pub readonly shortest_sharp_turn: F64,
-  // In order along the track, each of those turns that has a shorter chord than any before it.
-  sharp_turns: List<SharpTurn>,
+  pub readonly sharp_turns: SharpTurns,
 }
-
-// The track between two segments that differ in heading by a right angle or more. Pivots that are
-// farther apart than its chord would be on both at once.
-data SharpTurn { chord: F64, end: Point }
 
 // A loop's last point is the same as its first.
 pub fn Track.new(points: [Point], is_loop: Bool) -> Track {
@@ -96,10 +56,8 @@ pub fn Track.new(points: [Point], is_loop: Bool) -> Track {
   }
 
   index.push(u32(segments.size - 1))
-  (shortest_sharp_turn, sharp_turns) = find_sharp_turns(segments)
   Track {
-    shortest_sharp_turn,
-    sharp_turns,
+    sharp_turns: SharpTurns(segments),
     xs: segments.map(segment => segment.start.x),
     ys: segments.map(segment => segment.start.y),
     segments,
@@ -108,56 +66,6 @@ pub fn Track.new(points: [Point], is_loop: Bool) -> Track {
     index,
     parts_per_mm: F64(parts) / along,
   }
-}
-
-fn mark_arcs(edit segments: [Segment]) {
-  var first = 0
-  while first < segments.size {
-    var last = min(first + 1, segments.size - 1)
-    (length, turn) = (segments[first].length(), segments[last].heading - segments[first].heading)
-    if not segments[last].length().is_near(length, 1e-9) { last = first }
-    while last > first
-        and last + 1 < segments.size
-        and segments[last + 1].length().is_near(length, 1e-9)
-        and (segments[last + 1].heading - segments[last].heading).is_near(turn, 1e-10) {
-      last += 1
-    }
-
-    for edit segment in segments[first..last + 1] { segment.arc_end = last }
-    first = last + 1
-  }
-}
-
-// Gives a track's `shortest_sharp_turn` and its `sharp_turns`.
-fn find_sharp_turns(segments: [Segment]) -> (F64, List<SharpTurn>) {
-  var shortest = F64.infinity(), turns = List<SharpTurn>()
-
-  // For each way of turning, the earlier segments that no later one has turned back past.
-  var earlier = [Deque<Int>(), Deque<Int>()]
-  for number, segment in segments {
-    for way, leftward in [1.0, -1.0] {
-      edit starts = earlier[way]
-      while starts.first() is some(start)
-          and leftward * (segment.heading - segments[start].heading) >= sharpest_turn {
-        shortest = min(shortest, segment.along - segments[start + 1].along)
-        chord = segments[start].end.distance_to(segment.start)
-        if chord < (turns.last()?.chord else F64.infinity()) {
-          turns.push(SharpTurn { chord, end: segment.start })
-        }
-
-        _ = starts.pop_front()
-      }
-
-      while starts.last() is some(start)
-          and leftward * (segment.heading - segments[start].heading) <= 0.0 {
-        _ = starts.pop_back()
-      }
-
-      starts.push_back(number)
-    }
-  }
-
-  (shortest, turns)
 }
 
 // The number of the segment that's this far along. The first and last go on for ever.
@@ -429,35 +337,17 @@ fn Track.travel(self, pivots: F64) -> F64 {
   fail Misfit.too_short
 }
 
-// True if any two of the segments differ in heading by a right angle or more.
-fn has_sharp_turn(span: [Segment]) -> Bool {
-  if span[span.size - 1].turned - span[0].turned < sharpest_turn { return false }
-
-  var lowest = span[0].heading, highest = span[0].heading
-  for segment in span {
-    lowest = min(lowest, segment.heading)
-    highest = max(highest, segment.heading)
-    if highest - lowest >= sharpest_turn { return true }
-  }
-
-  false
-}
-
 // True if the track turns by less than a right angle over both stretches and all that's between. On
 // a loop, that can be across the join.
 pub fn Track.is_gentle_across(self, one: Stretch, other: Stretch) -> Bool {
   (early, late) = if one.first <= other.first { (one, other) } else { (other, one) }
-  if @is_gentle(early.first, max(early.last, late.last)) { return true }
+  if is_gentle(@segments[early.first..max(early.last, late.last) + 1]) { return true }
 
-  lap = @segments.size / 2
+  // The same stretch comes again on a loop's second lap.
+  (first, last) = (early.first + @lap(), early.last + @lap())
   @is_loop
-    and early.last + lap < @segments.size
-    and @is_gentle(min(early.first + lap, late.first), max(early.last + lap, late.last))
-}
-
-fn Track.is_gentle(self, first: Int, last: Int) -> Bool {
-  (@segments[last].heading - @segments[first].heading).abs() < sharpest_turn
-    and not has_sharp_turn(@segments[first..last + 1])
+    and last < @segments.size
+    and is_gentle(@segments[min(first, late.first)..max(last, late.last) + 1])
 }
 
 // The most that a vehicle may roll from one tested position to the next.
@@ -487,9 +377,7 @@ pub fn Track.steps(self, shape: Shape, step: F64) -> Steps fails Misfit {
   }
 
   travel = @travel(shape.pivots)
-  if @sharp_turns.first_where(turn => turn.chord < shape.pivots) is some(turn) {
-    fail Misfit.too_sharp(turn.end)
-  }
+  if @sharp_turns.first_spanned(shape.pivots) is some(place) { fail Misfit.too_sharp(place) }
 
   count = max((travel / step).ceil().to_int() else panic("a length and a step are finite"), 1)
   spacing = travel / F64(count)
