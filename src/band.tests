@@ -1,5 +1,6 @@
 import ./plain { Line, at }
 import ./samples { Build, Measured, Wander, circle, coach, track_of }
+import ./seating
 
 fn band_along(line: Line, shape: Shape, fitted: Circle, from: F64, to: F64) -> Band {
   track = track_of(line)
@@ -18,7 +19,13 @@ fn expect_true_floors(line: Line, shape: Shape, shares: [u8; 2], aside: i8) {
     track.point_near(fitted_at + 140.0, 20.0),
   )
 
-  band = band_along(line, shape, fitted, from, track.seat(shape.pivots, from + 30.0).front_along)
+  band = band_along(
+    line,
+    shape,
+    fitted,
+    from,
+    seating.seat(track, shape.pivots, from + 30.0).front_along,
+  )
   for i in 0..=6 {
     body = line.seat(shape, from + 5.0 * F64(i))
     for ahead in [-1.0, -0.9, -0.3, 0.0, 0.8, 0.95, 1.0] {

@@ -7,6 +7,7 @@ import ./boxes { Tree }
 import ./geometry { Point, Rectangle }
 import ./motion { Motion, Span }
 import ./rows { Row, lanes, zeros }
+import ./seating
 import ./track { Stretch, Track }
 
 // These only affect the speed. A section on a curve is as long as a share of the longest pivot
@@ -211,7 +212,7 @@ fn Cutter.sections(self, first: F64, end: F64) -> List<Section> {
     from = arc_start + shape.pivots / 2.0 + 0.01
     if from >= end { break }
 
-    between_pivots = track.seat(shape.pivots, arc_start).front_along - arc_start
+    between_pivots = seating.seat(track, shape.pivots, arc_start).front_along - arc_start
     to = min(arc_end - between_pivots + shape.pivots / 2.0 - 0.02, end)
     if not (from > start and to - from >= @unit) { continue }
 
@@ -247,7 +248,7 @@ inline fn Cutter.section(self, from: F64, to: F64, must_be_straight: Bool) -> Se
   Motion { track, shape, steps } = @leader
   first = max(from - shape.pivots / 2.0, 0.0)
   last_rear = (to - shape.pivots / 2.0).clamp(0.0, F64(steps.count) * steps.spacing)
-  last = max(first, track.seat(shape.pivots, last_rear).front_along + 0.001)
+  last = max(first, seating.seat(track, shape.pivots, last_rear).front_along + 0.001)
   stretch = track.stretch(first, last)
 
   chord = stretch.end.minus(stretch.start)

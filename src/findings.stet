@@ -13,7 +13,8 @@ import ./roster { Group, Rolled, are_on_one_track, are_shared_out, motion_in, pl
 import ./rows { Mask, all_lanes, bit }
 import ./scenery { Solid }
 import ./stance { Clash }
-import ./track { Step, Track }
+import ./steps { Step }
+import ./track { Track }
 
 // Part of every allowance. It's twice the most that a gap differs from the plain version's.
 const rounding = 0.01

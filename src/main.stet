@@ -5,8 +5,8 @@ import system
 import ./layout
 import ./pieces
 import ./report
+import ./steps { Step }
 import ./survey { Survey }
-import ./track { Step }
 
 // Rolls each vehicle along each route of a model railway, and reports what it would strike.
 // Exits with 0 if no vehicle is barred from a route, and 1 if one is.

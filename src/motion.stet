@@ -7,8 +7,10 @@
 import cpu/simd512
 import ./geometry { Point, Rectangle }
 import ./rows { Lane, Mask, Row, all_lanes, greater, has_lane, lane_numbers, lanes, lesser, zeros }
+import ./seating { Column, Trace }
 import ./shape { Shape }
-import ./track { Column, Misfit, Steps, Trace, Track }
+import ./steps { Misfit, Steps }
+import ./track { Track }
 
 pub const legs = lanes - 1
 
@@ -19,7 +21,7 @@ pub fn Motion.new(track: read Track, shape: Shape, step: F64) -> Motion fails Mi
     identical(result.track, track) and identical(result.shape, shape) and result.keeps_to(step)
   }
 
-  Motion { track, shape, steps: track.steps(shape, step) }
+  Motion { track, shape, steps: Steps(track, shape, step) }
 }
 
 // It keeps its steps, and their allowance covers a body that's no wider.
@@ -37,7 +39,7 @@ pub spec fn Motion.keeps_to(self, step: F64) -> Bool {
 }
 
 pub fn Motion.body(self, position: Int) -> Rectangle {
-  @track.seat(@shape.pivots, F64(position) * @steps.spacing).body(@shape)
+  seating.seat(@track, @shape.pivots, F64(position) * @steps.spacing).body(@shape)
 }
 
 // True if a body is this vehicle's, on this track, at one of its steps.
@@ -183,7 +185,7 @@ pub simd fn Motion.block(self, origin: Point, span: Span) -> Block {
     along[k] = (if position < F64(span.last) { position } else { F64(span.last) }) * @steps.spacing
   }
 
-  (rear, front) = @track.seats(@shape.pivots, along)
+  (rear, front) = seating.seats(@track, @shape.pivots, along)
   per_pivots = 1.0 / @shape.pivots
   var x = zeros, y = zeros, cos = zeros, sin = zeros
   for k in 0..lanes {

@@ -4,7 +4,7 @@ import ./convoy { Convoy }
 import ./layout { Layer, Layout, Run, Vehicle }
 import ./motion { Motion }
 import ./shape { Shape }
-import ./track { Misfit }
+import ./steps { Misfit, Steps }
 
 // A vehicle that can run has a motion for each tier.
 pub type Rolled = swept(List<Motion>) | misfit(Misfit) | kept_off
@@ -22,7 +22,7 @@ pub spec fn is_rolled(rolled: Rolled, layout: Layout, step: F64, run: Run) -> Bo
         identical(motion.track, track)
           and is_shape_of(motion.shape, vehicle, tier)
           and motion.keeps_to(step)
-          and track.steps(vehicle.shape, step) returns whole
+          and Steps(track, vehicle.shape, step) returns whole
           and identical(motion.steps, whole)
       }
     } else {

@@ -7,7 +7,7 @@ import ./geometry { Point, Rectangle, dot_at }
 import ./layout { Form }
 import ./rows { Lane, Row, greater, lane_numbers, lanes, least, negated, share_of, zeros }
 import ./scan { Cluster, Dot, Scan, dots_per_mm }
-import ./track { Step }
+import ./steps { Step }
 
 // Evenly spaced points along a straight line.
 pub data Line { start: Point, step: Point, count: Int }

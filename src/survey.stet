@@ -8,7 +8,7 @@ import ./moves { Remedy }
 import ./precision { Precision }
 import ./roster { roll_all }
 import ./shifts
-import ./track { Misfit, Step }
+import ./steps { Misfit, Step }
 import ./verdict { Reading, judge }
 
 pub type Obstacle = object(Int) | train(Run)

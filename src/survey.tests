@@ -11,6 +11,7 @@ import ./samples {
 }
 import ./scan { Scan }
 import ./shape { Shape }
+import ./steps { Steps }
 
 // The van's sides are 15 mm from the centre line.
 const straight = "gap 2\nvehicle van length 80 width 30 pivots 40\nroute main\n0 0\n500 0\n"
@@ -34,8 +35,8 @@ test "a vehicle needs the allowance as well as the gap, and a finer step shrinks
 // Besides the gap and each van's own allowance, 0.01 mm is for rounding.
 test "a vehicle that's a hair short of room is barred, and one with a hair to spare isn't" {
   (hair, is_train) = (each(-0.002, 0.002), each(false, true))
-  own = layout.parse(straight).routes[0].track
-    .steps(Shape { pivots: 40.0, overhang: 20.0, width: 30.0 }, 0.25).allowance
+  van = Shape { pivots: 40.0, overhang: 20.0, width: 30.0 }
+  own = Steps(layout.parse(straight).routes[0].track, van, 0.25).allowance
   y = 17.01 + own + hair + if is_train { 15.0 + own } else { 0.0 }
   beside = if is_train { "route other\n0 {y}\n500 {y}" } else { "post mast 250 {y} radius 0" }
   expect (outcome(straight + beside, 0.25) is :approved) == (hair > 0.0)
@@ -114,7 +115,7 @@ test "each object that's too near is listed once, with the plain version's gap" 
   found = Survey(sketched_layout(line, build, sketches), 4.0).outcomes[0][0]
   spots = spots_in(found)
   expect (found is :approved) == spots.is_empty()
-  rolling = track_of(line).steps(build.shape(), 4.0).allowance
+  rolling = Steps(track_of(line), build.shape(), 4.0).allowance
   for number, sketch in sketches {
     gap = sketch.plain_gap(line, build, 4.0)
     needed = 2.0 + rolling + 0.01 + if sketch.kind is :edge { 2.0 } else { 0.0 }
