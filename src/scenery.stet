@@ -76,55 +76,61 @@ pub fn Solid.new(form: read Form, step: Step, guide: fn(Point) -> Circle) -> Sol
 // About how many leaves its tree has.
 pub fn Solid.size(self) -> Int { @clusters.size * lanes + @lines.size }
 
+// Tries the two ends of every `stride`th line, until one passes. An edge has a line for each of its
+// sides, and a post's centre or a loose point is a line with no length.
+inline fn Solid.any_line(self, stride: Int, test: fn(Point, Point) -> Bool) -> Bool {
+  if @whole is :line(post) { return test(post.start, post.start) }
+
+  for i in 0..@lines.size by stride {
+    if test(@lines[i].start, @lines[i].end()) { return true }
+  }
+
+  for dots in @pieces {
+    for i in 0..dots.size by stride {
+      if test(dots[i].point(), dots[i].point()) { return true }
+    }
+  }
+
+  false
+}
+
+inline fn Solid.each_line(self, stride: Int, visit: fn(Point, Point)) {
+  _ = @any_line(stride, (start, end) => {
+    visit(start, end)
+    false
+  })
+}
+
 // Tries a post's centre, the ends of an edge's lines, or a scan's points.
 pub fn Solid.any_point(self, test: fn(Point) -> Bool) -> Bool {
-  if @whole is :line(post) { return test(post.start) }
-
-  @lines.any(line => test(line.start) or test(line.end()))
-    or @pieces.any(dots => dots.any(dot => test(dot.point())))
+  @any_line(1, (start, end) => test(start) or test(end))
 }
 
 // How far along a unit vector its farthest point is, from the plan's origin.
 pub fn Solid.farthest(self, way: Point) -> F64 {
-  if @whole is :line(post) { return post.start.dot(way) }
-
   var farthest = -F64.infinity()
-  for line in @lines {
-    farthest = max(farthest, max(line.start.dot(way), line.end().dot(way)))
-  }
-
-  for dots in @pieces {
-    for dot in dots { farthest = max(farthest, dot.point().dot(way)) }
-  }
-
+  @each_line(1, (start, end) => { farthest = max(farthest, max(start.dot(way), end.dot(way))) })
   farthest
 }
 
 // Up to about this many of its points, from all over it. They include both ends of an edge.
 pub fn Solid.sample(self, count: Int) -> List<Point> {
-  if @whole is :line(post) { return [post.start] }
-
   stride = 1 + (@lines.size + @pieces.sum(dots => dots.size)) / count
   var points = List<Point>()
-  for i in 0..@lines.size by stride { points.push(@lines[i].start) }
+  @each_line(stride, (start, _) => points.push(start))
   if @lines.last() is some(line) { points.push(line.end()) }
-  for dots in @pieces {
-    for i in 0..dots.size by stride { points.push(dots[i].point()) }
-  }
-
   points
 }
 
-// Tries the two ends of each line that may be within `limit` of a rectangle. A post's centre or a
-// loose point is a line with no length.
+// Tries the two ends of each line that may be within `limit` of a rectangle.
 pub fn Solid.any_line_near(
   self,
   other: Rectangle,
   limit: F64,
   test: fn(Point, Point) -> Bool,
 ) -> Bool {
-  some(tree) = @tree
-    else return other.gap_to(@bound.centre) < limit + @radius and test(@bound.centre, @bound.centre)
+  some(tree) =
+    @tree else return other.gap_to(@bound.centre) < limit + @radius and @any_line(1, test)
   tree.any_near(tree.root(), other, limit, index => match @leaf(index) {
     :line(line) => test(line.start, line.end())
     :dots(piece, first) =>

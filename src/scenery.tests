@@ -100,3 +100,19 @@ test "a search can reach every dot of a scan, through boxes that hold it" (seed:
     == pieces.flatten().sorted_by(dot => (dot.x, dot.y))
   expect_within_bounds(solid, found, edit rng)
 }
+
+test "a post, an edge and a scan each give their own points" {
+  corners: List<Point> = [at(0.0, 0.0), at(8.0, 0.0), at(8.0, 4.0)]
+  (form, points) = each(
+    (Form.post(corners[2], 1.0), copy corners[2..]),
+    (Form.edge(corners), copy corners),
+    (Form.points(Scan.of(corners)), copy corners),
+  )
+
+  solid = Solid(form, 1.0, place => line_along(at(0.0, 1.0), place))
+  expect solid.sample(256).sorted_by(point => (point.x, point.y)) == points
+  expect solid.farthest(at(0.0, 1.0)) == 4.0 and solid.farthest(at(-1.0, 0.0)) == -points[0].x
+  for corner in corners {
+    expect solid.any_point(point => point == corner) == points.has(corner)
+  }
+}
