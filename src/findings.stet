@@ -4,7 +4,7 @@ import ./band { Circle }
 import ./convoy { Convoy }
 import ./geometry { Point }
 import ./layout { Layer, Layout, Neighbour, Run }
-import ./lineside { Search, Target, Worst }
+import ./lineside { Search, Target, Worst, WorstSearch }
 import ./motion { Approach, Motion }
 import ./moves { Push, Remedy }
 import ./passing { Meeting, are_between }
@@ -519,18 +519,15 @@ fn find_move(
 ) -> Remedy {
   // The extra `rounding` makes sure that the next survey agrees, though it rounds differently.
   room = required + solid.allowance + 2.0 * rounding
-  var search = Search()
+  var search = WorstSearch(convoys, among)
   moves.find(
     precision,
     stance.way_back(solid, clashes),
     () => (try clashes.min_by(clash => clash.approach.gap)).way_off(solid, room),
     move => stance.course_of(tracks, solid, move),
     moved_by => {
-      Worst { convoy, shortfall, approach } = search.worst(convoys, among, Target {
-        solid,
-        moved_by,
-        room,
-      }) else return moves.push_onto_plan(solid, moved_by)
+      Worst { convoy, shortfall, approach } = search.find(Target { solid, moved_by, room })
+        else return moves.push_onto_plan(solid, moved_by)
 
       Push { shortfall, direction: moves.way_out(convoys[convoy].track(), approach) }
     },

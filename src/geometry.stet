@@ -3,6 +3,8 @@
 // A place, or the way from one place to another.
 pub data Point { x: F64, y: F64 }
 
+pub const no_move = Point { x: 0.0, y: 0.0 }
+
 pub fn Point.plus(self, other: Point) -> Point { Point { x: @x + other.x, y: @y + other.y } }
 pub fn Point.minus(self, other: Point) -> Point { Point { x: @x - other.x, y: @y - other.y } }
 pub fn Point.times(self, factor: F64) -> Point { Point { x: @x * factor, y: @y * factor } }

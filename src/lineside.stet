@@ -2,18 +2,20 @@
 //
 // The bands rule out most sections and vehicles. The rest are searched nearest first, by splitting
 // a leg of the run or a part of the object, until the positions and points can be measured.
+//
+// moves/worst.stet uses the same search to measure an object after a move.
+part moves/worst
+
 import cpu/simd512
 import ./boxes { Boxes }
 import ./convoy { Convoy }
 import ./floors { Floors }
-import ./geometry { Point, Rectangle, dot_at }
+import ./geometry { Point, Rectangle, dot_at, no_move }
 import ./kernels { band_tie, tie }
 import ./lookout { Lookout }
 import ./motion { Approach, Blocks, Motion }
 import ./rows { Lane, Mask, Row, all_lanes, bit, difference, each_lane, greater, lanes, least }
 import ./scenery { Part, Points, Solid }
-
-const no_move = Point { x: 0.0, y: 0.0 }
 
 // An object after a move, and the room that a vehicle needs from it, besides its own allowance.
 pub data Target { solid: read Solid, moved_by: Point = no_move, room: F64 }
@@ -22,17 +24,7 @@ pub data Target { solid: read Solid, moved_by: Point = no_move, room: F64 }
 data Lead { section: Int, part: Part, floors: Row, worst_margin: F32, is_on_track: Bool = false }
 
 // Space that's kept from one search to the next.
-pub type Search {
-  blocks: Blocks = Blocks(),
-  sections: List<Int> = [],
-  leads: List<Lead> = [],
-  // Where the last few searches for the worst place ended, with the latest first.
-  recent: List<Place> = [],
-  // The moves that the last two of them were for, and what they saw of each convoy.
-  moves: [Point?; 2] = [none; 2],
-  turn: Int = 0,
-  memos: List<ConvoyMemo> = [],
-}
+pub type Search { blocks: Blocks = Blocks(), sections: List<Int> = [], leads: List<Lead> = [] }
 
 pub fn Search.new() -> Search { Search {} }
 
@@ -61,134 +53,6 @@ pub fn Search.approaches(edit self, convoy: Convoy, target: Target) -> List<(Int
   approaches
 }
 
-// A convoy's number, one of its members and one of its sections.
-data Place { convoy: Int, member: Lane, section: Int }
-
-pub data Worst { convoy: Int, shortfall: F64, approach: Approach }
-
-// After a move, no member was short of `room`. Another move can take away no more than its length.
-data Sighting { moved_by: Point = no_move, room: F64 = -F64.infinity() }
-
-// An object that's hemmed in is pushed to and fro, so there's a sighting for each side.
-data Memo { sightings: [Sighting; 2] = [Sighting {}; 2] }
-
-inline fn Memo.room_after(self, moved_by: Point) -> F64 {
-  one = @sightings[0].room - @sightings[0].moved_by.distance_to(moved_by)
-  other = @sightings[1].room - @sightings[1].moved_by.distance_to(moved_by)
-  if one > other { one } else { other }
-}
-
-data ConvoyMemo { whole: Memo = Memo {}, sections: List<Memo> = [] }
-
-// While an object is pushed about in a small space, a search looks this much farther than it needs
-// to, so that the next few can skip what it saw to be clear.
-const foresight = 8.0
-
-// The worst place so far, and the room that's asked of any worse one.
-data Pursuit { target: Target, worst: (Place, Closest)? = none, shortfall: F64 = 0.0 }
-
-// The member that's short of the most room, if any is. `among` has the members of each convoy that
-// count. Every call has to be for the same ones, and the same object. It's quickest if the convoys
-// are in order of `most_needed`, from the greatest.
-pub fn Search.worst(edit self, convoys: [read Convoy], among: [Mask], target: Target) -> Worst? {
-  @turn += 1
-  was = replace(edit @moves[@turn % 2], target.moved_by)
-  is_dwelling = was is some(move) and move.distance_to(target.moved_by) < foresight / 2.0
-  if is_dwelling { @memos.grow_to(convoys.size, ConvoyMemo {}) }
-
-  var pursuit = Pursuit { target }
-  for i in 0..@recent.size {
-    Place { convoy, member, section } = @recent[i]
-    var standing = Standing(convoys[convoy], among[convoy], pursuit.target, is_for_worst: true)
-    lead = Lead {
-      section,
-      part: target.solid.whole,
-      floors: convoys[convoy].deepest,
-      worst_margin: 0.0,
-    }
-
-    @hunt(convoys[convoy], pursuit.target, lead, member, edit standing)
-    pursuit.note(convoy, convoys[convoy], standing, target.room)
-  }
-
-  latest = @recent.first()?.convoy else 0
-  for i in 0..convoys.size {
-    number = if i == 0 { latest } else if i <= latest { i - 1 } else { i }
-    (convoy, harder) = (convoys[number], pursuit.target)
-    if among[number] == 0 or harder.room + target.solid.radius + convoy.most_needed <= 0.0 {
-      continue
-    }
-
-    if is_dwelling {
-      if @memos[number].whole.room_after(target.moved_by) >= harder.room { continue }
-    } else if not @find_sections(convoy, harder) {
-      continue
-    }
-
-    var standing = Standing(convoy, among[number], harder, is_for_worst: true)
-    if is_dwelling {
-      @follow_with_memos(number, convoy, harder, edit standing)
-    } else {
-      @follow_leads(convoy, harder, edit standing)
-    }
-
-    pursuit.note(number, convoy, standing, target.room)
-  }
-
-  (place, closest) = try pursuit.worst
-  @recent.retain(other => other != place)
-  @recent.insert(0, place)
-  @recent.truncate(2)
-  approach = closest.approach(convoys[place.convoy].members[place.member], target.solid)
-  Worst { convoy: place.convoy, shortfall: pursuit.shortfall, approach }
-}
-
-fn Pursuit.note(edit self, number: Int, convoy: Convoy, standing: Standing, room: F64) {
-  if standing.found == 0 { return }
-
-  member = rows.first_lane(standing.found)
-  closest = standing.closest[member]
-  @worst = (Place { convoy: number, member, section: closest.section }, closest)
-  @shortfall = room + @target.solid.radius + convoy.members[member].steps.allowance - closest.gap
-  @target.room = room - @shortfall - tie
-}
-
-// The same as `follow_leads`, but it skips the sections that are known to have room.
-simd fn Search.follow_with_memos(
-  edit self,
-  number: Int,
-  convoy: Convoy,
-  target: Target,
-  edit standing: Standing,
-) {
-  simd512.enable()
-  Target { moved_by, room, .. } = target
-  _ = @find_sections(convoy, Target { ..target, room: room + foresight })
-  edit memos = @memos[number]
-  if not @sections.is_empty() { memos.sections.grow_to(convoy.sections.size, Memo {}) }
-
-  @leads.clear()
-  cutoffs = rows.shifted(standing.limits, foresight)
-  var least_room = room + foresight
-  for section in @sections {
-    var known = memos.sections[section].room_after(moved_by)
-    if known < room {
-      known = room + foresight
-      if lead_at(convoy, section, target, cutoffs, standing.limits) is some(lead) {
-        known = min(known, room + F64(lead.worst_margin))
-        if lead.worst_margin < 0.0 { @leads.push(lead) }
-      }
-
-      memos.sections[section].sightings[@turn % 2] = Sighting { moved_by, room: known }
-    }
-
-    if known < least_room { least_room = known }
-  }
-
-  memos.whole.sightings[@turn % 2] = Sighting { moved_by, room: least_room }
-  @follow_worst_first(convoy, target, edit standing)
-}
-
 fn Search.find_sections(edit self, convoy: Convoy, target: Target) -> Bool {
   Target { solid, moved_by, room } = target
   bound = Rectangle { ..solid.bound, centre: solid.bound.centre.plus(moved_by) }
@@ -197,7 +61,10 @@ fn Search.find_sections(edit self, convoy: Convoy, target: Target) -> Bool {
 }
 
 // The gap is to the point, and not to the object's surface.
-data Closest { gap: F64 = 0.0, section: Int = 0, position: Int = 0, point: Point = no_move }
+data Closest { gap: F64, section: Int, position: Int, point: Point }
+
+// It fills the lanes that nothing has been found for, and is never read.
+const unfound = Closest { gap: 0.0, section: 0, position: 0, point: Point { x: 0.0, y: 0.0 } }
 
 fn Closest.approach(self, member: Motion, solid: Solid) -> Approach {
   claim member.has_body(result.body)
@@ -214,7 +81,7 @@ data Standing {
   limits: Row,
   cutoffs: Row,
   found: Mask = 0,
-  closest: [Closest; lanes] = [Closest {}; lanes],
+  closest: [Closest; lanes] = [unfound; lanes],
 }
 
 // A member that doesn't count has no limit, like an empty lane.

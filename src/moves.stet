@@ -1,5 +1,5 @@
 // Looks for a short move that takes an object clear of every vehicle on every route.
-import ./geometry { Point }
+import ./geometry { Point, no_move }
 import ./layout { max_coordinate }
 import ./motion { Approach }
 import ./precision { Precision }
@@ -12,8 +12,6 @@ const max_pushes = 60
 
 // If a rounded move isn't clear, those within this many millimetres of it each way are tried.
 const reach = 2
-
-const no_move = Point { x: 0.0, y: 0.0 }
 
 // How much more room an object needs at its worst place, and a unit vector for which way that is.
 pub data Push { shortfall: F64, direction: Point }
