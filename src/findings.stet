@@ -1,23 +1,20 @@
-// Runs the searches, and files what they find under each vehicle and route.
+// Runs the searches, and files what they find under each vehicle and route. The objects' moves are
+// asked for here too, so that they're found while the other cores measure the trains.
 import parallel
 import ./band { Circle }
 import ./convoy { Convoy }
 import ./geometry { Point }
 import ./layout { Layer, Layout, Neighbour, Run }
-import ./lineside { Search, Target, Worst, WorstSearch }
+import ./lineside { Search, Target }
 import ./motion { Approach, Motion }
-import ./moves { Push, Remedy }
+import ./moves/moves
+import ./moves/remedy { Remedy }
+import ./moves/ways { Clash }
 import ./passing { Meeting, are_between }
 import ./precision { Precision }
 import ./roster { Group, Rolled, are_on_one_track, are_shared_out, motion_in, place_of }
-import ./rows { Mask, all_lanes, bit }
 import ./scenery { Solid }
-import ./stance { Clash }
-import ./steps { Step }
-import ./track { Track }
-
-// Part of every allowance. It's twice the most that a gap differs from the plain version's.
-const rounding = 0.01
+import ./steps { Step, rounding }
 
 // There's one for each tier and each neighbour that the searches found to be near it on the plan.
 // That includes the objects that it passes over or under.
@@ -322,7 +319,7 @@ fn survey_lineside(
 
   solids = solids_of(layout, groups, step)
   objects = parallel.map(groups, group => measure_scenery(layout.gap, group.convoy, solids))
-  remedies = find_moves(layout, groups, solids, objects, precision)
+  remedies = moves.find_all(layout, groups, solids, clashes_in(layout, groups, objects), precision)
   (objects, remedies)
 }
 
@@ -332,14 +329,9 @@ fn solids_of(layout: read Layout, groups: [Group], step: Step) -> List<Solid> {
   parallel.map(layout.objects, object => Solid(object.form, step, place => guide(groups, place)))
 }
 
-fn find_moves(
-  layout: Layout,
-  groups: [Group],
-  solids: [Solid],
-  objects: [List<Near>],
-  precision: Precision,
-) -> List<Remedy?> {
-  var clashes = List.filled(solids.size, List<Clash>())
+// For each object, the places where it's near a tier that doesn't pass it.
+fn clashes_in(layout: Layout, groups: [Group], objects: [List<Near>]) -> List<List<Clash>> {
+  var clashes = List.filled(layout.objects.size, List<Clash>())
   for g, found in objects {
     for near in found {
       if not layout.passes(groups[g].layers[near.member], :object(near.object)) {
@@ -351,49 +343,7 @@ fn find_moves(
     }
   }
 
-  order = List.filled_by(groups.size, g => g).sorted_by(g => -groups[g].convoy.most_needed)
-  var convoys = List<read Convoy>()
-  for g in order { convoys.push(groups[g].convoy) }
-
-  // The objects with the most points can take the longest, so they start first.
-  near = List
-    .filled_by(solids.size, i => i)
-    .filter(i => not clashes[i].is_empty())
-    .sorted_by(i => -solids[i].size())
-  found = parallel.map(near, object => {
-    among = order.map(g => members_to_clear(layout, groups[g], object))
-    tracks = tracks_in_the_way(layout, groups, object)
-    find_move(layout.gap, convoys, among, tracks, solids[object], clashes[object], precision)
-  })
-
-  var remedies: List<Remedy?> = List.filled(solids.size, none)
-  for i, remedy in found { remedies[near[i]] = remedy }
-  remedies
-}
-
-// A move on the plan need only clear the tiers that don't pass the object.
-fn members_to_clear(layout: Layout, group: Group, object: Int) -> Mask {
-  if layout.objects[object].heights is none { return all_lanes }
-
-  var members: Mask = 0
-  for k, layer in group.layers {
-    if not layout.passes(layer, :object(object)) { members |= bit(k) }
-  }
-
-  members
-}
-
-// A track only counts as crossed if it has a tier to clear.
-fn tracks_in_the_way(layout: read Layout, groups: [Group], object: Int) -> List<read Track> {
-  var tracks = List<read Track>(), last_route = -1
-  for group in groups {
-    if group.route == last_route or members_to_clear(layout, group, object) == 0 { continue }
-
-    last_route = group.route
-    tracks.push(layout.routes[group.route].track)
-  }
-
-  tracks
+  clashes
 }
 
 // The circle of the section that's nearest to a place. One convoy is enough for each route.
@@ -506,30 +456,4 @@ fn measure_scenery(required: F64, convoy: Convoy, solids: [Solid]) -> List<Near>
   }
 
   found
-}
-
-fn find_move(
-  required: F64,
-  convoys: [read Convoy],
-  among: [Mask],
-  tracks: [read Track],
-  solid: Solid,
-  clashes: [Clash],
-  precision: Precision,
-) -> Remedy {
-  // The extra `rounding` makes sure that the next survey agrees, though it rounds differently.
-  room = required + solid.allowance + 2.0 * rounding
-  var search = WorstSearch(convoys, among)
-  moves.find(
-    precision,
-    stance.way_back(solid, clashes),
-    () => (try clashes.min_by(clash => clash.approach.gap)).way_off(solid, room),
-    move => stance.course_of(tracks, solid, move),
-    moved_by => {
-      Worst { convoy, shortfall, approach } = search.find(Target { solid, moved_by, room })
-        else return moves.push_onto_plan(solid, moved_by)
-
-      Push { shortfall, direction: moves.way_out(convoys[convoy].track(), approach) }
-    },
-  )
 }

@@ -8,6 +8,10 @@ import ./track { Track }
 // The most that a vehicle may roll from one tested position to the next.
 pub type Step = F64 where 0.01 <= it <= 10.0, "has to be from 0.01 to 10"
 
+// This is added to every allowance. It's twice the most that a gap differs from the plain
+// version's.
+pub const rounding = 0.01
+
 // Why a vehicle's pivots can't follow a track.
 pub type Misfit = too_short | too_sharp(Point)
 

@@ -4,7 +4,7 @@ import ./findings { Findings, Measurement }
 import ./heights
 import ./layout { Layer, Layout, Neighbour, Run }
 import ./motion { Approach }
-import ./moves { Remedy }
+import ./moves/remedy { Remedy }
 import ./precision { Precision }
 import ./roster { roll_all }
 import ./shifts

@@ -1,5 +1,5 @@
 // A route's centre line, and the places and stretches along it.
-import ./geometry { Point, Rectangle }
+import ./geometry { Point }
 import ./segment { Segment, mark_arcs }
 import ./turns { SharpTurns, is_gentle }
 
@@ -146,68 +146,6 @@ pub fn Track.longest_segment(self, stretch: Stretch) -> F64 {
 // How many segments it has, going once round a loop.
 pub fn Track.lap(self) -> Int {
   if @is_loop { @segments.size / 2 } else { @segments.size }
-}
-
-// A rectangle around the segments from `first` up to `end`. They keep inside an ellipse, whose foci
-// are their two ends. For one segment, it has no width.
-pub fn Track.bound(self, first: Int, end: Int) -> Rectangle {
-  (head, tail) = (@segments[first], @segments[end - 1])
-  (length, chord) = (tail.along - head.along + tail.length(), tail.end.minus(head.start))
-  Rectangle {
-    centre: head.start.plus(chord.times(0.5)),
-    axis: if chord.length() > 0.0 { chord.unit() } else { head.direction },
-    half_length: length / 2.0,
-    half_width: max(length * length - chord.dot(chord), 0.0).sqrt() / 2.0,
-  }
-}
-
-// `outward` is a unit vector at right angles to the nearest part of the track, on the point's side.
-// `leftward` is how far the point is to the left of that part, and `past` is an end that it's
-// beyond.
-pub data Bearing { distance: F64, outward: Point, leftward: F64, past: End? }
-
-// `way` is a unit vector that goes straight on, where the track stops.
-pub data End { place: Point, way: Point }
-
-// The start and then the finish, or neither for a loop.
-pub fn Track.ends(self) -> List<End> {
-  if @is_loop { return [] }
-
-  (first, last) = (@segments[0], @segments[@segments.size - 1])
-  [
-    End { place: first.start, way: first.direction.times(-1.0) },
-    End { place: last.end, way: last.direction },
-  ]
-}
-
-// If no part of the track is `within` this distance of the point, only the greater `distance` means
-// anything.
-pub fn Track.bearing_of(self, point: Point, within: F64) -> Bearing {
-  var number = 0, nearest = within + 1.0, next = 0
-  lap = @lap()
-  while next < lap {
-    segment = @segments[next]
-    distance = segment.distance_to(point)
-    if distance < nearest { (number, nearest) = (next, distance) }
-
-    // The track can't come any nearer in less than this.
-    next += 1
-    spare = distance - nearest
-    if spare > 1.0 and next < lap {
-      next = max(next, @segment_at(@segments[next].along + spare - 1.0))
-    }
-  }
-
-  Segment { start, end, direction, .. } = @segments[number]
-  is_before = number == 0 and direction.dot(point.minus(start)) < 0.0
-  is_after = number == @segments.size - 1 and direction.dot(point.minus(end)) > 0.0
-  leftward = direction.cross(point.minus(start))
-  Bearing {
-    distance: nearest,
-    outward: direction.turned_left().times(F64(1).copysign(leftward)),
-    leftward,
-    past: if is_before or is_after { @ends().get(Int(is_after)) } else { none },
-  }
 }
 
 // True if the track turns by less than a right angle over both stretches and all that's between. On

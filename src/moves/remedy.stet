@@ -1,11 +1,7 @@
 // Looks for a short move that takes an object clear of every vehicle on every route.
-import ./geometry { Point, no_move }
-import ./layout { max_coordinate }
-import ./motion { Approach }
-import ./precision { Precision }
-import ./scenery { Solid }
-import ./stance { Clash, Course }
-import ./track { Track }
+import ../geometry { Point, no_move }
+import ../precision { Precision }
+import ./course { Course }
 
 // An object that's hemmed in on both sides would be pushed to and fro for ever.
 const max_pushes = 60
@@ -234,40 +230,6 @@ fn weave(push_after: fn(Point) -> Push?, first: Push, way: Point, precision: Pre
     move = rounded(move.plus(onward), precision)
     push = measure(push_after, move) else return move
     stride *= 1.2
-  }
-
-  none
-}
-
-// Straight away from the track, unless the vehicle meets the object head on at the end of a route.
-pub fn way_out(track: Track, approach: Approach) -> Point {
-  Approach { body, point, .. } = approach
-  bearing = Clash { track, approach }.bearing()
-  local = body.local(point)
-  is_at_end = local.x.abs() - body.half_length >= local.y.abs() - body.half_width - 0.01
-  if bearing.past is not none and is_at_end {
-    body.axis.times(F64(1).copysign(local.x))
-  } else {
-    bearing.outward
-  }
-}
-
-// A point of an arc or a scan is only kept to about a thousandth of a millimetre.
-const edge_of_plan = max_coordinate - 0.002
-
-// The file can't put an object past the edge of the plan, so that pushes it back as a train would.
-pub fn push_onto_plan(solid: Solid, move: Point) -> Push? {
-  for way in [
-    Point { x: F64(1).copysign(move.x), y: 0.0 },
-    Point { x: 0.0, y: F64(1).copysign(move.y) },
-  ] {
-    limit = edge_of_plan - move.dot(way)
-    if move.dot(way) == 0.0 or solid.bound.centre.dot(way) + solid.bound.extent(way) <= limit {
-      continue
-    }
-
-    shortfall = solid.farthest(way) - limit
-    if shortfall > 0.0 { return Push { shortfall, direction: way.times(-1.0) } }
   }
 
   none

@@ -1,5 +1,5 @@
-import ./plain { at }
-import ./samples { Measured, track_of }
+import ../plain { at }
+import ../samples { Measured, track_of }
 
 test "a bearing is from the nearest segment" (measured: Measured, x: i8, y: i8, share: u8) {
   line = measured.line(0.0)
@@ -10,7 +10,7 @@ test "a bearing is from the nearest segment" (measured: Measured, x: i8, y: i8, 
     i => plain.distance_to_line(point, line.points[i], line.points[i + 1]),
   )
   least = distances.min() else panic("it has segments")
-  outward = track_of(line).bearing_of(point, within: plain.distance(point, near)).outward
+  outward = bearing_of(track_of(line), point, within: plain.distance(point, near)).outward
 
   // Two segments tie at a corner.
   expect List.filled_by(distances.size, i => i).any(i => {

@@ -1,4 +1,4 @@
-import ./plain { at }
+import ../plain { at }
 
 // An object that's clear only where `is_clear` says, and is otherwise pushed towards a place.
 fn whole_remedy(goal: Point, is_clear: fn(Point) -> Bool) -> Remedy {

@@ -1,9 +1,9 @@
 import random
-import ./band { Circle }
-import ./layout { Form }
-import ./plain { Line, at }
-import ./samples { any_form, any_line, any_size, any_way, track_of }
-import ./scan { Scan }
+import ../band { Circle }
+import ../layout { Form }
+import ../plain { Line, at }
+import ../samples { any_form, any_line, any_size, any_way, track_of }
+import ../scan { Scan }
 
 fn solid_of(form: read Form) -> Solid {
   Solid(form, 1.0, place => Circle { origin: place, inward: at(0.0, 1.0), curvature: 0.0 })
