@@ -14,8 +14,8 @@ import ../rows { Mask, all_lanes, bit }
 import ../scenery { Solid }
 import ../steps { rounding }
 import ../track { Track }
-import ./course
-import ./remedy { Push, Remedy }
+import ./course { Course }
+import ./remedy { Push, Remedy, Site }
 import ./ways { Clash }
 
 // A remedy for each object that has any clashes.
@@ -37,12 +37,21 @@ pub fn find_all(
     .sorted_by(i => -solids[i].size())
   found = parallel.map(near, object => {
     among = order.map(g => members_to_clear(layout, groups[g], object))
-    tracks = tracks_in_the_way(layout, groups, object)
-    find_move(layout.gap, convoys, among, tracks, solids[object], clashes[object], precision)
+    var site = Surroundings {
+      solid: solids[object],
+      // The extra `rounding` makes sure that the next survey agrees, though it rounds differently.
+      room: layout.gap + solids[object].allowance + 2.0 * rounding,
+      clashes: clashes[object],
+      tracks: tracks_in_the_way(layout, groups, object),
+      convoys,
+      search: WorstSearch(convoys, among),
+    }
+
+    remedy.find(edit site, precision)
   })
 
   var remedies: List<Remedy?> = List.filled(solids.size, none)
-  for i, remedy in found { remedies[near[i]] = remedy }
+  for i, object in near { remedies[object] = found[i] }
   remedies
 }
 
@@ -71,30 +80,31 @@ fn tracks_in_the_way(layout: read Layout, groups: [Group], object: Int) -> List<
   tracks
 }
 
-fn find_move(
-  required: F64,
-  convoys: [read Convoy],
-  among: [Mask],
-  tracks: [read Track],
-  solid: Solid,
+// One object, the room that it needs, and the trains and tracks that it has to keep clear of.
+type Surroundings {
+  solid: read Solid,
+  room: F64,
   clashes: [Clash],
-  precision: Precision,
-) -> Remedy {
-  // The extra `rounding` makes sure that the next survey agrees, though it rounds differently.
-  room = required + solid.allowance + 2.0 * rounding
-  var search = WorstSearch(convoys, among)
-  remedy.find(
-    precision,
-    ways.way_back(solid, clashes),
-    () => (try clashes.min_by(clash => clash.approach.gap)).way_off(solid, room),
-    move => course.course_of(tracks, solid, move),
-    moved_by => {
-      Worst { convoy, shortfall, approach } =
-        search.find(Target { solid, moved_by, room }) else return push_onto_plan(solid, moved_by)
+  tracks: List<read Track>,
+  convoys: [read Convoy],
+  search: WorstSearch,
+}
 
-      Push { shortfall, direction: ways.way_out(convoys[convoy].track(), approach) }
-    },
-  )
+Surroundings is Site {
+  fn push_after(edit self, move: Point) -> Push? {
+    target = Target { solid: @solid, moved_by: move, room: @room }
+    Worst { convoy, shortfall, approach } =
+      @search.find(target) else return push_onto_plan(@solid, move)
+    Push { shortfall, direction: ways.way_out(@convoys[convoy].track(), approach) }
+  }
+
+  fn course_of(self, move: Point) -> Course { course.course_of(@tracks, @solid, move) }
+
+  fn way_back(self) -> Point? { ways.way_back(@solid, @clashes) }
+
+  fn way_off(self) -> Point? {
+    (try @clashes.min_by(clash => clash.approach.gap)).way_off(@solid, @room)
+  }
 }
 
 // A point of an arc or a scan is only kept to about a thousandth of a millimetre.

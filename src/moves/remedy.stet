@@ -19,20 +19,24 @@ fn Push.is_against(self, way: Point) -> Bool { @direction.dot(way) < -0.7 }
 // it stands on both sides of a track or between two, and then it may still go right across one.
 pub type Remedy = nudge(Point) | hemmed_in(across: Point?)
 
+// An object among the tracks, and all that can be asked about it.
+pub trait Site {
+  // Measures it after a move, and returns none if it's then clear.
+  push_after(edit self, move: Point) -> Push?
+  course_of(self, move: Point) -> Course
+
+  // A unit vector, if it lies beyond a route's end and across its line.
+  way_back(self) -> Point?
+
+  // A unit vector, if it stands on one side of its track.
+  way_off(self) -> Point?
+}
+
 spec fn was_found_clear(move: Point) -> Bool {
   any measure(_, tried) returned none { identical(tried, move) }
 }
 
-// `push_after` measures the object after a move, and returns none if it's then clear. `way_back`
-// is for one that lies across a route's line beyond its end. `way_off` gives the way straight away
-// from the track, if the object stands on one side of it.
-pub fn find(
-  precision: Precision,
-  way_back: Point?,
-  way_off: fn() -> Point?,
-  course_of: fn(Point) -> Course,
-  push_after: fn(Point) -> Push?,
-) -> Remedy {
+pub fn find(edit site: any Site, precision: Precision) -> Remedy {
   // The move that's suggested is one that was measured, and found to be clear.
   claim if result is :nudge(by) | :hemmed_in(some(by)) { was_found_clear(by) }
 
@@ -41,76 +45,59 @@ pub fn find(
     any follow(_, tried) returned :across { identical(tried, by) }
   }
 
-  first = measure(push_after, no_move) else return :nudge(no_move)
-  remedy = push_clear(way_back, way_off, course_of, push_after, first, :tenths)
+  first = measure(edit site, no_move) else return :nudge(no_move)
+  remedy = push_clear(edit site, first, :tenths)
   if precision is :tenths { return remedy }
 
   match remedy {
     :nudge(by) => {
-      course: Course? = if follow(course_of, by) is :off_track { :off_track } else { none }
-      if nearest_whole(course_of, push_after, by, course) is some(whole) { return :nudge(whole) }
+      course: Course? = if follow(site, by) is :off_track { :off_track } else { none }
+      if nearest_whole(edit site, by, course) is some(whole) { return :nudge(whole) }
 
-      push_clear(way_back, way_off, course_of, push_after, first, :whole)
+      push_clear(edit site, first, :whole)
     }
     :hemmed_in(some(by)) => {
-      if nearest_whole(course_of, push_after, by, :across) is some(whole) {
-        return :hemmed_in(whole)
-      }
+      if nearest_whole(edit site, by, :across) is some(whole) { return :hemmed_in(whole) }
 
-      push_through(course_of, push_after, first, :whole)
+      push_through(edit site, first, :whole)
     }
     :hemmed_in(none) => remedy
   }
 }
 
-fn push_clear(
-  way_back: Point?,
-  way_off: fn() -> Point?,
-  course_of: fn(Point) -> Course,
-  push_after: fn(Point) -> Push?,
-  first: Push,
-  precision: Precision,
-) -> Remedy {
+fn push_clear(edit site: any Site, first: Push, precision: Precision) -> Remedy {
   // It mustn't go back onto another track, but it may have to slide off one that it's standing on.
-  if way_back is some(way)
-      and go_straight(push_after, first, way, precision) is some(move)
-      and (follow(course_of, move) is :off_track
-        or follow(course_of, way.times(0.1)) is not :off_track) {
+  if site.way_back() is some(way)
+      and go_straight(edit site, first, way, precision) is some(move)
+      and (follow(site, move) is :off_track or follow(site, way.times(0.1)) is not :off_track) {
     return :nudge(move)
   }
 
-  pushed = push_until_clear(push_after, first, none, precision)
-  if off_track(course_of, pushed) is some(move) { return :nudge(move) }
+  pushed = push_until_clear(edit site, first, none, precision)
+  if off_track(site, pushed) is some(move) { return :nudge(move) }
 
   // The two ends of a long curve push an object to and fro, or right over the track.
-  if way_off() is some(way) {
-    found = off_track(course_of, go_straight(push_after, first, way, precision))
-      else off_track(course_of, weave(push_after, first, way, precision))
-    if found is some(move) { return :nudge(move) }
+  if site.way_off() is some(way) {
+    straight = go_straight(edit site, first, way, precision)
+    if off_track(site, straight) is some(move) { return :nudge(move) }
+
+    woven = weave(edit site, first, way, precision)
+    if off_track(site, woven) is some(move) { return :nudge(move) }
   }
 
-  if pushed is some(move) {
-    :nudge(move)
-  } else {
-    push_through(course_of, push_after, first, precision)
-  }
+  if pushed is some(move) { :nudge(move) } else { push_through(edit site, first, precision) }
 }
 
-fn off_track(course_of: fn(Point) -> Course, move: Point?) -> Point? {
-  if move is some(by) and follow(course_of, by) is :off_track { by } else { none }
+fn off_track(site: any Site, move: Point?) -> Point? {
+  if move is some(by) and follow(site, by) is :off_track { by } else { none }
 }
 
 // Keeps on one way, and then the other, past whatever is there.
-fn push_through(
-  course_of: fn(Point) -> Course,
-  push_after: fn(Point) -> Push?,
-  first: Push,
-  precision: Precision,
-) -> Remedy {
+fn push_through(edit site: any Site, first: Push, precision: Precision) -> Remedy {
   var across: Point? = none
   for way in [first.direction, first.direction.times(-1.0)] {
-    move = push_until_clear(push_after, first, way, precision) else continue
-    match follow(course_of, move) {
+    move = push_until_clear(edit site, first, way, precision) else continue
+    match follow(site, move) {
       :off_track => return :nudge(move)
       :along => {}
       :across => if move.length() < (across?.length() else F64.infinity()) { across = move }
@@ -122,12 +109,7 @@ fn push_through(
 
 // Rounding can leave an object short of room, put it in another train's way or take it off the
 // `course` that it has to keep. Then the nearest whole move that will do is taken.
-fn nearest_whole(
-  course_of: fn(Point) -> Course,
-  push_after: fn(Point) -> Push?,
-  move: Point,
-  course: Course?,
-) -> Point? {
+fn nearest_whole(edit site: any Site, move: Point, course: Course?) -> Point? {
   nearest = rounded(move, :whole)
   var others = List<Point>()
   for x in -reach..=reach {
@@ -137,8 +119,7 @@ fn nearest_whole(
   }
 
   for whole in [nearest] + others.sorted_by(other => other.distance_to(move)) {
-    if measure(push_after, whole) is none
-        and (course is none or course == follow(course_of, whole)) {
+    if measure(edit site, whole) is none and (course is none or course == follow(site, whole)) {
       return whole
     }
   }
@@ -151,13 +132,13 @@ fn rounded(move: Point, precision: Precision) -> Point {
   Point { x: move.x.round_to(precision.places), y: move.y.round_to(precision.places) }
 }
 
-// A claim can't name a callback's calls, but it can name these.
-fn measure(push_after: fn(Point) -> Push?, move: Point) -> Push? { push_after(move) }
-fn follow(course_of: fn(Point) -> Course, move: Point) -> Course { course_of(move) }
+// A claim can't name a trait's calls, but it can name these.
+fn measure(edit site: any Site, move: Point) -> Push? { site.push_after(move) }
+fn follow(site: any Site, move: Point) -> Course { site.course_of(move) }
 
 // With no fixed direction, each push is away from the worst place.
 fn push_until_clear(
-  push_after: fn(Point) -> Push?,
+  edit site: any Site,
   first: Push,
   fixed_direction: Point?,
   precision: Precision,
@@ -172,7 +153,7 @@ fn push_until_clear(
     if tried[..count].has(move) { return none }
 
     tried[count] = move
-    push = measure(push_after, move) else return move
+    push = measure(edit site, move) else return move
   }
 
   none
@@ -180,12 +161,7 @@ fn push_until_clear(
 
 // The shortest move one way that's clear. Where it gains little room for each millimetre, the
 // strides have to grow, so the last is halved to find where the room begins.
-fn go_straight(
-  push_after: fn(Point) -> Push?,
-  first: Push,
-  way: Point,
-  precision: Precision,
-) -> Point? {
+fn go_straight(edit site: any Site, first: Push, way: Point, precision: Precision) -> Point? {
   claim if result is some(move) { was_found_clear(move) }
 
   unit = precision.in_mm()
@@ -195,7 +171,7 @@ fn go_straight(
 
     distance = too_short + max(push.shortfall, stride)
     move = rounded(way.times(distance), precision)
-    if measure(push_after, move) is some(next) {
+    if measure(edit site, move) is some(next) {
       (too_short, push, stride) = (distance, next, stride * 1.3)
       continue
     }
@@ -205,7 +181,7 @@ fn go_straight(
     while high - low > unit / 2.0 {
       middle = (low + high) / 2.0
       shorter = rounded(way.times(middle), precision)
-      if measure(push_after, shorter) is none {
+      if measure(edit site, shorter) is none {
         (high, shortest) = (middle, shorter)
       } else {
         low = middle
@@ -220,7 +196,7 @@ fn go_straight(
 
 // Goes one way in growing strides, and gives way to either side by up to a stride each time. That
 // finds room that's a little to one side of the straight line.
-fn weave(push_after: fn(Point) -> Push?, first: Push, way: Point, precision: Precision) -> Point? {
+fn weave(edit site: any Site, first: Push, way: Point, precision: Precision) -> Point? {
   var move = no_move, push = first, stride = 1.0
   for _ in 0..max_pushes {
     if push.is_against(way) { return none }
@@ -228,7 +204,7 @@ fn weave(push_after: fn(Point) -> Push?, first: Push, way: Point, precision: Pre
     aside = way.cross(push.direction) * max(push.shortfall, precision.in_mm())
     onward = way.times(stride).plus(way.turned_left().times(aside.clamp(-stride, stride)))
     move = rounded(move.plus(onward), precision)
-    push = measure(push_after, move) else return move
+    push = measure(edit site, move) else return move
     stride *= 1.2
   }
 
