@@ -108,7 +108,7 @@ fn part_of_body(vehicle: Vehicle, spot: TightSpot) -> Text {
 fn suggestion_line(layout: Layout, suggestion: Suggestion, precision: Precision) -> Text {
   match suggestion {
     :move(object, :nudge(by), _) => "Move {layout.objects[object].name} {move_text(by, precision)}"
-    :move(object, :hemmed_in(across), worst) => {
+    :move(object, :cut_back(across), worst) => {
       otherwise = if across is some(by) {
         ". Or move it across the track: {move_text(by, precision)}"
       } else {

@@ -414,7 +414,7 @@ test "an object is only moved clear of the tiers that don't pass it" {
 test "an object can be moved under a route that passes over it" {
   text = framed + "route other\n0 36\n500 36\nlevel other 60\npost mast 250 16 radius 1\n"
   expect remedies(text + "height mast 0 to 58") == [:nudge(at(0.0, 2.3))]
-  expect remedies(text + "height mast 0 to 70") == [:hemmed_in(at(0.0, -34.3))]
+  expect remedies(text + "height mast 0 to 70") == [:cut_back(at(0.0, -34.3))]
 }
 
 fn shifts_in(text: Str) -> List<Int> {
@@ -441,7 +441,7 @@ test "a wall at the end of a siding is moved back, and not sideways" {
 test "a wall isn't moved back into another track's way, or over it" {
   wall = "\nedge wall\n502 -100\n502 100"
   expect remedies(straight + "route other\n540.5 -900\n540.5 900" + wall) == [:nudge(at(20.5, 0.0))]
-  expect remedies(straight + "route other\n539.5 -900\n539.5 900" + wall) is [:hemmed_in(_)]
+  expect remedies(straight + "route other\n539.5 -900\n539.5 900" + wall) is [:cut_back(_)]
 }
 
 test "a wall across several sidings is moved back from the longest" {
@@ -464,12 +464,12 @@ test "a slanting wall is moved back too, though its far end is level with the si
 test "nothing is moved off the plan, where the file couldn't say that it is" {
   by_the_edge = straight.replace("0 0\n500 0", "0 999982\n500 999982")
   expect remedies(by_the_edge + "post mast 250 999998 radius 0") == [:nudge(at(0.0, 1.3))]
-  expect remedies(by_the_edge + "post mast 250 999998 radius 1") == [:hemmed_in(at(0.0, -34.3))]
+  expect remedies(by_the_edge + "post mast 250 999998 radius 1") == [:cut_back(at(0.0, -34.3))]
 }
 
 test "a mast isn't moved out of one train's way and into another's" {
   text = straight + "route other\n0 36\n500 36\npost mast 250 16 radius 1"
-  expect remedies(text) == [:hemmed_in(at(0.0, -34.3))]
+  expect remedies(text) == [:cut_back(at(0.0, -34.3))]
 }
 
 test "a platform that follows a curve is moved until both of its ends are clear" {
@@ -481,8 +481,8 @@ test "a platform that follows a curve is moved until both of its ends are clear"
 test "what's between the sides of a dogbone, or round a track, isn't slid along it" {
   sides =
     dogbone + "single dogbone\nkeep van off dogbone\nvehicle mid length 80 width 24 pivots 40\n"
-  expect remedies(sides + "edge island\n300 13\n400 13\n400 18\n300 18") is [:hemmed_in(_)]
-  expect remedies(straight + "points tunnel\n400 16\n450 16\n400 -16\n450 -16") is [:hemmed_in(_)]
+  expect remedies(sides + "edge island\n300 13\n400 13\n400 18\n300 18") is [:cut_back(_)]
+  expect remedies(straight + "points tunnel\n400 16\n450 16\n400 -16\n450 -16") is [:cut_back(_)]
 }
 
 // It has to move 15.1 mm, and the siding leaves it less than a millimetre more.
@@ -502,15 +502,15 @@ test "a curved platform is moved into a narrow space between its track and the n
     """
 
   expect remedies(text + "route siding\n2001 -900\n2001 900") == [:nudge(at(15.1, 0.0))]
-  expect remedies(text + "route siding\n2000 -900\n2000 900") is [:hemmed_in(_)]
+  expect remedies(text + "route siding\n2000 -900\n2000 900") is [:cut_back(_)]
 }
 
 test "an edge that lies across the track is moved off it the shorter way" {
-  expect remedies(straight + "edge sign\n250 -30\n250 20") == [:hemmed_in(at(0.0, -37.5))]
+  expect remedies(straight + "edge sign\n250 -30\n250 20") == [:cut_back(at(0.0, -37.5))]
 }
 
 test "there's no move for an edge that lies far across the track" {
-  expect remedies(straight + "edge wall\n250 -2000\n250 2000") == [:hemmed_in(none)]
+  expect remedies(straight + "edge wall\n250 -2000\n250 2000") == [:cut_back(none)]
 }
 
 // It has to be 2.3 mm from the van's side.
@@ -536,13 +536,13 @@ test "a move isn't rounded into another train's way" {
   expect remedies(narrow_slot + "post mast 250 15.6 radius 1", :whole) == [:nudge(at(0.0, 3.0))]
   expect remedies(narrow_slot + "post mast 250 15.8 radius 1") == [:nudge(at(0.0, 2.5))]
   expect remedies(narrow_slot + "post mast 250 15.8 radius 1", :whole)
-    == [:hemmed_in(at(0.0, -35.0))]
+    == [:cut_back(at(0.0, -35.0))]
 }
 
 test "a move across the track is made whole like any other, and none is made up" {
   expect remedies(straight + "edge sign\n250 -30\n250 {each(20.0, 19.7)}", :whole)
-    == [:hemmed_in(at(0.0, -38.0))]
-  expect remedies(straight + "edge wall\n250 -2000\n250 2000", :whole) == [:hemmed_in(none)]
+    == [:cut_back(at(0.0, -38.0))]
+  expect remedies(straight + "edge wall\n250 -2000\n250 2000", :whole) == [:cut_back(none)]
 }
 
 fn moved_form(form: Form, by: Point) -> Form {
@@ -564,7 +564,7 @@ test "making the suggested moves gets the vehicle approved" (
   before = Survey(plan, 2.0)
   expect before.suggestions.size == spots_in(before.outcomes[0][0]).size
   for suggestion in before.suggestions {
-    :move(number, :nudge(by) | :hemmed_in(some(by)), _) =
+    :move(number, :nudge(by) | :cut_back(some(by)), _) =
       suggestion else panic("a small object by a lone track can be moved")
     plan.objects[number].form = moved_form(plan.objects[number].form, by)
   }
@@ -819,7 +819,7 @@ test "after a suggested move, no vehicle on any route is short of room from the 
 fn expect_moves_clear(take before: Layout, step: F64, precision: Precision) {
   var plan = before, moved = List<Int>()
   for suggestion in Survey(plan, step, precision).suggestions {
-    :move(number, :nudge(by) | :hemmed_in(some(by)), _) = suggestion else continue
+    :move(number, :nudge(by) | :cut_back(some(by)), _) = suggestion else continue
     if precision is :whole { expect by == at(by.x.floor(), by.y.floor()) }
     plan.objects[number].form = moved_form(plan.objects[number].form, by)
     moved.push(number)
@@ -860,7 +860,7 @@ test "a move is only said to go across the track if it takes some of the object 
 
   for precision in Precision.all {
     for suggestion in Survey(plan, step, precision).suggestions {
-      :move(number, :hemmed_in(some(by)), _) = suggestion else continue
+      :move(number, :cut_back(some(by)), _) = suggestion else continue
       expect crosses_a_track(plan, plan.objects[number].form, by)
     }
   }
@@ -991,7 +991,7 @@ test "at the edge of the plan, a move can be made in the file, and then clears" 
   })
 
   for precision in Precision.all {
-    [:nudge(by) | :hemmed_in(some(by))] =
+    [:nudge(by) | :cut_back(some(by))] =
       remedies(file_with(rest, keyword, points), precision) else continue
     expect outcome(file_with(rest, keyword, points.map(point => point.plus(by))), 0.25) == :approved
   }
@@ -1000,7 +1000,7 @@ test "at the edge of the plan, a move can be made in the file, and then clears" 
 // Each line but the shifts, without its move.
 fn subjects(survey: Survey) -> List<Suggestion> {
   survey.suggestions.filter_map(suggestion => match suggestion {
-    :move(object, _, worst) => Suggestion.move(object, :hemmed_in(none), worst)
+    :move(object, _, worst) => Suggestion.move(object, :cut_back(none), worst)
     :shift(_, _) => none
     :spread(_, _) => copy suggestion
   })
@@ -1013,7 +1013,7 @@ test "a whole move is the one in tenths rounded to the nearest, whenever that's 
   (fine, whole) = (Survey(plan, step), Survey(plan, step, :whole))
   for i, suggestion in fine.suggestions {
     :move(number, remedy, worst) = suggestion else continue
-    :nudge(by) | :hemmed_in(some(by)) = remedy else continue
+    :nudge(by) | :cut_back(some(by)) = remedy else continue
     rounded = at(by.x.round(), by.y.round())
 
     // A move that crosses no track isn't rounded over one, and one that's across stays across. A
@@ -1030,7 +1030,7 @@ test "a whole move is the one in tenths rounded to the nearest, whenever that's 
     spots = Survey(moved, step).outcomes.flatten().flat_map(spots_in)
     if spots.any(spot => spot.obstacle == :object(number)) { continue }
 
-    expected: Remedy = if remedy is :nudge(_) { :nudge(rounded) } else { :hemmed_in(rounded) }
+    expected: Remedy = if remedy is :nudge(_) { :nudge(rounded) } else { :cut_back(rounded) }
     expect whole.suggestions[i] == :move(number, expected, worst)
   }
 }

@@ -95,15 +95,16 @@ Surroundings is Site {
     target = Target { solid: @solid, moved_by: move, room: @room }
     Worst { convoy, shortfall, approach } =
       @search.find(target) else return push_onto_plan(@solid, move)
-    Push { shortfall, direction: ways.way_out(@convoys[convoy].track(), approach) }
+    clash = Clash { track: @convoys[convoy].track(), approach }
+    Push { shortfall, direction: clash.push_direction() }
   }
 
   fn course_of(self, move: Point) -> Course { course.course_of(@tracks, @solid, move) }
 
-  fn way_back(self) -> Point? { ways.way_back(@solid, @clashes) }
+  fn back_from_end(self) -> Point? { ways.back_from_end(@solid, @clashes) }
 
-  fn way_off(self) -> Point? {
-    (try @clashes.min_by(clash => clash.approach.gap)).way_off(@solid, @room)
+  fn away_from_track(self) -> Point? {
+    (try @clashes.min_by(clash => clash.approach.gap)).away_from_track(@solid, @room)
   }
 }
 

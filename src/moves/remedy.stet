@@ -1,4 +1,13 @@
-// Looks for a short move that takes an object clear of every vehicle on every route.
+// Looks for a short move that takes an object clear of every vehicle on every route. It takes the
+// first of these that will do:
+// 1. Straight back, if the object is beyond a route's end.
+// 2. Wherever the pushes from its worst places lead, if that's over no track.
+// 3. Straight away from its track, or else weaving that way, if that's over no track.
+// 4. Where the pushes led, although that's over a track.
+// 5. Right past whatever is in the way. If that's across a track, it's only offered after
+//    `Cut back`.
+//
+// A whole move is the one in tenths, rounded. If none near that will do, it's looked for afresh.
 import ../geometry { Point, no_move }
 import ../precision { Precision }
 import ./course { Course }
@@ -9,15 +18,27 @@ const max_pushes = 60
 // If a rounded move isn't clear, those within this many millimetres of it each way are tried.
 const reach = 2
 
+// If even the smallest move that can be suggested goes over a track, the object is standing on it.
+const smallest_move = 0.1
+
+// Each of `go_straight`'s strides is this many times the last. From half a tenth, `max_pushes` of
+// them add up to about a kilometre, which is the limit on coordinates.
+const straight_growth = 1.3
+
+// Those of `weave` grow more slowly, since it doesn't halve its last one, and so keeps whatever
+// that overshot by.
+const weave_growth = 1.2
+
 // How much more room an object needs at its worst place, and a unit vector for which way that is.
 pub data Push { shortfall: F64, direction: Point }
 
 // True if it's within about 45 degrees of straight back, so that something is in the way.
 fn Push.is_against(self, way: Point) -> Bool { @direction.dot(way) < -0.7 }
 
-// A move has been measured and is clear, but it may not be the shortest. An object is hemmed in if
-// it stands on both sides of a track or between two, and then it may still go right across one.
-pub type Remedy = nudge(Point) | hemmed_in(across: Point?)
+// A move has been measured and is clear, but it may not be the shortest. `cut_back` only means that
+// no nudge was found, and not that there's none. It comes with a move across a track, if one was
+// found.
+pub type Remedy = nudge(Point) | cut_back(across: Point?)
 
 // An object among the tracks, and all that can be asked about it.
 pub trait Site {
@@ -26,10 +47,10 @@ pub trait Site {
   course_of(self, move: Point) -> Course
 
   // A unit vector, if it lies beyond a route's end and across its line.
-  way_back(self) -> Point?
+  back_from_end(self) -> Point?
 
   // A unit vector, if it stands on one side of its track.
-  way_off(self) -> Point?
+  away_from_track(self) -> Point?
 }
 
 spec fn was_found_clear(move: Point) -> Bool {
@@ -38,46 +59,49 @@ spec fn was_found_clear(move: Point) -> Bool {
 
 pub fn find(edit site: any Site, precision: Precision) -> Remedy {
   // The move that's suggested is one that was measured, and found to be clear.
-  claim if result is :nudge(by) | :hemmed_in(some(by)) { was_found_clear(by) }
+  claim if result is :nudge(by) | :cut_back(some(by)) { was_found_clear(by) }
 
   // It's only said to go across the track if it was found to.
-  claim if result is :hemmed_in(some(by)) {
-    any follow(_, tried) returned :across { identical(tried, by) }
+  claim if result is :cut_back(some(by)) {
+    any check_course(_, tried) returned :across { identical(tried, by) }
   }
 
   first = measure(edit site, no_move) else return :nudge(no_move)
-  remedy = push_clear(edit site, first, :tenths)
+  back = site.back_from_end()
+  remedy = first_remedy(edit site, back, first, :tenths)
   if precision is :tenths { return remedy }
 
   match remedy {
     :nudge(by) => {
-      course: Course? = if follow(site, by) is :off_track { :off_track } else { none }
+      course: Course? = if check_course(site, by) is :off_track { :off_track } else { none }
       if nearest_whole(edit site, by, course) is some(whole) { return :nudge(whole) }
 
-      push_clear(edit site, first, :whole)
+      first_remedy(edit site, back, first, :whole)
     }
-    :hemmed_in(some(by)) => {
-      if nearest_whole(edit site, by, :across) is some(whole) { return :hemmed_in(whole) }
+    :cut_back(some(by)) => {
+      if nearest_whole(edit site, by, :across) is some(whole) { return :cut_back(whole) }
 
-      push_through(edit site, first, :whole)
+      go_right_past(edit site, first, :whole)
     }
-    :hemmed_in(none) => remedy
+    :cut_back(none) => remedy
   }
 }
 
-fn push_clear(edit site: any Site, first: Push, precision: Precision) -> Remedy {
+// Goes through the list at the top of this file.
+fn first_remedy(edit site: any Site, back: Point?, first: Push, precision: Precision) -> Remedy {
   // It mustn't go back onto another track, but it may have to slide off one that it's standing on.
-  if site.way_back() is some(way)
+  if back is some(way)
       and go_straight(edit site, first, way, precision) is some(move)
-      and (follow(site, move) is :off_track or follow(site, way.times(0.1)) is not :off_track) {
+      and (check_course(site, move) is :off_track
+        or check_course(site, way.times(smallest_move)) is not :off_track) {
     return :nudge(move)
   }
 
-  pushed = push_until_clear(edit site, first, none, precision)
+  pushed = follow_pushes(edit site, first, none, precision)
   if off_track(site, pushed) is some(move) { return :nudge(move) }
 
   // The two ends of a long curve push an object to and fro, or right over the track.
-  if site.way_off() is some(way) {
+  if site.away_from_track() is some(way) {
     straight = go_straight(edit site, first, way, precision)
     if off_track(site, straight) is some(move) { return :nudge(move) }
 
@@ -85,26 +109,26 @@ fn push_clear(edit site: any Site, first: Push, precision: Precision) -> Remedy 
     if off_track(site, woven) is some(move) { return :nudge(move) }
   }
 
-  if pushed is some(move) { :nudge(move) } else { push_through(edit site, first, precision) }
+  if pushed is some(move) { :nudge(move) } else { go_right_past(edit site, first, precision) }
 }
 
 fn off_track(site: any Site, move: Point?) -> Point? {
-  if move is some(by) and follow(site, by) is :off_track { by } else { none }
+  if move is some(by) and check_course(site, by) is :off_track { by } else { none }
 }
 
-// Keeps on one way, and then the other, past whatever is there.
-fn push_through(edit site: any Site, first: Push, precision: Precision) -> Remedy {
+// Keeps on in the first push's direction, and then in the opposite one, past whatever is there.
+fn go_right_past(edit site: any Site, first: Push, precision: Precision) -> Remedy {
   var across: Point? = none
   for way in [first.direction, first.direction.times(-1.0)] {
-    move = push_until_clear(edit site, first, way, precision) else continue
-    match follow(site, move) {
+    move = follow_pushes(edit site, first, way, precision) else continue
+    match check_course(site, move) {
       :off_track => return :nudge(move)
       :along => {}
       :across => if move.length() < (across?.length() else F64.infinity()) { across = move }
     }
   }
 
-  :hemmed_in(across)
+  :cut_back(across)
 }
 
 // Rounding can leave an object short of room, put it in another train's way or take it off the
@@ -119,7 +143,8 @@ fn nearest_whole(edit site: any Site, move: Point, course: Course?) -> Point? {
   }
 
   for whole in [nearest] + others.sorted_by(other => other.distance_to(move)) {
-    if measure(edit site, whole) is none and (course is none or course == follow(site, whole)) {
+    if measure(edit site, whole) is none
+        and (course is none or course == check_course(site, whole)) {
       return whole
     }
   }
@@ -134,10 +159,11 @@ fn rounded(move: Point, precision: Precision) -> Point {
 
 // A claim can't name a trait's calls, but it can name these.
 fn measure(edit site: any Site, move: Point) -> Push? { site.push_after(move) }
-fn follow(site: any Site, move: Point) -> Course { site.course_of(move) }
+fn check_course(site: any Site, move: Point) -> Course { site.course_of(move) }
 
-// With no fixed direction, each push is away from the worst place.
-fn push_until_clear(
+// Moves it on by what it's short of, until it's clear. With no fixed direction, each push is away
+// from the worst place.
+fn follow_pushes(
   edit site: any Site,
   first: Push,
   fixed_direction: Point?,
@@ -172,7 +198,7 @@ fn go_straight(edit site: any Site, first: Push, way: Point, precision: Precisio
     distance = too_short + max(push.shortfall, stride)
     move = rounded(way.times(distance), precision)
     if measure(edit site, move) is some(next) {
-      (too_short, push, stride) = (distance, next, stride * 1.3)
+      (too_short, push, stride) = (distance, next, stride * straight_growth)
       continue
     }
 
@@ -205,7 +231,7 @@ fn weave(edit site: any Site, first: Push, way: Point, precision: Precision) -> 
     onward = way.times(stride).plus(way.turned_left().times(aside.clamp(-stride, stride)))
     move = rounded(move.plus(onward), precision)
     push = measure(edit site, move) else return move
-    stride *= 1.2
+    stride *= weave_growth
   }
 
   none

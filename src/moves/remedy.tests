@@ -49,8 +49,8 @@ FakeSite is Site {
     if move.y > 0.5 { @high } else { @low }
   }
 
-  fn way_back(self) -> Point? { none }
-  fn way_off(self) -> Point? { none }
+  fn back_from_end(self) -> Point? { none }
+  fn away_from_track(self) -> Point? { none }
 }
 
 fn push_of(way: Point) -> Push { Push { shortfall: way.length(), direction: way.unit() } }
@@ -78,7 +78,7 @@ test "if the rounded move isn't clear, the nearest whole one that's clear is tak
 }
 
 test "if no whole move is clear, none is suggested" {
-  expect whole_remedy(:at_goal(at(3.2, -4.4), :nowhere)) == :hemmed_in(none)
+  expect whole_remedy(:at_goal(at(3.2, -4.4), :nowhere)) == :cut_back(none)
 }
 
 test "if no whole move near the rounded one is clear, one is looked for afresh" {

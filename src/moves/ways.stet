@@ -1,4 +1,5 @@
-// Says which way an object should go, from how it stands to the tracks.
+// Says which way an object should go. `push_direction` goes by one place where it's short of room,
+// and `away_from_track` and `back_from_end` go by how the whole object stands.
 import math { pi, tau }
 import ../geometry { Point }
 import ../motion { Approach }
@@ -15,10 +16,11 @@ pub fn Clash.bearing(self) -> Bearing {
   bearing_of(@track, point, within: body.centre.distance_to(point) + body.half_length)
 }
 
-// Straight away from the track, unless the vehicle meets the object head on at the end of a route.
-pub fn way_out(track: Track, approach: Approach) -> Point {
-  Approach { body, point, .. } = approach
-  bearing = Clash { track, approach }.bearing()
+// The way out of this one place. It's at right angles to the track, unless the vehicle meets the
+// object head on at the end of a route.
+pub fn Clash.push_direction(self) -> Point {
+  Approach { body, point, .. } = @approach
+  bearing = @bearing()
   local = body.local(point)
   is_at_end = local.x.abs() - body.half_length >= local.y.abs() - body.half_width - 0.01
   if bearing.past is not none and is_at_end {
@@ -31,10 +33,13 @@ pub fn way_out(track: Track, approach: Approach) -> Point {
 // So many of an object's points are enough to show how it curves.
 const sample_size = 256
 
+// Measured tracks are never quite parallel, so ways within 3.6 degrees of opposite count as that.
+const nearly_opposite = 0.98 * pi
+
 // A unit vector straight away from the track, if the object stands on one side of it. Each point
 // that's about as near as the clash has its own way out, and this is midway between the two that
 // differ most. There's none for a post, since the first push is already straight away.
-pub fn Clash.way_off(self, solid: Solid, room: F64) -> Point? {
+pub fn Clash.away_from_track(self, solid: Solid, room: F64) -> Point? {
   points = solid.sample(sample_size)
   if points.size == 1 { return none }
 
@@ -62,7 +67,7 @@ pub fn Clash.way_off(self, solid: Solid, room: F64) -> Point? {
   spaces = List.filled_by(angles.size - 1, i => angles[i + 1] - angles[i])
 
   // Between two sides of one route, they're opposite, and midway would be along the track.
-  if spaces.count(space => space > 0.98 * pi) > 1 { return none }
+  if spaces.count(space => space > nearly_opposite) > 1 { return none }
 
   widest = spaces.find_max_by(space => space) else panic("the clash is within reach")
   midway = angles[widest] + spaces[widest] / 2.0 + pi
@@ -71,7 +76,7 @@ pub fn Clash.way_off(self, solid: Solid, room: F64) -> Point? {
 
 // A unit vector straight back from the end of a route, if the object bars a vehicle there, and lies
 // wholly beyond it and across its line. Of several such ends, it's the one with the worst clash.
-pub fn way_back(solid: Solid, clashes: [Clash]) -> Point? {
+pub fn back_from_end(solid: Solid, clashes: [Clash]) -> Point? {
   var tried = List<End>()
   for clash in clashes
       .filter(clash => not clash.track.is_loop)
