@@ -2,8 +2,8 @@
 import cli
 import io
 import system
-import ./layout
 import ./pieces
+import ./reader
 import ./report
 import ./steps { Step }
 import ./survey { Survey }
@@ -46,7 +46,7 @@ fn main() -> u8 {
   claim if result == 0 { Survey.new returned _ or cli.report called }
 
   options = cli.read<Options>("coachclear") catch e { return cli.report(e) }
-  plan = layout.of_pieces(pieces.read(options.layout.path())) catch e {
+  plan = reader.of_pieces(pieces.read(options.layout.path())) catch e {
     return stop(bad_input_code, "{e}")
   }
 

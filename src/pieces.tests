@@ -1,5 +1,6 @@
 import sim
 import ./layout { Layout }
+import ./reader
 import ./scan { Dot }
 
 const start = "gap 2\nvehicle van length 80 width 30 pivots 40\nroute main\n0 0\n500.00001 0\n"
@@ -41,14 +42,14 @@ fn any_line(number: Int) -> Text {
   "{before}{any_number()}{between}{any_number()}{after}"
 }
 
-// With every line kept as text, layout.stet reads each point the plain way.
+// With every line kept as text, reader.stet reads each point the plain way.
 fn expect_plain_reading(file: Str, size: Int) {
-  var expected = layout.of_pieces([:text(concat([file, "\n"]))]) catch mistake {
-    expect layout.of_pieces(cut(file, size)) fails found and found == mistake
+  var expected = reader.of_pieces([:text(concat([file, "\n"]))]) catch mistake {
+    expect reader.of_pieces(cut(file, size)) fails found and found == mistake
     return
   }
 
-  var found = layout.of_pieces(cut(file, size))
+  var found = reader.of_pieces(cut(file, size))
   (dots, plain_dots) = (take_dots(edit found), take_dots(edit expected))
   expect found == expected and dots.size == plain_dots.size
   for i, dot in plain_dots {
@@ -83,7 +84,7 @@ test "a line can be longer than a chunk, and a file can be empty" {
   size = each(1, 2, 3, 50, 1000)
   expect_plain_reading("{start}#{"x".repeat(500)}\npoints a\n1.{"0".repeat(300)} 2\n3 4", size)
   expect_plain_reading("", size)
-  expect layout.of_pieces(cut("\u{feff}" + start, size)) == layout.parse(start)
+  expect reader.of_pieces(cut("\u{feff}" + start, size)) == reader.parse(start)
 }
 
 test "plain points are packed, exactly to three places" {

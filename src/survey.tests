@@ -5,6 +5,7 @@ import ./heights { Heights }
 import ./layout { Form, Object, Route, Vehicle }
 import ./motion { Motion }
 import ./plain { Line, Slab, at }
+import ./reader
 import ./samples {
   Build, Piece, Wander, any_layout, any_line, any_shape, any_size, any_tall_layout, any_neighbour,
   any_tight_shape, arc_of, any_way, between, line_of, track_of,
@@ -16,7 +17,7 @@ import ./steps { Steps }
 // The van's sides are 15 mm from the centre line.
 const straight = "gap 2\nvehicle van length 80 width 30 pivots 40\nroute main\n0 0\n500 0\n"
 
-fn outcome(text: Str, step: F64) -> Outcome { Survey(layout.parse(text), step).outcomes[0][0] }
+fn outcome(text: Str, step: F64) -> Outcome { Survey(reader.parse(text), step).outcomes[0][0] }
 
 fn spots_in(outcome: Outcome) -> List<TightSpot> {
   if outcome is :barred(spots) { spots } else { [] }
@@ -36,7 +37,7 @@ test "a vehicle needs the allowance as well as the gap, and a finer step shrinks
 test "a vehicle that's a hair short of room is barred, and one with a hair to spare isn't" {
   (hair, is_train) = (each(-0.002, 0.002), each(false, true))
   van = Shape { pivots: 40.0, overhang: 20.0, width: 30.0 }
-  own = Steps(layout.parse(straight).routes[0].track, van, 0.25).allowance
+  own = Steps(reader.parse(straight).routes[0].track, van, 0.25).allowance
   y = 17.01 + own + hair + if is_train { 15.0 + own } else { 0.0 }
   beside = if is_train { "route other\n0 {y}\n500 {y}" } else { "post mast 250 {y} radius 0" }
   expect (outcome(straight + beside, 0.25) is :approved) == (hair > 0.0)
@@ -168,7 +169,7 @@ const double_track = """
   """
 
 fn all_gaps(text: Str) -> List<List<List<(Obstacle, F64)>>> {
-  Survey(layout.parse(text), 0.25).outcomes.map(route => route.map(gaps_in))
+  Survey(reader.parse(text), 0.25).outcomes.map(route => route.map(gaps_in))
 }
 
 fn train(route: Int, vehicle: Int) -> Obstacle { :train(Run { route, vehicle }) }
@@ -187,13 +188,13 @@ test "passing trains need both of their allowances" {
 }
 
 test "a vehicle that's kept off a route bars nothing from there" {
-  outcomes = Survey(layout.parse(double_track + "keep wide off down"), 0.25).outcomes
+  outcomes = Survey(reader.parse(double_track + "keep wide off down"), 0.25).outcomes
   expect outcomes[0][0] == :approved and outcomes[1][1] == :kept_off
   expect gaps_in(outcomes[1][0]) == [(train(0, 1), 1.0)]
 }
 
 test "trains on exclusive routes don't meet" {
-  survey = Survey(layout.parse(double_track + "exclusive down up"), 0.25)
+  survey = Survey(reader.parse(double_track + "exclusive down up"), 0.25)
   expect survey.outcomes == [[:approved, :approved], [:approved, :approved]]
 }
 
@@ -268,7 +269,7 @@ const dogbone = """
   """
 
 test "a route that passes itself is checked, and lists each vehicle once" {
-  outcomes = Survey(layout.parse(dogbone), 0.25).outcomes[0]
+  outcomes = Survey(reader.parse(dogbone), 0.25).outcomes[0]
   expect spots_in(outcomes[0]).map(spot => spot.obstacle) == [train(0, 0)]
   expect outcomes[1] == :approved
 }
@@ -389,7 +390,7 @@ test "a route that climbs may still meet itself, since its rails may be anywhere
 }
 
 fn remedies(text: Str, precision: Precision = :tenths) -> List<Remedy> {
-  Survey(layout.parse(text), 0.25, precision).suggestions.filter_map(suggestion => {
+  Survey(reader.parse(text), 0.25, precision).suggestions.filter_map(suggestion => {
     match suggestion {
       :move(_, remedy, _) => remedy
       :shift(_, _) => none
@@ -418,7 +419,7 @@ test "an object can be moved under a route that passes over it" {
 }
 
 fn shifts_in(text: Str) -> List<Int> {
-  Survey(layout.parse(text), 0.25).suggestions.filter_map(suggestion => {
+  Survey(reader.parse(text), 0.25).suggestions.filter_map(suggestion => {
     if suggestion is :shift(_, tenths) { tenths } else { none }
   })
 }
@@ -576,7 +577,7 @@ const club_layout: [u8] = embed "../examples/club.layout"
 
 test "the sample layout lists just what measuring every position does" {
   set_time_limit(120s)
-  plan = layout.parse(club_layout)
+  plan = reader.parse(club_layout)
   step = 8.0
   vehicles = plan.vehicles.size
   runs = List.filled_by(plan.routes.size * vehicles, i => Run {
@@ -657,7 +658,7 @@ test "a short vehicle is checked in a curl that's too sharp for a longer one" {
     """
 
   expect gaps_in(outcome(text, 0.25)) == [(:object(0), -1.12)]
-  expect Survey(layout.parse(text), 0.25).outcomes[0][1] is :misfit(:too_sharp(_))
+  expect Survey(reader.parse(text), 0.25).outcomes[0][1] is :misfit(:too_sharp(_))
 }
 
 test "an edge that's a hair over four steps long is cut into four" {
