@@ -42,7 +42,7 @@ pub type Patterns {
 pub fn Patterns.new() -> Patterns { Patterns {} }
 
 // Adds a dot for each line from `first` up to `end`, and returns where the first that isn't plain
-// starts. Any line may be left for layout.stet, which reads the rest and words the mistakes.
+// starts. Any line may be left for reader.stet, which reads the rest and words the mistakes.
 pub simd fn Patterns.read_dots(
   edit self,
   bytes: [u8],

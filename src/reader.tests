@@ -1,5 +1,6 @@
 import random { Rng }
 import sim
+import ./arc
 import ./plain { at }
 import ./samples { any_way }
 
