@@ -3,7 +3,9 @@ import unicode
 import ./geometry { Point }
 import ./layout { Layout, Route, Vehicle }
 import ./precision { Precision }
-import ./survey { Obstacle, Outcome, Suggestion, Survey, TightSpot }
+import ./suggestions { Suggestion }
+import ./survey { Survey }
+import ./verdict { Obstacle, Outcome, TightSpot }
 
 pub fn write(layout: Layout, survey: Survey, step: F64) -> Text {
   var text = "Required gap {layout.gap} mm, tested every {step} mm. Lengths are in mm.\n"

@@ -4,6 +4,7 @@ import ./geometry { Point, Rectangle }
 import ./heights { Heights }
 import ./layout { Form, Object, Route, Vehicle }
 import ./motion { Motion }
+import ./moves/remedy { Remedy }
 import ./plain { Line, Slab, at }
 import ./reader
 import ./samples {
@@ -13,6 +14,7 @@ import ./samples {
 import ./scan { Scan }
 import ./shape { Shape }
 import ./steps { Steps }
+import ./verdict { Obstacle, TightSpot }
 
 // The van's sides are 15 mm from the centre line.
 const straight = "gap 2\nvehicle van length 80 width 30 pivots 40\nroute main\n0 0\n500 0\n"
