@@ -6,7 +6,7 @@ import ./geometry { Point, Rectangle, bound }
 import ./rows { Lane, Mask, Row, each_lane, greater, lanes, lanes_under, zeros }
 
 // Rounding to 32 bits moves nothing by more than this share of its distance from the origin.
-pub const blur = 3e-7
+pub const blur_share = 3e-7
 
 // An unused lane has this size, which puts it far from everything.
 pub const no_size = F32(-1e30)
@@ -27,7 +27,7 @@ pub fn Boxes.of(parts: [Rectangle]) -> Boxes {
   var boxes = Boxes { origin: parts[0].centre }
   for k, part in parts {
     offset = part.centre.minus(boxes.origin)
-    padding = blur * (offset.x.abs() + offset.y.abs() + part.half_length + part.half_width)
+    padding = blur_share * (offset.x.abs() + offset.y.abs() + part.half_length + part.half_width)
     boxes.x[k] = F32(offset.x)
     boxes.y[k] = F32(offset.y)
     boxes.cos[k] = F32(part.axis.x)
@@ -42,7 +42,7 @@ pub fn Boxes.of(parts: [Rectangle]) -> Boxes {
 // The lanes whose `separation` from the rectangle may be under the limit.
 pub inline fn Boxes.near(self, other: Rectangle, limit: F64) -> Mask {
   offset = @origin.minus(other.centre)
-  padding = blur * (offset.x.abs() + offset.y.abs() + other.half_length + other.half_width)
+  padding = blur_share * (offset.x.abs() + offset.y.abs() + other.half_length + other.half_width)
   (axis_x, axis_y) = (F32(other.axis.x), F32(other.axis.y))
   (length, width) = (F32(other.half_length), F32(other.half_width))
   var strips = zeros

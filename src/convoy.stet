@@ -61,7 +61,7 @@ spec fn Section.has(self, member: Motion, position: Int) -> Bool {
   member.positions_before(@from) <= position < member.positions_before(@to)
 }
 
-pub spec fn has_no_repeats(groups: [List<Int>]) -> Bool {
+spec fn has_no_repeats(groups: [List<Int>]) -> Bool {
   every g, numbers in groups {
     every h, others in groups {
       every i, number in numbers {

@@ -87,7 +87,7 @@ pub inline fn Floors.lowest(
 }
 
 // The slack for a point that's no farther from the body than the cutoff.
-pub inline fn slack_of(block: Block, leg: Lane, cutoff: F32) -> F32 {
+inline fn slack_of(block: Block, leg: Lane, cutoff: F32) -> F32 {
   block.slack[leg] + block.leverage[leg] * greater(cutoff, 0.0)
 }
 

@@ -7,8 +7,8 @@ import ./plain { at }
 import ./rows { all_lanes }
 import ./track { Track }
 import ./samples {
-  any_line, any_motions, any_neighbour, any_point_by, any_shape, any_size, any_span, any_way, blur,
-  bodies_in, circle, coach, track_of,
+  any_line, any_motions, any_neighbour, any_point_by, any_shape, any_size, any_span, any_way,
+  blur_mm, bodies_in, circle, coach, track_of,
 }
 
 fn any_block(edit rng: Rng, motion: Motion, longest: Int) -> Block {
@@ -24,12 +24,12 @@ fn any_legs(edit rng: Rng, block: Block) -> Mask {
 
 // A floor is at its highest when the cutoff is only just above the gap.
 fn any_cutoff(edit rng: Rng, gap: F64) -> F32 {
-  F32(gap + if rng.below(2) == 0 { 2.0 * blur } else { 50.0 * rng.float() + 2.0 * blur })
+  F32(gap + if rng.below(2) == 0 { 2.0 * blur_mm } else { 50.0 * rng.float() + 2.0 * blur_mm })
 }
 
 // This also fails on a floor that isn't a number, which a search would take for a high one.
 fn expect_floor(floor: F32, gap: F64, cutoff: F32) {
-  if gap < F64(cutoff) { expect F64(floor) <= gap + blur }
+  if gap < F64(cutoff) { expect F64(floor) <= gap + blur_mm }
 }
 
 fn try_points(edit rng: Rng) {

@@ -2,7 +2,7 @@
 import random
 import ./plain
 import ./rows { bit }
-import ./samples { any_line, any_motions, any_neighbour, any_point_by, any_span, blur, track_of }
+import ./samples { any_line, any_motions, any_neighbour, any_point_by, any_span, blur_mm, track_of }
 
 test "the gap at each position, to a point in each lane, is the plain one" (seed: u32) {
   var rng = random.new(Int(seed))
@@ -15,10 +15,10 @@ test "the gap at each position, to a point in each lane, is the plain one" (seed
       var points = Points { x: [1e5; lanes], y: zeros }
       (points.x[k], points.y[k]) = (F32(place.x - block.origin.x), F32(place.y - block.origin.y))
       gap = plain.point_gap(motion.body(block.position(i)), place)
-      expect nearest_point(block, bit(i), points, gap - blur) is none
-      expect nearest_point(block, bit(i), points, gap + blur) is some(hit)
+      expect nearest_point(block, bit(i), points, gap - blur_mm) is none
+      expect nearest_point(block, bit(i), points, gap + blur_mm) is some(hit)
         and (hit.first, hit.second) == (i, k)
-        and hit.gap.is_near(gap, blur)
+        and hit.gap.is_near(gap, blur_mm)
     }
   }
 }
@@ -39,10 +39,10 @@ test "the gap between any two positions is the plain one, unless they're exempt"
       expect nearest_body(first, all_lanes, second, exempt, 1e4) is none
 
       exempt[i] &= ~bit(k)
-      expect nearest_body(first, all_lanes, second, exempt, gap - blur) is none
-      expect nearest_body(first, all_lanes, second, exempt, gap + blur) is some(hit)
+      expect nearest_body(first, all_lanes, second, exempt, gap - blur_mm) is none
+      expect nearest_body(first, all_lanes, second, exempt, gap + blur_mm) is some(hit)
         and (hit.first, hit.second) == (i, k)
-        and hit.gap.is_near(gap, blur)
+        and hit.gap.is_near(gap, blur_mm)
     }
   }
 }

@@ -5,7 +5,7 @@ import ./layout { Form }
 import ./motion { Motion }
 import ./plain { Line, at }
 import ./samples {
-  any_line, any_motions, any_point_by, any_size, any_way, blur, bodies_in, coach, track_of,
+  any_line, any_motions, any_point_by, any_size, any_way, blur_mm, bodies_in, coach, track_of,
 }
 import ./scan { Scan }
 
@@ -63,10 +63,10 @@ test "no gap in a section is under the floor that the lookout gives" (seed: u32)
     // The other members may be looking farther, or not at all.
     var cutoffs = [-F32.infinity(); lanes]
     cutoffs[rng.below(convoy.members.size)] = F32(any_size(edit rng, 0.1, 100.0))
-    cutoffs[k] = F32(gap + any_size(edit rng, 2.0 * blur, 50.0))
+    cutoffs[k] = F32(gap + any_size(edit rng, 2.0 * blur_mm, 50.0))
     expect floors_in(convoy, section, Solid(form, edge_step, any_guide), moved_by, cutoffs)
         is some(floors)
-      and F64(floors[k]) <= gap + blur
+      and F64(floors[k]) <= gap + blur_mm
   }
 }
 

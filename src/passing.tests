@@ -1,7 +1,7 @@
 import random
 import ./plain { Line, at }
 import ./samples {
-  Build, Measured, Wander, any_line, any_motions, any_neighbour, blur, bodies_in, circle, coach,
+  Build, Measured, Wander, any_line, any_motions, any_neighbour, blur_mm, bodies_in, circle, coach,
   expect_plain_gap, tolerance, track_of,
 }
 import ./shape { Shape }
@@ -212,8 +212,8 @@ test "the sections' rectangles and bands hide no gap between two convoys" (seed:
         span = section.span(one) else continue
         other_span = other_section.span(other) else continue
         gap = plain.smallest_body_gap(bodies_in(one, span), bodies_in(other, other_span))
-        expect F64(other_band.floors_to_body(band.inner[i], band.outer[i])[k]) <= gap + blur
-        expect near_sections(first, second, gap + blur).has((a, b))
+        expect F64(other_band.floors_to_body(band.inner[i], band.outer[i])[k]) <= gap + blur_mm
+        expect near_sections(first, second, gap + blur_mm).has((a, b))
       }
     }
   }

@@ -14,7 +14,7 @@ pub data Group { route: Int, layers: List<Layer>, convoy: Convoy }
 
 // True if it's kept off just when the layout says so, and is each tier of this vehicle on this
 // route at this step.
-pub spec fn is_rolled(rolled: Rolled, layout: Layout, step: F64, run: Run) -> Bool {
+spec fn is_rolled(rolled: Rolled, layout: Layout, step: F64, run: Run) -> Bool {
   (track, vehicle) = (layout.routes[run.route].track, layout.vehicles[run.vehicle])
   (rolled is :kept_off) == layout.kept_off.has(run)
     and if rolled is :swept(motions) {

@@ -282,4 +282,4 @@ pub fn any_tall_layout(edit rng: Rng) -> Layout {
 }
 
 // How far rounding to 32 bits may lift a bound. With the searches' ties, it's within the tolerance.
-pub const blur = 0.001
+pub const blur_mm = 0.001

@@ -2,7 +2,7 @@
 // a search needs them.
 import cpu/simd512
 import ./band { Circle }
-import ./boxes { Boxes, Node, Tree, blur, no_size }
+import ./boxes { Boxes, Node, Tree, blur_share, no_size }
 import ./geometry { Point, Rectangle, dot_at }
 import ./layout { Form }
 import ./rows { Lane, Row, greater, lane_numbers, lanes, least, negated, share_of, zeros }
@@ -186,7 +186,7 @@ simd fn tree_of(scan: Scan, guides: [Circle]) -> Tree {
     frame = Rectangle { centre: origin, axis, half_length: 0.0, half_width: 0.0 }
     ends = (F64(least(back)), F64(least(front)))
     sides = (F64(least(right)), F64(least(left)))
-    padding = -2.0 * blur * (ends.0 + ends.1 + sides.0 + sides.1)
+    padding = -2.0 * blur_share * (ends.0 + ends.1 + sides.0 + sides.1)
     bounds.push(Rectangle {
       centre: frame.on_plan(Point { x: (ends.0 - ends.1) / 2.0, y: (sides.0 - sides.1) / 2.0 }),
       axis,
@@ -231,7 +231,7 @@ pub inline fn Solid.with_boxes(self, part: Part, use: fn(Boxes)) {
 
 inline fn Line.boxes(self) -> Boxes {
   (share, spacing) = (F32(share_of(@count)), @step.length())
-  padding = F32(blur * 2.0 * spacing * F64(@count))
+  padding = F32(blur_share * 2.0 * spacing * F64(@count))
   used = F32(@count.ceil_div(share_of(@count)))
   var x = zeros, y = zeros, half_length = zeros, half_width = zeros
   for k in 0..lanes {

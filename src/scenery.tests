@@ -12,7 +12,8 @@ fn points_under(solid: Solid, part: Part) -> List<Point> {
     seen = solid.points(part, origin)
     return List.filled_by(count, k => {
       point = solid.point(part, k)
-      expect plain.distance(point, origin.plus(at(F64(seen.x[k]), F64(seen.y[k])))) < samples.blur
+      expect plain.distance(point, origin.plus(at(F64(seen.x[k]), F64(seen.y[k]))))
+        < samples.blur_mm
       point
     })
   }
@@ -28,7 +29,7 @@ fn points_under(solid: Solid, part: Part) -> List<Point> {
     }
 
     inside = points_under(solid, solid.smaller_part(part, k))
-    expect inside.all(point => box.gap_to(point) <= samples.blur)
+    expect inside.all(point => box.gap_to(point) <= samples.blur_mm)
     points.append(inside)
   }
 
@@ -44,12 +45,12 @@ fn dots_in_leaf(solid: Solid, piece: Int, first: Int) -> Int {
 }
 
 fn expect_within_bounds(solid: Solid, points: [Point], edit rng: Rng) {
-  expect points.all(point => solid.bound.gap_to(point) <= samples.blur)
+  expect points.all(point => solid.bound.gap_to(point) <= samples.blur_mm)
 
   point = points[rng.below(points.size)]
   distance = any_size(edit rng, 0.01, 100.0)
   beside = dot_at(point.plus(any_way(edit rng).times(distance)))
-  expect solid.part_near(beside, distance + samples.blur) is some(part)
+  expect solid.part_near(beside, distance + samples.blur_mm) is some(part)
     and points_under(solid, part).has(point)
 }
 

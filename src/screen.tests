@@ -3,7 +3,7 @@ import ./convoy { Convoy }
 import ./motion { Motion, Span }
 import ./rows { bit }
 import ./samples {
-  any_line, any_motions, any_neighbour, any_size, blur, bodies_in, circle, coach, track_of,
+  any_line, any_motions, any_neighbour, any_size, blur_mm, bodies_in, circle, coach, track_of,
 }
 import ./plain
 
@@ -47,7 +47,7 @@ fn try_screen(edit rng: Rng) {
       passing = bodies_in(inner.members[k], other_blocks.at(other_team.blocks[k]).span)
       for leg in each_lane(block.legs) {
         gap = plain.smallest_body_gap(bodies_in(outer.members[i], block.leg(leg)), passing)
-        cutoff = F32(gap + 2.0 * blur)
+        cutoff = F32(gap + 2.0 * blur_mm)
         screen.set(section, blocks, team, other, other_blocks, other_team, cutoff)
         expect screen.open_legs(i, k, cutoff) & bit(leg) != 0
       }

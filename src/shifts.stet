@@ -20,7 +20,7 @@ pub spec fn clears_as_written(object: Heights, tenths: Int, tier: Extent, gap: H
   is_enough(tier.low - high, gap) or tier.high is some(top) and is_enough(low - top, gap)
 }
 
-pub spec fn clears_all(object: Heights, tenths: Int, tiers: [Extent], gap: Height) -> Bool {
+spec fn clears_all(object: Heights, tenths: Int, tiers: [Extent], gap: Height) -> Bool {
   every tier in tiers { clears(object, tenths, tier, gap) }
 }
 
