@@ -1,16 +1,5 @@
 import ./plain { at }
-
-data Sketch { x: i8, y: i8, degrees: u8, length: u8, width: u8 }
-
-fn Sketch.rectangle(self, scale: F64) -> Rectangle {
-  angle = F64(@degrees).to_radians()
-  Rectangle {
-    centre: at(F64(@x) * scale, F64(@y) * scale),
-    axis: at(angle.cos(), angle.sin()),
-    half_length: (F64(@length) / 16.0 + 0.1) * scale,
-    half_width: (F64(@width) / 64.0 + 0.1) * scale,
-  }
-}
+import ./samples { Oblong }
 
 fn near(tree: Tree, other: Rectangle, limit: F64) -> List<Int> {
   var leaves = List<Int>()
@@ -19,16 +8,19 @@ fn near(tree: Tree, other: Rectangle, limit: F64) -> List<Int> {
 }
 
 test "the search finds every leaf that trying them all does" (
-  first: Sketch,
-  rest: List<Sketch>,
-  other: Sketch,
+  first: Oblong,
+  rest: List<Oblong>,
+  other: Oblong,
   is_huge: Bool,
 ) {
   scale = if is_huge { 7000.0 } else { 1.0 }
-  leaves = ([first] + rest).map(sketch => sketch.rectangle(scale))
-  gaps = leaves.map(leaf => plain.body_gap(leaf, other.rectangle(scale)))
+  rectangles = ([other, first] + rest).map(
+    oblong => oblong.rectangle(spread: scale, size: scale / 16.0, least: scale / 10.0)
+  )
+  (sought, leaves) = (rectangles[0], rectangles[1..])
+  gaps = leaves.map(leaf => plain.body_gap(leaf, sought))
   limit = gaps[0] + 1e-4
-  found = near(Tree(leaves), other.rectangle(scale), limit)
+  found = near(Tree(leaves), sought, limit)
   for number, gap in gaps {
     if gap < limit { expect found.has(number) }
   }

@@ -1,16 +1,5 @@
 import ./plain { at }
-
-data Sketch { x: i8, y: i8, degrees: u8, length: u8, width: u8 }
-
-fn Sketch.rectangle(self) -> Rectangle {
-  angle = F64(@degrees).to_radians()
-  Rectangle {
-    centre: at(F64(@x) * 3.0, F64(@y) * 3.0),
-    axis: at(angle.cos(), angle.sin()),
-    half_length: F64(@length) + 1.0,
-    half_width: F64(@width) / 4.0 + 1.0,
-  }
-}
+import ./samples { Oblong }
 
 test "a rectangle's frame has x ahead and y to the left" {
   body = Rectangle { centre: at(10.0, 20.0), axis: at(0.0, 1.0), half_length: 5.0, half_width: 2.0 }
@@ -20,22 +9,22 @@ test "a rectangle's frame has x ahead and y to the left" {
   expect plain.point_gap(body, at(10.5, 20.0)) == -1.5
 }
 
-test "separation is never more than the gap, and is exact for an overlap" (a: Sketch, b: Sketch) {
+test "separation is never more than the gap, and is exact for an overlap" (a: Oblong, b: Oblong) {
   gap = plain.body_gap(a.rectangle(), b.rectangle())
   separation = a.rectangle().separation(b.rectangle())
   expect separation <= gap + 1e-9
   if separation < 0.0 { expect separation.is_near(gap, 1e-9) }
 }
 
-test "an enclosing rectangle holds every part" (first: Sketch, rest: List<Sketch>, frame: Sketch) {
-  parts = ([first] + rest).map(sketch => sketch.rectangle())
+test "an enclosing rectangle holds every part" (first: Oblong, rest: List<Oblong>, frame: Oblong) {
+  parts = ([first] + rest).map(oblong => oblong.rectangle())
   bound = enclose(parts, frame.rectangle().axis)
   for part in parts {
     for corner in plain.corners(part) { expect plain.point_gap(bound, corner) <= 1e-9 }
   }
 }
 
-test "the gap to a point matches the plain version" (a: Sketch, b: Sketch) {
+test "the gap to a point matches the plain version" (a: Oblong, b: Oblong) {
   for point in b.rectangle().corners() {
     expect a.rectangle().gap_to(point).is_near(plain.point_gap(a.rectangle(), point), 1e-9)
   }

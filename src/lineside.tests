@@ -1,14 +1,11 @@
 import random
-import ./band { Circle }
 import ./layout { Form }
 import ./plain { Line, at }
-import ./samples { Build, Measured, Wander, circle, coach, expect_plain_gap, tolerance, track_of }
+import ./samples {
+  Build, Measured, Wander, any_guide, circle, coach, expect_plain_gap, tolerance, track_of,
+}
 import ./scan { Dot, Scan }
 import ./shape { Shape }
-
-fn any_guide(place: Point) -> Circle {
-  Circle { origin: place, inward: at(0.6, 0.8), curvature: 0.002 }
-}
 
 fn loose(points: [Point]) -> Form { :points(Scan.of(points)) }
 

@@ -1,17 +1,13 @@
 import random { Rng }
-import ./band { Circle }
 import ./convoy { Convoy }
 import ./layout { Form }
 import ./motion { Motion }
 import ./plain { Line, at }
 import ./samples {
-  any_line, any_motions, any_point_by, any_size, any_way, blur_mm, bodies_in, coach, track_of,
+  any_guide, any_line, any_motions, any_point_by, any_size, any_way, blur_mm, bodies_in, coach,
+  track_of,
 }
 import ./scan { Scan }
-
-fn any_guide(place: Point) -> Circle {
-  Circle { origin: place, inward: at(0.6, 0.8), curvature: 0.002 }
-}
 
 // An edge or a scan that starts at a place, and its points.
 fn any_form(edit rng: Rng, start: Point) -> (Form, List<Point>) {

@@ -13,7 +13,7 @@ fn mistake_in(text: Str) -> Text {
 }
 
 test "it reads every kind of line" {
-  layout = parse("""
+  file = """
     # The club's layout
     gap 1.5
     vehicle coach length 280 width 36 pivots 200
@@ -36,20 +36,37 @@ test "it reads every kind of line" {
     exclusive siding triangle
     single triangle
     keep tank off siding
-    """)
+    tier tank barrel to 45 width 34
+    height platform 0 to 14
+    level triangle 60
+    """
 
+  first_words = file.lines().filter_map(line => line.words().first())
+  expect Keyword.all.all(keyword => first_words.has(keyword.name))
+
+  layout = parse(file)
   expect layout.gap == 1.5
   expect layout.exclusive == Set.of([(0, 1), (1, 0), (1, 1)])
   expect layout.kept_off == Set.of([Run { route: 0, vehicle: 1 }])
   expect layout.vehicles == [
     Vehicle { name: "coach", shape: Shape { pivots: 200.0, overhang: 40.0, width: 36.0 } },
-    Vehicle { name: "tank", shape: Shape { pivots: 60.0, overhang: 45.0, width: 34.0 } },
+    Vehicle {
+      name: "tank",
+      shape: Shape { pivots: 60.0, overhang: 45.0, width: 34.0 },
+      tiers: [Tier { name: "barrel", top: 45_000_000_000, width: 34.0 }],
+    },
   ]
   expect layout.routes.map(route => (route.name, route.track.length, route.track.is_loop))
     == [("siding", 500.0, false), ("triangle", 1200.0, true)]
+  expect layout.routes.map(route => route.rails)
+    == [baseboard, Heights { low: 60_000_000_000, high: 60_000_000_000 }]
   expect layout.objects == [
     Object { name: "mast", form: :post(at(-10.0, 0.5), 1.5) },
-    Object { name: "platform", form: :edge([at(0.0, 30.0), at(100.0, 30.0)]) },
+    Object {
+      name: "platform",
+      form: :edge([at(0.0, 30.0), at(100.0, 30.0)]),
+      heights: Heights { low: 0, high: 14_000_000_000 },
+    },
     Object { name: "rocks", form: :points(Scan.of([at(5.0, 6.0)])) },
   ]
 }

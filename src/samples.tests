@@ -2,6 +2,7 @@
 import math { tau }
 import random { Rng }
 import ./arc
+import ./band { Circle }
 import ./geometry { Point, Rectangle }
 import ./heights { Heights }
 import ./layout { Form, Layout, Object, Route, Run, Tier, Vehicle }
@@ -76,6 +77,24 @@ pub fn Measured.line(self, aside: F64) -> Line {
   }
 
   Line { points }
+}
+
+pub data Oblong { x: i8, y: i8, degrees: u8, length: u8, width: u8 }
+
+// `spread` scales its place and `size` its sides, and each half side is `least` longer than that.
+pub fn Oblong.rectangle(self, spread: F64 = 3.0, size: F64 = 1.0, least: F64 = 1.0) -> Rectangle {
+  angle = F64(@degrees).to_radians()
+  Rectangle {
+    centre: at(F64(@x) * spread, F64(@y) * spread),
+    axis: at(angle.cos(), angle.sin()),
+    half_length: F64(@length) * size + least,
+    half_width: F64(@width) / 4.0 * size + least,
+  }
+}
+
+// A scan's gaps don't depend on its guide, so this one follows no track.
+pub fn any_guide(place: Point) -> Circle {
+  Circle { origin: place, inward: at(0.6, 0.8), curvature: 0.002 }
 }
 
 // The README promises this.

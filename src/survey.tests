@@ -8,8 +8,8 @@ import ./moves/remedy { Remedy }
 import ./plain { Line, Slab, at }
 import ./reader
 import ./samples {
-  Build, Piece, Wander, any_layout, any_line, any_shape, any_size, any_tall_layout, any_neighbour,
-  any_tight_shape, arc_of, any_way, between, line_of, track_of,
+  Build, Piece, Wander, any_layout, any_line, any_neighbour, any_shape, any_size, any_tall_layout,
+  any_tight_shape, any_way, arc_of, between, line_of, tolerance, track_of,
 }
 import ./scan { Scan }
 import ./shape { Shape }
@@ -123,8 +123,8 @@ test "each object that's too near is listed once, with the plain version's gap" 
     gap = sketch.plain_gap(line, build, 4.0)
     needed = 2.0 + rolling + 0.01 + if sketch.kind is :edge { 2.0 } else { 0.0 }
     match spots.filter(spot => spot.obstacle == :object(number)) {
-      [] => expect gap > needed - 0.005
-      [spot] => expect spot.approach.gap.is_near(gap, 0.005) and gap < needed + 0.005
+      [] => expect gap > needed - tolerance
+      [spot] => expect spot.approach.gap.is_near(gap, tolerance) and gap < needed + tolerance
       else => panic("it's listed twice")
     }
   }
@@ -355,8 +355,6 @@ test "no gap or step lets through vehicles that come too near on their own route
   for spare in [0.001, any_size(edit rng, 1.0, 1000.0)] {
     for step in [any_size(edit rng, 0.5, 10.0), 10.0] {
       found = Survey(Layout { ..plan, gap: max(real_gap, 0.0) + spare }, step).outcomes[0]
-      if found.any(outcome => outcome is :misfit(_)) { continue }
-
       expect spots_in(found[0]).any(spot => spot.obstacle == train(0, 1))
       expect spots_in(found[1]).any(spot => spot.obstacle == train(0, 0))
     }
@@ -580,67 +578,22 @@ const club_layout: [u8] = embed "../examples/club.layout"
 test "the sample layout lists just what measuring every position does" {
   set_time_limit(120s)
   plan = reader.parse(club_layout)
-  step = 8.0
-  vehicles = plan.vehicles.size
-  runs = List.filled_by(plan.routes.size * vehicles, i => Run {
-    route: i / vehicles,
-    vehicle: i % vehicles,
-  })
+  expect_all_listed(plan, 8.0)
 
-  motions =
-    runs.map(run => Motion(plan.routes[run.route].track, plan.vehicles[run.vehicle].shape, step))
-  bodies = motions.map(motion => List.filled_by(motion.steps.count + 1, i => motion.body(i)))
-  outcomes = Survey(plan, step).outcomes
-  for i, run in runs {
-    spots = spots_in(outcomes[run.route][run.vehicle])
-    needed = plan.gap + motions[i].steps.allowance + 0.01
-    for number, object in plan.objects {
-      var points = List<Point>(), radius = 0.0, allowance = 0.0
-      match object.form {
-        :post(centre, size) => (points, radius) = ([centre], size)
-        :points(scan) => points = scan.pieces.flatten().map(dot => dot.point())
-        :edge(line) => {
-          for k in 1..line.size {
-            points.append(plain.points_along(line[k - 1], line[k], step))
-          }
-
-          allowance = step / 2.0
-        }
-      }
-
-      var gap = F64.infinity()
-      for body in bodies[i] {
-        for point in points { gap = min(gap, body.gap_to(point) - radius) }
-      }
-
-      expect_listed(spots, :object(number), gap, needed + allowance)
-    }
-
-    // The branch is exclusive with the outer loop, and no route passes itself.
-    for k, other in runs {
-      if other.route == run.route or other.route + run.route == 3 {
-        expect_listed(spots, :train(other), F64.infinity(), 0.0)
-        continue
-      }
-
-      var gap = F64.infinity()
-      for body in bodies[i] {
-        for passing in bodies[k] {
-          if body.separation(passing) < min(gap, 30.0) {
-            gap = min(gap, plain.body_gap(body, passing))
-          }
-        }
-      }
-
-      expect_listed(spots, :train(other), gap, needed + motions[k].steps.allowance)
+  // The branch is exclusive with the outer loop, every vehicle can run, and no route passes itself.
+  expect plan.exclusive == Set.of([(1, 2), (2, 1)])
+  for route, outcomes in Survey(plan, 8.0).outcomes {
+    expect outcomes.all(outcome => outcome is :approved | :barred(_))
+    for spot in outcomes.flat_map(spots_in) {
+      if spot.obstacle is :train(other) { expect other.route != route }
     }
   }
 }
 
 fn expect_listed(spots: [TightSpot], obstacle: Obstacle, gap: F64, needed: F64) {
   match spots.filter(spot => spot.obstacle == obstacle) {
-    [] => expect gap > needed - 0.005
-    [spot] => expect spot.approach.gap.is_near(gap, 0.005) and spot.needed.is_near(needed, 1e-9)
+    [] => expect gap > needed - tolerance
+    [spot] => expect spot.approach.gap.is_near(gap, tolerance) and spot.needed.is_near(needed, 1e-9)
     else => panic("it's listed twice")
   }
 }
@@ -703,7 +656,7 @@ fn expect_tier_listed(spots: [TightSpot], obstacle: Obstacle, gaps: [F64], neede
   smallest = gaps.min() else panic("there's a tier")
   expect_listed(spots, obstacle, smallest, needed)
   if spots.first_where(spot => spot.obstacle == obstacle) is some(spot) {
-    expect gaps[spot.tier].is_near(spot.approach.gap, 0.005)
+    expect gaps[spot.tier].is_near(spot.approach.gap, tolerance)
   }
 }
 
@@ -1119,7 +1072,7 @@ test "the shift that's suggested is the first that works when every tenth is tri
       rails = plain.in_mm(plan.routes[sweep.run.route].rails.high)
       for tier, slab in plain.slabs_of(plan, sweep.run) {
         if gaps[tier] < needed { too_near.push((slab, rails)) }
-        if gaps[tier].is_near(needed, 0.005) { is_in_doubt = true }
+        if gaps[tier].is_near(needed, tolerance) { is_in_doubt = true }
       }
     }
 

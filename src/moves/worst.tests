@@ -1,7 +1,7 @@
 import random
 import ../layout { Form }
 import ../plain { at }
-import ../samples { Build, Measured, tolerance, track_of }
+import ../samples { Build, Measured, any_guide, tolerance, track_of }
 
 test "what earlier pushes saw never hides the worst place" (
   measured: Measured,
