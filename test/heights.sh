@@ -2,17 +2,16 @@
 # Runs the built program on the exhibition layout, with three tiers on every vehicle and a height on
 # every object.
 set -eu
-
 here=$(dirname "$0")
+. "$here/helpers.sh"
+
 awk -f "$here/exhibition.awk" > flat.layout
 awk -f "$here/heights.awk" flat.layout > heights.layout
 
 # Prints how many milliseconds a layout takes, and expects it to bar something.
 timed() {
   start=$(date +%s%N)
-  code=0
-  "$PROGRAM" "$1" > report || code=$?
-  [ "$code" = 1 ] || { echo "$1: expected exit code 1, but got $code" >&2; exit 1; }
+  save_report report "$1"
   echo $((($(date +%s%N) - start) / 1000000))
 }
 
@@ -29,13 +28,14 @@ grep -q '^  Or raise ' report
 grep -q '^  Or lower ' report
 
 # The report doesn't depend on how the work is shared out.
-STET_CORES=1 "$PROGRAM" heights.layout | cmp - report
+expect_exit 1 env STET_CORES=1 "$PROGRAM" heights.layout
+cmp out report
 
 # Making every shift takes away those objects' rows, and changes no other.
 awk 'NR == FNR { if ($1 == "Or") by[$3] = $2 == "raise" ? $5 : -$5; next }
   $1 == "height" && $2 in by { $3 += by[$2]; $5 += by[$2] }
   { print }' report heights.layout > shifted.layout
-"$PROGRAM" shifted.layout > after || [ $? = 1 ]
+save_report after shifted.layout
 
 rows() { grep '^    ' "$1" | tr -s ' '; }
 awk '$1 == "Or" { print " " $3 " gap " }' report > shifted

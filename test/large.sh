@@ -2,6 +2,8 @@
 # Runs the built program on an exhibition-sized layout: 40 vehicles on 8 loops of over 20 m each,
 # with 1,000 masts, 8 platforms and a scan of a million points.
 set -eu
+here=$(dirname "$0")
+. "$here/helpers.sh"
 
 awk 'BEGIN {
   print "gap 2"
@@ -42,9 +44,7 @@ awk 'BEGIN {
   }
 }' > large.layout
 
-code=0
-"$PROGRAM" large.layout > report || code=$?
-[ "$code" = 1 ]
+save_report report large.layout
 
 # The smallest vehicle clears everything on the outermost loop, and the largest doesn't.
 [ "$(grep -c '^Route' report)" = 8 ]
@@ -60,4 +60,5 @@ awk '/^Route/ { route = $2 } / is barred/ { vehicle = $1 }
 [ -z "$(uniq -d spots)" ]
 
 # The report doesn't depend on how the work is shared out.
-STET_CORES=1 "$PROGRAM" large.layout | cmp - report
+expect_exit 1 env STET_CORES=1 "$PROGRAM" large.layout
+cmp out report

@@ -1,16 +1,14 @@
 #!/bin/sh
 # Runs the built program with --whole on the exhibition layout with heights, and does as it says.
 set -eu
-
 here=$(dirname "$0")
+. "$here/helpers.sh"
+
 awk -f "$here/exhibition.awk" > flat.layout
 awk -f "$here/heights.awk" flat.layout > heights.layout
 
-# Each layout here bars something.
-report() { code=0; "$PROGRAM" "$@" || code=$?; [ "$code" = 1 ]; }
-
-report heights.layout > tenths
-report heights.layout --whole > whole
+save_report tenths heights.layout
+save_report whole heights.layout --whole
 
 # Nothing above the suggestions changes, and below them only a place has a decimal point.
 sed '/^Suggestions/q' tenths > above
@@ -21,7 +19,7 @@ sed '1,/^Suggestions/d' whole > suggestions
 # Checks that the objects that are named in the first column of a file have no rows in a layout.
 expect_clear() {
   [ -s "$1" ]
-  report "$2" > after
+  save_report after "$2"
   [ -z "$(awk 'NR == FNR { named[$1]; next }
     /^    / { for (i = 2; i <= NF; i++) if ($i in named) print }' "$1" after)" ]
 }

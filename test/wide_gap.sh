@@ -2,6 +2,8 @@
 # With a very wide gap, vehicles on an oval are nearest corner to corner. A fine step has to take
 # seconds there at most, and not many minutes.
 set -eu
+here=$(dirname "$0")
+. "$here/helpers.sh"
 
 cat > oval.layout <<END
 gap 1000
@@ -15,7 +17,5 @@ loop oval
   0 -438 via -438 0
 END
 
-code=0
-timeout 60 "$PROGRAM" oval.layout --step 0.01 > report || code=$?
-[ "$code" = 1 ] || { echo "expected exit code 1, but got $code"; exit 1; }
-[ "$(grep -c 'too close .* on oval' report)" = 4 ]
+expect_exit 1 timeout 60 "$PROGRAM" oval.layout --step 0.01
+[ "$(grep -c 'too close .* on oval' out)" = 4 ]
