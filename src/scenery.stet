@@ -76,10 +76,10 @@ pub fn Solid.new(form: read Form, step: Step, guide: fn(Point) -> Circle) -> Sol
 // About how many leaves its tree has.
 pub fn Solid.size(self) -> Int { @clusters.size * lanes + @lines.size }
 
-// Tries the two ends of every `stride`th line, until one passes. An edge has a line for each of its
-// sides, and a post's centre or a loose point is a line with no length.
-inline fn Solid.any_line(self, stride: Int, test: fn(Point, Point) -> Bool) -> Bool {
-  if @whole is :line(post) { return test(post.start, post.start) }
+// Tries every `stride`th line of an edge or dot of a scan, or a post's centre, until one passes.
+// Each is given as its start, and its end if it's a line.
+inline fn Solid.any_item(self, stride: Int, test: fn(Point, Point?) -> Bool) -> Bool {
+  if @whole is :line(post) { return test(post.start, none) }
 
   for i in 0..@lines.size by stride {
     if test(@lines[i].start, @lines[i].end()) { return true }
@@ -87,15 +87,15 @@ inline fn Solid.any_line(self, stride: Int, test: fn(Point, Point) -> Bool) -> B
 
   for dots in @pieces {
     for i in 0..dots.size by stride {
-      if test(dots[i].point(), dots[i].point()) { return true }
+      if test(dots[i].point(), none) { return true }
     }
   }
 
   false
 }
 
-inline fn Solid.each_line(self, stride: Int, visit: fn(Point, Point)) {
-  _ = @any_line(stride, (start, end) => {
+inline fn Solid.each_item(self, stride: Int, visit: fn(Point, Point?)) {
+  _ = @any_item(stride, (start, end) => {
     visit(start, end)
     false
   })
@@ -103,13 +103,18 @@ inline fn Solid.each_line(self, stride: Int, visit: fn(Point, Point)) {
 
 // Tries a post's centre, the ends of an edge's lines, or a scan's points.
 pub fn Solid.any_point(self, test: fn(Point) -> Bool) -> Bool {
-  @any_line(1, (start, end) => test(start) or test(end))
+  @any_item(1, (start, end) => test(start) or end is some(point) and test(point))
 }
 
 // How far along a unit vector its farthest point is, from the plan's origin.
 pub fn Solid.farthest(self, way: Point) -> F64 {
   var farthest = -F64.infinity()
-  @each_line(1, (start, end) => { farthest = max(farthest, max(start.dot(way), end.dot(way))) })
+  @each_item(1, (start, end) => {
+    // With just one `max` for each dot, this compiles to a vector loop.
+    farthest = max(farthest, start.dot(way))
+    if end is some(point) { farthest = max(farthest, point.dot(way)) }
+  })
+
   farthest
 }
 
@@ -117,20 +122,21 @@ pub fn Solid.farthest(self, way: Point) -> F64 {
 pub fn Solid.sample(self, count: Int) -> List<Point> {
   stride = 1 + (@lines.size + @pieces.sum(dots => dots.size)) / count
   var points = List<Point>()
-  @each_line(stride, (start, _) => points.push(start))
+  @each_item(stride, (start, _) => points.push(start))
   if @lines.last() is some(line) { points.push(line.end()) }
   points
 }
 
-// Tries the two ends of each line that may be within `limit` of a rectangle.
+// Tries the two ends of each line that may be within `limit` of a rectangle. A post's centre or a
+// loose point is a line with no length.
 pub fn Solid.any_line_near(
   self,
   other: Rectangle,
   limit: F64,
   test: fn(Point, Point) -> Bool,
 ) -> Bool {
-  some(tree) =
-    @tree else return other.gap_to(@bound.centre) < limit + @radius and @any_line(1, test)
+  some(tree) = @tree else return other.gap_to(@bound.centre) < limit + @radius
+    and @any_point(point => test(point, point))
   tree.any_near(tree.root(), other, limit, index => match @leaf(index) {
     :line(line) => test(line.start, line.end())
     :dots(piece, first) =>
