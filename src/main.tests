@@ -1023,13 +1023,35 @@ test "--whole is in the help, and takes no value" with scenarios {
   })
 }
 
-// ---- README.md's examples ----
+// ---- The examples ----
+
+const readme: [u8] = embed "../README.md"
+const ring_layout: [u8] = embed "../examples/ring.layout"
+
+// True if README.md shows this text as an indented block.
+fn is_in_readme(text: Str) -> Bool {
+  block = text.lines().map(line => if line.is_empty() { "" } else { "    {line}" }).join("\n")
+  readme.contains(":\n\n{block}\n\n")
+}
+
+test "README.md's first layout runs as it's shown" with scenarios {
+  input = ring_layout.utf8_lossy()
+  with_tool(() => {
+    expect is_in_readme(input) and is_in_readme(run_command("-", input: input).stdout)
+
+    (_, whole) = run_command("- --whole", input: input).stdout.cut_text("\nSuggestions\n")
+    expect whole is some(lines) and is_in_readme("Suggestions\n{lines}")
+
+    moved = input.replace("412 0", "405.2 0").replace("0 -406", "0 -405.2")
+    expect run_command("-", input: moved).exit_code == 0
+  })
+}
 
 const club_layout: [u8] = embed "../examples/club.layout"
 
 // By hand, the mk3's middle is 406.85 from the centre of a curve whose platform is at 415. On the
 // outer loop its end is 520.85 from the centre, and the mast's face is 522.5.
-test "the README's example" with scenarios {
+test "the club's layout" with scenarios {
   with_tool(() => {
     write_file("club.layout", club_layout)
     lines = run_command("club.layout").stdout.lines().map(line => line.words().list().join(" "))
